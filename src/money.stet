@@ -1,7 +1,9 @@
 // Amounts of money, and dividing them without losing a cent.
 
-// An amount as people enter and read it, such as 1250.50.
 pub type Money = Decimal(2)
+
+// An amount as people enter and read it, such as 1250.50.
+pub type Amount = Money where it >= 0, "can't be negative"
 
 // An amount as it's worked with.
 pub type Cents = Int where it >= 0

@@ -1,0 +1,78 @@
+// What the adjuster enters: the damaged items, and the policies that cover them.
+import json { Json }
+import ./money { Amount, Money }
+
+pub data Case { sharing: Sharing, items: List<Item>, policies: List<Policy> }
+
+// How policies that pay together divide a loss.
+pub type Sharing = by_limits | equal_shares
+
+pub data Item { name: Name, loss: Amount }
+
+pub data Policy {
+  name: Name,
+  insurer: Name,
+  covers: Set<Text>,  // the names of items
+  limit: Amount,      // what remains of it after any earlier losses
+  sublimits: List<Sublimit> = [],
+}
+
+// The most that a policy pays for these items together.
+pub data Sublimit { covers: Set<Text>, limit: Amount }
+
+pub type Name = Text where not it.is_blank(), "can't be blank"
+
+pub Case is Json
+
+// Reads a case from JSON. An unknown field is refused, since a misspelled term would otherwise be
+// left out of the settlement.
+pub fn Case.from_json(source: [u8]) -> Case { json.decode_strict<Case>(source) }
+
+// Why a case can't be settled.
+pub type Mistake =
+  | repeated_item(name: Text)
+  | repeated_policy(name: Text)
+  | unknown_item(policy: Text, item: Text)
+  | sublimit_outside_scope(policy: Text, item: Text)
+  | loss_too_large
+
+pub Mistake is Shown {
+  fn text(self) -> Text {
+    match self {
+      :repeated_item(name) => "two items are named \"{name}\""
+      :repeated_policy(name) => "two policies are named \"{name}\""
+      :unknown_item(policy, item) => "policy \"{policy}\" covers \"{item}\", which isn't an item"
+      :sublimit_outside_scope(policy, item) =>
+        "policy \"{policy}\" has a sublimit on \"{item}\", which it doesn't cover"
+      :loss_too_large => "the losses add up to more than {Money.units(Int.max_value())}"
+    }
+  }
+}
+
+// Fails with the first mistake in the case.
+pub fn Case.validate(self) {
+  var item_names = Set<Text>(), total = 0
+  for item in @items {
+    if not item_names.add(item.name) { fail Mistake.repeated_item(item.name) }
+    total = total.checked_add(item.loss.units) else fail Mistake.loss_too_large
+  }
+
+  var policy_names = Set<Text>()
+  for policy in @policies {
+    if not policy_names.add(policy.name) { fail Mistake.repeated_policy(policy.name) }
+    policy.validate_scope(item_names)
+  }
+}
+
+// A misspelled name would leave an item without its cover, or without its sublimit.
+fn Policy.validate_scope(self, item_names: Set<Text>) {
+  for item in @covers {
+    if not item_names.has(item) { fail Mistake.unknown_item(@name, item) }
+  }
+
+  for sublimit in @sublimits {
+    for item in sublimit.covers {
+      if not @covers.has(item) { fail Mistake.sublimit_outside_scope(@name, item) }
+    }
+  }
+}

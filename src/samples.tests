@@ -1,0 +1,20 @@
+// Short ways to write a case in a test.
+import ./cases { Case, Item, Policy, Sharing, Sublimit }
+import ./money { Amount }
+
+pub fn case_of(sharing: Sharing, losses: [(Str, Amount)], policies: [Policy]) -> Case {
+  Case { sharing, items: losses.map(((name, loss)) => Item { name, loss }), policies }
+}
+
+// `covers` is the names of items, with spaces between them.
+pub fn policy(name: Str, covers: Str, limit: Amount, sublimits: [(Str, Amount)] = []) -> Policy {
+  Policy {
+    name,
+    insurer: "{name} Mutual",
+    covers: names(covers),
+    limit,
+    sublimits: sublimits.map(((items, most)) => Sublimit { covers: names(items), limit: most }),
+  }
+}
+
+fn names(text: Str) -> Set<Text> { Set.of(text.words().map(word => Text(word))) }
