@@ -28,6 +28,16 @@ pub Case is Json
 // left out of the settlement.
 pub fn Case.from_json(source: [u8]) -> Case { json.decode_strict<Case>(source) }
 
+// The policy's limit, or its lowest sublimit on this item if that's less.
+pub fn Policy.limit_on(self, item: Item) -> Amount {
+  var lowest = @limit
+  for sublimit in @sublimits {
+    if sublimit.covers.has(item.name) { lowest = min(lowest, sublimit.limit) }
+  }
+
+  lowest
+}
+
 // Why a case can't be settled.
 pub type Mistake =
   | repeated_item(name: Text)

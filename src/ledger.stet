@@ -120,3 +120,12 @@ pub fn Ledger.pay_up_to(edit self, policy: Size, part: Size, wanted: Cents) -> C
   @unpaid[part] -= amount
   amount
 }
+
+// Like `pay_up_to`, for an amount that the caller knows will fit.
+pub fn Ledger.pay(edit self, policy: Size, part: Size, amount: Cents) {
+  claim @losses == old @losses and @has_caps((old @accounts).map(account => account.caps))
+
+  if @pay_up_to(policy, part, amount) < amount {
+    panic("a payment was worked out that doesn't fit")
+  }
+}

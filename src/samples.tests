@@ -2,6 +2,8 @@
 import ./cases { Case, Item, Policy, Sharing, Sublimit }
 import ./money { Amount }
 
+pub type Losses = List<(Str, Amount)>
+
 pub fn case_of(sharing: Sharing, losses: [(Str, Amount)], policies: [Policy]) -> Case {
   Case { sharing, items: losses.map(((name, loss)) => Item { name, loss }), policies }
 }

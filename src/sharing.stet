@@ -1,0 +1,67 @@
+// Shares slices of a loss among the policies that may pay them.
+import ./cases { Case, Item, Policy }
+import ./ledger { Cap, Ledger }
+import ./money { Cents, split }
+
+// A stretch of loss that the same policies may pay. Which sublimits apply goes by `item`.
+pub data Slice { item: Item, size: Cents, policies: List<Size> }
+
+// The policy's sublimits and its limit, as caps on these items. The narrowest comes first, so that
+// amounts are scaled down to a sublimit before they compete for a wider one.
+pub fn limit_caps(policy: Policy, items: [Item]) -> List<Cap> {
+  sublimits = policy.sublimits.sorted_by(sublimit => sublimit.covers.size).map(sublimit => Cap {
+    covers: items.map(item => sublimit.covers.has(item.name)),
+    most: sublimit.limit.units,
+  })
+
+  sublimits + [Cap { covers: List.filled(items.size, true), most: policy.limit.units }]
+}
+
+// Returns a ledger whose parts are the slices.
+pub fn share(case: Case, slices: [Slice]) -> Ledger {
+  items = slices.map(slice => slice.item)
+  caps = case.policies.map(policy => limit_caps(policy, items))
+  var ledger = Ledger.new(slices.map(slice => slice.size), caps)
+  for stage in stages(slices) { pay_together(edit ledger, case, slices, stage) }
+  ledger
+}
+
+// Slices with fewer policies are paid first, so that a wide policy's limit goes where it's needed.
+fn stages(slices: [Slice]) -> List<List<Size>> {
+  by_count = List.filled_by(slices.size, at => Size(at)).group_by(at => slices[at].policies.size)
+  by_count.entry_list().sorted_by(entry => entry.key).map(entry => entry.value)
+}
+
+// Pays these slices as far as their policies can. In each round, every slice asks its payers for
+// their shares, and a policy that's asked for too much scales all of its shares down alike. That
+// uses up one of its caps, and the next round shares what's left among the others.
+fn pay_together(edit ledger: Ledger, case: Case, slices: [Slice], parts: [Size]) {
+  loop {
+    var asked = Map<Size, List<Cents>>()
+    for part in parts {
+      payers = slices[part].policies.filter(policy => ledger.accounts[policy].room(part, 1) > 0)
+      if ledger.unpaid[part] == 0 or payers.is_empty() { continue }
+
+      weights = payers.map(policy => weight(case, case.policies[policy], slices[part].item))
+      for at, amount in split(ledger.unpaid[part], weights) {
+        asked.get_or_insert_by(payers[at], () => List.filled(slices.size, 0))[part] = amount
+      }
+    }
+
+    if asked.is_empty() { return }
+
+    for policy, amounts in asked {
+      for part, amount in ledger.accounts[policy].affordable(amounts) {
+        if amount > 0 { ledger.pay(policy, part, amount) }
+      }
+    }
+  }
+}
+
+// A policy's weight in the sharing of an item.
+fn weight(case: Case, policy: Policy, item: Item) -> Cents {
+  match case.sharing {
+    :equal_shares => 1
+    :by_limits => policy.limit_on(item).units
+  }
+}
