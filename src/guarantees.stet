@@ -1,0 +1,56 @@
+// What the claims on `settle` say. Amounts are in cents.
+part of settlement
+
+spec fn has_every_entry(case: Case, settlement: Settlement) -> Bool {
+  settlement.items.size == case.items.size
+    and settlement.policies.size == case.policies.size
+    and (every at, item in settlement.items {
+      item.name == case.items[at].name
+        and item.loss == case.items[at].loss
+        and item.payments.size == case.policies.size
+    })
+    and every at, policy in settlement.policies {
+      policy.name == case.policies[at].name and policy.insurer == case.policies[at].insurer
+    }
+}
+
+spec fn items_add_up(settlement: Settlement) -> Bool {
+  every item in settlement.items {
+    item.payments.sum(payment => payment.units) + item.owner_bears.units == item.loss.units
+  }
+}
+
+// The policy at this position keeps to its limit, its sublimits and its scope.
+spec fn keeps_to_terms(case: Case, settlement: Settlement, at: Int) -> Bool {
+  policy = case.policies.get(at) else return false
+  paid_in_all(settlement, at) <= policy.limit.units
+    and (every sublimit in policy.sublimits {
+      paid_for(settlement, at, sublimit.covers) <= sublimit.limit.units
+    })
+    and every item in settlement.items { policy.covers.has(item.name) or payment(item, at) == 0 }
+}
+
+spec fn totals_add_up(settlement: Settlement) -> Bool {
+  settlement.owner_bears.units == settlement.items.sum(item => item.owner_bears.units)
+    and every at, policy in settlement.policies {
+      policy.pays.units == paid_in_all(settlement, at)
+        and settlement.insurers.get(policy.insurer) is some(total)
+        and total.units == paid_by_insurer(settlement.policies, policy.insurer)
+    }
+}
+
+spec fn payment(item: SettledItem, policy: Int) -> Int {
+  if item.payments.get(policy) is some(amount) { amount.units } else { 0 }
+}
+
+spec fn paid_in_all(settlement: Settlement, policy: Int) -> Int {
+  settlement.items.sum(item => payment(item, policy))
+}
+
+spec fn paid_for(settlement: Settlement, policy: Int, names: Set<Text>) -> Int {
+  settlement.items.sum(item => if names.has(item.name) { payment(item, policy) } else { 0 })
+}
+
+spec fn paid_by_insurer(policies: [SettledPolicy], insurer: Text) -> Int {
+  policies.sum(policy => if policy.insurer == insurer { policy.pays.units } else { 0 })
+}
