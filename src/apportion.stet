@@ -1,10 +1,11 @@
 // Works out what each policy pays for each item.
 import ./cases { Case, Item }
+import ./layers
 import ./money { Cents, split }
-import ./sharing { Slice }
 
-// Items that have the same policies and sublimits are settled as one, and `sample` is any of them.
-data Group { items: List<Size>, sample: Item, loss: Cents }
+// Items that have the same policies and sublimits are settled as one. That's `merged`, which has
+// the first one's name and the loss of them all.
+data Group { items: List<Size>, merged: Item }
 
 // Returns an amount for each policy and item, in the case's order. The case has to be valid.
 pub fn apportion(case: Case) -> List<List<Cents>> {
@@ -16,7 +17,8 @@ pub fn apportion(case: Case) -> List<List<Cents>> {
   }
 
   groups = group_like_items(sorted)
-  paid = spread_over_items(sorted, groups, pay_groups(sorted, groups))
+  by_group = layers.payments(Case { ..sorted, items: groups.map(group => group.merged) })
+  paid = spread_over_items(sorted, groups, by_group)
 
   item_positions = positions(sorted.items.map(item => item.name))
   policy_positions = positions(sorted.policies.map(policy => policy.name))
@@ -42,22 +44,8 @@ fn group_like_items(case: Case) -> List<Group> {
 
   alike.map((_, items) => Group {
     items,
-    sample: case.items[items[0]],
-    loss: items.sum(at => case.items[at].loss.units),
+    merged: Item { name: case.items[items[0]].name, loss: items.sum(at => case.items[at].loss) },
   })
-}
-
-// Returns an amount for each policy and group.
-fn pay_groups(case: Case, groups: [Group]) -> List<List<Cents>> {
-  slices = groups.map(group => Slice {
-    item: group.sample,
-    size: group.loss,
-    policies: List
-      .filled_by(case.policies.size, at => Size(at))
-      .filter(at => case.policies[at].covers.has(group.sample.name)),
-  })
-
-  sharing.share(case, slices).accounts.map(account => account.paid)
 }
 
 // Divides each payment for a group among its items. Each is divided by what's still unpaid, and not

@@ -1,6 +1,6 @@
 // What the adjuster enters: the damaged items, and the policies that cover them.
 import json { Json }
-import ./money { Amount, Money }
+import ./money { Amount, Cents, Money }
 
 pub data Case { sharing: Sharing, items: List<Item>, policies: List<Policy> }
 
@@ -15,6 +15,7 @@ pub data Policy {
   covers: Set<Text>,  // the names of items
   limit: Amount,      // what remains of it after any earlier losses
   sublimits: List<Sublimit> = [],
+  deductible: Amount = 0,  // taken once, for all the items together
 }
 
 // The most that a policy pays for these items together.
@@ -36,6 +37,15 @@ pub fn Policy.limit_on(self, item: Item) -> Amount {
   }
 
   lowest
+}
+
+// How much of the loss on the policy's items lies below its cover.
+pub fn Policy.loss_below_cover(self, items: [Item]) -> Cents {
+  min(@deductible.units, @covered_loss(items))
+}
+
+pub fn Policy.covered_loss(self, items: [Item]) -> Cents {
+  items.sum(item => if @covers.has(item.name) { item.loss.units } else { 0 })
 }
 
 // Why a case can't be settled.

@@ -20,14 +20,21 @@ spec fn items_add_up(settlement: Settlement) -> Bool {
   }
 }
 
-// The policy at this position keeps to its limit, its sublimits and its scope.
+// The policy at this position keeps to its limit, its deductible, its sublimits and its scope.
 spec fn keeps_to_terms(case: Case, settlement: Settlement, at: Int) -> Bool {
   policy = case.policies.get(at) else return false
   paid_in_all(settlement, at) <= policy.limit.units
+    and paid_in_all(settlement, at) <= loss_above_start(policy, case.items)
     and (every sublimit in policy.sublimits {
       paid_for(settlement, at, sublimit.covers) <= sublimit.limit.units
     })
     and every item in settlement.items { policy.covers.has(item.name) or payment(item, at) == 0 }
+}
+
+// How far the loss on the policy's items goes past the point where its cover begins.
+spec fn loss_above_start(policy: Policy, items: [Item]) -> Int {
+  loss = items.filter(item => policy.covers.has(item.name)).sum(item => item.loss.units)
+  max(loss - policy.deductible.units, 0)
 }
 
 spec fn totals_add_up(settlement: Settlement) -> Bool {

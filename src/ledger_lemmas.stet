@@ -4,6 +4,7 @@ part of settlement
 // Each of the policy's terms is one of these caps.
 spec fn has_terms(caps: [Cap], policy: Policy, items: [Item]) -> Bool {
   (any cap in caps { caps_all(cap, policy.limit.units) })
+    and (any cap in caps { caps_all(cap, loss_above_start(policy, items)) })
     and (any cap in caps { caps_outside(cap, items, policy.covers) })
     and every sublimit in policy.sublimits {
       any cap in caps {

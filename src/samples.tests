@@ -20,3 +20,5 @@ pub fn policy(name: Str, covers: Str, limit: Amount, sublimits: [(Str, Amount)] 
 }
 
 fn names(text: Str) -> Set<Text> { Set.of(text.words().map(word => Text(word))) }
+
+pub fn with_deductible(deductible: Amount, base: Policy) -> Policy { Policy { ..base, deductible } }

@@ -51,7 +51,12 @@ fn caps_of(policy: Policy, items: [Item]) -> List<Cap> {
   claim has_terms(result, policy, items)
 
   outside_scope = Cap { covers: items.map(item => not policy.covers.has(item.name)), most: 0 }
-  limit_caps(policy, items) + [outside_scope]
+  within_cover = Cap {
+    covers: List.filled(items.size, true),
+    most: policy.covered_loss(items) - policy.loss_below_cover(items),
+  }
+
+  limit_caps(policy, items) + [outside_scope, within_cover]
 }
 
 fn summarize(case: Case, ledger: Ledger) -> Settlement {

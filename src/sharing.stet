@@ -3,8 +3,8 @@ import ./cases { Case, Item, Policy }
 import ./ledger { Cap, Ledger }
 import ./money { Cents, split }
 
-// A stretch of loss that the same policies may pay. Which sublimits apply goes by `item`.
-pub data Slice { item: Item, size: Cents, policies: List<Size> }
+// A stretch of one item's loss that the same policies may pay.
+pub data Slice { item: Size, size: Cents, policies: List<Size> }
 
 // The policy's sublimits and its limit, as caps on these items. The narrowest comes first, so that
 // amounts are scaled down to a sublimit before they compete for a wider one.
@@ -19,7 +19,7 @@ pub fn limit_caps(policy: Policy, items: [Item]) -> List<Cap> {
 
 // Returns a ledger whose parts are the slices.
 pub fn share(case: Case, slices: [Slice]) -> Ledger {
-  items = slices.map(slice => slice.item)
+  items = slices.map(slice => case.items[slice.item])
   caps = case.policies.map(policy => limit_caps(policy, items))
   var ledger = Ledger.new(slices.map(slice => slice.size), caps)
   for stage in stages(slices) { pay_together(edit ledger, case, slices, stage) }
@@ -42,7 +42,8 @@ fn pay_together(edit ledger: Ledger, case: Case, slices: [Slice], parts: [Size])
       payers = slices[part].policies.filter(policy => ledger.accounts[policy].room(part, 1) > 0)
       if ledger.unpaid[part] == 0 or payers.is_empty() { continue }
 
-      weights = payers.map(policy => weight(case, case.policies[policy], slices[part].item))
+      item = case.items[slices[part].item]
+      weights = payers.map(policy => weight(case, case.policies[policy], item))
       for at, amount in split(ledger.unpaid[part], weights) {
         asked.get_or_insert_by(payers[at], () => List.filled(slices.size, 0))[part] = amount
       }
