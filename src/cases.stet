@@ -1,8 +1,14 @@
-// What the adjuster enters: the damaged items, and the policies that cover them.
+// What the adjuster enters: the damaged items, the policies, and the table of rulings on clauses.
 import json { Json }
+import ./clauses
 import ./money { Amount, Cents, Money }
 
-pub data Case { sharing: Sharing, items: List<Item>, policies: List<Policy> }
+pub data Case {
+  sharing: Sharing,
+  items: List<Item>,
+  policies: List<Policy>,
+  rulings: List<Ruling> = [],
+}
 
 // How policies that pay together divide a loss.
 pub type Sharing = by_limits | equal_shares
@@ -16,10 +22,14 @@ pub data Policy {
   limit: Amount,      // what remains of it after any earlier losses
   sublimits: List<Sublimit> = [],
   deductible: Amount = 0,  // taken once, for all the items together
+  clause: Name = "none",   // the kind of its other-insurance clause, as the rulings name it
 }
 
 // The most that a policy pays for these items together.
 pub data Sublimit { covers: Set<Text>, limit: Amount }
+
+// What happens when two different clauses meet. Policies with the same clause always pay together.
+pub type Ruling = in_order(Name, Name) | together(Name, Name)
 
 pub type Name = Text where not it.is_blank(), "can't be blank"
 
@@ -55,6 +65,9 @@ pub type Mistake =
   | unknown_item(policy: Text, item: Text)
   | sublimit_outside_scope(policy: Text, item: Text)
   | loss_too_large
+  | ruling_on_one_clause(clause: Text)
+  | conflicting_rulings(one: Text, other: Text)
+  | missing_ruling(one: Text, other: Text)
 
 pub Mistake is Shown {
   fn text(self) -> Text {
@@ -65,6 +78,10 @@ pub Mistake is Shown {
       :sublimit_outside_scope(policy, item) =>
         "policy \"{policy}\" has a sublimit on \"{item}\", which it doesn't cover"
       :loss_too_large => "the losses add up to more than {Money.units(Int.max_value())}"
+      :ruling_on_one_clause(clause) => "a ruling puts the clause \"{clause}\" ahead of itself"
+      :conflicting_rulings(one, other) => "the rulings on \"{one}\" and \"{other}\" disagree"
+      :missing_ruling(one, other) =>
+        "the clauses \"{one}\" and \"{other}\" meet on an item, but there's no ruling on them"
     }
   }
 }
@@ -82,6 +99,8 @@ pub fn Case.validate(self) {
     if not policy_names.add(policy.name) { fail Mistake.repeated_policy(policy.name) }
     policy.validate_scope(item_names)
   }
+
+  clauses.validate(@rulings, @policies)
 }
 
 // A misspelled name would leave an item without its cover, or without its sublimit.

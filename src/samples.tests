@@ -21,4 +21,6 @@ pub fn policy(name: Str, covers: Str, limit: Amount, sublimits: [(Str, Amount)] 
 
 fn names(text: Str) -> Set<Text> { Set.of(text.words().map(word => Text(word))) }
 
+pub fn with_clause(clause: Str, base: Policy) -> Policy { Policy { ..base, clause } }
+
 pub fn with_deductible(deductible: Amount, base: Policy) -> Policy { Policy { ..base, deductible } }

@@ -1,5 +1,6 @@
 // Shares slices of a loss among the policies that may pay them.
 import ./cases { Case, Item, Policy }
+import ./clauses
 import ./ledger { Cap, Ledger }
 import ./money { Cents, split }
 
@@ -39,9 +40,12 @@ fn pay_together(edit ledger: Ledger, case: Case, slices: [Slice], parts: [Size])
   loop {
     var asked = Map<Size, List<Cents>>()
     for part in parts {
-      payers = slices[part].policies.filter(policy => ledger.accounts[policy].room(part, 1) > 0)
-      if ledger.unpaid[part] == 0 or payers.is_empty() { continue }
+      if ledger.unpaid[part] == 0 { continue }
 
+      able = slices[part].policies.filter(policy => ledger.accounts[policy].room(part, 1) > 0)
+      if able.is_empty() { continue }
+
+      payers = clauses.first_to_pay(case, able)
       item = case.items[slices[part].item]
       weights = payers.map(policy => weight(case, case.policies[policy], item))
       for at, amount in split(ledger.unpaid[part], weights) {

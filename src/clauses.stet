@@ -1,0 +1,79 @@
+// Decides who pays first, when policies' clauses each say that another should.
+import ./cases { Case, Mistake, Policy, Ruling }
+
+// Picks the policies that pay now, from those that still have cover for a loss. A policy waits if
+// the rulings put another ahead of it, directly or by way of a third. But rulings that go in a
+// circle cancel out, so someone always pays.
+pub fn first_to_pay(case: Case, able: [Size]) -> List<Size> {
+  clauses = Set.of(able.map(policy => case.policies[policy].clause)).keys()
+  ahead = chains_of_rulings(case.rulings, clauses)
+
+  var paying = Set<Text>()
+  for at, clause in clauses {
+    if not waits(ahead, at) { paying.add(clause) }
+  }
+
+  able.filter(policy => paying.has(case.policies[policy].clause))
+}
+
+fn waits(ahead: [List<Bool>], clause: Size) -> Bool {
+  for other in 0..ahead.size {
+    if ahead[other][clause] and not ahead[clause][other] { return true }
+  }
+
+  false
+}
+
+// In the result, `[a][b]` says whether a chain of rulings on these clauses puts a ahead of b.
+fn chains_of_rulings(rulings: [Ruling], clauses: [Text]) -> List<List<Bool>> {
+  var ahead = List.filled(clauses.size, List.filled(clauses.size, false))
+  for ruling in rulings {
+    if ruling is :in_order(first, second)
+        and clauses.find(first) is some(a)
+        and clauses.find(second) is some(b) {
+      ahead[a][b] = true
+    }
+  }
+
+  for middle in 0..clauses.size {
+    for a in 0..clauses.size {
+      for b in 0..clauses.size {
+        if ahead[a][middle] and ahead[middle][b] { ahead[a][b] = true }
+      }
+    }
+  }
+
+  ahead
+}
+
+// Fails unless the rulings agree with each other, and settle every clash among these policies.
+pub fn validate(rulings: [Ruling], policies: [Policy]) {
+  // For each pair of clauses, the one that pays first, or none if they pay together.
+  var outcomes = Map<(Text, Text), Text?>()
+  for ruling in rulings {
+    (:in_order(one, other) | :together(one, other)) = ruling
+    first: Text? = if ruling is :in_order(_, _) { one } else { none }
+    if first == other { fail Mistake.ruling_on_one_clause(one) }
+
+    pair = pair_of(one, other)
+    if outcomes.get_or_insert(pair, first) != first {
+      fail Mistake.conflicting_rulings(pair.0, pair.1)
+    }
+  }
+
+  for at, one in policies {
+    for other in policies[at + 1..] {
+      if do_clash(one, other) and not outcomes.has(pair_of(one.clause, other.clause)) {
+        fail Mistake.missing_ruling(one.clause, other.clause)
+      }
+    }
+  }
+}
+
+fn do_clash(one: Policy, other: Policy) -> Bool {
+  one.clause != other.clause and one.covers.has_any(other.covers)
+}
+
+fn pair_of(one: Str, other: Str) -> (Text, Text) {
+  if one <= other { (one, other) } else { (other, one) }
+}
