@@ -49,6 +49,17 @@ pub fn Policy.limit_on(self, item: Item) -> Amount {
   lowest
 }
 
+// Whether any two sublimits that have an item in common are one inside the other.
+pub fn Policy.sublimits_nest(self) -> Bool {
+  @sublimits.all(
+    one => @sublimits.all(
+      other => not one.covers.has_any(other.covers)
+        or one.covers.has_all(other.covers)
+        or other.covers.has_all(one.covers)
+    )
+  )
+}
+
 // How much of the loss on the policy's items lies below its cover.
 pub fn Policy.loss_below_cover(self, items: [Item]) -> Cents {
   min(@deductible.units, @covered_loss(items))

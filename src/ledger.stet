@@ -45,6 +45,8 @@ pub fn Account.room(self, part: Size, wanted: Cents) -> Cents {
   room
 }
 
+pub fn Account.has_room(self, part: Size) -> Bool { @room(part, 1) > 0 }
+
 // Adds `change` to what the policy pays for a part.
 fn Account.adjust(edit self, part: Size, change: Int) {
   proved require part < @paid.size and @paid[part] + change >= 0
@@ -128,4 +130,17 @@ pub fn Ledger.pay(edit self, policy: Size, part: Size, amount: Cents) {
   if @pay_up_to(policy, part, amount) < amount {
     panic("a payment was worked out that doesn't fit")
   }
+}
+
+// Shifts up to `wanted` of a policy's payment from one part to another, and returns how much moved.
+pub fn Ledger.move_up_to(edit self, policy: Size, from: Size, to: Size, wanted: Cents) -> Cents {
+  require policy < @accounts.size and from < @losses.size and to < @losses.size
+
+  taken = min(wanted, @accounts[policy].paid[from])
+  @accounts[policy].adjust(from, -taken)
+  @unpaid[from] += taken
+
+  moved = @pay_up_to(policy, to, taken)
+  @pay(policy, from, taken - moved)
+  moved
 }

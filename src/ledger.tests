@@ -20,3 +20,10 @@ test "amounts are scaled down to each cap in proportion" {
   expect account.affordable([20, 40, 0]) == [10, 20, 0]
   expect account.affordable([20, 40, 170]) == [5, 10, 85]
 }
+
+test "a move stops at a sublimit, and the rest stays where it was" {
+  var ledger = sample_ledger()
+  ledger.pay(0, 2, 100)
+  expect ledger.move_up_to(0, 2, 1, 45) == 30
+  expect ledger.accounts[0].paid == [0, 30, 70]
+}

@@ -1,8 +1,9 @@
 // Shares slices of a loss among the policies that may pay them.
-import ./cases { Case, Item, Policy }
+import ./cases { Case, Item, Policy, Sublimit }
 import ./clauses
 import ./ledger { Cap, Ledger }
 import ./money { Cents, split }
+import ./reapportion
 
 // A stretch of one item's loss that the same policies may pay.
 pub data Slice { item: Size, size: Cents, policies: List<Size> }
@@ -23,14 +24,35 @@ pub fn share(case: Case, slices: [Slice]) -> Ledger {
   items = slices.map(slice => case.items[slice.item])
   caps = case.policies.map(policy => limit_caps(policy, items))
   var ledger = Ledger.new(slices.map(slice => slice.size), caps)
-  for stage in stages(slices) { pay_together(edit ledger, case, slices, stage) }
+  for stage in stages(case, slices) { pay_together(edit ledger, case, slices, stage) }
+
+  sublimits_nest = case.policies.map(policy => policy.sublimits_nest())
+  while reapportion.shift_shortfall(edit ledger, slices, sublimits_nest) is some(part) {
+    pay_together(edit ledger, case, slices, [part])
+  }
+
   ledger
 }
 
 // Slices with fewer policies are paid first, so that a wide policy's limit goes where it's needed.
-fn stages(slices: [Slice]) -> List<List<Size>> {
-  by_count = List.filled_by(slices.size, at => Size(at)).group_by(at => slices[at].policies.size)
-  by_count.entry_list().sorted_by(entry => entry.key).map(entry => entry.value)
+// So are those under fewer overlapping sublimits, since a payment uses up all that are over it.
+fn stages(case: Case, slices: [Slice]) -> List<List<Size>> {
+  overlapping = case.policies.map(policy => if policy.sublimits_nest() {
+    List<Sublimit>()
+  } else {
+    policy.sublimits
+  })
+
+  by_rank = List.filled_by(slices.size, at => Size(at)).group_by(at => {
+    policies = slices[at].policies
+    name = case.items[slices[at].item].name
+    (
+      policies.size,
+      policies.sum(policy => overlapping[policy].count(sublimit => sublimit.covers.has(name))),
+    )
+  })
+
+  by_rank.entry_list().sorted_by(entry => entry.key).map(entry => entry.value)
 }
 
 // Pays these slices as far as their policies can. In each round, every slice asks its payers for
@@ -42,7 +64,7 @@ fn pay_together(edit ledger: Ledger, case: Case, slices: [Slice], parts: [Size])
     for part in parts {
       if ledger.unpaid[part] == 0 { continue }
 
-      able = slices[part].policies.filter(policy => ledger.accounts[policy].room(part, 1) > 0)
+      able = slices[part].policies.filter(policy => ledger.accounts[policy].has_room(part))
       if able.is_empty() { continue }
 
       payers = clauses.first_to_pay(case, able)

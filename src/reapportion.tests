@@ -1,0 +1,46 @@
+import ./apportion { apportion }
+import ./samples { Losses, case_of, policy, with_clause }
+
+test "a payment moves to an unpaid item, if another policy can make it up" {
+  policies = [policy("A", "x y", 100), policy("B", "x", 100), policy("C", "y", 10)]
+  expect apportion(case_of(:equal_shares, [("x", 100), ("y", 100)], policies))
+    == [[10_00, 90_00], [90_00, 0], [0, 10_00]]
+}
+
+test "a shortfall reaches spare cover through several policies" {
+  losses: Losses = [("x", 100), ("y", 100), ("z", 100)]
+  policies = [
+    policy("A", "x", 1),
+    policy("B", "x y", 100),
+    policy("C", "y z", 100),
+    policy("D", "z", 100),
+  ]
+  expect apportion(case_of(:equal_shares, losses, policies))
+    == [[1_00, 0, 0], [99_00, 1_00, 0], [0, 99_00, 1_00], [0, 0, 99_00]]
+}
+
+test "a move stops at a sublimit" {
+  policies = [policy("A", "x y", 100, [("y", 70)]), policy("B", "x", 100), policy("C", "y", 10)]
+  expect apportion(case_of(:equal_shares, [("x", 100), ("y", 100)], policies))
+    == [[30_00, 70_00], [70_00, 0], [0, 10_00]]
+}
+
+test "the policies that make up a shortfall share it by their clauses" {
+  policies = [
+    policy("A", "x y", 100),
+    with_clause("excess", policy("B", "x", 100)),
+    with_clause("excess", policy("C", "x", 300)),
+    policy("D", "y", 0),
+    policy("E", "y", 0),
+  ]
+
+  var case = case_of(:by_limits, [("x", 100), ("y", 100)], policies)
+  case.rulings = [:in_order("none", "excess")]
+  expect apportion(case) == [[0, 100_00], [25_00, 0], [75_00, 0], [0, 0], [0, 0]]
+}
+
+test "an item under two overlapping sublimits doesn't use up both" {
+  losses: Losses = [("x", 100), ("y", 100), ("z", 100)]
+  policies = [policy("A", "x y z", 999, [("x y", 100), ("y z", 100)])]
+  expect apportion(case_of(:by_limits, losses, policies)) == [[100_00, 0, 100_00]]
+}
