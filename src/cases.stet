@@ -21,6 +21,7 @@ pub data Policy {
   covers: Set<Text>,  // the names of items
   limit: Amount,      // what remains of it after any earlier losses
   sublimits: List<Sublimit> = [],
+  excess_of: Amount = 0,   // the loss on its items at which its cover begins, before any deductible
   deductible: Amount = 0,  // taken once, for all the items together
   clause: Name = "none",   // the kind of its other-insurance clause, as the rulings name it
 }
@@ -62,7 +63,9 @@ pub fn Policy.sublimits_nest(self) -> Bool {
 
 // How much of the loss on the policy's items lies below its cover.
 pub fn Policy.loss_below_cover(self, items: [Item]) -> Cents {
-  min(@deductible.units, @covered_loss(items))
+  loss = @covered_loss(items)
+  below_layer = min(@excess_of.units, loss)
+  below_layer + min(@deductible.units, loss - below_layer)
 }
 
 pub fn Policy.covered_loss(self, items: [Item]) -> Cents {

@@ -1,11 +1,13 @@
 // Decides who pays first, when policies' clauses each say that another should.
 import ./cases { Case, Mistake, Policy, Ruling }
 
-// Picks the policies that pay now, from those that still have cover for a loss. A policy waits if
-// the rulings put another ahead of it, directly or by way of a third. But rulings that go in a
-// circle cancel out, so someone always pays.
+// Picks the policies that pay now, from those that still have cover for a loss. Only the lowest
+// layer pays. Within it, a policy waits if the rulings put another ahead of it, directly or by way
+// of a third. But rulings that go in a circle cancel out, so someone always pays.
 pub fn first_to_pay(case: Case, able: [Size]) -> List<Size> {
-  clauses = Set.of(able.map(policy => case.policies[policy].clause)).keys()
+  lowest = able.map(policy => case.policies[policy].excess_of).min()
+  layer = able.filter(policy => case.policies[policy].excess_of == lowest)
+  clauses = Set.of(layer.map(policy => case.policies[policy].clause)).keys()
   ahead = chains_of_rulings(case.rulings, clauses)
 
   var paying = Set<Text>()
@@ -13,7 +15,7 @@ pub fn first_to_pay(case: Case, able: [Size]) -> List<Size> {
     if not waits(ahead, at) { paying.add(clause) }
   }
 
-  able.filter(policy => paying.has(case.policies[policy].clause))
+  layer.filter(policy => paying.has(case.policies[policy].clause))
 }
 
 fn waits(ahead: [List<Bool>], clause: Size) -> Bool {
@@ -71,7 +73,9 @@ pub fn validate(rulings: [Ruling], policies: [Policy]) {
 }
 
 fn do_clash(one: Policy, other: Policy) -> Bool {
-  one.clause != other.clause and one.covers.has_any(other.covers)
+  one.clause != other.clause
+    and one.excess_of == other.excess_of
+    and one.covers.has_any(other.covers)
 }
 
 fn pair_of(one: Str, other: Str) -> (Text, Text) {

@@ -81,3 +81,11 @@ test "a ruling may be repeated, but not contradicted" {
   )
   expect validate([:in_order("a", "a")], []) fails Mistake.ruling_on_one_clause("a")
 }
+
+test "clauses don't clash across layers, where the lower one pays first" {
+  var case = clash(130, ["a", "b"], [])
+  case.policies[0].excess_of = 10
+  expect paid(case) == [30_00, 100_00]
+  case.rulings = [:in_order("a", "b")]
+  expect paid(case) == [30_00, 100_00]
+}

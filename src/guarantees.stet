@@ -20,7 +20,7 @@ spec fn items_add_up(settlement: Settlement) -> Bool {
   }
 }
 
-// The policy at this position keeps to its limit, its deductible, its sublimits and its scope.
+// The policy at this position keeps to its limit, its starting point, its sublimits and its scope.
 spec fn keeps_to_terms(case: Case, settlement: Settlement, at: Int) -> Bool {
   policy = case.policies.get(at) else return false
   paid_in_all(settlement, at) <= policy.limit.units
@@ -34,7 +34,7 @@ spec fn keeps_to_terms(case: Case, settlement: Settlement, at: Int) -> Bool {
 // How far the loss on the policy's items goes past the point where its cover begins.
 spec fn loss_above_start(policy: Policy, items: [Item]) -> Int {
   loss = items.filter(item => policy.covers.has(item.name)).sum(item => item.loss.units)
-  max(loss - policy.deductible.units, 0)
+  max(loss - policy.excess_of.units - policy.deductible.units, 0)
 }
 
 spec fn totals_add_up(settlement: Settlement) -> Bool {

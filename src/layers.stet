@@ -2,7 +2,8 @@
 //
 // Think of an item's loss as a column. A policy's floor on the item is the height at which its
 // cover begins, and it may pay any part of the column above that. The floors cut the column into
-// slices. On an item that it doesn't cover, a policy's floor is the top of the column.
+// slices. On an item that it doesn't cover, and until its layer is brought in, a policy's floor is
+// the top of the column.
 import ./cases { Case, Item, Policy }
 import ./money { Cents, scale_to_fit }
 import ./sharing { Slice }
@@ -10,28 +11,91 @@ import ./sharing { Slice }
 // An amount for each policy and item.
 pub type Grid = List<List<Cents>>
 
+// Settles the primary policies, and then brings in each layer of excess policies in turn.
 pub fn payments(case: Case) -> Grid {
-  pay_above(case, case.policies.map(policy => floors_of(policy, case.items)))
+  losses: List<Cents> = case.items.map(item => item.loss.units)
+  var floors: Grid = List.filled(case.policies.size, losses)
+  var paid: Grid = List.filled(case.policies.size, List.filled(case.items.size, 0))
+  for layer in Set.of(case.policies.map(policy => policy.excess_of)).keys().sorted() {
+    levels = [
+      highest_floors(case.items, floors, paid),
+      tops_of_payments(case.items, floors, paid),
+      copy losses,
+    ]
+    for at, policy in case.policies {
+      if policy.excess_of == layer { floors[at] = floors_of(policy, case.items, levels) }
+    }
+
+    paid = pay_above(case, floors, paid)
+  }
+
+  paid
 }
 
-// Spreads the policy's deductible over its items, in proportion to their losses.
-fn floors_of(policy: Policy, items: [Item]) -> List<Cents> {
-  covered: List<Cents> =
-    items.map(item => if policy.covers.has(item.name) { item.loss.units } else { 0 })
-  shares = scale_to_fit(covered, policy.loss_below_cover(items))
-  List.filled_by(items.size, at => Cents(items[at].loss.units - covered[at] + shares[at]))
+// Spreads the loss that's below the policy's cover over its items, filling them in proportion up to
+// each level in turn. So an excess policy's starting point is met first by the deductibles beneath
+// it, then by what was paid beneath it, and only then by loss that's still unpaid. Nothing is
+// beneath a primary policy, so its deductible is spread in proportion to the losses.
+fn floors_of(policy: Policy, items: [Item], levels: [List<Cents>]) -> List<Cents> {
+  var floors: List<Cents> =
+    items.map(item => if policy.covers.has(item.name) { 0 } else { item.loss.units })
+  var to_place = policy.loss_below_cover(items)
+  for heights in levels {
+    gaps = List.filled_by(items.size, at => Cents(max(heights[at] - floors[at], 0)))
+    for at, rise in scale_to_fit(gaps, to_place) {
+      floors[at] += rise
+      to_place -= rise
+    }
+  }
+
+  floors
 }
 
-fn pay_above(case: Case, floors: Grid) -> Grid {
+// For each item, the highest floor of a policy that has paid for it.
+fn highest_floors(items: [Item], floors: Grid, paid: Grid) -> List<Cents> {
+  List.filled_by(items.size, item => stack(floors, paid, item).last()?.floor else 0)
+}
+
+// For each item, the height that the payments reach, if each lies as low as its floor allows.
+fn tops_of_payments(items: [Item], floors: Grid, paid: Grid) -> List<Cents> {
+  List.filled_by(items.size, item => {
+    var top: Cents = 0
+    for payment in stack(floors, paid, item) { top = max(top, payment.floor) + payment.amount }
+    top
+  })
+}
+
+data Payment { floor: Cents, amount: Cents }
+
+// The payments for an item, from the lowest floor up.
+fn stack(floors: Grid, paid: Grid, item: Size) -> List<Payment> {
+  List
+    .filled_by(paid.size, at => Payment { floor: floors[at][item], amount: paid[at][item] })
+    .filter(payment => payment.amount > 0)
+    .sorted_by(payment => payment.floor)
+}
+
+// Adds to the earlier layers' payments all that can now be paid above the floors.
+fn pay_above(case: Case, floors: Grid, take earlier: Grid) -> Grid {
   slices = cut_into_slices(case.items, floors)
-  sharing.share(case, slices).accounts.map(account => {
+  var ledger = sharing.open_ledger(case, slices)
+
+  // The earlier payments fill each column from the bottom, which leaves the most for the new layer.
+  for at, slice in slices {
+    for policy in slice.policies {
+      earlier[policy][slice.item] -= ledger.pay_up_to(policy, at, earlier[policy][slice.item])
+    }
+  }
+
+  sharing.share(edit ledger, case, slices)
+  ledger.accounts.map(account => {
     var by_item: List<Cents> = List.filled(case.items.size, 0)
     for at, slice in slices { by_item[slice.item] += account.paid[at] }
     by_item
   })
 }
 
-// What's below an item's lowest floor is in no slice, so the owner bears it.
+// Lists each item's slices from the bottom up. The owner bears what's below the lowest floor.
 fn cut_into_slices(items: [Item], floors: Grid) -> List<Slice> {
   var slices = List<Slice>()
   for at, item in items {

@@ -1,5 +1,5 @@
 import ./cases { Sharing }
-import ./samples { case_of, policy, with_deductible }
+import ./samples { Losses, case_of, in_excess_of, policy, with_deductible }
 
 test "a deductible comes off the loss, and not off the limit" {
   policies = [with_deductible(10, policy("A", "x", 100))]
@@ -34,4 +34,93 @@ test "the policy with the lower deductible pays alone up to the higher one" {
 test "the owner bears the gap between a small limit and another policy's deductible" {
   policies = [policy("A", "x", 10), with_deductible(50, policy("B", "x", 300))]
   expect payments(case_of(:equal_shares, [("x", 90)], policies)) == [[10_00], [40_00]]
+}
+
+fn totals(losses: Losses, policies: [Policy]) -> List<Int> {
+  payments(case_of(each(Sharing.all), losses, policies)).map(amounts => amounts.sum())
+}
+
+test "each layer of a tower pays when the loss passes its starting point" {
+  tower = [
+    policy("A", "x", 100),
+    in_excess_of(100, policy("B", "x", 200)),
+    in_excess_of(300, policy("C", "x", 500)),
+  ]
+  expect totals([("x", 100)], tower) == [100_00, 0, 0]
+  expect totals([("x", 100.01)], tower) == [100_00, 1, 0]
+  expect totals([("x", 350)], tower) == [100_00, 200_00, 50_00]
+  expect totals([("x", 900)], tower) == [100_00, 200_00, 500_00]
+}
+
+test "an excess policy doesn't drop down when the cover beneath runs out early" {
+  policies = [policy("A", "x", 40), in_excess_of(100, policy("B", "x", 200))]
+  expect totals([("x", 90)], policies) == [40_00, 0]
+  expect totals([("x", 130)], policies) == [40_00, 30_00]
+}
+
+test "two excess policies share their layer, and don't fill the gap beneath it" {
+  policies = [
+    policy("A", "x", 40),
+    in_excess_of(100, policy("B", "x", 200)),
+    in_excess_of(100, policy("C", "x", 200)),
+  ]
+  expect totals([("x", 160)], policies) == [40_00, 30_00, 30_00]
+}
+
+test "an excess policy waits for cover beneath it that goes past its starting point" {
+  policies = [
+    policy("A", "x", 100),
+    policy("B", "x", 100),
+    in_excess_of(100, policy("C", "x", 200)),
+  ]
+  expect totals([("x", 200)], policies) == [100_00, 100_00, 0]
+  expect totals([("x", 230)], policies) == [100_00, 100_00, 30_00]
+}
+
+test "the starting point is met by all the items together, wherever the cover beneath paid" {
+  policies = [
+    policy("A", "x", 50),
+    policy("B", "y", 50),
+    in_excess_of(100, policy("C", "x y", 500)),
+  ]
+  expect totals([("x", 150), ("y", 50)], policies) == [50_00, 50_00, 100_00]
+}
+
+test "loss on an item that it doesn't cover doesn't bring an excess policy in" {
+  policies = [policy("A", "x y", 100), in_excess_of(100, policy("B", "y", 500))]
+  expect totals([("x", 500), ("y", 100)], policies) == [100_00, 0]
+}
+
+test "loss over a sublimit reaches an excess policy only past its starting point" {
+  policies = [policy("A", "x y", 100, [("y", 10)]), in_excess_of(100, policy("B", "x y", 500))]
+  expect totals([("x", 20), ("y", 60)], policies) == [30_00, 0]
+  expect totals([("x", 20), ("y", 110)], policies) == [30_00, 30_00]
+}
+
+test "an excess policy doesn't pay the deductible beneath it" {
+  policies = [
+    with_deductible(10, policy("A", "x", 500)),
+    policy("B", "y", 900),
+    in_excess_of(50, policy("C", "x y", 500)),
+  ]
+  expect totals([("x", 100), ("y", 900)], policies) == [90_00, 900_00, 0]
+}
+
+test "an excess policy's own deductible lies on top of its starting point" {
+  policies = [policy("A", "x", 100), with_deductible(5, in_excess_of(100, policy("B", "x", 500)))]
+  expect totals([("x", 130)], policies) == [100_00, 25_00]
+}
+
+test "an excess policy doesn't wait for a primary one whose deductible is higher up" {
+  policies = [
+    policy("A", "x", 10),
+    with_deductible(500, policy("B", "x", 999)),
+    in_excess_of(10, policy("C", "x", 999)),
+  ]
+  expect totals([("x", 600)], policies) == [10_00, 100_00, 490_00]
+}
+
+test "a primary payment moves to an item that the excess policy doesn't cover" {
+  policies = [policy("A", "x y", 100), in_excess_of(50, policy("B", "x", 500))]
+  expect totals([("x", 200), ("y", 100)], policies) == [100_00, 150_00]
 }

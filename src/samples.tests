@@ -23,4 +23,6 @@ fn names(text: Str) -> Set<Text> { Set.of(text.words().map(word => Text(word))) 
 
 pub fn with_clause(clause: Str, base: Policy) -> Policy { Policy { ..base, clause } }
 
+pub fn in_excess_of(excess_of: Amount, base: Policy) -> Policy { Policy { ..base, excess_of } }
+
 pub fn with_deductible(deductible: Amount, base: Policy) -> Policy { Policy { ..base, deductible } }

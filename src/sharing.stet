@@ -19,19 +19,21 @@ pub fn limit_caps(policy: Policy, items: [Item]) -> List<Cap> {
   sublimits + [Cap { covers: List.filled(items.size, true), most: policy.limit.units }]
 }
 
-// Returns a ledger whose parts are the slices.
-pub fn share(case: Case, slices: [Slice]) -> Ledger {
+// Returns a ledger whose parts are the slices, with nothing paid.
+pub fn open_ledger(case: Case, slices: [Slice]) -> Ledger {
   items = slices.map(slice => case.items[slice.item])
   caps = case.policies.map(policy => limit_caps(policy, items))
-  var ledger = Ledger.new(slices.map(slice => slice.size), caps)
+  Ledger.new(slices.map(slice => slice.size), caps)
+}
+
+// Pays all that can be paid of what's unpaid in the ledger.
+pub fn share(edit ledger: Ledger, case: Case, slices: [Slice]) {
   for stage in stages(case, slices) { pay_together(edit ledger, case, slices, stage) }
 
   sublimits_nest = case.policies.map(policy => policy.sublimits_nest())
   while reapportion.shift_shortfall(edit ledger, slices, sublimits_nest) is some(part) {
     pay_together(edit ledger, case, slices, [part])
   }
-
-  ledger
 }
 
 // Slices with fewer policies are paid first, so that a wide policy's limit goes where it's needed.
