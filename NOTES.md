@@ -3,7 +3,7 @@
 ## Open questions
 SPEC.md is a brief, so these were decided without the owner. Each one changes who pays what.
 
-1. **Is a deductible taken once, or from each item?** Once for the whole loss. It's spread over the policy's items in proportion to their losses, even if one of them is over its sublimit. Some adjusters would let the amount over a sublimit absorb it.
+1. **Is a deductible taken once, or from each item?** Once for the whole loss. Loss over the policy's sublimits absorbs it first, and the rest is spread over the policy's items in proportion.
 2. **Whose deductible applies where policies overlap?** The lowest. The policy with the lower one pays alone up to the higher one, and they share from there.
 3. **Where does an excess policy's cover begin?** At an amount of the total loss on its items, counted from the first cent. It doesn't drop down: if the cover beneath runs out sooner, the owner bears the gap.
 4. **Which limits count in sharing by limits?** Each policy's remaining limit as entered, or its sublimit on the item if that's lower.

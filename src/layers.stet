@@ -5,6 +5,7 @@
 // slices. On an item that it doesn't cover, and until its layer is brought in, a policy's floor is
 // the top of the column.
 import ./cases { Case, Item, Policy }
+import ./ledger { Account }
 import ./money { Cents, scale_to_fit }
 import ./sharing { Slice }
 
@@ -17,13 +18,18 @@ pub fn payments(case: Case) -> Grid {
   var floors: Grid = List.filled(case.policies.size, losses)
   var paid: Grid = List.filled(case.policies.size, List.filled(case.items.size, 0))
   for layer in Set.of(case.policies.map(policy => policy.excess_of)).keys().sorted() {
-    levels = [
-      highest_floors(case.items, floors, paid),
-      tops_of_payments(case.items, floors, paid),
-      copy losses,
-    ]
+    retained = highest_floors(case.items, floors, paid)
+    reached = tops_of_payments(case.items, floors, paid)
     for at, policy in case.policies {
-      if policy.excess_of == layer { floors[at] = floors_of(policy, case.items, levels) }
+      if policy.excess_of != layer { continue }
+
+      levels = [
+        copy retained,
+        copy reached,
+        loss_over_sublimits(policy, case.items, losses),
+        copy losses,
+      ]
+      floors[at] = floors_of(policy, case.items, levels)
     }
 
     paid = pay_above(case, floors, paid)
@@ -33,9 +39,9 @@ pub fn payments(case: Case) -> Grid {
 }
 
 // Spreads the loss that's below the policy's cover over its items, filling them in proportion up to
-// each level in turn. So an excess policy's starting point is met first by the deductibles beneath
-// it, then by what was paid beneath it, and only then by loss that's still unpaid. Nothing is
-// beneath a primary policy, so its deductible is spread in proportion to the losses.
+// each level in turn. So its starting point is met first by the deductibles and gaps beneath it,
+// then by what was paid beneath it, then by loss that its sublimits keep it from paying anyway, and
+// only then by loss that it could have paid.
 fn floors_of(policy: Policy, items: [Item], levels: [List<Cents>]) -> List<Cents> {
   var floors: List<Cents> =
     items.map(item => if policy.covers.has(item.name) { 0 } else { item.loss.units })
@@ -49,6 +55,11 @@ fn floors_of(policy: Policy, items: [Item], levels: [List<Cents>]) -> List<Cents
   }
 
   floors
+}
+
+fn loss_over_sublimits(policy: Policy, items: [Item], losses: [Cents]) -> List<Cents> {
+  payable = Account.new(sharing.sublimit_caps(policy, items), items.size).affordable(losses)
+  List.filled_by(items.size, at => losses[at] - payable[at])
 }
 
 // For each item, the highest floor of a policy that has paid for it.

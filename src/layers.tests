@@ -14,6 +14,12 @@ test "a deductible is taken once, from the covered items in proportion" {
     == [[285_00, 95_00, 0]]
 }
 
+test "loss over a sublimit absorbs the deductible" {
+  policies = [with_deductible(20, policy("A", "x y", 999, [("y", 50)]))]
+  expect payments(case_of(:by_limits, [("x", 300), ("y", 100)], policies)) == [[300_00, 50_00]]
+  expect payments(case_of(:by_limits, [("x", 150), ("y", 62)], policies)) == [[144_00, 48_00]]
+}
+
 test "two policies don't pay each other's deductible" {
   policies = [
     with_deductible(10, policy("A", "x", 100)),
@@ -123,4 +129,10 @@ test "an excess policy doesn't wait for a primary one whose deductible is higher
 test "a primary payment moves to an item that the excess policy doesn't cover" {
   policies = [policy("A", "x y", 100), in_excess_of(50, policy("B", "x", 500))]
   expect totals([("x", 200), ("y", 100)], policies) == [100_00, 150_00]
+}
+
+test "a little cover beneath doesn't cost the owner more than it pays" {
+  excess = in_excess_of(50, policy("B", "x y", 500, [("y", 10)]))
+  expect totals([("x", 40), ("y", 90)], [excess]) == [50_00]
+  expect totals([("x", 40), ("y", 90)], [policy("A", "x", 2), excess]) == [2_00, 48_00]
 }

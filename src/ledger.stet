@@ -21,7 +21,7 @@ pub type Account {
     cap.covers.size == @paid.size and total_under(cap.covers, @paid) + @left[at] == cap.most
   }
 
-fn Account.new(caps: [Cap], part_count: Size) -> Account {
+pub fn Account.new(caps: [Cap], part_count: Size) -> Account {
   require caps.all(cap => cap.covers.size == part_count)
   claim result.caps == caps and result.paid == List.filled(part_count, 0)
 

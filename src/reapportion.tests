@@ -1,5 +1,5 @@
 import ./apportion { apportion }
-import ./samples { Losses, case_of, policy, with_clause }
+import ./samples { Losses, case_of, policy, with_clause, with_deductible }
 
 test "a payment moves to an unpaid item, if another policy can make it up" {
   policies = [policy("A", "x y", 100), policy("B", "x", 100), policy("C", "y", 10)]
@@ -43,4 +43,14 @@ test "an item under two overlapping sublimits doesn't use up both" {
   losses: Losses = [("x", 100), ("y", 100), ("z", 100)]
   policies = [policy("A", "x y z", 999, [("x y", 100), ("y z", 100)])]
   expect apportion(case_of(:by_limits, losses, policies)) == [[100_00, 0, 100_00]]
+}
+
+test "the order of two overlapping sublimits doesn't matter" {
+  losses: Losses = [("x", 100), ("y", 100), ("z", 100)]
+  var case = case_of(:by_limits, losses, [
+    with_deductible(90, policy("A", "x y z", 999, [("x y", 150), ("y z", 120)])),
+  ])
+  before = apportion(case)
+  case.policies[0].sublimits.reverse()
+  expect apportion(case) == before
 }

@@ -1,4 +1,6 @@
+import random
 import ./cases { Mistake }
+import ./random_cases { random_cases }
 import ./samples { case_of, policy }
 
 test "a settlement has each item's payments, and each policy's and insurer's total" {
@@ -31,4 +33,190 @@ test "a case with no items or no policies is settled" {
 
 test "a case with a mistake isn't settled" {
   expect settle(case_of(:by_limits, [("x", 1), ("x", 1)], [])) fails Mistake.repeated_item("x")
+}
+
+// The rest of these tests hold random cases to the rules in NOTES.md. Their models are written from
+// those rules, and call none of the library's code.
+
+fn start_of(terms: Policy) -> Int { terms.excess_of.units + terms.deductible.units }
+
+fn has_nested_sublimits(terms: Policy) -> Bool {
+  terms.sublimits.all(one => terms.sublimits.all(other => {
+    common = one.covers.intersection(other.covers).size
+    common == 0 or common == min(one.covers.size, other.covers.size)
+  }))
+}
+
+// Drops the last sublimits of each policy, until none of them overlap in part.
+fn with_nested_sublimits(take case: Case) -> Case {
+  for edit terms in case.policies {
+    while not has_nested_sublimits(terms) { _ = terms.sublimits.pop() }
+  }
+
+  case
+}
+
+fn paid_to_owner(case: Case) -> Int { settle(case).policies.sum(settled => settled.pays.units) }
+
+test "on one item, the owner gets every cent that some policy can pay" (seed: u64) {
+  for case in random_cases(seed, most_items: 1) {
+    var left = case.policies.map(terms => {
+      limits =
+        [terms.limit] + terms.sublimits.filter(sub => sub.covers.size > 0).map(sub => sub.limit)
+      if terms.covers.is_empty() { 0 } else { limits.min()?.units else 0 }
+    })
+
+    var paid = 0
+    for cent in 0..case.items[0].loss.units {
+      for at, terms in case.policies {
+        if left[at] > 0 and cent >= start_of(terms) {
+          left[at] -= 1
+          paid += 1
+          break
+        }
+      }
+    }
+
+    expect paid_to_owner(case) == paid
+  }
+}
+
+// The least total of a choice of the policy's limits that holds down all of these items.
+fn most_payable(terms: Policy, names: Set<Text>) -> Int {
+  var least = terms.limit.units
+  for choice in 0..(1 << terms.sublimits.size) {
+    var held = Set<Text>(), total = 0
+    for at, sublimit in terms.sublimits {
+      if ((choice >> at) & 1) == 1 {
+        held.add_all(sublimit.covers)
+        total += sublimit.limit.units
+      }
+    }
+
+    if held.has_all(names.intersection(terms.covers)) { least = min(least, total) }
+  }
+
+  least
+}
+
+// The insurers can't pay more than their cover for some of the items, plus the whole loss on the
+// rest. By the max-flow min-cut theorem, they can pay the lowest such bound.
+test "the owner gets the most that any division among the insurers could give" (seed: u64) {
+  for drawn in random_cases(seed) {
+    var case = with_nested_sublimits(drawn)
+    case.policies = case.policies.map(terms => Policy { ..terms, excess_of: 0, deductible: 0 })
+
+    bounds = List.filled_by(1 << case.items.size, choice => {
+      var chosen = Set<Text>(), rest = 0
+      for at, item in case.items {
+        if ((choice >> at) & 1) == 1 { _ = chosen.add(item.name) } else { rest += item.loss.units }
+      }
+
+      rest + case.policies.sum(terms => most_payable(terms, chosen))
+    })
+
+    expect paid_to_owner(case) == bounds.min()
+  }
+}
+
+// Whether the policy covers the item, and has something left of every limit on it.
+fn has_cover_left(case: Case, settlement: Settlement, at: Size, name: Str) -> Bool {
+  terms = case.policies[at]
+  terms.covers.has(name)
+    and settlement.policies[at].pays < terms.limit
+    and terms.sublimits.all(sublimit => {
+      under = settlement.items.filter(item => sublimit.covers.has(item.name))
+      not sublimit.covers.has(name)
+        or under.sum(item => item.payments[at].units) < sublimit.limit.units
+    })
+}
+
+fn is_ahead(case: Case, first: Policy, second: Policy) -> Bool {
+  if first.excess_of != second.excess_of { return first.excess_of < second.excess_of }
+  case.rulings.has(:in_order(first.clause, second.clause))
+}
+
+test "while a policy has cover left for an item, neither the owner nor a later policy pays" (
+  seed: u64,
+) {
+  for drawn in random_cases(seed) {
+    var case = copy drawn
+    case.rulings = [
+      :in_order("none", "pro rata"),
+      :in_order("none", "excess"),
+      :in_order("pro rata", "excess"),
+    ]
+    settlement = settle(case)
+    for at, first in case.policies {
+      for item in settlement.items {
+        if not has_cover_left(case, settlement, at, item.name) { continue }
+
+        // They can only have paid what's below the point where its cover begins.
+        var paid_instead = item.owner_bears.units
+        for later, second in case.policies {
+          if is_ahead(case, first, second) { paid_instead += item.payments[later].units }
+        }
+
+        expect paid_instead <= start_of(first)
+      }
+    }
+  }
+}
+
+test "excess policies change nothing that the layers beneath them pay in all" (seed: u64) {
+  for drawn in random_cases(seed) {
+    case = with_nested_sublimits(drawn)
+    settled = settle(case).policies
+
+    // The top layer is emptied and not removed, since its scopes decide which items round together.
+    var beneath = copy case
+    for edit terms in beneath.policies {
+      if terms.excess_of == 0.50 { terms.limit = 0 }
+    }
+
+    for at, alone in settle(beneath).policies {
+      if case.policies[at].excess_of < 0.50 { expect settled[at] == alone }
+    }
+  }
+}
+
+// An excess policy doesn't pay a deductible or a gap beneath it, even where alone it would have let
+// loss over its sublimits meet its starting point.
+fn may_pay_less_than_alone(case: Case, terms: Policy) -> Bool {
+  not terms.sublimits.is_empty()
+    and case.policies.any(other => other.excess_of < terms.excess_of and start_of(other) > 0)
+}
+
+test "the owner gets no less than one policy alone would pay" (seed: u64) {
+  for drawn in random_cases(seed) {
+    case = with_nested_sublimits(drawn)
+    paid = paid_to_owner(case)
+    for terms in case.policies {
+      if may_pay_less_than_alone(case, terms) { continue }
+      expect paid >= paid_to_owner(Case { ..case, policies: [terms] })
+    }
+  }
+}
+
+fn payments_by_name(settlement: Settlement) -> Map<(Text, Text), Amount> {
+  var payments = Map<(Text, Text), Amount>()
+  for item in settlement.items {
+    for at, settled in settlement.policies {
+      payments[(item.name, settled.name)] = item.payments[at]
+    }
+  }
+
+  payments
+}
+
+test "the order of entry changes no payment" (seed: u64) {
+  var rng = random.new(seed)
+  for case in random_cases(seed) {
+    var shuffled = copy case
+    rng.shuffle(edit shuffled.items)
+    rng.shuffle(edit shuffled.policies)
+    rng.shuffle(edit shuffled.rulings)
+    for edit terms in shuffled.policies { rng.shuffle(edit terms.sublimits) }
+    expect payments_by_name(settle(shuffled)) == payments_by_name(settle(case))
+  }
 }

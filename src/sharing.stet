@@ -8,15 +8,22 @@ import ./reapportion
 // A stretch of one item's loss that the same policies may pay.
 pub data Slice { item: Size, size: Cents, policies: List<Size> }
 
-// The policy's sublimits and its limit, as caps on these items. The narrowest comes first, so that
-// amounts are scaled down to a sublimit before they compete for a wider one.
+// The policy's sublimits and its limit, as caps on these items.
 pub fn limit_caps(policy: Policy, items: [Item]) -> List<Cap> {
-  sublimits = policy.sublimits.sorted_by(sublimit => sublimit.covers.size).map(sublimit => Cap {
+  limit = Cap { covers: List.filled(items.size, true), most: policy.limit.units }
+  sublimit_caps(policy, items) + [limit]
+}
+
+// The narrowest comes first, so that amounts are scaled down to it before they compete for a wider
+// one. The rest of the key keeps the order of entry from mattering.
+pub fn sublimit_caps(policy: Policy, items: [Item]) -> List<Cap> {
+  sorted = policy.sublimits.sorted_by(
+    sublimit => (sublimit.covers.size, sublimit.covers.keys().sorted(), sublimit.limit)
+  )
+  sorted.map(sublimit => Cap {
     covers: items.map(item => sublimit.covers.has(item.name)),
     most: sublimit.limit.units,
   })
-
-  sublimits + [Cap { covers: List.filled(items.size, true), most: policy.limit.units }]
 }
 
 // Returns a ledger whose parts are the slices, with nothing paid.

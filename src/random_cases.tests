@@ -1,0 +1,66 @@
+// Small, crowded cases. Their amounts are a few cents, so ties and odd cents are common.
+import random
+import ./cases { Case, Item, Policy, Ruling, Sharing, Sublimit }
+import ./money { Amount, Money }
+
+const clause_names: List<Text> = ["none", "pro rata", "excess"]
+
+// 100 valid cases, each with up to `most_items` items and up to 5 policies.
+pub fn random_cases(seed: u64, most_items: Int = 5) -> List<Case> {
+  var rng = random.new(seed)
+  List.filled_by(100, _ => random_case(edit rng, most_items))
+}
+
+fn random_case(edit rng: random.Rng, most_items: Int) -> Case {
+  items = List.filled_by(1 + rng.below(most_items), at => Item {
+    name: "item {at}",
+    loss: cents(edit rng, 60),
+  })
+
+  names = Set.of(items.map(item => Text(item.name)))
+  policies = List.filled_by(1 + rng.below(5), at => random_policy(edit rng, "policy {at}", names))
+  Case { sharing: Sharing.all[rng.below(2)], items, policies, rulings: random_rulings(edit rng) }
+}
+
+fn random_policy(edit rng: random.Rng, name: Str, items: Set<Text>) -> Policy {
+  covers = some_of(edit rng, items)
+  Policy {
+    name,
+    insurer: "insurer {rng.below(3)}",
+    covers,
+    limit: cents(edit rng, 70),
+    sublimits: List.filled_by(rng.below(4), _ => Sublimit {
+      covers: some_of(edit rng, covers),
+      limit: cents(edit rng, 40),
+    }),
+    excess_of: Money.units([0, 0, 0, 20, 50][rng.below(5)]),
+    deductible: if rng.below(2) == 0 { 0 } else { cents(edit rng, 20) },
+    clause: clause_names[rng.below(3)],
+  }
+}
+
+fn random_rulings(edit rng: random.Rng) -> List<Ruling> {
+  var rulings = List<Ruling>()
+  for at, one in clause_names {
+    for other in clause_names[at + 1..] {
+      rulings.push(match rng.below(3) {
+        0 => :in_order(one, other)
+        1 => :in_order(other, one)
+        else => :together(one, other)
+      })
+    }
+  }
+
+  rulings
+}
+
+fn cents(edit rng: random.Rng, below: Int) -> Amount { Money.units(rng.below(below)) }
+
+fn some_of(edit rng: random.Rng, names: Set<Text>) -> Set<Text> {
+  var chosen = Set<Text>()
+  for name in names {
+    if rng.below(3) > 0 { _ = chosen.add(name) }
+  }
+
+  chosen
+}
