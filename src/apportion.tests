@@ -18,6 +18,11 @@ test "in equal shares, the others carry on when a policy runs out" {
   expect apportion(case_of(:equal_shares, [("x", 200)], policies)) == [[10_00], [35_00], [100_00]]
 }
 
+test "equal shares stay equal to the cent when a policy runs out" {
+  policies = [policy("A", "x", 99), policy("B", "x", 99), policy("C", "x", 10)]
+  expect apportion(case_of(:equal_shares, [("x", 100)], policies)) == [[45_00], [45_00], [10_00]]
+}
+
 test "an odd cent goes by name, and not by the order of entry" {
   policies = [policy("C", "x", 9), policy("A", "x", 9), policy("B", "x", 9)]
   expect apportion(case_of(:equal_shares, [("x", 1)], policies)) == [[33], [34], [33]]
@@ -39,6 +44,17 @@ test "a wide policy that runs out leaves its narrow partners alike" {
   policies = [policy("A", "x y", 100), policy("B", "x", 100), policy("C", "y", 100)]
   expect apportion(case_of(:equal_shares, [("x", 120), ("y", 120)], policies))
     == [[50_00, 50_00], [70_00, 0], [0, 70_00]]
+}
+
+test "a spent policy doesn't change the others' shares" {
+  policies = [
+    policy("A", "x y", 100),
+    policy("B", "x", 100),
+    policy("C", "y", 100),
+    policy("D", "y", 0),
+  ]
+  expect apportion(case_of(:equal_shares, [("x", 120), ("y", 120)], policies))
+    == [[50_00, 50_00], [70_00, 0], [0, 70_00], [0, 0]]
 }
 
 test "a wide policy first pays for what it alone covers" {

@@ -30,13 +30,13 @@ test "the policies that make up a shortfall share it by their clauses" {
     policy("A", "x y", 100),
     with_clause("excess", policy("B", "x", 100)),
     with_clause("excess", policy("C", "x", 300)),
-    policy("D", "y", 0),
-    policy("E", "y", 0),
+    policy("D", "y", 1),
+    policy("E", "y", 1),
   ]
 
   var case = case_of(:by_limits, [("x", 100), ("y", 100)], policies)
   case.rulings = [:in_order("none", "excess")]
-  expect apportion(case) == [[0, 100_00], [25_00, 0], [75_00, 0], [0, 0], [0, 0]]
+  expect apportion(case) == [[2_00, 98_00], [24_50, 0], [73_50, 0], [0, 1_00], [0, 1_00]]
 }
 
 test "an item under two overlapping sublimits doesn't use up both" {

@@ -81,6 +81,30 @@ test "on one item, the owner gets every cent that some policy can pay" (seed: u6
   }
 }
 
+test "on one item and equal terms, each share is right to the cent" (seed: u64) {
+  for drawn in random_cases(seed, most_items: 1) {
+    item = drawn.items[0]
+    policies = drawn.policies.map(terms => Policy {
+      name: terms.name,
+      insurer: terms.insurer,
+      covers: Set.of([Text(item.name)]),
+      limit: terms.limit,
+    })
+
+    paid = settle(Case { ..drawn, policies }).policies.map(settled => settled.pays.units)
+    limits = policies.map(terms => terms.limit.units)
+    expect paid.sum() == min(item.loss.units, limits.sum())
+
+    for at, share in paid {
+      match drawn.sharing {
+        :by_limits =>
+          expect (share * limits.sum() - paid.sum() * limits[at]).abs() < max(limits.sum(), 1)
+        :equal_shares => expect share == limits[at] or paid.all(other => other <= share + 1)
+      }
+    }
+  }
+}
+
 // The least total of a choice of the policy's limits that holds down all of these items.
 fn most_payable(terms: Policy, names: Set<Text>) -> Int {
   var least = terms.limit.units
