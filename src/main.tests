@@ -3,6 +3,8 @@ import tasks
 import server/scenarios { CommandResult, run_command, start_command }
 
 const shop: Str = embed "../examples/shop.json"
+const warehouse: Str = embed "../examples/warehouse.json"
+const warehouse_report: Str = embed "../examples/warehouse.txt"
 
 const shop_report = """
   Item          Loss      Shop  Landlord   Owner
@@ -32,6 +34,12 @@ test "a case is read from a file or from standard input" with scenarios {
   with_tool(() => {
     expect run_command("shop.json") == CommandResult { stdout: shop_report }
     expect run_command("", input: shop) == CommandResult { stdout: shop_report }
+  })
+}
+
+test "the warehouse fire is settled among its four policies" with scenarios {
+  with_tool(() => {
+    expect run_command("", input: warehouse) == CommandResult { stdout: warehouse_report }
   })
 }
 

@@ -31,6 +31,14 @@ test "a case with no items or no policies is settled" {
   expect settle(case_of(:by_limits, [("x", 3)], [])).owner_bears == 3
 }
 
+test "the largest amounts don't overflow" {
+  most: Amount = 92_233_720_368_547_758.07
+  top = Policy { ..policy("C", "x", most), excess_of: most, deductible: most }
+  policies = [policy("A", "x", most), policy("B", "x", most), top]
+  expect settle(case_of(each(cases.Sharing.all), [("x", most)], policies)).items[0].payments
+    == [46_116_860_184_273_879.04, 46_116_860_184_273_879.03, 0]
+}
+
 test "a case with a mistake isn't settled" {
   expect settle(case_of(:by_limits, [("x", 1), ("x", 1)], [])) fails Mistake.repeated_item("x")
 }

@@ -1,0 +1,74 @@
+#!/usr/bin/env python3
+# Settles large cases with the built program, and checks the rules on the table that it prints.
+import json
+import os
+import random
+import subprocess
+import time
+
+
+def make_case(item_count, kind_count, sharing):
+    """Items of one kind have the same cover. There are 20 policies, in three layers."""
+    rng = random.Random(1)
+    losses = {f"i{n}": rng.randrange(100_000) for n in range(item_count)}
+    kinds = [list(losses)[kind::kind_count] for kind in range(kind_count)]
+    total = sum(losses.values())
+    policies = []
+    for n in range(20):
+        covered = rng.sample(kinds, kind_count // 3)
+        policies.append({
+            "name": f"p{n}",
+            "insurer": f"insurer{n % 7}",
+            "covers": sum(covered, []),
+            "limit": rng.randrange(total // 10),
+            "sublimits": [
+                {"covers": sum(covered[start::step], []), "limit": rng.randrange(total // 12)}
+                for start, step in [(0, 2), (0, 4), (1, 3 if n % 4 == 0 else 2)]
+            ],
+            "excess_of": 0 if n < 14 else total // 10 if n < 17 else total // 5,
+            "deductible": rng.randrange(50_000),
+            "clause": rng.choice("abc"),
+        })
+
+    return {
+        "sharing": sharing,
+        "items": [{"name": name, "loss": loss} for name, loss in losses.items()],
+        "policies": policies,
+        "rulings": [{"in_order": ["a", "b"]}, {"in_order": ["b", "c"]}, {"together": ["a", "c"]}],
+    }
+
+
+def settle(case):
+    """Returns each item's printed row, in cents: its loss, the payments and the owner's portion."""
+    output = subprocess.run(
+        [os.environ["PROGRAM"]], input=json.dumps(case), text=True, stdout=subprocess.PIPE, check=True
+    ).stdout
+    rows = [line.split() for line in output.splitlines()[1:1 + len(case["items"])]]
+    return {row[0]: [int(cell.replace(",", "").replace(".", "")) for cell in row[1:]] for row in rows}
+
+
+def check(case, rows):
+    for item in case["items"]:
+        loss, *portions = rows[item["name"]]
+        assert loss == item["loss"] * 100 == sum(portions) and min(portions) >= 0, item
+
+    def total(column, names):
+        return sum(rows[name][column] for name in names)
+
+    for column, policy in enumerate(case["policies"], 1):
+        paid = total(column, rows)
+        start = (policy["excess_of"] + policy["deductible"]) * 100
+        assert paid == total(column, policy["covers"]) <= policy["limit"] * 100, policy["name"]
+        assert paid <= max(total(0, policy["covers"]) - start, 0), policy["name"]
+        for sublimit in policy["sublimits"]:
+            assert total(column, sublimit["covers"]) <= sublimit["limit"] * 100, policy["name"]
+
+    assert total(-1, rows) < total(0, rows) / 2, "these policies cover most of the loss"
+
+
+for item_count, kind_count, sharing in [(50_000, 30, "by_limits"), (2000, 2000, "equal_shares")]:
+    case = make_case(item_count, kind_count, sharing)
+    started = time.monotonic()
+    rows = settle(case)
+    print(f"{item_count} items of {kind_count} kinds: {time.monotonic() - started:.1f} s")
+    check(case, rows)
