@@ -30,11 +30,6 @@ spec fn shows_account(settlement: Settlement, policy: Int, account: Account) -> 
     and every at, item in settlement.items { payment(item, policy) == account.paid[at] }
 }
 
-proof fn same_total(settlement: Settlement, policy: Int, account: Account) {
-  require shows_account(settlement, policy, account)
-  claim paid_in_all(settlement, policy) == account.paid.sum()
-}
-
 proof fn caps_keep_terms(case: Case, settlement: Settlement, at: Int, account: Account) {
   require 0 <= at < case.policies.size and has_every_entry(case, settlement)
   require shows_account(settlement, at, account)

@@ -86,11 +86,7 @@ fn summarize(case: Case, ledger: Ledger) -> Settlement {
 
   owner_bears = items.sum(item => item.owner_bears)
   settlement = Settlement { items, policies, insurers: insurer_totals(policies), owner_bears }
-  prove every at, account in ledger.accounts {
-    paid_in_all(settlement, at) == account.paid.sum()
-  } by {
-    same_total(settlement, at, account)
-  }
+  prove every at, account in ledger.accounts { paid_in_all(settlement, at) == account.paid.sum() }
 
   settlement
 }
