@@ -4,17 +4,30 @@
 SPEC.md is a brief, so these were decided without the owner. Each one changes who pays what.
 
 1. **Is a deductible taken once, or from each item?** Once for the whole loss. Loss over the policy's sublimits absorbs it first, and the rest is spread over the policy's items in proportion.
-2. **Whose deductible applies where policies overlap?** The lowest. The policy with the lower one pays alone up to the higher one, and they share from there.
+2. **Whose deductible applies where policies overlap?** On each item, the lowest that fell on it. The policy with the lower one pays alone up to the higher one, even if its clause says to wait, and they share from there.
 3. **Where does an excess policy's cover begin?** At an amount of the total loss on its items, counted from the first cent. It doesn't drop down: if the cover beneath runs out sooner, the owner bears the gap.
 4. **Which limits count in sharing by limits?** Each policy's remaining limit as entered, or its sublimit on the item if that's lower.
 5. **What if strict shares leave the owner short while an insurer has cover to spare?** The owner comes first, and the shares give way.
 6. **What if the table has no ruling on two clauses that meet?** The case is refused, since a guess would move money between insurers.
+7. **Does an escape clause let a policy off altogether?** No. A ruling only sets the order, so the policy still pays when those ahead of it have run out.
 
 ## Rules that must always hold
 1. For each item, the insurers' payments and the owner's portion add up to its loss, to the cent, and none is negative.
 2. No policy pays more than its remaining limit, or more than a sublimit, across all the items together.
 3. No policy pays for an item that it doesn't cover.
 4. An excess policy pays nothing until the loss reaches the point where its cover begins, and then only for loss above that point. The same goes for a deductible.
-5. A policy that may wait, as an excess policy or by its clause, pays only when the cover ahead of it has run out.
-6. The owner isn't left with a loss because of how the insurers divided it.
+5. A policy that may wait, as an excess policy or by its clause, pays for a loss only when the cover ahead of it for that loss has run out.
+6. The owner isn't left with a loss because of how the insurers divided it. The one exception is under "Other rules", for sublimits that overlap in part.
 7. The order in which items and policies are entered changes nobody's payment.
+
+## Other rules
+- Policies with the same clause share. Rulings that go in a circle cancel out, and those policies share too.
+- A policy waits for one that's ahead of it by way of a third, as long as all three have cover left for the item.
+- Loss that fewer policies cover is paid first, so a wide policy may spend its whole limit on an item that only it covers.
+- A policy that can't pay all of its shares scales them down in proportion, and the other policies share the rest.
+- Items that have the same policies and sublimits are paid in proportion to their losses.
+- Odd cents go to the shares that rounding cut the most. Ties go by name, as does the choice between two equally short ways to make up the owner's shortfall.
+- An excess policy's starting point, with its own deductible on top, is met first by the deductibles and gaps beneath it, then by what was paid beneath it, then by loss over its sublimits, and last by the rest of the loss in proportion.
+- Bringing in an excess policy may move a lower policy's payments between items, but never lowers its total.
+- A policy's sublimits may be nested, separate or overlapping in part. If they overlap in part, items under fewer of them are paid first, and the owner may bear more than the least possible.
+- A case is refused if it has an unknown field, a repeated item or policy name, a name in a scope that isn't an item's, a sublimit outside its policy's scope, rulings that disagree, or losses of more than 92,233,720,368,547,758.07 in all.
