@@ -46,6 +46,20 @@ spec fn totals_add_up(settlement: Settlement) -> Bool {
     }
 }
 
+// What's left of each limit, for the next loss, is what was entered less what's paid for this one.
+spec fn limits_carry_forward(case: Case, settlement: Settlement) -> Bool {
+  every at, policy in case.policies {
+    settlement.policies.get(at) is some(settled)
+      and settled.limit_left.units == policy.limit.units - paid_in_all(settlement, at)
+  }
+}
+
+spec fn has_no_other_insurer(case: Case, settlement: Settlement) -> Bool {
+  every insurer, _ in settlement.insurers {
+    any policy in case.policies { policy.insurer == insurer }
+  }
+}
+
 spec fn payment(item: SettledItem, policy: Int) -> Int {
   if item.payments.get(policy) is some(amount) { amount.units } else { 0 }
 }

@@ -29,6 +29,8 @@ pub fn settle(case: Case) -> Settlement {
   }
 
   claim if succeeds { totals_add_up(result) }
+  claim if succeeds { limits_carry_forward(case, result) }
+  claim if succeeds { has_no_other_insurer(case, result) }
 
   case.validate()
 
@@ -64,6 +66,7 @@ fn summarize(case: Case, ledger: Ledger) -> Settlement {
     and ledger.losses.size == case.items.size
   proved require every at, item in case.items { ledger.losses[at] == item.loss.units }
   claim has_every_entry(case, result) and items_add_up(result) and totals_add_up(result)
+  claim limits_carry_forward(case, result) and has_no_other_insurer(case, result)
   claim every at, account in ledger.accounts { shows_account(result, at, account) }
 
   items = List.filled_by(case.items.size, at => SettledItem {
@@ -93,6 +96,10 @@ fn summarize(case: Case, ledger: Ledger) -> Settlement {
 
 fn insurer_totals(policies: [SettledPolicy]) -> Map<Text, Amount> {
   claim every policy in policies { result.has(policy.insurer) }
+  claim every insurer, _ in result {
+    any policy in policies { policy.insurer == insurer }
+  }
+
   claim every insurer, total in result { total.units == paid_by_insurer(policies, insurer) }
 
   var totals = Map<Text, Amount>()
