@@ -100,16 +100,53 @@ pub Mistake is Shown {
   }
 }
 
+// The cases that have to be settled. All others are refused.
+pub spec fn Case.is_valid(self) -> Bool {
+  @items.all_distinct(item => item.name)
+    and @policies.all_distinct(policy => policy.name)
+    and @items.sum(item => item.loss.units) <= Int.max_value()
+    and (every policy in @policies { policy.has_valid_scope(@items) })
+    and clauses.rulings_agree(@rulings)
+    and clauses.rule_on_every_clash(@rulings, @policies)
+}
+
+spec fn Policy.has_valid_scope(self, items: [Item]) -> Bool {
+  (every name in @covers {
+    any item in items { item.name == name }
+  })
+    and every sublimit in @sublimits {
+      every name in sublimit.covers { @covers.has(name) }
+    }
+}
+
 // Fails with the first mistake in the case.
 pub fn Case.validate(self) {
+  claim succeeds == @is_valid()
+  claim never panics
+  claim terminates
+
   var item_names = Set<Text>(), total = 0
-  for item in @items {
+  for at, item in @items {
+    invariant @items[..at].all_distinct(each => each.name)
+    invariant every name: Text {
+      item_names.has(name) == @items[..at].any(each => each.name == name)
+    }
+
+    invariant total == @items[..at].sum(each => each.loss.units)
+
     if not item_names.add(item.name) { fail Mistake.repeated_item(item.name) }
     total = total.checked_add(item.loss.units) else fail Mistake.loss_too_large
   }
 
   var policy_names = Set<Text>()
-  for policy in @policies {
+  for at, policy in @policies {
+    invariant @policies[..at].all_distinct(each => each.name)
+    invariant every name: Text {
+      policy_names.has(name) == @policies[..at].any(each => each.name == name)
+    }
+
+    invariant every each in @policies[..at] { each.has_valid_scope(@items) }
+
     if not policy_names.add(policy.name) { fail Mistake.repeated_policy(policy.name) }
     policy.validate_scope(item_names)
   }
@@ -119,6 +156,11 @@ pub fn Case.validate(self) {
 
 // A misspelled name would leave an item without its cover, or without its sublimit.
 fn Policy.validate_scope(self, item_names: Set<Text>) {
+  claim succeeds
+    == ((every name in @covers { item_names.has(name) }) and every sublimit in @sublimits {
+      every name in sublimit.covers { @covers.has(name) }
+    })
+
   for item in @covers {
     if not item_names.has(item) { fail Mistake.unknown_item(@name, item) }
   }

@@ -22,6 +22,7 @@ pub data SettledPolicy { name: Text, insurer: Text, pays: Amount, limit_left: Am
 
 // Fails with a `cases.Mistake` if the case isn't valid.
 pub fn settle(case: Case) -> Settlement {
+  claim succeeds == case.is_valid()
   claim if succeeds { has_every_entry(case, result) }
   claim if succeeds { items_add_up(result) }
   claim if succeeds {
