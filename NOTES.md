@@ -10,6 +10,7 @@ SPEC.md is a brief, so these were decided without the owner. Each one changes wh
 5. **What if strict shares leave the owner short while an insurer has cover to spare?** The owner comes first, and the shares give way.
 6. **What if the table has no ruling on two clauses that meet?** The case is refused, since a guess would move money between insurers.
 7. **Does an escape clause let a policy off altogether?** No. A ruling only sets the order, so the policy still pays when those ahead of it have run out.
+8. **Does an excess policy pay a deductible or a gap beneath it?** Those meet its starting point first, so as a rule it doesn't. But it pays as much of them as it takes for its items to get what it would pay alone. Say a building loses 49,000 and stock 58,000, and a policy in excess of 50,000 covers both, with a sublimit of 5,000 on the stock. Alone it pays 54,000. If a primary policy pays 39,000 for the building after a deductible of 10,000, the excess policy pays that 10,000 too, or the owner would get only 44,000 for having more insurance. It goes no further than that, so a new policy with a deductible can still lower what several others would have paid between them.
 
 ## Rules that must always hold
 1. For each item, the insurers' payments and the owner's portion add up to its loss, to the cent, and none is negative.
@@ -17,7 +18,7 @@ SPEC.md is a brief, so these were decided without the owner. Each one changes wh
 3. No policy pays for an item that it doesn't cover.
 4. An excess policy pays nothing until the loss reaches the point where its cover begins, and then only for loss above that point. The same goes for a deductible.
 5. A policy that may wait, as an excess policy or by its clause, pays for a loss only when the cover ahead of it for that loss has run out.
-6. The owner isn't left with a loss because of how the insurers divided it. The one exception is under "Other rules", for sublimits that overlap in part.
+6. The owner isn't left with a loss because of how the insurers divided it, and gets no less for a policy's items than that policy would pay alone. The one exception is under "Other rules", for sublimits that overlap in part.
 7. The order in which items and policies are entered changes nobody's payment.
 
 ## Other rules
@@ -27,7 +28,7 @@ SPEC.md is a brief, so these were decided without the owner. Each one changes wh
 - A policy that can't pay all of its shares scales them down in proportion, and the other policies share the rest.
 - Items that have the same policies and sublimits are paid in proportion to their losses.
 - Odd cents go to the shares that rounding cut the most. Ties go by name, as does the choice between two equally short ways to make up the owner's shortfall.
-- An excess policy's starting point, with its own deductible on top, is met first by the deductibles and gaps beneath it, then by what was paid beneath it, then by loss over its sublimits, and last by the rest of the loss in proportion.
+- An excess policy's starting point, with its own deductible on top, is met first by the deductibles and gaps beneath it, then by what was paid beneath it, then by loss over its sublimits, and last by the rest of the loss in proportion. If its items then get less than it would pay alone, counting its own layer and those beneath, it pays the difference out of those deductibles and gaps in proportion, and loss over its sublimits meets that much more of the starting point.
 - Bringing in an excess policy may move a lower policy's payments between items, but never lowers its total.
-- A policy's sublimits may be nested, separate or overlapping in part. If they overlap in part, items under fewer of them are paid first, and the owner may bear more than the least possible.
+- A policy's sublimits may be nested, separate or overlapping in part. If they overlap in part, items under fewer of them are paid first, and the owner may bear more than the least possible, or than with one of the policies alone.
 - A case is refused if it has an unknown field, a repeated item or policy name, a name in a scope that isn't an item's, a sublimit outside its policy's scope, rulings that disagree, or losses of more than 92,233,720,368,547,758.07 in all.

@@ -5,8 +5,8 @@
 // slices. On an item that it doesn't cover, and until its layer is brought in, a policy's floor is
 // the top of the column.
 import ./cases { Case, Item, Policy }
-import ./ledger { Account }
-import ./money { Cents, scale_to_fit }
+import ./ledger { Account, Ledger }
+import ./money { Amount, Cents, scale_to_fit }
 import ./sharing { Slice }
 
 // An amount for each policy and item.
@@ -33,6 +33,9 @@ pub fn payments(case: Case) -> Grid {
     }
 
     paid = pay_above(case, floors, paid)
+    if layer > 0 and lower_floors(case, layer, edit floors, paid) {
+      paid = pay_above(case, floors, paid)
+    }
   }
 
   paid
@@ -55,6 +58,61 @@ fn floors_of(policy: Policy, items: [Item], levels: [List<Cents>]) -> List<Cents
   }
 
   floors
+}
+
+// Cover beneath an excess policy mustn't leave the owner worse off than having none. That happens
+// if its deductibles and gaps met a starting point that loss over sublimits would have met. Moves
+// the floors of each such policy in this layer, and returns whether there was one.
+fn lower_floors(case: Case, layer: Amount, edit floors: Grid, paid: Grid) -> Bool {
+  unpaid = List.filled_by(
+    case.items.size,
+    item => Cents(case.items[item].loss.units - paid.sum(own => own[item])),
+  )
+
+  var any_moved = false
+  for at, policy in case.policies {
+    if policy.excess_of != layer { continue }
+
+    more = shortfall(policy, case.items, unpaid)
+    if more > 0 {
+      floors[at] = floors_to_pay_more(policy, case.items, floors[at], paid[at], unpaid, more)
+      any_moved = true
+    }
+  }
+
+  any_moved
+}
+
+// How much less has been paid for the policy's items than it would pay as the only policy.
+fn shortfall(policy: Policy, items: [Item], unpaid: [Cents]) -> Cents {
+  losses = in_scope(policy, items, items.map(item => Cents(item.loss.units)))
+  within_limits = Account.new(sharing.limit_caps(policy, items), items.size).affordable(losses)
+  alone = min(within_limits.sum(), losses.sum() - policy.loss_below_cover(items))
+  max(alone - (losses.sum() - in_scope(policy, items, unpaid).sum()), 0)
+}
+
+// Lowers the policy's floors into the deductibles and gaps beneath it, until it can pay `more`.
+// They rise as much where it has no cover left, so that its starting point is still met in full.
+fn floors_to_pay_more(
+  policy: Policy,
+  items: [Item],
+  floors: [Cents],
+  paid: [Cents],
+  unpaid: [Cents],
+  more: Cents,
+) -> List<Cents> {
+  var ledger = Ledger.new(paid, [sharing.limit_caps(policy, items)])
+  for item, amount in paid { ledger.pay(0, item, amount) }
+
+  extra = scale_to_fit(ledger.accounts[0].affordable(in_scope(policy, items, unpaid)), more)
+  left_to_owner = List.filled_by(items.size, at => Cents(unpaid[at] - extra[at]))
+  lowered = List.filled_by(items.size, at => Cents(min(floors[at], left_to_owner[at])))
+  floors_of(policy, items, [lowered, left_to_owner])
+}
+
+// Keeps the amounts for the policy's items, and has 0 for the others.
+fn in_scope(policy: Policy, items: [Item], amounts: [Cents]) -> List<Cents> {
+  List.filled_by(items.size, at => if policy.covers.has(items[at].name) { amounts[at] } else { 0 })
 }
 
 fn loss_over_sublimits(policy: Policy, items: [Item], losses: [Cents]) -> List<Cents> {

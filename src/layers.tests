@@ -136,3 +136,37 @@ test "a little cover beneath doesn't cost the owner more than it pays" {
   expect totals([("x", 40), ("y", 90)], [excess]) == [50_00]
   expect totals([("x", 40), ("y", 90)], [policy("A", "x", 2), excess]) == [2_00, 48_00]
 }
+
+// Alone, this pays 49,000 for the building and 5,000 for the stock.
+fn umbrella(name: Str) -> Policy {
+  in_excess_of(50_000, policy(name, "building stock", 140_000, [("stock", 5000)]))
+}
+
+fn fire(policies: [Policy]) -> Grid {
+  payments(case_of(each(Sharing.all), [("building", 49_000), ("stock", 58_000)], policies))
+}
+
+test "an excess policy pays a deductible beneath it, if the owner would else be worse off" {
+  expect fire([umbrella("U")]) == [[49_000_00, 5000_00]]
+  expect fire([with_deductible(10_000, policy("P", "building", 40_000)), umbrella("U")])
+    == [[39_000_00, 0], [10_000_00, 5000_00]]
+}
+
+test "it pays no more of that deductible than it takes to match what it would pay alone" {
+  primary = with_deductible(10_000, policy("P", "building", 40_000))
+  expect fire([primary, policy("S", "stock", 3000), umbrella("U")])
+    == [[39_000_00, 0], [0, 3000_00], [7000_00, 5000_00]]
+  expect fire([primary, policy("S", "stock", 11_000), umbrella("U")])
+    == [[39_000_00, 0], [0, 11_000_00], [0, 5000_00]]
+}
+
+test "two excess policies share what they pay of the deductible beneath them" {
+  primary = with_deductible(10_000, policy("P", "building", 40_000))
+  expect fire([primary, umbrella("U"), umbrella("V")])
+    == [[39_000_00, 0], [2500_00, 5000_00], [2500_00, 5000_00]]
+}
+
+test "an excess policy fills a gap beneath it, if the owner would else be worse off" {
+  lower = in_excess_of(30_000, policy("L", "building", 1000))
+  expect fire([lower, umbrella("U")]) == [[1000_00, 0], [48_000_00, 5000_00]]
+}

@@ -212,19 +212,13 @@ test "excess policies change nothing that the layers beneath them pay in all" (s
   }
 }
 
-// An excess policy doesn't pay a deductible or a gap beneath it, even where alone it would have let
-// loss over its sublimits meet its starting point.
-fn may_pay_less_than_alone(case: Case, terms: Policy) -> Bool {
-  not terms.sublimits.is_empty()
-    and case.policies.any(other => other.excess_of < terms.excess_of and start_of(other) > 0)
-}
-
-test "the owner gets no less than one policy alone would pay" (seed: u64) {
+test "for a policy's items, the owner gets no less than that policy alone would pay" (seed: u64) {
   for drawn in random_cases(seed) {
     case = with_nested_sublimits(drawn)
-    paid = paid_to_owner(case)
+    settlement = settle(case)
     for terms in case.policies {
-      if may_pay_less_than_alone(case, terms) { continue }
+      covered = settlement.items.filter(item => terms.covers.has(item.name))
+      paid = covered.sum(item => item.loss.units - item.owner_bears.units)
       expect paid >= paid_to_owner(Case { ..case, policies: [terms] })
     }
   }
