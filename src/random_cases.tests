@@ -11,6 +11,24 @@ pub fn random_cases(seed: u64, most_items: Int = 5) -> List<Case> {
   List.filled_by(100, _ => random_case(edit rng, most_items))
 }
 
+// The case with each cent made about 1,000.00, so that a wrong share stands out from rounding.
+pub fn scaled_up(take case: Case, seed: u64) -> Case {
+  var rng = random.new(seed)
+  for edit item in case.items { item.loss = roughly(edit rng, item.loss) }
+  for edit terms in case.policies {
+    terms.excess_of = terms.excess_of * 100_000
+    terms.limit = roughly(edit rng, terms.limit)
+    terms.deductible = roughly(edit rng, terms.deductible)
+    for edit sublimit in terms.sublimits { sublimit.limit = roughly(edit rng, sublimit.limit) }
+  }
+
+  case
+}
+
+fn roughly(edit rng: random.Rng, amount: Amount) -> Amount {
+  if amount == 0 { 0 } else { amount * 100_000 + cents(edit rng, 100_000) }
+}
+
 fn random_case(edit rng: random.Rng, most_items: Int) -> Case {
   items = List.filled_by(1 + rng.below(most_items), at => Item {
     name: "item {at}",

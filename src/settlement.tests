@@ -1,7 +1,8 @@
 import random
 import ./cases { Mistake }
-import ./random_cases { random_cases }
-import ./samples { case_of, policy }
+import ./model { Table }
+import ./random_cases { random_cases, scaled_up }
+import ./samples { case_of, in_excess_of, policy, with_deductible }
 
 test "a settlement has each item's payments, and each policy's and insurer's total" {
   policies = [
@@ -149,6 +150,105 @@ test "the owner gets the most that any division among the insurers could give" (
 
     expect paid_to_owner(case) == bounds.min()
   }
+}
+
+// How far a figure may be from the model's, which doesn't round, in cents.
+const rounding = 10.0
+
+// What's paid with this layer as the top one. The higher ones are emptied and not removed, since
+// their scopes decide which items round together.
+fn paid_up_to(take case: Case, layer: Amount) -> Table {
+  for edit terms in case.policies {
+    if terms.excess_of > layer { terms.limit = 0 }
+  }
+
+  items = settle(case).items
+  List.filled_by(case.policies.size, at => items.map(item => model.cents(item.payments[at])))
+}
+
+// Holds each layer to the model, given what was paid beneath it. Returns whether every payment was
+// compared, as it is unless the strict shares have to give way to the owner.
+fn check_against_model(case: Case) -> Bool {
+  var floors: Table = List.filled(case.policies.size, model.losses(case))
+  var beneath: Table = List.filled(case.policies.size, List.filled(case.items.size, 0.0))
+  var compared_all = true
+  for layer in Set.of(case.policies.map(terms => terms.excess_of)).keys().sorted() {
+    for at, terms in case.policies {
+      if terms.excess_of == layer { floors[at] = model.floors_of(case, terms, floors, beneath) }
+    }
+
+    paid = paid_up_to(case, layer)
+    var strict = model.strict_shares(case, layer, floors, beneath)
+    var most = model.most_payable(case, floors)
+    short = List
+      .filled_by(floors.size, at => Size(at))
+      .filter(
+        at => case.policies[at].excess_of == layer
+          and model.shortfall(case, case.policies[at], strict) > 1.0
+      )
+    if not short.is_empty() {
+      // The new floors depend on which payments have moved, and the model doesn't choose those.
+      if model.total(strict) < most - 1.0 {
+        expect model.total(paid) > most - rounding
+        return false
+      }
+
+      for at in short {
+        floors[at] = model.lowered_floors(case, at, floors[at], strict)
+      }
+
+      strict = model.strict_shares(case, layer, floors, strict)
+      most = model.most_payable(case, floors)
+    }
+
+    expect (model.total(paid) - most).abs() < rounding
+    for at, row in paid { expect row.sum() > strict[at].sum() - rounding }
+
+    if model.total(strict) > most - 1.0 {
+      for at, row in paid {
+        for item, amount in row { expect (amount - strict[at][item]).abs() < rounding }
+      }
+    } else {
+      compared_all = false
+    }
+
+    beneath = paid
+  }
+
+  compared_all
+}
+
+test "on one item and any terms, each policy pays the model's share" (seed: u64) {
+  for drawn in random_cases(seed, most_items: 1)[..30] {
+    expect check_against_model(scaled_up(drawn, seed))
+  }
+}
+
+test "on several items and any terms, the shares and the owner's total are the model's" (
+  seed: u64,
+) {
+  drawn = random_cases(seed, most_items: 3)[..30]
+  in_full = drawn.count(case => check_against_model(scaled_up(with_nested_sublimits(case), seed)))
+  expect in_full >= 20
+}
+
+const warehouse: Str = embed "../examples/warehouse.json"
+
+test "the warehouse fire costs the owner what the model says" {
+  case = Case { ..Case.from_json(warehouse), sharing: each(cases.Sharing.all) }
+  _ = check_against_model(case)
+}
+
+test "an excess policy that makes up a shortfall pays what the model says" {
+  policies = [
+    with_deductible(10_000, policy("P", "building", 40_000)),
+    policy("S", "stock", each(0, 3000, 11_000)),
+    in_excess_of(50_000, policy("U", "building stock", 140_000, [("stock", 5000)])),
+  ]
+
+  expect check_against_model(
+    case_of(:by_limits, [("building", 49_000), ("stock", 58_000)], policies)
+  )
 }
 
 // Whether the policy covers the item, and has something left of every limit on it.

@@ -1,0 +1,255 @@
+// A slow model of who pays what, written from NOTES.md. It calls none of the library's code. It
+// works in fractions of a cent, and is for policies whose sublimits nest.
+import ./cases { Case, Policy, Sublimit }
+import ./money { Amount }
+
+// An amount in cents for each item.
+pub type Row = List<F64>
+
+// A row for each policy.
+pub type Table = List<Row>
+
+// An amount below this is what's left of 0 after floating-point arithmetic.
+const dust = 0.001
+
+pub fn cents(amount: Amount) -> F64 { F64(amount.units) }
+
+pub fn total(table: Table) -> F64 { table.sum(row => row.sum()) }
+
+pub fn losses(case: Case) -> Row { case.items.map(item => cents(item.loss)) }
+
+// The row, with 0 for the items that aren't named.
+fn only(case: Case, names: Set<Text>, row: Row) -> Row {
+  List.filled_by(row.size, at => if names.has(case.items[at].name) { row[at] } else { 0.0 })
+}
+
+// A policy's sublimits from the narrowest up, and then its limit.
+fn limits(terms: Policy) -> List<Sublimit> {
+  terms.sublimits.sorted_by(sublimit => sublimit.covers.size)
+    + [Sublimit { covers: terms.covers, limit: terms.limit }]
+}
+
+// Scales down what's asked until it fits each limit, on top of what's been paid.
+fn scaled_down(case: Case, sublimits: [Sublimit], paid: Row, take asked: Row) -> Row {
+  for sublimit in sublimits {
+    left = max(cents(sublimit.limit) - only(case, sublimit.covers, paid).sum(), 0.0)
+    wanted = only(case, sublimit.covers, asked).sum()
+    for at, item in case.items {
+      if wanted > left and sublimit.covers.has(item.name) { asked[at] *= left / wanted }
+    }
+  }
+
+  asked
+}
+
+fn nothing(case: Case) -> Row { List.filled(case.items.size, 0.0) }
+
+fn start(terms: Policy) -> F64 { cents(terms.excess_of) + cents(terms.deductible) }
+
+// How much less has been paid for the policy's items than it would pay if there were no other.
+pub fn shortfall(case: Case, terms: Policy, paid: Table) -> F64 {
+  covered = only(case, terms.covers, losses(case))
+  within_limits = scaled_down(case, limits(terms), nothing(case), covered).sum()
+  alone = min(within_limits, covered.sum() - start(terms))
+  max(alone - paid.sum(row => only(case, terms.covers, row).sum()), 0.0)
+}
+
+// The loss on each item that lies below the policy's cover. `floors` and `paid` are for the layers
+// beneath it.
+pub fn floors_of(case: Case, terms: Policy, floors: Table, paid: Table) -> Row {
+  var gaps_end = nothing(case), payments_end = nothing(case)
+  for item in 0..case.items.size {
+    for payer in 0..paid.size {
+      if paid[payer][item] == 0.0 { continue }
+
+      floor = floors[payer][item]
+      above = List.filled_by(paid.size, at => if floors[at][item] >= floor {
+        paid[at][item]
+      } else {
+        0.0
+      })
+
+      gaps_end[item] = max(gaps_end[item], floor)
+      payments_end[item] = max(payments_end[item], floor + above.sum())
+    }
+  }
+
+  loss = losses(case)
+  payable = scaled_down(case, limits(terms)[..terms.sublimits.size], nothing(case), loss)
+  over_sublimits = List.filled_by(loss.size, at => loss[at] - payable[at])
+
+  meet_start(case, terms, [gaps_end, payments_end, over_sublimits, loss])
+}
+
+// The floors that let this policy make up its shortfall, out of what's unpaid in proportion.
+pub fn lowered_floors(case: Case, policy: Size, floors: Row, paid: Table) -> Row {
+  terms = case.policies[policy]
+  unpaid = List.filled_by(floors.size, at => losses(case)[at] - paid.sum(row => row[at]))
+  payable = scaled_down(case, limits(terms), paid[policy], only(case, terms.covers, unpaid))
+  fraction = shortfall(case, terms, paid) / payable.sum()
+  left = List.filled_by(floors.size, at => unpaid[at] - payable[at] * fraction)
+  kept = List.filled_by(floors.size, at => min(floors[at], left[at]))
+  meet_start(case, terms, [kept, left])
+}
+
+// Fills the policy's items in proportion up to each level in turn, until its starting point is met.
+fn meet_start(case: Case, terms: Policy, levels: [Row]) -> Row {
+  loss = losses(case)
+  var below = nothing(case)
+  for level in levels {
+    room =
+      only(case, terms.covers, List.filled_by(loss.size, at => max(level[at] - below[at], 0.0)))
+    fraction = min((start(terms) - below.sum()) / max(room.sum(), dust), 1.0)
+    for at in 0..loss.size { below[at] = min(below[at] + room[at] * fraction, loss[at]) }
+  }
+
+  List.filled_by(loss.size, at => if terms.covers.has(case.items[at].name) {
+    below[at]
+  } else {
+    loss[at]
+  })
+}
+
+// The floors on an item and its loss, from the bottom up.
+fn heights(case: Case, floors: Table, item: Size) -> Row {
+  var found = floors.map(row => row[item]) + [losses(case)[item]]
+  found.sort_by(height => height)
+  found.dedup()
+  found
+}
+
+// Each way to choose a height on every item gives a bound: the loss above those heights, plus the
+// cover that the policies have for what's below. By the max-flow min-cut theorem, the insurers can
+// pay the lowest such bound.
+pub fn most_payable(case: Case, floors: Table) -> F64 {
+  var choices: List<Row> = [[]]
+  for item in 0..case.items.size {
+    choices =
+      choices.flat_map(chosen => heights(case, floors, item).map(height => chosen + [height]))
+  }
+
+  endless = 1e12
+  bounds = choices.map(chosen => {
+    var bound = losses(case).sum() - chosen.sum()
+    for at, terms in case.policies {
+      asked = List.filled_by(chosen.size, item => if floors[at][item] < chosen[item] {
+        endless
+      } else {
+        0.0
+      })
+
+      bound += scaled_down(case, limits(terms), nothing(case), asked).sum()
+    }
+
+    bound
+  })
+
+  bounds.min_by(bound => bound) else panic("there's always a choice")
+}
+
+// Loss on one item that the layers beneath haven't paid, and the policies in a layer that cover it.
+data Stretch { item: Size, unpaid: F64, policies: List<Size> }
+
+// What the layer pays by strict shares, with no payment moved, on top of what's paid beneath it.
+pub fn strict_shares(case: Case, layer: Amount, floors: Table, beneath: Table) -> Table {
+  var stretches = List<Stretch>()
+  for item in 0..case.items.size {
+    var filled = 0.0
+    cuts = heights(case, floors, item)
+    for cut in 1..cuts.size {
+      reaching =
+        List.filled_by(floors.size, at => Size(at)).filter(at => floors[at][item] < cuts[cut])
+      size = cuts[cut] - cuts[cut - 1]
+      taken = min(reaching.sum(at => beneath[at][item]) - filled, size)
+      filled += taken
+      stretches.push(Stretch {
+        item,
+        unpaid: size - taken,
+        policies: reaching.filter(
+          at => case.policies[at].excess_of == layer and has_room(case, beneath, at, item)
+        ),
+      })
+    }
+  }
+
+  var paid = copy beneath
+  for count in 1..=case.policies.size {
+    share(case, stretches.filter(stretch => stretch.policies.size == count), edit paid)
+  }
+
+  paid
+}
+
+fn has_room(case: Case, paid: Table, policy: Size, item: Size) -> Bool {
+  limits(case.policies[policy]).all(
+    sublimit => not sublimit.covers.has(case.items[item].name)
+      or only(case, sublimit.covers, paid[policy]).sum() < cents(sublimit.limit) - dust
+  )
+}
+
+// Those that can't pay all of their shares pay what they can, and the rest is shared afresh.
+fn share(case: Case, take stretches: List<Stretch>, edit paid: Table) {
+  loop {
+    shares = stretches.map(stretch => shares_of(case, paid, stretch))
+    asked: Table = List.filled_by(paid.size, policy => {
+      var row = nothing(case)
+      for at, stretch in stretches { row[stretch.item] += shares[at][policy] }
+      row
+    })
+
+    able: Table = List.filled_by(
+      paid.size,
+      at => scaled_down(case, limits(case.policies[at]), paid[at], asked[at]),
+    )
+    is_short = List.filled_by(paid.size, at => able[at].sum() < asked[at].sum() - dust)
+    is_last_round = not is_short.has(true)
+    for at, edit stretch in stretches {
+      for policy, amount in shares[at] {
+        if amount > 0.0 and (is_last_round or is_short[policy]) {
+          payment = amount * able[policy][stretch.item] / asked[policy][stretch.item]
+          paid[policy][stretch.item] += payment
+          stretch.unpaid -= payment
+        }
+      }
+    }
+
+    if is_last_round { return }
+  }
+}
+
+// Each policy's share of what's unpaid.
+fn shares_of(case: Case, paid: Table, stretch: Stretch) -> List<F64> {
+  able = stretch.policies.filter(at => has_room(case, paid, at, stretch.item))
+  clauses = able.map(at => Text(case.policies[at].clause))
+  weights = List.filled_by(paid.size, at => {
+    terms = case.policies[at]
+    if not able.has(at) or waits(case, clauses, terms.clause) { return 0.0 }
+    if case.sharing == :equal_shares { return 1.0 }
+
+    on_item = limits(terms).filter(sublimit => sublimit.covers.has(case.items[stretch.item].name))
+    cents(on_item.map(sublimit => sublimit.limit).min() else panic("it covers the item"))
+  })
+
+  weights.map(weight => stretch.unpaid * weight / max(weights.sum(), dust))
+}
+
+fn waits(case: Case, clauses: [Text], clause: Str) -> Bool {
+  clauses.any(
+    other => behind(case, clauses, other).has(clause)
+      and not behind(case, clauses, clause).has(other)
+  )
+}
+
+// The clause, and those of `clauses` that a chain of rulings on them puts behind it.
+fn behind(case: Case, clauses: [Text], clause: Str) -> Set<Text> {
+  var found = Set.of([Text(clause)])
+  for _ in clauses {
+    for ruling in case.rulings {
+      if ruling is :in_order(first, second) and found.has(first) and clauses.has(second) {
+        _ = found.add(second)
+      }
+    }
+  }
+
+  found
+}
