@@ -5,6 +5,8 @@ import ./cases { Case, Mistake, Policy, Ruling }
 // layer pays. Within it, a policy waits if the rulings put another ahead of it, directly or by way
 // of a third. But rulings that go in a circle cancel out, so someone always pays.
 pub fn first_to_pay(case: Case, able: [Size]) -> List<Size> {
+  claim every policy in result { able.has(policy) }
+
   lowest = able.map(policy => case.policies[policy].excess_of).min()
   layer = able.filter(policy => case.policies[policy].excess_of == lowest)
   clauses = Set.of(layer.map(policy => case.policies[policy].clause)).keys()

@@ -10,6 +10,11 @@ pub spec fn total_under(covers: [Bool], amounts: [Int]) -> Int {
   range_list(0, amounts.size).sum(at => if covers.get(at) == true { amounts[at] } else { 0 })
 }
 
+spec fn total_from(covers: [Bool], amounts: [Int], first: Int) -> Int {
+  range_list(max(first, 0), amounts.size)
+    .sum(at => if covers.get(at) == true { amounts[at] } else { 0 })
+}
+
 // One policy's payments. `paid` has an entry for each part, and `left` has one for each cap.
 pub type Account {
   pub readonly caps: List<Cap>,
@@ -45,44 +50,94 @@ pub fn Account.room(self, part: Size, wanted: Cents) -> Cents {
   room
 }
 
-pub fn Account.has_room(self, part: Size) -> Bool { @room(part, 1) > 0 }
+// Whether every cap on this part has something left.
+pub spec fn Account.is_open(self, part: Int) -> Bool {
+  every at, cap in @caps { cap.covers.get(part) != true or @left[at] > 0 }
+}
+
+pub fn Account.has_room(self, part: Size) -> Bool {
+  claim result == @is_open(part)
+
+  @room(part, 1) > 0
+}
 
 // Adds `change` to what the policy pays for a part.
 fn Account.adjust(edit self, part: Size, change: Int) {
-  proved require part < @paid.size and @paid[part] + change >= 0
+  proved require part < @paid.size and 0 <= @paid[part] + change <= Int.max_value()
   proved require every at, cap in @caps {
     if cap.covers[part] { change <= @left[at] }
   }
 
   claim @caps == old @caps
   claim @paid == (old @paid).with_item_at(part, (old @paid)[part] + change)
+  claim every at, cap in @caps {
+    @left[at] == (old @left)[at] - if cap.covers[part] { change } else { 0 }
+  }
+
+  claim never panics
+
+  prove every cap in @caps {
+    if cap.covers[part] { @paid[part] <= total_under(cap.covers, @paid) }
+  }
 
   for at, cap in @caps {
+    invariant @left.size == @caps.size
+    invariant every i, each in @caps {
+      @left[i] == (old @left)[i] - if i < at and each.covers[part] { change } else { 0 }
+    }
+
     if cap.covers[part] { @left[at] -= change }
   }
 
   @paid[part] += change
 }
 
+// Whether all of these amounts together fit in what's left of every cap.
+pub spec fn Account.can_pay(self, amounts: [Cents]) -> Bool {
+  amounts.size == @paid.size
+    and every at, cap in @caps { total_under(cap.covers, amounts) <= @left[at] }
+}
+
+// Whether the policy has room for something on each part that it's asked to pay for.
+pub spec fn Account.is_open_to(self, amounts: [Cents]) -> Bool {
+  every part, amount in amounts { amount == 0 or @is_open(part) }
+}
+
 // Scales down the amounts under each cap in turn, until they all fit in what's left of it.
 pub fn Account.affordable(self, asked: [Cents]) -> List<Cents> {
+  require asked.size == @paid.size
+  claim @can_pay(result)
+  claim every part, amount in result { amount <= asked[part] }
+  claim if @is_open_to(asked) and asked.sum() > 0 { result.sum() > 0 }
+
   var amounts: List<Cents> = asked
   for at, cap in @caps {
-    parts = covered_parts(cap)
-    scaled = scale_to_fit(parts.map(part => amounts[part]), @left[at])
-    for index, part in parts { amounts[part] = scaled[index] }
+    invariant amounts.size == asked.size and every part, amount in amounts { amount <= asked[part] }
+    invariant every done in 0..at { total_under(@caps[done].covers, amounts) <= @left[done] }
+    invariant if @is_open_to(asked) and asked.sum() > 0 { amounts.sum() > 0 }
+
+    spec before = amounts
+    amounts = scale_under(cap.covers, amounts, @left[at])
+    prove every done in 0..at {
+      total_under(@caps[done].covers, amounts) <= total_under(@caps[done].covers, before)
+    }
   }
 
   amounts
 }
 
-fn covered_parts(cap: Cap) -> List<Size> {
-  var parts = List<Size>()
-  for part, is_covered in cap.covers {
-    if is_covered { parts.push(part) }
+// Scales down the amounts for the covered parts, if they come to more than `most`.
+fn scale_under(covers: [Bool], amounts: [Cents], most: Cents) -> List<Cents> {
+  require covers.size == amounts.size
+  claim result.size == amounts.size
+  claim total_under(covers, result) == min(total_under(covers, amounts), most)
+  claim every part, amount in result {
+    amount <= amounts[part] and (covers[part] or amount == amounts[part])
   }
 
-  parts
+  under = List.filled_by(amounts.size, part => Cents(if covers[part] { amounts[part] } else { 0 }))
+  scaled = scale_to_fit(under, most)
+  List.filled_by(amounts.size, part => if covers[part] { scaled[part] } else { amounts[part] })
 }
 
 // `losses` and `unpaid` have an entry for each part, and `accounts` has one for each policy.
@@ -109,18 +164,75 @@ pub spec fn Ledger.has_caps(self, caps: [List<Cap>]) -> Bool {
   @accounts.size == caps.size and every policy, own in caps { @accounts[policy].caps == own }
 }
 
+// Whether these amounts fit in the policy's caps, and in what's unpaid of each part.
+pub spec fn Ledger.can_pay(self, policy: Int, amounts: [Cents]) -> Bool {
+  @accounts.get(policy) is some(account)
+    and account.can_pay(amounts)
+    and every part, amount in amounts { amount <= @unpaid[part] }
+}
+
+// Whether the two differ at most in what has been paid.
+pub spec fn Ledger.has_terms_of(self, other: Ledger) -> Bool {
+  @losses == other.losses
+    and @accounts.size == other.accounts.size
+    and every policy, account in @accounts { account.caps == other.accounts[policy].caps }
+}
+
+// Whether the two differ at most in what this policy has paid.
+pub spec fn Ledger.differs_only_in(self, policy: Int, other: Ledger) -> Bool {
+  @has_terms_of(other)
+    and every at, account in @accounts { at == policy or identical(account, other.accounts[at]) }
+}
+
 // Has a policy pay as much of `wanted` as its caps allow and the part still needs, and returns
 // that.
 pub fn Ledger.pay_up_to(edit self, policy: Size, part: Size, wanted: Cents) -> Cents {
   require policy < @accounts.size and part < @losses.size
-  claim @losses == old @losses and @has_caps((old @accounts).map(account => account.caps))
-  claim result == (old @accounts)[policy].room(part, min(wanted, (old @unpaid)[part]))
+  spec before = (old @accounts)[policy]
+  claim @differs_only_in(policy, old self)
+  claim result == before.room(part, min(wanted, (old @unpaid)[part]))
   claim @unpaid == (old @unpaid).with_item_at(part, (old @unpaid)[part] - result)
+  claim @accounts[policy].paid == before.paid.with_item_at(part, before.paid[part] + result)
+  claim every at, cap in before.caps {
+    @accounts[policy].left[at] == before.left[at] - if cap.covers[part] { result } else { 0 }
+  }
 
   amount = @accounts[policy].room(part, min(wanted, @unpaid[part]))
   @accounts[policy].adjust(part, amount)
   @unpaid[part] -= amount
   amount
+}
+
+// Has a policy pay these amounts in full.
+pub fn Ledger.pay_each(edit self, policy: Size, amounts: [Cents]) {
+  proved require @can_pay(policy, amounts)
+  claim never panics
+  claim @differs_only_in(policy, old self)
+  claim every part, amount in amounts {
+    @unpaid[part] == (old @unpaid)[part] - amount
+      and @accounts[policy].paid[part] == (old @accounts)[policy].paid[part] + amount
+  }
+
+  for part, amount in amounts {
+    invariant @differs_only_in(policy, old self)
+    invariant every at in 0..amounts.size {
+      done = if at < part { amounts[at] } else { 0 }
+      @unpaid[at] == (old @unpaid)[at] - done
+        and @accounts[policy].paid[at] == (old @accounts)[policy].paid[at] + done
+    }
+
+    invariant every at, cap in @accounts[policy].caps {
+      total_from(cap.covers, amounts, part) <= @accounts[policy].left[at]
+    }
+
+    prove every cap in @accounts[policy].caps {
+      total_from(cap.covers, amounts, part)
+          == total_from(cap.covers, amounts, part + 1) + (if cap.covers[part] { amount } else { 0 })
+        and total_from(cap.covers, amounts, part + 1) >= 0
+    }
+
+    if amount > 0 { _ = @pay_up_to(policy, part, amount) }
+  }
 }
 
 // Like `pay_up_to`, for an amount that the caller knows will fit.
@@ -135,12 +247,15 @@ pub fn Ledger.pay(edit self, policy: Size, part: Size, amount: Cents) {
 // Shifts up to `wanted` of a policy's payment from one part to another, and returns how much moved.
 pub fn Ledger.move_up_to(edit self, policy: Size, from: Size, to: Size, wanted: Cents) -> Cents {
   require policy < @accounts.size and from < @losses.size and to < @losses.size
+  claim never panics
+  claim @differs_only_in(policy, old self)
 
   taken = min(wanted, @accounts[policy].paid[from])
   @accounts[policy].adjust(from, -taken)
   @unpaid[from] += taken
 
   moved = @pay_up_to(policy, to, taken)
-  @pay(policy, from, taken - moved)
+  @accounts[policy].adjust(from, taken - moved)
+  @unpaid[from] -= taken - moved
   moved
 }

@@ -23,7 +23,7 @@ test "amounts are scaled down to each cap in proportion" {
 
 test "a move stops at a sublimit, and the rest stays where it was" {
   var ledger = sample_ledger()
-  ledger.pay(0, 2, 100)
+  ledger.pay_each(0, [0, 0, 100])
   expect ledger.move_up_to(0, 2, 1, 45) == 30
   expect ledger.accounts[0].paid == [0, 30, 70]
 }

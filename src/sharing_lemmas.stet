@@ -1,0 +1,40 @@
+// What the proofs about sharing say of the shares that policies are asked for.
+part of sharing
+
+spec fn amount_at(amounts: [Cents], part: Int) -> Int { amounts.get(part) else 0 }
+
+spec fn has_rows(asked: [List<Cents>], slice_count: Int) -> Bool {
+  every amounts in asked { amounts.size == 0 or amounts.size == slice_count }
+}
+
+// What the policies from `first` on are asked to pay for one slice.
+spec fn asked_for(asked: [List<Cents>], part: Int, first: Int) -> Int {
+  asked[first.clamp(0, asked.size)..].sum(amounts => amount_at(amounts, part))
+}
+
+// The policies from `first` on are asked only where they have room, and for no more than is unpaid.
+spec fn may_ask(ledger: Ledger, asked: [List<Cents>], first: Int) -> Bool {
+  asked.size == ledger.accounts.size
+    and has_rows(asked, ledger.losses.size)
+    and (every part, unpaid in ledger.unpaid { asked_for(asked, part, first) <= unpaid })
+    and every policy, amounts in asked {
+      policy < first or ledger.accounts[policy].is_open_to(amounts)
+    }
+}
+
+spec fn can_all_pay(ledger: Ledger, asked: [List<Cents>], count: Int) -> Bool {
+  every policy, amounts in asked {
+    policy >= count
+      or amounts.size == 0
+      or (ledger.accounts.get(policy) is some(account) and account.can_pay(amounts))
+  }
+}
+
+proof fn first_request(ledger: Ledger, asked: [List<Cents>], policy: Int) {
+  require 0 <= policy < asked.size
+  claim every part in 0..ledger.unpaid.size {
+    asked_for(asked, part, policy)
+        == amount_at(asked[policy], part) + asked_for(asked, part, policy + 1)
+      and asked_for(asked, part, policy + 1) >= 0
+  }
+}
