@@ -1,11 +1,40 @@
 // Decides who pays first, when policies' clauses each say that another should.
+part clause_lemmas
+
 import ./cases { Case, Mistake, Policy, Ruling }
+
+// Whether `later` has to wait for `first`, by their layers or by a ruling on their clauses.
+pub spec fn is_ahead_of(first: Policy, later: Policy, rulings: [Ruling]) -> Bool {
+  first.excess_of < later.excess_of
+    or (first.excess_of == later.excess_of and is_ruled_ahead(rulings, first.clause, later.clause))
+}
+
+// Whether a ruling puts `first` ahead of `later`, and no circle of rulings cancels it. There's no
+// circle if `later` and all the clauses behind it make a set that `first` isn't in.
+spec fn is_ruled_ahead(rulings: [Ruling], first: Str, later: Str) -> Bool {
+  (any ruling in rulings { puts_ahead(ruling, first, later) }) and any behind: Set<Text> {
+    behind.has(later) and not behind.has(first) and has_all_behind(behind, rulings)
+  }
+}
+
+// Whether each clause that's ruled to be behind one in the set is in it too.
+spec fn has_all_behind(clauses: Set<Text>, rulings: [Ruling]) -> Bool {
+  every ruling in rulings {
+    if ruling is :in_order(first, later) and clauses.has(first) { clauses.has(later) }
+  }
+}
 
 // Picks the policies that pay now, from those that still have cover for a loss. Only the lowest
 // layer pays. Within it, a policy waits if the rulings put another ahead of it, directly or by way
 // of a third. But rulings that go in a circle cancel out, so someone always pays.
 pub fn first_to_pay(case: Case, able: [Size]) -> List<Size> {
+  claim result.is_empty() == able.is_empty()
   claim every policy in result { able.has(policy) }
+  claim every policy in result {
+    every other in able {
+      not is_ahead_of(case.policies[other], case.policies[policy], case.rulings)
+    }
+  }
 
   lowest = able.map(policy => case.policies[policy].excess_of).min()
   layer = able.filter(policy => case.policies[policy].excess_of == lowest)
@@ -14,13 +43,53 @@ pub fn first_to_pay(case: Case, able: [Size]) -> List<Size> {
 
   var paying = Set<Text>()
   for at, clause in clauses {
+    invariant every name in paying {
+      any index, each in clauses { each == name and not is_behind_another(ahead, index) }
+    }
+
+    invariant every index in 0..at {
+      is_behind_another(ahead, index) or paying.has(clauses[index])
+    }
+
     if not waits(ahead, at) { paying.add(clause) }
+  }
+
+  prove every other in able {
+    lowest is some(least) and least <= case.policies[other].excess_of
+  }
+
+  prove every other in layer { clauses.has(case.policies[other].clause) }
+  prove every b, later in clauses {
+    every a, first in clauses {
+      if is_ruled_ahead(case.rulings, first, later) {
+        leads(ahead, a, b) and not leads(ahead, b, a)
+      }
+    }
+  }
+
+  prove every name in paying {
+    every first in clauses { not is_ruled_ahead(case.rulings, first, name) }
+  }
+
+  prove every name in paying {
+    every other in layer {
+      not is_ruled_ahead(case.rulings, case.policies[other].clause, name)
+    }
+  }
+
+  spec front = foremost(ahead, clauses.size)
+  prove if not able.is_empty() { not layer.is_empty() }
+  prove if not able.is_empty() { clauses.size > 0 and paying.has(clauses[front]) }
+  prove if not able.is_empty() {
+    any policy in layer { case.policies[policy].clause == clauses[front] }
   }
 
   layer.filter(policy => paying.has(case.policies[policy].clause))
 }
 
 fn waits(ahead: [List<Bool>], clause: Size) -> Bool {
+  claim result == is_behind_another(ahead, clause)
+
   for other in 0..ahead.size {
     if ahead[other][clause] and not ahead[clause][other] { return true }
   }
@@ -30,8 +99,16 @@ fn waits(ahead: [List<Bool>], clause: Size) -> Bool {
 
 // In the result, `[a][b]` says whether a chain of rulings on these clauses puts a ahead of b.
 fn chains_of_rulings(rulings: [Ruling], clauses: [Text]) -> List<List<Bool>> {
+  proved require clauses.all_distinct(clause => clause)
+  claim is_square(result, clauses.size) and joins_chains(result, clauses.size)
+  claim has_each_ruling(result, rulings, clauses) and has_only_chains(result, rulings, clauses)
+
   var ahead = List.filled(clauses.size, List.filled(clauses.size, false))
-  for ruling in rulings {
+  for at, ruling in rulings {
+    invariant is_square(ahead, clauses.size)
+    invariant has_each_ruling(ahead, rulings[..at], clauses)
+      and has_only_chains(ahead, rulings, clauses)
+
     if ruling is :in_order(first, second)
         and clauses.find(first) is some(a)
         and clauses.find(second) is some(b) {
@@ -40,14 +117,29 @@ fn chains_of_rulings(rulings: [Ruling], clauses: [Text]) -> List<List<Bool>> {
   }
 
   for middle in 0..clauses.size {
-    for a in 0..clauses.size {
-      for b in 0..clauses.size {
-        if ahead[a][middle] and ahead[middle][b] { ahead[a][b] = true }
-      }
-    }
+    invariant is_square(ahead, clauses.size) and joins_chains(ahead, middle)
+    invariant has_each_ruling(ahead, rulings, clauses) and has_only_chains(ahead, rulings, clauses)
+
+    join_chains_at(edit ahead, middle)
   }
 
   ahead
+}
+
+// Puts each clause that's ahead of `middle` ahead of those that are behind it.
+fn join_chains_at(edit ahead: List<List<Bool>>, middle: Size) {
+  proved require is_square(ahead, ahead.size) and middle < ahead.size
+  claim is_joined_at(ahead, old ahead, middle, (old ahead).size, 0)
+
+  for a in 0..ahead.size {
+    invariant is_joined_at(ahead, old ahead, middle, a, 0)
+
+    for b in 0..ahead.size {
+      invariant is_joined_at(ahead, old ahead, middle, a, b)
+
+      if ahead[a][middle] and ahead[middle][b] { ahead[a][b] = true }
+    }
+  }
 }
 
 spec fn puts_ahead(ruling: Ruling, first: Str, second: Str) -> Bool {
@@ -119,18 +211,6 @@ pub fn validate(rulings: [Ruling], policies: [Policy]) {
       }
     }
   }
-}
-
-spec fn is_recorded(outcomes: Map<(Text, Text), Text?>, ruling: Ruling) -> Bool {
-  match ruling {
-    :in_order(one, other) =>
-      one != other and outcomes.get(pair_of(one, other)) is some(some(first)) and first == one
-    :together(one, other) => outcomes.get(pair_of(one, other)) is some(none)
-  }
-}
-
-spec fn is_ruled(outcomes: Map<(Text, Text), Text?>, one: Policy, other: Policy) -> Bool {
-  not do_clash(one, other) or outcomes.has(pair_of(one.clause, other.clause))
 }
 
 fn do_clash(one: Policy, other: Policy) -> Bool {
