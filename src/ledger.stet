@@ -5,6 +5,23 @@ import ./money { Cents, scale_to_fit }
 // The most that a policy pays for some of the parts together: its limit, or a sublimit.
 pub data Cap { covers: List<Bool>, most: Cents }
 
+pub spec fn Cap.is_on(self, part: Int) -> Bool { @covers.get(part) == true }
+
+pub spec fn Cap.is_inside(self, other: Cap) -> Bool {
+  every part, is_covered in @covers { not is_covered or other.is_on(part) }
+}
+
+// Whether any two caps that have a part in common are one inside the other.
+pub spec fn caps_nest(caps: [Cap]) -> Bool {
+  every one in caps {
+    every other in caps {
+      one.is_inside(other)
+        or other.is_inside(one)
+        or every part, is_covered in one.covers { not is_covered or not other.is_on(part) }
+    }
+  }
+}
+
 // The total of the amounts whose parts are covered.
 pub spec fn total_under(covers: [Bool], amounts: [Int]) -> Int {
   range_list(0, amounts.size).sum(at => if covers.get(at) == true { amounts[at] } else { 0 })
@@ -52,13 +69,31 @@ pub fn Account.room(self, part: Size, wanted: Cents) -> Cents {
 
 // Whether every cap on this part has something left.
 pub spec fn Account.is_open(self, part: Int) -> Bool {
-  every at, cap in @caps { cap.covers.get(part) != true or @left[at] > 0 }
+  every at, cap in @caps { not cap.is_on(part) or @left[at] > 0 }
 }
 
 pub fn Account.has_room(self, part: Size) -> Bool {
   claim result == @is_open(part)
 
   @room(part, 1) > 0
+}
+
+// Whether this is `before`, with `amount` of its payment moved from one part to another.
+pub spec fn Account.has_moved(self, amount: Int, from: Int, to: Int, before: Account) -> Bool {
+  @caps == before.caps
+    and @paid.size == before.paid.size
+    and (every part, paid in @paid {
+      paid
+        == before.paid[part]
+          + (if part == to { amount } else { 0 })
+          - (if part == from { amount } else { 0 })
+    })
+    and every at, cap in @caps {
+      @left[at]
+        == before.left[at]
+          + (if cap.is_on(from) { amount } else { 0 })
+          - (if cap.is_on(to) { amount } else { 0 })
+    }
 }
 
 // Adds `change` to what the policy pays for a part.
@@ -178,6 +213,24 @@ pub spec fn Ledger.has_terms_of(self, other: Ledger) -> Bool {
     and every policy, account in @accounts { account.caps == other.accounts[policy].caps }
 }
 
+// Whether no cap has more left than it had in `earlier`, and no part has more unpaid.
+pub spec fn Ledger.has_only_added_to(self, earlier: Ledger) -> Bool {
+  @has_terms_of(earlier)
+    and (every part, unpaid in @unpaid { unpaid <= earlier.unpaid[part] })
+    and every policy, account in @accounts {
+      every at, left in account.left { left <= earlier.accounts[policy].left[at] }
+    }
+}
+
+// Whether each policy that had no room for a part in `earlier` still has none.
+pub spec fn Ledger.has_reopened_nothing(self, earlier: Ledger) -> Bool {
+  @has_terms_of(earlier) and every policy, account in @accounts {
+    every part in 0..@losses.size {
+      earlier.accounts[policy].is_open(part) or not account.is_open(part)
+    }
+  }
+}
+
 // Whether the two differ at most in what this policy has paid.
 pub spec fn Ledger.differs_only_in(self, policy: Int, other: Ledger) -> Bool {
   @has_terms_of(other)
@@ -207,14 +260,14 @@ pub fn Ledger.pay_up_to(edit self, policy: Size, part: Size, wanted: Cents) -> C
 pub fn Ledger.pay_each(edit self, policy: Size, amounts: [Cents]) {
   proved require @can_pay(policy, amounts)
   claim never panics
-  claim @differs_only_in(policy, old self)
+  claim @differs_only_in(policy, old self) and @has_only_added_to(old self)
   claim every part, amount in amounts {
     @unpaid[part] == (old @unpaid)[part] - amount
       and @accounts[policy].paid[part] == (old @accounts)[policy].paid[part] + amount
   }
 
   for part, amount in amounts {
-    invariant @differs_only_in(policy, old self)
+    invariant @differs_only_in(policy, old self) and @has_only_added_to(old self)
     invariant every at in 0..amounts.size {
       done = if at < part { amounts[at] } else { 0 }
       @unpaid[at] == (old @unpaid)[at] - done
@@ -248,7 +301,18 @@ pub fn Ledger.pay(edit self, policy: Size, part: Size, amount: Cents) {
 pub fn Ledger.move_up_to(edit self, policy: Size, from: Size, to: Size, wanted: Cents) -> Cents {
   require policy < @accounts.size and from < @losses.size and to < @losses.size
   claim never panics
-  claim @differs_only_in(policy, old self)
+  claim @differs_only_in(policy, old self) and @unpaid.sum() == (old @unpaid).sum()
+  claim @accounts[policy].has_moved(result, from, to, (old @accounts)[policy])
+  claim from == to or @unpaid[from] == (old @unpaid)[from] + result
+
+  // Something moves, unless a cap that's only on `to` is spent.
+  spec before = (old @accounts)[policy]
+  claim result <= wanted
+  claim if result == 0 and min(wanted, min(before.paid[from], (old @unpaid)[to])) > 0 {
+    any at, cap in before.caps {
+      cap.is_on(to) and not cap.is_on(from) and before.left[at] == 0
+    }
+  }
 
   taken = min(wanted, @accounts[policy].paid[from])
   @accounts[policy].adjust(from, -taken)

@@ -3,9 +3,9 @@ part sharing_lemmas
 
 import ./cases { Case, Item, Policy, Sublimit }
 import ./clauses
-import ./ledger { Cap, Ledger }
+import ./ledger { Cap, Ledger, caps_nest }
 import ./money { Cents, split }
-import ./reapportion
+import ./reapportion { has_no_cover_to_spare, has_run_out, open_overlapping_caps, says_which_nest }
 
 // A stretch of one item's loss that the same policies may pay.
 pub data Slice { item: Size, size: Cents, policies: List<Size> }
@@ -13,8 +13,34 @@ pub data Slice { item: Size, size: Cents, policies: List<Size> }
 // Each policy's share of each slice. The list is empty for a policy that's asked for nothing.
 type Requests = List<List<Cents>>
 
+// Whether these caps are the policy's limit and its sublimits, and nothing else.
+pub spec fn are_limit_caps(caps: [Cap], policy: Policy, items: [Item]) -> Bool {
+  (any cap in caps { is_limit_cap(cap, policy, items) })
+    and (every sublimit in policy.sublimits {
+      any cap in caps { is_sublimit_cap(cap, sublimit, items) }
+    })
+    and every cap in caps {
+      is_limit_cap(cap, policy, items)
+        or any sublimit in policy.sublimits { is_sublimit_cap(cap, sublimit, items) }
+    }
+}
+
+pub spec fn is_limit_cap(cap: Cap, policy: Policy, items: [Item]) -> Bool {
+  cap.most == policy.limit.units
+    and cap.covers.size == items.size
+    and every is_covered in cap.covers { is_covered }
+}
+
+pub spec fn is_sublimit_cap(cap: Cap, sublimit: Sublimit, items: [Item]) -> Bool {
+  cap.most == sublimit.limit.units
+    and cap.covers.size == items.size
+    and every at, item in items { cap.covers[at] == sublimit.covers.has(item.name) }
+}
+
 // The policy's sublimits and its limit, as caps on these items.
 pub fn limit_caps(policy: Policy, items: [Item]) -> List<Cap> {
+  claim are_limit_caps(result, policy, items)
+
   limit = Cap { covers: List.filled(items.size, true), most: policy.limit.units }
   sublimit_caps(policy, items) + [limit]
 }
@@ -22,6 +48,14 @@ pub fn limit_caps(policy: Policy, items: [Item]) -> List<Cap> {
 // The narrowest comes first, so that amounts are scaled down to it before they compete for a wider
 // one. The rest of the key keeps the order of entry from mattering.
 pub fn sublimit_caps(policy: Policy, items: [Item]) -> List<Cap> {
+  claim every sublimit in policy.sublimits {
+    any cap in result { is_sublimit_cap(cap, sublimit, items) }
+  }
+
+  claim every cap in result {
+    any sublimit in policy.sublimits { is_sublimit_cap(cap, sublimit, items) }
+  }
+
   sorted = policy.sublimits.sorted_by(
     sublimit => (sublimit.covers.size, sublimit.covers.keys().sorted(), sublimit.limit)
   )
@@ -31,23 +65,100 @@ pub fn sublimit_caps(policy: Policy, items: [Item]) -> List<Cap> {
   })
 }
 
+// The item that each slice is part of.
+pub spec fn items_of(slices: [Slice], items: [Item]) -> [Item] {
+  slices.map(slice => items.get(slice.item) else Item { name: "none", loss: 0 })
+}
+
+// Whether the ledger's parts are the slices, and its accounts are the case's policies.
+pub spec fn is_ledger_for(ledger: Ledger, case: Case, slices: [Slice]) -> Bool {
+  ledger.losses.size == slices.size
+    and ledger.accounts.size == case.policies.size
+    and (every at, slice in slices {
+      slice.item < case.items.size and ledger.losses[at] == slice.size
+    })
+    and every at, policy in case.policies {
+      are_limit_caps(ledger.accounts[at].caps, policy, items_of(slices, case.items))
+    }
+}
+
 // Returns a ledger whose parts are the slices, with nothing paid.
 pub fn open_ledger(case: Case, slices: [Slice]) -> Ledger {
+  claim is_ledger_for(result, case, slices)
+
   items = slices.map(slice => case.items[slice.item])
   caps = case.policies.map(policy => limit_caps(policy, items))
+  prove identical(items, items_of(slices, case.items))
   Ledger.new(slices.map(slice => slice.size), caps)
+}
+
+// Whether the policy is one of the slice's, and each of the others that's ahead of it has run out.
+pub spec fn is_turn_of(
+  policy: Int,
+  part: Int,
+  ledger: Ledger,
+  case: Case,
+  slices: [Slice],
+) -> Bool {
+  slice = slices.get(part) else return false
+  slice.policies.has(policy) and every other in slice.policies {
+    not (case.policies.get(other) is some(first)
+      and case.policies.get(policy) is some(later)
+      and clauses.is_ahead_of(first, later, case.rulings)
+      and ledger.accounts.get(other) is some(account)
+      and account.is_open(part))
+  }
+}
+
+// Whether each payment since `earlier` was made in its turn, and no policy has got its room back.
+pub spec fn has_paid_in_turn(ledger: Ledger, earlier: Ledger, case: Case, slices: [Slice]) -> Bool {
+  ledger.has_reopened_nothing(earlier) and every policy, account in ledger.accounts {
+    every part, paid in account.paid {
+      paid <= earlier.accounts[policy].paid[part] or is_turn_of(policy, part, ledger, case, slices)
+    }
+  }
 }
 
 // Pays all that can be paid of what's unpaid in the ledger.
 pub fn share(edit ledger: Ledger, case: Case, slices: [Slice]) {
-  proved require ledger.losses.size == slices.size
-  claim ledger.has_terms_of(old ledger)
+  proved require is_ledger_for(ledger, case, slices)
+  claim has_paid_in_turn(ledger, old ledger, case, slices)
+  claim has_no_cover_to_spare(ledger, slices)
+  claim terminates
 
-  for stage in stages(ledger, case, slices) { pay_together(edit ledger, case, slices, stage) }
+  for stage in stages(ledger, case, slices) {
+    invariant has_paid_in_turn(ledger, old ledger, case, slices)
+
+    spec before = ledger
+    pay_together(edit ledger, case, slices, stage)
+    proof turns_add_up(ledger, before, old ledger, case, slices)
+  }
 
   sublimits_nest = case.policies.map(policy => policy.sublimits_nest())
-  while reapportion.shift_shortfall(edit ledger, slices, sublimits_nest) is some(part) {
+  prove every at, policy in case.policies {
+    not sublimits_nest[at] or caps_nest(ledger.accounts[at].caps)
+  } by {
+    nested_caps(ledger.accounts[at].caps, policy, items_of(slices, case.items))
+  }
+
+  loop {
+    invariant has_paid_in_turn(ledger, old ledger, case, slices)
+      and says_which_nest(ledger, sublimits_nest)
+    decreases (ledger.unpaid.sum(), open_overlapping_caps(ledger, sublimits_nest))
+
+    spec before = ledger
+    part = reapportion.shift_shortfall(edit ledger, slices, sublimits_nest) else return
+    spec moved = ledger
+    prove has_paid_in_turn(moved, before, case, slices)
     pay_together(edit ledger, case, slices, [part])
+    proof turns_add_up(moved, before, old ledger, case, slices)
+    proof turns_add_up(ledger, moved, old ledger, case, slices)
+    proof reapportion.paying_opens_no_cap(ledger, moved, sublimits_nest)
+    prove 0 <= ledger.unpaid.sum() <= moved.unpaid.sum()
+    prove if can_be_paid(moved, slices, part) { ledger.unpaid.sum() < moved.unpaid.sum() }
+    prove ledger.unpaid.sum() < before.unpaid.sum()
+      or open_overlapping_caps(ledger, sublimits_nest)
+        < open_overlapping_caps(before, sublimits_nest)
   }
 }
 
@@ -79,18 +190,26 @@ fn stages(ledger: Ledger, case: Case, slices: [Slice]) -> List<List<Size>> {
 // left, and pay only when everyone can, so that their shares are rounded just once.
 fn pay_together(edit ledger: Ledger, case: Case, slices: [Slice], parts: [Size]) {
   proved require ledger.losses.size == slices.size and parts.all_distinct(part => part)
-  claim ledger.has_terms_of(old ledger)
+  claim ledger.has_only_added_to(old ledger) and has_paid_in_turn(ledger, old ledger, case, slices)
+  claim if (any part in parts { can_be_paid(old ledger, slices, part) }) {
+    ledger.unpaid.sum() < (old ledger).unpaid.sum()
+  }
+
   claim terminates
 
   loop {
-    invariant ledger.has_terms_of(old ledger)
+    invariant ledger.has_only_added_to(old ledger)
+      and has_paid_in_turn(ledger, old ledger, case, slices)
+    invariant identical(ledger, old ledger) or ledger.unpaid.sum() < (old ledger).unpaid.sum()
     decreases ledger.unpaid.sum()
 
+    spec before = ledger
     asked = ask_for_shares(ledger, case, slices, parts)
-    if not pay_those_short(edit ledger, asked) {
-      pay_all(edit ledger, asked)
-      return
-    }
+    any_short = pay_those_short(edit ledger, asked)
+    if not any_short { pay_all(edit ledger, asked) }
+    prove has_paid_in_turn(ledger, before, case, slices)
+    proof turns_add_up(ledger, before, old ledger, case, slices)
+    if not any_short { return }
   }
 }
 
@@ -98,7 +217,7 @@ fn pay_together(edit ledger: Ledger, case: Case, slices: [Slice], parts: [Size])
 // one.
 fn pay_those_short(edit ledger: Ledger, asked: Requests) -> Bool {
   proved require may_ask(ledger, asked, 0)
-  claim ledger.has_terms_of(old ledger)
+  claim has_paid_only(asked, ledger, old ledger)
   claim if result {
     ledger.unpaid.sum() < (old ledger).unpaid.sum()
   } else {
@@ -107,7 +226,7 @@ fn pay_those_short(edit ledger: Ledger, asked: Requests) -> Bool {
 
   var any_short = false
   for policy, amounts in asked {
-    invariant ledger.has_terms_of(old ledger) and may_ask(ledger, asked, policy)
+    invariant has_paid_only(asked, ledger, old ledger) and may_ask(ledger, asked, policy)
     invariant if any_short {
       ledger.unpaid.sum() < (old ledger).unpaid.sum()
     } else {
@@ -129,10 +248,18 @@ fn pay_those_short(edit ledger: Ledger, asked: Requests) -> Bool {
 
 fn pay_all(edit ledger: Ledger, asked: Requests) {
   proved require may_ask(ledger, asked, 0) and can_all_pay(ledger, asked, asked.size)
-  claim ledger.has_terms_of(old ledger)
+  claim has_paid_only(asked, ledger, old ledger)
+  claim every part, unpaid in ledger.unpaid {
+    unpaid == (old ledger).unpaid[part] - asked_for(asked, part, 0)
+  }
 
   for policy, amounts in asked {
-    invariant ledger.has_terms_of(old ledger) and may_ask(ledger, asked, policy)
+    invariant has_paid_only(asked, ledger, old ledger) and may_ask(ledger, asked, policy)
+    invariant every part, unpaid in ledger.unpaid {
+      unpaid - asked_for(asked, part, policy)
+        == (old ledger).unpaid[part] - asked_for(asked, part, 0)
+    }
+
     invariant every later in policy..asked.size {
       identical(ledger.accounts[later], (old ledger).accounts[later])
     }
@@ -145,11 +272,18 @@ fn pay_all(edit ledger: Ledger, asked: Requests) {
 // Divides what's unpaid of these slices among their payers.
 fn ask_for_shares(ledger: Ledger, case: Case, slices: [Slice], parts: [Size]) -> Requests {
   proved require ledger.losses.size == slices.size and parts.all_distinct(part => part)
-  claim may_ask(ledger, result, 0)
+  claim may_ask(ledger, result, 0) and asks_in_turn(result, ledger, case, slices)
+  claim every part in parts {
+    if can_be_paid(ledger, slices, part) { asked_for(result, part, 0) > 0 }
+  }
 
   var asked: Requests = List.filled(ledger.accounts.size, [])
   for index, part in parts {
-    invariant may_ask(ledger, asked, 0)
+    invariant may_ask(ledger, asked, 0) and asks_in_turn(asked, ledger, case, slices)
+    invariant every done in parts[..index] {
+      if can_be_paid(ledger, slices, done) { asked_for(asked, done, 0) > 0 }
+    }
+
     invariant every later in index..parts.size { asked_for(asked, parts[later], 0) == 0 }
 
     able = able_to_pay(ledger, slices, part)

@@ -38,3 +38,37 @@ proof fn first_request(ledger: Ledger, asked: [List<Cents>], policy: Int) {
       and asked_for(asked, part, policy + 1) >= 0
   }
 }
+
+spec fn can_be_paid(ledger: Ledger, slices: [Slice], part: Int) -> Bool {
+  (ledger.unpaid.get(part) else 0) > 0 and not has_run_out(ledger, slices, part)
+}
+
+spec fn asks_in_turn(asked: [List<Cents>], ledger: Ledger, case: Case, slices: [Slice]) -> Bool {
+  every policy, amounts in asked {
+    every part, amount in amounts {
+      amount == 0 or is_turn_of(policy, part, ledger, case, slices)
+    }
+  }
+}
+
+// Whether policies have paid, since `earlier`, only where they were asked to.
+spec fn has_paid_only(asked: [List<Cents>], ledger: Ledger, earlier: Ledger) -> Bool {
+  ledger.has_only_added_to(earlier)
+    and asked.size == ledger.accounts.size
+    and every policy, account in ledger.accounts {
+      every part, paid in account.paid {
+        paid <= earlier.accounts[policy].paid[part] or amount_at(asked[policy], part) > 0
+      }
+    }
+}
+
+proof fn turns_add_up(last: Ledger, middle: Ledger, first: Ledger, case: Case, slices: [Slice]) {
+  require has_paid_in_turn(last, middle, case, slices)
+    and has_paid_in_turn(middle, first, case, slices)
+  claim has_paid_in_turn(last, first, case, slices)
+}
+
+proof fn nested_caps(caps: [Cap], policy: Policy, items: [Item]) {
+  require are_limit_caps(caps, policy, items)
+  claim if policy.sublimits_nest() { caps_nest(caps) }
+}
