@@ -4,66 +4,126 @@
 // cover begins, and it may pay any part of the column above that. The floors cut the column into
 // slices. On an item that it doesn't cover, and until its layer is brought in, a policy's floor is
 // the top of the column.
+part layer_lemmas
+
 import ./cases { Case, Item, Policy }
-import ./ledger { Account, Ledger }
+import ./ledger { Account, Ledger, total_under }
 import ./money { Amount, Cents, scale_to_fit }
-import ./sharing { Slice }
+import ./reapportion { has_no_cover_to_spare }
+import ./sharing { Slice, is_ledger_for, items_of }
+import ./terms {
+  add_up_to, amount_at, gathered, has_room_for, is_within_limits, losses_of, paid_on, unpaid_of,
+}
 
 // An amount for each policy and item.
 pub type Grid = List<List<Cents>>
 
 // Settles the primary policies, and then brings in each layer of excess policies in turn.
 pub fn payments(case: Case) -> Grid {
+  claim terms.is_sound(case.policies, case.items, result)
+
   losses: List<Cents> = case.items.map(item => item.loss.units)
   var floors: Grid = List.filled(case.policies.size, losses)
   var paid: Grid = List.filled(case.policies.size, List.filled(case.items.size, 0))
-  for layer in Set.of(case.policies.map(policy => policy.excess_of)).keys().sorted() {
-    retained = highest_floors(case.items, floors, paid)
-    reached = tops_of_payments(case.items, floors, paid)
-    for at, policy in case.policies {
-      if policy.excess_of != layer { continue }
+  layers = Set.of(case.policies.map(policy => policy.excess_of)).keys().sorted()
+  prove every policy in case.policies { layers.has(policy.excess_of) }
+  for done, layer in layers {
+    invariant done == 0 or is_paid_above(case, floors, paid)
+    invariant paid.size == case.policies.size and has_floors(case, floors, layers[..done])
 
-      levels = [
-        copy retained,
-        copy reached,
-        loss_over_sublimits(policy, case.items, losses),
-        copy losses,
-      ]
-      floors[at] = floors_of(policy, case.items, levels)
-    }
-
+    bring_in(case, layer, edit floors, paid)
     paid = pay_above(case, floors, paid)
     if layer > 0 and lower_floors(case, layer, edit floors, paid) {
       paid = pay_above(case, floors, paid)
     }
   }
 
+  prove every at, policy in case.policies {
+    terms.is_sound_row(policy, case.items, paid[at], unpaid_of(losses_of(case.items), paid))
+  } by {
+    floors_keep_terms(
+      policy,
+      case.items,
+      floors[at],
+      paid[at],
+      unpaid_of(losses_of(case.items), paid),
+    )
+  }
+
   paid
 }
 
+// Sets the floors of the policies in this layer, from what's been paid beneath it.
+fn bring_in(case: Case, layer: Amount, edit floors: Grid, paid: Grid) {
+  proved require floors.size == case.policies.size
+  claim has_set_floors(case, floors, old floors)
+  claim every at, policy in case.policies {
+    policy.excess_of != layer or meet_start(floors[at], policy, case.items)
+  }
+
+  losses: List<Cents> = case.items.map(item => item.loss.units)
+  retained = highest_floors(case.items, floors, paid)
+  reached = tops_of_payments(case.items, floors, paid)
+  for at, policy in case.policies {
+    invariant has_set_floors(case, floors, old floors)
+    invariant every done, each in case.policies {
+      done >= at or each.excess_of != layer or meet_start(floors[done], each, case.items)
+    }
+
+    if policy.excess_of != layer { continue }
+
+    levels = [copy retained, copy reached, loss_over_sublimits(policy, case.items, losses)]
+    floors[at] = floors_of(policy, case.items, levels)
+  }
+}
+
 // Spreads the loss that's below the policy's cover over its items, filling them in proportion up to
-// each level in turn. So its starting point is met first by the deductibles and gaps beneath it,
-// then by what was paid beneath it, then by loss that its sublimits keep it from paying anyway, and
-// only then by loss that it could have paid.
+// each level in turn, and then up to the top. So its starting point is met first by the deductibles
+// and gaps beneath it, then by what was paid beneath it, then by loss that its sublimits keep it
+// from paying anyway, and only then by loss that it could have paid.
 fn floors_of(policy: Policy, items: [Item], levels: [List<Cents>]) -> List<Cents> {
+  claim meet_start(result, policy, items)
+
+  losses: List<Cents> = items.map(item => item.loss.units)
   var floors: List<Cents> =
     items.map(item => if policy.covers.has(item.name) { 0 } else { item.loss.units })
   var to_place = policy.loss_below_cover(items)
+  prove losses.sum() - floors.sum() == terms.total_for(policy.covers, items, losses_of(items))
+  prove policy.covered_loss(items) == terms.total_for(policy.covers, items, losses_of(items))
   for heights in levels {
-    gaps = List.filled_by(items.size, at => Cents(max(heights[at] - floors[at], 0)))
-    for at, rise in scale_to_fit(gaps, to_place) {
-      floors[at] += rise
-      to_place -= rise
-    }
+    invariant are_floors(floors, policy, items)
+    invariant losses.sum() - floors.sum() - to_place == terms.loss_above_start(policy, items)
+
+    to_place -= raise(edit floors, heights, losses, to_place)
   }
 
+  _ = raise(edit floors, losses, losses, to_place)
   floors
+}
+
+// Raises the floors toward these heights in proportion, by up to `most` in all, and returns how
+// much.
+fn raise(edit floors: List<Cents>, heights: [Cents], losses: [Cents], most: Cents) -> Cents {
+  proved require floors.size == losses.size and every at, floor in floors { floor <= losses[at] }
+  claim floors.size == losses.size
+    and every at, floor in floors { (old floors)[at] <= floor <= losses[at] }
+  claim floors.sum() == (old floors).sum() + result and result <= most
+  claim if heights == losses { result == min(most, losses.sum() - (old floors).sum()) }
+
+  gaps = List.filled_by(floors.size, at => Cents(max(min(heights[at], losses[at]) - floors[at], 0)))
+  rises = scale_to_fit(gaps, most)
+  prove if heights == losses { gaps.sum() == losses.sum() - floors.sum() }
+  floors = List.filled_by(floors.size, at => Cents(floors[at] + rises[at]))
+  rises.sum()
 }
 
 // Cover beneath an excess policy mustn't leave the owner worse off than having none. That happens
 // if its deductibles and gaps met a starting point that loss over sublimits would have met. Moves
 // the floors of each such policy in this layer, and returns whether there was one.
 fn lower_floors(case: Case, layer: Amount, edit floors: Grid, paid: Grid) -> Bool {
+  proved require is_paid_above(case, floors, paid)
+  claim has_set_floors(case, floors, old floors) and (result or identical(floors, old floors))
+
   unpaid = List.filled_by(
     case.items.size,
     item => Cents(case.items[item].loss.units - paid.sum(own => own[item])),
@@ -71,6 +131,9 @@ fn lower_floors(case: Case, layer: Amount, edit floors: Grid, paid: Grid) -> Boo
 
   var any_moved = false
   for at, policy in case.policies {
+    invariant has_set_floors(case, floors, old floors)
+      and (any_moved or identical(floors, old floors))
+
     if policy.excess_of != layer { continue }
 
     more = shortfall(policy, case.items, unpaid)
@@ -101,8 +164,12 @@ fn floors_to_pay_more(
   unpaid: [Cents],
   more: Cents,
 ) -> List<Cents> {
+  proved require is_within_limits(policy, items, paid)
+  claim meet_start(result, policy, items)
+
   var ledger = Ledger.new(paid, [sharing.limit_caps(policy, items)])
-  for item, amount in paid { ledger.pay(0, item, amount) }
+  proof terms.caps_add_up_limits(ledger.accounts[0], policy, items, paid)
+  ledger.pay_each(0, paid)
 
   extra = scale_to_fit(ledger.accounts[0].affordable(in_scope(policy, items, unpaid)), more)
   left_to_owner = List.filled_by(items.size, at => Cents(unpaid[at] - extra[at]))
@@ -146,38 +213,105 @@ fn stack(floors: Grid, paid: Grid, item: Size) -> List<Payment> {
 
 // Adds to the earlier layers' payments all that can now be paid above the floors.
 fn pay_above(case: Case, floors: Grid, take earlier: Grid) -> Grid {
+  proved require floors.size == case.policies.size
+    and every own in floors { lie_within(own, case.items) }
+  claim is_paid_above(case, floors, result)
+
   slices = cut_into_slices(case.items, floors)
   var ledger = sharing.open_ledger(case, slices)
+  fill_from_bottom(edit ledger, slices, earlier)
+  sharing.share(edit ledger, case, slices)
 
-  // The earlier payments fill each column from the bottom, which leaves the most for the new layer.
+  paid: Grid = ledger.accounts.map(account => total_by_item(slices, account.paid, case.items.size))
+  proof slices_make_up_items(case, floors, slices, ledger, paid)
+  paid
+}
+
+// The earlier payments fill each column from the bottom, which leaves the most for the new layer.
+fn fill_from_bottom(edit ledger: Ledger, slices: [Slice], take earlier: Grid) {
+  proved require keeps_to_slices(ledger, slices)
+  claim ledger.has_terms_of(old ledger) and keeps_to_slices(ledger, slices)
+
   for at, slice in slices {
+    invariant ledger.has_terms_of(old ledger) and keeps_to_slices(ledger, slices)
+
     for policy in slice.policies {
+      invariant ledger.has_terms_of(old ledger) and keeps_to_slices(ledger, slices)
+
       earlier[policy][slice.item] -= ledger.pay_up_to(policy, at, earlier[policy][slice.item])
     }
   }
+}
 
-  sharing.share(edit ledger, case, slices)
-  ledger.accounts.map(account => {
-    var by_item: List<Cents> = List.filled(case.items.size, 0)
-    for at, slice in slices { by_item[slice.item] += account.paid[at] }
-    by_item
-  })
+fn total_by_item(slices: [Slice], amounts: [Cents], item_count: Size) -> List<Cents> {
+  require amounts.size == slices.size
+  claim result.size == item_count and add_up_to(amounts, result, homes_of(slices))
+
+  var by_item: List<Cents> = List.filled(item_count, 0)
+  for at, slice in slices {
+    invariant by_item.size == item_count and every done in slices[..at] { done.item < item_count }
+    invariant every item, total in by_item {
+      total
+        == range_list(0, at).sum(done => if slices[done].item == item { amounts[done] } else { 0 })
+    }
+
+    by_item[slice.item] += amounts[at]
+  }
+
+  by_item
 }
 
 // Lists each item's slices from the bottom up. The owner bears what's below the lowest floor.
 fn cut_into_slices(items: [Item], floors: Grid) -> List<Slice> {
+  proved require every own in floors { lie_within(own, items) }
+  claim are_slices_of(result, items, floors, items.size)
+
   var slices = List<Slice>()
   for at, item in items {
-    var cuts = floors.map(own => own[at]) + [Cents(item.loss.units)]
-    cuts.sort()
-    cuts.dedup()
-    for cut in 1..cuts.size {
-      bottom = cuts[cut - 1]
-      policies = List
-        .filled_by(floors.size, policy => Size(policy))
-        .filter(policy => floors[policy][at] <= bottom)
-      slices.push(Slice { item: at, size: cuts[cut] - bottom, policies })
+    invariant are_slices_of(slices, items, floors, at)
+
+    slices.append(cut_column(at, item.loss.units, floors.map(own => own[at])))
+  }
+
+  slices
+}
+
+// Cuts one item's loss at each policy's floor on it.
+fn cut_column(item: Size, loss: Cents, floors: [Cents]) -> List<Slice> {
+  proved require every floor in floors { floor <= loss }
+  claim every slice in result {
+    slice.item == item and every policy in slice.policies { policy < floors.size }
+  }
+
+  claim result.sum(slice => slice.size) <= loss
+  claim every policy, floor in floors {
+    result.sum(slice => size_for(policy, slice)) == loss - floor
+  }
+
+  var cuts = floors + [loss]
+  cuts.sort()
+  cuts.dedup()
+  prove cuts[cuts.size - 1] == loss and every floor in floors { cuts.has(floor) }
+
+  var slices = List<Slice>()
+  for cut in 1..cuts.size {
+    invariant every slice in slices {
+      slice.item == item and every policy in slice.policies { policy < floors.size }
     }
+
+    invariant slices.sum(slice => slice.size) == cuts[cut - 1] - cuts[0]
+    invariant every policy, floor in floors {
+      slices.sum(slice => size_for(policy, slice)) == max(cuts[cut - 1] - floor, 0)
+    }
+
+    bottom = cuts[cut - 1]
+    policies =
+      List.filled_by(floors.size, policy => Size(policy)).filter(policy => floors[policy] <= bottom)
+    prove every policy, floor in floors {
+      policies.has(policy) == (floor <= bottom) and (floor <= bottom or floor >= cuts[cut])
+    }
+
+    slices.push(Slice { item, size: cuts[cut] - bottom, policies })
   }
 
   slices

@@ -191,6 +191,8 @@ pub type Ledger {
 pub fn Ledger.new(losses: [Cents], caps: [List<Cap>]) -> Ledger {
   require caps.all(own => own.all(cap => cap.covers.size == losses.size))
   claim result.losses == losses and result.has_caps(caps)
+  claim result.unpaid == losses
+    and every account in result.accounts { account.paid == List.filled(losses.size, 0) }
 
   Ledger { losses, unpaid: losses, accounts: caps.map(own => Account.new(own, losses.size)) }
 }

@@ -85,6 +85,9 @@ pub spec fn is_ledger_for(ledger: Ledger, case: Case, slices: [Slice]) -> Bool {
 // Returns a ledger whose parts are the slices, with nothing paid.
 pub fn open_ledger(case: Case, slices: [Slice]) -> Ledger {
   claim is_ledger_for(result, case, slices)
+  claim every account in result.accounts {
+    every paid in account.paid { paid == 0 }
+  }
 
   items = slices.map(slice => case.items[slice.item])
   caps = case.policies.map(policy => limit_caps(policy, items))

@@ -1,0 +1,205 @@
+// Carries what's proved of the slices over to the items that they were cut from.
+part of layers
+
+spec fn lie_within(heights: [Int], items: [Item]) -> Bool {
+  heights.size == items.size and every at, item in items { heights[at] <= item.loss.units }
+}
+
+spec fn homes_of(slices: [Slice]) -> [Int] { slices.map(slice => Int(slice.item)) }
+
+// How much of the slice the policy may pay.
+spec fn size_for(policy: Int, slice: Slice) -> Int {
+  if slice.policies.has(policy) { slice.size } else { 0 }
+}
+
+// Whether the slices cut up the first `count` items, and give each policy all that's above its
+// floors.
+spec fn are_slices_of(slices: [Slice], items: [Item], floors: [List<Cents>], count: Int) -> Bool {
+  (every slice in slices {
+    slice.item < count and every policy in slice.policies { policy < floors.size }
+  })
+    and every at, item in items {
+      at >= count
+        or (slices.sum(slice => if slice.item == at { slice.size } else { 0 }) <= item.loss.units
+          and every policy, own in floors {
+            slices.sum(slice => if slice.item == at { size_for(policy, slice) } else { 0 })
+              == item.loss.units - amount_at(own, at)
+          })
+    }
+}
+
+spec fn keeps_to_slices(ledger: Ledger, slices: [Slice]) -> Bool {
+  ledger.losses.size == slices.size and every policy, account in ledger.accounts {
+    every part, paid in account.paid { paid == 0 or slices[part].policies.has(policy) }
+  }
+}
+
+// The policy pays only above its floors, and where it has room, the owner bears nothing above them.
+spec fn is_row_above(
+  policy: Policy,
+  items: [Item],
+  floors: [Int],
+  row: [Int],
+  unpaid: [Int],
+) -> Bool {
+  is_within_limits(policy, items, row) and every at, item in items {
+    row[at] <= item.loss.units - amount_at(floors, at)
+      and (amount_at(unpaid, at) <= amount_at(floors, at)
+        or not has_room_for(item.name, policy, items, row))
+  }
+}
+
+spec fn is_paid_above(case: Case, floors: [List<Cents>], paid: [List<Cents>]) -> Bool {
+  unpaid = unpaid_of(losses_of(case.items), paid)
+  paid.size == case.policies.size
+    and floors.size == case.policies.size
+    and (every amount in unpaid { amount >= 0 })
+    and every at, policy in case.policies {
+      is_row_above(policy, case.items, floors[at], paid[at], unpaid)
+    }
+}
+
+proof fn slices_make_up_items(
+  case: Case,
+  floors: [List<Cents>],
+  slices: [Slice],
+  ledger: Ledger,
+  paid: [List<Cents>],
+) {
+  require floors.size == case.policies.size and paid.size == case.policies.size
+  require are_slices_of(slices, case.items, floors, case.items.size)
+    and is_ledger_for(ledger, case, slices)
+  require keeps_to_slices(ledger, slices) and has_no_cover_to_spare(ledger, slices)
+  require every at, row in paid {
+    row.size == case.items.size and add_up_to(ledger.accounts[at].paid, row, homes_of(slices))
+  }
+
+  claim is_paid_above(case, floors, paid)
+
+  spec homes = homes_of(slices)
+  spec by_slice = ledger.accounts.map(account => account.paid)
+  spec unpaid = unpaid_of(losses_of(case.items), paid)
+  prove every part, amount in ledger.unpaid {
+    amount == ledger.losses[part] - paid_on(by_slice, part)
+  }
+
+  prove unpaid_of(ledger.losses, by_slice) == ledger.unpaid
+  prove every at, item in case.items {
+    unpaid[at]
+      == item.loss.units - gathered(homes, at, ledger.losses) + gathered(homes, at, ledger.unpaid)
+  } by {
+    terms.unpaid_carries_over(ledger.losses, by_slice, paid, homes, at)
+  }
+
+  prove every at, item in case.items { gathered(homes, at, ledger.losses) <= item.loss.units } by {
+    prove gathered(homes, at, ledger.losses)
+      == slices.sum(slice => if slice.item == at { slice.size } else { 0 })
+  }
+
+  prove every at, policy in case.policies {
+    is_row_above(policy, case.items, floors[at], paid[at], unpaid)
+  } by {
+    account_makes_up_row(case, floors, slices, ledger, at, paid[at], unpaid)
+  }
+}
+
+proof fn account_makes_up_row(
+  case: Case,
+  floors: [List<Cents>],
+  slices: [Slice],
+  ledger: Ledger,
+  policy: Int,
+  row: [Int],
+  unpaid: [Int],
+) {
+  spec homes = homes_of(slices)
+
+  require floors.size == case.policies.size and 0 <= policy < floors.size
+  require are_slices_of(slices, case.items, floors, case.items.size)
+    and is_ledger_for(ledger, case, slices)
+  require keeps_to_slices(ledger, slices) and has_no_cover_to_spare(ledger, slices)
+  require row.size == case.items.size and add_up_to(ledger.accounts[policy].paid, row, homes)
+  require every at, item in case.items {
+    amount_at(unpaid, at)
+      == item.loss.units - gathered(homes, at, ledger.losses) + gathered(homes, at, ledger.unpaid)
+  }
+
+  claim is_row_above(case.policies[policy], case.items, floors[policy], row, unpaid)
+
+  spec account = ledger.accounts[policy]
+  spec parts = items_of(slices, case.items)
+  spec sizes = slices.map(slice => size_for(policy, slice))
+  terms.account_keeps_limits(account, case.policies[policy], parts)
+  terms.limits_carry_over(case.policies[policy], parts, case.items, homes, account.paid, row)
+  prove every part, loss in ledger.losses { account.paid[part] + ledger.unpaid[part] <= loss }
+  prove every at, item in case.items {
+    gathered(homes, at, sizes) == item.loss.units - amount_at(floors[policy], at)
+  } by {
+    prove gathered(homes, at, sizes)
+      == slices.sum(slice => if slice.item == at { size_for(policy, slice) } else { 0 })
+  }
+
+  prove every at, amount in row { amount <= gathered(homes, at, sizes) }
+  prove every at, item in case.items {
+    if has_room_for(item.name, case.policies[policy], case.items, row) {
+      gathered(homes, at, ledger.unpaid) + gathered(homes, at, sizes)
+        <= gathered(homes, at, ledger.losses)
+    }
+  } by {
+    prove every part, slice in slices {
+      if slice.item == at { account.is_open(part) }
+    }
+
+    prove every part, slice in slices {
+      if slice.item == at { ledger.unpaid[part] + sizes[part] <= ledger.losses[part] }
+    }
+  }
+}
+
+spec fn are_floors(floors: [Int], policy: Policy, items: [Item]) -> Bool {
+  lie_within(floors, items) and every at, item in items {
+    floors[at] >= 0 and (policy.covers.has(item.name) or floors[at] == item.loss.units)
+  }
+}
+
+// Whether the loss above these floors is just the loss above the policy's starting point.
+spec fn meet_start(floors: [Int], policy: Policy, items: [Item]) -> Bool {
+  are_floors(floors, policy, items)
+    and losses_of(items).sum() - floors.sum() == terms.loss_above_start(policy, items)
+}
+
+// Whether each policy has floors, which meet its starting point if it's in one of these layers.
+spec fn has_floors(case: Case, floors: [List<Cents>], layers: [Amount]) -> Bool {
+  floors.size == case.policies.size and every at, policy in case.policies {
+    lie_within(floors[at], case.items)
+      and (not layers.has(policy.excess_of) or meet_start(floors[at], policy, case.items))
+  }
+}
+
+// Whether each policy's floors are as they were `before`, or else meet its starting point.
+spec fn has_set_floors(case: Case, floors: [List<Cents>], before: [List<Cents>]) -> Bool {
+  floors.size == case.policies.size
+    and before.size == floors.size
+    and every at, policy in case.policies {
+      identical(floors[at], before[at]) or meet_start(floors[at], policy, case.items)
+    }
+}
+
+proof fn floors_keep_terms(
+  policy: Policy,
+  items: [Item],
+  floors: [Int],
+  row: [Int],
+  unpaid: [Int],
+) {
+  require meet_start(floors, policy, items) and is_row_above(policy, items, floors, row, unpaid)
+  require unpaid.size == items.size and every amount in row { amount >= 0 }
+  claim terms.is_sound_row(policy, items, row, unpaid)
+
+  spec losses = losses_of(items)
+  prove row.sum() + floors.sum() <= losses.sum()
+  prove losses.sum() - floors.sum()
+    == terms.total_for(policy.covers, items, losses) - terms.total_for(policy.covers, items, floors)
+  prove total_under(terms.cover_left(policy, items, row), unpaid)
+    <= terms.total_for(policy.covers, items, floors)
+}

@@ -1,0 +1,219 @@
+// What the proofs say of a grid of payments, which has a row for each policy and an amount in each
+// row for each item. A loss is settled in slices, then in groups of items, and then in items, and
+// the lemmas here carry these rules from one of those to the next.
+import ./cases { Case, Item, Policy }
+import ./ledger { Account, total_under }
+import ./money { Cents }
+import ./sharing { are_limit_caps, is_limit_cap, is_sublimit_cap }
+
+pub spec fn amount_at(amounts: [Int], at: Int) -> Int { amounts.get(at) else 0 }
+
+pub spec fn losses_of(items: [Item]) -> [Int] { items.map(item => item.loss.units) }
+
+// The total of the amounts for the items that are named.
+pub spec fn total_for(names: Set<Text>, items: [Item], amounts: [Int]) -> Int {
+  total_under(items.map(item => names.has(item.name)), amounts)
+}
+
+// What all the policies pay for one item.
+pub spec fn paid_on(grid: [List<Cents>], at: Int) -> Int { grid.sum(row => amount_at(row, at)) }
+
+// What's left to the owner of each loss.
+pub spec fn unpaid_of(losses: [Int], grid: [List<Cents>]) -> [Int] {
+  range_list(0, losses.size).map(at => losses[at] - paid_on(grid, at))
+}
+
+pub spec fn is_within_limits(policy: Policy, items: [Item], row: [Int]) -> Bool {
+  row.size == items.size
+    and row.sum() <= policy.limit.units
+    and every sublimit in policy.sublimits {
+      total_for(sublimit.covers, items, row) <= sublimit.limit.units
+    }
+}
+
+// Whether something is left of the policy's limit, and of each sublimit on this item.
+pub spec fn has_room_for(name: Str, policy: Policy, items: [Item], row: [Int]) -> Bool {
+  row.sum() < policy.limit.units and every sublimit in policy.sublimits {
+    not sublimit.covers.has(name) or total_for(sublimit.covers, items, row) < sublimit.limit.units
+  }
+}
+
+// For each item, whether the policy covers it and has room for it.
+pub spec fn cover_left(policy: Policy, items: [Item], row: [Int]) -> [Bool] {
+  items.map(item => policy.covers.has(item.name) and has_room_for(item.name, policy, items, row))
+}
+
+pub spec fn start_of(policy: Policy) -> Int { policy.excess_of.units + policy.deductible.units }
+
+// The most that the policy's starting point lets it pay.
+pub spec fn loss_above_start(policy: Policy, items: [Item]) -> Int {
+  max(total_for(policy.covers, items, losses_of(items)) - start_of(policy), 0)
+}
+
+// The policy pays no more than its terms allow, and where it has cover left, the owner bears no
+// more than its starting point.
+pub spec fn is_sound_row(policy: Policy, items: [Item], row: [Int], unpaid: [Int]) -> Bool {
+  is_within_limits(policy, items, row)
+    and row.sum() <= loss_above_start(policy, items)
+    and (every at, item in items { policy.covers.has(item.name) or row[at] == 0 })
+    and total_under(cover_left(policy, items, row), unpaid) <= start_of(policy)
+}
+
+pub spec fn is_sound(policies: [Policy], items: [Item], grid: [List<Cents>]) -> Bool {
+  unpaid = unpaid_of(losses_of(items), grid)
+  grid.size == policies.size
+    and (every amount in unpaid { amount >= 0 })
+    and every at, policy in policies { is_sound_row(policy, items, grid[at], unpaid) }
+}
+
+// In what follows, wholes are divided into parts, and `homes` has the position of each part's
+// whole.
+
+// The total of the amounts for one whole's parts.
+pub spec fn gathered(homes: [Int], home: Int, amounts: [Int]) -> Int {
+  range_list(0, amounts.size).sum(at => share_in(homes, home, amounts, at))
+}
+
+spec fn share_in(homes: [Int], home: Int, amounts: [Int], at: Int) -> Int {
+  if homes.get(at) == home { amount_at(amounts, at) } else { 0 }
+}
+
+// Whether each of the amounts in `wholes` is the total of its parts.
+pub spec fn add_up_to(parts: [Int], wholes: [Int], homes: [Int]) -> Bool {
+  parts.size == homes.size
+    and (every home in homes { 0 <= home < wholes.size })
+    and every home, amount in wholes { amount == gathered(homes, home, parts) }
+}
+
+pub spec fn have_same_cover(one: Item, other: Item, policy: Policy) -> Bool {
+  policy.covers.has(one.name) == policy.covers.has(other.name)
+    and every sublimit in policy.sublimits {
+      sublimit.covers.has(one.name) == sublimit.covers.has(other.name)
+    }
+}
+
+// Whether the policy treats each part as it does that part's whole.
+pub spec fn are_parts_of(parts: [Item], wholes: [Item], homes: [Int], policy: Policy) -> Bool {
+  parts.size == homes.size and every at, home in homes {
+    wholes.get(home) is some(whole) and have_same_cover(parts[at], whole, policy)
+  }
+}
+
+pub proof fn total_carries_over(
+  parts: [Int],
+  wholes: [Int],
+  homes: [Int],
+  chosen_parts: [Bool],
+  chosen_wholes: [Bool],
+) {
+  require add_up_to(parts, wholes, homes)
+  require every at, home in homes {
+    (chosen_parts.get(at) == true) == (chosen_wholes.get(home) == true)
+  }
+
+  claim total_under(chosen_parts, parts) == total_under(chosen_wholes, wholes)
+
+  spec all_parts = range_list(0, parts.size)
+  spec all_wholes = range_list(0, wholes.size)
+  spec chosen = all_parts.map(at => if chosen_parts.get(at) == true { parts[at] } else { 0 })
+  prove every at in all_parts {
+    all_wholes.sum(home => share_in(homes, home, chosen, at)) == chosen[at]
+  } by {
+    sum_differs_at(all_wholes, homes[at], home => share_in(homes, home, chosen, at), _ => 0)
+  }
+
+  prove every home in all_wholes {
+    gathered(homes, home, chosen) == if chosen_wholes.get(home) == true { wholes[home] } else { 0 }
+  }
+
+  sum_by_rows_or_columns(
+    all_parts,
+    all_wholes,
+    (at, home) => share_in(homes, home, chosen, at),
+    at => amount_at(chosen, at),
+    home => gathered(homes, home, chosen),
+  )
+}
+
+pub proof fn limits_carry_over(
+  policy: Policy,
+  parts: [Item],
+  wholes: [Item],
+  homes: [Int],
+  by_part: [Int],
+  by_whole: [Int],
+) {
+  require are_parts_of(parts, wholes, homes, policy)
+    and add_up_to(by_part, by_whole, homes)
+    and by_whole.size == wholes.size
+  claim by_part.sum() == by_whole.sum()
+  claim is_within_limits(policy, parts, by_part) == is_within_limits(policy, wholes, by_whole)
+  claim every at, part in parts {
+    has_room_for(part.name, policy, parts, by_part)
+      == has_room_for(wholes[homes[at]].name, policy, wholes, by_whole)
+  }
+
+  prove by_part.sum() == by_whole.sum() by {
+    total_carries_over(by_part, by_whole, homes, parts.map(_ => true), wholes.map(_ => true))
+  }
+
+  prove every sublimit in policy.sublimits {
+    total_for(sublimit.covers, parts, by_part) == total_for(sublimit.covers, wholes, by_whole)
+  } by {
+    total_carries_over(
+      by_part,
+      by_whole,
+      homes,
+      parts.map(item => sublimit.covers.has(item.name)),
+      wholes.map(item => sublimit.covers.has(item.name)),
+    )
+  }
+}
+
+pub proof fn unpaid_carries_over(
+  losses: [Int],
+  by_part: [List<Cents>],
+  by_whole: [List<Cents>],
+  homes: [Int],
+  home: Int,
+) {
+  require losses.size == homes.size and by_part.size == by_whole.size
+  require every at, row in by_whole { 0 <= home < row.size and add_up_to(by_part[at], row, homes) }
+  claim gathered(homes, home, unpaid_of(losses, by_part))
+    == gathered(homes, home, losses) - paid_on(by_whole, home)
+
+  sum_by_rows_or_columns(
+    by_part,
+    range_list(0, losses.size),
+    (row, at) => share_in(homes, home, row, at),
+    row => gathered(homes, home, row),
+    at => if homes.get(at) == home { paid_on(by_part, at) } else { 0 },
+  )
+  prove paid_on(by_whole, home) == by_part.sum(row => gathered(homes, home, row))
+}
+
+// An account whose caps are a policy's limits keeps to them, and has room where they leave some.
+pub proof fn account_keeps_limits(account: Account, policy: Policy, items: [Item]) {
+  require are_limit_caps(account.caps, policy, items)
+  claim is_within_limits(policy, items, account.paid)
+  claim every at, item in items {
+    account.is_open(at) or not has_room_for(item.name, policy, items, account.paid)
+  }
+
+  caps_add_up_limits(account, policy, items, account.paid)
+}
+
+pub proof fn caps_add_up_limits(account: Account, policy: Policy, items: [Item], row: [Int]) {
+  require row.size == items.size
+  claim every cap in account.caps {
+    if is_limit_cap(cap, policy, items) { total_under(cap.covers, row) == row.sum() }
+  }
+
+  claim every cap in account.caps {
+    every sublimit in policy.sublimits {
+      if is_sublimit_cap(cap, sublimit, items) {
+        total_under(cap.covers, row) == total_for(sublimit.covers, items, row)
+      }
+    }
+  }
+}
