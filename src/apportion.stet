@@ -1,69 +1,193 @@
 // Works out what each policy pays for each item.
-import ./cases { Case, Item }
-import ./layers
+part apportion_lemmas
+
+import ./cases { Case, Item, Policy }
+import ./layers { Grid }
 import ./money { Cents, split }
+import ./terms {
+  add_up_to, amount_at, are_parts_of, gathered, have_same_cover, is_sound, losses_of, paid_on,
+  unpaid_of,
+}
 
 // Items that have the same policies and sublimits are settled as one. That's `merged`, which has
 // the first one's name and the loss of them all.
 data Group { items: List<Size>, merged: Item }
 
-// Returns an amount for each policy and item, in the case's order. The case has to be valid.
-pub fn apportion(case: Case) -> List<List<Cents>> {
+// Returns an amount for each policy and item, in the case's order.
+pub fn apportion(case: Case) -> Grid {
+  proved require case.is_valid()
+  claim is_sound(case.policies, case.items, result)
+
   // Ties are broken by position, so the work is done in order of name.
-  sorted = Case {
+  sorted = in_name_order(case)
+  paid = pay_in_groups(sorted)
+
+  item_positions = positions(case.items.map(item => item.name), sorted.items.map(item => item.name))
+  policy_positions =
+    positions(case.policies.map(policy => policy.name), sorted.policies.map(policy => policy.name))
+  reordered: Grid = policy_positions.map(policy => item_positions.map(item => paid[policy][item]))
+  prove every at, position in item_positions { identical(sorted.items[position], case.items[at]) }
+  prove every at, position in policy_positions {
+    identical(sorted.policies[position], case.policies[at])
+  }
+
+  proof reordering_is_sound(case, sorted, policy_positions, item_positions, reordered, paid)
+  reordered
+}
+
+fn in_name_order(case: Case) -> Case {
+  claim is_permutation(result.items, case.items) and is_permutation(result.policies, case.policies)
+
+  Case {
     ..case,
     items: case.items.sorted_by(item => item.name),
     policies: case.policies.sorted_by(policy => policy.name),
   }
-
-  groups = group_like_items(sorted)
-  by_group = layers.payments(Case { ..sorted, items: groups.map(group => group.merged) })
-  paid = spread_over_items(sorted, groups, by_group)
-
-  item_positions = positions(sorted.items.map(item => item.name))
-  policy_positions = positions(sorted.policies.map(policy => policy.name))
-  case.policies.map(policy => {
-    amounts = paid[policy_positions[policy.name]]
-    case.items.map(item => amounts[item_positions[item.name]])
-  })
 }
 
-fn positions(names: [Text]) -> Map<Text, Size> {
+// Where each of the names is in `sorted`.
+fn positions(names: [Text], sorted: [Text]) -> List<Size> {
+  proved require is_permutation(names, sorted) and names.all_distinct(name => name)
+  claim result.size == names.size
+    and every at, position in result { sorted.get(position) == names[at] }
+  claim is_reordering(result)
+
   var found = Map<Text, Size>()
-  for at, name in names { found[name] = at }
-  found
+  for at, name in sorted {
+    invariant every done in 0..at { found.get(sorted[done]) == done }
+
+    found[name] = at
+  }
+
+  prove every name in names { sorted.has(name) }
+  prove every name in sorted { names.has(name) }
+  names.map(name => found[name])
+}
+
+fn pay_in_groups(case: Case) -> Grid {
+  claim is_sound(case.policies, case.items, result)
+
+  groups = group_like_items(case)
+  merged = groups.map(group => group.merged)
+  by_group = layers.payments(Case { ..case, items: merged })
+  by_item = spread_over_items(case.items, groups, by_group)
+  proof spreading_is_sound(case, groups, by_item, by_group)
+  by_item
 }
 
 fn group_like_items(case: Case) -> List<Group> {
-  scopes = case.policies.flat_map(
-    policy => [policy.covers] + policy.sublimits.map(sublimit => sublimit.covers)
-  )
-  alike = List
-    .filled_by(case.items.size, at => Size(at))
-    .group_by(at => scopes.map(scope => scope.has(case.items[at].name)))
+  claim divide_up(members(result), case.items.size)
+  claim every group in result { is_merged(group, case) }
 
-  alike.map((_, items) => Group {
+  scopes = scopes_of(case.policies)
+  keys = case.items.map(item => scopes.map(scope => scope.has(item.name)))
+  alike = positions_by_key(keys)
+  prove every at, item in case.items {
+    every index, scope in scopes { keys[at][index] == scope.has(item.name) }
+  }
+
+  prove every items in alike {
+    every at in items {
+      every scope in scopes {
+        scope.has(case.items[at].name) == scope.has(case.items[items[0]].name)
+      }
+    }
+  }
+
+  alike.map(items => Group {
     items,
     merged: Item { name: case.items[items[0]].name, loss: items.sum(at => case.items[at].loss) },
   })
 }
 
+// The items that each policy covers, and those under each sublimit.
+fn scopes_of(policies: [Policy]) -> List<Set<Text>> {
+  claim every policy in policies { has_scopes_of(result, policy) }
+
+  var scopes = List<Set<Text>>()
+  for at, policy in policies {
+    invariant every done in policies[..at] { has_scopes_of(scopes, done) }
+
+    scopes.append([policy.covers] + policy.sublimits.map(sublimit => sublimit.covers))
+  }
+
+  scopes
+}
+
+// The positions that have each key.
+fn positions_by_key(keys: [List<Bool>]) -> List<List<Size>> {
+  claim divide_up(result, keys.size)
+  claim every positions in result {
+    positions.size > 0 and every at in positions { keys[at] == keys[positions[0]] }
+  }
+
+  by_key = List.filled_by(keys.size, at => Size(at)).group_by(at => keys[at])
+  prove every _, positions in by_key { positions.all_distinct(at => at) }
+  prove every key, positions in by_key {
+    every at in positions { at < keys.size and keys[at] == key }
+  }
+
+  prove every at in 0..keys.size {
+    by_key.get(keys[at]) is some(positions) and positions.has(at)
+  }
+
+  by_key.values()
+}
+
 // Divides each payment for a group among its items. Each is divided by what's still unpaid, and not
 // by the items' losses, so that several policies' odd cents can't overpay an item.
-fn spread_over_items(case: Case, groups: [Group], paid: [List<Cents>]) -> List<List<Cents>> {
-  var unpaid: List<Cents> = case.items.map(item => item.loss.units)
-  paid.map(by_group => {
-    var by_item: List<Cents> = List.filled(case.items.size, 0)
-    for at, group in groups {
-      if by_group[at] == 0 { continue }
+fn spread_over_items(items: [Item], groups: [Group], by_group: Grid) -> Grid {
+  proved require divide_up(members(groups), items.size)
+  claim result.size == by_group.size and every at, row in result {
+    row.size == items.size and is_spread(row, by_group[at], groups, groups.size)
+  }
 
-      shares = split(by_group[at], group.items.map(item => unpaid[item]))
-      for index, item in group.items {
-        by_item[item] = shares[index]
-        unpaid[item] -= shares[index]
-      }
+  claim every at, item in items { paid_on(result, at) <= item.loss.units }
+
+  var unpaid: List<Cents> = items.map(item => item.loss.units), by_item: Grid = []
+  for policy, amounts in by_group {
+    invariant by_item.size == policy and every at, row in by_item {
+      row.size == items.size and is_spread(row, by_group[at], groups, groups.size)
     }
 
-    by_item
-  })
+    invariant unpaid.size == items.size
+      and every at, item in items { paid_on(by_item, at) + unpaid[at] == item.loss.units }
+
+    row = spread(amounts, groups, unpaid)
+    unpaid = List.filled_by(items.size, at => Cents(unpaid[at] - row[at]))
+    by_item.push(row)
+  }
+
+  by_item
+}
+
+// Divides one policy's payment for each group in proportion to what's unpaid of its items.
+fn spread(by_group: [Cents], groups: [Group], unpaid: [Cents]) -> List<Cents> {
+  proved require divide_up(members(groups), unpaid.size)
+  claim result.size == unpaid.size and is_spread(result, by_group, groups, groups.size)
+
+  var by_item: List<Cents> = List.filled(unpaid.size, 0)
+  for at, group in groups {
+    invariant by_item.size == unpaid.size and is_spread(by_item, by_group, groups, at)
+    invariant every later in at..groups.size {
+      every item in groups[later].items { by_item[item] == 0 }
+    }
+
+    if by_group[at] == 0 { continue }
+
+    spec before = by_item
+    shares = split(by_group[at], group.items.map(item => unpaid[item]))
+    for index, item in group.items {
+      invariant by_item.size == before.size
+      invariant every each, amount in by_item { amount == before[each] or group.items.has(each) }
+      invariant every done in 0..index { by_item[group.items[done]] == shares[done] }
+
+      by_item[item] = shares[index]
+    }
+
+    prove group.total(by_item) == shares.sum()
+    prove every done in 0..at { groups[done].total(by_item) == groups[done].total(before) }
+  }
+
+  by_item
 }

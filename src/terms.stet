@@ -74,7 +74,7 @@ pub spec fn gathered(homes: [Int], home: Int, amounts: [Int]) -> Int {
   range_list(0, amounts.size).sum(at => share_in(homes, home, amounts, at))
 }
 
-spec fn share_in(homes: [Int], home: Int, amounts: [Int], at: Int) -> Int {
+pub spec fn share_in(homes: [Int], home: Int, amounts: [Int], at: Int) -> Int {
   if homes.get(at) == home { amount_at(amounts, at) } else { 0 }
 }
 
@@ -190,6 +190,77 @@ pub proof fn unpaid_carries_over(
     at => if homes.get(at) == home { paid_on(by_part, at) } else { 0 },
   )
   prove paid_on(by_whole, home) == by_part.sum(row => gathered(homes, home, row))
+}
+
+pub proof fn soundness_carries_over(
+  policies: [Policy],
+  parts: [Item],
+  wholes: [Item],
+  homes: [Int],
+  by_part: [List<Cents>],
+  by_whole: [List<Cents>],
+) {
+  require is_sound(policies, wholes, by_whole) and by_part.size == by_whole.size
+  require add_up_to(losses_of(parts), losses_of(wholes), homes)
+  require every at, policy in policies {
+    are_parts_of(parts, wholes, homes, policy) and add_up_to(by_part[at], by_whole[at], homes)
+  }
+
+  require every at, part in parts { paid_on(by_part, at) <= part.loss.units }
+  claim is_sound(policies, parts, by_part)
+
+  spec unpaid_parts = unpaid_of(losses_of(parts), by_part)
+  spec unpaid_wholes = unpaid_of(losses_of(wholes), by_whole)
+  prove every home, amount in unpaid_wholes { amount == gathered(homes, home, unpaid_parts) } by {
+    unpaid_carries_over(losses_of(parts), by_part, by_whole, homes, home)
+  }
+
+  prove every at, policy in policies { is_sound_row(policy, parts, by_part[at], unpaid_parts) } by {
+    row_carries_over(
+      policy,
+      parts,
+      wholes,
+      homes,
+      by_part[at],
+      by_whole[at],
+      unpaid_parts,
+      unpaid_wholes,
+    )
+  }
+}
+
+proof fn row_carries_over(
+  policy: Policy,
+  parts: [Item],
+  wholes: [Item],
+  homes: [Int],
+  by_part: [Cents],
+  by_whole: [Cents],
+  unpaid_parts: [Int],
+  unpaid_wholes: [Int],
+) {
+  require is_sound_row(policy, wholes, by_whole, unpaid_wholes)
+    and are_parts_of(parts, wholes, homes, policy)
+  require add_up_to(losses_of(parts), losses_of(wholes), homes)
+  require add_up_to(by_part, by_whole, homes) and add_up_to(unpaid_parts, unpaid_wholes, homes)
+  claim is_sound_row(policy, parts, by_part, unpaid_parts)
+
+  limits_carry_over(policy, parts, wholes, homes, by_part, by_whole)
+  total_carries_over(
+    losses_of(parts),
+    losses_of(wholes),
+    homes,
+    parts.map(item => policy.covers.has(item.name)),
+    wholes.map(item => policy.covers.has(item.name)),
+  )
+  total_carries_over(
+    unpaid_parts,
+    unpaid_wholes,
+    homes,
+    cover_left(policy, parts, by_part),
+    cover_left(policy, wholes, by_whole),
+  )
+  prove every at, amount in by_part { amount <= gathered(homes, homes[at], by_part) }
 }
 
 // An account whose caps are a policy's limits keeps to them, and has room where they leave some.
