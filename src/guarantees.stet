@@ -31,6 +31,31 @@ spec fn keeps_to_terms(case: Case, settlement: Settlement, at: Int) -> Bool {
     and every item in settlement.items { policy.covers.has(item.name) or payment(item, at) == 0 }
 }
 
+// Whether the policy covers the item, and has something left of its limit and of each sublimit on
+// it.
+spec fn has_cover_left(case: Case, settlement: Settlement, at: Int, name: Str) -> Bool {
+  policy = case.policies.get(at) else return false
+  policy.covers.has(name)
+    and paid_in_all(settlement, at) < policy.limit.units
+    and every sublimit in policy.sublimits {
+      not sublimit.covers.has(name)
+        or paid_for(settlement, at, sublimit.covers) < sublimit.limit.units
+    }
+}
+
+// For all the items that the policy has cover left for, the owner bears no more than the loss
+// below the point where that cover begins.
+spec fn uses_its_cover(case: Case, settlement: Settlement, at: Int) -> Bool {
+  policy = case.policies.get(at) else return false
+  borne = settlement.items.sum(item => if has_cover_left(case, settlement, at, item.name) {
+    item.owner_bears.units
+  } else {
+    0
+  })
+
+  borne <= policy.excess_of.units + policy.deductible.units
+}
+
 // How far the loss on the policy's items goes past the point where its cover begins.
 spec fn loss_above_start(policy: Policy, items: [Item]) -> Int {
   loss = items.filter(item => policy.covers.has(item.name)).sum(item => item.loss.units)

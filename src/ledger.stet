@@ -290,15 +290,6 @@ pub fn Ledger.pay_each(edit self, policy: Size, amounts: [Cents]) {
   }
 }
 
-// Like `pay_up_to`, for an amount that the caller knows will fit.
-pub fn Ledger.pay(edit self, policy: Size, part: Size, amount: Cents) {
-  claim @losses == old @losses and @has_caps((old @accounts).map(account => account.caps))
-
-  if @pay_up_to(policy, part, amount) < amount {
-    panic("a payment was worked out that doesn't fit")
-  }
-}
-
 // Shifts up to `wanted` of a policy's payment from one part to another, and returns how much moved.
 pub fn Ledger.move_up_to(edit self, policy: Size, from: Size, to: Size, wanted: Cents) -> Cents {
   require policy < @accounts.size and from < @losses.size and to < @losses.size

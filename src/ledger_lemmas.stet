@@ -13,6 +13,16 @@ spec fn has_terms(caps: [Cap], policy: Policy, items: [Item]) -> Bool {
     }
 }
 
+// Each of these caps is one of the policy's terms.
+spec fn has_only_terms(caps: [Cap], policy: Policy, items: [Item]) -> Bool {
+  every cap in caps {
+    is_limit_cap(cap, policy, items)
+      or (any sublimit in policy.sublimits { is_sublimit_cap(cap, sublimit, items) })
+      or caps_all(cap, loss_above_start(policy, items))
+      or caps_outside(cap, items, policy.covers)
+  }
+}
+
 spec fn caps_all(cap: Cap, most: Int) -> Bool {
   cap.most == most and every is_covered in cap.covers { is_covered }
 }
@@ -25,14 +35,9 @@ spec fn caps_outside(cap: Cap, items: [Item], names: Set<Text>) -> Bool {
   cap.most == 0 and every at, item in items { cap.covers.get(at) == not names.has(item.name) }
 }
 
-spec fn shows_account(settlement: Settlement, policy: Int, account: Account) -> Bool {
-  account.paid.size == settlement.items.size
-    and every at, item in settlement.items { payment(item, policy) == account.paid[at] }
-}
-
 proof fn caps_keep_terms(case: Case, settlement: Settlement, at: Int, account: Account) {
   require 0 <= at < case.policies.size and has_every_entry(case, settlement)
-  require shows_account(settlement, at, account)
+  require shows_row(settlement, at, account.paid)
   require has_terms(account.caps, case.policies[at], case.items)
   claim keeps_to_terms(case, settlement, at)
 
@@ -53,4 +58,58 @@ proof fn caps_keep_terms(case: Case, settlement: Settlement, at: Int, account: A
       if cap.covers[part] { paid <= cap.most }
     }
   }
+}
+
+proof fn row_fits_caps(
+  account: Account,
+  policy: Policy,
+  items: [Item],
+  row: [Cents],
+  unpaid: [Int],
+) {
+  require has_only_terms(account.caps, policy, items) and is_sound_row(policy, items, row, unpaid)
+  require account.paid.size == items.size and every paid in account.paid { paid == 0 }
+  claim account.can_pay(row)
+
+  terms.caps_add_up_limits(account, policy, items, row)
+  prove loss_above_start(policy, items) == terms.loss_above_start(policy, items)
+  prove every cap in account.caps {
+    total_under(cap.covers, row) <= row.sum() and total_under(cap.covers, account.paid) == 0
+  }
+
+  prove every cap in account.caps {
+    if caps_outside(cap, items, policy.covers) { total_under(cap.covers, row) == 0 }
+  }
+}
+
+spec fn shows_row(settlement: Settlement, policy: Int, row: [Int]) -> Bool {
+  row.size == settlement.items.size
+    and every at, item in settlement.items { payment(item, policy) == row[at] }
+}
+
+proof fn row_uses_cover(case: Case, settlement: Settlement, at: Int, row: [Cents], unpaid: [Int]) {
+  require 0 <= at < case.policies.size and has_every_entry(case, settlement)
+  require shows_row(settlement, at, row)
+    and is_sound_row(case.policies[at], case.items, row, unpaid)
+  require unpaid.size == row.size
+    and every index, item in settlement.items { item.owner_bears.units == unpaid[index] }
+  claim uses_its_cover(case, settlement, at)
+
+  spec policy = case.policies[at]
+  spec left = terms.cover_left(policy, case.items, row)
+  prove paid_in_all(settlement, at) == row.sum()
+  prove every sublimit in policy.sublimits {
+    paid_for(settlement, at, sublimit.covers) == terms.total_for(sublimit.covers, case.items, row)
+  }
+
+  prove every index, item in settlement.items {
+    has_cover_left(case, settlement, at, item.name) == left[index]
+  }
+
+  prove total_under(left, unpaid)
+    == settlement.items.sum(item => if has_cover_left(case, settlement, at, item.name) {
+      item.owner_bears.units
+    } else {
+      0
+    })
 }

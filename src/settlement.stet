@@ -5,7 +5,8 @@ import ./apportion { apportion }
 import ./cases { Case, Item, Policy }
 import ./ledger { Account, Cap, Ledger, total_under }
 import ./money { Amount, Cents, Money }
-import ./sharing { limit_caps }
+import ./sharing { is_limit_cap, is_sublimit_cap, limit_caps }
+import ./terms { is_sound, is_sound_row, losses_of, paid_on, unpaid_of }
 
 // The items and the policies are in the case's order.
 pub data Settlement {
@@ -29,29 +30,73 @@ pub fn settle(case: Case) -> Settlement {
     every at in 0..case.policies.size { keeps_to_terms(case, result, at) }
   }
 
+  claim if succeeds {
+    every at in 0..case.policies.size { uses_its_cover(case, result, at) }
+  }
+
+  claim terminates
   claim if succeeds { totals_add_up(result) }
   claim if succeeds { limits_carry_forward(case, result) }
   claim if succeeds { has_no_other_insurer(case, result) }
 
   case.validate()
 
-  // The payments go through a ledger of the items, so the claims don't rest on how they were found.
-  losses: List<Cents> = case.items.map(item => item.loss.units)
-  var ledger = Ledger.new(losses, case.policies.map(policy => caps_of(policy, case.items)))
-  for policy, amounts in apportion(case) {
-    for item, amount in amounts { ledger.pay(policy, item, amount) }
-  }
-
+  paid = apportion(case)
+  ledger = enter_payments(case, paid)
   settlement = summarize(case, ledger)
   prove every at in 0..case.policies.size { keeps_to_terms(case, settlement, at) } by {
     caps_keep_terms(case, settlement, at, ledger.accounts[at])
   }
 
+  spec unpaid = unpaid_of(losses_of(case.items), paid)
+  prove every at, item in settlement.items { item.owner_bears.units == unpaid[at] }
+  prove every at in 0..case.policies.size { uses_its_cover(case, settlement, at) } by {
+    row_uses_cover(case, settlement, at, paid[at], unpaid)
+  }
+
   settlement
 }
 
+// The payments go through a ledger of the items, which holds them to every term.
+fn enter_payments(case: Case, paid: [List<Cents>]) -> Ledger {
+  proved require is_sound(case.policies, case.items, paid)
+  claim result.losses == losses_of(case.items) and result.accounts.size == case.policies.size
+  claim result.unpaid == unpaid_of(losses_of(case.items), paid)
+  claim every at, account in result.accounts {
+    account.paid == paid[at] and has_terms(account.caps, case.policies[at], case.items)
+  }
+
+  losses: List<Cents> = case.items.map(item => item.loss.units)
+  var ledger = Ledger.new(losses, case.policies.map(policy => caps_of(policy, case.items)))
+  spec empty = ledger
+  spec unpaid = unpaid_of(losses_of(case.items), paid)
+  prove every at, account in empty.accounts { account.can_pay(paid[at]) } by {
+    row_fits_caps(account, case.policies[at], case.items, paid[at], unpaid)
+  }
+
+  for policy, amounts in paid {
+    invariant ledger.has_terms_of(empty)
+    invariant every at, account in ledger.accounts {
+      if at < policy { account.paid == paid[at] } else { identical(account, empty.accounts[at]) }
+    }
+
+    invariant every item, left in ledger.unpaid {
+      left == unpaid[item] + paid_on(paid[policy..], item)
+    }
+
+    prove every item, amount in amounts {
+      paid_on(paid[policy..], item) == amount + paid_on(paid[policy + 1..], item)
+        and paid_on(paid[policy + 1..], item) >= 0
+    }
+
+    ledger.pay_each(policy, amounts)
+  }
+
+  ledger
+}
+
 fn caps_of(policy: Policy, items: [Item]) -> List<Cap> {
-  claim has_terms(result, policy, items)
+  claim has_terms(result, policy, items) and has_only_terms(result, policy, items)
 
   outside_scope = Cap { covers: items.map(item => not policy.covers.has(item.name)), most: 0 }
   within_cover = Cap {
@@ -68,7 +113,8 @@ fn summarize(case: Case, ledger: Ledger) -> Settlement {
   proved require every at, item in case.items { ledger.losses[at] == item.loss.units }
   claim has_every_entry(case, result) and items_add_up(result) and totals_add_up(result)
   claim limits_carry_forward(case, result) and has_no_other_insurer(case, result)
-  claim every at, account in ledger.accounts { shows_account(result, at, account) }
+  claim every at, item in result.items { item.owner_bears.units == ledger.unpaid[at] }
+  claim every at, account in ledger.accounts { shows_row(result, at, account.paid) }
 
   items = List.filled_by(case.items.size, at => SettledItem {
     name: case.items[at].name,
