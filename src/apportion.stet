@@ -13,10 +13,33 @@ import ./terms {
 // the first one's name and the loss of them all.
 data Group { items: List<Size>, merged: Item }
 
+// Whether each policy that's in both cases pays the same for each item that's in both.
+pub spec fn agree_by_name(
+  one: Case,
+  paid: [List<Cents>],
+  other: Case,
+  other_paid: [List<Cents>],
+) -> Bool {
+  every at, policy in one.policies {
+    every other_at, other_policy in other.policies {
+      every index, item in one.items {
+        every other_index, other_item in other.items {
+          if policy.name == other_policy.name and item.name == other_item.name {
+            paid.get(at) is some(row)
+              and other_paid.get(other_at) is some(other_row)
+              and amount_at(row, index) == amount_at(other_row, other_index)
+          }
+        }
+      }
+    }
+  }
+}
+
 // Returns an amount for each policy and item, in the case's order.
 pub fn apportion(case: Case) -> Grid {
   proved require case.is_valid()
   claim is_sound(case.policies, case.items, result)
+  claim agree_by_name(case, result, in_name_order(case), pay_in_groups(in_name_order(case)))
 
   // Ties are broken by position, so the work is done in order of name.
   sorted = in_name_order(case)

@@ -169,3 +169,31 @@ proof fn reordering_is_sound(
     case.policies, case.items, sorted.items, item_positions, reordered, rows,
   )
 }
+
+pub proof fn order_is_ignored(one: Case, other: Case) {
+  require one.is_valid() and other.is_valid() and one.is_reordering_of(other)
+  claim if apportion(one) returns paid and apportion(other) returns other_paid {
+    agree_by_name(one, paid, other, other_paid)
+  }
+
+  has_one_name_order(one, other)
+  spec sorted = in_name_order(one)
+  prove every item in one.items {
+    any each in sorted.items { each.name == item.name }
+  }
+
+  prove every policy in one.policies {
+    any each in sorted.policies { each.name == policy.name }
+  }
+}
+
+proof fn has_one_name_order(one: Case, other: Case) {
+  require one.is_valid() and other.is_valid() and one.is_reordering_of(other)
+  claim identical(in_name_order(one), in_name_order(other))
+
+  spec a = in_name_order(one)
+  spec b = in_name_order(other)
+  prove b.items.all_distinct(item => item.name) and b.policies.all_distinct(policy => policy.name)
+  permutation_sorted(a.items, b.items, (x, y) => x.name < y.name)
+  permutation_sorted(a.policies, b.policies, (x, y) => x.name < y.name)
+}

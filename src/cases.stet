@@ -119,6 +119,14 @@ spec fn Policy.has_valid_scope(self, items: [Item]) -> Bool {
     }
 }
 
+// Whether this is the other case, with its items and its policies entered in any order.
+pub spec fn Case.is_reordering_of(self, other: Case) -> Bool {
+  @sharing == other.sharing
+    and identical(@rulings, other.rulings)
+    and is_permutation(@items, other.items)
+    and is_permutation(@policies, other.policies)
+}
+
 // Fails with the first mistake in the case.
 pub fn Case.validate(self) {
   claim succeeds == @is_valid()

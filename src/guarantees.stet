@@ -1,6 +1,35 @@
 // What the claims on `settle` say. Amounts are in cents.
 part of settlement
 
+// The order in which items and policies are entered changes nobody's payment, nor whether the case
+// is refused.
+pub proof fn order_changes_no_payment(case: Case, reordered: Case) {
+  require case.is_reordering_of(reordered)
+  claim case.is_valid() == reordered.is_valid()
+  claim if settle(case) returns one and settle(reordered) returns other {
+    have_same_payments(one, other)
+  }
+
+  if settle(case) returns one and settle(reordered) returns other {
+    order_is_ignored(case, reordered)
+    grids_agree(case, apportion(case), one, reordered, apportion(reordered), other)
+  }
+}
+
+spec fn have_same_payments(one: Settlement, other: Settlement) -> Bool {
+  every at, policy in one.policies {
+    every other_at, other_policy in other.policies {
+      every item in one.items {
+        every other_item in other.items {
+          if policy.name == other_policy.name and item.name == other_item.name {
+            payment(item, at) == payment(other_item, other_at)
+          }
+        }
+      }
+    }
+  }
+}
+
 spec fn has_every_entry(case: Case, settlement: Settlement) -> Bool {
   settlement.items.size == case.items.size
     and settlement.policies.size == case.policies.size

@@ -113,3 +113,18 @@ proof fn row_uses_cover(case: Case, settlement: Settlement, at: Int, row: [Cents
       0
     })
 }
+
+proof fn grids_agree(
+  case: Case,
+  paid: [List<Cents>],
+  one: Settlement,
+  reordered: Case,
+  other_paid: [List<Cents>],
+  other: Settlement,
+) {
+  require has_every_entry(case, one) and every at, row in paid { shows_row(one, at, row) }
+  require has_every_entry(reordered, other)
+    and every at, row in other_paid { shows_row(other, at, row) }
+  require agree_by_name(case, paid, reordered, other_paid)
+  claim have_same_payments(one, other)
+}

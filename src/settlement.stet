@@ -1,7 +1,7 @@
 // The library's entry point: `settle` takes a case, and says who pays what.
 part guarantees, ledger_lemmas
 
-import ./apportion { apportion }
+import ./apportion { agree_by_name, apportion, order_is_ignored }
 import ./cases { Case, Item, Policy }
 import ./ledger { Account, Cap, Ledger, total_under }
 import ./money { Amount, Cents, Money }
@@ -32,6 +32,10 @@ pub fn settle(case: Case) -> Settlement {
 
   claim if succeeds {
     every at in 0..case.policies.size { uses_its_cover(case, result, at) }
+  }
+
+  claim if succeeds {
+    every at, row in apportion(case) { shows_row(result, at, row) }
   }
 
   claim terminates
