@@ -1,9 +1,9 @@
 // Works out what each policy pays for each item.
 part apportion_lemmas
 
-import ./cases { Case, Item, Policy }
+import ./cases { Case, Item, Policy, can_add_up }
 import ./layers { Grid }
-import ./money { Cents, split }
+import ./money { Cents, Money, split }
 import ./terms {
   add_up_to, amount_at, are_parts_of, gathered, have_same_cover, is_sound, losses_of, paid_on,
   unpaid_of,
@@ -38,6 +38,7 @@ pub spec fn agree_by_name(
 // Returns an amount for each policy and item, in the case's order.
 pub fn apportion(case: Case) -> Grid {
   proved require case.is_valid()
+  claim never panics
   claim is_sound(case.policies, case.items, result)
   claim agree_by_name(case, result, in_name_order(case), pay_in_groups(in_name_order(case)))
 
@@ -48,7 +49,8 @@ pub fn apportion(case: Case) -> Grid {
   item_positions = positions(case.items.map(item => item.name), sorted.items.map(item => item.name))
   policy_positions =
     positions(case.policies.map(policy => policy.name), sorted.policies.map(policy => policy.name))
-  reordered: Grid = policy_positions.map(policy => item_positions.map(item => paid[policy][item]))
+  prove paid.size == policy_positions.size and every row in paid { row.size == item_positions.size }
+  reordered: Grid = reorder(paid, policy_positions, item_positions)
   prove every at, position in item_positions { identical(sorted.items[position], case.items[at]) }
   prove every at, position in policy_positions {
     identical(sorted.policies[position], case.policies[at])
@@ -56,6 +58,21 @@ pub fn apportion(case: Case) -> Grid {
 
   proof reordering_is_sound(case, sorted, policy_positions, item_positions, reordered, paid)
   reordered
+}
+
+fn reorder(grid: Grid, rows: [Size], columns: [Size]) -> Grid {
+  proved require every row in rows {
+    row < grid.size and every column in columns { column < grid[row].size }
+  }
+
+  claim result.size == rows.size and every at, row in rows {
+    result[at].size == columns.size
+      and every index, column in columns { result[at][index] == grid[row][column] }
+  }
+
+  claim never panics
+
+  rows.map(row => columns.map(column => grid[row][column]))
 }
 
 fn in_name_order(case: Case) -> Case {
@@ -71,6 +88,7 @@ fn in_name_order(case: Case) -> Case {
 // Where each of the names is in `sorted`.
 fn positions(names: [Text], sorted: [Text]) -> List<Size> {
   proved require is_permutation(names, sorted) and names.all_distinct(name => name)
+  claim never panics
   claim result.size == names.size
     and every at, position in result { sorted.get(position) == names[at] }
   claim is_reordering(result)
@@ -88,10 +106,16 @@ fn positions(names: [Text], sorted: [Text]) -> List<Size> {
 }
 
 fn pay_in_groups(case: Case) -> Grid {
+  proved require can_add_up(case.items)
+  claim never panics
   claim is_sound(case.policies, case.items, result)
 
   groups = group_like_items(case)
   merged = groups.map(group => group.merged)
+  prove losses_of(merged).sum() == losses_of(case.items).sum() by {
+    merging_keeps_total(case, groups)
+  }
+
   by_group = layers.payments(Case { ..case, items: merged })
   by_item = spread_over_items(case.items, groups, by_group)
   proof spreading_is_sound(case, groups, by_item, by_group)
@@ -99,6 +123,8 @@ fn pay_in_groups(case: Case) -> Grid {
 }
 
 fn group_like_items(case: Case) -> List<Group> {
+  proved require can_add_up(case.items)
+  claim never panics
   claim divide_up(members(result), case.items.size)
   claim every group in result { is_merged(group, case) }
 
@@ -117,10 +143,26 @@ fn group_like_items(case: Case) -> List<Group> {
     }
   }
 
-  alike.map(items => Group {
-    items,
-    merged: Item { name: case.items[items[0]].name, loss: items.sum(at => case.items[at].loss) },
-  })
+  alike.map(positions => merge(case.items, positions))
+}
+
+fn merge(items: [Item], positions: [Size]) -> Group {
+  proved require can_add_up(items)
+    and positions.size > 0
+    and positions.all_distinct(at => at)
+    and every at in positions { at < items.size }
+  claim result.items == positions and result.merged.name == items[positions[0]].name
+  claim result.merged.loss.units == result.total(losses_of(items))
+  claim never panics
+
+  losses: List<Cents> = positions.map(at => items[at].loss.units)
+  proof total_of_listed(positions, losses_of(items))
+  prove losses.sum() == positions.sum(at => amount_at(losses_of(items), at))
+  prove 0 <= losses.sum() <= losses_of(items).sum()
+  Group {
+    items: positions,
+    merged: Item { name: items[positions[0]].name, loss: Money.units(losses.sum()) },
+  }
 }
 
 // The items that each policy covers, and those under each sublimit.
@@ -161,6 +203,9 @@ fn positions_by_key(keys: [List<Bool>]) -> List<List<Size>> {
 // by the items' losses, so that several policies' odd cents can't overpay an item.
 fn spread_over_items(items: [Item], groups: [Group], by_group: Grid) -> Grid {
   proved require divide_up(members(groups), items.size)
+  proved require (every row in by_group { row.size == groups.size })
+    and every at, group in groups { paid_on(by_group, at) <= group.total(losses_of(items)) }
+  claim never panics
   claim result.size == by_group.size and every at, row in result {
     row.size == items.size and is_spread(row, by_group[at], groups, groups.size)
   }
@@ -176,8 +221,20 @@ fn spread_over_items(items: [Item], groups: [Group], by_group: Grid) -> Grid {
     invariant unpaid.size == items.size
       and every at, item in items { paid_on(by_item, at) + unpaid[at] == item.loss.units }
 
+    invariant every at, group in groups { paid_on(by_group[policy..], at) <= group.total(unpaid) }
+
+    prove every at, amount in amounts {
+      paid_on(by_group[policy..], at) == amount + paid_on(by_group[policy + 1..], at)
+        and paid_on(by_group[policy + 1..], at) >= 0
+    }
+
+    spec before = unpaid
     row = spread(amounts, groups, unpaid)
     unpaid = List.filled_by(items.size, at => Cents(unpaid[at] - row[at]))
+    prove every group in groups {
+      group.total(unpaid) == group.total(before) - group.total(row)
+    }
+
     by_item.push(row)
   }
 
@@ -187,6 +244,10 @@ fn spread_over_items(items: [Item], groups: [Group], by_group: Grid) -> Grid {
 // Divides one policy's payment for each group in proportion to what's unpaid of its items.
 fn spread(by_group: [Cents], groups: [Group], unpaid: [Cents]) -> List<Cents> {
   proved require divide_up(members(groups), unpaid.size)
+  proved require by_group.size == groups.size
+    and every at, group in groups { by_group[at] <= group.total(unpaid) }
+  claim every at, amount in result { amount <= amount_at(unpaid, at) }
+  claim never panics
   claim result.size == unpaid.size and is_spread(result, by_group, groups, groups.size)
 
   var by_item: List<Cents> = List.filled(unpaid.size, 0)
@@ -196,10 +257,14 @@ fn spread(by_group: [Cents], groups: [Group], unpaid: [Cents]) -> List<Cents> {
       every item in groups[later].items { by_item[item] == 0 }
     }
 
+    invariant every item, amount in by_item { amount <= unpaid[item] }
+
     if by_group[at] == 0 { continue }
 
     spec before = by_item
-    shares = split(by_group[at], group.items.map(item => unpaid[item]))
+    weights = group.items.map(item => unpaid[item])
+    prove weights.sum() == group.total(unpaid)
+    shares = split(by_group[at], weights)
     for index, item in group.items {
       invariant by_item.size == before.size
       invariant every each, amount in by_item { amount == before[each] or group.items.has(each) }

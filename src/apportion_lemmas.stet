@@ -197,3 +197,21 @@ proof fn has_one_name_order(one: Case, other: Case) {
   permutation_sorted(a.items, b.items, (x, y) => x.name < y.name)
   permutation_sorted(a.policies, b.policies, (x, y) => x.name < y.name)
 }
+
+proof fn merging_keeps_total(case: Case, groups: [Group]) {
+  spec merged = groups.map(group => group.merged)
+
+  require divide_up(members(groups), case.items.size)
+    and every group in groups { is_merged(group, case) }
+
+  claim losses_of(merged).sum() == losses_of(case.items).sum()
+
+  spread_adds_up(losses_of(case.items), losses_of(merged), groups)
+  terms.total_carries_over(
+    losses_of(case.items),
+    losses_of(merged),
+    homes_in(groups, case.items.size),
+    case.items.map(_ => true),
+    merged.map(_ => true),
+  )
+}

@@ -42,6 +42,9 @@ pub fn Case.from_json(source: [u8]) -> Case { json.decode_strict<Case>(source) }
 
 // The policy's limit, or its lowest sublimit on this item if that's less.
 pub fn Policy.limit_on(self, item: Item) -> Amount {
+  claim result == @limit
+    or any sublimit in @sublimits { sublimit.covers.has(item.name) and result == sublimit.limit }
+
   var lowest = @limit
   for sublimit in @sublimits {
     if sublimit.covers.has(item.name) { lowest = min(lowest, sublimit.limit) }
@@ -63,12 +66,20 @@ pub fn Policy.sublimits_nest(self) -> Bool {
 
 // How much of the loss on the policy's items lies below its cover.
 pub fn Policy.loss_below_cover(self, items: [Item]) -> Cents {
+  proved require can_add_up(items)
+
   loss = @covered_loss(items)
   below_layer = min(@excess_of.units, loss)
   below_layer + min(@deductible.units, loss - below_layer)
 }
 
 pub fn Policy.covered_loss(self, items: [Item]) -> Cents {
+  proved require can_add_up(items)
+  claim never panics
+
+  prove 0
+    <= items.sum(item => if @covers.has(item.name) { item.loss.units } else { 0 })
+    <= items.sum(item => item.loss.units)
   items.sum(item => if @covers.has(item.name) { item.loss.units } else { 0 })
 }
 
@@ -104,10 +115,14 @@ pub Mistake is Shown {
 pub spec fn Case.is_valid(self) -> Bool {
   @items.all_distinct(item => item.name)
     and @policies.all_distinct(policy => policy.name)
-    and @items.sum(item => item.loss.units) <= Int.max_value()
+    and can_add_up(@items)
     and (every policy in @policies { policy.has_valid_scope(@items) })
     and clauses.rulings_agree(@rulings)
     and clauses.rule_on_every_clash(@rulings, @policies)
+}
+
+pub spec fn can_add_up(items: [Item]) -> Bool {
+  items.sum(item => item.loss.units) <= Int.max_value()
 }
 
 spec fn Policy.has_valid_scope(self, items: [Item]) -> Bool {

@@ -322,3 +322,63 @@ pub proof fn paying_opens_no_cap(now: Ledger, start: Ledger, sublimits_nest: [Bo
     open_caps(account) <= open_caps(start.accounts[policy])
   }
 }
+
+proof fn alike_moves_were_tried(
+  ledger: Ledger,
+  move_from: [Move?],
+  tried: Set<(Size, List<Bool>)>,
+  policy: Size,
+  to: Size,
+  in_the_way: List<Bool>,
+) {
+  require has_tried(ledger, move_from, tried) and policy < ledger.accounts.size
+
+  spec account = ledger.accounts[policy]
+
+  require marks_spent_caps(in_the_way, account, to)
+
+  claim every entry in move_from {
+    if entry is some(move) and move.policy == policy and has_same_spent_caps(account, move.to, to) {
+      tried.has((policy, in_the_way))
+    }
+  }
+
+  prove every attempt in tried {
+    every entry in move_from {
+      if entry is some(move)
+          and has_same_spent_caps(account, move.to, to)
+          and marks_spent_caps(attempt.1, account, move.to) {
+        attempt.1 == in_the_way
+      }
+    }
+  }
+}
+
+proof fn traced_moves_make_chain(
+  ledger: Ledger,
+  slices: [Slice],
+  sublimits_nest: [Bool],
+  move_from: [Move?],
+  depths: [Int],
+  chain: Chain,
+) {
+  require is_search(ledger, slices, sublimits_nest, move_from, depths)
+  require is_reached(ledger, move_from, chain.spare)
+    and chain.spare < slices.size
+    and not has_run_out(ledger, slices, chain.spare)
+  require is_linked(chain) and move_from.get(chain.short) is some(none)
+  require every move in chain.moves {
+    move_from.get(move.from) is some(some(found)) and found == move
+  }
+
+  require chain.moves.all_distinct(move => move.from) and chain.moves.all_distinct(move => move.to)
+  claim is_chain(ledger, slices, sublimits_nest, chain)
+
+  // The first move goes to a slice that the search began with.
+  prove every move in chain.moves {
+    is_possible(ledger, slices, sublimits_nest, move) and is_reached(ledger, move_from, move.to)
+  }
+
+  prove chain.short == if chain.moves.size == 0 { chain.spare } else { chain.moves[0].to }
+  prove is_reached(ledger, move_from, chain.short)
+}

@@ -28,6 +28,8 @@ spec fn has_all_behind(clauses: Set<Text>, rulings: [Ruling]) -> Bool {
 // layer pays. Within it, a policy waits if the rulings put another ahead of it, directly or by way
 // of a third. But rulings that go in a circle cancel out, so someone always pays.
 pub fn first_to_pay(case: Case, able: [Size]) -> List<Size> {
+  proved require every policy in able { policy < case.policies.size }
+  claim never panics
   claim result.is_empty() == able.is_empty()
   claim every policy in result { able.has(policy) }
   claim every policy in result {
@@ -88,6 +90,7 @@ pub fn first_to_pay(case: Case, able: [Size]) -> List<Size> {
 }
 
 fn waits(ahead: [List<Bool>], clause: Size) -> Bool {
+  proved require is_square(ahead, ahead.size) and clause < ahead.size
   claim result == is_behind_another(ahead, clause)
 
   for other in 0..ahead.size {

@@ -16,7 +16,7 @@ spec fn size_for(policy: Int, slice: Slice) -> Int {
 // floors.
 spec fn are_slices_of(slices: [Slice], items: [Item], floors: [List<Cents>], count: Int) -> Bool {
   (every slice in slices {
-    slice.item < count and every policy in slice.policies { policy < floors.size }
+    slice.item < count and has_lowest_floors(slice, floors.map(own => amount_at(own, slice.item)))
   })
     and every at, item in items {
       at >= count
@@ -202,4 +202,91 @@ proof fn floors_keep_terms(
     == terms.total_for(policy.covers, items, losses) - terms.total_for(policy.covers, items, floors)
   prove total_under(terms.cover_left(policy, items, row), unpaid)
     <= terms.total_for(policy.covers, items, floors)
+}
+
+// Whether the slice's policies are those whose floors on its item are lowest.
+spec fn has_lowest_floors(slice: Slice, floors: [Int]) -> Bool {
+  every policy in slice.policies {
+    policy < floors.size
+      and every other, floor in floors { floor > floors[policy] or slice.policies.has(other) }
+  }
+}
+
+spec fn has_entries(grid: [List<Cents>], slices: [Slice]) -> Bool {
+  every slice in slices {
+    every policy in slice.policies { policy < grid.size and slice.item < grid[policy].size }
+  }
+}
+
+// What's paid for an item by the policies whose floors on it are at least this high.
+spec fn paid_above(floors: [List<Cents>], paid: [List<Cents>], item: Int, height: Int) -> Int {
+  range_list(0, min(floors.size, paid.size))
+    .sum(at => if amount_at(floors[at], item) >= height { amount_at(paid[at], item) } else { 0 })
+}
+
+// Whether there's room on each item for all of its payments, each above its own floor.
+spec fn can_stack(items: [Item], floors: [List<Cents>], paid: [List<Cents>]) -> Bool {
+  floors.size == paid.size
+    and (every row in paid { row.size == items.size })
+    and every own in floors {
+      lie_within(own, items) and every at, item in items {
+        own[at] + paid_above(floors, paid, at, own[at]) <= item.loss.units
+      }
+    }
+}
+
+spec fn paid_from(payments: [Payment], height: Int) -> Int {
+  payments.sum(payment => if payment.floor >= height { payment.amount } else { 0 })
+}
+
+spec fn is_stack(payments: [Payment], loss: Int) -> Bool {
+  every at, payment in payments {
+    payment.floor + payments[at..].sum(each => each.amount) <= loss
+  }
+}
+
+// The policies whose floors are as high as this one's pay only slices that it may pay too.
+proof fn payments_stack_up(
+  case: Case,
+  floors: [List<Cents>],
+  slices: [Slice],
+  ledger: Ledger,
+  paid: [List<Cents>],
+  policy: Int,
+  item: Int,
+) {
+  spec homes = homes_of(slices)
+
+  require floors.size == case.policies.size == paid.size
+    and 0 <= policy < floors.size
+    and 0 <= item < case.items.size
+  require are_slices_of(slices, case.items, floors, case.items.size)
+    and is_ledger_for(ledger, case, slices)
+  require keeps_to_slices(ledger, slices)
+  require every at, row in paid {
+    row.size == case.items.size and add_up_to(ledger.accounts[at].paid, row, homes)
+  }
+
+  spec height = amount_at(floors[policy], item)
+  claim height + paid_above(floors, paid, item, height) <= case.items[item].loss.units
+
+  spec higher = range_list(0, floors.size).filter(at => amount_at(floors[at], item) >= height)
+  spec by_slice = higher.map(at => ledger.accounts[at].paid)
+  spec by_item = higher.map(at => paid[at])
+  spec sizes = slices.map(slice => size_for(policy, slice))
+  terms.unpaid_carries_over(sizes, by_slice, by_item, homes, item)
+  prove paid_on(by_item, item) == paid_above(floors, paid, item, height)
+  prove gathered(homes, item, sizes)
+    == slices.sum(slice => if slice.item == item { size_for(policy, slice) } else { 0 })
+  prove every part, slice in slices {
+    if slice.item == item { paid_on(by_slice, part) <= sizes[part] }
+  } by {
+    prove paid_on(by_slice, part) == higher.sum(at => ledger.accounts[at].paid[part])
+    prove paid_on(by_slice, part)
+      <= range_list(0, floors.size).sum(at => ledger.accounts[at].paid[part])
+    prove paid_on(by_slice, part) <= ledger.accounts.sum(account => account.paid[part])
+    prove slice.policies.has(policy) or every at in higher { ledger.accounts[at].paid[part] == 0 }
+  }
+
+  prove gathered(homes, item, unpaid_of(sizes, by_slice)) >= 0
 }

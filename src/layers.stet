@@ -6,10 +6,10 @@
 // the top of the column.
 part layer_lemmas
 
-import ./cases { Case, Item, Policy }
+import ./cases { Case, Item, Policy, can_add_up }
 import ./ledger { Account, Ledger, total_under }
 import ./money { Amount, Cents, scale_to_fit }
-import ./reapportion { has_no_cover_to_spare }
+import ./reapportion { has_no_cover_to_spare, has_parts }
 import ./sharing { Slice, is_ledger_for, items_of }
 import ./terms {
   add_up_to, amount_at, gathered, has_room_for, is_within_limits, losses_of, paid_on, unpaid_of,
@@ -20,6 +20,8 @@ pub type Grid = List<List<Cents>>
 
 // Settles the primary policies, and then brings in each layer of excess policies in turn.
 pub fn payments(case: Case) -> Grid {
+  proved require can_add_up(case.items)
+  claim never panics
   claim terms.is_sound(case.policies, case.items, result)
 
   losses: List<Cents> = case.items.map(item => item.loss.units)
@@ -28,7 +30,7 @@ pub fn payments(case: Case) -> Grid {
   layers = Set.of(case.policies.map(policy => policy.excess_of)).keys().sorted()
   prove every policy in case.policies { layers.has(policy.excess_of) }
   for done, layer in layers {
-    invariant done == 0 or is_paid_above(case, floors, paid)
+    invariant is_paid_above(case, floors, paid) and can_stack(case.items, floors, paid)
     invariant paid.size == case.policies.size and has_floors(case, floors, layers[..done])
 
     bring_in(case, layer, edit floors, paid)
@@ -55,7 +57,9 @@ pub fn payments(case: Case) -> Grid {
 
 // Sets the floors of the policies in this layer, from what's been paid beneath it.
 fn bring_in(case: Case, layer: Amount, edit floors: Grid, paid: Grid) {
-  proved require floors.size == case.policies.size
+  proved require floors.size == case.policies.size and can_stack(case.items, floors, paid)
+  proved require can_add_up(case.items)
+  claim never panics
   claim has_set_floors(case, floors, old floors)
   claim every at, policy in case.policies {
     policy.excess_of != layer or meet_start(floors[at], policy, case.items)
@@ -82,6 +86,8 @@ fn bring_in(case: Case, layer: Amount, edit floors: Grid, paid: Grid) {
 // and gaps beneath it, then by what was paid beneath it, then by loss that its sublimits keep it
 // from paying anyway, and only then by loss that it could have paid.
 fn floors_of(policy: Policy, items: [Item], levels: [List<Cents>]) -> List<Cents> {
+  proved require can_add_up(items) and every heights in levels { lie_within(heights, items) }
+  claim never panics
   claim meet_start(result, policy, items)
 
   losses: List<Cents> = items.map(item => item.loss.units)
@@ -105,12 +111,16 @@ fn floors_of(policy: Policy, items: [Item], levels: [List<Cents>]) -> List<Cents
 // much.
 fn raise(edit floors: List<Cents>, heights: [Cents], losses: [Cents], most: Cents) -> Cents {
   proved require floors.size == losses.size and every at, floor in floors { floor <= losses[at] }
+  proved require losses.sum() <= Int.max_value()
+    and heights.size == losses.size
+    and every at, height in heights { height <= losses[at] }
+  claim never panics
   claim floors.size == losses.size
     and every at, floor in floors { (old floors)[at] <= floor <= losses[at] }
   claim floors.sum() == (old floors).sum() + result and result <= most
   claim if heights == losses { result == min(most, losses.sum() - (old floors).sum()) }
 
-  gaps = List.filled_by(floors.size, at => Cents(max(min(heights[at], losses[at]) - floors[at], 0)))
+  gaps = List.filled_by(floors.size, at => Cents(max(heights[at] - floors[at], 0)))
   rises = scale_to_fit(gaps, most)
   prove if heights == losses { gaps.sum() == losses.sum() - floors.sum() }
   floors = List.filled_by(floors.size, at => Cents(floors[at] + rises[at]))
@@ -122,13 +132,11 @@ fn raise(edit floors: List<Cents>, heights: [Cents], losses: [Cents], most: Cent
 // the floors of each such policy in this layer, and returns whether there was one.
 fn lower_floors(case: Case, layer: Amount, edit floors: Grid, paid: Grid) -> Bool {
   proved require is_paid_above(case, floors, paid)
+  proved require can_add_up(case.items) and every own in floors { lie_within(own, case.items) }
+  claim never panics
   claim has_set_floors(case, floors, old floors) and (result or identical(floors, old floors))
 
-  unpaid = List.filled_by(
-    case.items.size,
-    item => Cents(case.items[item].loss.units - paid.sum(own => own[item])),
-  )
-
+  unpaid = unpaid_losses(case.items, paid)
   var any_moved = false
   for at, policy in case.policies {
     invariant has_set_floors(case, floors, old floors)
@@ -146,10 +154,32 @@ fn lower_floors(case: Case, layer: Amount, edit floors: Grid, paid: Grid) -> Boo
   any_moved
 }
 
+fn unpaid_losses(items: [Item], paid: Grid) -> List<Cents> {
+  proved require (every row in paid { row.size == items.size })
+    and every amount in unpaid_of(losses_of(items), paid) { amount >= 0 }
+  claim lie_within(result, items)
+  claim never panics
+
+  var unpaid = List<Cents>()
+  for at, item in items {
+    invariant lie_within(unpaid, items[..at])
+
+    prove unpaid_of(losses_of(items), paid)[at] >= 0
+    prove 0 <= paid.sum(row => row[at]) == paid_on(paid, at)
+    unpaid.push(item.loss.units - paid.sum(row => row[at]))
+  }
+
+  unpaid
+}
+
 // How much less has been paid for the policy's items than it would pay as the only policy.
 fn shortfall(policy: Policy, items: [Item], unpaid: [Cents]) -> Cents {
+  proved require can_add_up(items) and lie_within(unpaid, items)
+  claim never panics
+
   losses = in_scope(policy, items, items.map(item => Cents(item.loss.units)))
   within_limits = Account.new(sharing.limit_caps(policy, items), items.size).affordable(losses)
+  prove 0 <= within_limits.sum() <= Int.max_value()
   alone = min(within_limits.sum(), losses.sum() - policy.loss_below_cover(items))
   max(alone - (losses.sum() - in_scope(policy, items, unpaid).sum()), 0)
 }
@@ -165,6 +195,8 @@ fn floors_to_pay_more(
   more: Cents,
 ) -> List<Cents> {
   proved require is_within_limits(policy, items, paid)
+  proved require can_add_up(items) and lie_within(unpaid, items) and lie_within(floors, items)
+  claim never panics
   claim meet_start(result, policy, items)
 
   var ledger = Ledger.new(paid, [sharing.limit_caps(policy, items)])
@@ -179,64 +211,139 @@ fn floors_to_pay_more(
 
 // Keeps the amounts for the policy's items, and has 0 for the others.
 fn in_scope(policy: Policy, items: [Item], amounts: [Cents]) -> List<Cents> {
+  proved require lie_within(amounts, items)
+  claim lie_within(result, items) and 0 <= result.sum() <= items.sum(item => item.loss.units)
+  claim every at, amount in result { amount <= amounts[at] }
+  claim never panics
+
   List.filled_by(items.size, at => if policy.covers.has(items[at].name) { amounts[at] } else { 0 })
 }
 
 fn loss_over_sublimits(policy: Policy, items: [Item], losses: [Cents]) -> List<Cents> {
+  proved require can_add_up(items) and losses == losses_of(items)
+  claim lie_within(result, items)
+  claim never panics
+
   payable = Account.new(sharing.sublimit_caps(policy, items), items.size).affordable(losses)
   List.filled_by(items.size, at => losses[at] - payable[at])
 }
 
 // For each item, the highest floor of a policy that has paid for it.
 fn highest_floors(items: [Item], floors: Grid, paid: Grid) -> List<Cents> {
-  List.filled_by(items.size, item => stack(floors, paid, item).last()?.floor else 0)
+  proved require can_stack(items, floors, paid)
+  claim lie_within(result, items)
+  claim never panics
+
+  List.filled_by(items.size, item => stack(items, floors, paid, item).last()?.floor else 0)
 }
 
 // For each item, the height that the payments reach, if each lies as low as its floor allows.
 fn tops_of_payments(items: [Item], floors: Grid, paid: Grid) -> List<Cents> {
-  List.filled_by(items.size, item => {
-    var top: Cents = 0
-    for payment in stack(floors, paid, item) { top = max(top, payment.floor) + payment.amount }
-    top
-  })
+  proved require can_stack(items, floors, paid)
+  claim lie_within(result, items)
+  claim never panics
+
+  List.filled_by(
+    items.size,
+    item => top_of(stack(items, floors, paid, item), items[item].loss.units),
+  )
+}
+
+fn top_of(payments: [Payment], loss: Cents) -> Cents {
+  proved require is_stack(payments, loss)
+  claim result <= loss
+  claim never panics
+
+  var top: Cents = 0
+  for at, payment in payments {
+    invariant top + payments[at..].sum(each => each.amount) <= loss
+
+    prove payments[at..].sum(each => each.amount)
+      == payment.amount + payments[at + 1..].sum(each => each.amount)
+    top = max(top, payment.floor) + payment.amount
+  }
+
+  top
 }
 
 data Payment { floor: Cents, amount: Cents }
 
 // The payments for an item, from the lowest floor up.
-fn stack(floors: Grid, paid: Grid, item: Size) -> List<Payment> {
-  List
-    .filled_by(paid.size, at => Payment { floor: floors[at][item], amount: paid[at][item] })
-    .filter(payment => payment.amount > 0)
-    .sorted_by(payment => payment.floor)
+fn stack(items: [Item], floors: Grid, paid: Grid, item: Size) -> List<Payment> {
+  proved require can_stack(items, floors, paid) and item < items.size
+  claim is_stack(result, items[item].loss.units)
+  claim never panics
+
+  all = List.filled_by(paid.size, at => Payment { floor: floors[at][item], amount: paid[at][item] })
+  sorted = all.filter(payment => payment.amount > 0).sorted_by(payment => payment.floor)
+  prove every payment in all {
+    paid_from(all, payment.floor) == paid_above(floors, paid, item, payment.floor)
+  }
+
+  prove every payment in sorted {
+    paid_from(sorted, payment.floor) == paid_from(all, payment.floor)
+  }
+
+  prove every payment in sorted {
+    payment.floor + paid_from(sorted, payment.floor) <= items[item].loss.units
+  }
+
+  prove every at, payment in sorted {
+    sorted[at..].sum(each => each.amount) <= paid_from(sorted, payment.floor)
+  } by {
+    prove sorted[at..].sum(each => each.amount) == paid_from(sorted[at..], payment.floor)
+  }
+
+  sorted
 }
 
 // Adds to the earlier layers' payments all that can now be paid above the floors.
 fn pay_above(case: Case, floors: Grid, take earlier: Grid) -> Grid {
   proved require floors.size == case.policies.size
     and every own in floors { lie_within(own, case.items) }
-  claim is_paid_above(case, floors, result)
+  proved require can_add_up(case.items)
+    and earlier.size == floors.size
+    and every row in earlier { row.size == case.items.size }
+  claim never panics
+  claim is_paid_above(case, floors, result) and can_stack(case.items, floors, result)
 
   slices = cut_into_slices(case.items, floors)
   var ledger = sharing.open_ledger(case, slices)
   fill_from_bottom(edit ledger, slices, earlier)
   sharing.share(edit ledger, case, slices)
 
+  prove ledger.losses.sum() == slices.sum(slice => slice.size)
+  prove every account in ledger.accounts { account.paid.sum() <= ledger.losses.sum() } by {
+    prove every part, amount in account.paid { amount <= ledger.losses[part] }
+  }
+
   paid: Grid = ledger.accounts.map(account => total_by_item(slices, account.paid, case.items.size))
   proof slices_make_up_items(case, floors, slices, ledger, paid)
+  prove every item in 0..case.items.size {
+    every policy, own in floors {
+      own[item] + paid_above(floors, paid, item, own[item]) <= case.items[item].loss.units
+    }
+  } by {
+    payments_stack_up(case, floors, slices, ledger, paid, policy, item)
+  }
+
   paid
 }
 
 // The earlier payments fill each column from the bottom, which leaves the most for the new layer.
 fn fill_from_bottom(edit ledger: Ledger, slices: [Slice], take earlier: Grid) {
   proved require keeps_to_slices(ledger, slices)
+  proved require has_parts(ledger, slices) and has_entries(earlier, slices)
+  claim never panics
   claim ledger.has_terms_of(old ledger) and keeps_to_slices(ledger, slices)
 
   for at, slice in slices {
     invariant ledger.has_terms_of(old ledger) and keeps_to_slices(ledger, slices)
+    invariant has_entries(earlier, slices)
 
     for policy in slice.policies {
       invariant ledger.has_terms_of(old ledger) and keeps_to_slices(ledger, slices)
+      invariant has_entries(earlier, slices)
 
       earlier[policy][slice.item] -= ledger.pay_up_to(policy, at, earlier[policy][slice.item])
     }
@@ -245,6 +352,9 @@ fn fill_from_bottom(edit ledger: Ledger, slices: [Slice], take earlier: Grid) {
 
 fn total_by_item(slices: [Slice], amounts: [Cents], item_count: Size) -> List<Cents> {
   require amounts.size == slices.size
+  proved require amounts.sum() <= Int.max_value()
+    and every slice in slices { slice.item < item_count }
+  claim never panics
   claim result.size == item_count and add_up_to(amounts, result, homes_of(slices))
 
   var by_item: List<Cents> = List.filled(item_count, 0)
@@ -255,6 +365,8 @@ fn total_by_item(slices: [Slice], amounts: [Cents], item_count: Size) -> List<Ce
         == range_list(0, at).sum(done => if slices[done].item == item { amounts[done] } else { 0 })
     }
 
+    prove by_item[slice.item] <= amounts[..at].sum()
+      and amounts[..at].sum() + amounts[at] <= amounts.sum()
     by_item[slice.item] += amounts[at]
   }
 
@@ -264,11 +376,14 @@ fn total_by_item(slices: [Slice], amounts: [Cents], item_count: Size) -> List<Ce
 // Lists each item's slices from the bottom up. The owner bears what's below the lowest floor.
 fn cut_into_slices(items: [Item], floors: Grid) -> List<Slice> {
   proved require every own in floors { lie_within(own, items) }
+  claim never panics
   claim are_slices_of(result, items, floors, items.size)
+  claim result.sum(slice => slice.size) <= losses_of(items).sum()
 
   var slices = List<Slice>()
   for at, item in items {
     invariant are_slices_of(slices, items, floors, at)
+    invariant slices.sum(slice => slice.size) <= losses_of(items)[..at].sum()
 
     slices.append(cut_column(at, item.loss.units, floors.map(own => own[at])))
   }
@@ -279,9 +394,8 @@ fn cut_into_slices(items: [Item], floors: Grid) -> List<Slice> {
 // Cuts one item's loss at each policy's floor on it.
 fn cut_column(item: Size, loss: Cents, floors: [Cents]) -> List<Slice> {
   proved require every floor in floors { floor <= loss }
-  claim every slice in result {
-    slice.item == item and every policy in slice.policies { policy < floors.size }
-  }
+  claim never panics
+  claim every slice in result { slice.item == item and has_lowest_floors(slice, floors) }
 
   claim result.sum(slice => slice.size) <= loss
   claim every policy, floor in floors {
@@ -295,9 +409,7 @@ fn cut_column(item: Size, loss: Cents, floors: [Cents]) -> List<Slice> {
 
   var slices = List<Slice>()
   for cut in 1..cuts.size {
-    invariant every slice in slices {
-      slice.item == item and every policy in slice.policies { policy < floors.size }
-    }
+    invariant every slice in slices { slice.item == item and has_lowest_floors(slice, floors) }
 
     invariant slices.sum(slice => slice.size) == cuts[cut - 1] - cuts[0]
     invariant every policy, floor in floors {

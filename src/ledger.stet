@@ -52,6 +52,8 @@ pub fn Account.new(caps: [Cap], part_count: Size) -> Account {
 
 // How much more the policy could pay for this part, up to `wanted`.
 pub fn Account.room(self, part: Size, wanted: Cents) -> Cents {
+  proved require part < @paid.size
+  claim never panics
   claim result <= wanted
   claim every at, cap in @caps {
     if cap.covers[part] { result <= @left[at] }
@@ -73,6 +75,7 @@ pub spec fn Account.is_open(self, part: Int) -> Bool {
 }
 
 pub fn Account.has_room(self, part: Size) -> Bool {
+  proved require part < @paid.size
   claim result == @is_open(part)
 
   @room(part, 1) > 0
@@ -141,8 +144,11 @@ pub spec fn Account.is_open_to(self, amounts: [Cents]) -> Bool {
 // Scales down the amounts under each cap in turn, until they all fit in what's left of it.
 pub fn Account.affordable(self, asked: [Cents]) -> List<Cents> {
   require asked.size == @paid.size
+  proved require asked.sum() <= Int.max_value()
+  claim never panics
   claim @can_pay(result)
   claim every part, amount in result { amount <= asked[part] }
+  claim result.sum() <= asked.sum()
   claim if @is_open_to(asked) and asked.sum() > 0 { result.sum() > 0 }
 
   var amounts: List<Cents> = asked
@@ -164,6 +170,8 @@ pub fn Account.affordable(self, asked: [Cents]) -> List<Cents> {
 // Scales down the amounts for the covered parts, if they come to more than `most`.
 fn scale_under(covers: [Bool], amounts: [Cents], most: Cents) -> List<Cents> {
   require covers.size == amounts.size
+  proved require amounts.sum() <= Int.max_value()
+  claim never panics
   claim result.size == amounts.size
   claim total_under(covers, result) == min(total_under(covers, amounts), most)
   claim every part, amount in result {

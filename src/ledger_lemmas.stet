@@ -128,3 +128,15 @@ proof fn grids_agree(
   require agree_by_name(case, paid, reordered, other_paid)
   claim have_same_payments(one, other)
 }
+
+proof fn pays_no_more_than_losses(ledger: Ledger) {
+  claim ledger.accounts.sum(account => account.paid.sum()) <= ledger.losses.sum()
+
+  sum_by_rows_or_columns(
+    ledger.accounts,
+    range_list(0, ledger.losses.size),
+    (account, part) => terms.amount_at(account.paid, part),
+    account => account.paid.sum(),
+    part => terms.amount_at(ledger.losses, part) - terms.amount_at(ledger.unpaid, part),
+  )
+}

@@ -14,6 +14,10 @@ pub fn split(amount: Cents, weights: [Cents]) -> List<Cents> {
   require weights.any(weight => weight > 0)
   claim result.size == weights.size and result.sum() == amount
 
+  claim if amount <= weights.sum() {
+    every at, share in result { share <= weights[at] }
+  }
+
   // Each share is less than a cent from its exact value.
   spec whole = weights.sum()
   claim every at, share in result {
@@ -26,6 +30,8 @@ pub fn split(amount: Cents, weights: [Cents]) -> List<Cents> {
 
 // Returns `amounts`, scaled down in proportion if they come to more than `most`.
 pub fn scale_to_fit(amounts: [Cents], most: Cents) -> List<Cents> {
+  proved require amounts.sum() <= Int.max_value()
+  claim never panics
   claim result.size == amounts.size and result.sum() == min(amounts.sum(), most)
   claim every at, scaled in result { scaled <= amounts[at] }
 

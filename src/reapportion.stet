@@ -17,6 +17,13 @@ data Move { policy: Size, from: Size, to: Size }
 // before it left, and the last hole is in `spare`, where some policy has cover left.
 data Chain { short: Size, moves: List<Move>, spare: Size }
 
+// Whether the ledger has a part for each slice, and an account for each of their policies.
+pub spec fn has_parts(ledger: Ledger, slices: [Slice]) -> Bool {
+  slices.size == ledger.losses.size and every slice in slices {
+    every policy in slice.policies { policy < ledger.accounts.size }
+  }
+}
+
 // Whether none of the slice's policies has room for it.
 pub spec fn has_run_out(ledger: Ledger, slices: [Slice], part: Int) -> Bool {
   slices.get(part) is some(slice) and every policy in slice.policies {
@@ -50,7 +57,8 @@ pub spec fn open_overlapping_caps(ledger: Ledger, sublimits_nest: [Bool]) -> Int
 // share again. Returns none if there's no such chain. `sublimits_nest` has an entry for each
 // policy.
 pub fn shift_shortfall(edit ledger: Ledger, slices: [Slice], sublimits_nest: [Bool]) -> Size? {
-  proved require slices.size == ledger.losses.size and says_which_nest(ledger, sublimits_nest)
+  proved require has_parts(ledger, slices) and says_which_nest(ledger, sublimits_nest)
+  claim never panics
   claim ledger.has_reopened_nothing(old ledger) and ledger.unpaid.sum() == (old ledger).unpaid.sum()
   claim if result is none {
     identical(ledger, old ledger) and has_no_cover_to_spare(ledger, slices)
@@ -105,7 +113,9 @@ pub fn shift_shortfall(edit ledger: Ledger, slices: [Slice], sublimits_nest: [Bo
 
 // Searches breadth first, from all the unpaid slices at once.
 fn shortest_chain(ledger: Ledger, slices: [Slice], sublimits_nest: [Bool]) -> Chain? {
-  proved require slices.size == ledger.losses.size
+  proved require has_parts(ledger, slices)
+  proved require sublimits_nest.size == ledger.accounts.size
+  claim never panics
   claim if result is some(chain) { is_chain(ledger, slices, sublimits_nest, chain) }
   claim if result is none { has_no_cover_to_spare(ledger, slices) }
   claim terminates
@@ -132,7 +142,9 @@ fn shortest_chain(ledger: Ledger, slices: [Slice], sublimits_nest: [Bool]) -> Ch
 
     policies = slices[to].policies
     if policies.any(policy => ledger.accounts[policy].has_room(to)) {
-      return trace_back(move_from, to, proof_only(depths))
+      chain = trace_back(move_from, to, proof_only(depths))
+      proof traced_moves_make_chain(ledger, slices, sublimits_nest, move_from, depths, chain)
+      return chain
     }
 
     spec queued_before = queue.items()
@@ -148,6 +160,7 @@ fn shortest_chain(ledger: Ledger, slices: [Slice], sublimits_nest: [Bool]) -> Ch
       // Which payments can move here depends only on which caps are in the way.
       account = ledger.accounts[policy]
       in_the_way = spent_caps(account, to)
+      proof alike_moves_were_tried(ledger, move_from, tried, policy, to, in_the_way)
       if not tried.add((policy, in_the_way)) { continue }
 
       for from, paid in account.paid {
@@ -180,6 +193,7 @@ fn shortest_chain(ledger: Ledger, slices: [Slice], sublimits_nest: [Bool]) -> Ch
 
 // For each cap, whether it's on this slice and has nothing left.
 fn spent_caps(account: Account, part: Size) -> List<Bool> {
+  proved require part < account.paid.size
   claim marks_spent_caps(result, account, part)
 
   List.filled_by(account.caps.size, at => account.caps[at].covers[part] and account.left[at] == 0)
@@ -237,9 +251,10 @@ fn trace_back(move_from: [Move?], spare: Size, depths: ProofOnly<List<Int>>) -> 
 
 // The most that every move in the chain can carry, and that the spare cover can then make up.
 fn capacity(ledger: Ledger, slices: [Slice], chain: Chain) -> Cents {
-  claim every sublimits_nest: List<Bool> {
-    if is_chain(ledger, slices, sublimits_nest, chain) { result > 0 }
-  }
+  proved require has_parts(ledger, slices)
+    and any sublimits_nest: List<Bool> { is_chain(ledger, slices, sublimits_nest, chain) }
+  claim never panics
+  claim result > 0
 
   var amount = ledger.unpaid[chain.short]
   for move in chain.moves {

@@ -2,7 +2,7 @@
 part guarantees, ledger_lemmas
 
 import ./apportion { agree_by_name, apportion, order_is_ignored }
-import ./cases { Case, Item, Policy }
+import ./cases { Case, Item, Policy, can_add_up }
 import ./ledger { Account, Cap, Ledger, total_under }
 import ./money { Amount, Cents, Money }
 import ./sharing { is_limit_cap, is_sublimit_cap, limit_caps }
@@ -39,6 +39,7 @@ pub fn settle(case: Case) -> Settlement {
   }
 
   claim terminates
+  claim never panics
   claim if succeeds { totals_add_up(result) }
   claim if succeeds { limits_carry_forward(case, result) }
   claim if succeeds { has_no_other_insurer(case, result) }
@@ -64,6 +65,8 @@ pub fn settle(case: Case) -> Settlement {
 // The payments go through a ledger of the items, which holds them to every term.
 fn enter_payments(case: Case, paid: [List<Cents>]) -> Ledger {
   proved require is_sound(case.policies, case.items, paid)
+  proved require can_add_up(case.items)
+  claim never panics
   claim result.losses == losses_of(case.items) and result.accounts.size == case.policies.size
   claim result.unpaid == unpaid_of(losses_of(case.items), paid)
   claim every at, account in result.accounts {
@@ -100,6 +103,8 @@ fn enter_payments(case: Case, paid: [List<Cents>]) -> Ledger {
 }
 
 fn caps_of(policy: Policy, items: [Item]) -> List<Cap> {
+  proved require can_add_up(items)
+  claim never panics
   claim has_terms(result, policy, items) and has_only_terms(result, policy, items)
 
   outside_scope = Cap { covers: items.map(item => not policy.covers.has(item.name)), most: 0 }
@@ -115,10 +120,17 @@ fn summarize(case: Case, ledger: Ledger) -> Settlement {
   proved require ledger.accounts.size == case.policies.size
     and ledger.losses.size == case.items.size
   proved require every at, item in case.items { ledger.losses[at] == item.loss.units }
+  proved require can_add_up(case.items)
+    and every at, account in ledger.accounts { account.paid.sum() <= case.policies[at].limit.units }
+  claim never panics
   claim has_every_entry(case, result) and items_add_up(result) and totals_add_up(result)
   claim limits_carry_forward(case, result) and has_no_other_insurer(case, result)
   claim every at, item in result.items { item.owner_bears.units == ledger.unpaid[at] }
   claim every at, account in ledger.accounts { shows_row(result, at, account.paid) }
+
+  prove every account in ledger.accounts {
+    account.paid.size == case.items.size and account.paid.sum() >= 0
+  }
 
   items = List.filled_by(case.items.size, at => SettledItem {
     name: case.items[at].name,
@@ -138,6 +150,12 @@ fn summarize(case: Case, ledger: Ledger) -> Settlement {
     }
   })
 
+  prove ledger.losses.sum() == losses_of(case.items).sum()
+  prove items.sum(item => item.owner_bears.units) <= ledger.losses.sum()
+  prove policies.sum(policy => policy.pays.units) <= ledger.losses.sum() by {
+    pays_no_more_than_losses(ledger)
+  }
+
   owner_bears = items.sum(item => item.owner_bears)
   settlement = Settlement { items, policies, insurers: insurer_totals(policies), owner_bears }
   prove every at, account in ledger.accounts { paid_in_all(settlement, at) == account.paid.sum() }
@@ -146,6 +164,8 @@ fn summarize(case: Case, ledger: Ledger) -> Settlement {
 }
 
 fn insurer_totals(policies: [SettledPolicy]) -> Map<Text, Amount> {
+  proved require policies.sum(policy => policy.pays.units) <= Int.max_value()
+  claim never panics
   claim every policy in policies { result.has(policy.insurer) }
   claim every insurer, _ in result {
     any policy in policies { policy.insurer == insurer }
@@ -154,6 +174,18 @@ fn insurer_totals(policies: [SettledPolicy]) -> Map<Text, Amount> {
   claim every insurer, total in result { total.units == paid_by_insurer(policies, insurer) }
 
   var totals = Map<Text, Amount>()
-  for policy in policies { totals.get_or_insert(policy.insurer, 0) += policy.pays }
+  for at, policy in policies {
+    invariant every done in policies[..at] { totals.has(done.insurer) }
+    invariant every insurer, total in totals {
+      total.units == paid_by_insurer(policies[..at], insurer)
+        and any done in policies { done.insurer == insurer }
+    }
+
+    prove paid_by_insurer(policies[..at + 1], policy.insurer)
+      <= policies[..at + 1].sum(each => each.pays.units)
+      <= policies.sum(each => each.pays.units)
+    totals.get_or_insert(policy.insurer, 0) += policy.pays
+  }
+
   totals
 }

@@ -3,9 +3,11 @@ part sharing_lemmas
 
 import ./cases { Case, Item, Policy, Sublimit }
 import ./clauses
-import ./ledger { Cap, Ledger, caps_nest }
+import ./ledger { Account, Cap, Ledger, caps_nest }
 import ./money { Cents, split }
-import ./reapportion { has_no_cover_to_spare, has_run_out, open_overlapping_caps, says_which_nest }
+import ./reapportion {
+  has_no_cover_to_spare, has_parts, has_run_out, open_overlapping_caps, says_which_nest,
+}
 
 // A stretch of one item's loss that the same policies may pay.
 pub data Slice { item: Size, size: Cents, policies: List<Size> }
@@ -70,13 +72,19 @@ pub spec fn items_of(slices: [Slice], items: [Item]) -> [Item] {
   slices.map(slice => items.get(slice.item) else Item { name: "none", loss: 0 })
 }
 
+// Whether the slices name only the case's items and policies, and their sizes can be added up.
+pub spec fn are_slices_in(slices: [Slice], case: Case) -> Bool {
+  slices.sum(slice => slice.size) <= Int.max_value() and every slice in slices {
+    slice.item < case.items.size and every policy in slice.policies { policy < case.policies.size }
+  }
+}
+
 // Whether the ledger's parts are the slices, and its accounts are the case's policies.
 pub spec fn is_ledger_for(ledger: Ledger, case: Case, slices: [Slice]) -> Bool {
-  ledger.losses.size == slices.size
+  are_slices_in(slices, case)
+    and ledger.losses.size == slices.size
     and ledger.accounts.size == case.policies.size
-    and (every at, slice in slices {
-      slice.item < case.items.size and ledger.losses[at] == slice.size
-    })
+    and (every at, slice in slices { ledger.losses[at] == slice.size })
     and every at, policy in case.policies {
       are_limit_caps(ledger.accounts[at].caps, policy, items_of(slices, case.items))
     }
@@ -84,6 +92,8 @@ pub spec fn is_ledger_for(ledger: Ledger, case: Case, slices: [Slice]) -> Bool {
 
 // Returns a ledger whose parts are the slices, with nothing paid.
 pub fn open_ledger(case: Case, slices: [Slice]) -> Ledger {
+  proved require are_slices_in(slices, case)
+  claim never panics
   claim is_ledger_for(result, case, slices)
   claim every account in result.accounts {
     every paid in account.paid { paid == 0 }
@@ -125,6 +135,7 @@ pub spec fn has_paid_in_turn(ledger: Ledger, earlier: Ledger, case: Case, slices
 // Pays all that can be paid of what's unpaid in the ledger.
 pub fn share(edit ledger: Ledger, case: Case, slices: [Slice]) {
   proved require is_ledger_for(ledger, case, slices)
+  claim never panics
   claim has_paid_in_turn(ledger, old ledger, case, slices)
   claim has_no_cover_to_spare(ledger, slices)
   claim terminates
@@ -168,7 +179,9 @@ pub fn share(edit ledger: Ledger, case: Case, slices: [Slice]) {
 // Slices with fewer policies are paid first, so that a wide policy's limit goes where it's needed.
 // So are those under fewer overlapping sublimits, since a payment uses up all that are over it.
 fn stages(ledger: Ledger, case: Case, slices: [Slice]) -> List<List<Size>> {
-  claim every stage in result { stage.all_distinct(part => part) }
+  proved require is_ledger_for(ledger, case, slices)
+  claim never panics
+  claim every stage in result { are_parts(stage, slices) }
 
   overlapping = case.policies.map(policy => if policy.sublimits_nest() {
     List<Sublimit>()
@@ -176,23 +189,30 @@ fn stages(ledger: Ledger, case: Case, slices: [Slice]) -> List<List<Size>> {
     policy.sublimits
   })
 
-  by_rank = List.filled_by(slices.size, at => Size(at)).group_by(at => {
+  ranks: List<(Int, i128)> = List.filled_by(slices.size, at => {
     policies = able_to_pay(ledger, slices, at)
     name = case.items[slices[at].item].name
     (
       policies.size,
-      policies.sum(policy => overlapping[policy].count(sublimit => sublimit.covers.has(name))),
+      policies.sum(
+        policy => i128(overlapping[policy].count(sublimit => sublimit.covers.has(name)))
+      ),
     )
   })
 
-  by_rank.entry_list().sorted_by(entry => entry.key).map(entry => entry.value)
+  by_rank = List.filled_by(ranks.size, at => Size(at)).group_by(at => ranks[at])
+  prove every _, stage in by_rank { are_parts(stage, slices) }
+  ranked = by_rank.entry_list().sorted_by(entry => entry.key)
+  prove every entry in ranked { are_parts(entry.value, slices) }
+  ranked.map(entry => entry.value)
 }
 
 // Pays these slices as far as their policies can. A policy that's asked for too much scales all of
 // its shares down alike, which uses up one of its caps. The others are then asked afresh for what's
 // left, and pay only when everyone can, so that their shares are rounded just once.
 fn pay_together(edit ledger: Ledger, case: Case, slices: [Slice], parts: [Size]) {
-  proved require ledger.losses.size == slices.size and parts.all_distinct(part => part)
+  proved require is_ledger_for(ledger, case, slices) and are_parts(parts, slices)
+  claim never panics
   claim ledger.has_only_added_to(old ledger) and has_paid_in_turn(ledger, old ledger, case, slices)
   claim if (any part in parts { can_be_paid(old ledger, slices, part) }) {
     ledger.unpaid.sum() < (old ledger).unpaid.sum()
@@ -207,6 +227,7 @@ fn pay_together(edit ledger: Ledger, case: Case, slices: [Slice], parts: [Size])
     decreases ledger.unpaid.sum()
 
     spec before = ledger
+    prove ledger.losses.sum() == slices.sum(slice => slice.size)
     asked = ask_for_shares(ledger, case, slices, parts)
     any_short = pay_those_short(edit ledger, asked)
     if not any_short { pay_all(edit ledger, asked) }
@@ -220,6 +241,8 @@ fn pay_together(edit ledger: Ledger, case: Case, slices: [Slice], parts: [Size])
 // one.
 fn pay_those_short(edit ledger: Ledger, asked: Requests) -> Bool {
   proved require may_ask(ledger, asked, 0)
+  proved require ledger.losses.sum() <= Int.max_value()
+  claim never panics
   claim has_paid_only(asked, ledger, old ledger)
   claim if result {
     ledger.unpaid.sum() < (old ledger).unpaid.sum()
@@ -239,6 +262,7 @@ fn pay_those_short(edit ledger: Ledger, asked: Requests) -> Bool {
     proof first_request(ledger, asked, policy)
     if amounts.is_empty() { continue }
 
+    prove amounts.sum() <= ledger.unpaid.sum() <= ledger.losses.sum()
     affordable = ledger.accounts[policy].affordable(amounts)
     if affordable != amounts {
       ledger.pay_each(policy, affordable)
@@ -251,6 +275,7 @@ fn pay_those_short(edit ledger: Ledger, asked: Requests) -> Bool {
 
 fn pay_all(edit ledger: Ledger, asked: Requests) {
   proved require may_ask(ledger, asked, 0) and can_all_pay(ledger, asked, asked.size)
+  claim never panics
   claim has_paid_only(asked, ledger, old ledger)
   claim every part, unpaid in ledger.unpaid {
     unpaid == (old ledger).unpaid[part] - asked_for(asked, part, 0)
@@ -274,7 +299,8 @@ fn pay_all(edit ledger: Ledger, asked: Requests) {
 
 // Divides what's unpaid of these slices among their payers.
 fn ask_for_shares(ledger: Ledger, case: Case, slices: [Slice], parts: [Size]) -> Requests {
-  proved require ledger.losses.size == slices.size and parts.all_distinct(part => part)
+  proved require is_ledger_for(ledger, case, slices) and are_parts(parts, slices)
+  claim never panics
   claim may_ask(ledger, result, 0) and asks_in_turn(result, ledger, case, slices)
   claim every part in parts {
     if can_be_paid(ledger, slices, part) { asked_for(result, part, 0) > 0 }
@@ -295,6 +321,13 @@ fn ask_for_shares(ledger: Ledger, case: Case, slices: [Slice], parts: [Size]) ->
     payers = clauses.first_to_pay(case, able)
     item = case.items[slices[part].item]
     weights = payers.map(policy => weight(case, case.policies[policy], item))
+    proof open_limits_are_positive(
+      ledger.accounts[payers[0]],
+      case.policies[payers[0]],
+      items_of(slices, case.items),
+      part,
+    )
+    prove weights[0] > 0
     add_requests(edit asked, slices.size, part, payers, split(ledger.unpaid[part], weights))
   }
 
@@ -310,6 +343,9 @@ fn add_requests(
   shares: [Cents],
 ) {
   proved require part < slice_count and shares.size == payers.size and has_rows(asked, slice_count)
+  proved require (every payer in payers { payer < asked.size })
+    and asked_for(asked, part, 0) + shares.sum() <= Int.max_value()
+  claim never panics
   claim asked.size == (old asked).size and has_rows(asked, slice_count)
   claim every each: Int {
     asked_for(asked, each, 0)
@@ -335,6 +371,8 @@ fn add_requests(
       }
     }
 
+    prove amount_at(asked[payers[at]], part) <= asked_for(asked, part, 0)
+      and shares[..at].sum() + share <= shares.sum()
     edit amounts = asked[payers[at]]
     if amounts.is_empty() { amounts = List.filled(slice_count, 0) }
     amounts[part] += share
@@ -342,6 +380,8 @@ fn add_requests(
 }
 
 fn able_to_pay(ledger: Ledger, slices: [Slice], part: Size) -> List<Size> {
+  proved require has_parts(ledger, slices) and part < slices.size
+  claim never panics
   claim every policy in result {
     slices[part].policies.has(policy) and ledger.accounts[policy].is_open(part)
   }
