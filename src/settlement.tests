@@ -252,7 +252,7 @@ test "an excess policy that makes up a shortfall pays what the model says" {
 }
 
 // Whether the policy covers the item, and has something left of every limit on it.
-fn has_cover_left(case: Case, settlement: Settlement, at: Size, name: Str) -> Bool {
+fn covers_with_room(case: Case, settlement: Settlement, at: Size, name: Str) -> Bool {
   terms = case.policies[at]
   terms.covers.has(name)
     and settlement.policies[at].pays < terms.limit
@@ -263,35 +263,47 @@ fn has_cover_left(case: Case, settlement: Settlement, at: Size, name: Str) -> Bo
     })
 }
 
+// Random cases have three clauses, so a circle of rulings goes through all of them.
 fn is_ahead(case: Case, first: Policy, second: Policy) -> Bool {
   if first.excess_of != second.excess_of { return first.excess_of < second.excess_of }
-  case.rulings.has(:in_order(first.clause, second.clause))
+
+  is_in_circle = case.policies.any(
+    third => case.rulings.has(:in_order(second.clause, third.clause))
+      and case.rulings.has(:in_order(third.clause, first.clause))
+  )
+  case.rulings.has(:in_order(first.clause, second.clause)) and not is_in_circle
+}
+
+fn expect_each_to_wait(case: Case) {
+  settlement = settle(case)
+  for at, first in case.policies {
+    var paid_instead = 0
+    for item in settlement.items {
+      if not covers_with_room(case, settlement, at, item.name) { continue }
+
+      paid_instead += item.owner_bears.units
+      for later, second in case.policies {
+        if is_ahead(case, first, second) { paid_instead += item.payments[later].units }
+      }
+    }
+
+    // On all those items together, they can only have paid what's below where its cover begins.
+    expect paid_instead <= start_of(first)
+  }
 }
 
 test "while a policy has cover left for an item, neither the owner nor a later policy pays" (
   seed: u64,
 ) {
-  for drawn in random_cases(seed) {
-    var case = copy drawn
-    case.rulings = [
-      :in_order("none", "pro rata"),
-      :in_order("none", "excess"),
-      :in_order("pro rata", "excess"),
-    ]
-    settlement = settle(case)
-    for at, first in case.policies {
-      for item in settlement.items {
-        if not has_cover_left(case, settlement, at, item.name) { continue }
+  in_a_line: List<cases.Ruling> = [
+    :in_order("none", "pro rata"),
+    :in_order("none", "excess"),
+    :in_order("pro rata", "excess"),
+  ]
 
-        // They can only have paid what's below the point where its cover begins.
-        var paid_instead = item.owner_bears.units
-        for later, second in case.policies {
-          if is_ahead(case, first, second) { paid_instead += item.payments[later].units }
-        }
-
-        expect paid_instead <= start_of(first)
-      }
-    }
+  for case in random_cases(seed) {
+    expect_each_to_wait(case)
+    expect_each_to_wait(Case { ..case, rulings: in_a_line })
   }
 }
 
