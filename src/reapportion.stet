@@ -258,9 +258,13 @@ fn capacity(ledger: Ledger, slices: [Slice], chain: Chain) -> Cents {
 
   var amount = ledger.unpaid[chain.short]
   for move in chain.moves {
+    invariant amount > 0
+
     account = ledger.accounts[move.policy]
     amount = min(amount, account.paid[move.from])
     for at, cap in account.caps {
+      invariant amount > 0
+
       if cap.covers[move.to] and not cap.covers[move.from] {
         amount = min(amount, account.left[at])
       }
@@ -268,7 +272,12 @@ fn capacity(ledger: Ledger, slices: [Slice], chain: Chain) -> Cents {
   }
 
   var made_up: Cents = 0
-  for policy in slices[chain.spare].policies {
+  policies = slices[chain.spare].policies
+  for at, policy in policies {
+    invariant made_up <= amount
+    invariant made_up > 0
+      or every done in policies[..at] { not ledger.accounts[done].is_open(chain.spare) }
+
     made_up += ledger.accounts[policy].room(chain.spare, amount - made_up)
   }
 
