@@ -38,9 +38,9 @@ pub spec fn agree_by_name(
 // Returns an amount for each policy and item, in the case's order.
 pub fn apportion(case: Case) -> Grid {
   proved require case.is_valid()
-  claim never panics
   claim is_sound(case.policies, case.items, result)
   claim agree_by_name(case, result, in_name_order(case), pay_in_groups(in_name_order(case)))
+  claim never panics
 
   // Ties are broken by position, so the work is done in order of name.
   sorted = in_name_order(case)
@@ -60,6 +60,7 @@ pub fn apportion(case: Case) -> Grid {
   reordered
 }
 
+// The grid with its rows and columns taken from these positions.
 fn reorder(grid: Grid, rows: [Size], columns: [Size]) -> Grid {
   proved require every row in rows {
     row < grid.size and every column in columns { column < grid[row].size }
@@ -88,10 +89,10 @@ fn in_name_order(case: Case) -> Case {
 // Where each of the names is in `sorted`.
 fn positions(names: [Text], sorted: [Text]) -> List<Size> {
   proved require is_permutation(names, sorted) and names.all_distinct(name => name)
-  claim never panics
   claim result.size == names.size
     and every at, position in result { sorted.get(position) == names[at] }
   claim is_reordering(result)
+  claim never panics
 
   var found = Map<Text, Size>()
   for at, name in sorted {
@@ -100,15 +101,13 @@ fn positions(names: [Text], sorted: [Text]) -> List<Size> {
     found[name] = at
   }
 
-  prove every name in names { sorted.has(name) }
-  prove every name in sorted { names.has(name) }
   names.map(name => found[name])
 }
 
 fn pay_in_groups(case: Case) -> Grid {
   proved require can_add_up(case.items)
-  claim never panics
   claim is_sound(case.policies, case.items, result)
+  claim never panics
 
   groups = group_like_items(case)
   merged = groups.map(group => group.merged)
@@ -124,9 +123,9 @@ fn pay_in_groups(case: Case) -> Grid {
 
 fn group_like_items(case: Case) -> List<Group> {
   proved require can_add_up(case.items)
-  claim never panics
   claim divide_up(members(result), case.items.size)
   claim every group in result { is_merged(group, case) }
+  claim never panics
 
   scopes = scopes_of(case.policies)
   keys = case.items.map(item => scopes.map(scope => scope.has(item.name)))
@@ -135,17 +134,10 @@ fn group_like_items(case: Case) -> List<Group> {
     every index, scope in scopes { keys[at][index] == scope.has(item.name) }
   }
 
-  prove every items in alike {
-    every at in items {
-      every scope in scopes {
-        scope.has(case.items[at].name) == scope.has(case.items[items[0]].name)
-      }
-    }
-  }
-
   alike.map(positions => merge(case.items, positions))
 }
 
+// Makes a group of the items at these positions.
 fn merge(items: [Item], positions: [Size]) -> Group {
   proved require can_add_up(items)
     and positions.size > 0
@@ -170,9 +162,7 @@ fn scopes_of(policies: [Policy]) -> List<Set<Text>> {
   claim every policy in policies { has_scopes_of(result, policy) }
 
   var scopes = List<Set<Text>>()
-  for at, policy in policies {
-    invariant every done in policies[..at] { has_scopes_of(scopes, done) }
-
+  for policy in policies {
     scopes.append([policy.covers] + policy.sublimits.map(sublimit => sublimit.covers))
   }
 
@@ -192,10 +182,6 @@ fn positions_by_key(keys: [List<Bool>]) -> List<List<Size>> {
     every at in positions { at < keys.size and keys[at] == key }
   }
 
-  prove every at in 0..keys.size {
-    by_key.get(keys[at]) is some(positions) and positions.has(at)
-  }
-
   by_key.values()
 }
 
@@ -205,12 +191,12 @@ fn spread_over_items(items: [Item], groups: [Group], by_group: Grid) -> Grid {
   proved require divide_up(members(groups), items.size)
   proved require (every row in by_group { row.size == groups.size })
     and every at, group in groups { paid_on(by_group, at) <= group.total(losses_of(items)) }
-  claim never panics
   claim result.size == by_group.size and every at, row in result {
     row.size == items.size and is_spread(row, by_group[at], groups, groups.size)
   }
 
   claim every at, item in items { paid_on(result, at) <= item.loss.units }
+  claim never panics
 
   var unpaid: List<Cents> = items.map(item => item.loss.units), by_item: Grid = []
   for policy, amounts in by_group {
@@ -247,12 +233,11 @@ fn spread(by_group: [Cents], groups: [Group], unpaid: [Cents]) -> List<Cents> {
   proved require by_group.size == groups.size
     and every at, group in groups { by_group[at] <= group.total(unpaid) }
   claim every at, amount in result { amount <= amount_at(unpaid, at) }
-  claim never panics
   claim result.size == unpaid.size and is_spread(result, by_group, groups, groups.size)
+  claim never panics
 
   var by_item: List<Cents> = List.filled(unpaid.size, 0)
   for at, group in groups {
-    invariant by_item.size == unpaid.size and is_spread(by_item, by_group, groups, at)
     invariant every later in at..groups.size {
       every item in groups[later].items { by_item[item] == 0 }
     }
@@ -266,7 +251,6 @@ fn spread(by_group: [Cents], groups: [Group], unpaid: [Cents]) -> List<Cents> {
     prove weights.sum() == group.total(unpaid)
     shares = split(by_group[at], weights)
     for index, item in group.items {
-      invariant by_item.size == before.size
       invariant every each, amount in by_item { amount == before[each] or group.items.has(each) }
       invariant every done in 0..index { by_item[group.items[done]] == shares[done] }
 

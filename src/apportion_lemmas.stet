@@ -95,9 +95,6 @@ proof fn spreading_is_sound(
   spec homes = homes_in(groups, case.items.size)
   prove every item, home in homes { 0 <= home < groups.size and groups[home].items.has(item) }
   spread_adds_up(losses_of(case.items), losses_of(merged), groups)
-  prove every at, row in by_item { add_up_to(row, by_group[at], homes) } by {
-    spread_adds_up(row, by_group[at], groups)
-  }
 
   terms.soundness_carries_over(case.policies, case.items, merged, homes, by_item, by_group)
 }
@@ -118,13 +115,6 @@ proof fn reordering_adds_up(reordered: [Int], amounts: [Int], positions: [Size])
 
   prove every at, position in positions {
     gathered(positions, position, reordered) == reordered[at]
-  } by {
-    sum_differs_at(
-      range_list(0, reordered.size),
-      at,
-      each => terms.share_in(positions, position, reordered, each),
-      _ => 0,
-    )
   }
 }
 
@@ -161,9 +151,7 @@ proof fn reordering_is_sound(
   prove is_sound(case.policies, sorted.items, rows)
   prove every at, position in item_positions { paid_on(reordered, at) == paid_on(rows, position) }
   reordering_adds_up(losses_of(case.items), losses_of(sorted.items), item_positions)
-  prove every at, row in reordered { add_up_to(row, rows[at], item_positions) } by {
-    reordering_adds_up(row, rows[at], item_positions)
-  }
+  prove every at, row in reordered { add_up_to(row, rows[at], item_positions) }
 
   terms.soundness_carries_over(
     case.policies, case.items, sorted.items, item_positions, reordered, rows,
@@ -180,10 +168,6 @@ pub proof fn order_is_ignored(one: Case, other: Case) {
   spec sorted = in_name_order(one)
   prove every item in one.items {
     any each in sorted.items { each.name == item.name }
-  }
-
-  prove every policy in one.policies {
-    any each in sorted.policies { each.name == policy.name }
   }
 }
 

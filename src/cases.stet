@@ -145,8 +145,8 @@ pub spec fn Case.is_reordering_of(self, other: Case) -> Bool {
 // Fails with the first mistake in the case.
 pub fn Case.validate(self) {
   claim succeeds == @is_valid()
-  claim never panics
   claim terminates
+  claim never panics
 
   var item_names = Set<Text>(), total = 0
   for at, item in @items {
@@ -154,8 +154,6 @@ pub fn Case.validate(self) {
     invariant every name: Text {
       item_names.has(name) == @items[..at].any(each => each.name == name)
     }
-
-    invariant total == @items[..at].sum(each => each.loss.units)
 
     if not item_names.add(item.name) { fail Mistake.repeated_item(item.name) }
     total = total.checked_add(item.loss.units) else fail Mistake.loss_too_large

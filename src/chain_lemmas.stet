@@ -194,8 +194,8 @@ proof fn made_next_move(
   spec last = now.accounts[move.policy]
   spec middle = before.accounts[move.policy]
   prove is_possible(start, slices, sublimits_nest, move)
-  prove has_changed_by_moves(middle, first, move.policy, sublimits_nest[move.policy], chain, at)
-  prove not first.is_open(move.to)
+
+  // The policy had no room where the move goes, so one of the caps in its way is still spent.
   prove stays_closed(middle, first, move.to)
   prove every part in 0..first.paid.size {
     if stays_closed(middle, first, part) { stays_closed(last, first, part) }
@@ -285,12 +285,6 @@ proof fn spare_cover_remains(
       }
     }
   }
-
-  prove every policy, account in start.accounts {
-    if account.is_open(chain.spare) and sublimits_nest[policy] {
-      now.accounts[policy].is_open(chain.spare)
-    }
-  }
 }
 
 proof fn fewer_open_caps(now: Ledger, start: Ledger, sublimits_nest: [Bool], chain: Chain) {
@@ -317,10 +311,6 @@ proof fn fewer_open_caps(now: Ledger, start: Ledger, sublimits_nest: [Bool], cha
 pub proof fn paying_opens_no_cap(now: Ledger, start: Ledger, sublimits_nest: [Bool]) {
   require now.has_only_added_to(start)
   claim open_overlapping_caps(now, sublimits_nest) <= open_overlapping_caps(start, sublimits_nest)
-
-  prove every policy, account in now.accounts {
-    open_caps(account) <= open_caps(start.accounts[policy])
-  }
 }
 
 proof fn alike_moves_were_tried(
@@ -340,16 +330,6 @@ proof fn alike_moves_were_tried(
   claim every entry in move_from {
     if entry is some(move) and move.policy == policy and has_same_spent_caps(account, move.to, to) {
       tried.has((policy, in_the_way))
-    }
-  }
-
-  prove every attempt in tried {
-    every entry in move_from {
-      if entry is some(move)
-          and has_same_spent_caps(account, move.to, to)
-          and marks_spent_caps(attempt.1, account, move.to) {
-        attempt.1 == in_the_way
-      }
     }
   }
 }
@@ -380,5 +360,4 @@ proof fn traced_moves_make_chain(
   }
 
   prove chain.short == if chain.moves.size == 0 { chain.spare } else { chain.moves[0].to }
-  prove is_reached(ledger, move_from, chain.short)
 }

@@ -29,7 +29,6 @@ spec fn has_all_behind(clauses: Set<Text>, rulings: [Ruling]) -> Bool {
 // of a third. But rulings that go in a circle cancel out, so someone always pays.
 pub fn first_to_pay(case: Case, able: [Size]) -> List<Size> {
   proved require every policy in able { policy < case.policies.size }
-  claim never panics
   claim result.is_empty() == able.is_empty()
   claim every policy in result { able.has(policy) }
   claim every policy in result {
@@ -37,6 +36,8 @@ pub fn first_to_pay(case: Case, able: [Size]) -> List<Size> {
       not is_ahead_of(case.policies[other], case.policies[policy], case.rulings)
     }
   }
+
+  claim never panics
 
   lowest = able.map(policy => case.policies[policy].excess_of).min()
   layer = able.filter(policy => case.policies[policy].excess_of == lowest)
@@ -135,8 +136,6 @@ fn join_chains_at(edit ahead: List<List<Bool>>, middle: Size) {
   claim is_joined_at(ahead, old ahead, middle, (old ahead).size, 0)
 
   for a in 0..ahead.size {
-    invariant is_joined_at(ahead, old ahead, middle, a, 0)
-
     for b in 0..ahead.size {
       invariant is_joined_at(ahead, old ahead, middle, a, b)
 

@@ -79,9 +79,6 @@ proof fn slices_make_up_items(
   spec homes = homes_of(slices)
   spec by_slice = ledger.accounts.map(account => account.paid)
   spec unpaid = unpaid_of(losses_of(case.items), paid)
-  prove every part, amount in ledger.unpaid {
-    amount == ledger.losses[part] - paid_on(by_slice, part)
-  }
 
   prove unpaid_of(ledger.losses, by_slice) == ledger.unpaid
   prove every at, item in case.items {
@@ -89,11 +86,6 @@ proof fn slices_make_up_items(
       == item.loss.units - gathered(homes, at, ledger.losses) + gathered(homes, at, ledger.unpaid)
   } by {
     terms.unpaid_carries_over(ledger.losses, by_slice, paid, homes, at)
-  }
-
-  prove every at, item in case.items { gathered(homes, at, ledger.losses) <= item.loss.units } by {
-    prove gathered(homes, at, ledger.losses)
-      == slices.sum(slice => if slice.item == at { slice.size } else { 0 })
   }
 
   prove every at, policy in case.policies {
@@ -146,10 +138,6 @@ proof fn account_makes_up_row(
         <= gathered(homes, at, ledger.losses)
     }
   } by {
-    prove every part, slice in slices {
-      if slice.item == at { account.is_open(part) }
-    }
-
     prove every part, slice in slices {
       if slice.item == at { ledger.unpaid[part] + sizes[part] <= ledger.losses[part] }
     }

@@ -21,8 +21,8 @@ pub type Grid = List<List<Cents>>
 // Settles the primary policies, and then brings in each layer of excess policies in turn.
 pub fn payments(case: Case) -> Grid {
   proved require can_add_up(case.items)
-  claim never panics
   claim terms.is_sound(case.policies, case.items, result)
+  claim never panics
 
   losses: List<Cents> = case.items.map(item => item.loss.units)
   var floors: Grid = List.filled(case.policies.size, losses)
@@ -35,6 +35,8 @@ pub fn payments(case: Case) -> Grid {
 
     bring_in(case, layer, edit floors, paid)
     paid = pay_above(case, floors, paid)
+
+    // Primary policies have nothing beneath them to be worse off for.
     if layer > 0 and lower_floors(case, layer, edit floors, paid) {
       paid = pay_above(case, floors, paid)
     }
@@ -59,21 +61,17 @@ pub fn payments(case: Case) -> Grid {
 fn bring_in(case: Case, layer: Amount, edit floors: Grid, paid: Grid) {
   proved require floors.size == case.policies.size and can_stack(case.items, floors, paid)
   proved require can_add_up(case.items)
-  claim never panics
   claim has_set_floors(case, floors, old floors)
   claim every at, policy in case.policies {
     policy.excess_of != layer or meet_start(floors[at], policy, case.items)
   }
 
+  claim never panics
+
   losses: List<Cents> = case.items.map(item => item.loss.units)
   retained = highest_floors(case.items, floors, paid)
   reached = tops_of_payments(case.items, floors, paid)
   for at, policy in case.policies {
-    invariant has_set_floors(case, floors, old floors)
-    invariant every done, each in case.policies {
-      done >= at or each.excess_of != layer or meet_start(floors[done], each, case.items)
-    }
-
     if policy.excess_of != layer { continue }
 
     levels = [copy retained, copy reached, loss_over_sublimits(policy, case.items, losses)]
@@ -87,8 +85,8 @@ fn bring_in(case: Case, layer: Amount, edit floors: Grid, paid: Grid) {
 // from paying anyway, and only then by loss that it could have paid.
 fn floors_of(policy: Policy, items: [Item], levels: [List<Cents>]) -> List<Cents> {
   proved require can_add_up(items) and every heights in levels { lie_within(heights, items) }
-  claim never panics
   claim meet_start(result, policy, items)
+  claim never panics
 
   losses: List<Cents> = items.map(item => item.loss.units)
   var floors: List<Cents> =
@@ -114,11 +112,11 @@ fn raise(edit floors: List<Cents>, heights: [Cents], losses: [Cents], most: Cent
   proved require losses.sum() <= Int.max_value()
     and heights.size == losses.size
     and every at, height in heights { height <= losses[at] }
-  claim never panics
   claim floors.size == losses.size
     and every at, floor in floors { (old floors)[at] <= floor <= losses[at] }
   claim floors.sum() == (old floors).sum() + result and result <= most
   claim if heights == losses { result == min(most, losses.sum() - (old floors).sum()) }
+  claim never panics
 
   gaps = List.filled_by(floors.size, at => Cents(max(heights[at] - floors[at], 0)))
   rises = scale_to_fit(gaps, most)
@@ -133,15 +131,12 @@ fn raise(edit floors: List<Cents>, heights: [Cents], losses: [Cents], most: Cent
 fn lower_floors(case: Case, layer: Amount, edit floors: Grid, paid: Grid) -> Bool {
   proved require is_paid_above(case, floors, paid)
   proved require can_add_up(case.items) and every own in floors { lie_within(own, case.items) }
-  claim never panics
   claim has_set_floors(case, floors, old floors) and (result or identical(floors, old floors))
+  claim never panics
 
   unpaid = unpaid_losses(case.items, paid)
   var any_moved = false
   for at, policy in case.policies {
-    invariant has_set_floors(case, floors, old floors)
-      and (any_moved or identical(floors, old floors))
-
     if policy.excess_of != layer { continue }
 
     more = shortfall(policy, case.items, unpaid)
@@ -196,8 +191,8 @@ fn floors_to_pay_more(
 ) -> List<Cents> {
   proved require is_within_limits(policy, items, paid)
   proved require can_add_up(items) and lie_within(unpaid, items) and lie_within(floors, items)
-  claim never panics
   claim meet_start(result, policy, items)
+  claim never panics
 
   var ledger = Ledger.new(paid, [sharing.limit_caps(policy, items)])
   proof terms.caps_add_up_limits(ledger.accounts[0], policy, items, paid)
@@ -258,8 +253,6 @@ fn top_of(payments: [Payment], loss: Cents) -> Cents {
   for at, payment in payments {
     invariant top + payments[at..].sum(each => each.amount) <= loss
 
-    prove payments[at..].sum(each => each.amount)
-      == payment.amount + payments[at + 1..].sum(each => each.amount)
     top = max(top, payment.floor) + payment.amount
   }
 
@@ -304,8 +297,8 @@ fn pay_above(case: Case, floors: Grid, take earlier: Grid) -> Grid {
   proved require can_add_up(case.items)
     and earlier.size == floors.size
     and every row in earlier { row.size == case.items.size }
-  claim never panics
   claim is_paid_above(case, floors, result) and can_stack(case.items, floors, result)
+  claim never panics
 
   slices = cut_into_slices(case.items, floors)
   var ledger = sharing.open_ledger(case, slices)
@@ -334,28 +327,25 @@ fn pay_above(case: Case, floors: Grid, take earlier: Grid) -> Grid {
 fn fill_from_bottom(edit ledger: Ledger, slices: [Slice], take earlier: Grid) {
   proved require keeps_to_slices(ledger, slices)
   proved require has_parts(ledger, slices) and has_entries(earlier, slices)
-  claim never panics
   claim ledger.has_terms_of(old ledger) and keeps_to_slices(ledger, slices)
+  claim never panics
 
   for at, slice in slices {
     invariant ledger.has_terms_of(old ledger) and keeps_to_slices(ledger, slices)
-    invariant has_entries(earlier, slices)
 
     for policy in slice.policies {
-      invariant ledger.has_terms_of(old ledger) and keeps_to_slices(ledger, slices)
-      invariant has_entries(earlier, slices)
-
       earlier[policy][slice.item] -= ledger.pay_up_to(policy, at, earlier[policy][slice.item])
     }
   }
 }
 
+// Adds up the amounts for each item's slices.
 fn total_by_item(slices: [Slice], amounts: [Cents], item_count: Size) -> List<Cents> {
   require amounts.size == slices.size
   proved require amounts.sum() <= Int.max_value()
     and every slice in slices { slice.item < item_count }
-  claim never panics
   claim result.size == item_count and add_up_to(amounts, result, homes_of(slices))
+  claim never panics
 
   var by_item: List<Cents> = List.filled(item_count, 0)
   for at, slice in slices {
@@ -376,9 +366,9 @@ fn total_by_item(slices: [Slice], amounts: [Cents], item_count: Size) -> List<Ce
 // Lists each item's slices from the bottom up. The owner bears what's below the lowest floor.
 fn cut_into_slices(items: [Item], floors: Grid) -> List<Slice> {
   proved require every own in floors { lie_within(own, items) }
-  claim never panics
   claim are_slices_of(result, items, floors, items.size)
   claim result.sum(slice => slice.size) <= losses_of(items).sum()
+  claim never panics
 
   var slices = List<Slice>()
   for at, item in items {
@@ -394,13 +384,14 @@ fn cut_into_slices(items: [Item], floors: Grid) -> List<Slice> {
 // Cuts one item's loss at each policy's floor on it.
 fn cut_column(item: Size, loss: Cents, floors: [Cents]) -> List<Slice> {
   proved require every floor in floors { floor <= loss }
-  claim never panics
   claim every slice in result { slice.item == item and has_lowest_floors(slice, floors) }
 
   claim result.sum(slice => slice.size) <= loss
   claim every policy, floor in floors {
     result.sum(slice => size_for(policy, slice)) == loss - floor
   }
+
+  claim never panics
 
   var cuts = floors + [loss]
   cuts.sort()
@@ -409,8 +400,6 @@ fn cut_column(item: Size, loss: Cents, floors: [Cents]) -> List<Slice> {
 
   var slices = List<Slice>()
   for cut in 1..cuts.size {
-    invariant every slice in slices { slice.item == item and has_lowest_floors(slice, floors) }
-
     invariant slices.sum(slice => slice.size) == cuts[cut - 1] - cuts[0]
     invariant every policy, floor in floors {
       slices.sum(slice => size_for(policy, slice)) == max(cuts[cut - 1] - floor, 0)

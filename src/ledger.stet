@@ -53,13 +53,13 @@ pub fn Account.new(caps: [Cap], part_count: Size) -> Account {
 // How much more the policy could pay for this part, up to `wanted`.
 pub fn Account.room(self, part: Size, wanted: Cents) -> Cents {
   proved require part < @paid.size
-  claim never panics
   claim result <= wanted
   claim every at, cap in @caps {
     if cap.covers[part] { result <= @left[at] }
   }
 
   claim result == wanted or any at, cap in @caps { cap.covers[part] and result == @left[at] }
+  claim never panics
 
   var room = wanted
   for at, cap in @caps {
@@ -145,23 +145,18 @@ pub spec fn Account.is_open_to(self, amounts: [Cents]) -> Bool {
 pub fn Account.affordable(self, asked: [Cents]) -> List<Cents> {
   require asked.size == @paid.size
   proved require asked.sum() <= Int.max_value()
-  claim never panics
   claim @can_pay(result)
   claim every part, amount in result { amount <= asked[part] }
   claim result.sum() <= asked.sum()
   claim if @is_open_to(asked) and asked.sum() > 0 { result.sum() > 0 }
+  claim never panics
 
   var amounts: List<Cents> = asked
   for at, cap in @caps {
     invariant amounts.size == asked.size and every part, amount in amounts { amount <= asked[part] }
-    invariant every done in 0..at { total_under(@caps[done].covers, amounts) <= @left[done] }
     invariant if @is_open_to(asked) and asked.sum() > 0 { amounts.sum() > 0 }
 
-    spec before = amounts
     amounts = scale_under(cap.covers, amounts, @left[at])
-    prove every done in 0..at {
-      total_under(@caps[done].covers, amounts) <= total_under(@caps[done].covers, before)
-    }
   }
 
   amounts
@@ -171,12 +166,13 @@ pub fn Account.affordable(self, asked: [Cents]) -> List<Cents> {
 fn scale_under(covers: [Bool], amounts: [Cents], most: Cents) -> List<Cents> {
   require covers.size == amounts.size
   proved require amounts.sum() <= Int.max_value()
-  claim never panics
   claim result.size == amounts.size
   claim total_under(covers, result) == min(total_under(covers, amounts), most)
   claim every part, amount in result {
     amount <= amounts[part] and (covers[part] or amount == amounts[part])
   }
+
+  claim never panics
 
   under = List.filled_by(amounts.size, part => Cents(if covers[part] { amounts[part] } else { 0 }))
   scaled = scale_to_fit(under, most)
@@ -269,12 +265,13 @@ pub fn Ledger.pay_up_to(edit self, policy: Size, part: Size, wanted: Cents) -> C
 // Has a policy pay these amounts in full.
 pub fn Ledger.pay_each(edit self, policy: Size, amounts: [Cents]) {
   proved require @can_pay(policy, amounts)
-  claim never panics
   claim @differs_only_in(policy, old self) and @has_only_added_to(old self)
   claim every part, amount in amounts {
     @unpaid[part] == (old @unpaid)[part] - amount
       and @accounts[policy].paid[part] == (old @accounts)[policy].paid[part] + amount
   }
+
+  claim never panics
 
   for part, amount in amounts {
     invariant @differs_only_in(policy, old self) and @has_only_added_to(old self)
@@ -301,10 +298,10 @@ pub fn Ledger.pay_each(edit self, policy: Size, amounts: [Cents]) {
 // Shifts up to `wanted` of a policy's payment from one part to another, and returns how much moved.
 pub fn Ledger.move_up_to(edit self, policy: Size, from: Size, to: Size, wanted: Cents) -> Cents {
   require policy < @accounts.size and from < @losses.size and to < @losses.size
-  claim never panics
   claim @differs_only_in(policy, old self) and @unpaid.sum() == (old @unpaid).sum()
   claim @accounts[policy].has_moved(result, from, to, (old @accounts)[policy])
   claim from == to or @unpaid[from] == (old @unpaid)[from] + result
+  claim never panics
 
   // Something moves, unless a cap that's only on `to` is spent.
   spec before = (old @accounts)[policy]

@@ -76,10 +76,6 @@ proof fn row_fits_caps(
   prove every cap in account.caps {
     total_under(cap.covers, row) <= row.sum() and total_under(cap.covers, account.paid) == 0
   }
-
-  prove every cap in account.caps {
-    if caps_outside(cap, items, policy.covers) { total_under(cap.covers, row) == 0 }
-  }
 }
 
 spec fn shows_row(settlement: Settlement, policy: Int, row: [Int]) -> Bool {
@@ -100,10 +96,6 @@ proof fn row_uses_cover(case: Case, settlement: Settlement, at: Int, row: [Cents
   prove paid_in_all(settlement, at) == row.sum()
   prove every sublimit in policy.sublimits {
     paid_for(settlement, at, sublimit.covers) == terms.total_for(sublimit.covers, case.items, row)
-  }
-
-  prove every index, item in settlement.items {
-    has_cover_left(case, settlement, at, item.name) == left[index]
   }
 
   prove total_under(left, unpaid)

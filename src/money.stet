@@ -31,9 +31,9 @@ pub fn split(amount: Cents, weights: [Cents]) -> List<Cents> {
 // Returns `amounts`, scaled down in proportion if they come to more than `most`.
 pub fn scale_to_fit(amounts: [Cents], most: Cents) -> List<Cents> {
   proved require amounts.sum() <= Int.max_value()
-  claim never panics
   claim result.size == amounts.size and result.sum() == min(amounts.sum(), most)
   claim every at, scaled in result { scaled <= amounts[at] }
+  claim never panics
 
   if amounts.sum() <= most { amounts } else { split(most, amounts) }
 }

@@ -58,7 +58,6 @@ pub spec fn open_overlapping_caps(ledger: Ledger, sublimits_nest: [Bool]) -> Int
 // policy.
 pub fn shift_shortfall(edit ledger: Ledger, slices: [Slice], sublimits_nest: [Bool]) -> Size? {
   proved require has_parts(ledger, slices) and says_which_nest(ledger, sublimits_nest)
-  claim never panics
   claim ledger.has_reopened_nothing(old ledger) and ledger.unpaid.sum() == (old ledger).unpaid.sum()
   claim if result is none {
     identical(ledger, old ledger) and has_no_cover_to_spare(ledger, slices)
@@ -80,6 +79,7 @@ pub fn shift_shortfall(edit ledger: Ledger, slices: [Slice], sublimits_nest: [Bo
   }
 
   claim terminates
+  claim never panics
 
   spec start = ledger
   chain = try shortest_chain(ledger, slices, sublimits_nest)
@@ -115,10 +115,10 @@ pub fn shift_shortfall(edit ledger: Ledger, slices: [Slice], sublimits_nest: [Bo
 fn shortest_chain(ledger: Ledger, slices: [Slice], sublimits_nest: [Bool]) -> Chain? {
   proved require has_parts(ledger, slices)
   proved require sublimits_nest.size == ledger.accounts.size
-  claim never panics
   claim if result is some(chain) { is_chain(ledger, slices, sublimits_nest, chain) }
   claim if result is none { has_no_cover_to_spare(ledger, slices) }
   claim terminates
+  claim never panics
 
   var queue = Deque<Size>(), move_from: List<Move?> = List.filled(slices.size, none)
   for part, unpaid in ledger.unpaid {
@@ -232,14 +232,12 @@ fn trace_back(move_from: [Move?], spare: Size, depths: ProofOnly<List<Int>>) -> 
 
   var moves = List<Move>(), short = spare
   while move_from[short] is some(move) {
-    invariant short < move_from.size and is_linked(Chain { short, moves, spare })
     invariant every made in moves {
       move_from.get(made.from) is some(some(found))
         and found == made
         and depths[made.to] >= depths[short]
     }
 
-    invariant moves.all_distinct(made => made.from) and moves.all_distinct(made => made.to)
     decreases depths[short]
 
     moves.insert(0, move)
@@ -253,8 +251,8 @@ fn trace_back(move_from: [Move?], spare: Size, depths: ProofOnly<List<Int>>) -> 
 fn capacity(ledger: Ledger, slices: [Slice], chain: Chain) -> Cents {
   proved require has_parts(ledger, slices)
     and any sublimits_nest: List<Bool> { is_chain(ledger, slices, sublimits_nest, chain) }
-  claim never panics
   claim result > 0
+  claim never panics
 
   var amount = ledger.unpaid[chain.short]
   for move in chain.moves {
@@ -274,7 +272,6 @@ fn capacity(ledger: Ledger, slices: [Slice], chain: Chain) -> Cents {
   var made_up: Cents = 0
   policies = slices[chain.spare].policies
   for at, policy in policies {
-    invariant made_up <= amount
     invariant made_up > 0
       or every done in policies[..at] { not ledger.accounts[done].is_open(chain.spare) }
 

@@ -24,8 +24,16 @@ pub data SettledPolicy { name: Text, insurer: Text, pays: Amount, limit_left: Am
 // Fails with a `cases.Mistake` if the case isn't valid.
 pub fn settle(case: Case) -> Settlement {
   claim succeeds == case.is_valid()
-  claim if succeeds { has_every_entry(case, result) }
+  claim terminates
+  claim never panics
+
+  claim if succeeds {
+    has_every_entry(case, result) and has_no_other_insurer(case, result)
+  }
+
   claim if succeeds { items_add_up(result) }
+  claim if succeeds { totals_add_up(result) }
+  claim if succeeds { limits_carry_forward(case, result) }
   claim if succeeds {
     every at in 0..case.policies.size { keeps_to_terms(case, result, at) }
   }
@@ -34,15 +42,10 @@ pub fn settle(case: Case) -> Settlement {
     every at in 0..case.policies.size { uses_its_cover(case, result, at) }
   }
 
+  // Each payment is the one that was worked out, which `order_changes_no_payment` relies on.
   claim if succeeds {
     every at, row in apportion(case) { shows_row(result, at, row) }
   }
-
-  claim terminates
-  claim never panics
-  claim if succeeds { totals_add_up(result) }
-  claim if succeeds { limits_carry_forward(case, result) }
-  claim if succeeds { has_no_other_insurer(case, result) }
 
   case.validate()
 
@@ -54,7 +57,6 @@ pub fn settle(case: Case) -> Settlement {
   }
 
   spec unpaid = unpaid_of(losses_of(case.items), paid)
-  prove every at, item in settlement.items { item.owner_bears.units == unpaid[at] }
   prove every at in 0..case.policies.size { uses_its_cover(case, settlement, at) } by {
     row_uses_cover(case, settlement, at, paid[at], unpaid)
   }
@@ -66,12 +68,13 @@ pub fn settle(case: Case) -> Settlement {
 fn enter_payments(case: Case, paid: [List<Cents>]) -> Ledger {
   proved require is_sound(case.policies, case.items, paid)
   proved require can_add_up(case.items)
-  claim never panics
   claim result.losses == losses_of(case.items) and result.accounts.size == case.policies.size
   claim result.unpaid == unpaid_of(losses_of(case.items), paid)
   claim every at, account in result.accounts {
     account.paid == paid[at] and has_terms(account.caps, case.policies[at], case.items)
   }
+
+  claim never panics
 
   losses: List<Cents> = case.items.map(item => item.loss.units)
   var ledger = Ledger.new(losses, case.policies.map(policy => caps_of(policy, case.items)))
@@ -82,7 +85,6 @@ fn enter_payments(case: Case, paid: [List<Cents>]) -> Ledger {
   }
 
   for policy, amounts in paid {
-    invariant ledger.has_terms_of(empty)
     invariant every at, account in ledger.accounts {
       if at < policy { account.paid == paid[at] } else { identical(account, empty.accounts[at]) }
     }
@@ -104,8 +106,8 @@ fn enter_payments(case: Case, paid: [List<Cents>]) -> Ledger {
 
 fn caps_of(policy: Policy, items: [Item]) -> List<Cap> {
   proved require can_add_up(items)
-  claim never panics
   claim has_terms(result, policy, items) and has_only_terms(result, policy, items)
+  claim never panics
 
   outside_scope = Cap { covers: items.map(item => not policy.covers.has(item.name)), most: 0 }
   within_cover = Cap {
@@ -113,7 +115,13 @@ fn caps_of(policy: Policy, items: [Item]) -> List<Cap> {
     most: policy.covered_loss(items) - policy.loss_below_cover(items),
   }
 
-  limit_caps(policy, items) + [outside_scope, within_cover]
+  caps = limit_caps(policy, items) + [outside_scope, within_cover]
+
+  // The search is slow to find these caps by itself.
+  prove caps_outside(caps[caps.size - 2], items, policy.covers)
+    and caps_all(caps[caps.size - 1], loss_above_start(policy, items))
+    and every cap in limit_caps(policy, items) { caps.has(cap) }
+  caps
 }
 
 fn summarize(case: Case, ledger: Ledger) -> Settlement {
@@ -122,11 +130,11 @@ fn summarize(case: Case, ledger: Ledger) -> Settlement {
   proved require every at, item in case.items { ledger.losses[at] == item.loss.units }
   proved require can_add_up(case.items)
     and every at, account in ledger.accounts { account.paid.sum() <= case.policies[at].limit.units }
-  claim never panics
   claim has_every_entry(case, result) and items_add_up(result) and totals_add_up(result)
   claim limits_carry_forward(case, result) and has_no_other_insurer(case, result)
   claim every at, item in result.items { item.owner_bears.units == ledger.unpaid[at] }
   claim every at, account in ledger.accounts { shows_row(result, at, account.paid) }
+  claim never panics
 
   prove every account in ledger.accounts {
     account.paid.size == case.items.size and account.paid.sum() >= 0
@@ -165,13 +173,13 @@ fn summarize(case: Case, ledger: Ledger) -> Settlement {
 
 fn insurer_totals(policies: [SettledPolicy]) -> Map<Text, Amount> {
   proved require policies.sum(policy => policy.pays.units) <= Int.max_value()
-  claim never panics
   claim every policy in policies { result.has(policy.insurer) }
   claim every insurer, _ in result {
     any policy in policies { policy.insurer == insurer }
   }
 
   claim every insurer, total in result { total.units == paid_by_insurer(policies, insurer) }
+  claim never panics
 
   var totals = Map<Text, Amount>()
   for at, policy in policies {

@@ -93,15 +93,15 @@ pub spec fn is_ledger_for(ledger: Ledger, case: Case, slices: [Slice]) -> Bool {
 // Returns a ledger whose parts are the slices, with nothing paid.
 pub fn open_ledger(case: Case, slices: [Slice]) -> Ledger {
   proved require are_slices_in(slices, case)
-  claim never panics
   claim is_ledger_for(result, case, slices)
   claim every account in result.accounts {
     every paid in account.paid { paid == 0 }
   }
 
+  claim never panics
+
   items = slices.map(slice => case.items[slice.item])
   caps = case.policies.map(policy => limit_caps(policy, items))
-  prove identical(items, items_of(slices, case.items))
   Ledger.new(slices.map(slice => slice.size), caps)
 }
 
@@ -135,10 +135,10 @@ pub spec fn has_paid_in_turn(ledger: Ledger, earlier: Ledger, case: Case, slices
 // Pays all that can be paid of what's unpaid in the ledger.
 pub fn share(edit ledger: Ledger, case: Case, slices: [Slice]) {
   proved require is_ledger_for(ledger, case, slices)
-  claim never panics
   claim has_paid_in_turn(ledger, old ledger, case, slices)
   claim has_no_cover_to_spare(ledger, slices)
   claim terminates
+  claim never panics
 
   for stage in stages(ledger, case, slices) {
     invariant has_paid_in_turn(ledger, old ledger, case, slices)
@@ -180,8 +180,8 @@ pub fn share(edit ledger: Ledger, case: Case, slices: [Slice]) {
 // So are those under fewer overlapping sublimits, since a payment uses up all that are over it.
 fn stages(ledger: Ledger, case: Case, slices: [Slice]) -> List<List<Size>> {
   proved require is_ledger_for(ledger, case, slices)
-  claim never panics
   claim every stage in result { are_parts(stage, slices) }
+  claim never panics
 
   overlapping = case.policies.map(policy => if policy.sublimits_nest() {
     List<Sublimit>()
@@ -212,13 +212,13 @@ fn stages(ledger: Ledger, case: Case, slices: [Slice]) -> List<List<Size>> {
 // left, and pay only when everyone can, so that their shares are rounded just once.
 fn pay_together(edit ledger: Ledger, case: Case, slices: [Slice], parts: [Size]) {
   proved require is_ledger_for(ledger, case, slices) and are_parts(parts, slices)
-  claim never panics
   claim ledger.has_only_added_to(old ledger) and has_paid_in_turn(ledger, old ledger, case, slices)
   claim if (any part in parts { can_be_paid(old ledger, slices, part) }) {
     ledger.unpaid.sum() < (old ledger).unpaid.sum()
   }
 
   claim terminates
+  claim never panics
 
   loop {
     invariant ledger.has_only_added_to(old ledger)
@@ -242,13 +242,14 @@ fn pay_together(edit ledger: Ledger, case: Case, slices: [Slice], parts: [Size])
 fn pay_those_short(edit ledger: Ledger, asked: Requests) -> Bool {
   proved require may_ask(ledger, asked, 0)
   proved require ledger.losses.sum() <= Int.max_value()
-  claim never panics
   claim has_paid_only(asked, ledger, old ledger)
   claim if result {
     ledger.unpaid.sum() < (old ledger).unpaid.sum()
   } else {
     identical(ledger, old ledger) and can_all_pay(ledger, asked, asked.size)
   }
+
+  claim never panics
 
   var any_short = false
   for policy, amounts in asked {
@@ -275,18 +276,15 @@ fn pay_those_short(edit ledger: Ledger, asked: Requests) -> Bool {
 
 fn pay_all(edit ledger: Ledger, asked: Requests) {
   proved require may_ask(ledger, asked, 0) and can_all_pay(ledger, asked, asked.size)
-  claim never panics
   claim has_paid_only(asked, ledger, old ledger)
   claim every part, unpaid in ledger.unpaid {
     unpaid == (old ledger).unpaid[part] - asked_for(asked, part, 0)
   }
 
+  claim never panics
+
   for policy, amounts in asked {
     invariant has_paid_only(asked, ledger, old ledger) and may_ask(ledger, asked, policy)
-    invariant every part, unpaid in ledger.unpaid {
-      unpaid - asked_for(asked, part, policy)
-        == (old ledger).unpaid[part] - asked_for(asked, part, 0)
-    }
 
     invariant every later in policy..asked.size {
       identical(ledger.accounts[later], (old ledger).accounts[later])
@@ -300,11 +298,12 @@ fn pay_all(edit ledger: Ledger, asked: Requests) {
 // Divides what's unpaid of these slices among their payers.
 fn ask_for_shares(ledger: Ledger, case: Case, slices: [Slice], parts: [Size]) -> Requests {
   proved require is_ledger_for(ledger, case, slices) and are_parts(parts, slices)
-  claim never panics
   claim may_ask(ledger, result, 0) and asks_in_turn(result, ledger, case, slices)
   claim every part in parts {
     if can_be_paid(ledger, slices, part) { asked_for(result, part, 0) > 0 }
   }
+
+  claim never panics
 
   var asked: Requests = List.filled(ledger.accounts.size, [])
   for index, part in parts {
@@ -345,7 +344,6 @@ fn add_requests(
   proved require part < slice_count and shares.size == payers.size and has_rows(asked, slice_count)
   proved require (every payer in payers { payer < asked.size })
     and asked_for(asked, part, 0) + shares.sum() <= Int.max_value()
-  claim never panics
   claim asked.size == (old asked).size and has_rows(asked, slice_count)
   claim every each: Int {
     asked_for(asked, each, 0)
@@ -357,6 +355,8 @@ fn add_requests(
       amount == amount_at((old asked)[policy], each) or (each == part and payers.has(policy))
     }
   }
+
+  claim never panics
 
   for at, share in shares {
     invariant asked.size == (old asked).size and has_rows(asked, slice_count)
@@ -371,8 +371,6 @@ fn add_requests(
       }
     }
 
-    prove amount_at(asked[payers[at]], part) <= asked_for(asked, part, 0)
-      and shares[..at].sum() + share <= shares.sum()
     edit amounts = asked[payers[at]]
     if amounts.is_empty() { amounts = List.filled(slice_count, 0) }
     amounts[part] += share
@@ -381,7 +379,6 @@ fn add_requests(
 
 fn able_to_pay(ledger: Ledger, slices: [Slice], part: Size) -> List<Size> {
   proved require has_parts(ledger, slices) and part < slices.size
-  claim never panics
   claim every policy in result {
     slices[part].policies.has(policy) and ledger.accounts[policy].is_open(part)
   }
@@ -389,6 +386,8 @@ fn able_to_pay(ledger: Ledger, slices: [Slice], part: Size) -> List<Size> {
   claim every policy in slices[part].policies {
     result.has(policy) or not ledger.accounts[policy].is_open(part)
   }
+
+  claim never panics
 
   slices[part].policies.filter(policy => ledger.accounts[policy].has_room(part))
 }

@@ -82,6 +82,4 @@ proof fn open_limits_are_positive(account: Account, policy: Policy, items: [Item
     and 0 <= part < items.size
     and account.is_open(part)
   claim policy.limit_on(items[part]) > 0
-
-  prove every at, cap in account.caps { account.left[at] <= cap.most }
 }

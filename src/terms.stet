@@ -270,8 +270,6 @@ pub proof fn account_keeps_limits(account: Account, policy: Policy, items: [Item
   claim every at, item in items {
     account.is_open(at) or not has_room_for(item.name, policy, items, account.paid)
   }
-
-  caps_add_up_limits(account, policy, items, account.paid)
 }
 
 pub proof fn caps_add_up_limits(account: Account, policy: Policy, items: [Item], row: [Int]) {
