@@ -57,19 +57,39 @@ fn main() {
 }
 ```
 
-`settle` fails with a `cases.Mistake` if the case isn't valid, and `Case.from_json` reads one. To follow the code, start at src/settlement.stet, and go on to apportion, layers, sharing, clauses and reapportion.
+`settle` fails with a `cases.Mistake` if the case isn't valid, and `Case.from_json` reads one. To follow the code, start at src/settlement.stet, and go on to apportion, layers, sharing, clauses and reapportion. `stet doc FILE --code` prints one without its proofs. src/terms.stet and the files named `*_lemmas.stet` hold only proofs.
 
 ## What's proved, and what's tested
 
-These are proved of every settlement that `settle` returns (src/guarantees.stet):
-- For each item, the payments and the owner's portion add up to its loss, to the cent.
+### Proved
+
+`settle` refuses a case exactly when it has a mistake (`Case.is_valid` in src/cases.stet). It settles every other case, and can't panic or loop forever. That says nothing of how much time or memory it takes.
+
+These hold of every settlement (src/guarantees.stet):
+- For each item, the payments and the owner's portion add up to its loss, to the cent, and none is negative.
 - No policy pays more than its limit, or more than a sublimit, across all the items together.
 - No policy pays for an item outside its scope.
 - A policy pays no more than the amount by which the loss on its items exceeds its `excess_of` plus its deductible. So an excess policy pays nothing until the loss reaches the point where its cover begins.
-- The totals for each policy, each insurer and the owner are the sums of the items' figures.
+- Take the items that a policy covers and still has cover left for. On all of those together, the owner bears no more than that policy's `excess_of` plus its deductible. So if it has neither, each of its items is paid in full, or else its limit or a sublimit on that item is used up.
+- The totals for each policy, each insurer and the owner are the sums of the items' figures, and only the case's insurers are listed.
+- Each `limit_left` is the limit that was entered, less what the policy pays.
+- Entering the items or the policies in another order changes no payment.
 
-Those hold because every payment goes through a ledger that can't exceed them. That the worked-out shares fit the ledger in full is checked on every call, and the program would stop if one didn't. Amounts can't be negative, which their type checks.
+The order of paying is proved of each round of sharing (`share` in src/sharing.stet). A round adds to a policy's payment for a stretch of loss only if each policy that's ahead of it for that stretch has run out by the round's end. A policy is ahead if it's in a lower layer, or if a ruling puts its clause first and no circle of rulings cancels that. The proof stops there. Between rounds, the earlier payments are laid out afresh, so it's only tested that the finished settlement shows this order.
 
-The proofs don't say that the insurers pay enough, or that the right one pays. That's only tested, by examples and on random cases against independent models: the shares, the order of clauses and layers, that the owner gets all that the cover allows, and that the order of entry doesn't matter. The models for the owner's total cover one item on any terms, and several items with no deductibles or excess layers. Reading a case, refusing a bad one and printing the report are also only tested.
+### Only tested
+
+These are tested by examples, and on random cases against models that call none of the library's code (src/settlement.tests and src/model.tests):
+- **Each policy's share of each item,** on up to three items, with any deductibles, layers and clauses. That includes which items a deductible or a starting point falls on, and waiting by way of a third policy. The model doesn't round, so it's met within 10 cents, on amounts in the tens of thousands. Odd cents are tested on one item with equal terms, and by examples.
+- **That the owner gets the most that any division among the insurers could give,** on those cases and on the warehouse fire, and on up to five items with no deductibles or excess layers.
+- **That the owner gets no less for a policy's items than it would pay alone.**
+- That the finished settlement keeps to the order of layers and clauses, and that an excess policy doesn't change what the layers beneath it pay in all.
+- That the order of sublimits and of rulings changes no payment.
+
+The model takes one layer at a time, given what was paid beneath it. Where strict shares give way to the owner, it checks the owner's total and that no policy pays less than its strict shares, and only examples check which payments move. If an excess policy then has a shortfall to make up too, the model gives only a least total. On several items, the models and the comparison with one policy alone leave out sublimits that overlap in part, which have examples.
+
+Reading a case from JSON, which mistake is reported, and printing the report are also only tested.
+
+### Speed
 
 A case with 20 policies and 50,000 items of 30 kinds takes about 2 seconds. Time grows with the number of items whose cover differs: 5,000 of those took from under a second to 20 seconds.

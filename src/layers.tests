@@ -110,6 +110,9 @@ test "an excess policy doesn't pay the deductible beneath it" {
     in_excess_of(50, policy("C", "x y", 500)),
   ]
   expect totals([("x", 100), ("y", 900)], policies) == [90_00, 900_00, 0]
+
+  // So A costs the owner its deductible, as the last open question in NOTES.md warns.
+  expect totals([("x", 100), ("y", 900)], policies[1..]) == [900_00, 100_00]
 }
 
 test "an excess policy's own deductible lies on top of its starting point" {
