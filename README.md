@@ -79,7 +79,7 @@ The order of paying is proved of each round of sharing (`share` in src/sharing.s
 
 ### Only tested
 
-These are tested by examples, and on random cases against models that call none of the library's code (src/settlement.tests and src/model.tests):
+These are tested by examples and on random cases (src/settlement.tests), the first two against models that call none of the library's code:
 - **Each policy's share of each item,** on up to three items, with any deductibles, layers and clauses. That includes which items a deductible or a starting point falls on, and waiting by way of a third policy. The model doesn't round, so it's met within 10 cents, on amounts in the tens of thousands. Odd cents are tested on one item with equal terms, and by examples.
 - **That the owner gets the most that any division among the insurers could give,** on those cases and on the warehouse fire, and on up to five items with no deductibles or excess layers.
 - **That the owner gets no less for a policy's items than it would pay alone.**
