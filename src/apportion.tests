@@ -40,6 +40,17 @@ test "a limit and a sublimit are shared by their items in proportion" {
     == [[7_50, 2_50, 40_00]]
 }
 
+test "a sublimit that runs out on one item doesn't change the shares of another" {
+  losses: Losses = [("building", 100_000), ("stock", 100_000)]
+  policies = [
+    policy("A", "building stock", 500_000, [("stock", 10_000)]),
+    policy("B", "building stock", 500_000),
+  ]
+
+  expect apportion(case_of(:equal_shares, losses, policies))
+    == [[50_000_00, 10_000_00], [50_000_00, 90_000_00]]
+}
+
 test "a wide policy that runs out leaves its narrow partners alike" {
   policies = [policy("A", "x y", 100), policy("B", "x", 100), policy("C", "y", 100)]
   expect apportion(case_of(:equal_shares, [("x", 120), ("y", 120)], policies))
