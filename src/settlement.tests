@@ -263,6 +263,39 @@ fn covers_with_room(case: Case, settlement: Settlement, at: Size, name: Str) -> 
     })
 }
 
+// What the policy's share of the item is in proportion to.
+fn weight_on(case: Case, terms: Policy, name: Str) -> F64 {
+  if case.sharing == :equal_shares { return 1.0 }
+
+  sublimits = terms.sublimits.filter(sublimit => sublimit.covers.has(name))
+  limits = [terms.limit] + sublimits.map(sublimit => sublimit.limit)
+  model.cents(limits.min() else panic("there's always the limit"))
+}
+
+// This doesn't go by the model, so it doesn't depend on the steps that the shares are found in.
+test "policies on equal terms that still have cover for an item have shared it in proportion" (
+  seed: u64,
+) {
+  for drawn in random_cases(seed) {
+    var case = scaled_up(drawn, seed)
+    case.policies = case.policies.map(terms => Policy { ..terms, excess_of: 0, deductible: 0 })
+    settlement = settle(case)
+    for item in settlement.items {
+      with_room = List
+        .filled_by(case.policies.size, at => Size(at))
+        .filter(at => covers_with_room(case, settlement, at, item.name))
+      for _, partners in with_room.group_by(at => Text(case.policies[at].clause)) {
+        shared = partners.sum(at => model.cents(item.payments[at]))
+        weights = partners.map(at => weight_on(case, case.policies[at], item.name))
+        for index, at in partners {
+          share = shared * weights[index] / weights.sum()
+          expect (model.cents(item.payments[at]) - share).abs() < rounding
+        }
+      }
+    }
+  }
+}
+
 // Random cases have three clauses, so a circle of rulings goes through all of them.
 fn is_ahead(case: Case, first: Policy, second: Policy) -> Bool {
   if first.excess_of != second.excess_of { return first.excess_of < second.excess_of }

@@ -249,6 +249,8 @@ fn pay_those_short(edit ledger: Ledger, asked: Requests) -> Bool {
     identical(ledger, old ledger) and can_all_pay(ledger, asked, asked.size)
   }
 
+  // What's left is shared afresh, so no policy that has paid for it may be asked again.
+  claim has_run_out_where_it_paid(ledger, old ledger)
   claim never panics
 
   var any_short = false

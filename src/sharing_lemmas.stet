@@ -62,6 +62,15 @@ spec fn has_paid_only(asked: [List<Cents>], ledger: Ledger, earlier: Ledger) -> 
     }
 }
 
+// Whether each policy has no room left for the slices that it has paid for since `earlier`.
+spec fn has_run_out_where_it_paid(ledger: Ledger, earlier: Ledger) -> Bool {
+  ledger.has_terms_of(earlier) and every policy, account in ledger.accounts {
+    every part, paid in account.paid {
+      paid <= earlier.accounts[policy].paid[part] or not account.is_open(part)
+    }
+  }
+}
+
 proof fn turns_add_up(last: Ledger, middle: Ledger, first: Ledger, case: Case, slices: [Slice]) {
   require has_paid_in_turn(last, middle, case, slices)
     and has_paid_in_turn(middle, first, case, slices)
