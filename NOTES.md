@@ -25,7 +25,7 @@ SPEC.md is a brief, so these were decided without the owner. Each one changes wh
 - Policies with the same clause share. Rulings that go in a circle cancel out, and those policies share too.
 - A policy waits for one that's ahead of it by way of a third, as long as all three have cover left for the item.
 - Loss that fewer policies cover is paid first, so a wide policy may spend its whole limit on an item that only it covers.
-- A policy that can't pay all of its shares scales them down in proportion, and the other policies share the rest.
+- A policy that can't pay all of its shares scales them down in proportion, and the other policies share the rest. If it's a sublimit that runs out, that goes only for the items under it.
 - Items that have the same policies and sublimits are paid in proportion to their losses.
 - Odd cents go to the shares that rounding cut the most. Ties go by name, as does the choice between two equally short ways to make up the owner's shortfall.
 - An excess policy's starting point, with its own deductible on top, is met first by the deductibles and gaps beneath it, then by what was paid beneath it, then by loss over its sublimits, and last by the rest of the loss in proportion. If its items then get less than it would pay alone, counting its own layer and those beneath, it pays the difference out of those deductibles and gaps in proportion, and loss over its sublimits meets that much more of the starting point.

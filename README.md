@@ -83,6 +83,7 @@ These are tested by examples and on random cases (src/settlement.tests), the fir
 - **Each policy's share of each item,** on up to three items, with any deductibles, layers and clauses. That includes which items a deductible or a starting point falls on, and waiting by way of a third policy. The model doesn't round, so it's met within 10 cents, on amounts in the tens of thousands. Odd cents are tested on one item with equal terms, and by examples.
 - **That the owner gets the most that any division among the insurers could give,** on those cases and on the warehouse fire, and on up to five items with no deductibles or excess layers.
 - **That the owner gets no less for a policy's items than it would pay alone.**
+- That, with no deductibles or excess layers, policies that have the same clause and still have cover for an item have shared it in proportion.
 - That the finished settlement keeps to the order of layers and clauses, and that an excess policy doesn't change what the layers beneath it pay in all.
 - That the order of sublimits and of rulings changes no payment.
 

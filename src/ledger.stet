@@ -141,6 +141,21 @@ pub spec fn Account.is_open_to(self, amounts: [Cents]) -> Bool {
   every part, amount in amounts { amount == 0 or @is_open(part) }
 }
 
+// Whether these amounts take all that's left of the cap at this position.
+pub spec fn Account.is_used_up_by(self, at: Int, amounts: [Cents]) -> Bool {
+  @caps.get(at) is some(cap) and @left.get(at) == total_under(cap.covers, amounts)
+}
+
+// Whether these amounts use up a cap that still has something left.
+pub spec fn Account.runs_out_with(self, amounts: [Cents]) -> Bool {
+  any at, left in @left { left > 0 and @is_used_up_by(at, amounts) }
+}
+
+// Whether the policy would have no room for this part, once it had paid these amounts.
+pub spec fn Account.is_closed_by(self, part: Int, amounts: [Cents]) -> Bool {
+  any at, cap in @caps { cap.is_on(part) and @is_used_up_by(at, amounts) }
+}
+
 // Scales down the amounts under each cap in turn, until they all fit in what's left of it.
 pub fn Account.affordable(self, asked: [Cents]) -> List<Cents> {
   require asked.size == @paid.size
@@ -149,17 +164,70 @@ pub fn Account.affordable(self, asked: [Cents]) -> List<Cents> {
   claim every part, amount in result { amount <= asked[part] }
   claim result.sum() <= asked.sum()
   claim if @is_open_to(asked) and asked.sum() > 0 { result.sum() > 0 }
+  claim if @can_pay(asked) { result == asked }
+  claim if @is_open_to(asked) and result != asked { @runs_out_with(result) }
   claim never panics
 
   var amounts: List<Cents> = asked
   for at, cap in @caps {
     invariant amounts.size == asked.size and every part, amount in amounts { amount <= asked[part] }
     invariant if @is_open_to(asked) and asked.sum() > 0 { amounts.sum() > 0 }
+    invariant if @can_pay(asked) { amounts == asked }
+    invariant if @is_open_to(asked) and amounts != asked { @runs_out_with(amounts) }
 
     amounts = scale_under(cap.covers, amounts, @left[at])
   }
 
   amounts
+}
+
+// What the policy can afford of `asked`, on just the parts that it then has no room left for.
+pub fn Account.final_payments(self, asked: [Cents]) -> List<Cents> {
+  require asked.size == @paid.size
+  proved require asked.sum() <= Int.max_value()
+  claim @can_pay(result) and every part, amount in result { amount <= asked[part] }
+  claim every part, amount in result { amount == 0 or @is_closed_by(part, result) }
+  claim if @is_open_to(asked) and not @can_pay(asked) { result.sum() > 0 }
+  claim never panics
+
+  affordable = @affordable(asked)
+  var final: List<Cents> = List.filled(asked.size, 0)
+  for at, cap in @caps {
+    invariant final.size == asked.size and every part, amount in final {
+      amount
+        == if (any done in 0..at { @caps[done].is_on(part) and @is_used_up_by(done, affordable) }) {
+          affordable[part]
+        } else {
+          0
+        }
+    }
+
+    if amounts_under(cap.covers, affordable).sum() == @left[at] {
+      final = List.filled_by(final.size, part => if cap.covers[part] {
+        affordable[part]
+      } else {
+        final[part]
+      })
+    }
+  }
+
+  prove every cap in @caps {
+    total_under(cap.covers, final) <= total_under(cap.covers, affordable)
+  }
+
+  prove every at in 0..@caps.size {
+    if @is_used_up_by(at, affordable) { @is_used_up_by(at, final) }
+  }
+
+  prove every cap in @caps { total_under(cap.covers, final) <= final.sum() }
+  final
+}
+
+// Keeps the amounts for the covered parts, and has 0 for the others.
+fn amounts_under(covers: [Bool], amounts: [Cents]) -> List<Cents> {
+  require covers.size == amounts.size
+
+  List.filled_by(amounts.size, part => Cents(if covers[part] { amounts[part] } else { 0 }))
 }
 
 // Scales down the amounts for the covered parts, if they come to more than `most`.
@@ -168,14 +236,14 @@ fn scale_under(covers: [Bool], amounts: [Cents], most: Cents) -> List<Cents> {
   proved require amounts.sum() <= Int.max_value()
   claim result.size == amounts.size
   claim total_under(covers, result) == min(total_under(covers, amounts), most)
+  claim if total_under(covers, amounts) <= most { result == amounts }
   claim every part, amount in result {
     amount <= amounts[part] and (covers[part] or amount == amounts[part])
   }
 
   claim never panics
 
-  under = List.filled_by(amounts.size, part => Cents(if covers[part] { amounts[part] } else { 0 }))
-  scaled = scale_to_fit(under, most)
+  scaled = scale_to_fit(amounts_under(covers, amounts), most)
   List.filled_by(amounts.size, part => if covers[part] { scaled[part] } else { amounts[part] })
 }
 
@@ -269,6 +337,11 @@ pub fn Ledger.pay_each(edit self, policy: Size, amounts: [Cents]) {
   claim every part, amount in amounts {
     @unpaid[part] == (old @unpaid)[part] - amount
       and @accounts[policy].paid[part] == (old @accounts)[policy].paid[part] + amount
+  }
+
+  claim every at, cap in @accounts[policy].caps {
+    @accounts[policy].left[at]
+      == (old @accounts)[policy].left[at] - total_under(cap.covers, amounts)
   }
 
   claim never panics

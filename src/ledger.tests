@@ -21,6 +21,13 @@ test "amounts are scaled down to each cap in proportion" {
   expect account.affordable([20, 40, 170]) == [5, 10, 85]
 }
 
+test "a policy's final payments are those under the caps that they use up" {
+  account = sample_ledger().accounts[0]
+  expect account.final_payments([5, 20, 70]) == [0, 0, 0]
+  expect account.final_payments([20, 40, 50]) == [10, 20, 0]
+  expect account.final_payments([20, 40, 170]) == [5, 10, 85]
+}
+
 test "a move stops at a sublimit, and the rest stays where it was" {
   var ledger = sample_ledger()
   ledger.pay_each(0, [0, 0, 100])

@@ -187,7 +187,7 @@ fn has_room(case: Case, paid: Table, policy: Size, item: Size) -> Bool {
   )
 }
 
-// Those that can't pay all of their shares pay what they can, and the rest is shared afresh.
+// Those that can't pay all of their shares pay where they run out, and the rest is shared afresh.
 fn share(case: Case, take stretches: List<Stretch>, edit paid: Table) {
   loop {
     shares = stretches.map(stretch => shares_of(case, paid, stretch))
@@ -203,9 +203,14 @@ fn share(case: Case, take stretches: List<Stretch>, edit paid: Table) {
     )
     is_short = List.filled_by(paid.size, at => able[at].sum() < asked[at].sum() - dust)
     is_last_round = not is_short.has(true)
+    if_all_paid: Table = List.filled_by(
+      paid.size,
+      at => List.filled_by(case.items.size, item => paid[at][item] + able[at][item]),
+    )
     for at, edit stretch in stretches {
       for policy, amount in shares[at] {
-        if amount > 0.0 and (is_last_round or is_short[policy]) {
+        runs_out = is_short[policy] and not has_room(case, if_all_paid, policy, stretch.item)
+        if amount > 0.0 and (is_last_round or runs_out) {
           payment = amount * able[policy][stretch.item] / asked[policy][stretch.item]
           paid[policy][stretch.item] += payment
           stretch.unpaid -= payment

@@ -207,9 +207,9 @@ fn stages(ledger: Ledger, case: Case, slices: [Slice]) -> List<List<Size>> {
   ranked.map(entry => entry.value)
 }
 
-// Pays these slices as far as their policies can. A policy that's asked for too much scales all of
-// its shares down alike, which uses up one of its caps. The others are then asked afresh for what's
-// left, and pay only when everyone can, so that their shares are rounded just once.
+// Pays these slices as far as their policies can. A policy that's asked for too much scales its
+// shares down, and pays those under the caps that this uses up. What's left is then shared afresh,
+// and paid only when everyone can, so that those shares are rounded just once.
 fn pay_together(edit ledger: Ledger, case: Case, slices: [Slice], parts: [Size]) {
   proved require is_ledger_for(ledger, case, slices) and are_parts(parts, slices)
   claim ledger.has_only_added_to(old ledger) and has_paid_in_turn(ledger, old ledger, case, slices)
@@ -237,8 +237,8 @@ fn pay_together(edit ledger: Ledger, case: Case, slices: [Slice], parts: [Size])
   }
 }
 
-// Has each policy that can't pay all that it's asked pay what it can. Returns whether there was
-// one.
+// Has each policy that can't pay all that it's asked pay what it can, where it runs out. Returns
+// whether there was one.
 fn pay_those_short(edit ledger: Ledger, asked: Requests) -> Bool {
   proved require may_ask(ledger, asked, 0)
   proved require ledger.losses.sum() <= Int.max_value()
@@ -256,6 +256,7 @@ fn pay_those_short(edit ledger: Ledger, asked: Requests) -> Bool {
   var any_short = false
   for policy, amounts in asked {
     invariant has_paid_only(asked, ledger, old ledger) and may_ask(ledger, asked, policy)
+    invariant has_run_out_where_it_paid(ledger, old ledger)
     invariant if any_short {
       ledger.unpaid.sum() < (old ledger).unpaid.sum()
     } else {
@@ -266,9 +267,8 @@ fn pay_those_short(edit ledger: Ledger, asked: Requests) -> Bool {
     if amounts.is_empty() { continue }
 
     prove amounts.sum() <= ledger.unpaid.sum() <= ledger.losses.sum()
-    affordable = ledger.accounts[policy].affordable(amounts)
-    if affordable != amounts {
-      ledger.pay_each(policy, affordable)
+    if ledger.accounts[policy].affordable(amounts) != amounts {
+      ledger.pay_each(policy, ledger.accounts[policy].final_payments(amounts))
       any_short = true
     }
   }
