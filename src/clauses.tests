@@ -38,6 +38,25 @@ test "rulings in a circle cancel out, and still come ahead of a policy behind th
   expect paid(clash(90, ["a", "b"], rulings)) == [90_00, 0]
 }
 
+test "policies in a circle share until one of them runs out" {
+  circle: List<Ruling> = [:in_order("a", "b"), :in_order("b", "c"), :in_order("c", "a")]
+  var case = clash(90, ["a", "b", "c"], circle)
+  case.policies[1].limit = 29
+  expect paid(case) == [29_00, 29_00, 32_00]
+
+  // Once the circle is broken, the first policy waits, so it doesn't reach its own limit.
+  case.policies[0].limit = 20
+  case.policies[1].limit = 10
+  expect paid(case) == [10_00, 10_00, 70_00]
+}
+
+test "a policy that has waited shares only what's left when its turn comes" {
+  var case =
+    clash(90, ["a", "b", "c"], [:in_order("a", "b"), :together("b", "c"), :together("a", "c")])
+  case.policies[0].limit = 44
+  expect paid(case) == [44_00, 1_00, 45_00]
+}
+
 test "a policy with nothing left holds nobody up" {
   var case =
     clash(60, ["a", "b", "c"], [:in_order("a", "b"), :in_order("b", "c"), :together("a", "c")])
