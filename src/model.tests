@@ -238,6 +238,30 @@ fn shares_of(case: Case, paid: Table, stretch: Stretch) -> List<F64> {
   weights.map(weight => stretch.unpaid * weight / max(weights.sum(), dust))
 }
 
+// What each policy pays for a case's only item, if its loss is poured in from the bottom up. All
+// those whose turn it is pay at once, and nothing is worked out ahead. It's for policies that have
+// no deductible or starting point.
+pub fn poured(case: Case) -> Row {
+  policies = List.filled_by(case.policies.size, at => Size(at))
+  covering = policies.filter(at => case.policies[at].covers.has(case.items[0].name))
+  var stretch = Stretch { item: 0, unpaid: losses(case)[0], policies: covering }
+  var paid: Table = List.filled(policies.size, nothing(case))
+  loop {
+    shares = shares_of(case, paid, stretch)
+    if shares.sum() < dust { return paid.map(row => row[0]) }
+
+    // This much of every share is paid before a policy runs out.
+    var fraction = 1.0
+    for at, share in shares {
+      able = scaled_down(case, limits(case.policies[at]), paid[at], [share])[0]
+      if share > 0.0 { fraction = min(fraction, able / share) }
+    }
+
+    for at, share in shares { paid[at][0] += share * fraction }
+    stretch.unpaid -= shares.sum() * fraction
+  }
+}
+
 fn waits(case: Case, clauses: [Text], clause: Str) -> Bool {
   clauses.any(
     other => behind(case, clauses, other).has(clause)

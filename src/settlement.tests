@@ -65,6 +65,14 @@ fn with_nested_sublimits(take case: Case) -> Case {
   case
 }
 
+// The case with no deductibles or excess layers.
+fn from_first_cent(case: Case) -> Case {
+  Case {
+    ..case,
+    policies: case.policies.map(terms => Policy { ..terms, excess_of: 0, deductible: 0 }),
+  }
+}
+
 fn paid_to_owner(case: Case) -> Int { settle(case).policies.sum(settled => settled.pays.units) }
 
 test "on one item, the owner gets every cent that some policy can pay" (seed: u64) {
@@ -136,8 +144,7 @@ fn most_payable(terms: Policy, names: Set<Text>) -> Int {
 // rest. By the max-flow min-cut theorem, they can pay the lowest such bound.
 test "the owner gets the most that any division among the insurers could give" (seed: u64) {
   for drawn in random_cases(seed) {
-    var case = with_nested_sublimits(drawn)
-    case.policies = case.policies.map(terms => Policy { ..terms, excess_of: 0, deductible: 0 })
+    case = from_first_cent(with_nested_sublimits(drawn))
 
     bounds = List.filled_by(1 << case.items.size, choice => {
       var chosen = Set<Text>(), rest = 0
@@ -224,6 +231,16 @@ test "on one item and any terms, each policy pays the model's share" (seed: u64)
   }
 }
 
+test "on one item and any rulings, each policy has paid its share of every cent" (seed: u64) {
+  for drawn in random_cases(seed, most_items: 1) {
+    case = from_first_cent(scaled_up(drawn, seed))
+    payments = settle(case).items[0].payments
+    for at, share in model.poured(case) {
+      expect (model.cents(payments[at]) - share).abs() < rounding
+    }
+  }
+}
+
 test "on several items and any terms, the shares and the owner's total are the model's" (
   seed: u64,
 ) {
@@ -277,8 +294,7 @@ test "policies on equal terms that still have cover for an item have shared it i
   seed: u64,
 ) {
   for drawn in random_cases(seed) {
-    var case = scaled_up(drawn, seed)
-    case.policies = case.policies.map(terms => Policy { ..terms, excess_of: 0, deductible: 0 })
+    case = from_first_cent(scaled_up(drawn, seed))
     settlement = settle(case)
     for item in settlement.items {
       with_room = List
