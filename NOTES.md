@@ -23,6 +23,7 @@ SPEC.md is a brief, so these were decided without the owner. Each one changes wh
 
 ## Other rules
 - Policies with the same clause share. Rulings that go in a circle cancel out, and those policies share too.
+- If one policy's running out breaks a circle, or lets in a policy that waited, those that shared with it first pay the same fraction of their shares. Only what's left goes by the new order.
 - A policy waits for one that's ahead of it by way of a third, as long as all three have cover left for the item.
 - Loss that fewer policies cover is paid first, so a wide policy may spend its whole limit on an item that only it covers.
 - A policy that can't pay all of its shares scales them down in proportion, and the other policies share the rest. If it's a sublimit that runs out, that goes only for the items under it.

@@ -84,6 +84,7 @@ These are tested by examples and on random cases (src/settlement.tests), the fir
 - **That the owner gets the most that any division among the insurers could give,** on those cases and on the warehouse fire, and on up to five items with no deductibles or excess layers.
 - **That the owner gets no less for a policy's items than it would pay alone.**
 - That, with no deductibles or excess layers, policies that have the same clause and still have cover for an item have shared it in proportion.
+- That, on one item with no deductibles or excess layers, each cent is shared by the policies whose turn it is, under any rulings.
 - That the finished settlement keeps to the order of layers and clauses, and that an excess policy doesn't change what the layers beneath it pay in all.
 - That the order of sublimits and of rulings changes no payment.
 

@@ -90,6 +90,21 @@ pub fn first_to_pay(case: Case, able: [Size]) -> List<Size> {
   layer.filter(policy => paying.has(case.policies[policy].clause))
 }
 
+// Whether the policies that pay now are all ahead of the same ones. If they aren't, one of them
+// running out can break a circle, or let in a policy that shares with the rest.
+pub fn payers_rank_alike(case: Case, able: [Size]) -> Bool {
+  proved require every policy in able { policy < case.policies.size }
+  claim never panics
+
+  present = Set.of(able.map(policy => case.policies[policy].clause))
+  paying = Set.of(first_to_pay(case, able).map(policy => case.policies[policy].clause))
+  case.rulings.all(ruling => {
+    :in_order(first, later) = ruling else return true
+    not (paying.has(first) and present.has(later))
+      or paying.all(clause => case.rulings.has(:in_order(clause, later)))
+  })
+}
+
 fn waits(ahead: [List<Bool>], clause: Size) -> Bool {
   proved require is_square(ahead, ahead.size) and clause < ahead.size
   claim result == is_behind_another(ahead, clause)

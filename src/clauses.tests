@@ -57,6 +57,13 @@ test "a policy that has waited shares only what's left when its turn comes" {
   expect paid(case) == [44_00, 1_00, 45_00]
 }
 
+test "payers rank alike if they're all ahead of the same policies" {
+  rulings: List<Ruling> = [:in_order("a", "b"), :together("a", "c"), :together("b", "c")]
+  case = clash(1, ["a", "b", "c"], rulings)
+  expect not payers_rank_alike(case, [0, 1, 2])
+  expect payers_rank_alike(case, each([0, 1], [0, 2], [1, 2]))
+}
+
 test "a policy with nothing left holds nobody up" {
   var case =
     clash(60, ["a", "b", "c"], [:in_order("a", "b"), :in_order("b", "c"), :together("a", "c")])

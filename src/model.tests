@@ -190,35 +190,93 @@ fn has_room(case: Case, paid: Table, policy: Size, item: Size) -> Bool {
 // Those that can't pay all of their shares pay where they run out, and the rest is shared afresh.
 fn share(case: Case, take stretches: List<Stretch>, edit paid: Table) {
   loop {
-    shares = stretches.map(stretch => shares_of(case, paid, stretch))
-    asked: Table = List.filled_by(paid.size, policy => {
-      var row = nothing(case)
-      for at, stretch in stretches { row[stretch.item] += shares[at][policy] }
-      row
-    })
+    shares: Table = stretches.map(stretch => shares_of(case, paid, stretch))
+    fractions: List<List<F64?>> =
+      List.filled_by(paid.size, policy => final_fractions(case, paid, policy, stretches, shares))
+    first = first_to_change_payers(case, paid, stretches, shares, fractions)
+    is_last_round = fractions.all(own => own.all(fraction => fraction is none))
+    for policy in 0..paid.size {
+      due = List.filled_by(stretches.size, at => {
+        fraction = if is_last_round { 1.0 } else { fractions[first else policy][at] else 0.0 }
+        shares[at][policy] * fraction
+      })
 
-    able: Table = List.filled_by(
-      paid.size,
-      at => scaled_down(case, limits(case.policies[at]), paid[at], asked[at]),
-    )
-    is_short = List.filled_by(paid.size, at => able[at].sum() < asked[at].sum() - dust)
-    is_last_round = not is_short.has(true)
-    if_all_paid: Table = List.filled_by(
-      paid.size,
-      at => List.filled_by(case.items.size, item => paid[at][item] + able[at][item]),
-    )
-    for at, edit stretch in stretches {
-      for policy, amount in shares[at] {
-        runs_out = is_short[policy] and not has_room(case, if_all_paid, policy, stretch.item)
-        if amount > 0.0 and (is_last_round or runs_out) {
-          payment = amount * able[policy][stretch.item] / asked[policy][stretch.item]
-          paid[policy][stretch.item] += payment
-          stretch.unpaid -= payment
-        }
-      }
+      pay(case, policy, due, edit stretches, edit paid)
     }
 
     if is_last_round { return }
+  }
+}
+
+// For each stretch that the policy would run out on, the fraction of its share that it can pay.
+fn final_fractions(
+  case: Case,
+  paid: Table,
+  policy: Size,
+  stretches: [Stretch],
+  shares: Table,
+) -> List<F64?> {
+  asked = by_item(case, stretches, shares.map(own => own[policy]))
+  able = scaled_down(case, limits(case.policies[policy]), paid[policy], asked)
+  is_short = able.sum() < asked.sum() - dust
+  var after = copy paid
+  for item, amount in able { after[policy][item] += amount }
+
+  List.filled_by(stretches.size, at => {
+    item = stretches[at].item
+    runs_out = is_short and shares[at][policy] > 0.0 and not has_room(case, after, policy, item)
+    if runs_out { able[item] / asked[item] } else { none }
+  })
+}
+
+// The policy that can pay the smallest fraction of its share, where the payers don't rank alike.
+fn first_to_change_payers(
+  case: Case,
+  paid: Table,
+  stretches: [Stretch],
+  shares: Table,
+  fractions: [List<F64?>],
+) -> Size? {
+  var first: Size? = none, least = 1.0
+  for at, stretch in stretches {
+    present = stretch.policies.filter(policy => has_room(case, paid, policy, stretch.item))
+    payers = present.filter(policy => shares[at][policy] > dust)
+    ranks = payers.map(
+      payer => present.map(
+        other => case.rulings.has(
+          :in_order(case.policies[payer].clause, case.policies[other].clause)
+        )
+      )
+    )
+    if Set.of(ranks).size < 2 { continue }
+
+    for payer in payers {
+      if fractions[payer][at] is some(fraction) and fraction < least {
+        first = payer
+        least = fraction
+      }
+    }
+  }
+
+  first
+}
+
+fn by_item(case: Case, stretches: [Stretch], amounts: [F64]) -> Row {
+  var row = nothing(case)
+  for at, stretch in stretches { row[stretch.item] += amounts[at] }
+  row
+}
+
+// Has the policy pay what it can of its amount for each stretch.
+fn pay(case: Case, policy: Size, due: [F64], edit stretches: List<Stretch>, edit paid: Table) {
+  asked = by_item(case, stretches, due)
+  able = scaled_down(case, limits(case.policies[policy]), paid[policy], asked)
+  for at, edit stretch in stretches {
+    if due[at] == 0.0 { continue }
+
+    payment = due[at] * able[stretch.item] / asked[stretch.item]
+    paid[policy][stretch.item] += payment
+    stretch.unpaid -= payment
   }
 }
 

@@ -229,12 +229,107 @@ fn pay_together(edit ledger: Ledger, case: Case, slices: [Slice], parts: [Size])
     spec before = ledger
     prove ledger.losses.sum() == slices.sum(slice => slice.size)
     asked = ask_for_shares(ledger, case, slices, parts)
-    any_short = pay_those_short(edit ledger, asked)
+    any_short = if first_to_change_payers(ledger, case, slices, parts, asked) is some(first) {
+      pay_in_step(edit ledger, asked, first)
+      true
+    } else {
+      pay_those_short(edit ledger, asked)
+    }
+
     if not any_short { pay_all(edit ledger, asked) }
     prove has_paid_in_turn(ledger, before, case, slices)
     proof turns_add_up(ledger, before, old ledger, case, slices)
     if not any_short { return }
   }
+}
+
+// Of the policies that can't pay their share of a slice whose payers don't rank alike, the one that
+// can pay the smallest fraction of it.
+fn first_to_change_payers(
+  ledger: Ledger,
+  case: Case,
+  slices: [Slice],
+  parts: [Size],
+  asked: Requests,
+) -> Size? {
+  proved require is_ledger_for(ledger, case, slices) and are_parts(parts, slices)
+  proved require may_ask(ledger, asked, 0) and ledger.losses.sum() <= Int.max_value()
+  claim if result is some(first) { is_short(ledger, asked, first) }
+  claim never panics
+
+  uneven =
+    parts.filter(part => not clauses.payers_rank_alike(case, able_to_pay(ledger, slices, part)))
+  if uneven.is_empty() { return none }
+
+  var first: Size? = none, least_paid: Cents = 1, out_of: Cents = 1
+  for policy, amounts in asked {
+    invariant least_paid <= out_of and if first is some(found) { is_short(ledger, asked, found) }
+
+    proof request_fits(ledger, asked, policy)
+    if amounts.is_empty() { continue }
+
+    affordable = ledger.accounts[policy].affordable(amounts)
+    for part in uneven {
+      invariant least_paid <= out_of and if first is some(found) { is_short(ledger, asked, found) }
+
+      if i128(affordable[part]) * out_of < i128(least_paid) * amounts[part] {
+        first = policy
+        least_paid = affordable[part]
+        out_of = amounts[part]
+      }
+    }
+  }
+
+  first
+}
+
+// Has `first` pay what it can, where it runs out, and the others pay the same fraction of their
+// shares there. They owe that much before it changes whose turn it is.
+fn pay_in_step(edit ledger: Ledger, asked: Requests, first: Size) {
+  proved require may_ask(ledger, asked, 0) and is_short(ledger, asked, first)
+  proved require ledger.losses.sum() <= Int.max_value()
+  claim has_paid_only(asked, ledger, old ledger)
+  claim ledger.unpaid.sum() < (old ledger).unpaid.sum()
+  claim never panics
+
+  proof request_fits(ledger, asked, first)
+  final = ledger.accounts[first].final_payments(asked[first])
+  prove final.sum() > 0
+  for policy, amounts in asked {
+    invariant has_paid_only(asked, ledger, old ledger) and may_ask(ledger, asked, policy)
+    invariant if policy > first {
+      ledger.unpaid.sum() < (old ledger).unpaid.sum()
+    } else {
+      identical(ledger.accounts[first], (old ledger).accounts[first])
+    }
+
+    proof first_request(ledger, asked, policy)
+    if amounts.is_empty() { continue }
+
+    proof request_fits(old ledger, asked, policy)
+    due = same_fractions(amounts, final, asked[first])
+    prove due.sum() <= amounts.sum()
+    spec before = ledger
+    payments = ledger.accounts[policy].affordable(due)
+    prove if policy == first { payments == final }
+    ledger.pay_each(policy, payments)
+    prove ledger.unpaid.sum() == before.unpaid.sum() - payments.sum() and payments.sum() >= 0
+  }
+}
+
+// Scales each amount by the fraction that `paid` is of `asked`, or to 0 where nothing was asked.
+fn same_fractions(amounts: [Cents], paid: [Cents], asked: [Cents]) -> List<Cents> {
+  proved require paid.size == amounts.size and asked.size == amounts.size
+  proved require every at, amount in paid { amount <= asked[at] }
+  claim result.size == amounts.size and every at, scaled in result { scaled <= amounts[at] }
+  claim if amounts == asked { result == paid }
+  claim never panics
+
+  List.filled_by(amounts.size, at => if asked[at] == 0 {
+    0
+  } else {
+    Cents(amounts[at].mul_div(paid[at], asked[at], :half_even) else never)
+  })
 }
 
 // Has each policy that can't pay all that it's asked pay what it can, where it runs out. Returns

@@ -30,6 +30,22 @@ spec fn can_all_pay(ledger: Ledger, asked: [List<Cents>], count: Int) -> Bool {
   }
 }
 
+// Whether the policy is asked for more than it can pay.
+spec fn is_short(ledger: Ledger, asked: [List<Cents>], policy: Int) -> Bool {
+  asked.get(policy) is some(amounts)
+    and amounts.size > 0
+    and ledger.accounts.get(policy) is some(account)
+    and not account.can_pay(amounts)
+}
+
+proof fn request_fits(ledger: Ledger, asked: [List<Cents>], policy: Int) {
+  require 0 <= policy < asked.size and may_ask(ledger, asked, 0)
+  claim asked[policy].sum() <= ledger.losses.sum()
+
+  prove every part, amount in asked[policy] { amount <= asked_for(asked, part, 0) }
+  prove every part, amount in asked[policy] { amount <= ledger.losses[part] }
+}
+
 proof fn first_request(ledger: Ledger, asked: [List<Cents>], policy: Int) {
   require 0 <= policy < asked.size
   claim every part in 0..ledger.unpaid.size {
