@@ -38,10 +38,29 @@ def make_case(item_count, kind_count, sharing):
     }
 
 
-def settle(case):
+def make_schedule(item_count):
+    """One policy has a sublimit on each item, and about half of the losses are over theirs."""
+    rng = random.Random(1)
+    losses = {f"i{n}": rng.randrange(100_000) for n in range(item_count)}
+    policy = {
+        "name": "Scheduled",
+        "insurer": "Acme",
+        "covers": list(losses),
+        "limit": sum(losses.values()),
+        "sublimits": [{"covers": [name], "limit": rng.randrange(100_000)} for name in losses],
+        "excess_of": 0,
+        "deductible": 1000,
+    }
+
+    items = [{"name": name, "loss": loss} for name, loss in losses.items()]
+    return {"sharing": "by_limits", "items": items, "policies": [policy]}
+
+
+def settle(case, seconds=None):
     """Returns each item's printed row, in cents: its loss, the payments and the owner's portion."""
     output = subprocess.run(
-        [os.environ["PROGRAM"]], input=json.dumps(case), text=True, stdout=subprocess.PIPE, check=True
+        [os.environ["PROGRAM"]], input=json.dumps(case), text=True, stdout=subprocess.PIPE, check=True,
+        timeout=seconds,
     ).stdout
     rows = [line.split() for line in output.splitlines()[1:1 + len(case["items"])]]
     return {row[0]: [int(cell.replace(",", "").replace(".", "")) for cell in row[1:]] for row in rows}
@@ -72,3 +91,6 @@ for item_count, kind_count, sharing in [(50_000, 30, "by_limits"), (2000, 2000, 
     rows = settle(case)
     print(f"{item_count} items of {kind_count} kinds: {time.monotonic() - started:.1f} s")
     check(case, rows)
+
+case = make_schedule(5000)
+check(case, settle(case, seconds=30))
