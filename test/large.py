@@ -6,6 +6,9 @@ import random
 import subprocess
 import time
 
+# In seconds, for each case. That's several times what the slowest needs.
+TIME_LIMIT = 30
+
 
 def make_case(item_count, kind_count, sharing):
     """Items of one kind have the same cover. There are 20 policies, in three layers."""
@@ -38,29 +41,36 @@ def make_case(item_count, kind_count, sharing):
     }
 
 
-def make_schedule(item_count):
-    """One policy has a sublimit on each item, and about half of the losses are over theirs."""
+def make_schedule(item_count, with_partners):
+    """One policy has a sublimit on each item. With partners, many of its payments have to move."""
     rng = random.Random(1)
     losses = {f"i{n}": rng.randrange(100_000) for n in range(item_count)}
-    policy = {
-        "name": "Scheduled",
-        "insurer": "Acme",
-        "covers": list(losses),
-        "limit": sum(losses.values()),
-        "sublimits": [{"covers": [name], "limit": rng.randrange(100_000)} for name in losses],
-        "excess_of": 0,
-        "deductible": 1000,
-    }
+    names, total = list(losses), sum(losses.values())
+
+    def policy(name, covers, limit, sublimits=()):
+        return {
+            "name": name,
+            "insurer": name,
+            "covers": covers,
+            "limit": limit,
+            "sublimits": [{"covers": [item], "limit": rng.randrange(100_000)} for item in sublimits],
+            "excess_of": 0,
+            "deductible": 0,
+        }
+
+    policies = [policy("A", names, total // 3 if with_partners else total, sublimits=names)]
+    if with_partners:
+        policies += [policy("B", names[::2], total), policy("C", names[1::2], total // 20)]
 
     items = [{"name": name, "loss": loss} for name, loss in losses.items()]
-    return {"sharing": "by_limits", "items": items, "policies": [policy]}
+    return {"sharing": "equal_shares", "items": items, "policies": policies}
 
 
-def settle(case, seconds=None):
+def settle(case):
     """Returns each item's printed row, in cents: its loss, the payments and the owner's portion."""
     output = subprocess.run(
         [os.environ["PROGRAM"]], input=json.dumps(case), text=True, stdout=subprocess.PIPE, check=True,
-        timeout=seconds,
+        timeout=TIME_LIMIT,
     ).stdout
     rows = [line.split() for line in output.splitlines()[1:1 + len(case["items"])]]
     return {row[0]: [int(cell.replace(",", "").replace(".", "")) for cell in row[1:]] for row in rows}
@@ -85,12 +95,13 @@ def check(case, rows):
     assert total(-1, rows) < total(0, rows) / 2, "these policies cover most of the loss"
 
 
-for item_count, kind_count, sharing in [(50_000, 30, "by_limits"), (2000, 2000, "equal_shares")]:
-    case = make_case(item_count, kind_count, sharing)
+for title, case in [
+    ("50,000 items of 30 kinds", make_case(50_000, 30, "by_limits")),
+    ("2,000 items of 2,000 kinds", make_case(2000, 2000, "equal_shares")),
+    ("1,000 sublimits, with payments to move", make_schedule(1000, with_partners=True)),
+    ("5,000 sublimits", make_schedule(5000, with_partners=False)),
+]:
     started = time.monotonic()
     rows = settle(case)
-    print(f"{item_count} items of {kind_count} kinds: {time.monotonic() - started:.1f} s")
+    print(f"{title}: {time.monotonic() - started:.1f} s")
     check(case, rows)
-
-case = make_schedule(5000)
-check(case, settle(case, seconds=30))
