@@ -163,6 +163,8 @@ fn shortest_chain(ledger: Ledger, slices: [Slice], sublimits_nest: [Bool]) -> Ch
       proof alike_moves_were_tried(ledger, move_from, tried, policy, to, in_the_way)
       if not tried.add((policy, in_the_way)) { continue }
 
+      // Most slices are outside the narrowest of them, which saves going through all the caps.
+      narrowest = in_the_way.find(true) else panic("the policy has no room here")
       for from, paid in account.paid {
         invariant is_search(ledger, slices, sublimits_nest, move_from, depths)
           and has_tried(ledger, move_from, tried)
@@ -177,6 +179,8 @@ fn shortest_chain(ledger: Ledger, slices: [Slice], sublimits_nest: [Bool]) -> Ch
             move.to == to
           }
         }
+
+        if not account.caps[narrowest].covers[from] { continue }
 
         is_new = ledger.unpaid[from] == 0 and move_from[from] is none
         if paid > 0 and is_new and may_move(account, from, in_the_way, sublimits_nest[policy]) {
