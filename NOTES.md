@@ -5,12 +5,15 @@ SPEC.md is a brief, so these were decided without the owner. Each one changes wh
 
 1. **Is a deductible taken once, or from each item?** Once for the whole loss. Loss over the policy's sublimits absorbs it first, and the rest is spread over the policy's items in proportion.
 2. **Whose deductible applies where policies overlap?** On each item, the lowest that fell on it. The policy with the lower one pays alone up to the higher one, even if its clause says to wait, and they share from there.
-3. **Where does an excess policy's cover begin?** At an amount of the total loss on its items, counted from the first cent. It doesn't drop down: if the cover beneath runs out sooner, the owner bears the gap.
+3. **Where does an excess policy's cover begin?** At an amount of the total loss on its items, counted from the first cent. It doesn't drop down: if the cover beneath runs out sooner, the owner bears the gap. Each policy meets its own starting point, so two in excess of 100 can pay the whole of a loss of 200, if each has a sublimit that shuts out the half that the other pays. The alternative is one starting point for the layer, which the owner would then bear.
 4. **Which limits count in sharing by limits?** Each policy's remaining limit as entered, or its sublimit on the item if that's lower.
 5. **What if strict shares leave the owner short while an insurer has cover to spare?** The owner comes first, and the shares give way.
 6. **What if the table has no ruling on two clauses that meet?** The case is refused, since a guess would move money between insurers.
 7. **Does an escape clause let a policy off altogether?** No. A ruling only sets the order, so the policy still pays when those ahead of it have run out.
-8. **Does an excess policy pay a deductible or a gap beneath it?** Those meet its starting point first, so as a rule it doesn't. But it pays as much of them as it takes for its items to get what it would pay alone. Say a building loses 49,000 and stock 58,000, and a policy in excess of 50,000 covers both, with a sublimit of 5,000 on the stock. Alone it pays 54,000. If a primary policy pays 39,000 for the building after a deductible of 10,000, the excess policy pays that 10,000 too, or the owner would get only 44,000 for having more insurance. It goes no further than that, so a new policy with a deductible can still lower what several others would have paid between them.
+8. **Does an excess policy pay a deductible or a gap beneath it?** Those meet its starting point first, so as a rule it doesn't. But it pays as much of them as it takes for its items to get what it would pay alone. Say a building loses 49,000 and stock 58,000, and a policy in excess of 50,000 covers both, with a sublimit of 5,000 on the stock. Alone it pays 54,000. If a primary policy pays 39,000 for the building after a deductible of 10,000, the excess policy pays that 10,000 too, or the owner would get only 44,000 for having more insurance. It goes no further than that, so a new policy with a deductible or a starting point can still lower what several others would have paid between them. That can cost the owner its whole deductible, even if it has only a cent of its limit left: 1,000 becomes 901. The alternative is that an excess policy pays any loss left unpaid above its own starting point, deductibles included.
+9. **How should sublimits that overlap in part be used, such as one on a site and one on all stock?** By a rule of thumb, under "Other rules". It keeps every limit, but **it can leave the owner well short, and the report doesn't say so.** Say x, y and z each lose 100, and a policy has sublimits of 100 on x and y, and on y and z. Alone it pays 200. Add a policy with a limit of 1 on x and z, and the two together pay only 101. Give it a deductible of 100 instead, and it pays 166.67 where 200 was possible. The rule applies even to sublimits that the loss doesn't reach. One alternative is to find the most that can be paid by linear programming, which needs a new rule for how insurers share it. Another is to refuse such cases, or to flag them for the adjuster.
+10. **Who makes up the owner's shortfall, if two policies on different items could?** The one whose item comes first by name, as far as it can. So renaming an item can move whole amounts between insurers, and not just odd cents. The alternative is that they share it.
+11. **Do policies in a circle of rulings go on sharing after one of them runs out?** No. They share until then, and the rulings among the rest apply to what's left. The alternative is that the circle stays canceled for the whole loss.
 
 ## Rules that must always hold
 1. For each item, the insurers' payments and the owner's portion add up to its loss, to the cent, and none is negative.

@@ -111,8 +111,27 @@ test "an excess policy doesn't pay the deductible beneath it" {
   ]
   expect totals([("x", 100), ("y", 900)], policies) == [90_00, 900_00, 0]
 
-  // So A costs the owner its deductible, as the last open question in NOTES.md warns.
+  // So A costs the owner its deductible, as question 8 in NOTES.md warns.
   expect totals([("x", 100), ("y", 900)], policies[1..]) == [900_00, 100_00]
+}
+
+test "a policy with a cent left, or a lower excess policy, can cost the owner the gap beneath it" {
+  losses: Losses = [("x", 100), ("y", 900)]
+  others = [policy("B", "y", 900), in_excess_of(500, policy("C", "x y", 999))]
+  expect totals(losses, others) == [900_00, 100_00]
+
+  nearly_spent = policy("A", "x", 0.01)
+  added = each(with_deductible(99, nearly_spent), in_excess_of(99, nearly_spent))
+  expect totals(losses, [added] + others) == [1, 900_00, 99]
+}
+
+// This shows question 3 in NOTES.md.
+test "two policies' sublimits can each meet their starting point, leaving the owner nothing to bear" {
+  policies = [
+    in_excess_of(100, policy("A", "x y", 999, [("x", 0)])),
+    in_excess_of(100, policy("B", "x y", 999, [("y", 0)])),
+  ]
+  expect totals([("x", 100), ("y", 100)], policies) == [100_00, 100_00]
 }
 
 test "an excess policy's own deductible lies on top of its starting point" {

@@ -45,6 +45,40 @@ test "an item under two overlapping sublimits doesn't use up both" {
   expect apportion(case_of(:by_limits, losses, policies)) == [[100_00, 0, 100_00]]
 }
 
+// These three show what question 9 in NOTES.md puts to the owner.
+test "with sublimits that overlap in part, a second policy can cost the owner more than it pays" {
+  losses: Losses = [("x", 100), ("y", 100), ("z", 100)]
+  policies = [policy("A", "x y z", 999, [("x y", 100), ("y z", 100)]), policy("B", "x z", 1)]
+  expect apportion(case_of(:equal_shares, losses, policies)) == [[0, 100_00, 0], [50, 0, 50]]
+}
+
+test "with sublimits that overlap in part, loss over them may not absorb the whole deductible" {
+  losses: Losses = [("x", 100), ("y", 100), ("z", 100)]
+  policies = [with_deductible(100, policy("A", "x y z", 999, [("x y", 100), ("y z", 100)]))]
+  expect apportion(case_of(:equal_shares, losses, policies)) == [[66_67, 22_22, 77_78]]
+}
+
+test "sublimits that overlap in part decide which items are paid, even if they aren't reached" {
+  losses: Losses = [("x", 100), ("y", 100), ("z", 100)]
+  policies = [policy("A", "x y z", 150, [("x y", 999), ("y z", 999)])]
+  expect apportion(case_of(:equal_shares, losses, policies)) == [[75_00, 0, 75_00]]
+}
+
+// This shows question 10.
+test "the items' names decide which of two policies makes up a shortfall" {
+  (other, by_others) = each(("annex", [58_33, 71_67]), ("yard", [71_66, 58_34]))
+  losses: Losses = [("building", 100), (other, 100), ("stock", 100)]
+  policies = [
+    policy("B", "building", 100),
+    policy("O", other, 100),
+    policy("S", "stock", 20),
+    policy("W", "building {other} stock", 150),
+  ]
+
+  paid = apportion(case_of(:equal_shares, losses, policies))
+  expect [paid[0].sum(), paid[1].sum()] == by_others
+}
+
 test "the order of two overlapping sublimits doesn't matter" {
   losses: Losses = [("x", 100), ("y", 100), ("z", 100)]
   var case = case_of(:by_limits, losses, [
