@@ -16,7 +16,7 @@ sign           4,200.50        0.00        0.00       0.00        0.00  4,200.50
 Total      1,434,200.50  800,000.00  200,000.00  50,000.00  375,000.00  9,200.50
 ```
 
-Each policy's remaining limit and each insurer's total follow. With no file, it reads standard input. It exits with 1 for a mistake in the case, 2 for a wrong option or a file that it can't read, and 3 if output was lost.
+Each policy's remaining limit and each insurer's total follow. With no file, it reads standard input. It exits with 1 for a mistake in the case, 2 for a wrong option or a file that it can't read, 3 if output was lost, and 141 if the reader of a pipe went away.
 
 ## A case
 
@@ -39,7 +39,7 @@ A case is JSON, like [examples/warehouse.json](examples/warehouse.json). Amounts
 | `excess_of` | Optional. Makes it an excess policy, whose cover begins at this much loss on its items |
 | `clause` | Optional, and `"none"` if it's left out. Any name for its kind of other-insurance clause |
 
-Policies with the same `excess_of` form a layer, and lower layers pay first. Where two policies in a layer cover the same item and have different clauses, the table needs a ruling on them, even if one is `"none"`. [NOTES.md](NOTES.md) has the finer rules, and the choices that were made where the brief is silent.
+Policies with the same `excess_of` form a layer, and lower layers pay first. Where two policies in a layer cover the same item and have different clauses, the table needs a ruling on them, even if one is `"none"`. If a policy's sublimits overlap in part, the owner may get much less than the policies could pay, so check such a case by hand. [NOTES.md](NOTES.md) has the finer rules, and the choices that were made where the brief is silent.
 
 ## The library
 
@@ -75,11 +75,11 @@ These hold of every settlement (src/guarantees.stet):
 - Each `limit_left` is the limit that was entered, less what the policy pays.
 - Entering the items or the policies in another order changes no payment.
 
-The order of paying is proved of each round of sharing (`share` in src/sharing.stet). A round adds to a policy's payment for a stretch of loss only if each policy that's ahead of it for that stretch has run out by the round's end. A policy is ahead if it's in a lower layer, or if a ruling puts its clause first and no circle of rulings cancels that. The proof stops there. Between rounds, the earlier payments are laid out afresh, so it's only tested that the finished settlement shows this order.
+The order of paying is proved of each round of sharing (`share` in src/sharing.stet). A round adds to a policy's payment for a stretch of loss only if each policy that's ahead of it for that stretch has run out by the round's end. A policy is ahead if it's in a lower layer, or if a ruling puts its clause first and that ruling isn't part of any circle in the table. A circle that goes through a clause which no policy on the item has cancels nothing, but that's only tested. The proof stops there. Between rounds, the earlier payments are laid out afresh, so it's only tested that the finished settlement shows this order.
 
 ### Only tested
 
-These are tested by examples and on random cases (src/settlement.tests), the first two against models that call none of the library's code:
+The proportions in which policies share an item aren't proved. These are tested by examples and on random cases (src/settlement.tests), the first two against models that call none of the library's code. The model of several items takes the same steps as the library, so it can share a mistake in them:
 - **Each policy's share of each item,** on up to three items, with any deductibles, layers and clauses. That includes which items a deductible or a starting point falls on, and waiting by way of a third policy. The model doesn't round, so it's met within 10 cents, on amounts in the tens of thousands. Odd cents are tested on one item with equal terms, and by examples.
 - **That the owner gets the most that any division among the insurers could give,** on those cases and on the warehouse fire, and on up to five items with no deductibles or excess layers.
 - **That the owner gets no less for a policy's items than it would pay alone.**
