@@ -292,7 +292,6 @@ fn pay_in_step(edit ledger: Ledger, asked: Requests, first: Size) {
   claim ledger.unpaid.sum() < (old ledger).unpaid.sum()
   claim never panics
 
-  proof request_fits(ledger, asked, first)
   final = ledger.accounts[first].final_payments(asked[first])
   prove final.sum() > 0
   for policy, amounts in asked {

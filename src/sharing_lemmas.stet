@@ -41,9 +41,6 @@ spec fn is_short(ledger: Ledger, asked: [List<Cents>], policy: Int) -> Bool {
 proof fn request_fits(ledger: Ledger, asked: [List<Cents>], policy: Int) {
   require 0 <= policy < asked.size and may_ask(ledger, asked, 0)
   claim asked[policy].sum() <= ledger.losses.sum()
-
-  prove every part, amount in asked[policy] { amount <= asked_for(asked, part, 0) }
-  prove every part, amount in asked[policy] { amount <= ledger.losses[part] }
 }
 
 proof fn first_request(ledger: Ledger, asked: [List<Cents>], policy: Int) {
