@@ -1,5 +1,6 @@
 #!/usr/bin/env python3
 # Settles large cases with the built program, and checks the rules on the table that it prints.
+import hashlib
 import json
 import os
 import random
@@ -66,11 +67,11 @@ def make_schedule(item_count, with_partners):
     return {"sharing": "equal_shares", "items": items, "policies": policies}
 
 
-def settle(case):
+def settle(case, time_limit=TIME_LIMIT):
     """Returns each item's printed row, in cents: its loss, the payments and the owner's portion."""
     output = subprocess.run(
         [os.environ["PROGRAM"]], input=json.dumps(case), text=True, stdout=subprocess.PIPE, check=True,
-        timeout=TIME_LIMIT,
+        timeout=time_limit,
     ).stdout
     rows = [line.split() for line in output.splitlines()[1:1 + len(case["items"])]]
     return {row[0]: [int(cell.replace(",", "").replace(".", "")) for cell in row[1:]] for row in rows}
@@ -105,3 +106,8 @@ for title, case in [
     rows = settle(case)
     print(f"{title}: {time.monotonic() - started:.1f} s")
     check(case, rows)
+
+# The owner asked for this one in ten seconds, with the payments that the slower search found.
+rows = settle(make_schedule(2000, with_partners=True), time_limit=10)
+digest = hashlib.sha256(json.dumps(rows).encode()).hexdigest()
+assert digest == "3780bb1a6dbf2e269a98865a349da8bb8c52a7be21f3a95c1562a4d808a996cd", digest
