@@ -67,6 +67,16 @@ def make_schedule(item_count, with_partners):
     return {"sharing": "equal_shares", "items": items, "policies": policies}
 
 
+def make_spare_schedule(item_count):
+    """The policy with a sublimit on each item is the one that makes up for the payments that move."""
+    case = make_schedule(item_count, with_partners=True)
+    schedule, wide, _ = case["policies"]
+    names, evens, total = schedule["covers"], wide["covers"], wide["limit"]
+    schedule.update(covers=evens, sublimits=schedule["sublimits"][::2], limit=total)
+    wide.update(covers=names, limit=total // 2)
+    return case
+
+
 def settle(case, time_limit=TIME_LIMIT):
     """Returns each item's printed row, in cents: its loss, the payments and the owner's portion."""
     output = subprocess.run(
@@ -99,7 +109,8 @@ def check(case, rows):
 for title, case in [
     ("50,000 items of 30 kinds", make_case(50_000, 30, "by_limits")),
     ("2,000 items of 2,000 kinds", make_case(2000, 2000, "equal_shares")),
-    ("1,000 sublimits, with payments to move", make_schedule(1000, with_partners=True)),
+    ("5,000 sublimits, with payments to move", make_schedule(5000, with_partners=True)),
+    ("2,500 sublimits, with payments to make up", make_spare_schedule(5000)),
     ("5,000 sublimits", make_schedule(5000, with_partners=False)),
 ]:
     started = time.monotonic()
