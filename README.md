@@ -96,4 +96,4 @@ Reading a case from JSON, which mistake is reported, and printing the report are
 
 A case with 20 policies and 50,000 items of 30 kinds takes about 2 seconds. Time grows with the number of items whose cover differs: 5,000 of those took from under a second to 20 seconds, with three sublimits to a policy.
 
-A sublimit on each item costs more. One policy with 5,000 of them takes about 3 seconds. But if its limit runs out too, and its payments have to move so that others can make up the loss, time grows with the cube of their number: 1,000 take about 5 seconds, and 2,000 about two minutes.
+A sublimit on each item costs more, and time then grows with the square of their number. One policy with 5,000 of them takes about 3 seconds, or 7 if its payments have to move so that others can make up the loss.

@@ -1,9 +1,12 @@
 // What the proofs about moving payments say of a search, and of the chain that it finds.
 part of reapportion
 
-spec fn marks_spent_caps(marks: [Bool], account: Account, part: Int) -> Bool {
-  marks.size == account.caps.size
-    and every at, cap in account.caps { marks[at] == (cap.is_on(part) and account.left[at] == 0) }
+spec fn lists_spent_caps(spent: [Size], account: Account, part: Int) -> Bool {
+  spent.strictly_sorted((one, other) => one < other)
+    and (every at in spent { at < account.caps.size })
+    and every at, cap in account.caps {
+      spent.has(at) == (cap.is_on(part) and account.left[at] == 0)
+    }
 }
 
 spec fn has_same_spent_caps(account: Account, one: Int, other: Int) -> Bool {
@@ -90,11 +93,11 @@ spec fn is_search(
     }
 }
 
-spec fn has_tried(ledger: Ledger, move_from: [Move?], tried: Set<(Size, List<Bool>)>) -> Bool {
+spec fn has_tried(ledger: Ledger, move_from: [Move?], tried: Set<(Size, List<Size>)>) -> Bool {
   every entry in move_from {
     if entry is some(move) and ledger.accounts.get(move.policy) is some(account) {
       any attempt in tried {
-        attempt.0 == move.policy and marks_spent_caps(attempt.1, account, move.to)
+        attempt.0 == move.policy and lists_spent_caps(attempt.1, account, move.to)
       }
     }
   }
@@ -316,21 +319,27 @@ pub proof fn paying_opens_no_cap(now: Ledger, start: Ledger, sublimits_nest: [Bo
 proof fn alike_moves_were_tried(
   ledger: Ledger,
   move_from: [Move?],
-  tried: Set<(Size, List<Bool>)>,
+  tried: Set<(Size, List<Size>)>,
   policy: Size,
   to: Size,
-  in_the_way: List<Bool>,
+  in_the_way: List<Size>,
 ) {
   require has_tried(ledger, move_from, tried) and policy < ledger.accounts.size
 
   spec account = ledger.accounts[policy]
 
-  require marks_spent_caps(in_the_way, account, to)
+  require lists_spent_caps(in_the_way, account, to)
 
   claim every entry in move_from {
     if entry is some(move) and move.policy == policy and has_same_spent_caps(account, move.to, to) {
       tried.has((policy, in_the_way))
     }
+  }
+
+  prove every attempt in tried {
+    if lists_spent_caps(attempt.1, account, to) { attempt.1 == in_the_way }
+  } by {
+    same_members_sorted(attempt.1, in_the_way, (one, other) => one < other)
   }
 }
 

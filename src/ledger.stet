@@ -32,13 +32,57 @@ spec fn total_from(covers: [Bool], amounts: [Int], first: Int) -> Int {
     .sum(at => if covers.get(at) == true { amounts[at] } else { 0 })
 }
 
+// Lists the parts under each cap, and the caps over each part, in order. A policy may have a
+// sublimit on each of thousands of items, so going through all of them for one part is too slow.
+pub data Index { parts_under: List<List<Size>>, caps_over: List<List<Size>> }
+
+pub spec fn Index.is_for(self, caps: [Cap], part_count: Int) -> Bool {
+  @parts_under.size == caps.size
+    and @caps_over.size == part_count
+    and (every at, cap in caps { lists_marked(@parts_under[at], cap.covers) })
+    and every part, over in @caps_over { lists_marked(over, caps.map(cap => cap.is_on(part))) }
+}
+
+// Whether these are the positions of the marks that are true, in order.
+pub spec fn lists_marked(positions: [Size], marks: [Bool]) -> Bool {
+  positions.strictly_sorted((one, other) => one < other)
+    and (every at in positions { marks.get(at) == true })
+    and every at, is_marked in marks { not is_marked or positions.has(at) }
+}
+
+fn marked(marks: [Bool]) -> List<Size> {
+  claim lists_marked(result, marks)
+  claim never panics
+
+  var positions = List<Size>()
+  for at, is_marked in marks {
+    invariant lists_marked(positions, marks[..at])
+
+    if is_marked { positions.push(at) }
+  }
+
+  positions
+}
+
+fn Index.new(caps: [Cap], part_count: Size) -> Index {
+  proved require every cap in caps { cap.covers.size == part_count }
+  claim result.is_for(caps, part_count)
+  claim never panics
+
+  Index {
+    parts_under: caps.map(cap => marked(cap.covers)),
+    caps_over: List.filled_by(part_count, part => marked(caps.map(cap => cap.covers[part]))),
+  }
+}
+
 // One policy's payments. `paid` has an entry for each part, and `left` has one for each cap.
 pub type Account {
   pub readonly caps: List<Cap>,
+  pub readonly index: Index,
   pub readonly paid: List<Cents>,
   pub readonly left: List<Cents>,
 }
-  claim @left.size == @caps.size
+  claim @left.size == @caps.size and @index.is_for(@caps, @paid.size)
   claim every at, cap in @caps {
     cap.covers.size == @paid.size and total_under(cap.covers, @paid) + @left[at] == cap.most
   }
@@ -47,7 +91,12 @@ pub fn Account.new(caps: [Cap], part_count: Size) -> Account {
   require caps.all(cap => cap.covers.size == part_count)
   claim result.caps == caps and result.paid == List.filled(part_count, 0)
 
-  Account { caps, paid: List.filled(part_count, 0), left: caps.map(cap => cap.most) }
+  Account {
+    caps,
+    index: Index.new(caps, part_count),
+    paid: List.filled(part_count, 0),
+    left: caps.map(cap => cap.most),
+  }
 }
 
 // How much more the policy could pay for this part, up to `wanted`.
@@ -62,9 +111,7 @@ pub fn Account.room(self, part: Size, wanted: Cents) -> Cents {
   claim never panics
 
   var room = wanted
-  for at, cap in @caps {
-    if cap.covers[part] { room = min(room, @left[at]) }
-  }
+  for at in @index.caps_over[part] { room = min(room, @left[at]) }
 
   room
 }
@@ -175,7 +222,9 @@ pub fn Account.affordable(self, asked: [Cents]) -> List<Cents> {
     invariant if @can_pay(asked) { amounts == asked }
     invariant if @is_open_to(asked) and amounts != asked { @runs_out_with(amounts) }
 
-    amounts = scale_under(cap.covers, amounts, @left[at])
+    if @index.parts_under[at].sum(part => amounts[part]) > @left[at] {
+      amounts = scale_under(cap.covers, amounts, @left[at])
+    }
   }
 
   amounts

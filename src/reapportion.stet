@@ -129,7 +129,7 @@ fn shortest_chain(ledger: Ledger, slices: [Slice], sublimits_nest: [Bool]) -> Ch
   }
 
   spec var depths = List.filled(slices.size, 0)
-  var tried = Set<(Size, List<Bool>)>()
+  var tried = Set<(Size, List<Size>)>()
   while queue.pop_front() is some(to) {
     invariant is_search(ledger, slices, sublimits_nest, move_from, depths)
       and has_tried(ledger, move_from, tried)
@@ -163,9 +163,9 @@ fn shortest_chain(ledger: Ledger, slices: [Slice], sublimits_nest: [Bool]) -> Ch
       proof alike_moves_were_tried(ledger, move_from, tried, policy, to, in_the_way)
       if not tried.add((policy, in_the_way)) { continue }
 
-      // Most slices are outside the narrowest of them, which saves going through all the caps.
-      narrowest = in_the_way.find(true) else panic("the policy has no room here")
-      for from, paid in account.paid {
+      // Only a payment that's under the narrowest of them can move.
+      narrowest = in_the_way.first() else panic("the policy has no room here")
+      for from in account.index.parts_under[narrowest] {
         invariant is_search(ledger, slices, sublimits_nest, move_from, depths)
           and has_tried(ledger, move_from, tried)
         invariant is_reached(ledger, move_from, to)
@@ -180,10 +180,10 @@ fn shortest_chain(ledger: Ledger, slices: [Slice], sublimits_nest: [Bool]) -> Ch
           }
         }
 
-        if not account.caps[narrowest].covers[from] { continue }
-
         is_new = ledger.unpaid[from] == 0 and move_from[from] is none
-        if paid > 0 and is_new and may_move(account, from, in_the_way, sublimits_nest[policy]) {
+        if account.paid[from] > 0
+            and is_new
+            and may_move(account, from, in_the_way, sublimits_nest[policy]) {
           move_from[from] = Move { policy, from, to }
           spec depths[from] = depths[to] + 1
           queue.push_back(from)
@@ -195,33 +195,31 @@ fn shortest_chain(ledger: Ledger, slices: [Slice], sublimits_nest: [Bool]) -> Ch
   none
 }
 
-// For each cap, whether it's on this slice and has nothing left.
-fn spent_caps(account: Account, part: Size) -> List<Bool> {
+// The caps on this slice that have nothing left, from the narrowest up.
+fn spent_caps(account: Account, part: Size) -> List<Size> {
   proved require part < account.paid.size
-  claim marks_spent_caps(result, account, part)
+  claim lists_spent_caps(result, account, part)
+  claim never panics
 
-  List.filled_by(account.caps.size, at => account.caps[at].covers[part] and account.left[at] == 0)
+  account.index.caps_over[part].filter(at => account.left[at] == 0)
 }
 
 // A payment can move if that makes room in every cap in the way. Where sublimits overlap in part,
 // it also mustn't reopen another, since a later policy may have paid because that one had run out.
-fn may_move(account: Account, from: Size, in_the_way: [Bool], sublimits_nest: Bool) -> Bool {
-  proved require from < account.paid.size and in_the_way.size == account.caps.size
+fn may_move(account: Account, from: Size, in_the_way: [Size], sublimits_nest: Bool) -> Bool {
+  proved require from < account.paid.size and every at in in_the_way { at < account.caps.size }
   claim result == every at, cap in account.caps {
     if cap.covers[from] {
-      sublimits_nest or account.left[at] > 0 or in_the_way[at]
+      sublimits_nest or account.left[at] > 0 or in_the_way.has(at)
     } else {
-      not in_the_way[at]
+      not in_the_way.has(at)
     }
   }
 
-  for at, cap in account.caps {
-    if in_the_way[at] and not cap.covers[from] { return false }
-    reopens = cap.covers[from] and account.left[at] == 0 and not in_the_way[at]
-    if reopens and not sublimits_nest { return false }
-  }
+  claim never panics
 
-  true
+  in_the_way.all(at => account.caps[at].covers[from])
+    and (sublimits_nest or spent_caps(account, from).all(at => in_the_way.has(at)))
 }
 
 fn trace_back(move_from: [Move?], spare: Size, depths: ProofOnly<List<Int>>) -> Chain {
