@@ -1,5 +1,6 @@
 import ./apportion { apportion }
 import ./samples { Losses, case_of, policy, with_clause, with_deductible }
+import ./cases
 
 test "a payment moves to an unpaid item, if another policy can make it up" {
   policies = [policy("A", "x y", 100), policy("B", "x", 100), policy("C", "y", 10)]
@@ -45,7 +46,7 @@ test "an item under two overlapping sublimits doesn't use up both" {
   expect apportion(case_of(:by_limits, losses, policies)) == [[100_00, 0, 100_00]]
 }
 
-// These three show what question 9 in NOTES.md puts to the owner.
+// These two show what question 9 in NOTES.md puts to the owner.
 test "with sublimits that overlap in part, a second policy can cost the owner more than it pays" {
   losses: Losses = [("x", 100), ("y", 100), ("z", 100)]
   policies = [policy("A", "x y z", 999, [("x y", 100), ("y z", 100)]), policy("B", "x z", 1)]
@@ -58,10 +59,22 @@ test "with sublimits that overlap in part, loss over them may not absorb the who
   expect apportion(case_of(:equal_shares, losses, policies)) == [[66_67, 22_22, 77_78]]
 }
 
-test "sublimits that overlap in part decide which items are paid, even if they aren't reached" {
+test "sublimits that overlap in part don't decide which items are paid, unless they're reached" {
   losses: Losses = [("x", 100), ("y", 100), ("z", 100)]
-  policies = [policy("A", "x y z", 150, [("x y", 999), ("y z", 999)])]
-  expect apportion(case_of(:equal_shares, losses, policies)) == [[75_00, 0, 75_00]]
+  policies = [policy("A", "x y z", 150, [("x y", each(200, 999)), ("y z", each(200, 999))])]
+  expect apportion(case_of(each(cases.Sharing.all), losses, policies)) == [[50_00, 50_00, 50_00]]
+}
+
+test "a sublimit that isn't reached doesn't set its item apart when a payment moves" {
+  losses: Losses = [("x", 100), ("y", 100), ("z", 100)]
+  policies = [
+    policy("A", "x y z", 150, [("x", each(100, 999))]),
+    policy("B", "x y", 999),
+    policy("C", "z", 20),
+  ]
+
+  expect apportion(case_of(:equal_shares, losses, policies))
+    == [[35_00, 35_00, 80_00], [65_00, 65_00, 0], [0, 0, 20_00]]
 }
 
 // This shows question 10.
