@@ -49,6 +49,11 @@ test "a case with a mistake isn't settled" {
 
 fn start_of(terms: Policy) -> Int { terms.excess_of.units + terms.deductible.units }
 
+fn is_reached(case: Case, sublimit: cases.Sublimit) -> Bool {
+  under = case.items.filter(item => sublimit.covers.has(item.name))
+  sublimit.limit.units < under.sum(item => item.loss.units)
+}
+
 fn has_nested_sublimits(terms: Policy) -> Bool {
   terms.sublimits.all(one => terms.sublimits.all(other => {
     common = one.covers.intersection(other.covers).size
@@ -394,6 +399,39 @@ fn payments_by_name(settlement: Settlement) -> Map<(Text, Text), Amount> {
   }
 
   payments
+}
+
+// Whether the sublimit could change the policy's weight in the sharing of some item.
+fn may_change_weight(case: Case, terms: Policy, sublimit: cases.Sublimit) -> Bool {
+  case.sharing == :by_limits
+    and sublimit.limit < terms.limit
+    and case.policies.any(
+      other => other.name != terms.name
+        and other.excess_of == terms.excess_of
+        and other.covers.has_any(sublimit.covers)
+    )
+}
+
+// These are the subject of the open question in NOTES.md.
+fn has_sublimit_on_each_item(terms: Policy) -> Bool {
+  terms.covers.all(
+    name => terms.sublimits.any(sublimit => sublimit.covers.size == 1 and sublimit.covers.has(name))
+  )
+}
+
+test "taking away the sublimits that aren't reached changes no payment" (seed: u64) {
+  for case in random_cases(seed) {
+    var without = copy case
+    for at, terms in case.policies {
+      if terms.covers.size > 1 and has_sublimit_on_each_item(terms) { continue }
+
+      without.policies[at].sublimits = terms.sublimits.filter(
+        sublimit => is_reached(case, sublimit) or may_change_weight(case, terms, sublimit)
+      )
+    }
+
+    expect settle(without) == settle(case)
+  }
 }
 
 test "the order of entry changes no payment" (seed: u64) {
