@@ -11,9 +11,10 @@ SPEC.md is a brief, so these were decided without the owner. Each one changes wh
 6. **What if the table has no ruling on two clauses that meet?** The case is refused, since a guess would move money between insurers.
 7. **Does an escape clause let a policy off altogether?** No. A ruling only sets the order, so the policy still pays when those ahead of it have run out.
 8. **Does an excess policy pay a deductible or a gap beneath it?** Those meet its starting point first, so as a rule it doesn't. But it pays as much of them as it takes for its items to get what it would pay alone. Say a building loses 49,000 and stock 58,000, and a policy in excess of 50,000 covers both, with a sublimit of 5,000 on the stock. Alone it pays 54,000. If a primary policy pays 39,000 for the building after a deductible of 10,000, the excess policy pays that 10,000 too, or the owner would get only 44,000 for having more insurance. It goes no further than that, so a new policy with a deductible or a starting point can still lower what several others would have paid between them. That can cost the owner its whole deductible, even if it has only a cent of its limit left: 1,000 becomes 901. The alternative is that an excess policy pays any loss left unpaid above its own starting point, deductibles included.
-9. **How should sublimits that overlap in part be used, such as one on a site and one on all stock?** By a rule of thumb, under "Other rules". It keeps every limit, but **it can leave the owner well short, and the report doesn't say so.** Say x, y and z each lose 100, and a policy has sublimits of 100 on x and y, and on y and z. Alone it pays 200. Add a policy with a limit of 1 on x and z, and the two together pay only 101. Give it a deductible of 100 instead, and it pays 166.67 where 200 was possible. The rule applies even to sublimits that the loss doesn't reach. One alternative is to find the most that can be paid by linear programming, which needs a new rule for how insurers share it. Another is to refuse such cases, or to flag them for the adjuster.
+9. **How should sublimits that overlap in part be used, such as one on a site and one on all stock?** By a rule of thumb, under "Other rules". It keeps every limit, but **it can leave the owner well short, and the report doesn't say so.** Say x, y and z each lose 100, and a policy has sublimits of 100 on x and y, and on y and z. Alone it pays 200. Add a policy with a limit of 1 on x and z, and the two together pay only 101. Give it a deductible of 100 instead, and it pays 166.67 where 200 was possible. One alternative is to find the most that can be paid by linear programming, which needs a new rule for how insurers share it. Another is to refuse such cases, or to flag them for the adjuster.
 10. **Who makes up the owner's shortfall, if two policies on different items could?** The one whose item comes first by name, as far as it can. So renaming an item can move whole amounts between insurers, and not just odd cents. The alternative is that they share it.
 11. **Do policies in a circle of rulings go on sharing after one of them runs out?** No. They share until then, and the rulings among the rest apply to what's left. The alternative is that the circle stays canceled for the whole loss.
+12. **Should a schedule's sublimits that aren't reached still set its items apart?** A schedule is a policy that gives each of its items a sublimit of its own. The ticket asks both that such sublimits change no payment, and that the schedule in test/large.py keep its payments, and it can't have both. Taking them out of that schedule moves up to 38,141.41 on each of 31 of its 2,000 items, though no policy's total changes. The schedule's payments were kept: its items are settled one by one, so their names decide which of them a payment moves from or to. The alternative is to settle like items in proportion there too, by dropping `scheduled` from `Kind` in src/apportion.stet.
 
 ## Rules that must always hold
 1. For each item, the insurers' payments and the owner's portion add up to its loss, to the cent, and none is negative.
@@ -30,7 +31,8 @@ SPEC.md is a brief, so these were decided without the owner. Each one changes wh
 - A policy waits for one that's ahead of it by way of a third, as long as all three have cover left for the item.
 - Loss that fewer policies cover is paid first, so a wide policy may spend its whole limit on an item that only it covers.
 - A policy that can't pay all of its shares scales them down in proportion, and the other policies share the rest. If it's a sublimit that runs out, that goes only for the items under it.
-- Items that have the same policies and sublimits are paid in proportion to their losses.
+- Items that have the same policies, weights and reached sublimits are paid in proportion to their losses, except on a schedule (question 12).
+- A sublimit is *reached* only if it's less than the loss on its items. One that isn't reached changes no payment, but for its weight in sharing by limits.
 - Odd cents go to the shares that rounding cut the most. Ties go by name, as does the choice between two equally short ways to make up the owner's shortfall.
 - An excess policy's starting point, with its own deductible on top, is met first by the deductibles and gaps beneath it, then by what was paid beneath it, then by loss over its sublimits, and last by the rest of the loss in proportion. If its items then get less than it would pay alone, counting its own layer and those beneath, it pays the difference out of those deductibles and gaps in proportion, and loss over its sublimits meets that much more of the starting point.
 - Bringing in an excess policy may move a lower policy's payments between items, but never lowers its total.

@@ -4,14 +4,19 @@ part apportion_lemmas
 import ./cases { Case, Item, Policy, can_add_up }
 import ./layers { Grid }
 import ./money { Cents, Money, split }
+import ./sharing { Weight, weights_on }
 import ./terms {
   add_up_to, amount_at, are_parts_of, gathered, have_same_cover, is_sound, losses_of, paid_on,
   unpaid_of,
 }
 
-// Items that have the same policies and sublimits are settled as one. That's `merged`, which has
-// the first one's name and the loss of them all.
+// Items of one kind are settled as one. That's `merged`, which has the first one's name and the
+// loss of them all.
 data Group { items: List<Size>, merged: Item }
+
+// `scopes` says which policies and reached sublimits are on an item. An item on a schedule has its
+// name in `scheduled`, and so is a kind of its own.
+data Kind { scopes: List<Bool>, weights: List<Weight>, scheduled: Text? }
 
 // Whether each policy that's in both cases pays the same for each item that's in both.
 pub spec fn agree_by_name(
@@ -109,29 +114,45 @@ fn pay_in_groups(case: Case) -> Grid {
   claim is_sound(case.policies, case.items, result)
   claim never panics
 
-  groups = group_like_items(case)
-  merged = groups.map(group => group.merged)
-  prove losses_of(merged).sum() == losses_of(case.items).sum() by {
-    merging_keeps_total(case, groups)
+  // A sublimit that isn't reached counts only as a weight.
+  reached = Case {
+    ..case,
+    policies: case.policies.map(policy => policy.with_reached_sublimits(case.items)),
   }
 
-  by_group = layers.payments(Case { ..case, items: merged })
+  groups = group_like_items(reached, case)
+  merged = groups.map(group => group.merged)
+  prove losses_of(merged).sum() == losses_of(case.items).sum() by {
+    merging_keeps_total(reached, groups)
+  }
+
+  weights = merged.map(item => weights_on(item, case))
+  spec trimmed = reached
+  by_group = layers.payments(Case { ..reached, items: merged }, weights)
   by_item = spread_over_items(case.items, groups, by_group)
-  proof spreading_is_sound(case, groups, by_item, by_group)
+  proof spreading_is_sound(trimmed, groups, by_item, by_group)
+  proof terms.unreached_sublimits_hold(case.policies, trimmed.policies, case.items, by_item)
   by_item
 }
 
-fn group_like_items(case: Case) -> List<Group> {
+// `case` is `entered` without the sublimits that aren't reached.
+fn group_like_items(case: Case, entered: Case) -> List<Group> {
   proved require can_add_up(case.items)
   claim divide_up(members(result), case.items.size)
   claim every group in result { is_merged(group, case) }
   claim never panics
 
   scopes = scopes_of(case.policies)
-  keys = case.items.map(item => scopes.map(scope => scope.has(item.name)))
-  alike = positions_by_key(keys)
+  schedules = entered.policies.filter(policy => policy.is_schedule())
+  kinds = case.items.map(item => Kind {
+    scopes: scopes.map(scope => scope.has(item.name)),
+    weights: weights_on(item, entered),
+    scheduled: if schedules.any(policy => policy.covers.has(item.name)) { item.name } else { none },
+  })
+
+  alike = positions_by_key(kinds)
   prove every at, item in case.items {
-    every index, scope in scopes { keys[at][index] == scope.has(item.name) }
+    every index, scope in scopes { kinds[at].scopes[index] == scope.has(item.name) }
   }
 
   alike.map(positions => merge(case.items, positions))
@@ -170,7 +191,7 @@ fn scopes_of(policies: [Policy]) -> List<Set<Text>> {
 }
 
 // The positions that have each key.
-fn positions_by_key(keys: [List<Bool>]) -> List<List<Size>> {
+fn positions_by_key(keys: [Kind]) -> List<List<Size>> {
   claim divide_up(result, keys.size)
   claim every positions in result {
     positions.size > 0 and every at in positions { keys[at] == keys[positions[0]] }

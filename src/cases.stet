@@ -53,6 +53,29 @@ pub fn Policy.limit_on(self, item: Item) -> Amount {
   lowest
 }
 
+// Whether each of the policy's items has a sublimit of its own.
+pub fn Policy.is_schedule(self) -> Bool {
+  var scheduled = Set<Text>()
+  for sublimit in @sublimits {
+    if sublimit.covers.size == 1 { scheduled.add_all(sublimit.covers) }
+  }
+
+  scheduled.has_all(@covers)
+}
+
+// The policy without the sublimits that the loss doesn't reach.
+pub fn Policy.with_reached_sublimits(self, items: [Item]) -> Policy {
+  proved require can_add_up(items)
+  claim never panics
+
+  Policy {
+    ..self,
+    sublimits: @sublimits.filter(
+      sublimit => sublimit.limit.units < loss_on(sublimit.covers, items)
+    ),
+  }
+}
+
 // Whether any two sublimits that have an item in common are one inside the other.
 pub fn Policy.sublimits_nest(self) -> Bool {
   @sublimits.all(
@@ -68,19 +91,20 @@ pub fn Policy.sublimits_nest(self) -> Bool {
 pub fn Policy.loss_below_cover(self, items: [Item]) -> Cents {
   proved require can_add_up(items)
 
-  loss = @covered_loss(items)
+  loss = loss_on(@covers, items)
   below_layer = min(@excess_of.units, loss)
   below_layer + min(@deductible.units, loss - below_layer)
 }
 
-pub fn Policy.covered_loss(self, items: [Item]) -> Cents {
+// The loss on the items that are named.
+pub fn loss_on(names: Set<Text>, items: [Item]) -> Cents {
   proved require can_add_up(items)
   claim never panics
 
   prove 0
-    <= items.sum(item => if @covers.has(item.name) { item.loss.units } else { 0 })
+    <= items.sum(item => if names.has(item.name) { item.loss.units } else { 0 })
     <= items.sum(item => item.loss.units)
-  items.sum(item => if @covers.has(item.name) { item.loss.units } else { 0 })
+  items.sum(item => if names.has(item.name) { item.loss.units } else { 0 })
 }
 
 // Why a case can't be settled.

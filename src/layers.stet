@@ -10,7 +10,7 @@ import ./cases { Case, Item, Policy, can_add_up }
 import ./ledger { Account, Ledger, total_under }
 import ./money { Amount, Cents, scale_to_fit }
 import ./reapportion { has_no_cover_to_spare, has_parts }
-import ./sharing { Slice, is_ledger_for, items_of }
+import ./sharing { Slice, Weights, are_weights_for, is_ledger_for, items_of }
 import ./terms {
   add_up_to, amount_at, gathered, has_room_for, is_within_limits, losses_of, paid_on, unpaid_of,
 }
@@ -19,8 +19,8 @@ import ./terms {
 pub type Grid = List<List<Cents>>
 
 // Settles the primary policies, and then brings in each layer of excess policies in turn.
-pub fn payments(case: Case) -> Grid {
-  proved require can_add_up(case.items)
+pub fn payments(case: Case, weights: Weights) -> Grid {
+  proved require can_add_up(case.items) and are_weights_for(weights, case)
   claim terms.is_sound(case.policies, case.items, result)
   claim never panics
 
@@ -34,11 +34,11 @@ pub fn payments(case: Case) -> Grid {
     invariant paid.size == case.policies.size and has_floors(case, floors, layers[..done])
 
     bring_in(case, layer, edit floors, paid)
-    paid = pay_above(case, floors, paid)
+    paid = pay_above(case, weights, floors, paid)
 
     // Primary policies have nothing beneath them to be worse off for.
     if layer > 0 and lower_floors(case, layer, edit floors, paid) {
-      paid = pay_above(case, floors, paid)
+      paid = pay_above(case, weights, floors, paid)
     }
   }
 
@@ -93,7 +93,8 @@ fn floors_of(policy: Policy, items: [Item], levels: [List<Cents>]) -> List<Cents
     items.map(item => if policy.covers.has(item.name) { 0 } else { item.loss.units })
   var to_place = policy.loss_below_cover(items)
   prove losses.sum() - floors.sum() == terms.total_for(policy.covers, items, losses_of(items))
-  prove policy.covered_loss(items) == terms.total_for(policy.covers, items, losses_of(items))
+  prove cases.loss_on(policy.covers, items)
+    == terms.total_for(policy.covers, items, losses_of(items))
   for heights in levels {
     invariant are_floors(floors, policy, items)
     invariant losses.sum() - floors.sum() - to_place == terms.loss_above_start(policy, items)
@@ -291,7 +292,8 @@ fn stack(items: [Item], floors: Grid, paid: Grid, item: Size) -> List<Payment> {
 }
 
 // Adds to the earlier layers' payments all that can now be paid above the floors.
-fn pay_above(case: Case, floors: Grid, take earlier: Grid) -> Grid {
+fn pay_above(case: Case, weights: Weights, floors: Grid, take earlier: Grid) -> Grid {
+  proved require are_weights_for(weights, case)
   proved require floors.size == case.policies.size
     and every own in floors { lie_within(own, case.items) }
   proved require can_add_up(case.items)
@@ -303,7 +305,7 @@ fn pay_above(case: Case, floors: Grid, take earlier: Grid) -> Grid {
   slices = cut_into_slices(case.items, floors)
   var ledger = sharing.open_ledger(case, slices)
   fill_from_bottom(edit ledger, slices, earlier)
-  sharing.share(edit ledger, case, slices)
+  sharing.share(edit ledger, case, weights, slices)
 
   prove ledger.losses.sum() == slices.sum(slice => slice.size)
   prove every account in ledger.accounts { account.paid.sum() <= ledger.losses.sum() } by {

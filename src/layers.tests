@@ -1,23 +1,24 @@
+import ./apportion { apportion }
 import ./cases { Sharing }
 import ./samples { Losses, case_of, in_excess_of, policy, with_deductible }
 
 test "a deductible comes off the loss, and not off the limit" {
   policies = [with_deductible(10, policy("A", "x", 100))]
-  expect payments(case_of(:by_limits, [("x", 10)], policies)) == [[0]]
-  expect payments(case_of(:by_limits, [("x", 10.01)], policies)) == [[1]]
-  expect payments(case_of(:by_limits, [("x", 500)], policies)) == [[100_00]]
+  expect apportion(case_of(:by_limits, [("x", 10)], policies)) == [[0]]
+  expect apportion(case_of(:by_limits, [("x", 10.01)], policies)) == [[1]]
+  expect apportion(case_of(:by_limits, [("x", 500)], policies)) == [[100_00]]
 }
 
 test "a deductible is taken once, from the covered items in proportion" {
   policies = [with_deductible(20, policy("A", "x y", 999))]
-  expect payments(case_of(:by_limits, [("x", 300), ("y", 100), ("z", 50)], policies))
+  expect apportion(case_of(:by_limits, [("x", 300), ("y", 100), ("z", 50)], policies))
     == [[285_00, 95_00, 0]]
 }
 
 test "loss over a sublimit absorbs the deductible" {
   policies = [with_deductible(20, policy("A", "x y", 999, [("y", 50)]))]
-  expect payments(case_of(:by_limits, [("x", 300), ("y", 100)], policies)) == [[300_00, 50_00]]
-  expect payments(case_of(:by_limits, [("x", 150), ("y", 62)], policies)) == [[144_00, 48_00]]
+  expect apportion(case_of(:by_limits, [("x", 300), ("y", 100)], policies)) == [[300_00, 50_00]]
+  expect apportion(case_of(:by_limits, [("x", 150), ("y", 62)], policies)) == [[144_00, 48_00]]
 }
 
 test "two policies don't pay each other's deductible" {
@@ -25,7 +26,7 @@ test "two policies don't pay each other's deductible" {
     with_deductible(10, policy("A", "x", 100)),
     with_deductible(10, policy("B", "x", 100)),
   ]
-  expect payments(case_of(each(Sharing.all), [("x", 50)], policies)) == [[20_00], [20_00]]
+  expect apportion(case_of(each(Sharing.all), [("x", 50)], policies)) == [[20_00], [20_00]]
 }
 
 test "the policy with the lower deductible pays alone up to the higher one" {
@@ -33,17 +34,17 @@ test "the policy with the lower deductible pays alone up to the higher one" {
     with_deductible(10, policy("A", "x", 100)),
     with_deductible(50, policy("B", "x", 300)),
   ]
-  expect payments(case_of(:by_limits, [("x", 40)], policies)) == [[30_00], [0]]
-  expect payments(case_of(:by_limits, [("x", 90)], policies)) == [[50_00], [30_00]]
+  expect apportion(case_of(:by_limits, [("x", 40)], policies)) == [[30_00], [0]]
+  expect apportion(case_of(:by_limits, [("x", 90)], policies)) == [[50_00], [30_00]]
 }
 
 test "the owner bears the gap between a small limit and another policy's deductible" {
   policies = [policy("A", "x", 10), with_deductible(50, policy("B", "x", 300))]
-  expect payments(case_of(:equal_shares, [("x", 90)], policies)) == [[10_00], [40_00]]
+  expect apportion(case_of(:equal_shares, [("x", 90)], policies)) == [[10_00], [40_00]]
 }
 
 fn totals(losses: Losses, policies: [Policy]) -> List<Int> {
-  payments(case_of(each(Sharing.all), losses, policies)).map(amounts => amounts.sum())
+  apportion(case_of(each(Sharing.all), losses, policies)).map(amounts => amounts.sum())
 }
 
 test "each layer of a tower pays when the loss passes its starting point" {
@@ -165,7 +166,7 @@ fn umbrella(name: Str) -> Policy {
 }
 
 fn fire(policies: [Policy]) -> Grid {
-  payments(case_of(each(Sharing.all), [("building", 49_000), ("stock", 58_000)], policies))
+  apportion(case_of(each(Sharing.all), [("building", 49_000), ("stock", 58_000)], policies))
 }
 
 test "an excess policy pays a deductible beneath it, if the owner would else be worse off" {

@@ -1,5 +1,5 @@
 // A slow model of who pays what, written from NOTES.md. It calls none of the library's code. It
-// works in fractions of a cent, and is for policies whose sublimits nest.
+// works in fractions of a cent, and is for policies whose reached sublimits nest.
 import ./cases { Case, Policy, Sublimit }
 import ./money { Amount }
 
@@ -23,9 +23,17 @@ fn only(case: Case, names: Set<Text>, row: Row) -> Row {
   List.filled_by(row.size, at => if names.has(case.items[at].name) { row[at] } else { 0.0 })
 }
 
-// A policy's sublimits from the narrowest up, and then its limit.
-fn limits(terms: Policy) -> List<Sublimit> {
-  terms.sublimits.sorted_by(sublimit => sublimit.covers.size)
+pub fn is_reached(case: Case, sublimit: Sublimit) -> Bool {
+  cents(sublimit.limit) < only(case, sublimit.covers, losses(case)).sum()
+}
+
+pub fn reached_sublimits(case: Case, terms: Policy) -> List<Sublimit> {
+  terms.sublimits.filter(sublimit => is_reached(case, sublimit))
+}
+
+// A policy's reached sublimits from the narrowest up, and then its limit.
+fn limits(case: Case, terms: Policy) -> List<Sublimit> {
+  reached_sublimits(case, terms).sorted_by(sublimit => sublimit.covers.size)
     + [Sublimit { covers: terms.covers, limit: terms.limit }]
 }
 
@@ -49,7 +57,7 @@ fn start(terms: Policy) -> F64 { cents(terms.excess_of) + cents(terms.deductible
 // How much less has been paid for the policy's items than it would pay if there were no other.
 pub fn shortfall(case: Case, terms: Policy, paid: Table) -> F64 {
   covered = only(case, terms.covers, losses(case))
-  within_limits = scaled_down(case, limits(terms), nothing(case), covered).sum()
+  within_limits = scaled_down(case, limits(case, terms), nothing(case), covered).sum()
   alone = min(within_limits, covered.sum() - start(terms))
   max(alone - paid.sum(row => only(case, terms.covers, row).sum()), 0.0)
 }
@@ -75,7 +83,8 @@ pub fn floors_of(case: Case, terms: Policy, floors: Table, paid: Table) -> Row {
   }
 
   loss = losses(case)
-  payable = scaled_down(case, limits(terms)[..terms.sublimits.size], nothing(case), loss)
+  sublimits = limits(case, terms)[..reached_sublimits(case, terms).size]
+  payable = scaled_down(case, sublimits, nothing(case), loss)
   over_sublimits = List.filled_by(loss.size, at => loss[at] - payable[at])
 
   meet_start(case, terms, [gaps_end, payments_end, over_sublimits, loss])
@@ -85,7 +94,7 @@ pub fn floors_of(case: Case, terms: Policy, floors: Table, paid: Table) -> Row {
 pub fn lowered_floors(case: Case, policy: Size, floors: Row, paid: Table) -> Row {
   terms = case.policies[policy]
   unpaid = List.filled_by(floors.size, at => losses(case)[at] - paid.sum(row => row[at]))
-  payable = scaled_down(case, limits(terms), paid[policy], only(case, terms.covers, unpaid))
+  payable = scaled_down(case, limits(case, terms), paid[policy], only(case, terms.covers, unpaid))
   fraction = shortfall(case, terms, paid) / payable.sum()
   left = List.filled_by(floors.size, at => unpaid[at] - payable[at] * fraction)
   kept = List.filled_by(floors.size, at => min(floors[at], left[at]))
@@ -138,7 +147,7 @@ pub fn most_payable(case: Case, floors: Table) -> F64 {
         0.0
       })
 
-      bound += scaled_down(case, limits(terms), nothing(case), asked).sum()
+      bound += scaled_down(case, limits(case, terms), nothing(case), asked).sum()
     }
 
     bound
@@ -181,7 +190,7 @@ pub fn strict_shares(case: Case, layer: Amount, floors: Table, beneath: Table) -
 }
 
 fn has_room(case: Case, paid: Table, policy: Size, item: Size) -> Bool {
-  limits(case.policies[policy]).all(
+  limits(case, case.policies[policy]).all(
     sublimit => not sublimit.covers.has(case.items[item].name)
       or only(case, sublimit.covers, paid[policy]).sum() < cents(sublimit.limit) - dust
   )
@@ -217,7 +226,7 @@ fn final_fractions(
   shares: Table,
 ) -> List<F64?> {
   asked = by_item(case, stretches, shares.map(own => own[policy]))
-  able = scaled_down(case, limits(case.policies[policy]), paid[policy], asked)
+  able = scaled_down(case, limits(case, case.policies[policy]), paid[policy], asked)
   is_short = able.sum() < asked.sum() - dust
   var after = copy paid
   for item, amount in able { after[policy][item] += amount }
@@ -270,7 +279,7 @@ fn by_item(case: Case, stretches: [Stretch], amounts: [F64]) -> Row {
 // Has the policy pay what it can of its amount for each stretch.
 fn pay(case: Case, policy: Size, due: [F64], edit stretches: List<Stretch>, edit paid: Table) {
   asked = by_item(case, stretches, due)
-  able = scaled_down(case, limits(case.policies[policy]), paid[policy], asked)
+  able = scaled_down(case, limits(case, case.policies[policy]), paid[policy], asked)
   for at, edit stretch in stretches {
     if due[at] == 0.0 { continue }
 
@@ -289,8 +298,8 @@ fn shares_of(case: Case, paid: Table, stretch: Stretch) -> List<F64> {
     if not able.has(at) or waits(case, clauses, terms.clause) { return 0.0 }
     if case.sharing == :equal_shares { return 1.0 }
 
-    on_item = limits(terms).filter(sublimit => sublimit.covers.has(case.items[stretch.item].name))
-    cents(on_item.map(sublimit => sublimit.limit).min() else panic("it covers the item"))
+    on_item = terms.sublimits.filter(sublimit => sublimit.covers.has(case.items[stretch.item].name))
+    cents(min(terms.limit, on_item.map(sublimit => sublimit.limit).min() else terms.limit))
   })
 
   weights.map(weight => stretch.unpaid * weight / max(weights.sum(), dust))
@@ -311,7 +320,7 @@ pub fn poured(case: Case) -> Row {
     // This much of every share is paid before a policy runs out.
     var fraction = 1.0
     for at, share in shares {
-      able = scaled_down(case, limits(case.policies[at]), paid[at], [share])[0]
+      able = scaled_down(case, limits(case, case.policies[at]), paid[at], [share])[0]
       if share > 0.0 { fraction = min(fraction, able / share) }
     }
 

@@ -112,7 +112,7 @@ fn caps_of(policy: Policy, items: [Item]) -> List<Cap> {
   outside_scope = Cap { covers: items.map(item => not policy.covers.has(item.name)), most: 0 }
   within_cover = Cap {
     covers: List.filled(items.size, true),
-    most: policy.covered_loss(items) - policy.loss_below_cover(items),
+    most: cases.loss_on(policy.covers, items) - policy.loss_below_cover(items),
   }
 
   caps = limit_caps(policy, items) + [outside_scope, within_cover]

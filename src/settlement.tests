@@ -49,22 +49,20 @@ test "a case with a mistake isn't settled" {
 
 fn start_of(terms: Policy) -> Int { terms.excess_of.units + terms.deductible.units }
 
-fn is_reached(case: Case, sublimit: cases.Sublimit) -> Bool {
-  under = case.items.filter(item => sublimit.covers.has(item.name))
-  sublimit.limit.units < under.sum(item => item.loss.units)
-}
-
-fn has_nested_sublimits(terms: Policy) -> Bool {
-  terms.sublimits.all(one => terms.sublimits.all(other => {
+fn has_nested_sublimits(case: Case, terms: Policy) -> Bool {
+  reached = model.reached_sublimits(case, terms)
+  reached.all(one => reached.all(other => {
     common = one.covers.intersection(other.covers).size
     common == 0 or common == min(one.covers.size, other.covers.size)
   }))
 }
 
-// Drops the last sublimits of each policy, until none of them overlap in part.
+// Drops the last sublimits of each policy, until no two that are reached overlap in part.
 fn with_nested_sublimits(take case: Case) -> Case {
-  for edit terms in case.policies {
-    while not has_nested_sublimits(terms) { _ = terms.sublimits.pop() }
+  for at in 0..case.policies.size {
+    while not has_nested_sublimits(case, case.policies[at]) {
+      _ = case.policies[at].sublimits.pop()
+    }
   }
 
   case
@@ -250,7 +248,7 @@ test "on several items and any terms, the shares and the owner's total are the m
   seed: u64,
 ) {
   drawn = random_cases(seed, most_items: 3)[..30]
-  in_full = drawn.count(case => check_against_model(scaled_up(with_nested_sublimits(case), seed)))
+  in_full = drawn.count(case => check_against_model(with_nested_sublimits(scaled_up(case, seed))))
   expect in_full >= 20
 }
 
@@ -426,7 +424,7 @@ test "taking away the sublimits that aren't reached changes no payment" (seed: u
       if terms.covers.size > 1 and has_sublimit_on_each_item(terms) { continue }
 
       without.policies[at].sublimits = terms.sublimits.filter(
-        sublimit => is_reached(case, sublimit) or may_change_weight(case, terms, sublimit)
+        sublimit => model.is_reached(case, sublimit) or may_change_weight(case, terms, sublimit)
       )
     }
 

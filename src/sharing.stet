@@ -12,6 +12,14 @@ import ./reapportion {
 // A stretch of one item's loss that the same policies may pay.
 pub data Slice { item: Size, size: Cents, policies: List<Size> }
 
+// For each item, what each policy's share of it is in proportion to.
+pub type Weights = List<List<Weight>>
+pub type Weight = Int where it > 0
+
+pub spec fn are_weights_for(weights: [List<Weight>], case: Case) -> Bool {
+  weights.size == case.items.size and every row in weights { row.size == case.policies.size }
+}
+
 // Each policy's share of each slice. The list is empty for a policy that's asked for nothing.
 type Requests = List<List<Cents>>
 
@@ -133,8 +141,8 @@ pub spec fn has_paid_in_turn(ledger: Ledger, earlier: Ledger, case: Case, slices
 }
 
 // Pays all that can be paid of what's unpaid in the ledger.
-pub fn share(edit ledger: Ledger, case: Case, slices: [Slice]) {
-  proved require is_ledger_for(ledger, case, slices)
+pub fn share(edit ledger: Ledger, case: Case, weights: Weights, slices: [Slice]) {
+  proved require is_ledger_for(ledger, case, slices) and are_weights_for(weights, case)
   claim has_paid_in_turn(ledger, old ledger, case, slices)
   claim has_no_cover_to_spare(ledger, slices)
   claim terminates
@@ -144,7 +152,7 @@ pub fn share(edit ledger: Ledger, case: Case, slices: [Slice]) {
     invariant has_paid_in_turn(ledger, old ledger, case, slices)
 
     spec before = ledger
-    pay_together(edit ledger, case, slices, stage)
+    pay_together(edit ledger, case, weights, slices, stage)
     proof turns_add_up(ledger, before, old ledger, case, slices)
   }
 
@@ -164,7 +172,7 @@ pub fn share(edit ledger: Ledger, case: Case, slices: [Slice]) {
     part = reapportion.shift_shortfall(edit ledger, slices, sublimits_nest) else return
     spec moved = ledger
     prove has_paid_in_turn(moved, before, case, slices)
-    pay_together(edit ledger, case, slices, [part])
+    pay_together(edit ledger, case, weights, slices, [part])
     proof turns_add_up(moved, before, old ledger, case, slices)
     proof turns_add_up(ledger, moved, old ledger, case, slices)
     proof reapportion.paying_opens_no_cap(ledger, moved, sublimits_nest)
@@ -210,7 +218,8 @@ fn stages(ledger: Ledger, case: Case, slices: [Slice]) -> List<List<Size>> {
 // Pays these slices as far as their policies can. A policy that's asked for too much scales its
 // shares down, and pays those under the caps that this uses up. What's left is then shared afresh,
 // and paid only when everyone can, so that those shares are rounded just once.
-fn pay_together(edit ledger: Ledger, case: Case, slices: [Slice], parts: [Size]) {
+fn pay_together(edit ledger: Ledger, case: Case, weights: Weights, slices: [Slice], parts: [Size]) {
+  proved require are_weights_for(weights, case)
   proved require is_ledger_for(ledger, case, slices) and are_parts(parts, slices)
   claim ledger.has_only_added_to(old ledger) and has_paid_in_turn(ledger, old ledger, case, slices)
   claim if (any part in parts { can_be_paid(old ledger, slices, part) }) {
@@ -228,7 +237,7 @@ fn pay_together(edit ledger: Ledger, case: Case, slices: [Slice], parts: [Size])
 
     spec before = ledger
     prove ledger.losses.sum() == slices.sum(slice => slice.size)
-    asked = ask_for_shares(ledger, case, slices, parts)
+    asked = ask_for_shares(ledger, case, weights, slices, parts)
     any_short = if first_to_change_payers(ledger, case, slices, parts, asked) is some(first) {
       pay_in_step(edit ledger, asked, first)
       true
@@ -392,7 +401,14 @@ fn pay_all(edit ledger: Ledger, asked: Requests) {
 }
 
 // Divides what's unpaid of these slices among their payers.
-fn ask_for_shares(ledger: Ledger, case: Case, slices: [Slice], parts: [Size]) -> Requests {
+fn ask_for_shares(
+  ledger: Ledger,
+  case: Case,
+  weights: Weights,
+  slices: [Slice],
+  parts: [Size],
+) -> Requests {
+  proved require are_weights_for(weights, case)
   proved require is_ledger_for(ledger, case, slices) and are_parts(parts, slices)
   claim may_ask(ledger, result, 0) and asks_in_turn(result, ledger, case, slices)
   claim every part in parts {
@@ -414,16 +430,9 @@ fn ask_for_shares(ledger: Ledger, case: Case, slices: [Slice], parts: [Size]) ->
     if ledger.unpaid[part] == 0 or able.is_empty() { continue }
 
     payers = clauses.first_to_pay(case, able)
-    item = case.items[slices[part].item]
-    weights = payers.map(policy => weight(case, case.policies[policy], item))
-    proof open_limits_are_positive(
-      ledger.accounts[payers[0]],
-      case.policies[payers[0]],
-      items_of(slices, case.items),
-      part,
-    )
-    prove weights[0] > 0
-    add_requests(edit asked, slices.size, part, payers, split(ledger.unpaid[part], weights))
+    own: List<Cents> = payers.map(policy => weights[slices[part].item][policy])
+    prove own[0] > 0
+    add_requests(edit asked, slices.size, part, payers, split(ledger.unpaid[part], own))
   }
 
   asked
@@ -488,10 +497,23 @@ fn able_to_pay(ledger: Ledger, slices: [Slice], part: Size) -> List<Size> {
   slices[part].policies.filter(policy => ledger.accounts[policy].has_room(part))
 }
 
-// A policy's weight in the sharing of an item.
-fn weight(case: Case, policy: Policy, item: Item) -> Cents {
-  match case.sharing {
-    :equal_shares => 1
-    :by_limits => policy.limit_on(item).units
-  }
+// Each policy's weight in the sharing of an item. It's 1 wherever it can't matter, so that it sets
+// no item apart from like ones: in equal shares, and for a policy that has no cover for the item or
+// no partner in its layer.
+pub fn weights_on(item: Item, case: Case) -> List<Weight> {
+  claim result.size == case.policies.size
+  claim never panics
+
+  layers = case.policies.filter_map(policy => if policy.covers.has(item.name) {
+    policy.excess_of
+  } else {
+    none
+  })
+
+  case.policies.map(policy => {
+    goes_by_limit = case.sharing == :by_limits
+      and policy.covers.has(item.name)
+      and layers.count(layer => layer == policy.excess_of) > 1
+    if goes_by_limit { Weight.of(policy.limit_on(item).units) else 1 } else { 1 }
+  })
 }

@@ -98,10 +98,3 @@ proof fn nested_caps(caps: [Cap], policy: Policy, items: [Item]) {
 spec fn are_parts(parts: [Size], slices: [Slice]) -> Bool {
   parts.all_distinct(part => part) and every part in parts { part < slices.size }
 }
-
-proof fn open_limits_are_positive(account: Account, policy: Policy, items: [Item], part: Int) {
-  require are_limit_caps(account.caps, policy, items)
-    and 0 <= part < items.size
-    and account.is_open(part)
-  claim policy.limit_on(items[part]) > 0
-}

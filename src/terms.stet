@@ -66,6 +66,29 @@ pub spec fn is_sound(policies: [Policy], items: [Item], grid: [List<Cents>]) -> 
     and every at, policy in policies { is_sound_row(policy, items, grid[at], unpaid) }
 }
 
+// A sublimit that's no less than the loss on its items can't be exceeded.
+pub proof fn unreached_sublimits_hold(
+  policies: [Policy],
+  reached: [Policy],
+  items: [Item],
+  grid: [List<Cents>],
+) {
+  require is_sound(reached, items, grid) and policies.size == reached.size
+  require every at, policy in policies { lacks_only_unreached(reached[at], policy, items) }
+  claim is_sound(policies, items, grid)
+}
+
+pub spec fn lacks_only_unreached(reached: Policy, policy: Policy, items: [Item]) -> Bool {
+  identical(reached, Policy { ..policy, sublimits: reached.sublimits })
+    and (every sublimit in reached.sublimits {
+      any each in policy.sublimits { identical(each, sublimit) }
+    })
+    and every sublimit in policy.sublimits {
+      total_for(sublimit.covers, items, losses_of(items)) <= sublimit.limit.units
+        or any each in reached.sublimits { identical(each, sublimit) }
+    }
+}
+
 // In what follows, wholes are divided into parts, and `homes` has the position of each part's
 // whole.
 
