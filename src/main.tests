@@ -43,6 +43,56 @@ test "the warehouse fire is settled among its four policies" with scenarios {
   })
 }
 
+// Three items lose 100,000 each, under a policy whose two sublimits overlap in part.
+fn blanket_case(name: Str, limit: Int, sublimit: Int, others: Str = "") -> Text {
+  """
+    \{"sharing": "by_limits",
+     "items": [\{"name": "north-shed", "loss": 100000}, \{"name": "north-stock", "loss": 100000},
+       \{"name": "south-stock", "loss": 100000}],
+     "policies": [\{"name": "{name}", "insurer": "Acme", "limit": {limit},
+       "covers": ["north-shed", "north-stock", "south-stock"],
+       "sublimits": [\{"covers": ["north-shed", "north-stock"], "limit": {sublimit}},
+         \{"covers": ["north-stock", "south-stock"], "limit": {sublimit}}]}{others}]}
+    """
+}
+
+const blanket_report = """
+  Item               Loss     Blanket       Owner
+  north-shed   100,000.00  100,000.00        0.00
+  north-stock  100,000.00        0.00  100,000.00
+  south-stock  100,000.00  100,000.00        0.00
+  Total        300,000.00  200,000.00  100,000.00
+
+  Policy   Insurer        Pays  Limit left
+  Blanket  Acme     200,000.00  300,000.00
+
+  Acme pays        200,000.00
+  The owner bears  100,000.00
+
+  Check by hand: Blanket has sublimits that overlap in part, so the owner may be due more.
+
+  """
+
+test "the report ends with a warning of sublimits that overlap in part" with scenarios {
+  with_tool(() => {
+    expect run_command("", input: blanket_case("Blanket", 500_000, 100_000))
+      == CommandResult { stdout: blanket_report }
+  })
+}
+
+test "there's no warning if they aren't reached, or the owner bears nothing" with scenarios {
+  goods = `, {"name": "Goods", "insurer": "Borough", "covers": ["north-stock"], "limit": 100000}`
+  with_tool(() => {
+    unreached = run_command("", input: blanket_case("Blanket", 150_000, 200_000))
+    expect unreached.stdout.ends_with("Acme pays        150,000.00\nThe owner bears  150,000.00\n")
+
+    paid_in_full = run_command("", input: blanket_case("Blanket", 500_000, 100_000, goods))
+    expect paid_in_full.stdout.ends_with(
+      "Borough pays     100,000.00\nThe owner bears        0.00\n"
+    )
+  })
+}
+
 test "each kind of failure has its message and exit code" with scenarios {
   with_tool(() => {
     expect run_command("x") == refusal(2, `"x": no such file or folder`)
@@ -57,6 +107,9 @@ test "a name can't put control characters on the terminal" with scenarios {
   with_tool(() => {
     result = run_command("", input: shop.replace("Acme", `\u001b[2J`))
     expect result.exit_code == 0 and not result.stdout.has(0x1b)
+
+    warned = run_command("", input: blanket_case(`\u001b[2J`, 500_000, 100_000))
+    expect warned.stdout.contains("Check by hand") and not warned.stdout.has(0x1b)
   })
 }
 
