@@ -91,6 +91,30 @@ spec fn loss_above_start(policy: Policy, items: [Item]) -> Int {
   max(loss - policy.excess_of.units - policy.deductible.units, 0)
 }
 
+// If the owner bears anything, the policies that have two reached sublimits which overlap in part.
+spec fn due_a_check(case: Case, settlement: Settlement) -> [Text] {
+  case.policies
+    .filter(policy => settlement.owner_bears.units > 0 and has_overlap(policy, case.items))
+    .map(policy => Text(policy.name))
+}
+
+spec fn has_overlap(policy: Policy, items: [Item]) -> Bool {
+  any one in policy.sublimits {
+    any other in policy.sublimits {
+      is_reached(one, items)
+        and is_reached(other, items)
+        and (any name in one.covers { other.covers.has(name) })
+        and (any name in one.covers { not other.covers.has(name) })
+        and any name in other.covers { not one.covers.has(name) }
+    }
+  }
+}
+
+spec fn is_reached(sublimit: cases.Sublimit, items: [Item]) -> Bool {
+  sublimit.limit.units
+    < items.sum(item => if sublimit.covers.has(item.name) { item.loss.units } else { 0 })
+}
+
 spec fn totals_add_up(settlement: Settlement) -> Bool {
   settlement.owner_bears.units == settlement.items.sum(item => item.owner_bears.units)
     and every at, policy in settlement.policies {

@@ -14,6 +14,7 @@ pub data Settlement {
   policies: List<SettledPolicy>,
   insurers: Map<Text, Amount>,  // what each pays under all of its policies
   owner_bears: Amount,
+  check_by_hand: List<Text>,  // the policies under which the owner may be due more
 }
 
 // `payments` has an amount for each policy.
@@ -41,6 +42,8 @@ pub fn settle(case: Case) -> Settlement {
   claim if succeeds {
     every at in 0..case.policies.size { uses_its_cover(case, result, at) }
   }
+
+  claim if succeeds { result.check_by_hand == due_a_check(case, result) }
 
   // Each payment is the one that was worked out, which `order_changes_no_payment` relies on.
   claim if succeeds {
@@ -165,7 +168,14 @@ fn summarize(case: Case, ledger: Ledger) -> Settlement {
   }
 
   owner_bears = items.sum(item => item.owner_bears)
-  settlement = Settlement { items, policies, insurers: insurer_totals(policies), owner_bears }
+  settlement = Settlement {
+    items,
+    policies,
+    insurers: insurer_totals(policies),
+    owner_bears,
+    check_by_hand: [],
+  }
+
   prove every at, account in ledger.accounts { paid_in_all(settlement, at) == account.paid.sum() }
 
   settlement
