@@ -39,7 +39,11 @@ A case is JSON, like [examples/warehouse.json](examples/warehouse.json). Amounts
 | `excess_of` | Optional. Makes it an excess policy, whose cover begins at this much loss on its items |
 | `clause` | Optional, and `"none"` if it's left out. Any name for its kind of other-insurance clause |
 
-Policies with the same `excess_of` form a layer, and lower layers pay first. Where two policies in a layer cover the same item and have different clauses, the table needs a ruling on them, even if one is `"none"`. If a policy's sublimits overlap in part, the owner may get much less than the policies could pay, so check such a case by hand. [NOTES.md](NOTES.md) has the finer rules, and the choices that were made where the brief is silent.
+Policies with the same `excess_of` form a layer, and lower layers pay first. Where two policies in a layer cover the same item and have different clauses, the table needs a ruling on them, even if one is `"none"`. [NOTES.md](NOTES.md) has the finer rules, and the choices that were made where the brief is silent.
+
+A sublimit is *reached* only if it's less than the loss on its items. If two reached sublimits of a policy overlap in part, they're used by a rule of thumb, and the owner may get much less than the policies could pay. So if the owner bears anything, the report ends with a line for each such policy, and the library lists them in `check_by_hand`:
+
+    Check by hand: Blanket has sublimits that overlap in part, so the owner may be due more.
 
 ## The library
 

@@ -1,10 +1,17 @@
 // Lays out a settlement for people to read.
+import printf
 import unicode
 import ./money { Money }
 import ./settlement { Settlement }
 
 pub fn report(settlement: Settlement) -> Text {
-  [item_table(settlement), policy_table(settlement), payer_table(settlement)].join("\n")
+  var sections: List<Text> = [
+    item_table(settlement),
+    policy_table(settlement),
+    payer_table(settlement),
+  ]
+  if not settlement.check_by_hand.is_empty() { sections.push(warnings(settlement)) }
+  sections.join("\n")
 }
 
 fn item_table(settlement: Settlement) -> Text {
@@ -41,6 +48,17 @@ fn payer_table(settlement: Settlement) -> Text {
   for insurer, total in settlement.insurers { rows.push(["{insurer} pays", shown(total)]) }
   rows.push(["The owner bears", shown(settlement.owner_bears)])
   unicode.format_table(rows, [:left, :right])
+}
+
+fn warnings(settlement: Settlement) -> Text {
+  var lines = ""
+  for policy in settlement.check_by_hand {
+    name = printf.replace_control_chars(policy)
+    lines.add("Check by hand: {name} has sublimits that overlap in part, ")
+    lines.add("so the owner may be due more.\n")
+  }
+
+  lines
 }
 
 fn shown(amount: Money) -> Text { amount.text().with_commas() }

@@ -135,6 +135,7 @@ fn summarize(case: Case, ledger: Ledger) -> Settlement {
     and every at, account in ledger.accounts { account.paid.sum() <= case.policies[at].limit.units }
   claim has_every_entry(case, result) and items_add_up(result) and totals_add_up(result)
   claim limits_carry_forward(case, result) and has_no_other_insurer(case, result)
+  claim result.check_by_hand == due_a_check(case, result)
   claim every at, item in result.items { item.owner_bears.units == ledger.unpaid[at] }
   claim every at, account in ledger.accounts { shows_row(result, at, account.paid) }
   claim never panics
@@ -173,12 +174,24 @@ fn summarize(case: Case, ledger: Ledger) -> Settlement {
     policies,
     insurers: insurer_totals(policies),
     owner_bears,
-    check_by_hand: [],
+    check_by_hand: policies_to_check(case, owner_bears),
   }
 
   prove every at, account in ledger.accounts { paid_in_all(settlement, at) == account.paid.sum() }
 
   settlement
+}
+
+// Reached sublimits that overlap in part are used by a rule of thumb, which may not pay the most.
+fn policies_to_check(case: Case, owner_bears: Amount) -> List<Text> {
+  proved require can_add_up(case.items)
+  claim never panics
+
+  case.policies
+    .filter(
+      policy => owner_bears > 0 and not policy.with_reached_sublimits(case.items).sublimits_nest()
+    )
+    .map(policy => Text(policy.name))
 }
 
 fn insurer_totals(policies: [SettledPolicy]) -> Map<Text, Amount> {

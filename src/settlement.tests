@@ -2,6 +2,7 @@ import random
 import ./cases { Mistake }
 import ./model { Table }
 import ./random_cases { random_cases, scaled_up }
+import ./report
 import ./samples { case_of, in_excess_of, policy, with_deductible }
 
 test "a settlement has each item's payments, and each policy's and insurer's total" {
@@ -26,6 +27,23 @@ test "a settlement has each item's payments, and each policy's and insurer's tot
     owner_bears: 7,
     check_by_hand: [],
   }
+}
+
+test "the policies to check by hand are listed in the case's order, whatever they pay" {
+  overlapping: List<(Str, Amount)> = [("x y", 10), ("y z", 10)]
+  policies = [
+    policy("C", "x y z", 0, overlapping),
+    policy("B", "x y z", 99, [("x y", 10), ("y z", 200)]),
+    policy("A", "x y z", 99, overlapping),
+  ]
+
+  settlement = settle(case_of(:by_limits, [("x", 100), ("y", 100), ("z", 100)], policies))
+  expect settlement.check_by_hand == ["C", "A"]
+  expect report.report(settlement).lines().last_items(3) == [
+    "",
+    "Check by hand: C has sublimits that overlap in part, so the owner may be due more.",
+    "Check by hand: A has sublimits that overlap in part, so the owner may be due more.",
+  ]
 }
 
 test "a case with no items or no policies is settled" {
