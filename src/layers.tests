@@ -193,3 +193,57 @@ test "an excess policy fills a gap beneath it, if the owner would else be worse 
   lower = in_excess_of(30_000, policy("L", "building", 1000))
   expect fire([lower, umbrella("U")]) == [[1000_00, 0], [48_000_00, 5000_00]]
 }
+
+fn large_fire(policies: [Policy]) -> Grid {
+  apportion(case_of(:by_limits, [("building", 3_000_000), ("stock", 2_000_000)], policies))
+}
+
+fn on_both(name: Str, limit: Amount) -> Policy { policy(name, "building stock", limit) }
+
+fn excess_on_both(name: Str, limit: Amount, excess_of: Amount, on_stock: Amount) -> Policy {
+  in_excess_of(excess_of, policy(name, "building stock", limit, [("stock", on_stock)]))
+}
+
+test "a starting point moves to the item that its policy can't pay for" {
+  policies = [on_both("P", 1_000_000), excess_on_both("U", 5_000_000, 1_000_000, 100_000)]
+  expect large_fire(policies) == [[0, 1_000_000_00], [3_000_000_00, 100_000_00]]
+}
+
+test "a primary policy's deductible stays where it fell, though its payment moves away" {
+  policies = [
+    with_deductible(50_000, on_both("P", 1_000_000)),
+    excess_on_both("U", 5_000_000, 1_000_000, 100_000),
+  ]
+  expect large_fire(policies) == [[0, 1_000_000_00], [2_970_000_00, 100_000_00]]
+}
+
+test "policies in a layer share what they pay once their starting points have moved" {
+  policies = [
+    on_both("Primary", 1_000_000),
+    excess_on_both("Lead", 3_000_000, 1_000_000, 60_000),
+    excess_on_both("Follow", 2_000_000, 1_000_000, 40_000),
+  ]
+  expect large_fire(policies)
+    == [[0, 1_000_000_00], [1_800_000_00, 60_000_00], [1_200_000_00, 40_000_00]]
+}
+
+test "a lower layer's starting point moves to make way for a higher one's" {
+  policies = [
+    on_both("Primary", 1_000_000),
+    excess_on_both("Lower", 1_000_000, 1_000_000, 100_000),
+    excess_on_both("Upper", 5_000_000, 2_000_000, 100_000),
+  ]
+  expect large_fire(policies)
+    == [[0, 1_000_000_00], [900_000_00, 100_000_00], [2_100_000_00, 100_000_00]]
+}
+
+test "a starting point moves so that a payment beneath it can leave for another item" {
+  losses: Losses = [("building", 100_000), ("stock", 100_000), ("vans", 100_000)]
+  policies = [
+    policy("Property", "building", 100_000),
+    policy("Contents", "stock vans", 100_000),
+    in_excess_of(100_000, on_both("Umbrella", 500_000)),
+  ]
+  expect apportion(case_of(:by_limits, losses, policies))
+    == [[100_000_00, 0, 0], [0, 0, 100_000_00], [0, 100_000_00, 0]]
+}
