@@ -54,17 +54,24 @@ fn nothing(case: Case) -> Row { List.filled(case.items.size, 0.0) }
 
 fn start(terms: Policy) -> F64 { cents(terms.excess_of) + cents(terms.deductible) }
 
-// How much less has been paid for the policy's items than it would pay if there were no other.
-pub fn shortfall(case: Case, terms: Policy, paid: Table) -> F64 {
+// What the policy would pay if there were no other.
+pub fn pays_alone(case: Case, terms: Policy) -> F64 {
   covered = only(case, terms.covers, losses(case))
   within_limits = scaled_down(case, limits(case, terms), nothing(case), covered).sum()
-  alone = min(within_limits, covered.sum() - start(terms))
-  max(alone - paid.sum(row => only(case, terms.covers, row).sum()), 0.0)
+  min(within_limits, covered.sum() - start(terms))
 }
 
-// The loss on each item that lies below the policy's cover. `floors` and `paid` are for the layers
-// beneath it.
-pub fn floors_of(case: Case, terms: Policy, floors: Table, paid: Table) -> Row {
+// What these rows pay for the policy's items.
+pub fn paid_for(case: Case, terms: Policy, paid: Table) -> F64 {
+  paid.sum(row => only(case, terms.covers, row).sum())
+}
+
+pub fn shortfall(case: Case, terms: Policy, paid: Table) -> F64 {
+  max(pays_alone(case, terms) - paid_for(case, terms, paid), 0.0)
+}
+
+// On each item, where the deductibles and gaps end, and where the payments do.
+fn ends(case: Case, floors: Table, paid: Table) -> (Row, Row) {
   var gaps_end = nothing(case), payments_end = nothing(case)
   for item in 0..case.items.size {
     for payer in 0..paid.size {
@@ -82,12 +89,24 @@ pub fn floors_of(case: Case, terms: Policy, floors: Table, paid: Table) -> Row {
     }
   }
 
+  (gaps_end, payments_end)
+}
+
+// The loss on each item that lies below the policy's cover, before any of it moves. `floors` and
+// `paid` are for the layers beneath it.
+pub fn floors_of(case: Case, terms: Policy, floors: Table, paid: Table) -> Row {
+  (gaps_end, payments_end) = ends(case, floors, paid)
   loss = losses(case)
   sublimits = limits(case, terms)[..reached_sublimits(case, terms).size]
   payable = scaled_down(case, sublimits, nothing(case), loss)
   over_sublimits = List.filled_by(loss.size, at => loss[at] - payable[at])
 
   meet_start(case, terms, [gaps_end, payments_end, over_sublimits, loss])
+}
+
+// The part of that loss that can't move, since it lies on deductibles and gaps.
+pub fn lowest_floors(case: Case, terms: Policy, floors: Table, paid: Table) -> Row {
+  meet_start(case, terms, [ends(case, floors, paid).0])
 }
 
 // The floors that let this policy make up its shortfall, out of what's unpaid in proportion.

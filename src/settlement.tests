@@ -68,6 +68,11 @@ test "a case with a mistake isn't settled" {
 
 fn start_of(terms: Policy) -> Int { terms.excess_of.units + terms.deductible.units }
 
+fn loss_past_start(case: Case, terms: Policy) -> Int {
+  covered = case.items.filter(item => terms.covers.has(item.name))
+  max(covered.sum(item => item.loss.units) - start_of(terms), 0)
+}
+
 fn has_nested_sublimits(case: Case, terms: Policy) -> Bool {
   reached = model.reached_sublimits(case, terms)
   reached.all(one => reached.all(other => {
@@ -162,22 +167,57 @@ fn most_payable(terms: Policy, names: Set<Text>) -> Int {
   least
 }
 
-// The insurers can't pay more than their cover for some of the items, plus the whole loss on the
+// These policies can't pay more than their cover for some of the items, plus the whole loss on the
 // rest. By the max-flow min-cut theorem, they can pay the lowest such bound.
+fn most_from_first_cent(items: [Item], policies: [Policy]) -> Int {
+  bounds = List.filled_by(1 << items.size, choice => {
+    var chosen = Set<Text>(), rest = 0
+    for at, item in items {
+      if ((choice >> at) & 1) == 1 { _ = chosen.add(item.name) } else { rest += item.loss.units }
+    }
+
+    rest + policies.sum(terms => most_payable(terms, chosen))
+  })
+
+  bounds.min() else panic("there's always a choice")
+}
+
 test "the owner gets the most that any division among the insurers could give" (seed: u64) {
   for drawn in random_cases(seed) {
     case = from_first_cent(with_nested_sublimits(drawn))
+    expect paid_to_owner(case) == most_from_first_cent(case.items, case.policies)
+  }
+}
 
-    bounds = List.filled_by(1 << case.items.size, choice => {
-      var chosen = Set<Text>(), rest = 0
-      for at, item in case.items {
-        if ((choice >> at) & 1) == 1 { _ = chosen.add(item.name) } else { rest += item.loss.units }
-      }
+// The case with no deductibles, and with each excess policy on the first one's items.
+fn as_tower(take case: Case) -> Case {
+  scope = case.policies.first_where(terms => terms.excess_of > 0)?.covers else Set()
+  for edit terms in case.policies {
+    terms.deductible = 0
+    if terms.excess_of == 0 { continue }
 
-      rest + case.policies.sum(terms => most_payable(terms, chosen))
-    })
+    terms.covers = scope
+    for edit sublimit in terms.sublimits { sublimit.covers = sublimit.covers.intersection(scope) }
+  }
 
-    expect paid_to_owner(case) == bounds.min()
+  with_nested_sublimits(case)
+}
+
+// Each layer gives one more bound: the loss above its starting point, plus the most that the
+// layers beneath it could pay. This puts no starting point on any item.
+test "in a tower, the owner gets at least the most that the layers could pay above their starts" (
+  seed: u64,
+) {
+  for drawn in random_cases(seed) {
+    case = as_tower(drawn)
+    var most = most_from_first_cent(case.items, case.policies)
+    for terms in case.policies.filter(each => each.excess_of > 0) {
+      beneath = case.policies.filter(each => each.excess_of < terms.excess_of)
+      above = loss_past_start(case, terms)
+      most = min(most, most_from_first_cent(case.items, beneath) + above)
+    }
+
+    expect paid_to_owner(case) >= most
   }
 }
 
@@ -269,6 +309,36 @@ test "on several items and any terms, the shares and the owner's total are the m
   drawn = random_cases(seed, most_items: 3)[..30]
   in_full = drawn.count(case => check_against_model(with_nested_sublimits(scaled_up(case, seed))))
   expect in_full >= 20
+}
+
+// Its starting point may be anywhere above the deductibles and gaps beneath it, so that only its
+// total is held down.
+test "under one excess policy, the owner gets the most that leaves the deductibles alone" (
+  seed: u64,
+) {
+  for drawn in random_cases(seed, most_items: 3)[..50] {
+    var case = with_nested_sublimits(scaled_up(drawn, seed))
+    for at, edit terms in case.policies {
+      terms.excess_of = if at == 0 { 20_000 } else { 0 }
+    }
+
+    excess = case.policies[0]
+    none_paid: Table = List.filled(case.policies.size, List.filled(case.items.size, 0.0))
+    var floors: Table =
+      case.policies.map(terms => model.floors_of(case, terms, none_paid, none_paid))
+    floors[0] = model.lowest_floors(case, excess, floors, paid_up_to(case, 0))
+
+    var held_down = copy case
+    held_down.policies[0].limit = min(excess.limit, Money.units(loss_past_start(case, excess)))
+    most = model.most_payable(held_down, floors)
+    paid = paid_up_to(case, excess.excess_of)
+    expect model.total(paid) > most - rounding
+
+    // It goes further only to match what it would pay alone.
+    if model.total(paid) > most + rounding {
+      expect model.paid_for(case, excess, paid) < model.pays_alone(case, excess) + rounding
+    }
+  }
 }
 
 const warehouse: Str = embed "../examples/warehouse.json"
