@@ -49,6 +49,12 @@ spec fn is_row_above(
   }
 }
 
+// Whether the grid has an amount for each item, and pays no more than its loss.
+spec fn fits_losses(items: [Item], paid: [List<Cents>]) -> Bool {
+  (every row in paid { row.size == items.size })
+    and every at, item in items { paid_on(paid, at) <= item.loss.units }
+}
+
 spec fn is_paid_above(case: Case, floors: [List<Cents>], paid: [List<Cents>]) -> Bool {
   unpaid = unpaid_of(losses_of(case.items), paid)
   paid.size == case.policies.size

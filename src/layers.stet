@@ -18,6 +18,8 @@ import ./terms {
 // An amount for each policy and item.
 pub type Grid = List<List<Cents>>
 
+const no_limit: Cents = Int.max_value()
+
 // Settles the primary policies, and then brings in each layer of excess policies in turn.
 pub fn payments(case: Case, weights: Weights) -> Grid {
   proved require can_add_up(case.items) and are_weights_for(weights, case)
@@ -291,23 +293,31 @@ fn stack(items: [Item], floors: Grid, paid: Grid, item: Size) -> List<Payment> {
   sorted
 }
 
-// Adds to the earlier layers' payments all that can now be paid above the floors.
-fn pay_above(case: Case, weights: Weights, floors: Grid, take earlier: Grid) -> Grid {
+// Adds to the earlier payments all that can now be paid above the floors, up to `most`.
+fn pay_above(
+  case: Case,
+  weights: Weights,
+  floors: Grid,
+  take earlier: Grid,
+  most: Cents = no_limit,
+) -> Grid {
   proved require are_weights_for(weights, case)
   proved require floors.size == case.policies.size
     and every own in floors { lie_within(own, case.items) }
   proved require can_add_up(case.items)
     and earlier.size == floors.size
     and every row in earlier { row.size == case.items.size }
-  claim is_paid_above(case, floors, result) and can_stack(case.items, floors, result)
+  claim can_stack(case.items, floors, result) and fits_losses(case.items, result)
+  claim if most == no_limit { is_paid_above(case, floors, result) }
   claim never panics
 
   slices = cut_into_slices(case.items, floors)
   var ledger = sharing.open_ledger(case, slices)
   fill_from_bottom(edit ledger, slices, earlier)
-  sharing.share(edit ledger, case, weights, slices)
+  prove 0 <= ledger.unpaid.sum() <= ledger.losses.sum() == slices.sum(slice => slice.size)
+  to_leave = max(ledger.unpaid.sum() - most, 0)
+  sharing.share(edit ledger, case, weights, slices, to_leave)
 
-  prove ledger.losses.sum() == slices.sum(slice => slice.size)
   prove every account in ledger.accounts { account.paid.sum() <= ledger.losses.sum() } by {
     prove every part, amount in account.paid { amount <= ledger.losses[part] }
   }

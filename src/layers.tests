@@ -247,3 +247,15 @@ test "a starting point moves so that a payment beneath it can leave for another 
   expect apportion(case_of(:by_limits, losses, policies))
     == [[100_000_00, 0, 0], [0, 0, 100_000_00], [0, 100_000_00, 0]]
 }
+
+test "where only so much may be added, what needs no payment to move is paid first" {
+  policies = [policy("A", "x y", 100), policy("B", "x z", 999), policy("C", "x z", 999)]
+  case = case_of(:equal_shares, [("x", 100), ("y", 100), ("z", 30)], policies)
+  weights = case.items.map(item => sharing.weights_on(item, case))
+  floors: Grid = [[0, 0, 30_00], [0, 100_00, 0], [0, 100_00, 0]]
+  earlier: Grid = [[100_00, 0, 0], [0, 0, 0], [0, 0, 0]]
+  expect pay_above(case, weights, floors, earlier, 20_00)
+    == [[100_00, 0, 0], [0, 0, 10_00], [0, 0, 10_00]]
+  expect pay_above(case, weights, floors, earlier, 50_00)
+    == [[80_00, 20_00, 0], [10_00, 0, 15_00], [10_00, 0, 15_00]]
+}

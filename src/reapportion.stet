@@ -53,11 +53,16 @@ pub spec fn open_overlapping_caps(ledger: Ledger, sublimits_nest: [Bool]) -> Int
   })
 }
 
-// Moves some unpaid loss to a slice that has spare cover, and returns that slice, for the caller to
-// share again. Returns none if there's no such chain. `sublimits_nest` has an entry for each
-// policy.
-pub fn shift_shortfall(edit ledger: Ledger, slices: [Slice], sublimits_nest: [Bool]) -> Size? {
-  proved require has_parts(ledger, slices) and says_which_nest(ledger, sublimits_nest)
+// Moves up to `most` of the unpaid loss to a slice that has spare cover, and returns that slice,
+// for the caller to share again. Returns none if there's no such chain. `sublimits_nest` has an
+// entry for each policy.
+pub fn shift_shortfall(
+  edit ledger: Ledger,
+  slices: [Slice],
+  sublimits_nest: [Bool],
+  most: Cents,
+) -> Size? {
+  proved require has_parts(ledger, slices) and says_which_nest(ledger, sublimits_nest) and most > 0
   claim ledger.has_reopened_nothing(old ledger) and ledger.unpaid.sum() == (old ledger).unpaid.sum()
   claim if result is none {
     identical(ledger, old ledger) and has_no_cover_to_spare(ledger, slices)
@@ -83,7 +88,7 @@ pub fn shift_shortfall(edit ledger: Ledger, slices: [Slice], sublimits_nest: [Bo
 
   spec start = ledger
   chain = try shortest_chain(ledger, slices, sublimits_nest)
-  var amount = capacity(ledger, slices, chain)
+  var amount = min(capacity(ledger, slices, chain), most)
   for at, move in chain.moves {
     invariant ledger.has_terms_of(start) and ledger.unpaid.sum() == start.unpaid.sum()
     invariant has_made_moves(ledger, start, sublimits_nest, chain, at)

@@ -4,7 +4,7 @@ part sharing_lemmas
 import ./cases { Case, Item, Policy, Sublimit }
 import ./clauses
 import ./ledger { Account, Cap, Ledger, caps_nest }
-import ./money { Cents, split }
+import ./money { Cents, scale_to_fit, split }
 import ./reapportion {
   has_no_cover_to_spare, has_parts, has_run_out, open_overlapping_caps, says_which_nest,
 }
@@ -140,11 +140,12 @@ pub spec fn has_paid_in_turn(ledger: Ledger, earlier: Ledger, case: Case, slices
   }
 }
 
-// Pays all that can be paid of what's unpaid in the ledger.
-pub fn share(edit ledger: Ledger, case: Case, weights: Weights, slices: [Slice]) {
+// Pays all that can be paid of what's unpaid in the ledger, or stops when only `to_leave` is. What
+// needs no payment to move is paid first.
+pub fn share(edit ledger: Ledger, case: Case, weights: Weights, slices: [Slice], to_leave: Cents) {
   proved require is_ledger_for(ledger, case, slices) and are_weights_for(weights, case)
   claim has_paid_in_turn(ledger, old ledger, case, slices)
-  claim has_no_cover_to_spare(ledger, slices)
+  claim if to_leave == 0 { has_no_cover_to_spare(ledger, slices) }
   claim terminates
   claim never panics
 
@@ -152,7 +153,7 @@ pub fn share(edit ledger: Ledger, case: Case, weights: Weights, slices: [Slice])
     invariant has_paid_in_turn(ledger, old ledger, case, slices)
 
     spec before = ledger
-    pay_together(edit ledger, case, weights, slices, stage)
+    pay_together(edit ledger, case, weights, slices, stage, to_leave)
     proof turns_add_up(ledger, before, old ledger, case, slices)
   }
 
@@ -168,11 +169,14 @@ pub fn share(edit ledger: Ledger, case: Case, weights: Weights, slices: [Slice])
       and says_which_nest(ledger, sublimits_nest)
     decreases (ledger.unpaid.sum(), open_overlapping_caps(ledger, sublimits_nest))
 
+    most = left_to_pay(ledger, to_leave)
+    if most == 0 { return }
+
     spec before = ledger
-    part = reapportion.shift_shortfall(edit ledger, slices, sublimits_nest) else return
+    part = reapportion.shift_shortfall(edit ledger, slices, sublimits_nest, most) else return
     spec moved = ledger
     prove has_paid_in_turn(moved, before, case, slices)
-    pay_together(edit ledger, case, weights, slices, [part])
+    pay_together(edit ledger, case, weights, slices, [part], to_leave)
     proof turns_add_up(moved, before, old ledger, case, slices)
     proof turns_add_up(ledger, moved, old ledger, case, slices)
     proof reapportion.paying_opens_no_cap(ledger, moved, sublimits_nest)
@@ -182,6 +186,15 @@ pub fn share(edit ledger: Ledger, case: Case, weights: Weights, slices: [Slice])
       or open_overlapping_caps(ledger, sublimits_nest)
         < open_overlapping_caps(before, sublimits_nest)
   }
+}
+
+fn left_to_pay(ledger: Ledger, to_leave: Cents) -> Cents {
+  proved require ledger.losses.sum() <= Int.max_value()
+  claim result == max(ledger.unpaid.sum() - to_leave, 0)
+  claim never panics
+
+  prove 0 <= ledger.unpaid.sum() <= ledger.losses.sum()
+  max(ledger.unpaid.sum() - to_leave, 0)
 }
 
 // Slices with fewer policies are paid first, so that a wide policy's limit goes where it's needed.
@@ -218,11 +231,19 @@ fn stages(ledger: Ledger, case: Case, slices: [Slice]) -> List<List<Size>> {
 // Pays these slices as far as their policies can. A policy that's asked for too much scales its
 // shares down, and pays those under the caps that this uses up. What's left is then shared afresh,
 // and paid only when everyone can, so that those shares are rounded just once.
-fn pay_together(edit ledger: Ledger, case: Case, weights: Weights, slices: [Slice], parts: [Size]) {
+fn pay_together(
+  edit ledger: Ledger,
+  case: Case,
+  weights: Weights,
+  slices: [Slice],
+  parts: [Size],
+  to_leave: Cents,
+) {
   proved require are_weights_for(weights, case)
   proved require is_ledger_for(ledger, case, slices) and are_parts(parts, slices)
   claim ledger.has_only_added_to(old ledger) and has_paid_in_turn(ledger, old ledger, case, slices)
-  claim if (any part in parts { can_be_paid(old ledger, slices, part) }) {
+  claim if (old ledger).unpaid.sum() > to_leave
+      and (any part in parts { can_be_paid(old ledger, slices, part) }) {
     ledger.unpaid.sum() < (old ledger).unpaid.sum()
   }
 
@@ -237,7 +258,8 @@ fn pay_together(edit ledger: Ledger, case: Case, weights: Weights, slices: [Slic
 
     spec before = ledger
     prove ledger.losses.sum() == slices.sum(slice => slice.size)
-    asked = ask_for_shares(ledger, case, weights, slices, parts)
+    due = amounts_due(ledger, slices, parts, left_to_pay(ledger, to_leave))
+    asked = ask_for_shares(ledger, case, weights, slices, parts, due)
     any_short = if first_to_change_payers(ledger, case, slices, parts, asked) is some(first) {
       pay_in_step(edit ledger, asked, first)
       true
@@ -400,39 +422,55 @@ fn pay_all(edit ledger: Ledger, asked: Requests) {
   }
 }
 
-// Divides what's unpaid of these slices among their payers.
+// What's unpaid of each of these slices that some policy has room for, scaled down to `most` in
+// all.
+fn amounts_due(ledger: Ledger, slices: [Slice], parts: [Size], most: Cents) -> List<Cents> {
+  proved require has_parts(ledger, slices) and are_parts(parts, slices)
+  proved require ledger.losses.sum() <= Int.max_value()
+  claim are_due(result, ledger, slices, parts)
+  claim if most > 0 and (any part in parts { can_be_paid(ledger, slices, part) }) {
+    result.sum() > 0
+  }
+
+  claim never panics
+
+  payable: List<Cents> = parts.map(part => if able_to_pay(ledger, slices, part).is_empty() {
+    0
+  } else {
+    ledger.unpaid[part]
+  })
+
+  scale_to_fit(payable, most)
+}
+
+// Divides what's due for each of these slices among its payers.
 fn ask_for_shares(
   ledger: Ledger,
   case: Case,
   weights: Weights,
   slices: [Slice],
   parts: [Size],
+  due: [Cents],
 ) -> Requests {
-  proved require are_weights_for(weights, case)
+  proved require are_weights_for(weights, case) and are_due(due, ledger, slices, parts)
   proved require is_ledger_for(ledger, case, slices) and are_parts(parts, slices)
   claim may_ask(ledger, result, 0) and asks_in_turn(result, ledger, case, slices)
-  claim every part in parts {
-    if can_be_paid(ledger, slices, part) { asked_for(result, part, 0) > 0 }
-  }
+  claim every index, part in parts { asked_for(result, part, 0) == due[index] }
 
   claim never panics
 
   var asked: Requests = List.filled(ledger.accounts.size, [])
   for index, part in parts {
     invariant may_ask(ledger, asked, 0) and asks_in_turn(asked, ledger, case, slices)
-    invariant every done in parts[..index] {
-      if can_be_paid(ledger, slices, done) { asked_for(asked, done, 0) > 0 }
-    }
-
+    invariant every done in 0..index { asked_for(asked, parts[done], 0) == due[done] }
     invariant every later in index..parts.size { asked_for(asked, parts[later], 0) == 0 }
 
-    able = able_to_pay(ledger, slices, part)
-    if ledger.unpaid[part] == 0 or able.is_empty() { continue }
+    if due[index] == 0 { continue }
 
-    payers = clauses.first_to_pay(case, able)
+    payers = clauses.first_to_pay(case, able_to_pay(ledger, slices, part))
     own: List<Cents> = payers.map(policy => weights[slices[part].item][policy])
     prove own[0] > 0
-    add_requests(edit asked, slices.size, part, payers, split(ledger.unpaid[part], own))
+    add_requests(edit asked, slices.size, part, payers, split(due[index], own))
   }
 
   asked

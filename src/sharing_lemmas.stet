@@ -56,6 +56,13 @@ spec fn can_be_paid(ledger: Ledger, slices: [Slice], part: Int) -> Bool {
   (ledger.unpaid.get(part) else 0) > 0 and not has_run_out(ledger, slices, part)
 }
 
+// Whether each amount is no more than is unpaid of its slice, and some policy has room for it.
+spec fn are_due(due: [Cents], ledger: Ledger, slices: [Slice], parts: [Size]) -> Bool {
+  due.size == parts.size and every index, part in parts {
+    due[index] == 0 or (can_be_paid(ledger, slices, part) and due[index] <= ledger.unpaid[part])
+  }
+}
+
 spec fn asks_in_turn(asked: [List<Cents>], ledger: Ledger, case: Case, slices: [Slice]) -> Bool {
   every policy, amounts in asked {
     every part, amount in amounts {
