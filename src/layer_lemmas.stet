@@ -65,6 +65,33 @@ spec fn is_paid_above(case: Case, floors: [List<Cents>], paid: [List<Cents>]) ->
     }
 }
 
+spec fn Division.is_for(self, case: Case) -> Bool {
+  is_paid_above(case, @floors, @paid)
+    and can_stack(case.items, @floors, @paid)
+    and fits_losses(case.items, @paid)
+    and lie_within(@moved_onto, case.items)
+}
+
+spec fn Division.pays_no_less_than(self, other: Division) -> Bool {
+  @paid.size == other.paid.size and every at, row in @paid { row.sum() >= other.paid[at].sum() }
+}
+
+spec fn is_payable(paid: [List<Cents>], case: Case) -> Bool {
+  paid.size == case.policies.size and fits_losses(case.items, paid)
+}
+
+spec fn are_all_within(floors: [List<Cents>], case: Case) -> Bool {
+  floors.size == case.policies.size and every own in floors { lie_within(own, case.items) }
+}
+
+spec fn is_excess(at: Int, case: Case) -> Bool {
+  case.policies.get(at) is some(policy) and policy.excess_of > 0
+}
+
+spec fn are_excess(positions: [Size], case: Case) -> Bool {
+  every at in positions { is_excess(at, case) }
+}
+
 proof fn slices_make_up_items(
   case: Case,
   floors: [List<Cents>],

@@ -4,7 +4,7 @@
 // cover begins, and it may pay any part of the column above that. The floors cut the column into
 // slices. On an item that it doesn't cover, and until its layer is brought in, a policy's floor is
 // the top of the column.
-part layer_lemmas
+part starting_points, layer_lemmas
 
 import ./cases { Case, Item, Policy, can_add_up }
 import ./ledger { Account, Ledger, total_under }
@@ -18,6 +18,10 @@ import ./terms {
 // An amount for each policy and item.
 pub type Grid = List<List<Cents>>
 
+// Each policy's floors, and what it pays above them. `moved_onto` has the height that a starting
+// point has risen to on each item, so that no later layer pays the loss beneath that.
+data Division { floors: Grid, paid: Grid, moved_onto: List<Cents> }
+
 const no_limit: Cents = Int.max_value()
 
 // Settles the primary policies, and then brings in each layer of excess policies in turn.
@@ -27,42 +31,93 @@ pub fn payments(case: Case, weights: Weights) -> Grid {
   claim never panics
 
   losses: List<Cents> = case.items.map(item => item.loss.units)
-  var floors: Grid = List.filled(case.policies.size, losses)
-  var paid: Grid = List.filled(case.policies.size, List.filled(case.items.size, 0))
+  var now = Division {
+    floors: List.filled(case.policies.size, losses),
+    paid: List.filled(case.policies.size, List.filled(case.items.size, 0)),
+    moved_onto: List.filled(case.items.size, 0),
+  }
+
+  var deductibles: List<Cents> = List.filled(case.items.size, 0)
   layers = Set.of(case.policies.map(policy => policy.excess_of)).keys().sorted()
   prove every policy in case.policies { layers.has(policy.excess_of) }
   for done, layer in layers {
-    invariant is_paid_above(case, floors, paid) and can_stack(case.items, floors, paid)
-    invariant paid.size == case.policies.size and has_floors(case, floors, layers[..done])
+    invariant now.is_for(case) and has_floors(case, now.floors, layers[..done])
+    invariant lie_within(deductibles, case.items)
 
-    bring_in(case, layer, edit floors, paid)
-    paid = pay_above(case, weights, floors, paid)
-
-    // Primary policies have nothing beneath them to be worse off for.
-    if layer > 0 and lower_floors(case, layer, edit floors, paid) {
-      paid = pay_above(case, weights, floors, paid)
+    bring_in(case, layer, edit now.floors, now.paid, now.moved_onto)
+    now.paid = pay_above(case, weights, now.floors, now.paid)
+    if layer == 0 {
+      deductibles = highest_floors(case.items, now.floors, now.paid)
+    } else {
+      now = pay_owner_more(case, weights, layer, deductibles, now)
     }
   }
 
+  spec unpaid = unpaid_of(losses_of(case.items), now.paid)
   prove every at, policy in case.policies {
-    terms.is_sound_row(policy, case.items, paid[at], unpaid_of(losses_of(case.items), paid))
+    terms.is_sound_row(policy, case.items, now.paid[at], unpaid)
   } by {
-    floors_keep_terms(
-      policy,
-      case.items,
-      floors[at],
-      paid[at],
-      unpaid_of(losses_of(case.items), paid),
-    )
+    floors_keep_terms(policy, case.items, now.floors[at], now.paid[at], unpaid)
   }
 
-  paid
+  now.paid
+}
+
+// Has a layer of excess policies pay what its first floors kept from the owner. Starting points
+// move before any deductible is paid, but only if the owner ends up with more than if they had
+// stayed.
+fn pay_owner_more(
+  case: Case,
+  weights: Weights,
+  layer: Amount,
+  deductibles: [Cents],
+  take now: Division,
+) -> Division {
+  proved require can_add_up(case.items) and are_weights_for(weights, case)
+  proved require now.is_for(case) and lie_within(deductibles, case.items)
+  claim result.is_for(case) and has_set_floors(case, result.floors, (old now).floors)
+  claim never panics
+
+  stayed = with_shortfalls_paid(case, weights, layer, copy now)
+  var moved = move_starts(case, weights, layer, deductibles, now)
+
+  // A primary payment can move to an item whose deductible didn't count until then, and be in the
+  // way there. That can't happen if every deductible counts.
+  primaries = List
+    .filled_by(case.policies.size, at => Size(at))
+    .filter(at => case.policies[at].excess_of == 0)
+  every_deductible = highest_of(case, deductibles, moved.floors, primaries)
+  if every_deductible != deductibles {
+    moved = move_starts(case, weights, layer, every_deductible, moved)
+  }
+
+  moved = with_shortfalls_paid(case, weights, layer, moved)
+  owner_gains =
+    unpaid_losses(case.items, moved.paid).sum() < unpaid_losses(case.items, stayed.paid).sum()
+  if owner_gains { moved } else { stayed }
+}
+
+fn with_shortfalls_paid(
+  case: Case,
+  weights: Weights,
+  layer: Amount,
+  take now: Division,
+) -> Division {
+  proved require can_add_up(case.items) and are_weights_for(weights, case) and now.is_for(case)
+  claim result.is_for(case) and has_set_floors(case, result.floors, (old now).floors)
+  claim never panics
+
+  if lower_floors(case, layer, edit now.floors, now.paid) {
+    now.paid = pay_above(case, weights, now.floors, now.paid)
+  }
+
+  now
 }
 
 // Sets the floors of the policies in this layer, from what's been paid beneath it.
-fn bring_in(case: Case, layer: Amount, edit floors: Grid, paid: Grid) {
+fn bring_in(case: Case, layer: Amount, edit floors: Grid, paid: Grid, moved_onto: [Cents]) {
   proved require floors.size == case.policies.size and can_stack(case.items, floors, paid)
-  proved require can_add_up(case.items)
+  proved require can_add_up(case.items) and lie_within(moved_onto, case.items)
   claim has_set_floors(case, floors, old floors)
   claim every at, policy in case.policies {
     policy.excess_of != layer or meet_start(floors[at], policy, case.items)
@@ -71,7 +126,7 @@ fn bring_in(case: Case, layer: Amount, edit floors: Grid, paid: Grid) {
   claim never panics
 
   losses: List<Cents> = case.items.map(item => item.loss.units)
-  retained = highest_floors(case.items, floors, paid)
+  retained = higher_of(highest_floors(case.items, floors, paid), moved_onto)
   reached = tops_of_payments(case.items, floors, paid)
   for at, policy in case.policies {
     if policy.excess_of != layer { continue }

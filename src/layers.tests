@@ -259,3 +259,86 @@ test "where only so much may be added, what needs no payment to move is paid fir
   expect pay_above(case, weights, floors, earlier, 50_00)
     == [[80_00, 20_00, 0], [10_00, 0, 15_00], [10_00, 0, 15_00]]
 }
+
+test "a starting point moves only as far as there's loss for it, and so do the payments" {
+  policies = [on_both("P", 1_000_000), excess_on_both("U", 5_000_000, 2_000_000, 100_000)]
+  expect large_fire(policies) == [[100_000_00, 900_000_00], [2_900_000_00, 100_000_00]]
+}
+
+test "nothing moves where the owner wouldn't gain" {
+  policies = [on_both("P", 1_000_000), excess_on_both("U", 2_500_000, 1_000_000, 100_000)]
+  expect large_fire(policies) == [[600_000_00, 400_000_00], [2_400_000_00, 100_000_00]]
+}
+
+test "a higher layer doesn't pay the loss that a starting point has moved onto" {
+  losses: Losses = [("building", 100), ("sign", 100), ("vans", 100)]
+  policies = [
+    policy("Contents", "building vans", 100),
+    in_excess_of(50, policy("Lower", "building sign", 999, [("sign", 0)])),
+    in_excess_of(100, policy("Upper", "building sign", 999)),
+  ]
+  expect apportion(case_of(:by_limits, losses, policies))
+    == [[0, 0, 100_00], [100_00, 0, 0], [0, 50_00, 0]]
+}
+
+test "nor does it pay there if a payment beneath has moved along with the starting point" {
+  losses: Losses = [("a", 120), ("b", 130), ("c", 10)]
+  policies = [
+    with_deductible(20, policy("P", "a b c", 90, [("a b", 40)])),
+    in_excess_of(100, policy("Lower", "a b c", 230, [("a c", 0)])),
+    in_excess_of(160, policy("Upper", "a b c", 60, [("a", 50), ("b", 50)])),
+  ]
+  expect apportion(case_of(:by_limits, losses, policies))
+    == [[40_00, 0, 10_00], [0, 119_60, 0], [40_40, 0, 0]]
+}
+
+test "excess policies on separate sites each move as far as they can" {
+  losses: Losses = [("a", 300), ("b", 200), ("x", 300), ("y", 200)]
+  policies = [
+    policy("P", "a b", 100),
+    policy("Q", "x y", 100),
+    in_excess_of(200, policy("U", "a b", 999, [("b", 10)])),
+    in_excess_of(200, policy("V", "x y", 999, [("y", 20)])),
+  ]
+  expect totals(losses, policies) == [100_00, 100_00, 300_00, 300_00]
+}
+
+test "a starting point moves before its policy pays any of a deductible, if the owner gains" {
+  losses: Losses = [("building", 100), ("stock", 100)]
+  excess = in_excess_of(90, policy("U", "building stock", 999, [("stock", 5)]))
+  expect apportion(case_of(:by_limits, losses, [with_deductible(40, on_both("P", 40)), excess]))
+    == [[0, 40_00], [80_00, 5_00]]
+
+  // Here U has paid 15 of the deductible to make up a shortfall, which gets the owner more.
+  expect apportion(case_of(:by_limits, losses, [with_deductible(40, on_both("P", 10)), excess]))
+    == [[0, 10_00], [95_00, 5_00]]
+}
+
+test "a primary deductible isn't in the way on an item that its policy hasn't paid for" {
+  losses: Losses = [("building", 100), ("stock", 100)]
+  policies = [
+    on_both("P", 40),
+    with_deductible(60, on_both("Spent", 0)),
+    in_excess_of(40, policy("U", "building stock", 999, [("stock", 5)])),
+  ]
+  expect apportion(case_of(:by_limits, losses, policies)) == [[0, 40_00], [0, 0], [100_00, 5_00]]
+}
+
+// Q first pays only for z. Above Q's deductibles, x and z have 85,208.58 for it and U to pay.
+test "a primary payment that moves to where its deductible fell doesn't stop a starting point" {
+  losses: Losses = [("x", 59_821.93), ("y", 23_251.36), ("z", 43_618.09)]
+  policies = [
+    with_deductible(6443.89, in_excess_of(20_000, policy("U", "x z", 65_038.75, [
+      ("x", 25_500.49),
+    ]))),
+    with_deductible(3737.28, policy("P", "x y z", 30_694.68, [
+      ("x z", 35_832.49),
+      ("z", 10_218.65),
+    ])),
+    with_deductible(18_231.44, policy("Q", "x z", 36_808.76, [("x z", 29_217.23)])),
+    policy("R", "x y", 1367.27),
+  ]
+
+  expect apportion(case_of(:by_limits, losses, policies)).map(row => row.sum())
+    == [55_991_35, 30_694_68, 29_217_23, 1367_27]
+}

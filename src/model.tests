@@ -109,6 +109,26 @@ pub fn lowest_floors(case: Case, terms: Policy, floors: Table, paid: Table) -> R
   meet_start(case, terms, [ends(case, floors, paid).0])
 }
 
+// The floors of a policy that pays none of the deductibles of these primary ones.
+pub fn above_every_deductible(
+  case: Case,
+  terms: Policy,
+  floors: [Row],
+  primaries: [Policy],
+) -> Row {
+  List.filled_by(case.items.size, item => {
+    name = case.items[item].name
+    if not terms.covers.has(name) { return losses(case)[item] }
+
+    var highest = 0.0
+    for at, primary in primaries {
+      if primary.covers.has(name) { highest = max(highest, floors[at][item]) }
+    }
+
+    highest
+  })
+}
+
 // The floors that let this policy make up its shortfall, out of what's unpaid in proportion.
 pub fn lowered_floors(case: Case, policy: Size, floors: Row, paid: Table) -> Row {
   terms = case.policies[policy]

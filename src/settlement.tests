@@ -235,8 +235,19 @@ fn paid_up_to(take case: Case, layer: Amount) -> Table {
   List.filled_by(case.policies.size, at => items.map(item => model.cents(item.payments[at])))
 }
 
+// Whether the layer pays no more than the loss above the starting point of one of its policies.
+fn keeps_off_start(case: Case, layer: Amount, paid: Table) -> Bool {
+  in_layer =
+    List.filled_by(paid.size, at => Size(at)).filter(at => case.policies[at].excess_of == layer)
+  rows: Table = in_layer.map(at => paid[at])
+  in_layer.any(
+    at => model.paid_for(case, case.policies[at], rows)
+      < F64(loss_past_start(case, case.policies[at])) + rounding
+  )
+}
+
 // Holds each layer to the model, given what was paid beneath it. Returns whether every payment was
-// compared, as it is unless the strict shares have to give way to the owner.
+// compared, as it is unless the strict shares or a starting point have to give way to the owner.
 fn check_against_model(case: Case) -> Bool {
   var floors: Table = List.filled(case.policies.size, model.losses(case))
   var beneath: Table = List.filled(case.policies.size, List.filled(case.items.size, 0.0))
@@ -248,6 +259,7 @@ fn check_against_model(case: Case) -> Bool {
 
     paid = paid_up_to(case, layer)
     var strict = model.strict_shares(case, layer, floors, beneath)
+    unmoved = copy strict
     var most = model.most_payable(case, floors)
     short = List
       .filled_by(floors.size, at => Size(at))
@@ -268,6 +280,13 @@ fn check_against_model(case: Case) -> Bool {
 
       strict = model.strict_shares(case, layer, floors, strict)
       most = model.most_payable(case, floors)
+    }
+
+    // The model doesn't choose where a starting point moves to, so it can't go on from there.
+    if layer > 0 and model.total(paid) > most + rounding {
+      for at, row in paid { expect row.sum() > unmoved[at].sum() - rounding }
+      expect keeps_off_start(case, layer, paid)
+      return false
     }
 
     expect (model.total(paid) - most).abs() < rounding
@@ -326,18 +345,23 @@ test "under one excess policy, the owner gets the most that leaves the deductibl
     none_paid: Table = List.filled(case.policies.size, List.filled(case.items.size, 0.0))
     var floors: Table =
       case.policies.map(terms => model.floors_of(case, terms, none_paid, none_paid))
-    floors[0] = model.lowest_floors(case, excess, floors, paid_up_to(case, 0))
+    beneath = paid_up_to(case, 0)
+    first_floors = model.floors_of(case, excess, floors, beneath)
+    lowest = model.lowest_floors(case, excess, floors, beneath)
 
     var held_down = copy case
     held_down.policies[0].limit = min(excess.limit, Money.units(loss_past_start(case, excess)))
-    most = model.most_payable(held_down, floors)
     paid = paid_up_to(case, excess.excess_of)
-    expect model.total(paid) > most - rounding
+    floors[0] = model.above_every_deductible(case, excess, floors[1..], case.policies[1..])
+    expect model.total(paid) > model.most_payable(held_down, floors) - rounding
 
-    // It goes further only to match what it would pay alone.
-    if model.total(paid) > most + rounding {
-      expect model.paid_for(case, excess, paid) < model.pays_alone(case, excess) + rounding
-    }
+    floors[0] = lowest
+    most = model.most_payable(held_down, floors)
+
+    // It pays them only to make up a shortfall, and `check_against_model` says how much.
+    floors[0] = first_floors
+    strict = model.strict_shares(case, excess.excess_of, floors, beneath)
+    expect model.total(paid) < most + rounding or model.shortfall(case, excess, strict) > 0.0
   }
 }
 

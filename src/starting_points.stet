@@ -1,0 +1,272 @@
+// Moves excess policies' starting points to the items where they cost the owner least.
+//
+// A starting point is an amount of the loss on all of a policy's items together, so its floors may
+// lie anywhere that its own layer and those above it don't pay. To find the best place, the floors
+// are lowered as far as they may go, and the loss is shared further. They're then put back on what
+// that left alone.
+part of layers
+
+// Moves the starting points of this layer and those beneath it, where the owner gains by it.
+// `deductibles` has the height of the primary policies' deductibles and gaps on each item.
+//
+// They move together, until one of them has nowhere left to go. That one then stays where it is,
+// and the rest go on. If they all have the same scope, this finds the most that can be paid.
+fn move_starts(
+  case: Case,
+  weights: Weights,
+  layer: Amount,
+  deductibles: [Cents],
+  take now: Division,
+) -> Division {
+  proved require can_add_up(case.items) and are_weights_for(weights, case)
+  proved require now.is_for(case) and lie_within(deductibles, case.items)
+  claim result.is_for(case) and has_set_floors(case, result.floors, (old now).floors)
+  claim result.pays_no_less_than(old now)
+  claim terminates
+  claim never panics
+
+  var moving = List
+    .filled_by(case.policies.size, at => Size(at))
+    .filter(at => 0 < case.policies[at].excess_of <= layer)
+    .sorted_by(at => case.policies[at].excess_of)
+  loop {
+    invariant now.is_for(case) and has_set_floors(case, now.floors, (old now).floors)
+    invariant now.pays_no_less_than(old now) and are_excess(moving, case)
+    decreases moving.size
+
+    moving.retain(at => leeway(case, at, now.floors, now.paid) > 0)
+    if not moving.any(at => case.policies[at].excess_of == layer) { return now }
+
+    in_full = pay_above(case, weights, lowest_floors(case, moving, deductibles, now), copy now.paid)
+    overrun = moving.filter(at => leeway(case, at, now.floors, in_full) < 0)
+    tightest = overrun.min_by(at => leeway(case, at, now.floors, now.paid))
+      else return with_payments(case, weights, moving, deductibles, now, in_full)
+
+    // Policies on other items wait for the next round, so that they don't use up its leeway.
+    near = moving.filter(at => case.policies[at].covers.has_any(case.policies[tightest].covers))
+    most = leeway(case, tightest, now.floors, now.paid)
+    in_part =
+      pay_above(case, weights, lowest_floors(case, near, deductibles, now), copy now.paid, most)
+    now = with_payments(case, weights, near, deductibles, now, in_part)
+    moving.retain(at => at != tightest)
+  }
+}
+
+// How much more the policy's layer and those above it could pay for its items, and still leave
+// enough of their loss for its starting point.
+fn leeway(case: Case, at: Size, floors: Grid, paid: Grid) -> Int {
+  proved require can_add_up(case.items) and is_excess(at, case)
+  proved require are_all_within(floors, case) and is_payable(paid, case)
+  claim never panics
+
+  policy = case.policies[at]
+  left = in_scope(policy, case.items, left_beneath(case, policy.excess_of, floors, paid))
+  left.sum() - policy.loss_below_cover(case.items)
+}
+
+// For each item, how high this layer's floors could be. That's the loss that it and the layers
+// above don't pay. But if they pay some of a primary policy's deductible, the primary payments
+// above that deductible aren't beneath them.
+fn left_beneath(case: Case, layer: Amount, floors: Grid, paid: Grid) -> List<Cents> {
+  proved require are_all_within(floors, case) and is_payable(paid, case) and layer > 0
+  claim lie_within(result, case.items)
+  claim never panics
+
+  unpaid = unpaid_losses(case.items, paid)
+  beneath = paid_beneath(case, layer, paid)
+  var heights = List<Cents>()
+  for item in 0..case.items.size {
+    invariant lie_within(heights, case.items[..item])
+
+    left: Cents = unpaid[item] + beneath[item]
+    var highest = left
+    for at, policy in case.policies {
+      invariant highest <= left
+
+      deductible = floors[at][item]
+      if policy.excess_of > 0 or paid[at][item] == 0 or deductible == 0 { continue }
+
+      above = List.filled_by(paid.size, other => {
+        is_primary = case.policies[other].excess_of == 0
+        if is_primary and floors[other][item] >= deductible { paid[other][item] } else { 0 }
+      })
+
+      prove 0 <= above.sum() <= beneath[item]
+      if left - above.sum() < deductible { highest = min(highest, left - above.sum()) }
+    }
+
+    heights.push(highest)
+  }
+
+  heights
+}
+
+// What the layers beneath this one pay for each item.
+fn paid_beneath(case: Case, layer: Amount, paid: Grid) -> List<Cents> {
+  proved require is_payable(paid, case)
+  claim lie_within(result, case.items)
+  claim never panics
+
+  List.filled_by(case.items.size, item => {
+    amounts = List.filled_by(paid.size, at => if case.policies[at].excess_of < layer {
+      paid[at][item]
+    } else {
+      0
+    })
+
+    prove 0 <= amounts.sum() <= paid_on(paid, item)
+    Cents(amounts.sum())
+  })
+}
+
+// Sets these policies' floors on the deductibles and gaps beneath them, unless they've already paid
+// some of those. `moving` is in order of layer, so a lower policy that moves leaves no gap.
+fn lowest_floors(case: Case, moving: [Size], deductibles: [Cents], now: Division) -> Grid {
+  proved require now.is_for(case) and are_excess(moving, case)
+  proved require lie_within(deductibles, case.items)
+  claim are_all_within(result, case)
+  claim never panics
+
+  var floors = copy now.floors
+  for at in moving {
+    invariant are_all_within(floors, case)
+
+    policy = case.policies[at]
+    gaps = highest_of(case, deductibles, floors, payers_beneath(case, policy.excess_of, now.paid))
+    left = left_beneath(case, policy.excess_of, now.floors, now.paid)
+    floors[at] = List.filled_by(gaps.size, item => if policy.covers.has(case.items[item].name) {
+      min(gaps[item], max(floors[at][item], left[item]))
+    } else {
+      floors[at][item]
+    })
+  }
+
+  floors
+}
+
+// The excess policies beneath this layer that pay anything.
+fn payers_beneath(case: Case, layer: Amount, paid: Grid) -> List<Size> {
+  proved require paid.size == case.policies.size
+  claim are_excess(result, case)
+  claim never panics
+
+  List
+    .filled_by(paid.size, at => Size(at))
+    .filter(at => 0 < case.policies[at].excess_of < layer and paid[at].any(amount => amount > 0))
+}
+
+// For each item, the highest of its deductible and these policies' floors on it.
+fn highest_of(case: Case, deductibles: [Cents], floors: Grid, policies: [Size]) -> List<Cents> {
+  proved require are_all_within(floors, case) and every at in policies { at < floors.size }
+  proved require lie_within(deductibles, case.items)
+  claim lie_within(result, case.items)
+  claim never panics
+
+  var heights: List<Cents> = deductibles
+  for at in policies {
+    invariant lie_within(heights, case.items)
+
+    heights = higher_of(heights, in_scope(case.policies[at], case.items, floors[at]))
+  }
+
+  heights
+}
+
+// Puts these policies' starting points back, out of the way of the proposed payments. Where scopes
+// differ they may not fit, and then nothing changes.
+fn with_payments(
+  case: Case,
+  weights: Weights,
+  moving: [Size],
+  deductibles: [Cents],
+  now: Division,
+  proposed: Grid,
+) -> Division {
+  proved require can_add_up(case.items) and are_weights_for(weights, case)
+  proved require now.is_for(case) and are_excess(moving, case)
+  proved require lie_within(deductibles, case.items)
+  proved require is_payable(proposed, case)
+  claim result.is_for(case) and has_set_floors(case, result.floors, now.floors)
+  claim result.pays_no_less_than(now)
+  claim never panics
+
+  if not is_gain(case.items, proposed, now.paid) { return now }
+
+  lowest = lowest_floors(case, moving, deductibles, now)
+  var floors = copy now.floors, moved_onto = copy now.moved_onto
+  for at in moving {
+    invariant are_all_within(floors, case) and has_set_floors(case, floors, now.floors)
+    invariant lie_within(moved_onto, case.items)
+
+    // A starting point keeps to the deductibles and gaps beneath it, and then to where its layer's
+    // were, as far as it can. The rest goes on what's paid beneath it, and last on unpaid loss.
+    layer = case.policies[at].excess_of
+    partners = moving.filter(other => case.policies[other].excess_of == layer)
+    left = left_beneath(case, layer, now.floors, proposed)
+    levels = [
+      lower_of(left, lowest[at]),
+      lower_of(left, highest_of(case, deductibles, floors, payers_beneath(case, layer, proposed))),
+      lower_of(left, highest_of(case, deductibles, now.floors, partners)),
+      paid_beneath(case, layer, proposed),
+      copy left,
+    ]
+
+    floors[at] = floors_of(case.policies[at], case.items, levels)
+    moved_onto = higher_of(moved_onto, risen(floors[at], now.floors[at]))
+  }
+
+  paid = pay_above(case, weights, floors, proposed)
+  if is_gain(case.items, paid, now.paid) and keeps_off_starts(case, moving, paid, now) {
+    Division { floors, paid, moved_onto }
+  } else {
+    now
+  }
+}
+
+// The floors that are higher than they were, and 0 for the others.
+fn risen(floors: [Cents], before: [Cents]) -> List<Cents> {
+  proved require floors.size == before.size
+
+  List.filled_by(floors.size, at => if floors[at] > before[at] { floors[at] } else { 0 })
+}
+
+// Whether the payments leave room for each starting point that moved, and for those beneath them.
+// Partners with different sublimits may already have paid part of one, but mustn't pay more of it.
+fn keeps_off_starts(case: Case, moving: [Size], paid: Grid, before: Division) -> Bool {
+  proved require can_add_up(case.items) and are_excess(moving, case)
+  proved require is_payable(paid, case)
+  proved require before.is_for(case)
+  claim never panics
+
+  top = moving.map(at => case.policies[at].excess_of).max() else return true
+  (moving + payers_beneath(case, top, paid)).all(
+    at => leeway(case, at, before.floors, paid)
+      >= min(leeway(case, at, before.floors, before.paid), 0)
+  )
+}
+
+fn lower_of(one: [Cents], other: [Cents]) -> List<Cents> {
+  proved require one.size == other.size
+
+  List.filled_by(one.size, at => min(one[at], other[at]))
+}
+
+fn higher_of(one: [Cents], other: [Cents]) -> List<Cents> {
+  proved require one.size == other.size
+
+  List.filled_by(one.size, at => max(one[at], other[at]))
+}
+
+// Whether some policy pays more in all than it did before, and none pays less.
+fn is_gain(items: [Item], paid: Grid, before: Grid) -> Bool {
+  proved require can_add_up(items) and paid.size == before.size
+  proved require fits_losses(items, paid) and fits_losses(items, before)
+  claim if result {
+    every at, row in paid { row.sum() >= before[at].sum() }
+  }
+
+  claim never panics
+
+  gains = List.filled_by(paid.size, at => paid[at].sum() - before[at].sum())
+  gains.any(gain => gain > 0) and gains.all(gain => gain >= 0)
+}
