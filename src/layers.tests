@@ -342,3 +342,16 @@ test "a primary payment that moves to where its deductible fell doesn't stop a s
   expect apportion(case_of(:by_limits, losses, policies)).map(row => row.sum())
     == [55_991_35, 30_694_68, 29_217_23, 1367_27]
 }
+
+test "a second policy in a layer doesn't lower what the layer beneath pays" {
+  losses: Losses = [("x", 170), ("y", 90), ("z", 260)]
+  policies = [
+    with_deductible(80, policy("P", "x y z", 10)),
+    in_excess_of(50, policy("Lower", "x y z", 999, [("x z", 0)])),
+    in_excess_of(100, policy("Upper", "y z", 999)),
+    in_excess_of(100, policy("Partner", "x y z", 999)),
+  ]
+
+  paid = apportion(case_of(:equal_shares, losses, policies[..each(2..=4)]))
+  expect paid[..2].map(row => row.sum()) == [10_00, 81_34]
+}
