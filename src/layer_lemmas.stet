@@ -76,6 +76,14 @@ spec fn Division.pays_no_less_than(self, other: Division) -> Bool {
   @paid.size == other.paid.size and every at, row in @paid { row.sum() >= other.paid[at].sum() }
 }
 
+// Whether no policy pays less in all than it did `before`, and those beneath the layer pay the
+// same.
+spec fn Division.adds_only_to(self, layer: Amount, case: Case, before: Division) -> Bool {
+  @pays_no_less_than(before) and @paid.size == case.policies.size and every at, row in @paid {
+    case.policies[at].excess_of >= layer or row.sum() == before.paid[at].sum()
+  }
+}
+
 spec fn is_payable(paid: [List<Cents>], case: Case) -> Bool {
   paid.size == case.policies.size and fits_losses(case.items, paid)
 }

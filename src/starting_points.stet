@@ -21,7 +21,7 @@ fn move_starts(
   proved require can_add_up(case.items) and are_weights_for(weights, case)
   proved require now.is_for(case) and lie_within(deductibles, case.items)
   claim result.is_for(case) and has_set_floors(case, result.floors, (old now).floors)
-  claim result.pays_no_less_than(old now)
+  claim result.adds_only_to(layer, case, old now)
   claim terminates
   claim never panics
 
@@ -31,7 +31,7 @@ fn move_starts(
     .sorted_by(at => case.policies[at].excess_of)
   loop {
     invariant now.is_for(case) and has_set_floors(case, now.floors, (old now).floors)
-    invariant now.pays_no_less_than(old now) and are_excess(moving, case)
+    invariant now.adds_only_to(layer, case, old now) and are_excess(moving, case)
     decreases moving.size
 
     moving.retain(at => leeway(case, at, now.floors, now.paid) > 0)
