@@ -72,16 +72,19 @@ spec fn Division.is_for(self, case: Case) -> Bool {
     and lie_within(@moved_onto, case.items)
 }
 
-spec fn Division.pays_no_less_than(self, other: Division) -> Bool {
-  @paid.size == other.paid.size and every at, row in @paid { row.sum() >= other.paid[at].sum() }
+// Whether no policy pays less in all than `before`, and those beneath the layer pay the same.
+spec fn adds_only_to(
+  layer: Amount,
+  case: Case,
+  paid: [List<Cents>],
+  before: [List<Cents>],
+) -> Bool {
+  paid.size == case.policies.size == before.size
+    and every at, policy in case.policies { may_become(layer, policy, before[at], paid[at]) }
 }
 
-// Whether no policy pays less in all than it did `before`, and those beneath the layer pay the
-// same.
-spec fn Division.adds_only_to(self, layer: Amount, case: Case, before: Division) -> Bool {
-  @pays_no_less_than(before) and @paid.size == case.policies.size and every at, row in @paid {
-    case.policies[at].excess_of >= layer or row.sum() == before.paid[at].sum()
-  }
+spec fn may_become(layer: Amount, policy: Policy, before: [Cents], row: [Cents]) -> Bool {
+  if policy.excess_of < layer { row.sum() == before.sum() } else { row.sum() >= before.sum() }
 }
 
 spec fn is_payable(paid: [List<Cents>], case: Case) -> Bool {

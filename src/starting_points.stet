@@ -21,7 +21,7 @@ fn move_starts(
   proved require can_add_up(case.items) and are_weights_for(weights, case)
   proved require now.is_for(case) and lie_within(deductibles, case.items)
   claim result.is_for(case) and has_set_floors(case, result.floors, (old now).floors)
-  claim result.adds_only_to(layer, case, old now)
+  claim adds_only_to(layer, case, result.paid, (old now).paid)
   claim terminates
   claim never panics
 
@@ -31,7 +31,7 @@ fn move_starts(
     .sorted_by(at => case.policies[at].excess_of)
   loop {
     invariant now.is_for(case) and has_set_floors(case, now.floors, (old now).floors)
-    invariant now.adds_only_to(layer, case, old now) and are_excess(moving, case)
+    invariant adds_only_to(layer, case, now.paid, (old now).paid) and are_excess(moving, case)
     decreases moving.size
 
     moving.retain(at => leeway(case, at, now.floors, now.paid) > 0)
@@ -40,14 +40,14 @@ fn move_starts(
     in_full = pay_above(case, weights, lowest_floors(case, moving, deductibles, now), copy now.paid)
     overrun = moving.filter(at => leeway(case, at, now.floors, in_full) < 0)
     tightest = overrun.min_by(at => leeway(case, at, now.floors, now.paid))
-      else return with_payments(case, weights, moving, deductibles, now, in_full)
+      else return with_payments(case, weights, layer, moving, deductibles, now, in_full)
 
     // Policies on other items wait for the next round, so that they don't use up its leeway.
     near = moving.filter(at => case.policies[at].covers.has_any(case.policies[tightest].covers))
     most = leeway(case, tightest, now.floors, now.paid)
     in_part =
       pay_above(case, weights, lowest_floors(case, near, deductibles, now), copy now.paid, most)
-    now = with_payments(case, weights, near, deductibles, now, in_part)
+    now = with_payments(case, weights, layer, near, deductibles, now, in_part)
     moving.retain(at => at != tightest)
   }
 }
@@ -177,6 +177,7 @@ fn highest_of(case: Case, deductibles: [Cents], floors: Grid, policies: [Size]) 
 fn with_payments(
   case: Case,
   weights: Weights,
+  layer: Amount,
   moving: [Size],
   deductibles: [Cents],
   now: Division,
@@ -187,10 +188,10 @@ fn with_payments(
   proved require lie_within(deductibles, case.items)
   proved require is_payable(proposed, case)
   claim result.is_for(case) and has_set_floors(case, result.floors, now.floors)
-  claim result.pays_no_less_than(now)
+  claim adds_only_to(layer, case, result.paid, now.paid)
   claim never panics
 
-  if not is_gain(case.items, proposed, now.paid) { return now }
+  if not is_gain(case, layer, proposed, now.paid) { return now }
 
   lowest = lowest_floors(case, moving, deductibles, now)
   var floors = copy now.floors, moved_onto = copy now.moved_onto
@@ -200,14 +201,14 @@ fn with_payments(
 
     // A starting point keeps to the deductibles and gaps beneath it, and then to where its layer's
     // were, as far as it can. The rest goes on what's paid beneath it, and last on unpaid loss.
-    layer = case.policies[at].excess_of
-    partners = moving.filter(other => case.policies[other].excess_of == layer)
-    left = left_beneath(case, layer, now.floors, proposed)
+    start = case.policies[at].excess_of
+    partners = moving.filter(other => case.policies[other].excess_of == start)
+    left = left_beneath(case, start, now.floors, proposed)
     levels = [
       lower_of(left, lowest[at]),
-      lower_of(left, highest_of(case, deductibles, floors, payers_beneath(case, layer, proposed))),
+      lower_of(left, highest_of(case, deductibles, floors, payers_beneath(case, start, proposed))),
       lower_of(left, highest_of(case, deductibles, now.floors, partners)),
-      paid_beneath(case, layer, proposed),
+      paid_beneath(case, start, proposed),
       copy left,
     ]
 
@@ -216,7 +217,7 @@ fn with_payments(
   }
 
   paid = pay_above(case, weights, floors, proposed)
-  if is_gain(case.items, paid, now.paid) and keeps_off_starts(case, moving, paid, now) {
+  if is_gain(case, layer, paid, now.paid) and keeps_off_starts(case, moving, paid, now) {
     Division { floors, paid, moved_onto }
   } else {
     now
@@ -257,16 +258,33 @@ fn higher_of(one: [Cents], other: [Cents]) -> List<Cents> {
   List.filled_by(one.size, at => max(one[at], other[at]))
 }
 
-// Whether some policy pays more in all than it did before, and none pays less.
-fn is_gain(items: [Item], paid: Grid, before: Grid) -> Bool {
-  proved require can_add_up(items) and paid.size == before.size
-  proved require fits_losses(items, paid) and fits_losses(items, before)
-  claim if result {
-    every at, row in paid { row.sum() >= before[at].sum() }
-  }
-
+// Whether this layer pays more in all than it did before, and none of its policies pays less. Those
+// beneath it have to pay the same, or their totals would depend on which policies are above them.
+fn is_gain(case: Case, layer: Amount, paid: Grid, before: Grid) -> Bool {
+  proved require can_add_up(case.items) and is_payable(paid, case) and is_payable(before, case)
+  claim if result { adds_only_to(layer, case, paid, before) }
   claim never panics
 
-  gains = List.filled_by(paid.size, at => paid[at].sum() - before[at].sum())
-  gains.any(gain => gain > 0) and gains.all(gain => gain >= 0)
+  var any_gain = false
+  for at, policy in case.policies {
+    invariant every done in 0..at {
+      may_become(layer, case.policies[done], before[done], paid[done])
+    }
+
+    gain = total_of(paid, at, case.items) - total_of(before, at, case.items)
+    if gain < 0 or (gain > 0 and policy.excess_of < layer) { return false }
+    if gain > 0 { any_gain = true }
+  }
+
+  any_gain
+}
+
+fn total_of(paid: Grid, at: Size, items: [Item]) -> Cents {
+  proved require can_add_up(items) and fits_losses(items, paid) and at < paid.size
+  claim result == paid[at].sum()
+  claim never panics
+
+  prove every item, amount in paid[at] { amount <= paid_on(paid, item) <= items[item].loss.units }
+  prove 0 <= paid[at].sum() <= losses_of(items).sum()
+  paid[at].sum()
 }
