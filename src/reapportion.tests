@@ -77,6 +77,18 @@ test "a sublimit that isn't reached doesn't set its item apart when a payment mo
     == [[35_00, 35_00, 80_00], [65_00, 65_00, 0], [0, 0, 20_00]]
 }
 
+test "a sublimit on each item changes no payment, if none of them is reached" {
+  losses: Losses = [("x", 100), ("y", 100), ("z", 100)]
+  policies = [
+    policy("A", "x y z", 150, [("x", 100), ("y", 200), ("z", 300)]),
+    policy("B", "x y", 999),
+    policy("C", "z", 20),
+  ]
+
+  expect apportion(case_of(:equal_shares, losses, policies))
+    == [[35_00, 35_00, 80_00], [65_00, 65_00, 0], [0, 0, 20_00]]
+}
+
 // This shows question 10.
 test "the items' names decide which of two policies makes up a shortfall" {
   (other, by_others) = each(("annex", [58_33, 71_67]), ("yard", [71_66, 58_34]))
