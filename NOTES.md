@@ -14,7 +14,7 @@ SPEC.md is a brief, so these were decided without the owner. Each one changes wh
 9. **How should sublimits that overlap in part be used, such as one on a site and one on all stock?** By a rule of thumb, under "Other rules". It keeps every limit, but **it can leave the owner well short, and the report doesn't say so.** Say x, y and z each lose 100, and a policy has sublimits of 100 on x and y, and on y and z. Alone it pays 200. Add a policy with a limit of 1 on x and z, and the two together pay only 101. Give it a deductible of 100 instead, and it pays 166.67 where 200 was possible. One alternative is to find the most that can be paid by linear programming, which needs a new rule for how insurers share it. Another is to refuse such cases, or to flag them for the adjuster.
 10. **Who makes up the owner's shortfall, if two policies on different items could?** The one whose item comes first by name, as far as it can. So renaming an item can move whole amounts between insurers, and not just odd cents. The alternative is that they share it.
 11. **Do policies in a circle of rulings go on sharing after one of them runs out?** No. They share until then, and the rulings among the rest apply to what's left. The alternative is that the circle stays canceled for the whole loss.
-12. **Should a schedule's sublimits that aren't reached still set its items apart?** A schedule is a policy that gives each of its items a sublimit of its own. The ticket asks both that such sublimits change no payment, and that the schedule in test/large.py keep its payments, and it can't have both. Taking them out of that schedule moves up to 38,141.41 on each of 31 of its 2,000 items, though no policy's total changes. The schedule's payments were kept: its items are settled one by one, so their names decide which of them a payment moves from or to. The alternative is to settle like items in proportion there too, by dropping `scheduled` from `Kind` in src/apportion.stet.
+12. **Should a schedule's sublimits that aren't reached still set its items apart?** A schedule is a policy that gives each of its items a sublimit of its own, and has at least one that's reached. The ticket asks both that such sublimits change no payment, and that the schedule in test/large.py keep its payments, and it can't have both. Taking them out of that schedule moves up to 38,141.41 on each of 31 of its 2,000 items, though no policy's total changes. The schedule's payments were kept: its items are settled one by one, so their names decide which of them a payment moves from or to. The alternative is to settle like items in proportion there too, by dropping `scheduled` from `Kind` in src/apportion.stet.
 
 ## Rules that must always hold
 1. For each item, the insurers' payments and the owner's portion add up to its loss, to the cent, and none is negative.

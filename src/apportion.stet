@@ -143,7 +143,7 @@ fn group_like_items(case: Case, entered: Case) -> List<Group> {
   claim never panics
 
   scopes = scopes_of(case.policies)
-  schedules = entered.policies.filter(policy => policy.is_schedule())
+  schedules = entered.policies.filter(policy => policy.is_schedule(case.items))
   kinds = case.items.map(item => Kind {
     scopes: scopes.map(scope => scope.has(item.name)),
     weights: weights_on(item, entered),
