@@ -7,7 +7,7 @@ import ./money { Cents, Money, split }
 import ./sharing { Weight, weights_on }
 import ./terms {
   add_up_to, amount_at, are_parts_of, gathered, have_same_cover, is_sound, losses_of, paid_on,
-  unpaid_of,
+  total_of_listed, unpaid_of,
 }
 
 // Items of one kind are settled as one. That's `merged`, which has the first one's name and the
@@ -118,6 +118,12 @@ fn pay_in_groups(case: Case) -> Grid {
   reached = Case {
     ..case,
     policies: case.policies.map(policy => policy.with_reached_sublimits(case.items)),
+  }
+
+  prove every at, policy in case.policies {
+    terms.lacks_only_unreached(reached.policies[at], policy, case.items)
+  } by {
+    terms.reached_sublimits_are_kept(policy, case.items)
   }
 
   groups = group_like_items(reached, case)

@@ -42,23 +42,6 @@ spec fn homes_in(groups: [Group], item_count: Int) -> [Int] {
   range_list(0, item_count).map(item => groups.find_where(group => group.items.has(item)) else -1)
 }
 
-// A total over some positions, each listed once, is the total over all that are listed.
-proof fn total_of_listed(listed: [Size], amounts: [Int]) {
-  require listed.all_distinct(at => at) and every at in listed { at < amounts.size }
-  claim listed.sum(at => amount_at(amounts, at))
-    == range_list(0, amounts.size).sum(at => if listed.has(at) { amounts[at] } else { 0 })
-
-  last = listed.last() else return
-  rest = listed[..listed.size - 1]
-  total_of_listed(rest, amounts)
-  sum_differs_at(
-    range_list(0, amounts.size),
-    last,
-    at => if listed.has(at) { amount_at(amounts, at) } else { 0 },
-    at => if rest.has(at) { amount_at(amounts, at) } else { 0 },
-  )
-}
-
 proof fn spread_adds_up(by_item: [Int], by_group: [Int], groups: [Group]) {
   require divide_up(members(groups), by_item.size) and by_group.size == groups.size
   require is_spread(by_item, by_group, groups, groups.size)

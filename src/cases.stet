@@ -68,14 +68,32 @@ pub fn Policy.is_schedule(self, items: [Item]) -> Bool {
 // The policy without the sublimits that the loss doesn't reach.
 pub fn Policy.with_reached_sublimits(self, items: [Item]) -> Policy {
   proved require can_add_up(items)
+  claim identical(result, Policy { ..self, sublimits: result.sublimits })
+  claim are_reached_among(result.sublimits, @sublimits, items)
   claim never panics
 
-  Policy {
-    ..self,
-    sublimits: @sublimits.filter(
-      sublimit => sublimit.limit.units < loss_on(sublimit.covers, items)
-    ),
+  var reached = List<Sublimit>()
+  for at, sublimit in @sublimits {
+    invariant are_reached_among(reached, @sublimits[..at], items)
+
+    if sublimit.limit.units < loss_on(sublimit.covers, items) { reached.push(sublimit) }
   }
+
+  Policy { ..self, sublimits: reached }
+}
+
+pub spec fn are_reached_among(reached: [Sublimit], sublimits: [Sublimit], items: [Item]) -> Bool {
+  (every sublimit in reached {
+    is_reached(sublimit, items) and any each in sublimits { identical(each, sublimit) }
+  })
+    and every sublimit in sublimits {
+      not is_reached(sublimit, items) or any each in reached { identical(each, sublimit) }
+    }
+}
+
+pub spec fn is_reached(sublimit: Sublimit, items: [Item]) -> Bool {
+  sublimit.limit.units
+    < items.sum(item => if sublimit.covers.has(item.name) { item.loss.units } else { 0 })
 }
 
 // Whether any two sublimits that have an item in common are one inside the other.

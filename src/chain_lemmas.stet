@@ -339,8 +339,20 @@ proof fn alike_moves_were_tried(
   prove every attempt in tried {
     if lists_spent_caps(attempt.1, account, to) { attempt.1 == in_the_way }
   } by {
-    same_members_sorted(attempt.1, in_the_way, (one, other) => one < other)
+    one_list_of_spent_caps(attempt.1, in_the_way, account, to)
   }
+}
+
+proof fn one_list_of_spent_caps(first: [Size], second: [Size], account: Account, part: Int) {
+  require lists_spent_caps(first, account, part) and lists_spent_caps(second, account, part)
+  claim identical(first, second)
+
+  prove every at in first { account.caps[at].is_on(part) and account.left[at] == 0 }
+  prove every at in second { account.caps[at].is_on(part) and account.left[at] == 0 }
+  prove every at in first { second.has(at) }
+  prove every at in second { first.has(at) }
+
+  same_members_sorted(first, second, (one, other) => one < other)
 }
 
 proof fn traced_moves_make_chain(

@@ -92,9 +92,9 @@ spec fn loss_above_start(policy: Policy, items: [Item]) -> Int {
 }
 
 // If the owner bears anything, the policies that have two reached sublimits which overlap in part.
-spec fn due_a_check(case: Case, settlement: Settlement) -> [Text] {
-  case.policies
-    .filter(policy => settlement.owner_bears.units > 0 and has_overlap(policy, case.items))
+spec fn due_a_check(policies: [Policy], items: [Item], owner_bears: Amount) -> [Text] {
+  policies
+    .filter(policy => owner_bears.units > 0 and has_overlap(policy, items))
     .map(policy => Text(policy.name))
 }
 
@@ -103,16 +103,15 @@ spec fn has_overlap(policy: Policy, items: [Item]) -> Bool {
     any other in policy.sublimits {
       is_reached(one, items)
         and is_reached(other, items)
-        and (any name in one.covers { other.covers.has(name) })
-        and (any name in one.covers { not other.covers.has(name) })
-        and any name in other.covers { not one.covers.has(name) }
+        and overlap_in_part(one.covers, other.covers)
     }
   }
 }
 
-spec fn is_reached(sublimit: cases.Sublimit, items: [Item]) -> Bool {
-  sublimit.limit.units
-    < items.sum(item => if sublimit.covers.has(item.name) { item.loss.units } else { 0 })
+spec fn overlap_in_part(one: Set<Text>, other: Set<Text>) -> Bool {
+  (any name in one { other.has(name) })
+    and (any name in one { not other.has(name) })
+    and any name in other { not one.has(name) }
 }
 
 spec fn totals_add_up(settlement: Settlement) -> Bool {

@@ -87,6 +87,11 @@ spec fn may_become(layer: Amount, policy: Policy, before: [Cents], row: [Cents])
   if policy.excess_of < layer { row.sum() == before.sum() } else { row.sum() >= before.sum() }
 }
 
+// What each policy pays for one item.
+spec fn column(paid: [List<Cents>], item: Int) -> [Int] { paid.map(row => amount_at(row, item)) }
+
+spec fn are_primary(case: Case) -> [Bool] { case.policies.map(policy => policy.excess_of == 0) }
+
 spec fn is_payable(paid: [List<Cents>], case: Case) -> Bool {
   paid.size == case.policies.size and fits_losses(case.items, paid)
 }
@@ -113,12 +118,13 @@ proof fn slices_make_up_items(
   require floors.size == case.policies.size and paid.size == case.policies.size
   require are_slices_of(slices, case.items, floors, case.items.size)
     and is_ledger_for(ledger, case, slices)
-  require keeps_to_slices(ledger, slices) and has_no_cover_to_spare(ledger, slices)
+  require keeps_to_slices(ledger, slices)
   require every at, row in paid {
     row.size == case.items.size and add_up_to(ledger.accounts[at].paid, row, homes_of(slices))
   }
 
-  claim is_paid_above(case, floors, paid)
+  claim fits_losses(case.items, paid)
+  claim if has_no_cover_to_spare(ledger, slices) { is_paid_above(case, floors, paid) }
 
   spec homes = homes_of(slices)
   spec by_slice = ledger.accounts.map(account => account.paid)
@@ -131,6 +137,10 @@ proof fn slices_make_up_items(
   } by {
     terms.unpaid_carries_over(ledger.losses, by_slice, paid, homes, at)
   }
+
+  prove every amount in unpaid { amount >= 0 }
+  prove every at, item in case.items { unpaid[at] == item.loss.units - paid_on(paid, at) }
+  if not has_no_cover_to_spare(ledger, slices) { return }
 
   prove every at, policy in case.policies {
     is_row_above(policy, case.items, floors[at], paid[at], unpaid)

@@ -83,18 +83,38 @@ fn pay_owner_more(
 
   // A primary payment can move to an item whose deductible didn't count until then, and be in the
   // way there. That can't happen if every deductible counts.
-  primaries = List
-    .filled_by(case.policies.size, at => Size(at))
-    .filter(at => case.policies[at].excess_of == 0)
-  every_deductible = highest_of(case, deductibles, moved.floors, primaries)
+  every_deductible = highest_of(case, deductibles, moved.floors, in_layers(case, 0, 0))
   if every_deductible != deductibles {
     moved = move_starts(case, weights, layer, every_deductible, moved)
   }
 
   moved = with_shortfalls_paid(case, weights, layer, moved)
-  owner_gains =
-    unpaid_losses(case.items, moved.paid).sum() < unpaid_losses(case.items, stayed.paid).sum()
-  if owner_gains { moved } else { stayed }
+  if owner_bears(case, moved.paid) < owner_bears(case, stayed.paid) { moved } else { stayed }
+}
+
+// The policies whose `excess_of` is from `lowest` to `highest`.
+fn in_layers(case: Case, lowest: Amount, highest: Amount) -> List<Size> {
+  claim every at in result {
+    at < case.policies.size and lowest <= case.policies[at].excess_of <= highest
+  }
+
+  claim never panics
+
+  var found = List<Size>()
+  for at, policy in case.policies {
+    if lowest <= policy.excess_of <= highest { found.push(at) }
+  }
+
+  found
+}
+
+fn owner_bears(case: Case, paid: Grid) -> Cents {
+  proved require can_add_up(case.items) and is_payable(paid, case)
+  claim never panics
+
+  unpaid = unpaid_losses(case.items, paid)
+  prove 0 <= unpaid.sum() <= losses_of(case.items).sum()
+  unpaid.sum()
 }
 
 fn with_shortfalls_paid(
@@ -211,11 +231,13 @@ fn unpaid_losses(items: [Item], paid: Grid) -> List<Cents> {
   proved require (every row in paid { row.size == items.size })
     and every amount in unpaid_of(losses_of(items), paid) { amount >= 0 }
   claim lie_within(result, items)
+  claim every at, item in items { result[at] == item.loss.units - paid_on(paid, at) }
   claim never panics
 
   var unpaid = List<Cents>()
   for at, item in items {
     invariant lie_within(unpaid, items[..at])
+    invariant every done in 0..at { unpaid[done] == items[done].loss.units - paid_on(paid, done) }
 
     prove unpaid_of(losses_of(items), paid)[at] >= 0
     prove 0 <= paid.sum(row => row[at]) == paid_on(paid, at)
@@ -369,9 +391,8 @@ fn pay_above(
   slices = cut_into_slices(case.items, floors)
   var ledger = sharing.open_ledger(case, slices)
   fill_from_bottom(edit ledger, slices, earlier)
-  prove 0 <= ledger.unpaid.sum() <= ledger.losses.sum() == slices.sum(slice => slice.size)
-  to_leave = max(ledger.unpaid.sum() - most, 0)
-  sharing.share(edit ledger, case, weights, slices, to_leave)
+  prove ledger.losses.sum() == slices.sum(slice => slice.size)
+  sharing.share(edit ledger, case, weights, slices, sharing.unpaid_beyond(ledger, most))
 
   prove every account in ledger.accounts { account.paid.sum() <= ledger.losses.sum() } by {
     prove every part, amount in account.paid { amount <= ledger.losses[part] }

@@ -1,6 +1,7 @@
 // Records who pays what of a loss that's divided into parts. Whatever its caller asks for, a ledger
 // never pays a part twice, and never lets a policy exceed one of its caps.
 import ./money { Cents, scale_to_fit }
+import ./terms { amount_at, total_of_listed }
 
 // The most that a policy pays for some of the parts together: its limit, or a sublimit.
 pub data Cap { covers: List<Bool>, most: Cents }
@@ -221,13 +222,41 @@ pub fn Account.affordable(self, asked: [Cents]) -> List<Cents> {
     invariant if @is_open_to(asked) and asked.sum() > 0 { amounts.sum() > 0 }
     invariant if @can_pay(asked) { amounts == asked }
     invariant if @is_open_to(asked) and amounts != asked { @runs_out_with(amounts) }
+    invariant every done in 0..at { total_under(@caps[done].covers, amounts) <= @left[done] }
 
-    if @index.parts_under[at].sum(part => amounts[part]) > @left[at] {
-      amounts = scale_under(cap.covers, amounts, @left[at])
+    prove amounts.sum() <= asked.sum()
+    if @total_under_cap(at, amounts) <= @left[at] { continue }
+
+    spec before = amounts
+    prove if @is_open_to(asked) and @left[at] == 0 {
+      every part, amount in amounts { amount == 0 or not cap.covers[part] }
+    }
+
+    prove if @is_open_to(asked) { @left[at] > 0 }
+    amounts = scale_under(cap.covers, amounts, @left[at])
+    prove @left[at] == total_under(cap.covers, amounts) <= amounts.sum()
+    prove every each in @caps {
+      total_under(each.covers, amounts) <= total_under(each.covers, before)
     }
   }
 
   amounts
+}
+
+fn Account.total_under_cap(self, at: Size, amounts: [Cents]) -> Cents {
+  proved require at < @caps.size and amounts.size == @paid.size and amounts.sum() <= Int.max_value()
+  claim result == total_under(@caps[at].covers, amounts)
+  claim never panics
+
+  parts = @index.parts_under[at]
+  prove lists_marked(parts, @caps[at].covers)
+  prove parts.all_distinct(part => part) and every part in parts { part < amounts.size }
+  under: List<Cents> = parts.map(part => amounts[part])
+  proof total_of_listed(parts, amounts)
+  prove under.sum() == parts.sum(part => amount_at(amounts, part))
+  prove 0 <= under.sum() <= amounts.sum()
+  prove every part in 0..amounts.size { parts.has(part) == (@caps[at].covers.get(part) == true) }
+  under.sum()
 }
 
 // What the policy can afford of `asked`, on just the parts that it then has no room left for.

@@ -76,6 +76,8 @@ pub fn shift_shortfall(
     }
   }
 
+  claim if result is some(spare) { spare < slices.size }
+
   // A chain can get in its own way, but only by using up a cap that won't be reopened.
   claim if result is some(spare) {
     (spare < slices.size and ledger.unpaid[spare] > 0 and not has_run_out(ledger, slices, spare))

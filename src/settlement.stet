@@ -2,7 +2,7 @@
 part guarantees, ledger_lemmas
 
 import ./apportion { agree_by_name, apportion, order_is_ignored }
-import ./cases { Case, Item, Policy, can_add_up }
+import ./cases { Case, Item, Policy, can_add_up, is_reached }
 import ./ledger { Account, Cap, Ledger, total_under }
 import ./money { Amount, Cents, Money }
 import ./sharing { is_limit_cap, is_sublimit_cap, limit_caps }
@@ -43,7 +43,9 @@ pub fn settle(case: Case) -> Settlement {
     every at in 0..case.policies.size { uses_its_cover(case, result, at) }
   }
 
-  claim if succeeds { result.check_by_hand == due_a_check(case, result) }
+  claim if succeeds {
+    result.check_by_hand == due_a_check(case.policies, case.items, result.owner_bears)
+  }
 
   // Each payment is the one that was worked out, which `order_changes_no_payment` relies on.
   claim if succeeds {
@@ -135,7 +137,7 @@ fn summarize(case: Case, ledger: Ledger) -> Settlement {
     and every at, account in ledger.accounts { account.paid.sum() <= case.policies[at].limit.units }
   claim has_every_entry(case, result) and items_add_up(result) and totals_add_up(result)
   claim limits_carry_forward(case, result) and has_no_other_insurer(case, result)
-  claim result.check_by_hand == due_a_check(case, result)
+  claim result.check_by_hand == due_a_check(case.policies, case.items, result.owner_bears)
   claim every at, item in result.items { item.owner_bears.units == ledger.unpaid[at] }
   claim every at, account in ledger.accounts { shows_row(result, at, account.paid) }
   claim never panics
@@ -185,13 +187,20 @@ fn summarize(case: Case, ledger: Ledger) -> Settlement {
 // Reached sublimits that overlap in part are used by a rule of thumb, which may not pay the most.
 fn policies_to_check(case: Case, owner_bears: Amount) -> List<Text> {
   proved require can_add_up(case.items)
+  claim result == due_a_check(case.policies, case.items, owner_bears)
   claim never panics
 
-  case.policies
-    .filter(
-      policy => owner_bears > 0 and not policy.with_reached_sublimits(case.items).sublimits_nest()
-    )
-    .map(policy => Text(policy.name))
+  var names = List<Text>()
+  for at, policy in case.policies {
+    invariant names == due_a_check(case.policies[..at], case.items, owner_bears)
+
+    proof overlap_is_found(policy, case.items)
+    if owner_bears > 0 and not policy.with_reached_sublimits(case.items).sublimits_nest() {
+      names.push(policy.name)
+    }
+  }
+
+  names
 }
 
 fn insurer_totals(policies: [SettledPolicy]) -> Map<Text, Amount> {

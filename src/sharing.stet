@@ -8,6 +8,7 @@ import ./money { Cents, scale_to_fit, split }
 import ./reapportion {
   has_no_cover_to_spare, has_parts, has_run_out, open_overlapping_caps, says_which_nest,
 }
+import ./terms
 
 // A stretch of one item's loss that the same policies may pay.
 pub data Slice { item: Size, size: Cents, policies: List<Size> }
@@ -169,7 +170,7 @@ pub fn share(edit ledger: Ledger, case: Case, weights: Weights, slices: [Slice],
       and says_which_nest(ledger, sublimits_nest)
     decreases (ledger.unpaid.sum(), open_overlapping_caps(ledger, sublimits_nest))
 
-    most = left_to_pay(ledger, to_leave)
+    most = unpaid_beyond(ledger, to_leave)
     if most == 0 { return }
 
     spec before = ledger
@@ -188,13 +189,15 @@ pub fn share(edit ledger: Ledger, case: Case, weights: Weights, slices: [Slice],
   }
 }
 
-fn left_to_pay(ledger: Ledger, to_leave: Cents) -> Cents {
+// How much more than this amount is unpaid.
+pub fn unpaid_beyond(ledger: Ledger, amount: Cents) -> Cents {
   proved require ledger.losses.sum() <= Int.max_value()
-  claim result == max(ledger.unpaid.sum() - to_leave, 0)
+  claim result == max(ledger.unpaid.sum() - amount, 0)
+  claim if amount == Int.max_value() { result == 0 }
   claim never panics
 
   prove 0 <= ledger.unpaid.sum() <= ledger.losses.sum()
-  max(ledger.unpaid.sum() - to_leave, 0)
+  max(ledger.unpaid.sum() - amount, 0)
 }
 
 // Slices with fewer policies are paid first, so that a wide policy's limit goes where it's needed.
@@ -258,7 +261,7 @@ fn pay_together(
 
     spec before = ledger
     prove ledger.losses.sum() == slices.sum(slice => slice.size)
-    due = amounts_due(ledger, slices, parts, left_to_pay(ledger, to_leave))
+    due = amounts_due(ledger, slices, parts, unpaid_beyond(ledger, to_leave))
     asked = ask_for_shares(ledger, case, weights, slices, parts, due)
     any_short = if first_to_change_payers(ledger, case, slices, parts, asked) is some(first) {
       pay_in_step(edit ledger, asked, first)
@@ -268,6 +271,16 @@ fn pay_together(
     }
 
     if not any_short { pay_all(edit ledger, asked) }
+    prove if due.sum() > 0 {
+      any amount in due { amount > 0 }
+    }
+
+    prove if not any_short and due.sum() > 0 {
+      any part in parts { ledger.unpaid[part] < before.unpaid[part] }
+    }
+
+    prove ledger.unpaid.sum() <= before.unpaid.sum()
+    prove if due.sum() > 0 { ledger.unpaid.sum() < before.unpaid.sum() }
     prove has_paid_in_turn(ledger, before, case, slices)
     proof turns_add_up(ledger, before, old ledger, case, slices)
     if not any_short { return }
@@ -440,6 +453,9 @@ fn amounts_due(ledger: Ledger, slices: [Slice], parts: [Size], most: Cents) -> L
     ledger.unpaid[part]
   })
 
+  proof terms.total_of_listed(parts, ledger.unpaid)
+  prove payable.sum() <= parts.sum(part => terms.amount_at(ledger.unpaid, part))
+  prove ledger.unpaid.sum() <= ledger.losses.sum()
   scale_to_fit(payable, most)
 }
 

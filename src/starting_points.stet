@@ -25,31 +25,43 @@ fn move_starts(
   claim terminates
   claim never panics
 
-  var moving = List
-    .filled_by(case.policies.size, at => Size(at))
-    .filter(at => 0 < case.policies[at].excess_of <= layer)
-    .sorted_by(at => case.policies[at].excess_of)
-  loop {
+  var moving = in_layers(case, 0.01, layer).sorted_by(at => case.policies[at].excess_of)
+  for _ in 0..moving.size {
     invariant now.is_for(case) and has_set_floors(case, now.floors, (old now).floors)
     invariant adds_only_to(layer, case, now.paid, (old now).paid) and are_excess(moving, case)
-    decreases moving.size
 
-    moving.retain(at => leeway(case, at, now.floors, now.paid) > 0)
+    leeways = leeways_of(case, moving, now.floors, now.paid)
+    moving.retain(at => leeways[at] > 0)
     if not moving.any(at => case.policies[at].excess_of == layer) { return now }
 
     in_full = pay_above(case, weights, lowest_floors(case, moving, deductibles, now), copy now.paid)
-    overrun = moving.filter(at => leeway(case, at, now.floors, in_full) < 0)
-    tightest = overrun.min_by(at => leeway(case, at, now.floors, now.paid))
+    left_over = leeways_of(case, moving, now.floors, in_full)
+    tightest = moving.filter(at => left_over[at] < 0).min_by(at => leeways[at])
       else return with_payments(case, weights, layer, moving, deductibles, now, in_full)
 
     // Policies on other items wait for the next round, so that they don't use up its leeway.
     near = moving.filter(at => case.policies[at].covers.has_any(case.policies[tightest].covers))
-    most = leeway(case, tightest, now.floors, now.paid)
+    most = leeways[tightest]
     in_part =
       pay_above(case, weights, lowest_floors(case, near, deductibles, now), copy now.paid, most)
     now = with_payments(case, weights, layer, near, deductibles, now, in_part)
     moving.retain(at => at != tightest)
   }
+
+  now
+}
+
+// The leeway of each of these policies, and 0 for the others.
+fn leeways_of(case: Case, moving: [Size], floors: Grid, paid: Grid) -> List<Int> {
+  proved require can_add_up(case.items) and are_excess(moving, case)
+  proved require are_all_within(floors, case) and is_payable(paid, case)
+  claim result.size == case.policies.size
+  claim never panics
+
+  var leeways = List.filled(case.policies.size, 0)
+  for at in moving { leeways[at] = leeway(case, at, floors, paid) }
+
+  leeways
 }
 
 // How much more the policy's layer and those above it could pay for its items, and still leave
@@ -74,49 +86,67 @@ fn left_beneath(case: Case, layer: Amount, floors: Grid, paid: Grid) -> List<Cen
 
   unpaid = unpaid_losses(case.items, paid)
   beneath = paid_beneath(case, layer, paid)
-  var heights = List<Cents>()
-  for item in 0..case.items.size {
-    invariant lie_within(heights, case.items[..item])
+  List.filled_by(case.items.size, item => {
+    prove unpaid[item] + beneath[item] <= case.items[item].loss.units
+    prove total_under(are_primary(case), column(paid, item)) <= beneath[item]
+    under_paid_deductibles(case, floors, paid, item, unpaid[item] + beneath[item])
+  })
+}
 
-    left: Cents = unpaid[item] + beneath[item]
-    var highest = left
-    for at, policy in case.policies {
-      invariant highest <= left
+// Takes off `left` the primary payments for the item that lie above a deductible which is partly
+// paid.
+fn under_paid_deductibles(case: Case, floors: Grid, paid: Grid, item: Size, left: Cents) -> Cents {
+  proved require are_all_within(floors, case) and is_payable(paid, case) and item < case.items.size
+  proved require total_under(are_primary(case), column(paid, item)) <= left
+  claim result <= left
+  claim never panics
 
-      deductible = floors[at][item]
-      if policy.excess_of > 0 or paid[at][item] == 0 or deductible == 0 { continue }
+  heights = floors.map(own => own[item])
+  var highest = left
+  for at, policy in case.policies {
+    invariant highest <= left
 
-      above = List.filled_by(paid.size, other => {
-        is_primary = case.policies[other].excess_of == 0
-        if is_primary and floors[other][item] >= deductible { paid[other][item] } else { 0 }
-      })
+    deductible = heights[at]
+    if policy.excess_of > 0 or paid[at][item] == 0 or deductible == 0 { continue }
 
-      prove 0 <= above.sum() <= beneath[item]
-      if left - above.sum() < deductible { highest = min(highest, left - above.sum()) }
-    }
-
-    heights.push(highest)
+    are_above = List.filled_by(
+      heights.size,
+      other => case.policies[other].excess_of == 0 and heights[other] >= deductible,
+    )
+    above = paid_by(are_above, paid, item)
+    prove above <= total_under(are_primary(case), column(paid, item))
+    if left - above < deductible { highest = min(highest, left - above) }
   }
 
-  heights
+  highest
 }
 
 // What the layers beneath this one pay for each item.
 fn paid_beneath(case: Case, layer: Amount, paid: Grid) -> List<Cents> {
   proved require is_payable(paid, case)
   claim lie_within(result, case.items)
+  claim every item, amount in result {
+    amount == total_under(case.policies.map(policy => policy.excess_of < layer), column(paid, item))
+      and amount <= paid_on(paid, item)
+  }
+
   claim never panics
 
-  List.filled_by(case.items.size, item => {
-    amounts = List.filled_by(paid.size, at => if case.policies[at].excess_of < layer {
-      paid[at][item]
-    } else {
-      0
-    })
+  are_beneath = case.policies.map(policy => policy.excess_of < layer)
+  List.filled_by(case.items.size, item => paid_by(are_beneath, paid, item))
+}
 
-    prove 0 <= amounts.sum() <= paid_on(paid, item)
-    Cents(amounts.sum())
-  })
+// What the chosen policies pay for an item.
+fn paid_by(chosen: [Bool], paid: Grid, item: Size) -> Cents {
+  proved require chosen.size == paid.size and every row in paid { item < row.size }
+  proved require paid_on(paid, item) <= Int.max_value()
+  claim result == total_under(chosen, column(paid, item)) and result <= paid_on(paid, item)
+  claim never panics
+
+  amounts = List.filled_by(paid.size, at => Cents(if chosen[at] { paid[at][item] } else { 0 }))
+  prove amounts.sum() == total_under(chosen, column(paid, item))
+  prove 0 <= amounts.sum() <= column(paid, item).sum() == paid_on(paid, item)
+  amounts.sum()
 }
 
 // Sets these policies' floors on the deductibles and gaps beneath them, unless they've already paid
@@ -134,14 +164,23 @@ fn lowest_floors(case: Case, moving: [Size], deductibles: [Cents], now: Division
     policy = case.policies[at]
     gaps = highest_of(case, deductibles, floors, payers_beneath(case, policy.excess_of, now.paid))
     left = left_beneath(case, policy.excess_of, now.floors, now.paid)
-    floors[at] = List.filled_by(gaps.size, item => if policy.covers.has(case.items[item].name) {
-      min(gaps[item], max(floors[at][item], left[item]))
-    } else {
-      floors[at][item]
-    })
+    floors[at] = where_covered(policy, case.items, lower_of(gaps, higher_of(floors[at], left)))
   }
 
   floors
+}
+
+// Keeps the heights for the policy's items, and has the top of the column for the others.
+fn where_covered(policy: Policy, items: [Item], heights: [Cents]) -> List<Cents> {
+  proved require lie_within(heights, items)
+  claim lie_within(result, items)
+  claim never panics
+
+  List.filled_by(items.size, at => if policy.covers.has(items[at].name) {
+    heights[at]
+  } else {
+    items[at].loss.units
+  })
 }
 
 // The excess policies beneath this layer that pay anything.
@@ -201,6 +240,7 @@ fn with_payments(
 
     // A starting point keeps to the deductibles and gaps beneath it, and then to where its layer's
     // were, as far as it can. The rest goes on what's paid beneath it, and last on unpaid loss.
+    prove are_excess(moving, case) and every other in moving { other < case.policies.size }
     start = case.policies[at].excess_of
     partners = moving.filter(other => case.policies[other].excess_of == start)
     left = left_beneath(case, start, now.floors, proposed)
@@ -248,12 +288,16 @@ fn keeps_off_starts(case: Case, moving: [Size], paid: Grid, before: Division) ->
 
 fn lower_of(one: [Cents], other: [Cents]) -> List<Cents> {
   proved require one.size == other.size
+  claim result.size == one.size and every at, height in result { height == min(one[at], other[at]) }
+  claim never panics
 
   List.filled_by(one.size, at => min(one[at], other[at]))
 }
 
 fn higher_of(one: [Cents], other: [Cents]) -> List<Cents> {
   proved require one.size == other.size
+  claim result.size == one.size and every at, height in result { height == max(one[at], other[at]) }
+  claim never panics
 
   List.filled_by(one.size, at => max(one[at], other[at]))
 }

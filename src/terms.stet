@@ -76,6 +76,48 @@ pub proof fn unreached_sublimits_hold(
   require is_sound(reached, items, grid) and policies.size == reached.size
   require every at, policy in policies { lacks_only_unreached(reached[at], policy, items) }
   claim is_sound(policies, items, grid)
+
+  spec unpaid = unpaid_of(losses_of(items), grid)
+  prove every at, policy in policies { is_sound_row(policy, items, grid[at], unpaid) } by {
+    prove every item, amount in grid[at] { amount <= paid_on(grid, item) }
+    prove every item, amount in grid[at] { unpaid[item] >= 0 and amount <= items[item].loss.units }
+    row_keeps_unreached(policy, reached[at], items, grid[at], unpaid)
+  }
+}
+
+proof fn row_keeps_unreached(
+  policy: Policy,
+  reached: Policy,
+  items: [Item],
+  row: [Cents],
+  unpaid: [Int],
+) {
+  require is_sound_row(reached, items, row, unpaid) and lacks_only_unreached(reached, policy, items)
+  require (every at, item in items { row[at] <= item.loss.units })
+    and every amount in unpaid { amount >= 0 }
+  claim is_sound_row(policy, items, row, unpaid)
+
+  prove every sublimit in policy.sublimits {
+    total_for(sublimit.covers, items, row) <= total_for(sublimit.covers, items, losses_of(items))
+  }
+
+  prove is_within_limits(policy, items, row)
+  prove every item in items {
+    if has_room_for(item.name, policy, items, row) { has_room_for(item.name, reached, items, row) }
+  }
+
+  prove total_under(cover_left(policy, items, row), unpaid)
+    <= total_under(cover_left(reached, items, row), unpaid)
+}
+
+pub proof fn reached_sublimits_are_kept(policy: Policy, items: [Item]) {
+  require cases.can_add_up(items)
+  claim lacks_only_unreached(policy.with_reached_sublimits(items), policy, items)
+
+  prove every sublimit in policy.sublimits {
+    cases.is_reached(sublimit, items)
+      == (sublimit.limit.units < total_for(sublimit.covers, items, losses_of(items)))
+  }
 }
 
 pub spec fn lacks_only_unreached(reached: Policy, policy: Policy, items: [Item]) -> Bool {
@@ -87,6 +129,26 @@ pub spec fn lacks_only_unreached(reached: Policy, policy: Policy, items: [Item])
       total_for(sublimit.covers, items, losses_of(items)) <= sublimit.limit.units
         or any each in reached.sublimits { identical(each, sublimit) }
     }
+}
+
+// A total over some positions, each listed once, is the total over all that are listed.
+pub proof fn total_of_listed(listed: [Size], amounts: [Int]) {
+  require listed.all_distinct(at => at) and every at in listed { at < amounts.size }
+  claim listed.sum(at => amount_at(amounts, at))
+    == range_list(0, amounts.size).sum(at => if listed.has(at) { amounts[at] } else { 0 })
+  claim if (every amount in amounts { amount >= 0 }) {
+    0 <= listed.sum(at => amount_at(amounts, at)) <= amounts.sum()
+  }
+
+  last = listed.last() else return
+  rest = listed[..listed.size - 1]
+  total_of_listed(rest, amounts)
+  sum_differs_at(
+    range_list(0, amounts.size),
+    last,
+    at => if listed.has(at) { amount_at(amounts, at) } else { 0 },
+    at => if rest.has(at) { amount_at(amounts, at) } else { 0 },
+  )
 }
 
 // In what follows, wholes are divided into parts, and `homes` has the position of each part's
