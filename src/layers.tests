@@ -355,3 +355,15 @@ test "a second policy in a layer doesn't lower what the layer beneath pays" {
   paid = apportion(case_of(:equal_shares, losses, policies[..each(2..=4)]))
   expect paid[..2].map(row => row.sum()) == [10_00, 81_34]
 }
+
+// With no starting point moved, P pays 25 for each item, and Lower and Upper pay 175 each.
+test "moving a lower starting point doesn't cost the owner what a higher layer would have paid" {
+  policies = [
+    policy("P", "x y", 50),
+    in_excess_of(100, policy("Lower", "x y", 999, [("y", 0)])),
+    in_excess_of(150, policy("Upper", "x y", 999)),
+  ]
+
+  expect totals([("x", 200), ("y", 200)], policies[..2]) == [50_00, 200_00]
+  expect totals([("x", 200), ("y", 200)], policies) == [50_00, 200_00, 150_00]
+}
