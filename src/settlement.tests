@@ -365,6 +365,34 @@ test "under one excess policy, the owner gets the most that leaves the deductibl
   }
 }
 
+// What's paid by strict shares, if no starting point moves.
+fn paid_unmoved(case: Case) -> F64 {
+  var floors: Table = List.filled(case.policies.size, model.losses(case))
+  var paid: Table = List.filled(case.policies.size, List.filled(case.items.size, 0.0))
+  for at, terms in case.policies {
+    floors[at] = model.floors_of(case, terms, floors, paid)
+    paid = model.strict_shares(case, terms.excess_of, floors, paid)
+  }
+
+  model.total(paid)
+}
+
+test "in a tower of three on two items, the owner gets no less than if no starting point moved" {
+  lower = policy("Lower", "x y", 999, [("y", each(0, 10, 120))])
+  upper = policy("Upper", "x y", each(120, 999), [("x", each(10, 999))])
+  case = case_of(
+    :by_limits,
+    [("x", each(100, 200)), ("y", each(100, 200))],
+    [
+      policy("P", "x y", each(20, 50, 100)),
+      in_excess_of(each(50, 100), lower),
+      in_excess_of(each(150, 200), upper),
+    ],
+  )
+
+  expect F64(paid_to_owner(case)) > paid_unmoved(case) - rounding
+}
+
 const warehouse: Str = embed "../examples/warehouse.json"
 
 test "the warehouse fire costs the owner what the model says" {
