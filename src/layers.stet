@@ -37,19 +37,24 @@ pub fn payments(case: Case, weights: Weights) -> Grid {
     moved_onto: List.filled(case.items.size, 0),
   }
 
-  var deductibles: List<Cents> = List.filled(case.items.size, 0)
+  // `unmoved` is the division that there would be if no starting point ever moved.
+  var deductibles: List<Cents> = List.filled(case.items.size, 0), unmoved = copy now
   layers = Set.of(case.policies.map(policy => policy.excess_of)).keys().sorted()
   prove every policy in case.policies { layers.has(policy.excess_of) }
   for done, layer in layers {
     invariant now.is_for(case) and has_floors(case, now.floors, layers[..done])
-    invariant lie_within(deductibles, case.items)
+    invariant unmoved.is_for(case) and lie_within(deductibles, case.items)
 
-    bring_in(case, layer, edit now.floors, now.paid, now.moved_onto)
-    now.paid = pay_above(case, weights, now.floors, now.paid)
+    has_moved = now != unmoved
+    now = with_layer(case, weights, layer, now)
     if layer == 0 {
       deductibles = highest_floors(case.items, now.floors, now.paid)
+      unmoved = now
     } else {
+      unmoved = if has_moved { with_layer(case, weights, layer, unmoved) } else { now }
+      unmoved = with_shortfalls_paid(case, weights, layer, unmoved)
       now = pay_owner_more(case, weights, layer, deductibles, now)
+      now = make_up_for_moves(case, weights, layer, deductibles, unmoved.paid, now)
     }
   }
 
@@ -61,6 +66,22 @@ pub fn payments(case: Case, weights: Weights) -> Grid {
   }
 
   now.paid
+}
+
+// Brings in a layer, and has it pay above its first floors.
+fn with_layer(case: Case, weights: Weights, layer: Amount, take now: Division) -> Division {
+  proved require can_add_up(case.items) and are_weights_for(weights, case)
+  proved require now.is_for(case)
+  claim result.is_for(case) and has_set_floors(case, result.floors, (old now).floors)
+  claim every at, policy in case.policies {
+    policy.excess_of != layer or meet_start(result.floors[at], policy, case.items)
+  }
+
+  claim never panics
+
+  bring_in(case, layer, edit now.floors, now.paid, now.moved_onto)
+  now.paid = pay_above(case, weights, now.floors, now.paid)
+  now
 }
 
 // Has a layer of excess policies pay what its first floors kept from the owner. Starting points

@@ -25,7 +25,7 @@ fn move_starts(
   claim terminates
   claim never panics
 
-  var moving = in_layers(case, 0.01, layer).sorted_by(at => case.policies[at].excess_of)
+  var moving = up_to_layer(case, layer)
   for _ in 0..moving.size {
     invariant now.is_for(case) and has_set_floors(case, now.floors, (old now).floors)
     invariant adds_only_to(layer, case, now.paid, (old now).paid) and are_excess(moving, case)
@@ -49,6 +49,47 @@ fn move_starts(
   }
 
   now
+}
+
+// A lower starting point moves before this layer is brought in, and so may take loss that the layer
+// would have paid. If that leaves the owner with less than `unmoved` pays, the layer pays the
+// difference out of the gaps beneath it, as far as its own starting points allow.
+fn make_up_for_moves(
+  case: Case,
+  weights: Weights,
+  layer: Amount,
+  deductibles: [Cents],
+  unmoved: Grid,
+  take now: Division,
+) -> Division {
+  proved require can_add_up(case.items) and are_weights_for(weights, case) and layer > 0
+  proved require now.is_for(case) and lie_within(deductibles, case.items)
+  proved require is_payable(unmoved, case)
+  claim result.is_for(case) and has_set_floors(case, result.floors, (old now).floors)
+  claim adds_only_to(layer, case, result.paid, (old now).paid)
+  claim never panics
+
+  lost = owner_bears(case, now.paid) - owner_bears(case, unmoved)
+  if lost <= 0 { return now }
+
+  partners = in_layers(case, layer, layer)
+  var floors = copy now.floors
+  for at in partners {
+    invariant are_all_within(floors, case)
+
+    floors[at] = where_covered(case.policies[at], case.items, lower_of(floors[at], deductibles))
+  }
+
+  proposed = pay_above(case, weights, floors, copy now.paid, lost)
+  put_starts_back(case, weights, layer, up_to_layer(case, layer), deductibles, now, proposed)
+}
+
+// The excess policies in this layer and those beneath it, from the lowest up.
+fn up_to_layer(case: Case, layer: Amount) -> List<Size> {
+  claim are_excess(result, case)
+  claim never panics
+
+  in_layers(case, 0.01, layer).sorted_by(at => case.policies[at].excess_of)
 }
 
 // The leeway of each of these policies, and 0 for the others.
@@ -211,9 +252,31 @@ fn highest_of(case: Case, deductibles: [Cents], floors: Grid, policies: [Size]) 
   heights
 }
 
+// Takes up the proposed payments, if there's still room for the starting points.
+fn with_payments(
+  case: Case,
+  weights: Weights,
+  layer: Amount,
+  moving: [Size],
+  deductibles: [Cents],
+  now: Division,
+  proposed: Grid,
+) -> Division {
+  proved require can_add_up(case.items) and are_weights_for(weights, case)
+  proved require now.is_for(case) and are_excess(moving, case)
+  proved require lie_within(deductibles, case.items)
+  proved require is_payable(proposed, case)
+  claim result.is_for(case) and has_set_floors(case, result.floors, now.floors)
+  claim adds_only_to(layer, case, result.paid, now.paid)
+  claim never panics
+
+  moved = put_starts_back(case, weights, layer, moving, deductibles, now, proposed)
+  if keeps_off_starts(case, moving, moved.paid, now) { moved } else { now }
+}
+
 // Puts these policies' starting points back, out of the way of the proposed payments. Where scopes
 // differ they may not fit, and then nothing changes.
-fn with_payments(
+fn put_starts_back(
   case: Case,
   weights: Weights,
   layer: Amount,
@@ -239,7 +302,8 @@ fn with_payments(
     invariant lie_within(moved_onto, case.items)
 
     // A starting point keeps to the deductibles and gaps beneath it, and then to where its layer's
-    // were, as far as it can. The rest goes on what's paid beneath it, and last on unpaid loss.
+    // were, as far as it can. The rest goes on what's paid beneath it, then on unpaid loss, and
+    // last on items that its policy pays nothing for.
     prove are_excess(moving, case) and every other in moving { other < case.policies.size }
     start = case.policies[at].excess_of
     partners = moving.filter(other => case.policies[other].excess_of == start)
@@ -250,6 +314,7 @@ fn with_payments(
       lower_of(left, highest_of(case, deductibles, now.floors, partners)),
       paid_beneath(case, start, proposed),
       copy left,
+      where_nothing_is_paid(case.items, proposed[at]),
     ]
 
     floors[at] = floors_of(case.policies[at], case.items, levels)
@@ -257,11 +322,16 @@ fn with_payments(
   }
 
   paid = pay_above(case, weights, floors, proposed)
-  if is_gain(case, layer, paid, now.paid) and keeps_off_starts(case, moving, paid, now) {
-    Division { floors, paid, moved_onto }
-  } else {
-    now
-  }
+  if is_gain(case, layer, paid, now.paid) { Division { floors, paid, moved_onto } } else { now }
+}
+
+// The top of the column for each item that the row pays nothing for, and 0 for the others.
+fn where_nothing_is_paid(items: [Item], row: [Cents]) -> List<Cents> {
+  proved require row.size == items.size
+  claim lie_within(result, items)
+  claim never panics
+
+  List.filled_by(items.size, at => if row[at] == 0 { items[at].loss.units } else { 0 })
 }
 
 // The floors that are higher than they were, and 0 for the others.
