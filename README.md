@@ -39,9 +39,25 @@ A case is JSON, like [examples/warehouse.json](examples/warehouse.json). Amounts
 | `excess_of` | Optional. Makes it an excess policy, whose cover begins at this much loss on its items |
 | `clause` | Optional, and `"none"` if it's left out. Any name for its kind of other-insurance clause |
 
-Policies with the same `excess_of` form a layer, and lower layers pay first. Where two policies in a layer cover the same item and have different clauses, the table needs a ruling on them, even if one is `"none"`. [NOTES.md](NOTES.md) has the finer rules, and the choices that were made where the brief is silent.
+Policies with the same `excess_of` form a layer, and lower layers pay first. Where two policies in a layer cover the same item and have different clauses, the table needs a ruling on them, even if one is `"none"`. [NOTES.md](NOTES.md) has the finer rules.
 
-A sublimit is *reached* only if it's less than the loss on its items. If two reached sublimits of a policy overlap in part, they're used by a rule of thumb, and the owner may get much less than the policies could pay. So if the owner bears anything, the report ends with a line for each such policy, and the library lists them in `check_by_hand`:
+A starting point (`excess_of`) is an amount of the loss on all of a policy's items together, and it falls on whichever of them gets the owner the most. Say a building loses 3,000,000 and stock 2,000,000, and a primary policy has 1,000,000 on both. An umbrella in excess of that has a sublimit of 100,000 on the stock. The primary policy then pays only for stock, and the umbrella pays for the whole building.
+
+## Limits
+
+Outside these limits, the owner never bears a loss that another division among the insurers would have paid.
+
+**Deductibles and gaps stay where they fall.** A primary policy's deductible isn't moved to other items to get the owner more.
+
+**Beneath an excess policy, one more policy with a deductible or a starting point can lower what the owner gets.** As a rule, an excess policy doesn't pay a deductible or a gap beneath it. So a policy with a cent of its limit left and a deductible of 99 can turn a payout of 1,000 into 901.
+
+**Where no policy has a deductible and the excess policies all cover the same items,** the owner gets at least the most that could be paid if each layer, with those above it, paid no more than the loss above its starting point. Loss over sublimits can meet a starting point and still be paid by another policy. The owner then gets more than that, but not always the most that could be had that way.
+
+**Where several excess policies differ in scope or meet deductibles, the owner may get less than the most, and the report doesn't say so.** One simple rule applies. As each layer is brought in, its starting points and those beneath it move together, and each stops when it has nowhere left to go. A move is kept if the owner gains and no lower policy's total changes, and it's never taken back for a higher layer. Say x, y and z each lose 200, and a primary policy has 50 on x and y. One policy covers y and z in excess of 50, with a sublimit of 10 on z, and another covers all three in excess of 200. The owner bears 50, and would bear 25 if nothing had moved.
+
+**Items' names can decide who makes up a shortfall.** If two policies on different items could, it's the one whose item comes first by name, as far as it can. So renaming an item can move whole amounts between insurers.
+
+**Sublimits that overlap in part need a check by hand.** A sublimit is *reached* only if it's less than the loss on its items. If two reached sublimits of a policy overlap in part, they're used by a rule of thumb, and the owner may get much less than the policies could pay. So if the owner bears anything, the report ends with a line for each such policy, and the library lists them in `check_by_hand`:
 
     Check by hand: Blanket has sublimits that overlap in part, so the owner may be due more.
 
@@ -61,7 +77,7 @@ fn main() {
 }
 ```
 
-`settle` fails with a `cases.Mistake` if the case isn't valid, and `Case.from_json` reads one. To follow the code, start at src/settlement.stet, and go on to apportion, layers, sharing, clauses and reapportion. `stet doc FILE --code` prints one without its proofs. src/terms.stet and the files named `*_lemmas.stet` hold only proofs.
+`settle` fails with a `cases.Mistake` if the case isn't valid, and `Case.from_json` reads one. To follow the code, start at src/settlement.stet, and go on to apportion, layers, starting_points, sharing, clauses and reapportion. `stet doc FILE --code` prints one without its proofs. src/terms.stet and the files named `*_lemmas.stet` hold only proofs.
 
 ## What's proved, and what's tested
 
@@ -77,27 +93,31 @@ These hold of every settlement (src/guarantees.stet):
 - Take the items that a policy covers and still has cover left for. On all of those together, the owner bears no more than that policy's `excess_of` plus its deductible. So if it has neither, each of its items is paid in full, or else its limit or a sublimit on that item is used up.
 - The totals for each policy, each insurer and the owner are the sums of the items' figures, and only the case's insurers are listed.
 - Each `limit_left` is the limit that was entered, less what the policy pays.
+- `check_by_hand` lists just the policies that have two reached sublimits which overlap in part, in the case's order, and is empty if the owner bears nothing.
 - Entering the items or the policies in another order changes no payment.
 
 The order of paying is proved of each round of sharing (`share` in src/sharing.stet). A round adds to a policy's payment for a stretch of loss only if each policy that's ahead of it for that stretch has run out by the round's end. A policy is ahead if it's in a lower layer, or if a ruling puts its clause first and that ruling isn't part of any circle in the table. A circle that goes through a clause which no policy on the item has cancels nothing, but that's only tested. The proof stops there. Between rounds, the earlier payments are laid out afresh, so it's only tested that the finished settlement shows this order.
+
+Moving starting points (`move_starts` and `make_up_for_moves` in src/starting_points.stet) lowers no policy's total, and changes none beneath the layer that's being brought in. That's checked on every call, and a move that fails the check isn't made. For the other steps of bringing in a layer, it's only tested.
 
 ### Only tested
 
 The proportions in which policies share an item aren't proved. These are tested by examples and on random cases (src/settlement.tests), the first two against models that call none of the library's code. The model of several items takes the same steps as the library, so it can share a mistake in them:
 - **Each policy's share of each item,** on up to three items, with any deductibles, layers and clauses. That includes which items a deductible or a starting point falls on, and waiting by way of a third policy. The model doesn't round, so it's met within 10 cents, on amounts in the tens of thousands. Odd cents are tested on one item with equal terms, and by examples.
-- **That the owner gets the most that any division among the insurers could give,** on those cases and on the warehouse fire, and on up to five items with no deductibles or excess layers.
+- **That the owner gets the most that any division among the insurers could give,** on up to five items with no deductibles or excess layers. Under excess policies with one scope and no deductibles, the owner gets at least the amount given under "Limits". Under one excess policy, on up to three items, the owner gets the most that leaves the deductibles alone. On other cases of that size, and on the warehouse fire, the owner gets at least the most that can be paid with no starting point moved, up to the first layer in which one moves.
+- That the owner gets no less than if no starting point moved, in towers of three policies on two items.
 - **That the owner gets no less for a policy's items than it would pay alone.**
 - That, with no deductibles or excess layers, policies that have the same clause and still have cover for an item have shared it in proportion.
 - That, on one item with no deductibles or excess layers, each cent is shared by the policies whose turn it is, under any rulings.
 - That the finished settlement keeps to the order of layers and clauses, and that an excess policy doesn't change what the layers beneath it pay in all.
-- That the order of sublimits and of rulings changes no payment.
+- That the order of sublimits and of rulings changes no payment, and nor does a sublimit that isn't reached, but for its weight and on a schedule (question 2 in NOTES.md).
 
-The model takes one layer at a time, given what was paid beneath it. Where strict shares give way to the owner, it checks the owner's total and that no policy pays less than its strict shares, and only examples check which payments move. If an excess policy then has a shortfall to make up too, the model gives only a least total. On several items, the models and the comparison with one policy alone leave out sublimits that overlap in part, which have examples.
+The model takes one layer at a time, given what was paid beneath it. Where strict shares or a starting point give way to the owner, it checks the owner's total and that no policy pays less than its strict shares, and only examples check which payments move. If an excess policy then has a shortfall to make up too, the model gives only a least total. On several items, the models and the comparison with one policy alone leave out reached sublimits that overlap in part, which have examples.
 
 Reading a case from JSON, which mistake is reported, and printing the report are also only tested.
 
 ### Speed
 
-A case with 20 policies and 50,000 items of 30 kinds takes about 2 seconds. Time grows with the number of items whose cover differs: 5,000 of those took from under a second to 20 seconds, with three sublimits to a policy.
+A case with 20 policies and 50,000 items of 30 kinds takes about 3 seconds. Time grows with the number of items whose cover differs: 5,000 of those took from under a second to about 25 seconds, with three sublimits to a policy.
 
 A sublimit on each item costs more, and time then grows with the square of their number. One policy with 5,000 of them takes about 3 seconds, or 7 if its payments have to move so that others can make up the loss.

@@ -112,7 +112,7 @@ test "an excess policy doesn't pay the deductible beneath it" {
   ]
   expect totals([("x", 100), ("y", 900)], policies) == [90_00, 900_00, 0]
 
-  // So A costs the owner its deductible, as question 8 in NOTES.md warns.
+  // So A costs the owner its deductible, as README.md warns.
   expect totals([("x", 100), ("y", 900)], policies[1..]) == [900_00, 100_00]
 }
 
@@ -126,7 +126,6 @@ test "a policy with a cent left, or a lower excess policy, can cost the owner th
   expect totals(losses, [added] + others) == [1, 900_00, 99]
 }
 
-// This shows question 3 in NOTES.md.
 test "two policies' sublimits can each meet their starting point, leaving the owner nothing to bear" {
   policies = [
     in_excess_of(100, policy("A", "x y", 999, [("x", 0)])),
@@ -366,4 +365,28 @@ test "moving a lower starting point doesn't cost the owner what a higher layer w
 
   expect totals([("x", 200), ("y", 200)], policies[..2]) == [50_00, 200_00]
   expect totals([("x", 200), ("y", 200)], policies) == [50_00, 200_00, 150_00]
+}
+
+// These two show question 1 in NOTES.md.
+test "a starting point stays moved, though a higher layer would have paid the owner as much" {
+  losses: Losses = [("x", 100), ("y", 100), ("z", 100)]
+  policies = [
+    policy("P", "x z", 100),
+    in_excess_of(50, policy("Lower", "x y", 999, [("y", 60)])),
+    in_excess_of(100, policy("Upper", "x y", 999)),
+  ]
+
+  expect totals(losses, policies[..2]) == [100_00, 150_00]
+  expect totals(losses, policies) == [100_00, 150_00, 0]
+}
+
+test "where scopes differ, a higher layer may not make up all that a move beneath it cost" {
+  losses: Losses = [("x", 200), ("y", 200), ("z", 200)]
+  policies = [
+    policy("P", "x y", 50),
+    in_excess_of(50, policy("Lower", "y z", 999, [("z", 10)])),
+    in_excess_of(200, policy("Upper", "x y z", 999)),
+  ]
+
+  expect totals(losses, policies) == [50_00, 210_00, 290_00]
 }

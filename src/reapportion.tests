@@ -46,7 +46,7 @@ test "an item under two overlapping sublimits doesn't use up both" {
   expect apportion(case_of(:by_limits, losses, policies)) == [[100_00, 0, 100_00]]
 }
 
-// These two show what question 9 in NOTES.md puts to the owner.
+// These two show why the report says to check such a case by hand.
 test "with sublimits that overlap in part, a second policy can cost the owner more than it pays" {
   losses: Losses = [("x", 100), ("y", 100), ("z", 100)]
   policies = [policy("A", "x y z", 999, [("x y", 100), ("y z", 100)]), policy("B", "x z", 1)]
@@ -89,7 +89,7 @@ test "a sublimit on each item changes no payment, if none of them is reached" {
     == [[35_00, 35_00, 80_00], [65_00, 65_00, 0], [0, 0, 20_00]]
 }
 
-// This shows question 10.
+// README.md warns of this.
 test "the items' names decide which of two policies makes up a shortfall" {
   (other, by_others) = each(("annex", [58_33, 71_67]), ("yard", [71_66, 58_34]))
   losses: Losses = [("building", 100), (other, 100), ("stock", 100)]

@@ -551,7 +551,7 @@ fn may_change_weight(case: Case, terms: Policy, sublimit: cases.Sublimit) -> Boo
     )
 }
 
-// These are the subject of the open question in NOTES.md.
+// These are the subject of question 2 in NOTES.md.
 fn is_reached_schedule(case: Case, terms: Policy) -> Bool {
   not model.reached_sublimits(case, terms).is_empty()
     and terms.covers.all(

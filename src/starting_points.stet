@@ -10,7 +10,8 @@ part of layers
 // `deductibles` has the height of the primary policies' deductibles and gaps on each item.
 //
 // They move together, until one of them has nowhere left to go. That one then stays where it is,
-// and the rest go on. If they all have the same scope, this finds the most that can be paid.
+// and the rest go on. If they all have the same scope, this finds the most that the layers can
+// pay above their starting points.
 fn move_starts(
   case: Case,
   weights: Weights,
