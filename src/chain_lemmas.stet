@@ -349,10 +349,6 @@ proof fn one_list_of_spent_caps(first: [Size], second: [Size], account: Account,
 
   prove every at in first { account.caps[at].is_on(part) and account.left[at] == 0 }
   prove every at in second { account.caps[at].is_on(part) and account.left[at] == 0 }
-  prove every at in first { second.has(at) }
-  prove every at in second { first.has(at) }
-
-  same_members_sorted(first, second, (one, other) => one < other)
 }
 
 proof fn traced_moves_make_chain(

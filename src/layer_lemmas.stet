@@ -139,7 +139,6 @@ proof fn slices_make_up_items(
   }
 
   prove every amount in unpaid { amount >= 0 }
-  prove every at, item in case.items { unpaid[at] == item.loss.units - paid_on(paid, at) }
   if not has_no_cover_to_spare(ledger, slices) { return }
 
   prove every at, policy in case.policies {

@@ -57,8 +57,6 @@ fn marked(marks: [Bool]) -> List<Size> {
 
   var positions = List<Size>()
   for at, is_marked in marks {
-    invariant lists_marked(positions, marks[..at])
-
     if is_marked { positions.push(at) }
   }
 
@@ -176,6 +174,12 @@ fn Account.adjust(edit self, part: Size, change: Int) {
   }
 
   @paid[part] += change
+
+  // Without this step, the account's claim needs the longer search.
+  prove every cap in @caps {
+    total_under(cap.covers, @paid)
+      == total_under(cap.covers, old @paid) + if cap.covers[part] { change } else { 0 }
+  }
 }
 
 // Whether all of these amounts together fit in what's left of every cap.
@@ -219,19 +223,13 @@ pub fn Account.affordable(self, asked: [Cents]) -> List<Cents> {
   var amounts: List<Cents> = asked
   for at, cap in @caps {
     invariant amounts.size == asked.size and every part, amount in amounts { amount <= asked[part] }
-    invariant if @is_open_to(asked) and asked.sum() > 0 { amounts.sum() > 0 }
-    invariant if @can_pay(asked) { amounts == asked }
-    invariant if @is_open_to(asked) and amounts != asked { @runs_out_with(amounts) }
+
+    // Scaling down for a later cap keeps the amounts within the earlier ones.
     invariant every done in 0..at { total_under(@caps[done].covers, amounts) <= @left[done] }
 
-    prove amounts.sum() <= asked.sum()
     if @total_under_cap(at, amounts) <= @left[at] { continue }
 
     spec before = amounts
-    prove if @is_open_to(asked) and @left[at] == 0 {
-      every part, amount in amounts { amount == 0 or not cap.covers[part] }
-    }
-
     prove if @is_open_to(asked) { @left[at] > 0 }
     amounts = scale_under(cap.covers, amounts, @left[at])
     prove @left[at] == total_under(cap.covers, amounts) <= amounts.sum()

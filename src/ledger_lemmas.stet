@@ -139,7 +139,6 @@ proof fn overlap_is_found(policy: Policy, items: [Item]) {
   spec reached = policy.with_reached_sublimits(items)
   claim has_overlap(policy, items) != reached.sublimits_nest()
 
-  prove cases.are_reached_among(reached.sublimits, policy.sublimits, items)
   prove reached.sublimits_nest() == not any one in reached.sublimits {
     any other in reached.sublimits { overlap_in_part(one.covers, other.covers) }
   }

@@ -151,11 +151,7 @@ pub fn share(edit ledger: Ledger, case: Case, weights: Weights, slices: [Slice],
   claim never panics
 
   for stage in stages(ledger, case, slices) {
-    invariant has_paid_in_turn(ledger, old ledger, case, slices)
-
-    spec before = ledger
     pay_together(edit ledger, case, weights, slices, stage, to_leave)
-    proof turns_add_up(ledger, before, old ledger, case, slices)
   }
 
   sublimits_nest = case.policies.map(policy => policy.sublimits_nest())
@@ -166,8 +162,6 @@ pub fn share(edit ledger: Ledger, case: Case, weights: Weights, slices: [Slice],
   }
 
   loop {
-    invariant has_paid_in_turn(ledger, old ledger, case, slices)
-      and says_which_nest(ledger, sublimits_nest)
     decreases (ledger.unpaid.sum(), open_overlapping_caps(ledger, sublimits_nest))
 
     most = unpaid_beyond(ledger, to_leave)
@@ -178,11 +172,10 @@ pub fn share(edit ledger: Ledger, case: Case, weights: Weights, slices: [Slice],
     spec moved = ledger
     prove has_paid_in_turn(moved, before, case, slices)
     pay_together(edit ledger, case, weights, slices, [part], to_leave)
-    proof turns_add_up(moved, before, old ledger, case, slices)
-    proof turns_add_up(ledger, moved, old ledger, case, slices)
     proof reapportion.paying_opens_no_cap(ledger, moved, sublimits_nest)
     prove 0 <= ledger.unpaid.sum() <= moved.unpaid.sum()
-    prove if can_be_paid(moved, slices, part) { ledger.unpaid.sum() < moved.unpaid.sum() }
+
+    // Each round pays something, or else uses up a sublimit that overlaps another in part.
     prove ledger.unpaid.sum() < before.unpaid.sum()
       or open_overlapping_caps(ledger, sublimits_nest)
         < open_overlapping_caps(before, sublimits_nest)
@@ -227,7 +220,6 @@ fn stages(ledger: Ledger, case: Case, slices: [Slice]) -> List<List<Size>> {
   by_rank = List.filled_by(ranks.size, at => Size(at)).group_by(at => ranks[at])
   prove every _, stage in by_rank { are_parts(stage, slices) }
   ranked = by_rank.entry_list().sorted_by(entry => entry.key)
-  prove every entry in ranked { are_parts(entry.value, slices) }
   ranked.map(entry => entry.value)
 }
 

@@ -186,7 +186,6 @@ fn paid_by(chosen: [Bool], paid: Grid, item: Size) -> Cents {
   claim never panics
 
   amounts = List.filled_by(paid.size, at => Cents(if chosen[at] { paid[at][item] } else { 0 }))
-  prove amounts.sum() == total_under(chosen, column(paid, item))
   prove 0 <= amounts.sum() <= column(paid, item).sum() == paid_on(paid, item)
   amounts.sum()
 }
@@ -201,8 +200,6 @@ fn lowest_floors(case: Case, moving: [Size], deductibles: [Cents], now: Division
 
   var floors = copy now.floors
   for at in moving {
-    invariant are_all_within(floors, case)
-
     policy = case.policies[at]
     gaps = highest_of(case, deductibles, floors, payers_beneath(case, policy.excess_of, now.paid))
     left = left_beneath(case, policy.excess_of, now.floors, now.paid)
@@ -245,8 +242,6 @@ fn highest_of(case: Case, deductibles: [Cents], floors: Grid, policies: [Size]) 
 
   var heights: List<Cents> = deductibles
   for at in policies {
-    invariant lie_within(heights, case.items)
-
     heights = higher_of(heights, in_scope(case.policies[at], case.items, floors[at]))
   }
 
@@ -299,7 +294,6 @@ fn put_starts_back(
   lowest = lowest_floors(case, moving, deductibles, now)
   var floors = copy now.floors, moved_onto = copy now.moved_onto
   for at in moving {
-    invariant are_all_within(floors, case) and has_set_floors(case, floors, now.floors)
     invariant lie_within(moved_onto, case.items)
 
     // A starting point keeps to the deductibles and gaps beneath it, and then to where its layer's
@@ -382,10 +376,6 @@ fn is_gain(case: Case, layer: Amount, paid: Grid, before: Grid) -> Bool {
 
   var any_gain = false
   for at, policy in case.policies {
-    invariant every done in 0..at {
-      may_become(layer, case.policies[done], before[done], paid[done])
-    }
-
     gain = total_of(paid, at, case.items) - total_of(before, at, case.items)
     if gain < 0 or (gain > 0 and policy.excess_of < layer) { return false }
     if gain > 0 { any_gain = true }

@@ -79,8 +79,6 @@ pub proof fn unreached_sublimits_hold(
 
   spec unpaid = unpaid_of(losses_of(items), grid)
   prove every at, policy in policies { is_sound_row(policy, items, grid[at], unpaid) } by {
-    prove every item, amount in grid[at] { amount <= paid_on(grid, item) }
-    prove every item, amount in grid[at] { unpaid[item] >= 0 and amount <= items[item].loss.units }
     row_keeps_unreached(policy, reached[at], items, grid[at], unpaid)
   }
 }
@@ -101,7 +99,6 @@ proof fn row_keeps_unreached(
     total_for(sublimit.covers, items, row) <= total_for(sublimit.covers, items, losses_of(items))
   }
 
-  prove is_within_limits(policy, items, row)
   prove every item in items {
     if has_room_for(item.name, policy, items, row) { has_room_for(item.name, reached, items, row) }
   }
@@ -113,11 +110,6 @@ proof fn row_keeps_unreached(
 pub proof fn reached_sublimits_are_kept(policy: Policy, items: [Item]) {
   require cases.can_add_up(items)
   claim lacks_only_unreached(policy.with_reached_sublimits(items), policy, items)
-
-  prove every sublimit in policy.sublimits {
-    cases.is_reached(sublimit, items)
-      == (sublimit.limit.units < total_for(sublimit.covers, items, losses_of(items)))
-  }
 }
 
 pub spec fn lacks_only_unreached(reached: Policy, policy: Policy, items: [Item]) -> Bool {
