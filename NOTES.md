@@ -1,10 +1,7 @@
 # Notes
 
 ## Open questions
-In each of these, two things that the owner asked for clash.
-
-1. **Should a starting point stay moved, if a higher layer takes the gain away?** It does. A payment should change only if the owner gains, but bringing in an excess policy must never lower what one beneath it pays, and that rule was put first. Say x, y and z each lose 100, and a primary policy has 100 on x and z. Lower covers x and y in excess of 50, with a sublimit of 60 on y, and pays 150 once its starting point has moved. Add Upper on x and y in excess of 100, and Lower still pays 150, though with nothing moved they'd pay 110 and 40. Now and then the owner even gets less than with nothing moved, as README.md shows. The alternative is to take the move back in those cases, and let the lower policy pay less.
-2. **Should a schedule's sublimits that aren't reached still set its items apart?** They do. A schedule is a policy that gives each of its items a sublimit of its own, and has at least one that's reached. A sublimit that isn't reached should change no payment, but the schedule in test/large.py has to keep its payments too. Taking such sublimits out of it moves up to 38,141.41 on each of 31 of its 2,000 items, though no policy's total changes. So a schedule's items are settled one by one, and their names decide which of them a payment moves from or to. The alternative is to settle like items in proportion there too, by dropping `scheduled` from `Kind` in src/apportion.stet.
+1. **May a reason name a policy that paid for a like item, but not for this one?** It may. Like items are to divide each reason in proportion, but a policy is to be named only if it pays for the item or has cover left for it. Those clash where a policy's last cents don't go round, and the proportion was put first. Say x and y each lose 100, and a policy on both has a cent left and a deductible of 50. It pays its cent for x, and 25 of each item is called its deductible. The alternative is to call all of y "cover used up".
 
 ## Rules that must always hold
 1. For each item, the insurers' payments and the owner's portion add up to its loss, to the cent, and none is negative.
@@ -17,6 +14,9 @@ In each of these, two things that the owner asked for clash.
    - Where several excess policies differ in scope or meet deductibles, their starting points move by one simple rule, which may stop short of the most. README.md gives it.
 7. The order in which items and policies are entered changes nobody's payment.
 8. Bringing in an excess policy never lowers what a policy beneath it pays in all, but for odd cents. It may move that policy's payments between items.
+9. Each item's reasons add up to the owner's portion, to the cent, and asking for the working changes no payment.
+10. Every reason is true. No policy is named for more than its starting point and deductible, across all the items together. Cover is called used up only where no policy has any left for the item.
+11. The order of entry changes no reason or amount in the working.
 
 ## Other rules
 ### Sharing
@@ -28,8 +28,8 @@ In each of these, two things that the owner asked for clash.
 - A policy waits for one that's ahead of it by way of a third, as long as all three have cover left for the item.
 - Loss that fewer policies cover is paid first, so a wide policy may spend its whole limit on an item that only it covers.
 - A policy that can't pay all of its shares scales them down in proportion, and the other policies share the rest. If it's a sublimit that runs out, that goes only for the items under it.
-- Items that have the same policies, weights and reached sublimits are paid in proportion to their losses, except on a schedule (question 2).
-- A sublimit that isn't reached changes no payment, but for its weight in sharing by limits, and on a schedule.
+- Items that have the same policies, weights and reached sublimits are paid in proportion to their losses.
+- A sublimit that isn't reached changes no payment, but for its weight in sharing by limits. That goes for a schedule too, which gives each item a sublimit of its own.
 - If a policy's reached sublimits overlap in part, items under fewer of them are paid first.
 - Odd cents go to the shares that rounding cut the most. Ties go by name, as does the choice between two equally short ways to make up the owner's shortfall.
 
@@ -42,8 +42,18 @@ In each of these, two things that the owner asked for clash.
 - Each policy meets its own starting point. So two in excess of 100 can pay the whole of a loss of 200, if each has a sublimit that shuts out the half that the other pays.
 - A starting point, with the policy's own deductible on top, is met first by the deductibles and gaps beneath it, then by what was paid beneath it, then by loss over its sublimits, and last by the rest of the loss in proportion.
 - It then moves to other items if the owner gains by that, and no further than it takes. Payments and starting points beneath it may move too. It doesn't move onto loss that its own layer or a higher one pays, and policies in a layer still share.
+- A starting point stays moved, even if a higher layer takes the gain away. Say x, y and z each lose 100, and a primary policy has 100 on x and z. Lower covers x and y in excess of 50, with a sublimit of 60 on y, and pays 150 once its starting point has moved. Add Upper on x and y in excess of 100, and Lower still pays 150, though with nothing moved they'd pay 110 and 40.
 - As a rule, an excess policy doesn't pay a deductible or a gap beneath it. But if its items get less than it would pay alone, counting its own layer and those beneath, it pays the difference out of those deductibles and gaps in proportion. Loss over its sublimits then meets that much more of its starting point.
 - If moving a lower starting point leaves the owner with less than if none had moved, a higher layer pays the difference out of the gaps beneath it, as far as the starting points still fit.
+
+### The working
+- An item's loss is taken from its first cent up, with deductibles and starting points where they finally fell, and payments as low as they can lie. Each unpaid part is put down to the policy whose cover begins next above it, of those that pay for the item or have cover left for it. Ties go to the lower layer, then the lower deductible, then by name.
+- Cover that the loss doesn't reach begins at the top of each item, so all such policies tie.
+- Items that are paid in proportion divide each reason in proportion, but for odd cents.
+- Where a policy's reached sublimits overlap in part, they allow what the rule of thumb would have it pay as the only policy, with its starting point and deductible but no limit. If it pays more than that, they allow what it pays. Its `Paid by others` may then include loss that the owner bears.
+- `Ahead of it` is the order at the outset, whatever the deductibles, and circles of rulings cancel. A policy entered with a limit of 0, or a sublimit of 0 on the item, waits for none, and none waits for it or by way of it.
+- A sublimit is used up if nothing is left of it, even if it was just enough for the loss.
+- In sharing by limits, a weight is shown even where the policy has nobody to share with.
 
 ### Mistakes
 - A case is refused if it has an unknown field, a repeated item or policy name, a name in a scope that isn't an item's, a sublimit outside its policy's scope, rulings that disagree, no ruling on two clauses that meet, or losses of more than 92,233,720,368,547,758.07 in all.
