@@ -110,7 +110,7 @@ The proportions in which policies share an item aren't proved. These are tested 
 - That, with no deductibles or excess layers, policies that have the same clause and still have cover for an item have shared it in proportion.
 - That, on one item with no deductibles or excess layers, each cent is shared by the policies whose turn it is, under any rulings.
 - That the finished settlement keeps to the order of layers and clauses, and that an excess policy doesn't change what the layers beneath it pay in all.
-- That the order of sublimits and of rulings changes no payment, and nor does a sublimit that isn't reached, but for its weight and on a schedule (question 2 in NOTES.md).
+- That the order of sublimits and of rulings changes no payment, and nor does a sublimit that isn't reached, but for its weight.
 
 The model takes one layer at a time, given what was paid beneath it. Where strict shares or a starting point give way to the owner, it checks the owner's total and that no policy pays less than its strict shares, and only examples check which payments move. If an excess policy then has a shortfall to make up too, the model gives only a least total. On several items, the models and the comparison with one policy alone leave out reached sublimits that overlap in part, which have examples.
 

@@ -14,9 +14,8 @@ import ./terms {
 // loss of them all.
 data Group { items: List<Size>, merged: Item }
 
-// `scopes` says which policies and reached sublimits are on an item. An item on a schedule has its
-// name in `scheduled`, and so is a kind of its own.
-data Kind { scopes: List<Bool>, weights: List<Weight>, scheduled: Text? }
+// `scopes` says which policies and reached sublimits are on an item.
+data Kind { scopes: List<Bool>, weights: List<Weight> }
 
 // Whether each policy that's in both cases pays the same for each item that's in both.
 pub spec fn agree_by_name(
@@ -149,11 +148,9 @@ fn group_like_items(case: Case, entered: Case) -> List<Group> {
   claim never panics
 
   scopes = scopes_of(case.policies)
-  schedules = entered.policies.filter(policy => policy.is_schedule(case.items))
   kinds = case.items.map(item => Kind {
     scopes: scopes.map(scope => scope.has(item.name)),
     weights: weights_on(item, entered),
-    scheduled: if schedules.any(policy => policy.covers.has(item.name)) { item.name } else { none },
   })
 
   alike = positions_by_key(kinds)

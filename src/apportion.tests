@@ -51,6 +51,18 @@ test "a sublimit that runs out on one item doesn't change the shares of another"
     == [[50_000_00, 10_000_00], [50_000_00, 90_000_00]]
 }
 
+test "on a schedule, items whose sublimits aren't reached are paid in proportion" {
+  losses: Losses = [("barn", 36_000), ("house", 30_000), ("mill", 45_000)]
+  sublimits: Losses = [("barn", 20_000), ("house", 55_000), ("mill", 60_000)]
+  policies = [
+    policy("Schedule", "barn house mill", 140_000, sublimits[..each(1..=3)]),
+    policy("Blanket", "barn house mill", 40_000),
+  ]
+
+  expect apportion(case_of(:equal_shares, losses, policies))
+    == [[20_000_00, 20_400_00, 30_600_00], [16_000_00, 9600_00, 14_400_00]]
+}
+
 test "a wide policy that runs out leaves its narrow partners alike" {
   policies = [policy("A", "x y", 100), policy("B", "x", 100), policy("C", "y", 100)]
   expect apportion(case_of(:equal_shares, [("x", 120), ("y", 120)], policies))

@@ -53,18 +53,6 @@ pub fn Policy.limit_on(self, item: Item) -> Amount {
   lowest
 }
 
-// Whether each of the policy's items has a sublimit of its own, and the loss reaches some sublimit.
-pub fn Policy.is_schedule(self, items: [Item]) -> Bool {
-  proved require can_add_up(items)
-
-  var scheduled = Set<Text>()
-  for sublimit in @sublimits {
-    if sublimit.covers.size == 1 { scheduled.add_all(sublimit.covers) }
-  }
-
-  scheduled.has_all(@covers) and not @with_reached_sublimits(items).sublimits.is_empty()
-}
-
 // The policy without the sublimits that the loss doesn't reach.
 pub fn Policy.with_reached_sublimits(self, items: [Item]) -> Policy {
   proved require can_add_up(items)

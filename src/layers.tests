@@ -367,7 +367,6 @@ test "moving a lower starting point doesn't cost the owner what a higher layer w
   expect totals([("x", 200), ("y", 200)], policies) == [50_00, 200_00, 150_00]
 }
 
-// These two show question 1 in NOTES.md.
 test "a starting point stays moved, though a higher layer would have paid the owner as much" {
   losses: Losses = [("x", 100), ("y", 100), ("z", 100)]
   policies = [

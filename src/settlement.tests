@@ -551,22 +551,10 @@ fn may_change_weight(case: Case, terms: Policy, sublimit: cases.Sublimit) -> Boo
     )
 }
 
-// These are the subject of question 2 in NOTES.md.
-fn is_reached_schedule(case: Case, terms: Policy) -> Bool {
-  not model.reached_sublimits(case, terms).is_empty()
-    and terms.covers.all(
-      name => terms.sublimits.any(
-        sublimit => sublimit.covers.size == 1 and sublimit.covers.has(name)
-      )
-    )
-}
-
 test "taking away the sublimits that aren't reached changes no payment" (seed: u64) {
   for case in random_cases(seed) {
     var without = copy case
     for at, terms in case.policies {
-      if terms.covers.size > 1 and is_reached_schedule(case, terms) { continue }
-
       without.policies[at].sublimits = terms.sublimits.filter(
         sublimit => model.is_reached(case, sublimit) or may_change_weight(case, terms, sublimit)
       )
