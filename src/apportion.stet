@@ -64,6 +64,11 @@ pub fn apportion(case: Case) -> Grid {
   reordered
 }
 
+// What the policy would pay in all, if there were no other.
+pub fn paid_alone(policy: Policy, items: [Item]) -> Cents {
+  pay_in_groups(Case { sharing: :equal_shares, items, policies: [policy] })[0].sum()
+}
+
 // The grid with its rows and columns taken from these positions.
 fn reorder(grid: Grid, rows: [Size], columns: [Size]) -> Grid {
   proved require every row in rows {

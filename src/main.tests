@@ -94,12 +94,29 @@ test "there's no warning if they aren't reached, or the owner bears nothing" wit
 }
 
 test "each kind of failure has its message and exit code" with scenarios {
+  option = each("", "--explain")
   with_tool(() => {
-    expect run_command("x") == refusal(2, `"x": no such file or folder`)
-    expect run_command("", input: shop.replace("8000", "-1"))
+    expect run_command("x {option}") == refusal(2, `"x": no such file or folder`)
+    expect run_command(option, input: shop.replace("8000", "-1"))
       == refusal(1, `"items[0].loss": can't be negative`)
-    expect run_command("", input: shop.replace(`["fittings"]`, `["fitings"]`))
+    expect run_command(option, input: shop.replace(`["fittings"]`, `["fitings"]`))
       == refusal(1, `policy "Landlord" covers "fitings", which isn't an item`)
+  })
+}
+
+test "the working comes after the totals, and before any warning" with scenarios {
+  with_tool(() => {
+    output = run_command("--explain", input: blanket_case("Blanket", 500_000, 100_000)).stdout
+    (totals, some(warning)) = blanket_report.cut_text("Check by hand") else panic("it has one")
+    expect output.starts_with(totals) and output.ends_with("\n\nCheck by hand{warning}")
+    expect output[totals.size..].contains("Over sublimits")
+  })
+}
+
+test "a table of the working that has no rows is left out" with scenarios {
+  with_tool(() => {
+    input = `{"sharing": "by_limits", "items": [{"name": "x", "loss": 0}], "policies": []}`
+    expect run_command("--explain", input: input) == run_command("", input: input)
   })
 }
 

@@ -31,6 +31,14 @@ pub fn reached_sublimits(case: Case, terms: Policy) -> List<Sublimit> {
   terms.sublimits.filter(sublimit => is_reached(case, sublimit))
 }
 
+pub fn has_nested_sublimits(case: Case, terms: Policy) -> Bool {
+  reached = reached_sublimits(case, terms)
+  reached.all(one => reached.all(other => {
+    common = one.covers.intersection(other.covers).size
+    common == 0 or common == min(one.covers.size, other.covers.size)
+  }))
+}
+
 // A policy's reached sublimits from the narrowest up, and then its limit.
 fn limits(case: Case, terms: Policy) -> List<Sublimit> {
   reached_sublimits(case, terms).sorted_by(sublimit => sublimit.covers.size)

@@ -25,6 +25,15 @@ pub fn scaled_up(take case: Case, seed: u64) -> Case {
   case
 }
 
+// The case with everything in it entered in another order.
+pub fn shuffled(edit rng: random.Rng, take case: Case) -> Case {
+  rng.shuffle(edit case.items)
+  rng.shuffle(edit case.policies)
+  rng.shuffle(edit case.rulings)
+  for edit terms in case.policies { rng.shuffle(edit terms.sublimits) }
+  case
+}
+
 fn roughly(edit rng: random.Rng, amount: Amount) -> Amount {
   if amount == 0 { 0 } else { amount * 100_000 + cents(edit rng, 100_000) }
 }

@@ -2,14 +2,22 @@
 import printf
 import unicode
 import ./money { Money }
-import ./settlement { Settlement }
+import ./settlement { Settlement, Working }
 
-pub fn report(settlement: Settlement) -> Text {
+pub fn report(settlement: Settlement) -> Text { report_with(settlement, []) }
+
+pub fn report_with_working(working: Working) -> Text {
+  tables: List<Text> = [steps_table(working)]
+  report_with(working.settlement, tables.filter(table => not table.is_empty()))
+}
+
+fn report_with(settlement: Settlement, more_tables: [Text]) -> Text {
   var sections: List<Text> = [
     item_table(settlement),
     policy_table(settlement),
     payer_table(settlement),
   ]
+  sections.extend(more_tables)
   if not settlement.check_by_hand.is_empty() { sections.push(warnings(settlement)) }
   sections.join("\n")
 }
@@ -48,6 +56,41 @@ fn payer_table(settlement: Settlement) -> Text {
   for insurer, total in settlement.insurers { rows.push(["{insurer} pays", shown(total)]) }
   rows.push(["The owner bears", shown(settlement.owner_bears)])
   unicode.format_table(rows, [:left, :right])
+}
+
+fn steps_table(working: Working) -> Text {
+  heading: List<Text> = [
+    "Policy", "Loss", "Starting point", "Deductible", "Over sublimits", "Over limit", "Alone",
+    "Paid by others", "Pays",
+  ]
+
+  rows = working.policies.map(policy => {
+    amounts = [
+      policy.loss,
+      policy.starting_point,
+      policy.deductible,
+      policy.over_sublimits,
+      policy.over_limit,
+      policy.alone,
+      policy.paid_by_others,
+      policy.pays,
+    ]
+
+    [policy.name] + amounts.map(amount => shown(amount))
+  })
+
+  table_or_nothing(heading, rows, [unicode.Align.left] + List.filled(8, unicode.Align.right))
+}
+
+fn table_or_nothing(
+  take heading: List<Text>,
+  take rows: List<List<Text>>,
+  alignments: [unicode.Align],
+) -> Text {
+  if rows.is_empty() { return "" }
+
+  rows.insert(0, heading)
+  unicode.format_table(rows, alignments)
 }
 
 fn warnings(settlement: Settlement) -> Text {

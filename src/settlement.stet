@@ -1,7 +1,8 @@
-// The library's entry point: `settle` takes a case, and says who pays what.
-part guarantees, ledger_lemmas
+// The library's entry point: `settle` takes a case, and says who pays what. `explain`, in
+// working.stet, shows the working too.
+part working, guarantees, ledger_lemmas
 
-import ./apportion { agree_by_name, apportion, order_is_ignored }
+import ./apportion { agree_by_name, apportion, order_is_ignored, paid_alone }
 import ./cases { Case, Item, Policy, can_add_up, is_reached }
 import ./ledger { Account, Cap, Ledger, total_under }
 import ./money { Amount, Cents, Money }
@@ -53,8 +54,19 @@ pub fn settle(case: Case) -> Settlement {
   }
 
   case.validate()
+  settlement_of(case, apportion(case))
+}
 
-  paid = apportion(case)
+fn settlement_of(case: Case, paid: [List<Cents>]) -> Settlement {
+  proved require is_sound(case.policies, case.items, paid) and can_add_up(case.items)
+  claim has_every_entry(case, result) and has_no_other_insurer(case, result)
+  claim items_add_up(result) and totals_add_up(result) and limits_carry_forward(case, result)
+  claim every at in 0..case.policies.size { keeps_to_terms(case, result, at) }
+  claim every at in 0..case.policies.size { uses_its_cover(case, result, at) }
+  claim result.check_by_hand == due_a_check(case.policies, case.items, result.owner_bears)
+  claim every at, row in paid { shows_row(result, at, row) }
+  claim never panics
+
   ledger = enter_payments(case, paid)
   settlement = summarize(case, ledger)
   prove every at in 0..case.policies.size { keeps_to_terms(case, settlement, at) } by {

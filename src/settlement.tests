@@ -1,7 +1,7 @@
 import random
 import ./cases { Mistake }
 import ./model { Table }
-import ./random_cases { random_cases, scaled_up }
+import ./random_cases { random_cases, scaled_up, shuffled }
 import ./report
 import ./samples { case_of, in_excess_of, policy, with_deductible }
 
@@ -73,18 +73,10 @@ fn loss_past_start(case: Case, terms: Policy) -> Int {
   max(covered.sum(item => item.loss.units) - start_of(terms), 0)
 }
 
-fn has_nested_sublimits(case: Case, terms: Policy) -> Bool {
-  reached = model.reached_sublimits(case, terms)
-  reached.all(one => reached.all(other => {
-    common = one.covers.intersection(other.covers).size
-    common == 0 or common == min(one.covers.size, other.covers.size)
-  }))
-}
-
 // Drops the last sublimits of each policy, until no two that are reached overlap in part.
 fn with_nested_sublimits(take case: Case) -> Case {
   for at in 0..case.policies.size {
-    while not has_nested_sublimits(case, case.policies[at]) {
+    while not model.has_nested_sublimits(case, case.policies[at]) {
       _ = case.policies[at].sublimits.pop()
     }
   }
@@ -567,11 +559,6 @@ test "taking away the sublimits that aren't reached changes no payment" (seed: u
 test "the order of entry changes no payment" (seed: u64) {
   var rng = random.new(seed)
   for case in random_cases(seed) {
-    var shuffled = copy case
-    rng.shuffle(edit shuffled.items)
-    rng.shuffle(edit shuffled.policies)
-    rng.shuffle(edit shuffled.rulings)
-    for edit terms in shuffled.policies { rng.shuffle(edit terms.sublimits) }
-    expect payments_by_name(settle(shuffled)) == payments_by_name(settle(case))
+    expect payments_by_name(settle(shuffled(edit rng, case))) == payments_by_name(settle(case))
   }
 }
