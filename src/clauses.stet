@@ -105,6 +105,28 @@ pub fn payers_rank_alike(case: Case, able: [Size]) -> Bool {
   })
 }
 
+// For each of the policies that have cover for a loss, those of them that it waits for.
+pub fn waiting_lists(case: Case, able: [Size]) -> Map<Size, List<Size>> {
+  var lists = Map<Size, List<Size>>()
+  for excess_of, layer in able.group_by(policy => case.policies[policy].excess_of) {
+    clauses = Set.of(layer.map(policy => case.policies[policy].clause)).keys()
+    ahead = chains_of_rulings(case.rulings, clauses)
+    for policy in layer {
+      later = clauses.find(case.policies[policy].clause) else panic("it's in this layer")
+      lists[policy] = able.filter(at => {
+        other = case.policies[at]
+        if other.excess_of != excess_of { return other.excess_of < excess_of }
+
+        clauses.find(other.clause) is some(first)
+          and ahead[first][later]
+          and not ahead[later][first]
+      })
+    }
+  }
+
+  lists
+}
+
 fn waits(ahead: [List<Bool>], clause: Size) -> Bool {
   proved require is_square(ahead, ahead.size) and clause < ahead.size
   claim result == is_behind_another(ahead, clause)

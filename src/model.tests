@@ -376,6 +376,26 @@ pub fn poured(case: Case) -> Row {
   }
 }
 
+// The names of the policies that this one waits for on an item, before anything is paid.
+pub fn ahead_of(case: Case, terms: Policy, item: Str) -> List<Text> {
+  able = case.policies.filter(
+    each => each.covers.has(item)
+      and each.limit > 0
+      and each.sublimits.all(sublimit => sublimit.limit > 0 or not sublimit.covers.has(item))
+  )
+  if not able.any(each => each.name == terms.name) { return [] }
+
+  clauses = able.filter(each => each.excess_of == terms.excess_of).map(each => Text(each.clause))
+  able
+    .filter(
+      each => each.excess_of < terms.excess_of
+        or (each.excess_of == terms.excess_of
+          and behind(case, clauses, each.clause).has(terms.clause)
+          and not behind(case, clauses, terms.clause).has(each.clause))
+    )
+    .map(each => Text(each.name))
+}
+
 fn waits(case: Case, clauses: [Text], clause: Str) -> Bool {
   clauses.any(
     other => behind(case, clauses, other).has(clause)

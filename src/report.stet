@@ -7,7 +7,7 @@ import ./settlement { Settlement, Working }
 pub fn report(settlement: Settlement) -> Text { report_with(settlement, []) }
 
 pub fn report_with_working(working: Working) -> Text {
-  tables: List<Text> = [steps_table(working)]
+  tables: List<Text> = [steps_table(working), shares_table(working)]
   report_with(working.settlement, tables.filter(table => not table.is_empty()))
 }
 
@@ -80,6 +80,31 @@ fn steps_table(working: Working) -> Text {
   })
 
   table_or_nothing(heading, rows, [unicode.Align.left] + List.filled(8, unicode.Align.right))
+}
+
+fn shares_table(working: Working) -> Text {
+  var rows = List<List<Text>>()
+  for item in working.items {
+    for share in item.shares {
+      rows.push([
+        item.name,
+        share.policy,
+        if share.ahead.is_empty() { "-" } else { share.ahead.join(", ") },
+        share.used_up?.name else "-",
+        if share.weight is some(weight) { shown(weight) } else { "equal" },
+        shown(share.pays),
+      ])
+    }
+  }
+
+  table_or_nothing(["Item", "Policy", "Ahead of it", "Used up", "Weight", "Pays"], rows, [
+    :left,
+    :left,
+    :left,
+    :left,
+    :right,
+    :right,
+  ])
 }
 
 fn table_or_nothing(

@@ -4,6 +4,7 @@ part working, guarantees, ledger_lemmas
 
 import ./apportion { agree_by_name, apportion, order_is_ignored, paid_alone }
 import ./cases { Case, Item, Policy, can_add_up, is_reached }
+import ./clauses
 import ./ledger { Account, Cap, Ledger, total_under }
 import ./money { Amount, Cents, Money }
 import ./sharing { is_limit_cap, is_sublimit_cap, limit_caps }

@@ -1,8 +1,21 @@
 // Shows how a settlement was reached.
 part of settlement
 
-// The policies are in the case's order.
-pub data Working { settlement: Settlement, policies: List<WorkedPolicy> }
+// The items, and every list of policies, are in the case's order.
+pub data Working { settlement: Settlement, items: List<WorkedItem>, policies: List<WorkedPolicy> }
+
+pub data WorkedItem { name: Text, shares: List<Share> }
+
+// The part that a policy plays in one of the items that it covers.
+pub data Share {
+  policy: Text,
+  ahead: List<Text>,  // the policies that it waits for at the outset
+  used_up: UsedUp?,
+  weight: Amount?,  // none in equal shares
+  pays: Amount,
+}
+
+pub type UsedUp = limit | sublimit
 
 // How a policy comes to its payment. Each amount after `loss` is taken off it in turn. The first
 // four leave `alone`, which it would pay as the only policy.
@@ -23,15 +36,20 @@ pub fn explain(case: Case) -> Working {
   case.validate()
 
   settlement = settlement_of(case, apportion(case))
+  shares = shares_of(case, settlement)
+  items = List.filled_by(case.items.size, at => WorkedItem {
+    name: case.items[at].name,
+    shares: shares[at],
+  })
 
   // Where sublimits overlap in part, an odd cent's place can change what they allow.
-  items = case.items.sorted_by(item => item.name)
+  by_name = case.items.sorted_by(item => item.name)
   policies = List.filled_by(
     case.policies.size,
-    at => work_out(case.policies[at], items, settlement.policies[at].pays),
+    at => work_out(case.policies[at], by_name, settlement.policies[at].pays),
   )
 
-  Working { settlement, policies }
+  Working { settlement, items, policies }
 }
 
 fn work_out(policy: Policy, items: [Item], pays: Amount) -> WorkedPolicy {
@@ -53,4 +71,45 @@ fn work_out(policy: Policy, items: [Item], pays: Amount) -> WorkedPolicy {
     paid_by_others: alone - pays,
     pays,
   }
+}
+
+// For each item, a share for each policy that covers it.
+fn shares_of(case: Case, settlement: Settlement) -> List<List<Share>> {
+  policies = List.filled_by(case.policies.size, at => Size(at))
+  closed = policies.map(at => under_spent_sublimits(case.policies[at], at, settlement.items))
+
+  // Many items have the same policies, and following the rulings for each would be slow.
+  var waiting_lists = Map<List<Size>, Map<Size, List<Size>>>()
+  var shares = List<List<Share>>()
+  for index, item in case.items {
+    covering = policies.filter(at => case.policies[at].covers.has(item.name))
+    limits = case.policies.map(policy => policy.limit_on(item))
+    able = covering.filter(at => limits[at] > 0)
+    waits_for = waiting_lists.get_or_insert_by(able, () => clauses.waiting_lists(case, able))
+    shares.push(covering.map(at => Share {
+      policy: case.policies[at].name,
+      ahead: (waits_for.get(at) else []).map(other => Text(case.policies[other].name)),
+      used_up: used_up(settlement.policies[at], closed[at].has(item.name)),
+      weight: if case.sharing == :by_limits { limits[at] } else { none },
+      pays: settlement.items[index].payments[at],
+    }))
+  }
+
+  shares
+}
+
+fn used_up(policy: SettledPolicy, is_under_spent_sublimit: Bool) -> UsedUp? {
+  if policy.limit_left == 0 { :limit } else if is_under_spent_sublimit { :sublimit } else { none }
+}
+
+// The items under those of the policy's sublimits that have nothing left. It's the policy at `at`.
+fn under_spent_sublimits(policy: Policy, at: Size, items: [SettledItem]) -> Set<Text> {
+  var names = Set<Text>()
+  for sublimit in policy.sublimits {
+    paid =
+      items.sum(item => if sublimit.covers.has(item.name) { item.payments[at].units } else { 0 })
+    if paid == sublimit.limit.units { names.add_all(sublimit.covers) }
+  }
+
+  names
 }

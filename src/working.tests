@@ -2,7 +2,7 @@ import random
 import ./cases { Mistake }
 import ./model
 import ./random_cases { random_cases, shuffled }
-import ./samples { Losses, case_of, in_excess_of, policy, with_deductible }
+import ./samples { Losses, case_of, in_excess_of, policy, with_clause, with_deductible }
 
 // The policy's row, from its loss to what it pays.
 fn steps(worked: WorkedPolicy) -> List<Amount> {
@@ -60,6 +60,59 @@ test "less is taken off for them, if the policy pays more among others than alon
   expect steps(working.policies[0]) == [300, 0, 0, 240, 0, 60, 0, 60]
 }
 
+test "a share has the policy's weight, and which of its limits is used up" {
+  policies = [
+    policy("B", "x y", 30, [("y", 5)]),
+    policy("A", "x y z", 500, [("y", 10), ("z", 100)]),
+  ]
+
+  items = explain(case_of(:by_limits, three_items, policies)).items
+  expect items.map(item => item.shares.map(share => share.weight)) == [[30, 500], [5, 10], [100]]
+
+  policies_with_less = [Policy { ..policies[0], limit: 5 }, policies[1]]
+  equal = explain(case_of(:equal_shares, three_items, policies_with_less)).items
+  expect equal.map(item => item.shares.map(share => share.used_up))
+    == [[:limit, none], [:limit, :sublimit], [:sublimit]]
+  expect equal.all(item => item.shares.all(share => share.weight is none))
+}
+
+// Who is ahead of each policy on x, where each clause in `order` is ruled ahead of the next.
+fn ahead_on_x(order: Str, policies: [Policy]) -> List<Text> {
+  names = order.words().list()
+  var rulings = List<cases.Ruling>()
+  for at in 1..names.size { rulings.push(:in_order(names[at - 1], names[at])) }
+  for one in names {
+    for other in names {
+      if one < other
+          and not rulings.has(:in_order(one, other))
+          and not rulings.has(:in_order(other, one)) {
+        rulings.push(:together(one, other))
+      }
+    }
+  }
+
+  working = explain(Case { ..case_of(:by_limits, three_items, policies), rulings })
+  working.items[0].shares.map(share => share.ahead.join(" "))
+}
+
+fn on_x(name: Str) -> Policy { with_clause(name, policy(name, "x y", 10)) }
+
+test "a policy waits for lower layers and by the rulings, whatever the deductibles" {
+  policies = [in_excess_of(5, on_x("U")), on_x("C"), on_x("B"), with_deductible(999, on_x("A"))]
+  expect ahead_on_x("A B C", policies) == ["C B A", "B A", "A", ""]
+}
+
+test "a circle cancels, but those behind it wait for all of it" {
+  expect ahead_on_x("A B C A D", ["A", "B", "C", "D"].map(name => on_x(name)))
+    == ["", "", "", "A B C"]
+}
+
+test "a policy with nothing for the item waits for none, and none waits for it or by way of it" {
+  spent = with_clause("B", each(policy("B", "x y", 0), policy("B", "x y", 10, [("x", 0)])))
+  expect ahead_on_x("A B C", [on_x("A"), spent, on_x("C")]) == ["", "", ""]
+  expect ahead_on_x("A B C A", [on_x("A"), spent, on_x("C")]) == ["C", "", ""]
+}
+
 test "a case with a mistake isn't explained" {
   expect explain(case_of(:by_limits, [("x", 1), ("x", 1)], [])) fails Mistake.repeated_item("x")
 }
@@ -94,9 +147,49 @@ test "where sublimits nest, what they allow is the model's" (seed: u64) {
   }
 }
 
+test "each share is as the model and the settlement have it" (seed: u64) {
+  for case in random_cases(seed) {
+    Working { settlement, items, .. } = explain(case)
+    for index, item in settlement.items {
+      var expected = List<Share>()
+      for at, terms in case.policies {
+        if not terms.covers.has(item.name) { continue }
+
+        sublimits = terms.sublimits.filter(sublimit => sublimit.covers.has(item.name))
+        is_spent = sublimits.any(sublimit => {
+          under = settlement.items.filter(each => sublimit.covers.has(each.name))
+          under.sum(each => each.payments[at]) == sublimit.limit
+        })
+
+        limits = [terms.limit] + sublimits.map(sublimit => sublimit.limit)
+        expected.push(Share {
+          policy: terms.name,
+          ahead: model.ahead_of(case, terms, item.name),
+          used_up: if settlement.policies[at].pays == terms.limit {
+            :limit
+          } else if is_spent {
+            :sublimit
+          } else {
+            none
+          },
+          weight: if case.sharing == :by_limits { limits.min() } else { none },
+          pays: item.payments[at],
+        })
+      }
+
+      expect items[index].name == item.name and items[index].shares == expected
+    }
+  }
+}
+
 // The working, with everything in order of name.
-fn by_name(take working: Working) -> List<WorkedPolicy> {
-  working.policies.sorted_by(worked => worked.name)
+fn by_name(take working: Working) -> (List<WorkedItem>, List<WorkedPolicy>) {
+  for edit item in working.items {
+    item.shares.sort_by(share => share.policy)
+    for edit share in item.shares { share.ahead.sort() }
+  }
+
+  (working.items.sorted_by(item => item.name), working.policies.sorted_by(worked => worked.name))
 }
 
 test "the order of entry changes no reason or amount in the working" (seed: u64) {
