@@ -1,9 +1,9 @@
 // Works out what each policy pays for each item.
-part apportion_lemmas
+part reasons, apportion_lemmas
 
 import ./cases { Case, Item, Policy, can_add_up }
-import ./layers { Grid }
-import ./money { Cents, Money, split }
+import ./layers { Division, Grid }
+import ./money { Amount, Cents, Money, split }
 import ./sharing { Weight, weights_on }
 import ./terms {
   add_up_to, amount_at, are_parts_of, gathered, have_same_cover, is_sound, losses_of, paid_on,
@@ -16,6 +16,10 @@ data Group { items: List<Size>, merged: Item }
 
 // `scopes` says which policies and reached sublimits are on an item.
 data Kind { scopes: List<Bool>, weights: List<Weight> }
+
+// A case that's been settled in groups. `merged` is that case with an item for each group, which
+// `division` is for, and `paid` has the payments for the case's own items.
+data Outcome { groups: List<Group>, merged: Case, division: Division, paid: Grid }
 
 // Whether each policy that's in both cases pays the same for each item that's in both.
 pub spec fn agree_by_name(
@@ -43,13 +47,16 @@ pub spec fn agree_by_name(
 pub fn apportion(case: Case) -> Grid {
   proved require case.is_valid()
   claim is_sound(case.policies, case.items, result)
-  claim agree_by_name(case, result, in_name_order(case), pay_in_groups(in_name_order(case)))
+  claim agree_by_name(case, result, in_name_order(case), pay_in_groups(in_name_order(case)).paid)
   claim never panics
 
   // Ties are broken by position, so the work is done in order of name.
   sorted = in_name_order(case)
-  paid = pay_in_groups(sorted)
+  in_order_of(case, sorted, pay_in_groups(sorted).paid)
+}
 
+// Puts the payments for `sorted` in the case's order.
+fn in_order_of(case: Case, sorted: Case, paid: Grid) -> Grid {
   item_positions = positions(case.items.map(item => item.name), sorted.items.map(item => item.name))
   policy_positions =
     positions(case.policies.map(policy => policy.name), sorted.policies.map(policy => policy.name))
@@ -66,7 +73,7 @@ pub fn apportion(case: Case) -> Grid {
 
 // What the policy would pay in all, if there were no other.
 pub fn paid_alone(policy: Policy, items: [Item]) -> Cents {
-  pay_in_groups(Case { sharing: :equal_shares, items, policies: [policy] })[0].sum()
+  pay_in_groups(Case { sharing: :equal_shares, items, policies: [policy] }).paid[0].sum()
 }
 
 // The grid with its rows and columns taken from these positions.
@@ -113,9 +120,9 @@ fn positions(names: [Text], sorted: [Text]) -> List<Size> {
   names.map(name => found[name])
 }
 
-fn pay_in_groups(case: Case) -> Grid {
+fn pay_in_groups(case: Case) -> Outcome {
   proved require can_add_up(case.items)
-  claim is_sound(case.policies, case.items, result)
+  claim is_sound(case.policies, case.items, result.paid)
   claim never panics
 
   // A sublimit that isn't reached counts only as a weight.
@@ -131,18 +138,17 @@ fn pay_in_groups(case: Case) -> Grid {
   }
 
   groups = group_like_items(reached, case)
-  merged = groups.map(group => group.merged)
-  prove losses_of(merged).sum() == losses_of(case.items).sum() by {
-    merging_keeps_total(reached, groups)
+  spec trimmed = reached
+  merged = Case { ..reached, items: groups.map(group => group.merged) }
+  prove losses_of(merged.items).sum() == losses_of(case.items).sum() by {
+    merging_keeps_total(trimmed, groups)
   }
 
-  weights = merged.map(item => weights_on(item, case))
-  spec trimmed = reached
-  by_group = layers.payments(Case { ..reached, items: merged }, weights)
-  by_item = spread_over_items(case.items, groups, by_group)
-  proof spreading_is_sound(trimmed, groups, by_item, by_group)
-  proof terms.unreached_sublimits_hold(case.policies, trimmed.policies, case.items, by_item)
-  by_item
+  division = layers.divide(merged, merged.items.map(item => weights_on(item, case)))
+  paid = spread_over_items(case.items.map(item => item.loss.units), groups, division.paid)
+  proof spreading_is_sound(trimmed, groups, paid, division.paid)
+  proof terms.unreached_sublimits_hold(case.policies, trimmed.policies, case.items, paid)
+  Outcome { groups, merged, division, paid }
 }
 
 // `case` is `entered` without the sublimits that aren't reached.
@@ -216,25 +222,25 @@ fn positions_by_key(keys: [Kind]) -> List<List<Size>> {
 
 // Divides each payment for a group among its items. Each is divided by what's still unpaid, and not
 // by the items' losses, so that several policies' odd cents can't overpay an item.
-fn spread_over_items(items: [Item], groups: [Group], by_group: Grid) -> Grid {
-  proved require divide_up(members(groups), items.size)
+fn spread_over_items(losses: [Cents], groups: [Group], by_group: Grid) -> Grid {
+  proved require divide_up(members(groups), losses.size)
   proved require (every row in by_group { row.size == groups.size })
-    and every at, group in groups { paid_on(by_group, at) <= group.total(losses_of(items)) }
+    and every at, group in groups { paid_on(by_group, at) <= group.total(losses) }
   claim result.size == by_group.size and every at, row in result {
-    row.size == items.size and is_spread(row, by_group[at], groups, groups.size)
+    row.size == losses.size and is_spread(row, by_group[at], groups, groups.size)
   }
 
-  claim every at, item in items { paid_on(result, at) <= item.loss.units }
+  claim every at, loss in losses { paid_on(result, at) <= loss }
   claim never panics
 
-  var unpaid: List<Cents> = items.map(item => item.loss.units), by_item: Grid = []
+  var unpaid: List<Cents> = losses, by_item: Grid = []
   for policy, amounts in by_group {
     invariant by_item.size == policy and every at, row in by_item {
-      row.size == items.size and is_spread(row, by_group[at], groups, groups.size)
+      row.size == losses.size and is_spread(row, by_group[at], groups, groups.size)
     }
 
-    invariant unpaid.size == items.size
-      and every at, item in items { paid_on(by_item, at) + unpaid[at] == item.loss.units }
+    invariant unpaid.size == losses.size
+      and every at, loss in losses { paid_on(by_item, at) + unpaid[at] == loss }
 
     invariant every at, group in groups { paid_on(by_group[policy..], at) <= group.total(unpaid) }
 
@@ -245,7 +251,7 @@ fn spread_over_items(items: [Item], groups: [Group], by_group: Grid) -> Grid {
 
     spec before = unpaid
     row = spread(amounts, groups, unpaid)
-    unpaid = List.filled_by(items.size, at => Cents(unpaid[at] - row[at]))
+    unpaid = List.filled_by(losses.size, at => Cents(unpaid[at] - row[at]))
     prove every group in groups {
       group.total(unpaid) == group.total(before) - group.total(row)
     }

@@ -53,6 +53,22 @@ pub fn Policy.limit_on(self, item: Item) -> Amount {
   lowest
 }
 
+// The items under those of the policy's sublimits that these payments for the items use up.
+pub fn Policy.under_spent_sublimits(self, items: [Item], paid: [Cents]) -> Set<Text> {
+  var names = Set<Text>()
+  for sublimit in @sublimits {
+    under = List.filled_by(items.size, at => if sublimit.covers.has(items[at].name) {
+      paid[at]
+    } else {
+      0
+    })
+
+    if under.sum() >= sublimit.limit.units { names.add_all(sublimit.covers) }
+  }
+
+  names
+}
+
 // The policy without the sublimits that the loss doesn't reach.
 pub fn Policy.with_reached_sublimits(self, items: [Item]) -> Policy {
   proved require can_add_up(items)

@@ -4,7 +4,7 @@
 // cover begins, and it may pay any part of the column above that. The floors cut the column into
 // slices. On an item that it doesn't cover, and until its layer is brought in, a policy's floor is
 // the top of the column.
-part starting_points, layer_lemmas
+part starting_points, gaps, layer_lemmas
 
 import ./cases { Case, Item, Policy, can_add_up }
 import ./ledger { Account, Ledger, total_under }
@@ -20,14 +20,14 @@ pub type Grid = List<List<Cents>>
 
 // Each policy's floors, and what it pays above them. `moved_onto` has the height that a starting
 // point has risen to on each item, so that no later layer pays the loss beneath that.
-data Division { floors: Grid, paid: Grid, moved_onto: List<Cents> }
+pub data Division { floors: Grid, paid: Grid, moved_onto: List<Cents> }
 
 const no_limit: Cents = Int.max_value()
 
 // Settles the primary policies, and then brings in each layer of excess policies in turn.
-pub fn payments(case: Case, weights: Weights) -> Grid {
+pub fn divide(case: Case, weights: Weights) -> Division {
   proved require can_add_up(case.items) and are_weights_for(weights, case)
-  claim terms.is_sound(case.policies, case.items, result)
+  claim terms.is_sound(case.policies, case.items, result.paid)
   claim never panics
 
   losses: List<Cents> = case.items.map(item => item.loss.units)
@@ -65,7 +65,7 @@ pub fn payments(case: Case, weights: Weights) -> Grid {
     floors_keep_terms(policy, case.items, now.floors[at], now.paid[at], unpaid)
   }
 
-  now.paid
+  now
 }
 
 // Brings in a layer, and has it pay above its first floors.
@@ -248,7 +248,7 @@ fn lower_floors(case: Case, layer: Amount, edit floors: Grid, paid: Grid) -> Boo
   any_moved
 }
 
-fn unpaid_losses(items: [Item], paid: Grid) -> List<Cents> {
+pub fn unpaid_losses(items: [Item], paid: Grid) -> List<Cents> {
   proved require (every row in paid { row.size == items.size })
     and every amount in unpaid_of(losses_of(items), paid) { amount >= 0 }
   claim lie_within(result, items)

@@ -1,13 +1,14 @@
 // Lays out a settlement for people to read.
 import printf
 import unicode
+import ./apportion { Reason }
 import ./money { Money }
 import ./settlement { Settlement, Working }
 
 pub fn report(settlement: Settlement) -> Text { report_with(settlement, []) }
 
 pub fn report_with_working(working: Working) -> Text {
-  tables: List<Text> = [steps_table(working), shares_table(working)]
+  tables: List<Text> = [reasons_table(working), steps_table(working), shares_table(working)]
   report_with(working.settlement, tables.filter(table => not table.is_empty()))
 }
 
@@ -56,6 +57,26 @@ fn payer_table(settlement: Settlement) -> Text {
   for insurer, total in settlement.insurers { rows.push(["{insurer} pays", shown(total)]) }
   rows.push(["The owner bears", shown(settlement.owner_bears)])
   unicode.format_table(rows, [:left, :right])
+}
+
+fn reasons_table(working: Working) -> Text {
+  var rows = List<List<Text>>()
+  for item in working.items {
+    for part in item.unpaid {
+      rows.push([item.name, in_words(part.reason), shown(part.amount)])
+    }
+  }
+
+  table_or_nothing(["Item", "Why the owner bears it", "Amount"], rows, [:left, :left, :right])
+}
+
+fn in_words(reason: Reason) -> Text {
+  match reason {
+    :not_covered => "not covered"
+    :deductible_of(policy) => "deductible of {policy}"
+    :below_cover_of(policy) => "below the cover of {policy}"
+    :cover_used_up => "cover used up"
+  }
 }
 
 fn steps_table(working: Working) -> Text {

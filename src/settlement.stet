@@ -2,7 +2,9 @@
 // working.stet, shows the working too.
 part working, guarantees, ledger_lemmas
 
-import ./apportion { agree_by_name, apportion, order_is_ignored, paid_alone }
+import ./apportion {
+  UnpaidPart, agree_by_name, apportion, apportion_with_reasons, order_is_ignored, paid_alone,
+}
 import ./cases { Case, Item, Policy, can_add_up, is_reached }
 import ./clauses
 import ./ledger { Account, Cap, Ledger, total_under }

@@ -4,7 +4,8 @@ part of settlement
 // The items, and every list of policies, are in the case's order.
 pub data Working { settlement: Settlement, items: List<WorkedItem>, policies: List<WorkedPolicy> }
 
-pub data WorkedItem { name: Text, shares: List<Share> }
+// `unpaid` has the parts of the owner's portion, lowest first.
+pub data WorkedItem { name: Text, unpaid: List<UnpaidPart>, shares: List<Share> }
 
 // The part that a policy plays in one of the items that it covers.
 pub data Share {
@@ -35,10 +36,12 @@ pub data WorkedPolicy {
 pub fn explain(case: Case) -> Working {
   case.validate()
 
-  settlement = settlement_of(case, apportion(case))
-  shares = shares_of(case, settlement)
+  explained = apportion_with_reasons(case)
+  settlement = settlement_of(case, explained.paid)
+  shares = shares_of(case, explained.paid, settlement)
   items = List.filled_by(case.items.size, at => WorkedItem {
     name: case.items[at].name,
+    unpaid: explained.unpaid[at],
     shares: shares[at],
   })
 
@@ -74,9 +77,9 @@ fn work_out(policy: Policy, items: [Item], pays: Amount) -> WorkedPolicy {
 }
 
 // For each item, a share for each policy that covers it.
-fn shares_of(case: Case, settlement: Settlement) -> List<List<Share>> {
+fn shares_of(case: Case, paid: [List<Cents>], settlement: Settlement) -> List<List<Share>> {
   policies = List.filled_by(case.policies.size, at => Size(at))
-  closed = policies.map(at => under_spent_sublimits(case.policies[at], at, settlement.items))
+  closed = policies.map(at => case.policies[at].under_spent_sublimits(case.items, paid[at]))
 
   // Many items have the same policies, and following the rulings for each would be slow.
   var waiting_lists = Map<List<Size>, Map<Size, List<Size>>>()
@@ -100,16 +103,4 @@ fn shares_of(case: Case, settlement: Settlement) -> List<List<Share>> {
 
 fn used_up(policy: SettledPolicy, is_under_spent_sublimit: Bool) -> UsedUp? {
   if policy.limit_left == 0 { :limit } else if is_under_spent_sublimit { :sublimit } else { none }
-}
-
-// The items under those of the policy's sublimits that have nothing left. It's the policy at `at`.
-fn under_spent_sublimits(policy: Policy, at: Size, items: [SettledItem]) -> Set<Text> {
-  var names = Set<Text>()
-  for sublimit in policy.sublimits {
-    paid =
-      items.sum(item => if sublimit.covers.has(item.name) { item.payments[at].units } else { 0 })
-    if paid == sublimit.limit.units { names.add_all(sublimit.covers) }
-  }
-
-  names
 }

@@ -1,4 +1,5 @@
 import random
+import ./apportion { Reason }
 import ./cases { Mistake }
 import ./model
 import ./random_cases { random_cases, shuffled }
@@ -111,6 +112,85 @@ test "a policy with nothing for the item waits for none, and none waits for it o
   spent = with_clause("B", each(policy("B", "x y", 0), policy("B", "x y", 10, [("x", 0)])))
   expect ahead_on_x("A B C", [on_x("A"), spent, on_x("C")]) == ["", "", ""]
   expect ahead_on_x("A B C A", [on_x("A"), spent, on_x("C")]) == ["C", "", ""]
+}
+
+fn reasons(losses: Losses, policies: [Policy]) -> List<List<(Reason, Amount)>> {
+  items = explain(case_of(each(cases.Sharing.all), losses, policies)).items
+  items.map(item => item.unpaid.map(part => (part.reason, part.amount)))
+}
+
+test "an item's unpaid parts are listed from the lowest up" {
+  policies = [
+    with_deductible(5, in_excess_of(50, policy("A", "x", 10))),
+    with_deductible(10, policy("B", "x", 30)),
+  ]
+
+  expect reasons([("x", 100), ("y", 7), ("z", 0)], policies) == [
+    [(:deductible_of("B"), 10), (:below_cover_of("A"), 15), (:cover_used_up, 35)],
+    [(:not_covered, 7)],
+    [],
+  ]
+}
+
+test "a tie goes to the lower layer, then the lower deductible, then by name" {
+  policies = [
+    with_deductible(30, policy("D", "x", 9)),
+    with_deductible(30, policy("C", "x", 9)),
+    with_deductible(40, policy("B", "x", 9)),
+    in_excess_of(20, policy("A", "x", 9)),
+  ]
+
+  expect reasons([("x", 10)], policies) == [[(:deductible_of("C"), 10)]]
+}
+
+test "a policy isn't named on an item that it neither pays for nor has cover left for" {
+  spent = with_deductible(10, each(policy("A", "x", 0), policy("A", "x", 9, [("x", 0)])))
+  expect reasons([("x", 100)], [spent]) == [[(:cover_used_up, 100)]]
+}
+
+test "a starting point is named where it finally fell" {
+  policies = [policy("P", "x y", 10), in_excess_of(50, policy("U", "x y", 999, [("y", 5)]))]
+  expect reasons([("x", 100), ("y", 100)], policies)
+    == [[], [(:below_cover_of("U"), 40), (:cover_used_up, 45)]]
+}
+
+test "like items divide each reason in proportion, and odd cents don't pile up on a policy" {
+  policies = [with_deductible(0.02, policy("A", "x y z", 30))]
+  expect reasons(three_items, policies) == [
+    [(:deductible_of("A"), 0.01), (:cover_used_up, 89.99)],
+    [(:deductible_of("A"), 0.01), (:cover_used_up, 89.99)],
+    [(:cover_used_up, 90)],
+  ]
+}
+
+// This is the question in NOTES.md.
+test "they do so even if a policy's last cent goes to just one of them" {
+  expect reasons(three_items[..2], [with_deductible(50, policy("A", "x y", 0.01))]) == [
+    [(:deductible_of("A"), 25), (:cover_used_up, 74.99)],
+    [(:deductible_of("A"), 25), (:cover_used_up, 75)],
+  ]
+}
+
+test "each item's reasons add up to the owner's portion, and every reason is true" (seed: u64) {
+  for case in random_cases(seed) {
+    working = explain(case)
+    for at, item in working.items {
+      expect item.unpaid.sum(part => part.amount) == working.settlement.items[at].owner_bears
+      for part in item.unpaid {
+        expect part.amount > 0 and (part.reason == :not_covered) == item.shares.is_empty()
+        if part.reason == :cover_used_up {
+          expect item.shares.all(share => share.used_up is not none)
+        }
+      }
+    }
+
+    parts = working.items.flat_map(item => item.unpaid)
+    for terms in case.policies {
+      own: List<Reason> = [:deductible_of(terms.name), :below_cover_of(terms.name)]
+      named = parts.filter(part => own.has(part.reason))
+      expect named.sum(part => part.amount) <= terms.excess_of + terms.deductible
+    }
+  }
 }
 
 test "a case with a mistake isn't explained" {
