@@ -5,6 +5,7 @@ import server/scenarios { CommandResult, run_command, start_command }
 const shop: Str = embed "../examples/shop.json"
 const warehouse: Str = embed "../examples/warehouse.json"
 const warehouse_report: Str = embed "../examples/warehouse.txt"
+const warehouse_explained: Str = embed "../examples/warehouse-explained.txt"
 
 const shop_report = """
   Item          Loss      Shop  Landlord   Owner
@@ -40,6 +41,8 @@ test "a case is read from a file or from standard input" with scenarios {
 test "the warehouse fire is settled among its four policies" with scenarios {
   with_tool(() => {
     expect run_command("", input: warehouse) == CommandResult { stdout: warehouse_report }
+    expect run_command("--explain", input: warehouse)
+      == CommandResult { stdout: warehouse_explained }
   })
 }
 
@@ -125,18 +128,25 @@ test "a name can't put control characters on the terminal" with scenarios {
     result = run_command("", input: shop.replace("Acme", `\u001b[2J`))
     expect result.exit_code == 0 and not result.stdout.has(0x1b)
 
+    explained = run_command("--explain", input: warehouse.replace("Goods", `\u001b[2J`))
+    expect explained.stdout.contains("deductible of") and not explained.stdout.has(0x1b)
+
     warned = run_command("", input: blanket_case(`\u001b[2J`, 500_000, 100_000))
     expect warned.stdout.contains("Check by hand") and not warned.stdout.has(0x1b)
   })
 }
 
 // Changes one byte of a valid input, or truncates the input there.
-test "damaged input is settled or refused, with no hang or panic" (position: u16, new_byte: u8?) {
+test "damaged input is settled or refused, with no hang or panic" (
+  position: u16,
+  new_byte: u8?,
+  with_working: Bool,
+) {
   var input = copy shop.bytes
   index = Int(position) % input.size
   if new_byte is some(byte) { input[index] = byte } else { input.truncate(index) }
   _ = tasks.isolated(limits: tasks.Limits { cpu: :total(1s), memory: 1 << 28 }, () => {
-    report(settle(Case.from_json(input))).size catch _ { 0 }
+    report_on(Case.from_json(input), with_working).size catch _ { 0 }
   })
 }
 
@@ -145,5 +155,353 @@ test "a reader that goes away ends the tool with 141" with scenarios {
     process = start_command("shop.json")
     process.close_output()
     expect process.wait_for_exit(1m) == 141
+  })
+}
+
+// The rest of these are the owner's cases for the working and for schedules.
+
+test "a deductible, a gap and cover that's used up on one item" with scenarios {
+  input = """
+    \{"sharing": "by_limits",
+     "items": [\{"name": "building", "loss": 10000000}, \{"name": "plant", "loss": 900000}],
+     "policies": [
+       \{"name": "Umbrella", "insurer": "Crown", "covers": ["building"], "limit": 5000000,
+         "excess_of": 1000000, "deductible": 25000},
+       \{"name": "Primary", "insurer": "Acme", "covers": ["building"], "limit": 800000,
+         "deductible": 10000},
+       \{"name": "Works", "insurer": "Acme", "covers": ["plant"], "limit": 800000},
+       \{"name": "High", "insurer": "Delta", "covers": ["plant"], "limit": 5000000,
+         "excess_of": 1000000, "deductible": 50000}]}
+    """
+
+  stdout = """
+    Item               Loss      Umbrella     Primary       Works  High         Owner
+    building  10,000,000.00  5,000,000.00  800,000.00        0.00  0.00  4,200,000.00
+    plant        900,000.00          0.00        0.00  800,000.00  0.00    100,000.00
+    Total     10,900,000.00  5,000,000.00  800,000.00  800,000.00  0.00  4,300,000.00
+
+    Policy    Insurer          Pays    Limit left
+    Umbrella  Crown    5,000,000.00          0.00
+    Primary   Acme       800,000.00          0.00
+    Works     Acme       800,000.00          0.00
+    High      Delta            0.00  5,000,000.00
+
+    Crown pays       5,000,000.00
+    Acme pays        1,600,000.00
+    Delta pays               0.00
+    The owner bears  4,300,000.00
+
+    Item      Why the owner bears it             Amount
+    building  deductible of Primary           10,000.00
+    building  below the cover of Umbrella    215,000.00
+    building  cover used up                3,975,000.00
+    plant     below the cover of High        100,000.00
+
+    Policy             Loss  Starting point  Deductible  Over sublimits    Over limit         Alone  Paid by others          Pays
+    Umbrella  10,000,000.00    1,000,000.00   25,000.00            0.00  3,975,000.00  5,000,000.00            0.00  5,000,000.00
+    Primary   10,000,000.00            0.00   10,000.00            0.00  9,190,000.00    800,000.00            0.00    800,000.00
+    Works        900,000.00            0.00        0.00            0.00    100,000.00    800,000.00            0.00    800,000.00
+    High         900,000.00      900,000.00        0.00            0.00          0.00          0.00            0.00          0.00
+
+    Item      Policy    Ahead of it  Used up        Weight          Pays
+    building  Umbrella  Primary      limit    5,000,000.00  5,000,000.00
+    building  Primary   -            limit      800,000.00    800,000.00
+    plant     Works     -            limit      800,000.00    800,000.00
+    plant     High      Works        -        5,000,000.00          0.00
+
+    """
+
+  with_tool(() => {
+    expect run_command("--explain", input: input) == CommandResult { stdout }
+  })
+}
+
+test "a gap between two deductibles, and deductibles above the loss" with scenarios {
+  input = """
+    \{"sharing": "equal_shares",
+     "items": [\{"name": "van", "loss": 100000}, \{"name": "tools", "loss": 8000}],
+     "policies": [
+       \{"name": "Motor", "insurer": "Acme", "covers": ["van"], "limit": 3000,
+         "deductible": 500},
+       \{"name": "Fleet", "insurer": "Borough", "covers": ["van"], "limit": 200000,
+         "deductible": 5000},
+       \{"name": "Spent", "insurer": "Crown", "covers": ["van"], "limit": 0, "deductible": 100},
+       \{"name": "Contents", "insurer": "Acme", "covers": ["tools"], "limit": 50000,
+         "deductible": 25000},
+       \{"name": "Trade", "insurer": "Borough", "covers": ["tools"], "limit": 50000,
+         "deductible": 10000}]}
+    """
+
+  stdout = """
+    Item         Loss     Motor      Fleet  Spent  Contents  Trade      Owner
+    van    100,000.00  3,000.00  95,000.00   0.00      0.00   0.00   2,000.00
+    tools    8,000.00      0.00       0.00   0.00      0.00   0.00   8,000.00
+    Total  108,000.00  3,000.00  95,000.00   0.00      0.00   0.00  10,000.00
+
+    Policy    Insurer       Pays  Limit left
+    Motor     Acme      3,000.00        0.00
+    Fleet     Borough  95,000.00  105,000.00
+    Spent     Crown         0.00        0.00
+    Contents  Acme          0.00   50,000.00
+    Trade     Borough       0.00   50,000.00
+
+    Acme pays         3,000.00
+    Borough pays     95,000.00
+    Crown pays            0.00
+    The owner bears  10,000.00
+
+    Item   Why the owner bears it    Amount
+    van    deductible of Motor       500.00
+    van    deductible of Fleet     1,500.00
+    tools  deductible of Trade     8,000.00
+
+    Policy          Loss  Starting point  Deductible  Over sublimits  Over limit      Alone  Paid by others       Pays
+    Motor     100,000.00            0.00      500.00            0.00   96,500.00   3,000.00            0.00   3,000.00
+    Fleet     100,000.00            0.00    5,000.00            0.00        0.00  95,000.00            0.00  95,000.00
+    Spent     100,000.00            0.00      100.00            0.00   99,900.00       0.00            0.00       0.00
+    Contents    8,000.00            0.00    8,000.00            0.00        0.00       0.00            0.00       0.00
+    Trade       8,000.00            0.00    8,000.00            0.00        0.00       0.00            0.00       0.00
+
+    Item   Policy    Ahead of it  Used up  Weight       Pays
+    van    Motor     -            limit     equal   3,000.00
+    van    Fleet     -            -         equal  95,000.00
+    van    Spent     -            limit     equal       0.00
+    tools  Contents  -            -         equal       0.00
+    tools  Trade     -            -         equal       0.00
+
+    """
+
+  with_tool(() => {
+    expect run_command("--explain", input: input) == CommandResult { stdout }
+  })
+}
+
+test "items that are paid in proportion" with scenarios {
+  input = """
+    \{"sharing": "by_limits",
+     "items": [\{"name": "shop", "loss": 300000}, \{"name": "office", "loss": 90000},
+       \{"name": "cash", "loss": 12000}],
+     "policies": [
+       \{"name": "Blanket", "insurer": "Acme", "covers": ["shop", "office", "cash"],
+         "limit": 196000, "deductible": 10000, "sublimits": [\{"covers": ["cash"],
+         "limit": 10000}]}]}
+    """
+
+  stdout = """
+    Item          Loss     Blanket       Owner
+    shop    300,000.00  147,000.00  153,000.00
+    office   90,000.00   44,100.00   45,900.00
+    cash     12,000.00    4,900.00    7,100.00
+    Total   402,000.00  196,000.00  206,000.00
+
+    Policy   Insurer        Pays  Limit left
+    Blanket  Acme     196,000.00        0.00
+
+    Acme pays        196,000.00
+    The owner bears  206,000.00
+
+    Item    Why the owner bears it      Amount
+    shop    deductible of Blanket     6,000.00
+    shop    cover used up           147,000.00
+    office  deductible of Blanket     1,800.00
+    office  cover used up            44,100.00
+    cash    deductible of Blanket     2,200.00
+    cash    cover used up             4,900.00
+
+    Policy         Loss  Starting point  Deductible  Over sublimits  Over limit       Alone  Paid by others        Pays
+    Blanket  402,000.00            0.00   10,000.00            0.00  196,000.00  196,000.00            0.00  196,000.00
+
+    Item    Policy   Ahead of it  Used up      Weight        Pays
+    shop    Blanket  -            limit    196,000.00  147,000.00
+    office  Blanket  -            limit    196,000.00   44,100.00
+    cash    Blanket  -            limit     10,000.00    4,900.00
+
+    """
+
+  with_tool(() => {
+    expect run_command("--explain", input: input) == CommandResult { stdout }
+  })
+}
+
+test "a starting point that has moved" with scenarios {
+  input = """
+    \{"sharing": "by_limits",
+     "items": [\{"name": "building", "loss": 3000000}, \{"name": "stock", "loss": 2000000}],
+     "policies": [
+       \{"name": "Primary", "insurer": "Acme", "covers": ["building", "stock"],
+         "limit": 1000000},
+       \{"name": "Umbrella", "insurer": "Crown", "covers": ["building", "stock"],
+         "limit": 5000000, "excess_of": 1000000, "sublimits": [\{"covers": ["stock"],
+         "limit": 100000}]}]}
+    """
+
+  stdout = """
+    Item              Loss       Primary      Umbrella       Owner
+    building  3,000,000.00          0.00  3,000,000.00        0.00
+    stock     2,000,000.00  1,000,000.00    100,000.00  900,000.00
+    Total     5,000,000.00  1,000,000.00  3,100,000.00  900,000.00
+
+    Policy    Insurer          Pays    Limit left
+    Primary   Acme     1,000,000.00          0.00
+    Umbrella  Crown    3,100,000.00  1,900,000.00
+
+    Acme pays        1,000,000.00
+    Crown pays       3,100,000.00
+    The owner bears    900,000.00
+
+    Item   Why the owner bears it      Amount
+    stock  cover used up           900,000.00
+
+    Policy            Loss  Starting point  Deductible  Over sublimits    Over limit         Alone  Paid by others          Pays
+    Primary   5,000,000.00            0.00        0.00            0.00  4,000,000.00  1,000,000.00            0.00  1,000,000.00
+    Umbrella  5,000,000.00    1,000,000.00        0.00      900,000.00          0.00  3,100,000.00            0.00  3,100,000.00
+
+    Item      Policy    Ahead of it  Used up         Weight          Pays
+    building  Primary   -            limit     1,000,000.00          0.00
+    building  Umbrella  Primary      -         5,000,000.00  3,000,000.00
+    stock     Primary   -            limit     1,000,000.00  1,000,000.00
+    stock     Umbrella  Primary      sublimit    100,000.00    100,000.00
+
+    """
+
+  with_tool(() => {
+    expect run_command("--explain", input: input) == CommandResult { stdout }
+  })
+}
+
+test "waiting by way of a third policy, and a circle" with scenarios {
+  input = """
+    \{"sharing": "by_limits",
+     "items": [\{"name": "crane", "loss": 60000}, \{"name": "hoist", "loss": 90000}],
+     "policies": [
+       \{"name": "C1", "insurer": "Crown", "covers": ["crane"], "limit": 100000, "clause": "c"},
+       \{"name": "B1", "insurer": "Borough", "covers": ["crane"], "limit": 30000, "clause": "b"},
+       \{"name": "A1", "insurer": "Acme", "covers": ["crane"], "limit": 20000, "clause": "a"},
+       \{"name": "X2", "insurer": "Acme", "covers": ["hoist"], "limit": 100000, "clause": "x"},
+       \{"name": "Y2", "insurer": "Borough", "covers": ["hoist"], "limit": 200000,
+         "clause": "y"},
+       \{"name": "Z2", "insurer": "Crown", "covers": ["hoist"], "limit": 300000, "clause": "z"}],
+     "rulings": [\{"in_order": ["a", "b"]}, \{"in_order": ["b", "c"]}, \{"together": ["a", "c"]},
+       \{"in_order": ["x", "y"]}, \{"in_order": ["y", "z"]}, \{"in_order": ["z", "x"]}]}
+    """
+
+  stdout = """
+    Item         Loss         C1         B1         A1         X2         Y2         Z2  Owner
+    crane   60,000.00  10,000.00  30,000.00  20,000.00       0.00       0.00       0.00   0.00
+    hoist   90,000.00       0.00       0.00       0.00  15,000.00  30,000.00  45,000.00   0.00
+    Total  150,000.00  10,000.00  30,000.00  20,000.00  15,000.00  30,000.00  45,000.00   0.00
+
+    Policy  Insurer       Pays  Limit left
+    C1      Crown    10,000.00   90,000.00
+    B1      Borough  30,000.00        0.00
+    A1      Acme     20,000.00        0.00
+    X2      Acme     15,000.00   85,000.00
+    Y2      Borough  30,000.00  170,000.00
+    Z2      Crown    45,000.00  255,000.00
+
+    Crown pays       55,000.00
+    Borough pays     60,000.00
+    Acme pays        35,000.00
+    The owner bears       0.00
+
+    Policy       Loss  Starting point  Deductible  Over sublimits  Over limit      Alone  Paid by others       Pays
+    C1      60,000.00            0.00        0.00            0.00        0.00  60,000.00       50,000.00  10,000.00
+    B1      60,000.00            0.00        0.00            0.00   30,000.00  30,000.00            0.00  30,000.00
+    A1      60,000.00            0.00        0.00            0.00   40,000.00  20,000.00            0.00  20,000.00
+    X2      90,000.00            0.00        0.00            0.00        0.00  90,000.00       75,000.00  15,000.00
+    Y2      90,000.00            0.00        0.00            0.00        0.00  90,000.00       60,000.00  30,000.00
+    Z2      90,000.00            0.00        0.00            0.00        0.00  90,000.00       45,000.00  45,000.00
+
+    Item   Policy  Ahead of it  Used up      Weight       Pays
+    crane  C1      B1, A1       -        100,000.00  10,000.00
+    crane  B1      A1           limit     30,000.00  30,000.00
+    crane  A1      -            limit     20,000.00  20,000.00
+    hoist  X2      -            -        100,000.00  15,000.00
+    hoist  Y2      -            -        200,000.00  30,000.00
+    hoist  Z2      -            -        300,000.00  45,000.00
+
+    """
+
+  with_tool(() => {
+    expect run_command("--explain", input: input) == CommandResult { stdout }
+  })
+}
+
+test "sublimits that overlap in part" with scenarios {
+  input = """
+    \{"sharing": "by_limits",
+     "items": [\{"name": "east", "loss": 100000}, \{"name": "middle", "loss": 100000},
+       \{"name": "west", "loss": 100000}],
+     "policies": [
+       \{"name": "Blanket", "insurer": "Acme", "covers": ["east", "middle", "west"],
+         "limit": 500000, "sublimits": [\{"covers": ["east", "middle"], "limit": 120000},
+         \{"covers": ["middle", "west"], "limit": 120000}]}]}
+    """
+
+  stdout = """
+    Item          Loss     Blanket      Owner
+    east    100,000.00  100,000.00       0.00
+    middle  100,000.00   20,000.00  80,000.00
+    west    100,000.00  100,000.00       0.00
+    Total   300,000.00  220,000.00  80,000.00
+
+    Policy   Insurer        Pays  Limit left
+    Blanket  Acme     220,000.00  280,000.00
+
+    Acme pays        220,000.00
+    The owner bears   80,000.00
+
+    Item    Why the owner bears it     Amount
+    middle  cover used up           80,000.00
+
+    Policy         Loss  Starting point  Deductible  Over sublimits  Over limit       Alone  Paid by others        Pays
+    Blanket  300,000.00            0.00        0.00       80,000.00        0.00  220,000.00            0.00  220,000.00
+
+    Item    Policy   Ahead of it  Used up       Weight        Pays
+    east    Blanket  -            sublimit  120,000.00  100,000.00
+    middle  Blanket  -            sublimit  120,000.00   20,000.00
+    west    Blanket  -            sublimit  120,000.00  100,000.00
+
+    Check by hand: Blanket has sublimits that overlap in part, so the owner may be due more.
+
+    """
+
+  with_tool(() => {
+    expect run_command("--explain", input: input) == CommandResult { stdout }
+  })
+}
+
+test "a schedule, without the option" with scenarios {
+  input = """
+    \{"sharing": "equal_shares",
+     "items": [\{"name": "barn", "loss": 36000}, \{"name": "house", "loss": 30000},
+       \{"name": "mill", "loss": 45000}],
+     "policies": [
+       \{"name": "Schedule", "insurer": "Acme", "covers": ["barn", "house", "mill"],
+         "limit": 140000, "sublimits": [\{"covers": ["barn"], "limit": 20000},
+         \{"covers": ["house"], "limit": 55000}, \{"covers": ["mill"], "limit": 60000}]},
+       \{"name": "Blanket", "insurer": "Borough", "covers": ["barn", "house", "mill"],
+         "limit": 40000}]}
+    """
+
+  stdout = """
+    Item         Loss   Schedule    Blanket  Owner
+    barn    36,000.00  20,000.00  16,000.00   0.00
+    house   30,000.00  20,400.00   9,600.00   0.00
+    mill    45,000.00  30,600.00  14,400.00   0.00
+    Total  111,000.00  71,000.00  40,000.00   0.00
+
+    Policy    Insurer       Pays  Limit left
+    Schedule  Acme     71,000.00   69,000.00
+    Blanket   Borough  40,000.00        0.00
+
+    Acme pays        71,000.00
+    Borough pays     40,000.00
+    The owner bears       0.00
+
+    """
+
+  with_tool(() => {
+    expect run_command("", input: input) == CommandResult { stdout }
   })
 }

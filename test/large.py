@@ -1,5 +1,6 @@
 #!/usr/bin/env python3
 # Settles large cases with the built program, and checks the rules on the table that it prints.
+import collections
 import json
 import os
 import random
@@ -76,14 +77,28 @@ def make_spare_schedule(item_count):
     return case
 
 
-def settle(case, time_limit=TIME_LIMIT):
-    """Returns each item's printed row, in cents: its loss, the payments and the owner's portion."""
+def run(case, options, time_limit):
+    """Returns the report, and how many seconds it took."""
+    started = time.monotonic()
     output = subprocess.run(
-        [os.environ["PROGRAM"]], input=json.dumps(case), text=True, stdout=subprocess.PIPE, check=True,
-        timeout=time_limit,
+        [os.environ["PROGRAM"], *options], input=json.dumps(case), text=True, stdout=subprocess.PIPE,
+        check=True, timeout=time_limit,
     ).stdout
+    return output, time.monotonic() - started
+
+
+def cents(cell):
+    return int(cell.replace(",", "").replace(".", ""))
+
+
+def item_rows(case, output):
+    """Returns each item's printed row, in cents: its loss, the payments and the owner's portion."""
     rows = [line.split() for line in output.splitlines()[1:1 + len(case["items"])]]
-    return {row[0]: [int(cell.replace(",", "").replace(".", "")) for cell in row[1:]] for row in rows}
+    return {row[0]: [cents(cell) for cell in row[1:]] for row in rows}
+
+
+def settle(case, time_limit=TIME_LIMIT):
+    return item_rows(case, run(case, [], time_limit)[0])
 
 
 def check(case, rows):
@@ -105,6 +120,25 @@ def check(case, rows):
     assert total(-1, rows) < total(0, rows) / 2, "these policies cover most of the loss"
 
 
+def check_working(case, rows, plain, explained):
+    report = plain.partition("\nCheck by hand")[0]
+    assert explained.startswith(report) and explained.endswith(plain[len(report):])
+
+    tables = explained[len(report) + 1:].split("\n\n")
+    reasons, steps, shares = [table.splitlines()[1:] for table in tables[:3]]
+    borne, named = collections.Counter(), collections.Counter()
+    for item, *_, last_word, amount in map(str.split, reasons):
+        borne[item] += cents(amount)
+        named[last_word] += cents(amount)
+
+    assert all(borne[item] == row[-1] for item, row in rows.items())
+    for policy in case["policies"]:
+        assert named[policy["name"]] <= (policy["excess_of"] + policy["deductible"]) * 100
+
+    assert len(steps) == len(case["policies"])
+    assert len(shares) == sum(len(policy["covers"]) for policy in case["policies"])
+
+
 for title, case in [
     ("50,000 items of 30 kinds", make_case(50_000, 30, "by_limits")),
     ("2,000 items of 2,000 kinds", make_case(2000, 2000, "equal_shares")),
@@ -112,10 +146,14 @@ for title, case in [
     ("2,500 sublimits, with payments to make up", make_spare_schedule(5000)),
     ("5,000 sublimits", make_schedule(5000, with_partners=False)),
 ]:
-    started = time.monotonic()
-    rows = settle(case)
-    print(f"{title}: {time.monotonic() - started:.1f} s")
+    plain, seconds = run(case, [], TIME_LIMIT)
+    rows = item_rows(case, plain)
     check(case, rows)
+
+    # The owner allows ten seconds more for the working.
+    explained, with_working = run(case, ["--explain"], seconds + 10)
+    print(f"{title}: {seconds:.1f} s, or {with_working:.1f} s with the working")
+    check_working(case, rows, plain, explained)
 
 # The owner asked for this one in ten seconds, with the totals that the slower search found.
 schedule = make_schedule(2000, with_partners=True)
