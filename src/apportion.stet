@@ -1,5 +1,5 @@
 // Works out what each policy pays for each item.
-part reasons, apportion_lemmas
+part reasons, apportion_lemmas, reason_lemmas
 
 import ./cases { Case, Item, Policy, can_add_up }
 import ./layers { Division, Grid }
@@ -20,6 +20,9 @@ data Kind { scopes: List<Bool>, weights: List<Weight> }
 // A case that's been settled in groups. `merged` is that case with an item for each group, which
 // `division` is for, and `paid` has the payments for the case's own items.
 data Outcome { groups: List<Group>, merged: Case, division: Division, paid: Grid }
+
+// Where each of a case's items and policies comes in order of name.
+data Places { items: List<Size>, policies: List<Size> }
 
 // Whether each policy that's in both cases pays the same for each item that's in both.
 pub spec fn agree_by_name(
@@ -52,27 +55,34 @@ pub fn apportion(case: Case) -> Grid {
 
   // Ties are broken by position, so the work is done in order of name.
   sorted = in_name_order(case)
-  in_order_of(case, sorted, pay_in_groups(sorted).paid)
+  places = places_in(sorted, case)
+  paid = pay_in_groups(sorted).paid
+  reordered: Grid = reorder(paid, places.policies, places.items)
+  proof reordering_is_sound(case, sorted, places.policies, places.items, reordered, paid)
+  reordered
 }
 
-// Puts the payments for `sorted` in the case's order.
-fn in_order_of(case: Case, sorted: Case, paid: Grid) -> Grid {
-  item_positions = positions(case.items.map(item => item.name), sorted.items.map(item => item.name))
-  policy_positions =
-    positions(case.policies.map(policy => policy.name), sorted.policies.map(policy => policy.name))
-  prove paid.size == policy_positions.size and every row in paid { row.size == item_positions.size }
-  reordered: Grid = reorder(paid, policy_positions, item_positions)
-  prove every at, position in item_positions { identical(sorted.items[position], case.items[at]) }
-  prove every at, position in policy_positions {
-    identical(sorted.policies[position], case.policies[at])
-  }
+fn places_in(sorted: Case, case: Case) -> Places {
+  proved require case.is_valid()
+  proved require is_permutation(sorted.items, case.items)
+    and is_permutation(sorted.policies, case.policies)
+  claim result.are_for(case, sorted)
+  claim never panics
 
-  proof reordering_is_sound(case, sorted, policy_positions, item_positions, reordered, paid)
-  reordered
+  items = positions(case.items.map(item => item.name), sorted.items.map(item => item.name))
+  policies =
+    positions(case.policies.map(policy => policy.name), sorted.policies.map(policy => policy.name))
+  prove every at, position in items { identical(sorted.items[position], case.items[at]) }
+  prove every at, position in policies { identical(sorted.policies[position], case.policies[at]) }
+  Places { items, policies }
 }
 
 // What the policy would pay in all, if there were no other.
 pub fn paid_alone(policy: Policy, items: [Item]) -> Cents {
+  proved require can_add_up(items)
+  claim result <= terms.loss_above_start(policy, items)
+  claim never panics
+
   pay_in_groups(Case { sharing: :equal_shares, items, policies: [policy] }).paid[0].sum()
 }
 
@@ -122,7 +132,7 @@ fn positions(names: [Text], sorted: [Text]) -> List<Size> {
 
 fn pay_in_groups(case: Case) -> Outcome {
   proved require can_add_up(case.items)
-  claim is_sound(case.policies, case.items, result.paid)
+  claim is_sound(case.policies, case.items, result.paid) and result.is_for(case)
   claim never panics
 
   // A sublimit that isn't reached counts only as a weight.
@@ -148,7 +158,9 @@ fn pay_in_groups(case: Case) -> Outcome {
   paid = spread_over_items(case.items.map(item => item.loss.units), groups, division.paid)
   proof spreading_is_sound(trimmed, groups, paid, division.paid)
   proof terms.unreached_sublimits_hold(case.policies, trimmed.policies, case.items, paid)
-  Outcome { groups, merged, division, paid }
+  outcome = Outcome { groups, merged, division, paid }
+  proof groups_make_up_case(case, outcome)
+  outcome
 }
 
 // `case` is `entered` without the sublimits that aren't reached.

@@ -89,6 +89,15 @@ spec fn is_reordering(positions: [Size]) -> Bool {
     and every at in 0..positions.size { positions.has(at) }
 }
 
+spec fn Places.are_for(self, case: Case, sorted: Case) -> Bool {
+  is_reordering(@items)
+    and is_reordering(@policies)
+    and @items.size == case.items.size == sorted.items.size
+    and @policies.size == case.policies.size == sorted.policies.size
+    and (every at, place in @items { identical(sorted.items[place], case.items[at]) })
+    and every at, place in @policies { identical(sorted.policies[place], case.policies[at]) }
+}
+
 proof fn reordering_adds_up(reordered: [Int], amounts: [Int], positions: [Size]) {
   require is_reordering(positions)
     and reordered.size == positions.size
@@ -123,6 +132,7 @@ proof fn reordering_is_sound(
   }
 
   claim is_sound(case.policies, case.items, reordered)
+  claim every at, position in item_positions { paid_on(reordered, at) == paid_on(paid, position) }
 
   // First the rows are put in order, and then the amounts in each.
   spec rows = policy_positions.map(position => paid[position])

@@ -2,6 +2,7 @@
 import json { Json }
 import ./clauses
 import ./money { Amount, Cents, Money }
+import ./terms
 
 pub data Case {
   sharing: Sharing,
@@ -55,18 +56,38 @@ pub fn Policy.limit_on(self, item: Item) -> Amount {
 
 // The items under those of the policy's sublimits that these payments for the items use up.
 pub fn Policy.under_spent_sublimits(self, items: [Item], paid: [Cents]) -> Set<Text> {
+  proved require paid.size == items.size and paid.sum() <= Int.max_value()
+  claim every name: Text {
+    result.has(name) == is_under_spent(name, @sublimits, items, paid)
+  }
+
+  claim never panics
+
   var names = Set<Text>()
-  for sublimit in @sublimits {
-    under = List.filled_by(items.size, at => if sublimit.covers.has(items[at].name) {
+  for done, sublimit in @sublimits {
+    invariant every name: Text {
+      names.has(name) == is_under_spent(name, @sublimits[..done], items, paid)
+    }
+
+    under: List<Cents> = List.filled_by(items.size, at => if sublimit.covers.has(items[at].name) {
       paid[at]
     } else {
       0
     })
 
+    prove 0 <= under.sum() <= paid.sum()
+    prove under.sum() == terms.total_for(sublimit.covers, items, paid)
     if under.sum() >= sublimit.limit.units { names.add_all(sublimit.covers) }
   }
 
   names
+}
+
+pub spec fn is_under_spent(name: Str, sublimits: [Sublimit], items: [Item], paid: [Int]) -> Bool {
+  any sublimit in sublimits {
+    sublimit.covers.has(name)
+      and terms.total_for(sublimit.covers, items, paid) >= sublimit.limit.units
+  }
 }
 
 // The policy without the sublimits that the loss doesn't reach.

@@ -105,15 +105,19 @@ pub fn payers_rank_alike(case: Case, able: [Size]) -> Bool {
   })
 }
 
-// For each of the policies that have cover for a loss, those of them that it waits for.
-pub fn waiting_lists(case: Case, able: [Size]) -> Map<Size, List<Size>> {
-  var lists = Map<Size, List<Size>>()
+// For each of the policies that have cover for a loss, the names of those of them that it waits
+// for.
+pub fn waiting_lists(case: Case, able: [Size]) -> Map<Size, List<Text>> {
+  proved require every policy in able { policy < case.policies.size }
+  claim never panics
+
+  var lists = Map<Size, List<Text>>()
   for excess_of, layer in able.group_by(policy => case.policies[policy].excess_of) {
     clauses = Set.of(layer.map(policy => case.policies[policy].clause)).keys()
     ahead = chains_of_rulings(case.rulings, clauses)
     for policy in layer {
       later = clauses.find(case.policies[policy].clause) else panic("it's in this layer")
-      lists[policy] = able.filter(at => {
+      waited_for = able.filter(at => {
         other = case.policies[at]
         if other.excess_of != excess_of { return other.excess_of < excess_of }
 
@@ -121,6 +125,8 @@ pub fn waiting_lists(case: Case, able: [Size]) -> Map<Size, List<Size>> {
           and ahead[first][later]
           and not ahead[later][first]
       })
+
+      lists[policy] = waited_for.map(at => Text(case.policies[at].name))
     }
   }
 

@@ -1,4 +1,4 @@
-// What the claims on `settle` say. Amounts are in cents.
+// What the claims on `settle` and `explain` say. Amounts are in cents.
 part of settlement
 
 // The order in which items and policies are entered changes nobody's payment, nor whether the case
@@ -13,6 +13,22 @@ pub proof fn order_changes_no_payment(case: Case, reordered: Case) {
   if settle(case) returns one and settle(reordered) returns other {
     order_is_ignored(case, reordered)
     grids_agree(case, apportion(case), one, reordered, apportion(reordered), other)
+  }
+}
+
+// Nor does it change the reasons for what the owner bears, or their amounts or order.
+pub proof fn order_changes_no_reason(case: Case, reordered: Case) {
+  require case.is_reordering_of(reordered)
+  claim if explain(case) returns one and explain(reordered) returns other {
+    every item in one.items {
+      every other_item in other.items {
+        item.name != other_item.name or item.unpaid == other_item.unpaid
+      }
+    }
+  }
+
+  if explain(case) returns _ and explain(reordered) returns _ {
+    reasons_ignore_order(case, reordered)
   }
 }
 
@@ -135,6 +151,51 @@ spec fn has_no_other_insurer(case: Case, settlement: Settlement) -> Bool {
   every insurer, _ in settlement.insurers {
     any policy in case.policies { policy.insurer == insurer }
   }
+}
+
+// Each item's reasons add up to the owner's portion, and none is for nothing or of the wrong kind.
+spec fn reasons_add_up(case: Case, working: Working) -> Bool {
+  working.items.size == case.items.size == working.settlement.items.size
+    and every at, item in working.items {
+      item.name == case.items[at].name
+        and item.unpaid.sum(part => part.amount.units)
+          == working.settlement.items[at].owner_bears.units
+        and are_worded_for(item.unpaid, case.items[at], case.policies)
+    }
+}
+
+// The policy at this position is named only on its own items, and for no more than its starting
+// point and deductible. No item's cover is called used up while it has some left for the item.
+spec fn reasons_are_true_of(case: Case, working: Working, at: Int) -> Bool {
+  policy = case.policies.get(at) else return false
+  working.items.sum(item => named_for(policy, item.unpaid))
+      <= policy.excess_of.units + policy.deductible.units
+    and every item in working.items {
+      (policy.covers.has(item.name) or named_for(policy, item.unpaid) == 0)
+        and not (has_used_up(item.unpaid)
+          and has_cover_left(case, working.settlement, at, item.name))
+    }
+}
+
+spec fn steps_add_up(case: Case, working: Working) -> Bool {
+  working.policies.size == case.policies.size and every at, worked in working.policies {
+    are_steps_of(worked, case.policies[at], case.items)
+      and worked.pays.units == paid_in_all(working.settlement, at)
+  }
+}
+
+// This doesn't say how much is over the sublimits.
+spec fn are_steps_of(worked: WorkedPolicy, policy: Policy, items: [Item]) -> Bool {
+  loss = items.filter(item => policy.covers.has(item.name)).sum(item => item.loss.units)
+  above_start = loss - worked.starting_point.units
+  within_sublimits = above_start - worked.deductible.units - worked.over_sublimits.units
+  worked.name == policy.name
+    and worked.loss.units == loss
+    and worked.starting_point.units == min(policy.excess_of.units, loss)
+    and worked.deductible.units == min(policy.deductible.units, above_start)
+    and worked.over_limit.units == max(within_sublimits - policy.limit.units, 0)
+    and worked.alone.units == within_sublimits - worked.over_limit.units
+    and worked.pays.units == worked.alone.units - worked.paid_by_others.units
 }
 
 spec fn payment(item: SettledItem, policy: Int) -> Int {

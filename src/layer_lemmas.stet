@@ -72,6 +72,12 @@ spec fn Division.is_for(self, case: Case) -> Bool {
     and lie_within(@moved_onto, case.items)
 }
 
+// Whether every layer has been brought in.
+pub spec fn Division.is_final(self, case: Case) -> Bool {
+  @is_for(case)
+    and every at, policy in case.policies { meet_start(@floors[at], policy, case.items) }
+}
+
 // Whether no policy pays less in all than `before`, and those beneath the layer pay the same.
 spec fn adds_only_to(
   layer: Amount,
@@ -330,4 +336,18 @@ proof fn payments_stack_up(
   }
 
   prove gathered(homes, item, unpaid_of(sizes, by_slice)) >= 0
+}
+
+proof fn gaps_keep_to_start(policy: Policy, items: [Item], floors: [Int], gaps: [Int]) {
+  require meet_start(floors, policy, items) and gaps.size == items.size
+  require every at, item in items {
+    gaps[at] <= if policy.covers.has(item.name) { floors[at] } else { 0 }
+  }
+
+  claim gaps.sum() <= terms.start_of(policy)
+
+  spec losses = losses_of(items)
+  prove losses.sum() - floors.sum()
+    == terms.total_for(policy.covers, items, losses) - terms.total_for(policy.covers, items, floors)
+  prove gaps.sum() <= terms.total_for(policy.covers, items, floors)
 }

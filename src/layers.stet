@@ -27,7 +27,7 @@ const no_limit: Cents = Int.max_value()
 // Settles the primary policies, and then brings in each layer of excess policies in turn.
 pub fn divide(case: Case, weights: Weights) -> Division {
   proved require can_add_up(case.items) and are_weights_for(weights, case)
-  claim terms.is_sound(case.policies, case.items, result.paid)
+  claim terms.is_sound(case.policies, case.items, result.paid) and result.is_final(case)
   claim never panics
 
   losses: List<Cents> = case.items.map(item => item.loss.units)

@@ -106,6 +106,33 @@ proof fn row_uses_cover(case: Case, settlement: Settlement, at: Int, row: [Cents
     })
 }
 
+proof fn reasons_carry_over(
+  case: Case,
+  working: Working,
+  at: Int,
+  row: [Cents],
+  parts: [List<UnpaidPart>],
+) {
+  spec settlement = working.settlement
+
+  require 0 <= at < case.policies.size and has_every_entry(case, settlement)
+  require shows_row(settlement, at, row) and are_true_of(case.policies[at], case.items, row, parts)
+  require working.items.size == parts.size and every index, item in working.items {
+    item.name == case.items[index].name and item.unpaid == parts[index]
+  }
+
+  claim reasons_are_true_of(case, working, at)
+
+  spec policy = case.policies[at]
+  prove paid_in_all(settlement, at) == row.sum()
+  prove every sublimit in policy.sublimits {
+    paid_for(settlement, at, sublimit.covers) == terms.total_for(sublimit.covers, case.items, row)
+  }
+
+  prove working.items.sum(item => named_for(policy, item.unpaid))
+    == parts.sum(own => named_for(policy, own))
+}
+
 proof fn grids_agree(
   case: Case,
   paid: [List<Cents>],

@@ -15,30 +15,61 @@ pub data Explained { paid: Grid, unpaid: List<List<UnpaidPart>> }
 
 // Returns what `apportion` does, with the reasons for the rest of each loss, in the case's order.
 pub fn apportion_with_reasons(case: Case) -> Explained {
+  proved require case.is_valid()
+  claim result.paid == apportion(case)
+  claim are_true_reasons(case.policies, case.items, result.paid, result.unpaid)
+  claim never panics
+
+  // Each item has the reasons that it has in order of name, which `reasons_ignore_order` relies on.
+  claim reasons_agree(
+    case.items,
+    result.unpaid,
+    in_name_order(case).items,
+    unpaid_parts(in_name_order(case), pay_in_groups(in_name_order(case))),
+  )
+
   sorted = in_name_order(case)
+  places = places_in(sorted, case)
   outcome = pay_in_groups(sorted)
+  prove sorted.policies.all_distinct(policy => policy.name)
   parts = unpaid_parts(sorted, outcome)
-  item_positions = positions(case.items.map(item => item.name), sorted.items.map(item => item.name))
-  Explained {
-    paid: in_order_of(case, sorted, outcome.paid),
-    unpaid: item_positions.map(at => parts[at]),
-  }
+  paid: Grid = reorder(outcome.paid, places.policies, places.items)
+  unpaid = places.items.map(at => parts[at])
+  proof reordering_is_sound(case, sorted, places.policies, places.items, paid, outcome.paid)
+  proof reordered_reasons_are_true(case, sorted, places, paid, outcome.paid, unpaid, parts)
+  Explained { paid, unpaid }
 }
 
 // The gaps are found for each group, and divided among its items as its payments were.
 fn unpaid_parts(case: Case, outcome: Outcome) -> List<List<UnpaidPart>> {
+  proved require can_add_up(case.items) and case.policies.all_distinct(policy => policy.name)
+  proved require outcome.is_for(case) and is_sound(case.policies, case.items, outcome.paid)
+  claim are_true_reasons(case.policies, case.items, outcome.paid, result)
+  claim never panics
+
   unpaid = layers.unpaid_losses(case.items, outcome.paid)
-  gaps =
-    spread_over_items(unpaid, outcome.groups, layers.gaps_below(outcome.merged, outcome.division))
+  by_group = layers.gaps_below(outcome.merged, outcome.division)
+  proof gaps_fit_groups(case, outcome, unpaid, by_group)
+  gaps = spread_over_items(unpaid, outcome.groups, by_group)
+  proof spread_gaps_are_true(case, outcome, unpaid, gaps, by_group)
+
   homes = group_of_each(outcome.groups, case.items.size)
-  List.filled_by(case.items.size, at => {
+  prove every at in 0..case.items.size { gaps.map(row => row[at]).sum() == paid_on(gaps, at) }
+  parts = List.filled_by(case.items.size, at => {
     floors = outcome.division.floors.map(own => own[homes[at]])
     list_parts(case.policies, case.items[at], unpaid[at], gaps.map(row => row[at]), floors)
   })
+
+  proof listed_gaps_are_true(case, outcome.paid, gaps, parts)
+  parts
 }
 
 // The position of each item's group.
 fn group_of_each(groups: [Group], item_count: Size) -> List<Size> {
+  proved require divide_up(members(groups), item_count)
+  claim result.size == item_count and every home in result { home < groups.size }
+  claim never panics
+
   var homes: List<Size> = List.filled(item_count, 0)
   for at, group in groups {
     for item in group.items { homes[item] = at }
@@ -55,10 +86,21 @@ fn list_parts(
   gaps: [Cents],
   floors: [Cents],
 ) -> List<UnpaidPart> {
+  proved require gaps.size == policies.size == floors.size and gaps.sum() <= unpaid
+  proved require policies.all_distinct(policy => policy.name)
+  claim total_of(result) == unpaid and are_worded_for(result, item, policies)
+  claim every at, policy in policies { named_for(policy, result) == gaps[at] }
+  claim gaps.sum() < unpaid or not has_used_up(result)
+  claim never panics
+
   named =
     List.filled_by(gaps.size, at => Size(at)).filter(at => gaps[at] > 0).sorted_by(at => floors[at])
   var parts =
     named.map(at => UnpaidPart { reason: below(policies[at]), amount: Money.units(gaps[at]) })
+
+  prove named.all_distinct(at => at)
+  prove every at, gap in gaps { named.has(at) == (gap > 0) }
+  proof listed_parts_add_up(policies, gaps, named, parts)
 
   rest = unpaid - gaps.sum()
   if rest > 0 {

@@ -3,7 +3,8 @@
 part working, guarantees, ledger_lemmas
 
 import ./apportion {
-  UnpaidPart, agree_by_name, apportion, apportion_with_reasons, order_is_ignored, paid_alone,
+  UnpaidPart, agree_by_name, apportion, apportion_with_reasons, are_true_of, are_worded_for,
+  has_used_up, named_for, reasons_ignore_order, order_is_ignored, paid_alone,
 }
 import ./cases { Case, Item, Policy, can_add_up, is_reached }
 import ./clauses

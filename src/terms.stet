@@ -66,6 +66,37 @@ pub spec fn is_sound(policies: [Policy], items: [Item], grid: [List<Cents>]) -> 
     and every at, policy in policies { is_sound_row(policy, items, grid[at], unpaid) }
 }
 
+// The gaps that are put down to the policy lie on its items, and come to no more than its starting
+// point. `rest` is the unpaid loss that's in nobody's gap, and there's none where it has cover
+// left.
+pub spec fn is_true_row(
+  policy: Policy,
+  items: [Item],
+  row: [Int],
+  gaps: [Int],
+  rest: [Int],
+) -> Bool {
+  gaps.size == items.size and gaps.sum() <= start_of(policy) and every at, item in items {
+    if policy.covers.has(item.name) {
+      amount_at(rest, at) == 0 or not has_room_for(item.name, policy, items, row)
+    } else {
+      gaps[at] == 0
+    }
+  }
+}
+
+pub spec fn are_true_gaps(
+  policies: [Policy],
+  items: [Item],
+  paid: [List<Cents>],
+  gaps: [List<Cents>],
+) -> Bool {
+  rest = unpaid_of(unpaid_of(losses_of(items), paid), gaps)
+  paid.size == policies.size == gaps.size
+    and (every amount in rest { amount >= 0 })
+    and every at, policy in policies { is_true_row(policy, items, paid[at], gaps[at], rest) }
+}
+
 // A sublimit that's no less than the loss on its items can't be exceeded.
 pub proof fn unreached_sublimits_hold(
   policies: [Policy],

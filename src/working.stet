@@ -34,28 +34,70 @@ pub data WorkedPolicy {
 
 // Settles the case as `settle` does, and fails with the same mistakes.
 pub fn explain(case: Case) -> Working {
+  claim succeeds == case.is_valid()
+  claim terminates
+  claim never panics
+
+  claim if succeeds { identical(result.settlement, settle(case)) }
+  claim if succeeds { reasons_add_up(case, result) }
+  claim if succeeds {
+    every at in 0..case.policies.size { reasons_are_true_of(case, result, at) }
+  }
+
+  claim if succeeds { steps_add_up(case, result) }
+
+  // The reasons are the ones that were worked out, which `order_changes_no_reason` relies on.
+  claim if succeeds {
+    result.items.map(item => item.unpaid) == apportion_with_reasons(case).unpaid
+  }
+
   case.validate()
 
   explained = apportion_with_reasons(case)
   settlement = settlement_of(case, explained.paid)
-  shares = shares_of(case, explained.paid, settlement)
-  items = List.filled_by(case.items.size, at => WorkedItem {
-    name: case.items[at].name,
-    unpaid: explained.unpaid[at],
-    shares: shares[at],
-  })
+  items = work_out_items(case, explained.unpaid, shares_of(case, explained.paid, settlement))
 
   // Where sublimits overlap in part, an odd cent's place can change what they allow.
   by_name = case.items.sorted_by(item => item.name)
   policies = List.filled_by(
     case.policies.size,
-    at => work_out(case.policies[at], by_name, settlement.policies[at].pays),
+    at => work_out_policy(case.policies[at], by_name, settlement.policies[at].pays),
   )
 
-  Working { settlement, items, policies }
+  working = Working { settlement, items, policies }
+  prove every at in 0..case.policies.size { reasons_are_true_of(case, working, at) } by {
+    reasons_carry_over(case, working, at, explained.paid[at], explained.unpaid)
+  }
+
+  working
 }
 
-fn work_out(policy: Policy, items: [Item], pays: Amount) -> WorkedPolicy {
+fn work_out_items(
+  case: Case,
+  unpaid: [List<UnpaidPart>],
+  shares: [List<Share>],
+) -> List<WorkedItem> {
+  proved require unpaid.size == case.items.size == shares.size
+  claim result.size == case.items.size and every at, item in result {
+    item.name == case.items[at].name and item.unpaid == unpaid[at]
+  }
+
+  claim never panics
+
+  List.filled_by(case.items.size, at => WorkedItem {
+    name: case.items[at].name,
+    unpaid: unpaid[at],
+    shares: shares[at],
+  })
+}
+
+fn work_out_policy(policy: Policy, items: [Item], pays: Amount) -> WorkedPolicy {
+  proved require can_add_up(items)
+  proved require pays <= policy.limit and pays.units <= loss_above_start(policy, items)
+  claim are_steps_of(result, policy, items) and result.pays == pays
+  claim never panics
+
+  prove loss_above_start(policy, items) == terms.loss_above_start(policy, items)
   loss = Money.units(cases.loss_on(policy.covers, items))
   starting_point = min(policy.excess_of, loss)
   deductible = min(policy.deductible, loss - starting_point)
@@ -78,11 +120,15 @@ fn work_out(policy: Policy, items: [Item], pays: Amount) -> WorkedPolicy {
 
 // For each item, a share for each policy that covers it.
 fn shares_of(case: Case, paid: [List<Cents>], settlement: Settlement) -> List<List<Share>> {
+  proved require has_every_entry(case, settlement) and is_sound(case.policies, case.items, paid)
+  claim result.size == case.items.size
+  claim never panics
+
   policies = List.filled_by(case.policies.size, at => Size(at))
   closed = policies.map(at => case.policies[at].under_spent_sublimits(case.items, paid[at]))
 
   // Many items have the same policies, and following the rulings for each would be slow.
-  var waiting_lists = Map<List<Size>, Map<Size, List<Size>>>()
+  var waiting_lists = Map<List<Size>, Map<Size, List<Text>>>()
   var shares = List<List<Share>>()
   for index, item in case.items {
     covering = policies.filter(at => case.policies[at].covers.has(item.name))
@@ -91,7 +137,7 @@ fn shares_of(case: Case, paid: [List<Cents>], settlement: Settlement) -> List<Li
     waits_for = waiting_lists.get_or_insert_by(able, () => clauses.waiting_lists(case, able))
     shares.push(covering.map(at => Share {
       policy: case.policies[at].name,
-      ahead: (waits_for.get(at) else []).map(other => Text(case.policies[other].name)),
+      ahead: waits_for.get(at) else [],
       used_up: used_up(settlement.policies[at], closed[at].has(item.name)),
       weight: if case.sharing == :by_limits { limits[at] } else { none },
       pays: settlement.items[index].payments[at],
