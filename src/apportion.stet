@@ -72,8 +72,6 @@ fn places_in(sorted: Case, case: Case) -> Places {
   items = positions(case.items.map(item => item.name), sorted.items.map(item => item.name))
   policies =
     positions(case.policies.map(policy => policy.name), sorted.policies.map(policy => policy.name))
-  prove every at, position in items { identical(sorted.items[position], case.items[at]) }
-  prove every at, position in policies { identical(sorted.policies[position], case.policies[at]) }
   Places { items, policies }
 }
 

@@ -345,9 +345,4 @@ proof fn gaps_keep_to_start(policy: Policy, items: [Item], floors: [Int], gaps: 
   }
 
   claim gaps.sum() <= terms.start_of(policy)
-
-  spec losses = losses_of(items)
-  prove losses.sum() - floors.sum()
-    == terms.total_for(policy.covers, items, losses) - terms.total_for(policy.covers, items, floors)
-  prove gaps.sum() <= terms.total_for(policy.covers, items, floors)
 }

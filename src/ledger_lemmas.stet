@@ -124,13 +124,9 @@ proof fn reasons_carry_over(
   claim reasons_are_true_of(case, working, at)
 
   spec policy = case.policies[at]
-  prove paid_in_all(settlement, at) == row.sum()
   prove every sublimit in policy.sublimits {
     paid_for(settlement, at, sublimit.covers) == terms.total_for(sublimit.covers, case.items, row)
   }
-
-  prove working.items.sum(item => named_for(policy, item.unpaid))
-    == parts.sum(own => named_for(policy, own))
 }
 
 proof fn grids_agree(

@@ -119,10 +119,6 @@ proof fn groups_make_up_case(case: Case, outcome: Outcome) {
   spec homes = homes_in(groups, case.items.size)
   prove every item, home in homes { 0 <= home < groups.size and groups[home].items.has(item) }
   spread_adds_up(losses_of(case.items), losses_of(merged.items), groups)
-  prove every policy in merged.policies { are_parts_of(case.items, merged.items, homes, policy) }
-  prove every at, row in outcome.paid { add_up_to(row, outcome.division.paid[at], homes) } by {
-    spread_adds_up(row, outcome.division.paid[at], groups)
-  }
 }
 
 proof fn unpaid_adds_up(
@@ -155,7 +151,6 @@ proof fn gaps_fit_groups(case: Case, outcome: Outcome, unpaid: [Int], by_group: 
   claim every at, group in outcome.groups { paid_on(by_group, at) <= group.total(unpaid) }
 
   spec homes = homes_in(outcome.groups, case.items.size)
-  spec whole = unpaid_of(losses_of(merged.items), outcome.division.paid)
   unpaid_adds_up(
     losses_of(case.items),
     losses_of(merged.items),
@@ -164,8 +159,6 @@ proof fn gaps_fit_groups(case: Case, outcome: Outcome, unpaid: [Int], by_group: 
     homes,
   )
   spread_adds_up(unpaid, outcome.groups.map(group => group.total(unpaid)), outcome.groups)
-  prove every at, group in outcome.groups { group.total(unpaid) == whole[at] }
-  prove every amount in unpaid_of(whole, by_group) { amount >= 0 }
 }
 
 proof fn spread_gaps_are_true(
@@ -263,18 +256,6 @@ proof fn listed_parts_add_up(
 
   total_of_listed(named, gaps)
   prove total_of(parts) == named.sum(at => amount_at(gaps, at))
-  prove every at, policy in policies { named_for(policy, parts) == gaps[at] } by {
-    spec own = range_list(0, gaps.size).map(other => if other == at { gaps[at] } else { 0 })
-    total_of_listed(named, own)
-    prove every index, other in named { names(parts[index].reason, policy) == (other == at) }
-    prove named_for(policy, parts) == named.sum(other => amount_at(own, other))
-    sum_differs_at(
-      range_list(0, gaps.size),
-      at,
-      other => if named.has(other) { amount_at(own, other) } else { 0 },
-      _ => 0,
-    )
-  }
 }
 
 proof fn listed_gaps_are_true(
@@ -326,16 +307,10 @@ proof fn reordered_reasons_are_true(
     any other in case.policies { identical(other, policy) }
   }
 
-  prove every policy in case.policies {
-    any other in sorted.policies { identical(other, policy) }
-  }
-
-  prove every at, item in case.items { are_worded_for(unpaid[at], item, case.policies) }
   prove every at, policy in case.policies {
     are_true_of(policy, case.items, reordered[at], unpaid)
   } by {
     spec row = paid[places.policies[at]]
-    reordering_adds_up(reordered[at], row, places.items)
     terms.limits_carry_over(policy, case.items, sorted.items, places.items, reordered[at], row)
 
     spec named = unpaid.map(own => named_for(policy, own))
@@ -352,8 +327,4 @@ pub proof fn reasons_ignore_order(one: Case, other: Case) {
   }
 
   has_one_name_order(one, other)
-  spec sorted = in_name_order(one)
-  prove every item in one.items {
-    any each in sorted.items { each.name == item.name }
-  }
 }

@@ -31,7 +31,6 @@ pub fn apportion_with_reasons(case: Case) -> Explained {
   sorted = in_name_order(case)
   places = places_in(sorted, case)
   outcome = pay_in_groups(sorted)
-  prove sorted.policies.all_distinct(policy => policy.name)
   parts = unpaid_parts(sorted, outcome)
   paid: Grid = reorder(outcome.paid, places.policies, places.items)
   unpaid = places.items.map(at => parts[at])

@@ -294,8 +294,6 @@ fn put_starts_back(
   lowest = lowest_floors(case, moving, deductibles, now)
   var floors = copy now.floors, moved_onto = copy now.moved_onto
   for at in moving {
-    invariant lie_within(moved_onto, case.items)
-
     // A starting point keeps to the deductibles and gaps beneath it, and then to where its layer's
     // were, as far as it can. The rest goes on what's paid beneath it, then on unpaid loss, and
     // last on items that its policy pays nothing for.

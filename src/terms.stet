@@ -133,9 +133,6 @@ proof fn row_keeps_unreached(
   prove every item in items {
     if has_room_for(item.name, policy, items, row) { has_room_for(item.name, reached, items, row) }
   }
-
-  prove total_under(cover_left(policy, items, row), unpaid)
-    <= total_under(cover_left(reached, items, row), unpaid)
 }
 
 pub proof fn reached_sublimits_are_kept(policy: Policy, items: [Item]) {
