@@ -18,6 +18,40 @@ Total      1,434,200.50  800,000.00  200,000.00  50,000.00  375,000.00  9,200.50
 
 Each policy's remaining limit and each insurer's total follow. With no file, it reads standard input. It exits with 1 for a mistake in the case, 2 for a wrong option or a file that it can't read, 3 if output was lost, and 141 if the reader of a pipe went away.
 
+## The working
+
+`--explain` adds three tables, before any "Check by hand" lines. A table with no rows is left out, and no payment changes.
+
+    tmp/main --explain examples/warehouse.json
+
+```
+Item   Why the owner bears it    Amount
+stock  deductible of Goods     5,000.00
+sign   not covered             4,200.50
+
+Policy             Loss  Starting point  Deductible  Over sublimits  Over limit       Alone  Paid by others        Pays
+Property   1,430,000.00            0.00   10,000.00      240,000.00  380,000.00  800,000.00            0.00  800,000.00
+Goods        450,000.00            0.00    5,000.00            0.00  245,000.00  200,000.00            0.00  200,000.00
+Equipment     80,000.00            0.00    1,000.00            0.00   29,000.00   50,000.00            0.00   50,000.00
+Umbrella   1,430,000.00    1,000,000.00        0.00            0.00        0.00  430,000.00       55,000.00  375,000.00
+
+Item       Policy     Ahead of it          Used up        Weight        Pays
+building   Property   -                    limit      800,000.00  799,000.00
+building   Umbrella   Property             -        2,000,000.00  101,000.00
+stock      Property   -                    limit      200,000.00        0.00
+stock      Goods      Property             limit      200,000.00  200,000.00
+stock      Umbrella   Property, Goods      -        2,000,000.00  245,000.00
+forklifts  Property   -                    limit      800,000.00    1,000.00
+forklifts  Equipment  -                    limit       50,000.00   50,000.00
+forklifts  Umbrella   Property, Equipment  -        2,000,000.00   29,000.00
+```
+
+1. **Why the owner bears it** lists the unpaid parts of each item, from its first cent up. A part is `not covered` if no policy covers the item. It's the `deductible of` a primary policy, or `below the cover of` an excess one, if that policy's cover begins next above it, and the policy pays for the item or has cover left for it. The rest is `cover used up`.
+2. **How each policy comes to its payment** takes its terms off the loss on its items in turn, never going below zero. That leaves `Alone`, which it would pay as the only policy. `Paid by others` is `Alone` less what it pays.
+3. **Who shares each item** has a row for each policy that covers it. `Ahead of it` lists those that it waits for at the outset, by layer or by the rulings. `Used up` says whether nothing is left of its limit, or else of a sublimit on the item. `Weight` is its weight in sharing by limits, or else `equal`.
+
+[NOTES.md](NOTES.md) has the finer rules, such as for ties and for sublimits that overlap in part.
+
 ## A case
 
 A case is JSON, like [examples/warehouse.json](examples/warehouse.json). Amounts have up to two decimal places.
@@ -77,7 +111,9 @@ fn main() {
 }
 ```
 
-`settle` fails with a `cases.Mistake` if the case isn't valid, and `Case.from_json` reads one. To follow the code, start at src/settlement.stet, and go on to apportion, layers, starting_points, sharing, clauses and reapportion. `stet doc FILE --code` prints one without its proofs. src/terms.stet and the files named `*_lemmas.stet` hold only proofs.
+`settle` fails with a `cases.Mistake` if the case isn't valid, and `Case.from_json` reads one. `explain`, in the same module, takes a case too, and returns a `Working` (src/working.stet). That has the `settlement`, each item's `unpaid` parts and `shares`, and each policy's steps to its payment.
+
+To follow the code, start at src/settlement.stet, and go on to apportion, layers, starting_points, sharing, clauses and reapportion. The working is in working, reasons and gaps. `stet doc FILE --code` prints one without its proofs. src/terms.stet and the files named `*_lemmas.stet` hold only proofs.
 
 ## What's proved, and what's tested
 
@@ -95,6 +131,13 @@ These hold of every settlement (src/guarantees.stet):
 - Each `limit_left` is the limit that was entered, less what the policy pays.
 - `check_by_hand` lists just the policies that have two reached sublimits which overlap in part, in the case's order, and is empty if the owner bears nothing.
 - Entering the items or the policies in another order changes no payment.
+
+`explain` refuses the same cases, can't panic or loop forever either, and gives the same settlement. These hold of its working:
+- Each item's reasons add up to the owner's portion, to the cent, and none is for 0.00.
+- A policy is named only on items that it covers, and for no more than its `excess_of` plus its deductible, across all the items together. It's named for a deductible only if it's a primary policy, and for loss below its cover only if it's an excess one.
+- Cover is called used up only where some policy covers the item and none has any left for it. An item is called not covered only if no policy covers it.
+- Entering the items or the policies in another order changes none of an item's reasons, their amounts or their order.
+- Each policy's steps lead from the loss on its items to what it pays, none is negative, and its starting point, deductible and limit come off as described above. How much is over its sublimits, and so that `Alone` is what it would pay alone, is only tested.
 
 The order of paying is proved of each round of sharing (`share` in src/sharing.stet). A round adds to a policy's payment for a stretch of loss only if each policy that's ahead of it for that stretch has run out by the round's end. A policy is ahead if it's in a lower layer, or if a ruling puts its clause first and that ruling isn't part of any circle in the table. A circle that goes through a clause which no policy on the item has cancels nothing, but that's only tested. The proof stops there. Between rounds, the earlier payments are laid out afresh, so it's only tested that the finished settlement shows this order.
 
@@ -114,10 +157,19 @@ The proportions in which policies share an item aren't proved. These are tested 
 
 The model takes one layer at a time, given what was paid beneath it. Where strict shares or a starting point give way to the owner, it checks the owner's total and that no policy pays less than its strict shares, and only examples check which payments move. If an excess policy then has a shortfall to make up too, the model gives only a least total. On several items, the models and the comparison with one policy alone leave out reached sublimits that overlap in part, which have examples.
 
+These parts of the working are only tested, by examples and on random cases (src/reasons.tests and src/working.tests):
+- Which policy each unpaid part is put down to, for how much, and that the lowest comes first. The model goes cent by cent, but takes the payments, and where deductibles and starting points fell, from the library.
+- That like items divide each reason in proportion.
+- That `Alone` is what the policy is settled for as the only one, or what it pays if that's more.
+- The table of who shares each item.
+- That the order of entry changes nothing in the other two tables, and that the order of sublimits and rulings changes nothing in any.
+
 Reading a case from JSON, which mistake is reported, and printing the report are also only tested.
 
 ### Speed
 
 A case with 20 policies and 50,000 items of 30 kinds takes about 3 seconds. Time grows with the number of items whose cover differs: 5,000 of those took from under a second to about 25 seconds, with three sublimits to a policy.
 
-A sublimit on each item costs more, and time then grows with the square of their number. One policy with 5,000 of them takes about 3 seconds, or 7 if its payments have to move so that others can make up the loss.
+A sublimit on each item costs more, and time then grows with the square of their number. One policy with 5,000 of them takes a second or two, even if its payments have to move so that others can make up the loss.
+
+`--explain` adds about a second to each of these, and at most 3 in the runs that were timed.
