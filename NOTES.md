@@ -1,7 +1,8 @@
 # Notes
 
 ## Open questions
-1. **May a reason name a policy that paid for a like item, but not for this one?** It may. Like items are to divide each reason in proportion, but a policy is to be named only if it pays for the item or has cover left for it. Those clash where a policy's last cents don't go round, and the proportion was put first. Say x and y each lose 100, and a policy on both has a cent left and a deductible of 50. It pays its cent for x, and 25 of each item is called its deductible. The alternative is to call all of y "cover used up".
+1. **Should a policy be excused even if the owner, or a policy that waits for it, would then pay in its place?** It isn't. The ticket excuses every policy that pays too little, but it doesn't name rules 5, 6 and 8, so they were put first. Say the least contribution is 100. The only policy on a loss of 80 still pays it. A policy with 50 of its limit left still pays that, if an umbrella or a policy with an excess clause would have to make it up. The alternative is to excuse them, and make exceptions to those rules.
+2. **May the working say "cover used up" where an excused policy has cover left?** It doesn't, by rule 10, though the ticket asks for the last settlement's reasons. Such loss is below that policy's cover, and is put down to it. The alternative is to leave excused policies out of rule 10.
 
 ## Rules that must always hold
 1. For each item, the insurers' payments and the owner's portion add up to its loss, to the cent, and none is negative.
@@ -17,6 +18,9 @@
 9. Each item's reasons add up to the owner's portion, to the cent, and asking for the working changes no payment.
 10. Every reason is true. No policy is named for more than its starting point and deductible, across all the items together. Cover is called used up only where no policy has any left for the item.
 11. The order of entry changes no reason or amount in the working.
+12. An excused policy pays nothing, and keeps all of its limit.
+13. A policy is excused only if it would have paid something, and less than the least contribution.
+14. A case with no least contribution excuses nobody, and is settled just once.
 
 ## Other rules
 ### Sharing
@@ -46,11 +50,19 @@
 - As a rule, an excess policy doesn't pay a deductible or a gap beneath it. But if its items get less than it would pay alone, counting its own layer and those beneath, it pays the difference out of those deductibles and gaps in proportion. Loss over its sublimits then meets that much more of its starting point.
 - If moving a lower starting point leaves the owner with less than if none had moved, a higher layer pays the difference out of the gaps beneath it, as far as the starting points still fit.
 
+### Excusing
+- A policy isn't excused if, in all, the owner would bear more, or its layer and those beneath would pay less. The owner's portion may move between items.
+- Nor is it if the owner would bear loss that it, or a policy excused before it, has cover for.
+- Nor is it if those that wait for one of those policies would pay more for its items than they paid beneath its deductible or starting point, just before it was excused. Who waits is as in `Ahead of it`, without the policies that had been excused by then.
+- A policy that can't be excused is passed over for the next smallest, and is tried again after each one that's excused.
+- An excused policy still gets its "Check by hand" line, if its reached sublimits overlap in part.
+
 ### The working
 - An item's loss is taken from its first cent up, with deductibles and starting points where they finally fell, and payments as low as they can lie. Each unpaid part is put down to the policy whose cover begins next above it, of those that pay for the item or have cover left for it. Ties go to the lower layer, then the lower deductible, then by name.
 - Cover that the loss doesn't reach begins at the top of each item, so all such policies tie.
-- Items that are paid in proportion divide each reason in proportion, but for odd cents.
-- Where a policy's reached sublimits overlap in part, they allow what the rule of thumb would have it pay as the only policy, with its starting point and deductible but no limit. If it pays more than that, they allow what it pays. Its `Paid by others` may then include loss that the owner bears.
+- Items that are paid in proportion divide each reason in proportion, but for odd cents, even where a policy's last cents reach only some of them. Say x and y each lose 100, and a policy on both has a cent left and a deductible of 50. It pays its cent for x, and 25 of each item is called its deductible.
+- An excused policy is named only for loss that the last settlement calls `cover used up` or `not covered`, on an item that it has cover left for. Ties go as above. If it covers the item with a sublimit of 0, `not covered` becomes `cover used up`.
+- Where a policy's reached sublimits overlap in part, they allow what the rule of thumb would have it pay as the only policy, with its starting point and deductible but no limit. If it pays more than that, they allow what it pays. Its `Paid by others` may then include loss that the owner bears. Once it's excused, they allow just what it would pay as the only policy.
 - `Ahead of it` is the order at the outset, whatever the deductibles, and circles of rulings cancel. A policy entered with a limit of 0, or a sublimit of 0 on the item, waits for none, and none waits for it or by way of it.
 - A sublimit is used up if nothing is left of it, even if it was just enough for the loss.
 - In sharing by limits, a weight is shown even where the policy has nobody to share with.

@@ -163,7 +163,6 @@ test "like items divide each reason in proportion, and odd cents don't pile up o
   ]
 }
 
-// This is the question in NOTES.md.
 test "they do so even if a policy's last cent goes to just one of them" {
   expect reasons(three_items[..2], [with_deductible(50, policy("A", "x y", 0.01))]) == [
     [(:deductible_of("A"), 25), (:cover_used_up, 74.99)],
