@@ -1,5 +1,5 @@
 // Works out what each policy pays for each item.
-part reasons, apportion_lemmas, reason_lemmas
+part excusing, reasons, apportion_lemmas, reason_lemmas
 
 import ./cases { Case, Item, Policy, can_add_up }
 import ./layers { Division, Grid }
@@ -9,6 +9,10 @@ import ./terms {
   add_up_to, amount_at, are_parts_of, gathered, have_same_cover, is_sound, losses_of, paid_on,
   total_of_listed, unpaid_of,
 }
+
+// `paid` has an amount for each policy and item. `excused` has what each policy paid just before it
+// was excused, or 0 if it wasn't.
+pub data Apportioned { paid: Grid, excused: List<Cents> }
 
 // Items of one kind are settled as one. That's `merged`, which has the first one's name and the
 // loss of them all.
@@ -46,20 +50,26 @@ pub spec fn agree_by_name(
   }
 }
 
-// Returns an amount for each policy and item, in the case's order.
-pub fn apportion(case: Case) -> Grid {
+// The policies and the items are in the case's order.
+pub fn apportion(case: Case) -> Apportioned {
   proved require case.is_valid()
-  claim is_sound(case.policies, case.items, result)
-  claim agree_by_name(case, result, in_name_order(case), pay_in_groups(in_name_order(case)).paid)
+  claim is_sound(case.policies, case.items, result.paid)
+  claim agree_by_name(
+    case,
+    result.paid,
+    in_name_order(case),
+    pay_and_excuse(in_name_order(case), case.least_contribution).outcome.paid,
+  )
+
   claim never panics
 
   // Ties are broken by position, so the work is done in order of name.
   sorted = in_name_order(case)
   places = places_in(sorted, case)
-  paid = pay_in_groups(sorted).paid
-  reordered: Grid = reorder(paid, places.policies, places.items)
-  proof reordering_is_sound(case, sorted, places.policies, places.items, reordered, paid)
-  reordered
+  last = pay_and_excuse(sorted, case.least_contribution)
+  paid: Grid = reorder(last.outcome.paid, places.policies, places.items)
+  proof reordering_is_sound(case, sorted, places.policies, places.items, paid, last.outcome.paid)
+  Apportioned { paid, excused: places.policies.map(at => last.excused[at]) }
 }
 
 fn places_in(sorted: Case, case: Case) -> Places {

@@ -153,8 +153,8 @@ proof fn reordering_is_sound(
 
 pub proof fn order_is_ignored(one: Case, other: Case) {
   require one.is_valid() and other.is_valid() and one.is_reordering_of(other)
-  claim if apportion(one) returns paid and apportion(other) returns other_paid {
-    agree_by_name(one, paid, other, other_paid)
+  claim if apportion(one) returns a and apportion(other) returns b {
+    agree_by_name(one, a.paid, other, b.paid)
   }
 
   has_one_name_order(one, other)

@@ -9,6 +9,7 @@ pub data Case {
   items: List<Item>,
   policies: List<Policy>,
   rulings: List<Ruling> = [],
+  least_contribution: Amount = 0,  // a policy that would pay less in all may be excused
 }
 
 // How policies that pay together divide a loss.
@@ -207,6 +208,7 @@ spec fn Policy.has_valid_scope(self, items: [Item]) -> Bool {
 pub spec fn Case.is_reordering_of(self, other: Case) -> Bool {
   @sharing == other.sharing
     and identical(@rulings, other.rulings)
+    and @least_contribution == other.least_contribution
     and is_permutation(@items, other.items)
     and is_permutation(@policies, other.policies)
 }

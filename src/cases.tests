@@ -18,6 +18,15 @@ test "an amount that's negative, too large or finer than a cent is refused" {
   expect Case.from_json(source) fails json.Error { path: "items[0].loss", .. }
 }
 
+test "a least contribution is read and refused like any other amount" {
+  with_least = roof_json.replace(`"items"`, `"least_contribution": LEAST, "items"`)
+  expect Case.from_json(roof_json).least_contribution == 0
+  expect Case.from_json(with_least.replace("LEAST", "99.5")).least_contribution == 99.50
+
+  source = with_least.replace("LEAST", each("-0.01", "1e30", "99.505", "null"))
+  expect Case.from_json(source) fails json.Error { path: "least_contribution", .. }
+}
+
 test "a blank name and a misspelled field are refused" {
   expect Case.from_json(roof_json.replace("A Mutual", " ")) fails json.Error { .. }
   expect Case.from_json(roof_json.replace("900", `900, "sublimit": []`)) fails json.Error { .. }

@@ -1,5 +1,4 @@
-import ./apportion { apportion }
-import ./samples { case_of, policy, with_clause }
+import ./samples { case_of, paid_in, policy, with_clause }
 import ./money
 
 // A loss on one item, with a policy for each clause, each with a limit of 100.
@@ -10,7 +9,7 @@ fn clash(loss: money.Amount, clauses: [Str], rulings: [Ruling]) -> Case {
 
 fn paid(case: Case) -> List<Int> {
   case.validate()
-  apportion(case).map(amounts => amounts.sum())
+  paid_in(case).map(amounts => amounts.sum())
 }
 
 test "a policy that the table puts second pays when the first runs out" {

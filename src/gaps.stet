@@ -48,7 +48,7 @@ pub fn gaps_below(case: Case, division: Division) -> Grid {
 }
 
 // For each item, whether the policy covers it and could pay more for it.
-fn has_cover_left(policy: Policy, items: [Item], paid: [Cents]) -> List<Bool> {
+pub fn has_cover_left(policy: Policy, items: [Item], paid: [Cents]) -> List<Bool> {
   proved require paid.size == items.size and paid.sum() <= Int.max_value()
   claim result.size == items.size and every at, item in items {
     result[at] == (policy.covers.has(item.name) and has_room_for(item.name, policy, items, paid))

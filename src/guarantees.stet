@@ -12,7 +12,7 @@ pub proof fn order_changes_no_payment(case: Case, reordered: Case) {
 
   if settle(case) returns one and settle(reordered) returns other {
     order_is_ignored(case, reordered)
-    grids_agree(case, apportion(case), one, reordered, apportion(reordered), other)
+    grids_agree(case, apportion(case).paid, one, reordered, apportion(reordered).paid, other)
   }
 }
 

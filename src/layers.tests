@@ -1,24 +1,23 @@
-import ./apportion { apportion }
 import ./cases { Sharing }
-import ./samples { Losses, case_of, in_excess_of, policy, with_deductible }
+import ./samples { Losses, case_of, in_excess_of, paid_in, policy, with_deductible }
 
 test "a deductible comes off the loss, and not off the limit" {
   policies = [with_deductible(10, policy("A", "x", 100))]
-  expect apportion(case_of(:by_limits, [("x", 10)], policies)) == [[0]]
-  expect apportion(case_of(:by_limits, [("x", 10.01)], policies)) == [[1]]
-  expect apportion(case_of(:by_limits, [("x", 500)], policies)) == [[100_00]]
+  expect paid_in(case_of(:by_limits, [("x", 10)], policies)) == [[0]]
+  expect paid_in(case_of(:by_limits, [("x", 10.01)], policies)) == [[1]]
+  expect paid_in(case_of(:by_limits, [("x", 500)], policies)) == [[100_00]]
 }
 
 test "a deductible is taken once, from the covered items in proportion" {
   policies = [with_deductible(20, policy("A", "x y", 999))]
-  expect apportion(case_of(:by_limits, [("x", 300), ("y", 100), ("z", 50)], policies))
+  expect paid_in(case_of(:by_limits, [("x", 300), ("y", 100), ("z", 50)], policies))
     == [[285_00, 95_00, 0]]
 }
 
 test "loss over a sublimit absorbs the deductible" {
   policies = [with_deductible(20, policy("A", "x y", 999, [("y", 50)]))]
-  expect apportion(case_of(:by_limits, [("x", 300), ("y", 100)], policies)) == [[300_00, 50_00]]
-  expect apportion(case_of(:by_limits, [("x", 150), ("y", 62)], policies)) == [[144_00, 48_00]]
+  expect paid_in(case_of(:by_limits, [("x", 300), ("y", 100)], policies)) == [[300_00, 50_00]]
+  expect paid_in(case_of(:by_limits, [("x", 150), ("y", 62)], policies)) == [[144_00, 48_00]]
 }
 
 test "two policies don't pay each other's deductible" {
@@ -26,7 +25,7 @@ test "two policies don't pay each other's deductible" {
     with_deductible(10, policy("A", "x", 100)),
     with_deductible(10, policy("B", "x", 100)),
   ]
-  expect apportion(case_of(each(Sharing.all), [("x", 50)], policies)) == [[20_00], [20_00]]
+  expect paid_in(case_of(each(Sharing.all), [("x", 50)], policies)) == [[20_00], [20_00]]
 }
 
 test "the policy with the lower deductible pays alone up to the higher one" {
@@ -34,17 +33,17 @@ test "the policy with the lower deductible pays alone up to the higher one" {
     with_deductible(10, policy("A", "x", 100)),
     with_deductible(50, policy("B", "x", 300)),
   ]
-  expect apportion(case_of(:by_limits, [("x", 40)], policies)) == [[30_00], [0]]
-  expect apportion(case_of(:by_limits, [("x", 90)], policies)) == [[50_00], [30_00]]
+  expect paid_in(case_of(:by_limits, [("x", 40)], policies)) == [[30_00], [0]]
+  expect paid_in(case_of(:by_limits, [("x", 90)], policies)) == [[50_00], [30_00]]
 }
 
 test "the owner bears the gap between a small limit and another policy's deductible" {
   policies = [policy("A", "x", 10), with_deductible(50, policy("B", "x", 300))]
-  expect apportion(case_of(:equal_shares, [("x", 90)], policies)) == [[10_00], [40_00]]
+  expect paid_in(case_of(:equal_shares, [("x", 90)], policies)) == [[10_00], [40_00]]
 }
 
 fn totals(losses: Losses, policies: [Policy]) -> List<Int> {
-  apportion(case_of(each(Sharing.all), losses, policies)).map(amounts => amounts.sum())
+  paid_in(case_of(each(Sharing.all), losses, policies)).map(amounts => amounts.sum())
 }
 
 test "each layer of a tower pays when the loss passes its starting point" {
@@ -165,7 +164,7 @@ fn umbrella(name: Str) -> Policy {
 }
 
 fn fire(policies: [Policy]) -> Grid {
-  apportion(case_of(each(Sharing.all), [("building", 49_000), ("stock", 58_000)], policies))
+  paid_in(case_of(each(Sharing.all), [("building", 49_000), ("stock", 58_000)], policies))
 }
 
 test "an excess policy pays a deductible beneath it, if the owner would else be worse off" {
@@ -194,7 +193,7 @@ test "an excess policy fills a gap beneath it, if the owner would else be worse 
 }
 
 fn large_fire(policies: [Policy]) -> Grid {
-  apportion(case_of(:by_limits, [("building", 3_000_000), ("stock", 2_000_000)], policies))
+  paid_in(case_of(:by_limits, [("building", 3_000_000), ("stock", 2_000_000)], policies))
 }
 
 fn on_both(name: Str, limit: Amount) -> Policy { policy(name, "building stock", limit) }
@@ -243,7 +242,7 @@ test "a starting point moves so that a payment beneath it can leave for another 
     policy("Contents", "stock vans", 100_000),
     in_excess_of(100_000, on_both("Umbrella", 500_000)),
   ]
-  expect apportion(case_of(:by_limits, losses, policies))
+  expect paid_in(case_of(:by_limits, losses, policies))
     == [[100_000_00, 0, 0], [0, 0, 100_000_00], [0, 100_000_00, 0]]
 }
 
@@ -276,7 +275,7 @@ test "a higher layer doesn't pay the loss that a starting point has moved onto" 
     in_excess_of(50, policy("Lower", "building sign", 999, [("sign", 0)])),
     in_excess_of(100, policy("Upper", "building sign", 999)),
   ]
-  expect apportion(case_of(:by_limits, losses, policies))
+  expect paid_in(case_of(:by_limits, losses, policies))
     == [[0, 0, 100_00], [100_00, 0, 0], [0, 50_00, 0]]
 }
 
@@ -287,7 +286,7 @@ test "nor does it pay there if a payment beneath has moved along with the starti
     in_excess_of(100, policy("Lower", "a b c", 230, [("a c", 0)])),
     in_excess_of(160, policy("Upper", "a b c", 60, [("a", 50), ("b", 50)])),
   ]
-  expect apportion(case_of(:by_limits, losses, policies))
+  expect paid_in(case_of(:by_limits, losses, policies))
     == [[40_00, 0, 10_00], [0, 119_60, 0], [40_40, 0, 0]]
 }
 
@@ -305,11 +304,11 @@ test "excess policies on separate sites each move as far as they can" {
 test "a starting point moves before its policy pays any of a deductible, if the owner gains" {
   losses: Losses = [("building", 100), ("stock", 100)]
   excess = in_excess_of(90, policy("U", "building stock", 999, [("stock", 5)]))
-  expect apportion(case_of(:by_limits, losses, [with_deductible(40, on_both("P", 40)), excess]))
+  expect paid_in(case_of(:by_limits, losses, [with_deductible(40, on_both("P", 40)), excess]))
     == [[0, 40_00], [80_00, 5_00]]
 
   // Here U has paid 15 of the deductible to make up a shortfall, which gets the owner more.
-  expect apportion(case_of(:by_limits, losses, [with_deductible(40, on_both("P", 10)), excess]))
+  expect paid_in(case_of(:by_limits, losses, [with_deductible(40, on_both("P", 10)), excess]))
     == [[0, 10_00], [95_00, 5_00]]
 }
 
@@ -320,7 +319,7 @@ test "a primary deductible isn't in the way on an item that its policy hasn't pa
     with_deductible(60, on_both("Spent", 0)),
     in_excess_of(40, policy("U", "building stock", 999, [("stock", 5)])),
   ]
-  expect apportion(case_of(:by_limits, losses, policies)) == [[0, 40_00], [0, 0], [100_00, 5_00]]
+  expect paid_in(case_of(:by_limits, losses, policies)) == [[0, 40_00], [0, 0], [100_00, 5_00]]
 }
 
 // Q first pays only for z. Above Q's deductibles, x and z have 85,208.58 for it and U to pay.
@@ -338,7 +337,7 @@ test "a primary payment that moves to where its deductible fell doesn't stop a s
     policy("R", "x y", 1367.27),
   ]
 
-  expect apportion(case_of(:by_limits, losses, policies)).map(row => row.sum())
+  expect paid_in(case_of(:by_limits, losses, policies)).map(row => row.sum())
     == [55_991_35, 30_694_68, 29_217_23, 1367_27]
 }
 
@@ -351,7 +350,7 @@ test "a second policy in a layer doesn't lower what the layer beneath pays" {
     in_excess_of(100, policy("Partner", "x y z", 999)),
   ]
 
-  paid = apportion(case_of(:equal_shares, losses, policies[..each(2..=4)]))
+  paid = paid_in(case_of(:equal_shares, losses, policies[..each(2..=4)]))
   expect paid[..2].map(row => row.sum()) == [10_00, 81_34]
 }
 

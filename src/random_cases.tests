@@ -25,6 +25,16 @@ pub fn scaled_up(take case: Case, seed: u64) -> Case {
   case
 }
 
+// The case with a least contribution. Its limits are raised at times, so that others have the cover
+// to pay for a policy that's excused.
+pub fn with_least_contribution(edit rng: random.Rng, take case: Case) -> Case {
+  for edit terms in case.policies {
+    if rng.below(2) == 0 { terms.limit = terms.limit * 5 }
+  }
+
+  Case { ..case, least_contribution: cents(edit rng, 60) }
+}
+
 // The case with everything in it entered in another order.
 pub fn shuffled(edit rng: random.Rng, take case: Case) -> Case {
   rng.shuffle(edit case.items)

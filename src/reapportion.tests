@@ -1,10 +1,9 @@
-import ./apportion { apportion }
-import ./samples { Losses, case_of, policy, with_clause, with_deductible }
+import ./samples { Losses, case_of, paid_in, policy, with_clause, with_deductible }
 import ./cases
 
 test "a payment moves to an unpaid item, if another policy can make it up" {
   policies = [policy("A", "x y", 100), policy("B", "x", 100), policy("C", "y", 10)]
-  expect apportion(case_of(:equal_shares, [("x", 100), ("y", 100)], policies))
+  expect paid_in(case_of(:equal_shares, [("x", 100), ("y", 100)], policies))
     == [[10_00, 90_00], [90_00, 0], [0, 10_00]]
 }
 
@@ -16,13 +15,13 @@ test "a shortfall reaches spare cover through several policies" {
     policy("C", "y z", 100),
     policy("D", "z", 100),
   ]
-  expect apportion(case_of(:equal_shares, losses, policies))
+  expect paid_in(case_of(:equal_shares, losses, policies))
     == [[1_00, 0, 0], [99_00, 1_00, 0], [0, 99_00, 1_00], [0, 0, 99_00]]
 }
 
 test "a move stops at a sublimit" {
   policies = [policy("A", "x y", 100, [("y", 70)]), policy("B", "x", 100), policy("C", "y", 10)]
-  expect apportion(case_of(:equal_shares, [("x", 100), ("y", 100)], policies))
+  expect paid_in(case_of(:equal_shares, [("x", 100), ("y", 100)], policies))
     == [[30_00, 70_00], [70_00, 0], [0, 10_00]]
 }
 
@@ -37,32 +36,32 @@ test "the policies that make up a shortfall share it by their clauses" {
 
   var case = case_of(:by_limits, [("x", 100), ("y", 100)], policies)
   case.rulings = [:in_order("none", "excess")]
-  expect apportion(case) == [[2_00, 98_00], [24_50, 0], [73_50, 0], [0, 1_00], [0, 1_00]]
+  expect paid_in(case) == [[2_00, 98_00], [24_50, 0], [73_50, 0], [0, 1_00], [0, 1_00]]
 }
 
 test "an item under two overlapping sublimits doesn't use up both" {
   losses: Losses = [("x", 100), ("y", 100), ("z", 100)]
   policies = [policy("A", "x y z", 999, [("x y", 100), ("y z", 100)])]
-  expect apportion(case_of(:by_limits, losses, policies)) == [[100_00, 0, 100_00]]
+  expect paid_in(case_of(:by_limits, losses, policies)) == [[100_00, 0, 100_00]]
 }
 
 // These two show why the report says to check such a case by hand.
 test "with sublimits that overlap in part, a second policy can cost the owner more than it pays" {
   losses: Losses = [("x", 100), ("y", 100), ("z", 100)]
   policies = [policy("A", "x y z", 999, [("x y", 100), ("y z", 100)]), policy("B", "x z", 1)]
-  expect apportion(case_of(:equal_shares, losses, policies)) == [[0, 100_00, 0], [50, 0, 50]]
+  expect paid_in(case_of(:equal_shares, losses, policies)) == [[0, 100_00, 0], [50, 0, 50]]
 }
 
 test "with sublimits that overlap in part, loss over them may not absorb the whole deductible" {
   losses: Losses = [("x", 100), ("y", 100), ("z", 100)]
   policies = [with_deductible(100, policy("A", "x y z", 999, [("x y", 100), ("y z", 100)]))]
-  expect apportion(case_of(:equal_shares, losses, policies)) == [[66_67, 22_22, 77_78]]
+  expect paid_in(case_of(:equal_shares, losses, policies)) == [[66_67, 22_22, 77_78]]
 }
 
 test "sublimits that overlap in part don't decide which items are paid, unless they're reached" {
   losses: Losses = [("x", 100), ("y", 100), ("z", 100)]
   policies = [policy("A", "x y z", 150, [("x y", each(200, 999)), ("y z", each(200, 999))])]
-  expect apportion(case_of(each(cases.Sharing.all), losses, policies)) == [[50_00, 50_00, 50_00]]
+  expect paid_in(case_of(each(cases.Sharing.all), losses, policies)) == [[50_00, 50_00, 50_00]]
 }
 
 test "a sublimit that isn't reached doesn't set its item apart when a payment moves" {
@@ -73,7 +72,7 @@ test "a sublimit that isn't reached doesn't set its item apart when a payment mo
     policy("C", "z", 20),
   ]
 
-  expect apportion(case_of(:equal_shares, losses, policies))
+  expect paid_in(case_of(:equal_shares, losses, policies))
     == [[35_00, 35_00, 80_00], [65_00, 65_00, 0], [0, 0, 20_00]]
 }
 
@@ -85,7 +84,7 @@ test "a sublimit on each item changes no payment, if none of them is reached" {
     policy("C", "z", 20),
   ]
 
-  expect apportion(case_of(:equal_shares, losses, policies))
+  expect paid_in(case_of(:equal_shares, losses, policies))
     == [[35_00, 35_00, 80_00], [65_00, 65_00, 0], [0, 0, 20_00]]
 }
 
@@ -100,7 +99,7 @@ test "the items' names decide which of two policies makes up a shortfall" {
     policy("W", "building {other} stock", 150),
   ]
 
-  paid = apportion(case_of(:equal_shares, losses, policies))
+  paid = paid_in(case_of(:equal_shares, losses, policies))
   expect [paid[0].sum(), paid[1].sum()] == by_others
 }
 
@@ -109,7 +108,7 @@ test "the order of two overlapping sublimits doesn't matter" {
   var case = case_of(:by_limits, losses, [
     with_deductible(90, policy("A", "x y z", 999, [("x y", 150), ("y z", 120)])),
   ])
-  before = apportion(case)
+  before = paid_in(case)
   case.policies[0].sublimits.reverse()
-  expect apportion(case) == before
+  expect paid_in(case) == before
 }

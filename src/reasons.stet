@@ -11,13 +11,13 @@ pub type Reason =
   | cover_used_up
 
 // `unpaid` has each item's parts, lowest first.
-pub data Explained { paid: Grid, unpaid: List<List<UnpaidPart>> }
+pub data Explained { apportioned: Apportioned, unpaid: List<List<UnpaidPart>> }
 
 // Returns what `apportion` does, with the reasons for the rest of each loss, in the case's order.
 pub fn apportion_with_reasons(case: Case) -> Explained {
   proved require case.is_valid()
-  claim result.paid == apportion(case)
-  claim are_true_reasons(case.policies, case.items, result.paid, result.unpaid)
+  claim result.apportioned == apportion(case)
+  claim are_true_reasons(case.policies, case.items, result.apportioned.paid, result.unpaid)
   claim never panics
 
   // Each item has the reasons that it has in order of name, which `reasons_ignore_order` relies on.
@@ -25,18 +25,23 @@ pub fn apportion_with_reasons(case: Case) -> Explained {
     case.items,
     result.unpaid,
     in_name_order(case).items,
-    unpaid_parts(in_name_order(case), pay_in_groups(in_name_order(case))),
+    unpaid_parts(
+      in_name_order(case),
+      pay_and_excuse(in_name_order(case), case.least_contribution).outcome,
+    ),
   )
 
   sorted = in_name_order(case)
   places = places_in(sorted, case)
-  outcome = pay_in_groups(sorted)
+  last = pay_and_excuse(sorted, case.least_contribution)
+  outcome = last.outcome
   parts = unpaid_parts(sorted, outcome)
   paid: Grid = reorder(outcome.paid, places.policies, places.items)
   unpaid = places.items.map(at => parts[at])
   proof reordering_is_sound(case, sorted, places.policies, places.items, paid, outcome.paid)
   proof reordered_reasons_are_true(case, sorted, places, paid, outcome.paid, unpaid, parts)
-  Explained { paid, unpaid }
+  excused = places.policies.map(at => last.excused[at])
+  Explained { apportioned: Apportioned { paid, excused }, unpaid }
 }
 
 // The gaps are found for each group, and divided among its items as its payments were.

@@ -1,5 +1,7 @@
 // Short ways to write a case in a test.
+import ./apportion { apportion }
 import ./cases { Case, Item, Policy, Sharing, Sublimit }
+import ./layers { Grid }
 import ./money { Amount }
 
 pub type Losses = List<(Str, Amount)>
@@ -7,6 +9,9 @@ pub type Losses = List<(Str, Amount)>
 pub fn case_of(sharing: Sharing, losses: [(Str, Amount)], policies: [Policy]) -> Case {
   Case { sharing, items: losses.map(((name, loss)) => Item { name, loss }), policies }
 }
+
+// What each policy pays for each item, in cents.
+pub fn paid_in(case: Case) -> Grid { apportion(case).paid }
 
 // `covers` is the names of items, with spaces between them.
 pub fn policy(name: Str, covers: Str, limit: Amount, sublimits: [(Str, Amount)] = []) -> Policy {

@@ -3,8 +3,8 @@
 part working, guarantees, ledger_lemmas
 
 import ./apportion {
-  UnpaidPart, agree_by_name, apportion, apportion_with_reasons, are_true_of, are_worded_for,
-  has_used_up, named_for, reasons_ignore_order, order_is_ignored, paid_alone,
+  Apportioned, UnpaidPart, agree_by_name, apportion, apportion_with_reasons, are_true_of,
+  are_worded_for, has_used_up, named_for, reasons_ignore_order, order_is_ignored, paid_alone,
 }
 import ./cases { Case, Item, Policy, can_add_up, is_reached }
 import ./clauses
@@ -19,6 +19,7 @@ pub data Settlement {
   policies: List<SettledPolicy>,
   insurers: Map<Text, Amount>,  // what each pays under all of its policies
   owner_bears: Amount,
+  excused: List<ExcusedPolicy>,
   check_by_hand: List<Text>,  // the policies under which the owner may be due more
 }
 
@@ -26,6 +27,9 @@ pub data Settlement {
 pub data SettledItem { name: Text, loss: Amount, payments: List<Amount>, owner_bears: Amount }
 
 pub data SettledPolicy { name: Text, insurer: Text, pays: Amount, limit_left: Amount }
+
+// `would_have_paid` is what it paid just before it was excused.
+pub data ExcusedPolicy { name: Text, would_have_paid: Amount }
 
 // Fails with a `cases.Mistake` if the case isn't valid.
 pub fn settle(case: Case) -> Settlement {
@@ -54,14 +58,16 @@ pub fn settle(case: Case) -> Settlement {
 
   // Each payment is the one that was worked out, which `order_changes_no_payment` relies on.
   claim if succeeds {
-    every at, row in apportion(case) { shows_row(result, at, row) }
+    every at, row in apportion(case).paid { shows_row(result, at, row) }
   }
 
   case.validate()
   settlement_of(case, apportion(case))
 }
 
-fn settlement_of(case: Case, paid: [List<Cents>]) -> Settlement {
+fn settlement_of(case: Case, apportioned: Apportioned) -> Settlement {
+  spec paid = apportioned.paid
+
   proved require is_sound(case.policies, case.items, paid) and can_add_up(case.items)
   claim has_every_entry(case, result) and has_no_other_insurer(case, result)
   claim items_add_up(result) and totals_add_up(result) and limits_carry_forward(case, result)
@@ -71,8 +77,8 @@ fn settlement_of(case: Case, paid: [List<Cents>]) -> Settlement {
   claim every at, row in paid { shows_row(result, at, row) }
   claim never panics
 
-  ledger = enter_payments(case, paid)
-  settlement = summarize(case, ledger)
+  ledger = enter_payments(case, apportioned.paid)
+  settlement = summarize(case, ledger, excused_policies(case.policies, apportioned.excused))
   prove every at in 0..case.policies.size { keeps_to_terms(case, settlement, at) } by {
     caps_keep_terms(case, settlement, at, ledger.accounts[at])
   }
@@ -145,7 +151,7 @@ fn caps_of(policy: Policy, items: [Item]) -> List<Cap> {
   caps
 }
 
-fn summarize(case: Case, ledger: Ledger) -> Settlement {
+fn summarize(case: Case, ledger: Ledger, take excused: List<ExcusedPolicy>) -> Settlement {
   proved require ledger.accounts.size == case.policies.size
     and ledger.losses.size == case.items.size
   proved require every at, item in case.items { ledger.losses[at] == item.loss.units }
@@ -192,12 +198,22 @@ fn summarize(case: Case, ledger: Ledger) -> Settlement {
     policies,
     insurers: insurer_totals(policies),
     owner_bears,
+    excused,
     check_by_hand: policies_to_check(case, owner_bears),
   }
 
   prove every at, account in ledger.accounts { paid_in_all(settlement, at) == account.paid.sum() }
 
   settlement
+}
+
+fn excused_policies(policies: [Policy], would_have_paid: [Cents]) -> List<ExcusedPolicy> {
+  List
+    .filled_by(policies.size, at => ExcusedPolicy {
+      name: policies[at].name,
+      would_have_paid: Money.units(would_have_paid[at]),
+    })
+    .filter(policy => policy.would_have_paid > 0)
 }
 
 // Reached sublimits that overlap in part are used by a rule of thumb, which may not pay the most.

@@ -25,6 +25,7 @@ test "a settlement has each item's payments, and each policy's and insurer's tot
     ],
     insurers: Map.of_pairs([("Acme", 65), ("C Mutual", 5)]),
     owner_bears: 7,
+    excused: [],
     check_by_hand: [],
   }
 }

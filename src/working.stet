@@ -54,8 +54,9 @@ pub fn explain(case: Case) -> Working {
   case.validate()
 
   explained = apportion_with_reasons(case)
-  settlement = settlement_of(case, explained.paid)
-  items = work_out_items(case, explained.unpaid, shares_of(case, explained.paid, settlement))
+  paid = explained.apportioned.paid
+  settlement = settlement_of(case, explained.apportioned)
+  items = work_out_items(case, explained.unpaid, shares_of(case, paid, settlement))
 
   // Where sublimits overlap in part, an odd cent's place can change what they allow.
   by_name = case.items.sorted_by(item => item.name)
@@ -66,7 +67,7 @@ pub fn explain(case: Case) -> Working {
 
   working = Working { settlement, items, policies }
   prove every at in 0..case.policies.size { reasons_are_true_of(case, working, at) } by {
-    reasons_carry_over(case, working, at, explained.paid[at], explained.unpaid)
+    reasons_carry_over(case, working, at, paid[at], explained.unpaid)
   }
 
   working
