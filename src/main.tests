@@ -31,6 +31,10 @@ fn refusal(exit_code: u8, message: Str) -> CommandResult {
   CommandResult { exit_code, stderr: "settle: {message}\n" }
 }
 
+fn with_least(least: Int, case: Str) -> Text {
+  case.replace(`"sharing"`, "\"least_contribution\": {least}, \"sharing\"")
+}
+
 test "a case is read from a file or from standard input" with scenarios {
   with_tool(() => {
     expect run_command("shop.json") == CommandResult { stdout: shop_report }
@@ -102,6 +106,8 @@ test "each kind of failure has its message and exit code" with scenarios {
     expect run_command("x {option}") == refusal(2, `"x": no such file or folder`)
     expect run_command(option, input: shop.replace("8000", "-1"))
       == refusal(1, `"items[0].loss": can't be negative`)
+    expect run_command(option, input: with_least(-100, shop))
+      == refusal(1, `"least_contribution": can't be negative`)
     expect run_command(option, input: shop.replace(`["fittings"]`, `["fitings"]`))
       == refusal(1, `policy "Landlord" covers "fitings", which isn't an item`)
   })
@@ -113,6 +119,25 @@ test "the working comes after the totals, and before any warning" with scenarios
     (totals, some(warning)) = blanket_report.cut_text("Check by hand") else panic("it has one")
     expect output.starts_with(totals) and output.ends_with("\n\nCheck by hand{warning}")
     expect output[totals.size..].contains("Over sublimits")
+  })
+}
+
+test "an excused policy's line comes before any warning, even one about it" with scenarios {
+  goods = """
+    , \{"name": "Goods", "insurer": "Borough", "limit": 300000,
+       "covers": ["north-shed", "north-stock", "south-stock"]}
+    """
+
+  case = blanket_case("Blanket", 30, 100_000, goods)
+    .replace(`"items": [`, `"items": [{"name": "sign", "loss": 5}, `)
+  with_tool(() => {
+    expect run_command("", input: with_least(100, case)).stdout.lines().last_items(5) == [
+      "The owner bears        5.00",
+      "",
+      "Excused: Blanket would have paid 30.00.",
+      "",
+      "Check by hand: Blanket has sublimits that overlap in part, so the owner may be due more.",
+    ]
   })
 }
 
@@ -133,6 +158,9 @@ test "a name can't put control characters on the terminal" with scenarios {
 
     warned = run_command("", input: blanket_case(`\u001b[2J`, 500_000, 100_000))
     expect warned.stdout.contains("Check by hand") and not warned.stdout.has(0x1b)
+
+    excused = run_command("", input: with_least(5000, shop.replace("Landlord", `\u001b[2J`)))
+    expect excused.stdout.contains("Excused") and not excused.stdout.has(0x1b)
   })
 }
 
@@ -158,7 +186,7 @@ test "a reader that goes away ends the tool with 141" with scenarios {
   })
 }
 
-// The rest of these are the owner's cases for the working and for schedules.
+// These are the owner's cases for the working and for schedules.
 
 test "a deductible, a gap and cover that's used up on one item" with scenarios {
   input = """
@@ -503,5 +531,264 @@ test "a schedule, without the option" with scenarios {
 
   with_tool(() => {
     expect run_command("", input: input) == CommandResult { stdout }
+  })
+}
+
+// The rest of these are the owner's cases for excusing a policy.
+
+test "a trifling share is excused" with scenarios {
+  input = """
+    \{"sharing": "by_limits", "least_contribution": 100,
+     "items": [\{"name": "roof", "loss": 10000}],
+     "policies": [
+       \{"name": "Home", "insurer": "Acme", "covers": ["roof"], "limit": 500000},
+       \{"name": "Tenant", "insurer": "Borough", "covers": ["roof"], "limit": 5000}]}
+    """
+
+  stdout = """
+    Item        Loss       Home  Tenant  Owner
+    roof   10,000.00  10,000.00    0.00   0.00
+    Total  10,000.00  10,000.00    0.00   0.00
+
+    Policy  Insurer       Pays  Limit left
+    Home    Acme     10,000.00  490,000.00
+    Tenant  Borough       0.00    5,000.00
+
+    Acme pays        10,000.00
+    Borough pays          0.00
+    The owner bears       0.00
+
+    Excused: Tenant would have paid 99.01.
+
+    """
+
+  with_tool(() => {
+    expect run_command("", input: input) == CommandResult { stdout }
+  })
+}
+
+test "just the least contribution isn't trifling, and nor is nothing" with scenarios {
+  input = """
+    \{"sharing": "equal_shares", "least_contribution": 100,
+     "items": [\{"name": "window", "loss": 200}],
+     "policies": [
+       \{"name": "Shop", "insurer": "Acme", "covers": ["window"], "limit": 50000},
+       \{"name": "Glass", "insurer": "Borough", "covers": ["window"], "limit": 2000},
+       \{"name": "Umbrella", "insurer": "Crown", "covers": ["window"], "limit": 1000000,
+         "excess_of": 50000}]}
+    """
+
+  stdout = """
+    Item      Loss    Shop   Glass  Umbrella  Owner
+    window  200.00  100.00  100.00      0.00   0.00
+    Total   200.00  100.00  100.00      0.00   0.00
+
+    Policy    Insurer    Pays    Limit left
+    Shop      Acme     100.00     49,900.00
+    Glass     Borough  100.00      1,900.00
+    Umbrella  Crown      0.00  1,000,000.00
+
+    Acme pays        100.00
+    Borough pays     100.00
+    Crown pays         0.00
+    The owner bears    0.00
+
+    """
+
+  with_tool(() => {
+    expect run_command("", input: input) == CommandResult { stdout }
+  })
+}
+
+test "a tie goes by name, and the others may then pay enough" with scenarios {
+  input = """
+    \{"sharing": "equal_shares", "least_contribution": 100,
+     "items": [\{"name": "camera", "loss": 240}],
+     "policies": [
+       \{"name": "Travel", "insurer": "Crown", "covers": ["camera"], "limit": 1000},
+       \{"name": "Home", "insurer": "Acme", "covers": ["camera"], "limit": 40000},
+       \{"name": "Card", "insurer": "Borough", "covers": ["camera"], "limit": 500}]}
+    """
+
+  stdout = """
+    Item      Loss  Travel    Home  Card  Owner
+    camera  240.00  120.00  120.00  0.00   0.00
+    Total   240.00  120.00  120.00  0.00   0.00
+
+    Policy  Insurer    Pays  Limit left
+    Travel  Crown    120.00      880.00
+    Home    Acme     120.00   39,880.00
+    Card    Borough    0.00      500.00
+
+    Crown pays       120.00
+    Acme pays        120.00
+    Borough pays       0.00
+    The owner bears    0.00
+
+    Excused: Card would have paid 80.00.
+
+    """
+
+  with_tool(() => {
+    expect run_command("", input: input) == CommandResult { stdout }
+  })
+}
+
+test "each is listed in the case's order, with what it paid last" with scenarios {
+  input = """
+    \{"sharing": "by_limits", "least_contribution": 100,
+     "items": [\{"name": "stock", "loss": 1000}],
+     "policies": [
+       \{"name": "Goods", "insurer": "Borough", "covers": ["stock"], "limit": 6000},
+       \{"name": "Property", "insurer": "Acme", "covers": ["stock"], "limit": 90000},
+       \{"name": "Transit", "insurer": "Crown", "covers": ["stock"], "limit": 4000}]}
+    """
+
+  stdout = """
+    Item       Loss  Goods  Property  Transit  Owner
+    stock  1,000.00   0.00  1,000.00     0.00   0.00
+    Total  1,000.00   0.00  1,000.00     0.00   0.00
+
+    Policy    Insurer      Pays  Limit left
+    Goods     Borough      0.00    6,000.00
+    Property  Acme     1,000.00   89,000.00
+    Transit   Crown        0.00    4,000.00
+
+    Borough pays         0.00
+    Acme pays        1,000.00
+    Crown pays           0.00
+    The owner bears      0.00
+
+    Excused: Goods would have paid 62.50.
+    Excused: Transit would have paid 40.00.
+
+    """
+
+  with_tool(() => {
+    expect run_command("", input: input) == CommandResult { stdout }
+  })
+}
+
+test "a policy counts by itself, for all of its items together" with scenarios {
+  input = """
+    \{"sharing": "equal_shares", "least_contribution": 100,
+     "items": [\{"name": "door", "loss": 120}, \{"name": "sign", "loss": 120},
+       \{"name": "till", "loss": 150}],
+     "policies": [
+       \{"name": "Shop", "insurer": "Acme", "covers": ["door", "sign", "till"], "limit": 50000},
+       \{"name": "Front", "insurer": "Borough", "covers": ["door", "sign"], "limit": 5000},
+       \{"name": "Money", "insurer": "Borough", "covers": ["till"], "limit": 5000}]}
+    """
+
+  stdout = """
+    Item     Loss    Shop   Front  Money  Owner
+    door   120.00   60.00   60.00   0.00   0.00
+    sign   120.00   60.00   60.00   0.00   0.00
+    till   150.00  150.00    0.00   0.00   0.00
+    Total  390.00  270.00  120.00   0.00   0.00
+
+    Policy  Insurer    Pays  Limit left
+    Shop    Acme     270.00   49,730.00
+    Front   Borough  120.00    4,880.00
+    Money   Borough    0.00    5,000.00
+
+    Acme pays        270.00
+    Borough pays     120.00
+    The owner bears    0.00
+
+    Excused: Money would have paid 75.00.
+
+    """
+
+  with_tool(() => {
+    expect run_command("", input: input) == CommandResult { stdout }
+  })
+}
+
+test "an excess policy is excused" with scenarios {
+  input = """
+    \{"sharing": "by_limits", "least_contribution": 2500,
+     "items": [\{"name": "building", "loss": 1050000}, \{"name": "fence", "loss": 3000}],
+     "policies": [
+       \{"name": "Primary", "insurer": "Acme", "covers": ["building"], "limit": 990000,
+         "deductible": 10000},
+       \{"name": "Lead", "insurer": "Crown", "covers": ["building"], "limit": 4900000,
+         "excess_of": 1000000},
+       \{"name": "Follow", "insurer": "Delta", "covers": ["building"], "limit": 100000,
+         "excess_of": 1000000}]}
+    """
+
+  stdout = """
+    Item              Loss     Primary       Lead  Follow      Owner
+    building  1,050,000.00  990,000.00  50,000.00    0.00  10,000.00
+    fence         3,000.00        0.00       0.00    0.00   3,000.00
+    Total     1,053,000.00  990,000.00  50,000.00    0.00  13,000.00
+
+    Policy   Insurer        Pays    Limit left
+    Primary  Acme     990,000.00          0.00
+    Lead     Crown     50,000.00  4,850,000.00
+    Follow   Delta          0.00    100,000.00
+
+    Acme pays        990,000.00
+    Crown pays        50,000.00
+    Delta pays             0.00
+    The owner bears   13,000.00
+
+    Excused: Follow would have paid 1,000.00.
+
+    """
+
+  with_tool(() => {
+    expect run_command("", input: input) == CommandResult { stdout }
+  })
+}
+
+test "an excused policy keeps its place in the working" with scenarios {
+  input = """
+    \{"sharing": "by_limits", "least_contribution": 250,
+     "items": [\{"name": "barn", "loss": 20500}],
+     "policies": [
+       \{"name": "Farm", "insurer": "Acme", "covers": ["barn"], "limit": 990000,
+         "deductible": 500},
+       \{"name": "Annex", "insurer": "Borough", "covers": ["barn"], "limit": 10000,
+         "deductible": 500},
+       \{"name": "Umbrella", "insurer": "Crown", "covers": ["barn"], "limit": 2000000,
+         "excess_of": 1000000}]}
+    """
+
+  stdout = """
+    Item        Loss       Farm  Annex  Umbrella   Owner
+    barn   20,500.00  20,000.00   0.00      0.00  500.00
+    Total  20,500.00  20,000.00   0.00      0.00  500.00
+
+    Policy    Insurer       Pays    Limit left
+    Farm      Acme     20,000.00    970,000.00
+    Annex     Borough       0.00     10,000.00
+    Umbrella  Crown         0.00  2,000,000.00
+
+    Acme pays        20,000.00
+    Borough pays          0.00
+    Crown pays            0.00
+    The owner bears     500.00
+
+    Excused: Annex would have paid 200.00.
+
+    Item  Why the owner bears it  Amount
+    barn  deductible of Farm      500.00
+
+    Policy         Loss  Starting point  Deductible  Over sublimits  Over limit      Alone  Paid by others       Pays
+    Farm      20,500.00            0.00      500.00            0.00        0.00  20,000.00            0.00  20,000.00
+    Annex     20,500.00            0.00      500.00            0.00   10,000.00  10,000.00       10,000.00       0.00
+    Umbrella  20,500.00       20,500.00        0.00            0.00        0.00       0.00            0.00       0.00
+
+    Item  Policy    Ahead of it  Used up        Weight       Pays
+    barn  Farm      -            -          990,000.00  20,000.00
+    barn  Annex     -            -           10,000.00       0.00
+    barn  Umbrella  Farm, Annex  -        2,000,000.00       0.00
+
+    """
+
+  with_tool(() => {
+    expect run_command("--explain", input: input) == CommandResult { stdout }
   })
 }

@@ -18,6 +18,7 @@ fn report_with(settlement: Settlement, more_tables: [Text]) -> Text {
     policy_table(settlement),
     payer_table(settlement),
   ]
+  if not settlement.excused.is_empty() { sections.push(excusals(settlement)) }
   sections.extend(more_tables)
   if not settlement.check_by_hand.is_empty() { sections.push(warnings(settlement)) }
   sections.join("\n")
@@ -57,6 +58,16 @@ fn payer_table(settlement: Settlement) -> Text {
   for insurer, total in settlement.insurers { rows.push(["{insurer} pays", shown(total)]) }
   rows.push(["The owner bears", shown(settlement.owner_bears)])
   unicode.format_table(rows, [:left, :right])
+}
+
+fn excusals(settlement: Settlement) -> Text {
+  var lines = ""
+  for policy in settlement.excused {
+    name = printf.replace_control_chars(policy.name)
+    lines.add("Excused: {name} would have paid {shown(policy.would_have_paid)}.\n")
+  }
+
+  lines
 }
 
 fn reasons_table(working: Working) -> Text {
