@@ -2,6 +2,7 @@
 part excusing, reasons, apportion_lemmas, reason_lemmas
 
 import ./cases { Case, Item, Policy, can_add_up }
+import ./clauses
 import ./layers { Division, Grid }
 import ./money { Amount, Cents, Money, split }
 import ./sharing { Weight, weights_on }

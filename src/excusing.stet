@@ -1,16 +1,25 @@
 // Excuses the policies that pay too little to be worth asking. That's an agreement among insurers,
-// so it mustn't cost the owner anything.
+// so it mustn't cost the owner anything, or make a policy pay out of its turn.
 part of apportion
 
 // A case that's been settled without its excused policies. `excused` is as in `Apportioned`.
-data Attempt { outcome: Outcome, excused: List<Cents> }
+data Attempt { outcome: Outcome, excused: List<Cents>, queues: List<Queue> }
+
+// For each item, which policies wait for one that's been excused. Its cover never runs out, so they
+// may pay only `most` in all, which is what they paid beneath that cover.
+data Queue { waiting: List<List<Bool>>, most: Cents }
 
 // Settles the case, and again for each policy that's excused. Returns the last settlement.
 fn pay_and_excuse(case: Case, least: Amount) -> Attempt {
   proved require can_add_up(case.items)
   claim never panics
 
-  var last = Attempt { outcome: pay_in_groups(case), excused: List.filled(case.policies.size, 0) }
+  var last = Attempt {
+    outcome: pay_in_groups(case),
+    excused: List.filled(case.policies.size, 0),
+    queues: [],
+  }
+
   while excuse_one(case, least, last) is some(next) { last = next }
   last
 }
@@ -26,13 +35,26 @@ fn excuse_one(case: Case, least: Amount, now: Attempt) -> Attempt? {
     .sorted_by(at => totals[at])
 
   for at in trifling {
-    var excused = copy now.excused
-    excused[at] = totals[at]
-    next = Attempt { outcome: pay_in_groups(without_excused(case, excused)), excused }
-    if spares_owner(case, now, next) { return next }
+    next = settle_without(case, now, at, totals[at])
+    if spares_owner(case, now, next)
+        and spares_higher_layers(case, case.policies[at].excess_of, now, next)
+        and next.queues.all(queue => keeps_waiting(queue, case.items, next.outcome.paid)) {
+      return next
+    }
   }
 
   none
+}
+
+// Settles the case again, with one more policy excused.
+fn settle_without(case: Case, now: Attempt, policy: Size, pays: Cents) -> Attempt {
+  var excused = copy now.excused
+  excused[policy] = pays
+  Attempt {
+    outcome: pay_in_groups(without_excused(case, excused)),
+    excused,
+    queues: now.queues + [queue_behind(policy, case, now.outcome)],
+  }
 }
 
 // An excused policy keeps its position, but with no items and no layer, it has no effect.
@@ -67,4 +89,54 @@ fn leaves_cover_unused(policy: Policy, items: [Item], paid: [Cents], unpaid: [Ce
   is_open = layers.has_cover_left(policy, items, paid)
   borne = List.filled_by(items.size, at => if is_open[at] { unpaid[at] } else { 0 }).sum()
   borne - policy.excess_of.units > policy.deductible.units
+}
+
+// Whether this layer and those beneath it pay no less than before. If a higher one made up the
+// difference, then bringing it in would have let off a policy beneath it.
+fn spares_higher_layers(case: Case, layer: Amount, before: Attempt, after: Attempt) -> Bool {
+  up_to_layer = List.filled(case.items.size, case.policies.map(policy => policy.excess_of <= layer))
+  paid_by(up_to_layer, case.items, after.outcome.paid).sum()
+    >= paid_by(up_to_layer, case.items, before.outcome.paid).sum()
+}
+
+fn keeps_waiting(queue: Queue, items: [Item], paid: Grid) -> Bool {
+  paid_by(queue.waiting, items, paid).sum() <= queue.most
+}
+
+// The queue behind a policy, from the last settlement that it had a part in.
+fn queue_behind(first: Size, case: Case, outcome: Outcome) -> Queue {
+  Outcome { merged, division, .. } = outcome
+  waiting = merged.items.map(item => waiting_for(first, merged, item))
+  paid = paid_by(waiting, merged.items, division.paid)
+  beneath = List.filled_by(paid.size, at => {
+    min(paid[at], room_beneath(first, waiting[at], division.floors.map(own => own[at])))
+  })
+
+  homes = group_of_each(outcome.groups, case.items.size)
+  Queue { waiting: homes.map(home => waiting[home]), most: beneath.sum() }
+}
+
+// Whether each policy waits for `first` on this item, at the outset.
+fn waiting_for(first: Size, case: Case, item: Item) -> List<Bool> {
+  able = List
+    .filled_by(case.policies.size, at => Size(at))
+    .filter(at => case.policies[at].covers.has(item.name) and case.policies[at].limit_on(item) > 0)
+  lists = clauses.waiting_lists(case, able)
+  name = case.policies[first].name
+  List.filled_by(case.policies.size, at => lists.get(at) is some(ahead) and ahead.has(name))
+}
+
+// How far beneath the floor of `first` the lowest of the waiting policies' floors is.
+fn room_beneath(first: Size, waiting: [Bool], floors: [Cents]) -> Cents {
+  var room: Cents = 0
+  for at, floor in floors {
+    if waiting[at] { room = max(room, floors[first] - floor) }
+  }
+
+  room
+}
+
+// What each item is paid by the policies that are chosen for it.
+fn paid_by(chosen: [List<Bool>], items: [Item], paid: Grid) -> List<Cents> {
+  List.filled_by(items.size, at => layers.paid_by(chosen[at], paid, at))
 }

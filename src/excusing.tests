@@ -1,11 +1,11 @@
-import random
 import ./cases { Mistake }
-import ./random_cases { random_cases, with_least_contribution }
-import ./samples { Losses, case_of, policy, with_clause, with_deductible }
+import ./random_cases { random_cases_with_least }
+import ./samples { Losses, case_of, in_excess_of, policy, with_clause, with_deductible }
 import ./settlement { Settlement, settle }
 
 fn settled(least: Amount, losses: Losses, policies: [Policy]) -> Settlement {
-  settle(Case { ..case_of(:equal_shares, losses, policies), least_contribution: least })
+  case = case_of(:equal_shares, losses, policies)
+  settle(Case { ..case, rulings: [:in_order("none", "excess")], least_contribution: least })
 }
 
 fn pays(settlement: Settlement) -> List<Amount> { settlement.policies.map(each => each.pays) }
@@ -41,14 +41,76 @@ test "a policy that the owner needs is passed over for the next smallest" {
   expect excusals(settlement) == [("B", 40)] and pays(settlement) == [500, 0, 10]
 }
 
+fn waiting(base: Policy) -> Policy { with_clause("excess", base) }
+
+test "a policy isn't excused if one that waits for it would pay in its place" {
+  later = each(waiting(policy("B", "x", 999)), in_excess_of(10, policy("B", "x", 999)))
+  settlement = settled(100, [("x", 500)], [policy("A", "x", 40), later])
+  expect excusals(settlement) == [] and pays(settlement) == [40, 460]
+}
+
+// A spends its limit on y, which fewer policies cover. Any starting points fall on z.
+test "nor if that one would pay for an item while its cover is unused, though no more than now" {
+  layer: Amount = each(0, 600)
+  policies = [
+    in_excess_of(layer, policy("A", "x y z", 40)),
+    in_excess_of(layer, policy("B", "y z", 999)),
+    in_excess_of(layer, waiting(policy("C", "x z", 999))),
+    in_excess_of(layer, waiting(policy("D", "x z", 999))),
+    policy("P", "z", 600),
+  ]
+
+  settlement = settled(50, [("x", 500), ("y", 500), ("z", layer)], policies)
+  expect settlement.items[..2].map(item => item.payments)
+    == [[0, 0, 250, 250, 0], [40, 460, 0, 0, 0]]
+}
+
+test "a policy that waits may go on paying what's beneath an excused one's deductible" {
+  policies = [
+    with_deductible(200, policy("A", "x", each(40, 999))),
+    with_deductible(200, policy("B", "x", 999)),
+    waiting(policy("C", "x", 999)),
+  ]
+
+  expect pays(settled(100, [("x", 350)], policies)) == [0, 150, 200]
+}
+
+test "a policy is excused if the others' running out lets in one that doesn't wait for it" {
+  policies = [policy("A", "x", 40), policy("B", "x y", 300), waiting(policy("C", "y", 999))]
+  expect pays(settled(100, [("x", 300), ("y", 300)], policies)) == [0, 300, 300]
+}
+
+test "but not if that's an excess policy, which mustn't lower what's paid beneath it" {
+  policies = [policy("A", "x", 40), policy("B", "x y", 300), in_excess_of(1, policy("C", "y", 999))]
+  expect pays(settled(100, [("x", 300), ("y", 300)], policies)) == [40, 300, 260]
+}
+
+// This is question 3 in NOTES.md.
+test "a policy isn't excused if that would cost the owner, even only because of a higher layer" {
+  losses: Losses = [("x", 100), ("y", 50)]
+  beneath = [in_excess_of(50, policy("A", "x y", 999)), in_excess_of(50, policy("B", "x", 10))]
+  expect pays(settled(50, losses, beneath)) == [100, 0]
+
+  top = in_excess_of(60, policy("Top", "x y", 10))
+  expect pays(settled(50, losses, beneath + [top])) == [90, 10, 1.67]
+  expect pays(settled(0, losses, [beneath[0], top])) == [100, 0]
+}
+
+test "excusing one policy doesn't let in those that wait for one excused earlier" {
+  policies = [
+    policy("A", "x", 10),
+    policy("B", "x y", 400),
+    policy("C", "y", 50),
+    waiting(policy("D", "x", 999)),
+  ]
+
+  settlement = settled(100, [("x", 220), ("y", 220)], policies)
+  expect excusals(settlement) == [("A", 10)] and pays(settlement) == [0, 390, 50, 0]
+}
+
 test "a mistake is found in a policy that would be excused" {
   clashing = [policy("A", "x", 999), with_clause("escape", policy("B", "x", 1))]
   expect settled(100, [("x", 500)], clashing) fails Mistake.missing_ruling("none", "escape")
-}
-
-fn random_cases_with_least(seed: u64) -> List<Case> {
-  var rng = random.new(seed)
-  random_cases(seed).map(case => with_least_contribution(edit rng, case))
 }
 
 // The case as the adjuster used to enter it, with these policies deleted.

@@ -25,14 +25,15 @@ pub fn scaled_up(take case: Case, seed: u64) -> Case {
   case
 }
 
-// The case with a least contribution. Its limits are raised at times, so that others have the cover
+// 100 more, each with a least contribution. Some limits are raised, so that there's often the cover
 // to pay for a policy that's excused.
-pub fn with_least_contribution(edit rng: random.Rng, take case: Case) -> Case {
-  for edit terms in case.policies {
-    if rng.below(2) == 0 { terms.limit = terms.limit * 5 }
-  }
-
-  Case { ..case, least_contribution: cents(edit rng, 60) }
+pub fn random_cases_with_least(seed: u64, most_items: Int = 5) -> List<Case> {
+  var rng = random.new(seed)
+  List.filled_by(100, _ => {
+    var case = random_case(edit rng, most_items)
+    for edit terms in case.policies { terms.limit = terms.limit * [1, 5][rng.below(2)] }
+    Case { ..case, least_contribution: cents(edit rng, 60) }
+  })
 }
 
 // The case with everything in it entered in another order.

@@ -1,7 +1,7 @@
 import random
 import ./cases { Mistake }
 import ./model { Table }
-import ./random_cases { random_cases, scaled_up, shuffled }
+import ./random_cases { random_cases, random_cases_with_least, scaled_up, shuffled }
 import ./report
 import ./samples { case_of, in_excess_of, policy, with_deductible }
 
@@ -176,7 +176,7 @@ fn most_from_first_cent(items: [Item], policies: [Policy]) -> Int {
 }
 
 test "the owner gets the most that any division among the insurers could give" (seed: u64) {
-  for drawn in random_cases(seed) {
+  for drawn in random_cases(seed) + random_cases_with_least(seed) {
     case = from_first_cent(with_nested_sublimits(drawn))
     expect paid_to_owner(case) == most_from_first_cent(case.items, case.policies)
   }
@@ -487,14 +487,15 @@ test "while a policy has cover left for an item, neither the owner nor a later p
     :in_order("pro rata", "excess"),
   ]
 
-  for case in random_cases(seed) {
+  for case in random_cases(seed) + random_cases_with_least(seed) {
     expect_each_to_wait(case)
     expect_each_to_wait(Case { ..case, rulings: in_a_line })
   }
 }
 
 test "excess policies change nothing that the layers beneath them pay in all" (seed: u64) {
-  for drawn in random_cases(seed) {
+  // With a least contribution and several items, the owner comes first (NOTES.md, question 3).
+  for drawn in random_cases(seed) + random_cases_with_least(seed, most_items: 1) {
     case = with_nested_sublimits(drawn)
     settled = settle(case).policies
 
@@ -511,7 +512,7 @@ test "excess policies change nothing that the layers beneath them pay in all" (s
 }
 
 test "for a policy's items, the owner gets no less than that policy alone would pay" (seed: u64) {
-  for drawn in random_cases(seed) {
+  for drawn in random_cases(seed) + random_cases_with_least(seed) {
     case = with_nested_sublimits(drawn)
     settlement = settle(case)
     for terms in case.policies {
@@ -559,7 +560,7 @@ test "taking away the sublimits that aren't reached changes no payment" (seed: u
 
 test "the order of entry changes no payment" (seed: u64) {
   var rng = random.new(seed)
-  for case in random_cases(seed) {
+  for case in random_cases(seed) + random_cases_with_least(seed) {
     expect payments_by_name(settle(shuffled(edit rng, case))) == payments_by_name(settle(case))
   }
 }
