@@ -86,9 +86,19 @@ fn spares_owner(case: Case, before: Attempt, after: Attempt) -> Bool {
 // Whether the owner bears more than the policy's starting point and deductible, on the items that
 // it has cover left for.
 fn leaves_cover_unused(policy: Policy, items: [Item], paid: [Cents], unpaid: [Cents]) -> Bool {
-  is_open = layers.has_cover_left(policy, items, paid)
-  borne = List.filled_by(items.size, at => if is_open[at] { unpaid[at] } else { 0 }).sum()
+  borne = where_cover_is_left(policy, items, paid, unpaid).sum()
   borne - policy.excess_of.units > policy.deductible.units
+}
+
+// Keeps the amounts for the items that the policy has cover left for, and has 0 for the others.
+fn where_cover_is_left(
+  policy: Policy,
+  items: [Item],
+  paid: [Cents],
+  amounts: [Cents],
+) -> List<Cents> {
+  is_open = layers.has_cover_left(policy, items, paid)
+  List.filled_by(items.size, at => if is_open[at] { amounts[at] } else { 0 })
 }
 
 // Whether this layer and those beneath it pay no less than before. If a higher one made up the

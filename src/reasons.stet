@@ -25,17 +25,14 @@ pub fn apportion_with_reasons(case: Case) -> Explained {
     case.items,
     result.unpaid,
     in_name_order(case).items,
-    unpaid_parts(
-      in_name_order(case),
-      pay_and_excuse(in_name_order(case), case.least_contribution).outcome,
-    ),
+    unpaid_parts(in_name_order(case), pay_and_excuse(in_name_order(case), case.least_contribution)),
   )
 
   sorted = in_name_order(case)
   places = places_in(sorted, case)
   last = pay_and_excuse(sorted, case.least_contribution)
   outcome = last.outcome
-  parts = unpaid_parts(sorted, outcome)
+  parts = unpaid_parts(sorted, last)
   paid: Grid = reorder(outcome.paid, places.policies, places.items)
   unpaid = places.items.map(at => parts[at])
   proof reordering_is_sound(case, sorted, places.policies, places.items, paid, outcome.paid)
@@ -45,17 +42,20 @@ pub fn apportion_with_reasons(case: Case) -> Explained {
 }
 
 // The gaps are found for each group, and divided among its items as its payments were.
-fn unpaid_parts(case: Case, outcome: Outcome) -> List<List<UnpaidPart>> {
+fn unpaid_parts(case: Case, last: Attempt) -> List<List<UnpaidPart>> {
   proved require can_add_up(case.items) and case.policies.all_distinct(policy => policy.name)
-  proved require outcome.is_for(case) and is_sound(case.policies, case.items, outcome.paid)
-  claim are_true_reasons(case.policies, case.items, outcome.paid, result)
+  proved require last.outcome.is_for(case)
+    and is_sound(case.policies, case.items, last.outcome.paid)
+  claim are_true_reasons(case.policies, case.items, last.outcome.paid, result)
   claim never panics
 
+  outcome = last.outcome
   unpaid = layers.unpaid_losses(case.items, outcome.paid)
   by_group = layers.gaps_below(outcome.merged, outcome.division)
   proof gaps_fit_groups(case, outcome, unpaid, by_group)
-  gaps = spread_over_items(unpaid, outcome.groups, by_group)
+  var gaps = spread_over_items(unpaid, outcome.groups, by_group)
   proof spread_gaps_are_true(case, outcome, unpaid, gaps, by_group)
+  add_gaps_below_excused(edit gaps, case, last, unpaid)
 
   homes = group_of_each(outcome.groups, case.items.size)
   prove every at in 0..case.items.size { gaps.map(row => row[at]).sum() == paid_on(gaps, at) }
@@ -66,6 +66,20 @@ fn unpaid_parts(case: Case, outcome: Outcome) -> List<List<UnpaidPart>> {
 
   proof listed_gaps_are_true(case, outcome.paid, gaps, parts)
   parts
+}
+
+// Cover isn't used up where an excused policy has some left, so what's unpaid there is put down to
+// it. That's no more than is below its cover, or it wouldn't have been excused.
+fn add_gaps_below_excused(edit gaps: Grid, case: Case, last: Attempt, unpaid: [Cents]) {
+  lowest_first = List
+    .filled_by(gaps.size, at => Size(at))
+    .filter(at => last.excused[at] > 0)
+    .sorted_by(at => (case.policies[at].excess_of, case.policies[at].deductible))
+
+  for at in lowest_first {
+    rest = List.filled_by(unpaid.size, item => Cents(unpaid[item] - gaps.sum(row => row[item])))
+    gaps[at] = where_cover_is_left(case.policies[at], case.items, last.outcome.paid[at], rest)
+  }
 }
 
 // The position of each item's group.

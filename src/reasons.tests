@@ -48,8 +48,9 @@ fn has_room(case: Case, terms: Policy, paid: [Cents], item: Item) -> Bool {
 
 test "each group's items divide the reasons that its loss is given cent by cent" (seed: u64) {
   for case in random_cases(seed) {
-    outcome = pay_in_groups(case)
-    parts = unpaid_parts(case, outcome)
+    last = pay_and_excuse(case, 0)
+    outcome = last.outcome
+    parts = unpaid_parts(case, last)
     for index, group in outcome.groups {
       var expected = Map<Reason, Int>()
       for reason in reasons_by_cent(outcome.merged, outcome.division, index) {

@@ -2,7 +2,7 @@ import random
 import ./apportion { Reason }
 import ./cases { Mistake }
 import ./model
-import ./random_cases { random_cases, shuffled }
+import ./random_cases { random_cases, random_cases_with_least, shuffled }
 import ./samples { Losses, case_of, in_excess_of, policy, with_clause, with_deductible }
 
 // The policy's row, from its loss to what it pays.
@@ -114,8 +114,9 @@ test "a policy with nothing for the item waits for none, and none waits for it o
   expect ahead_on_x("A B C A", [on_x("A"), spent, on_x("C")]) == ["C", "", ""]
 }
 
-fn reasons(losses: Losses, policies: [Policy]) -> List<List<(Reason, Amount)>> {
-  items = explain(case_of(each(cases.Sharing.all), losses, policies)).items
+fn reasons(losses: Losses, policies: [Policy], least: Amount = 0) -> List<List<(Reason, Amount)>> {
+  case = Case { ..case_of(each(cases.Sharing.all), losses, policies), least_contribution: least }
+  items = explain(case).items
   items.map(item => item.unpaid.map(part => (part.reason, part.amount)))
 }
 
@@ -170,8 +171,52 @@ test "they do so even if a policy's last cent goes to just one of them" {
   ]
 }
 
+test "the reasons are those of the last settlement" {
+  policies = [with_deductible(20, policy("A", "x", 10)), with_deductible(20, policy("B", "x", 999))]
+  expect reasons([("x", 100)], policies) == [[(:deductible_of("A"), 20)]]
+  expect reasons([("x", 100)], policies, least: 50) == [[(:deductible_of("B"), 20)]]
+}
+
+// This is question 2 in NOTES.md. C is excused from paying 10 for y.
+test "but cover isn't called used up while an excused policy has some left" {
+  losses: Losses = [("x", 100), ("y", 30)]
+  policies = [
+    with_deductible(20, policy("A", "y", 20)),
+    in_excess_of(50, policy("B", "x y", 999, [("x", 20)])),
+    with_deductible(50, in_excess_of(50, policy("C", "x y", 10))),
+  ]
+
+  expect reasons(losses, policies[..2]) == [[(:below_cover_of("B"), 50), (:cover_used_up, 30)], []]
+  expect reasons(losses, policies, least: 50)
+    == [[(:below_cover_of("B"), 50), (:below_cover_of("C"), 30)], []]
+}
+
+test "an item is covered even if that's only by an excused policy's sublimit of 0" {
+  policies = [policy("A", "x y", 10, [("y", 0)]), policy("B", "x", 999)]
+  expect reasons([("x", 500), ("y", 30)], policies, least: 50) == [[], [(:cover_used_up, 30)]]
+}
+
+test "the reasons differ from those with the excused policies deleted only where those are untrue" (
+  seed: u64,
+) {
+  for case in random_cases_with_least(seed) {
+    working = explain(case)
+    names = working.settlement.excused.map(each => Text(each.name))
+    policies = case.policies.filter(terms => not names.has(terms.name))
+    for at, last in explain(Case { ..case, policies, least_contribution: 0 }).items {
+      item = working.items[at]
+      may_be_untrue = item.shares.any(share => names.has(share.policy))
+      expect item.unpaid.map(part => part.amount) == last.unpaid.map(part => part.amount)
+      for index, part in last.unpaid {
+        expect item.unpaid[index] == part
+          or (may_be_untrue and part.reason is :not_covered | :cover_used_up)
+      }
+    }
+  }
+}
+
 test "each item's reasons add up to the owner's portion, and every reason is true" (seed: u64) {
-  for case in random_cases(seed) {
+  for case in random_cases(seed) + random_cases_with_least(seed) {
     working = explain(case)
     for at, item in working.items {
       expect item.unpaid.sum(part => part.amount) == working.settlement.items[at].owner_bears
@@ -197,15 +242,17 @@ test "a case with a mistake isn't explained" {
 }
 
 test "asking for the working changes no payment" (seed: u64) {
-  for case in random_cases(seed) { expect explain(case).settlement == settle(case) }
+  for case in random_cases(seed) + random_cases_with_least(seed) {
+    expect explain(case).settlement == settle(case)
+  }
 }
 
 test "each policy's steps lead to what it would pay as the only policy" (seed: u64) {
-  for case in random_cases(seed) {
+  for case in random_cases(seed) + random_cases_with_least(seed) {
     working = explain(case)
     for at, worked in working.policies {
       terms = case.policies[at]
-      alone = settle(Case { ..case, policies: [terms] }).policies[0].pays
+      alone = settle(Case { ..case, policies: [terms], least_contribution: 0 }).policies[0].pays
       expect worked.pays == working.settlement.policies[at].pays
       expect worked.alone == max(alone, worked.pays) == worked.pays + worked.paid_by_others
       expect worked.loss - steps(worked)[1..5].sum() == worked.alone
@@ -215,7 +262,7 @@ test "each policy's steps lead to what it would pay as the only policy" (seed: u
 }
 
 test "where sublimits nest, what they allow is the model's" (seed: u64) {
-  for case in random_cases(seed) {
+  for case in random_cases(seed) + random_cases_with_least(seed) {
     for at, worked in explain(case).policies {
       terms = case.policies[at]
       if not model.has_nested_sublimits(case, terms) { continue }
@@ -227,7 +274,7 @@ test "where sublimits nest, what they allow is the model's" (seed: u64) {
 }
 
 test "each share is as the model and the settlement have it" (seed: u64) {
-  for case in random_cases(seed) {
+  for case in random_cases(seed) + random_cases_with_least(seed) {
     Working { settlement, items, .. } = explain(case)
     for index, item in settlement.items {
       var expected = List<Share>()
@@ -262,18 +309,22 @@ test "each share is as the model and the settlement have it" (seed: u64) {
 }
 
 // The working, with everything in order of name.
-fn by_name(take working: Working) -> (List<WorkedItem>, List<WorkedPolicy>) {
+fn by_name(take working: Working) -> (List<WorkedItem>, List<WorkedPolicy>, List<ExcusedPolicy>) {
   for edit item in working.items {
     item.shares.sort_by(share => share.policy)
     for edit share in item.shares { share.ahead.sort() }
   }
 
-  (working.items.sorted_by(item => item.name), working.policies.sorted_by(worked => worked.name))
+  (
+    working.items.sorted_by(item => item.name),
+    working.policies.sorted_by(worked => worked.name),
+    working.settlement.excused.sorted_by(excused => excused.name),
+  )
 }
 
 test "the order of entry changes no reason or amount in the working" (seed: u64) {
   var rng = random.new(seed)
-  for case in random_cases(seed) {
+  for case in random_cases(seed) + random_cases_with_least(seed) {
     expect by_name(explain(shuffled(edit rng, case))) == by_name(explain(case))
   }
 }
