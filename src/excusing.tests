@@ -1,4 +1,5 @@
 import ./cases { Mistake }
+import ./model
 import ./random_cases { random_cases_with_least }
 import ./samples { Losses, case_of, in_excess_of, policy, with_clause, with_deductible }
 import ./settlement { Settlement, settle }
@@ -63,6 +64,21 @@ test "nor if that one would pay for an item while its cover is unused, though no
   settlement = settled(50, [("x", 500), ("y", 500), ("z", layer)], policies)
   expect settlement.items[..2].map(item => item.payments)
     == [[0, 0, 250, 250, 0], [40, 460, 0, 0, 0]]
+}
+
+test "nor if that one only began to pay when it ran out, and shares with a third" {
+  policies = [
+    policy("A", "x", 10),
+    waiting(policy("B", "x", 999)),
+    with_clause("other", policy("C", "x", 999)),
+  ]
+  rulings: List<cases.Ruling> = [
+    :in_order("none", "excess"),
+    :together("none", "other"),
+    :together("excess", "other"),
+  ]
+  case = Case { ..case_of(:equal_shares, [("x", 500)], policies), rulings, least_contribution: 100 }
+  expect pays(settle(case)) == [10, 240, 250]
 }
 
 test "a policy that waits may go on paying what's beneath an excused one's deductible" {
@@ -131,5 +147,84 @@ test "the others pay just what they would if the excused policies were deleted" 
     }
 
     expect settlement.owner_bears <= settle(deleting([], case)).owner_bears
+  }
+}
+
+// The rest of this is a model that's written from the ticket and NOTES.md. It deletes policies from
+// the case, and only has the library settle cases with no least contribution.
+
+fn named(case: Case, name: Str) -> Policy {
+  case.policies.first_where(terms => terms.name == name) else panic("it's in the case")
+}
+
+// What's paid for the policy's items by those that wait for it in `case`.
+fn paid_out_of_turn(case: Case, first: Str, settlement: Settlement) -> Amount {
+  var total: Amount = 0
+  for at, later in settlement.policies {
+    for item in settlement.items {
+      if model.ahead_of(case, named(case, later.name), item.name).has(first) {
+        total += item.payments[at]
+      }
+    }
+  }
+
+  total
+}
+
+// How far beneath the policy's cover those that wait for it begin. This is right only if there's
+// one item, or every policy's cover begins at the first cent.
+fn beneath_cover(case: Case, first: Str) -> Amount {
+  start = named(case, first).excess_of + named(case, first).deductible
+  later = case.policies.filter(terms => model.ahead_of(case, terms, case.items[0].name).has(first))
+  max(later.map(terms => start - terms.excess_of - terms.deductible).max() else 0, 0)
+}
+
+// Those that wait for `first` in `case` may pay no more than this for its items.
+data Turn { case: Case, first: Text, most: Amount }
+
+fn excused_by_model(case: Case) -> List<(Text, Amount)> {
+  var excused = Map<Text, Amount>(), turns = List<Turn>()
+  loop {
+    now = deleting(excused.keys(), case)
+    before = settle(now)
+    trifling = before.policies.filter(each => 0 < each.pays < case.least_contribution)
+    count = excused.size
+    for small in trifling.sorted_by(each => (each.pays, Text(each.name))) {
+      after = settle(deleting([small.name], now))
+      most = min(paid_out_of_turn(now, small.name, before), beneath_cover(now, small.name))
+      with_this = turns + [Turn { case: now, first: small.name, most }]
+      if after.owner_bears <= before.owner_bears
+          and with_this.all(turn => paid_out_of_turn(turn.case, turn.first, after) <= turn.most) {
+        excused[small.name] = small.pays
+        turns = with_this
+        break
+      }
+    }
+
+    if excused.size == count { break }
+  }
+
+  case.policies.filter_map(terms => excused.get(terms.name).map(paid => (Text(terms.name), paid)))
+}
+
+test "on one item and any terms, the model excuses the same policies" (seed: u64) {
+  for case in random_cases_with_least(seed, most_items: 1) {
+    expect excusals(settle(case)) == excused_by_model(case)
+  }
+}
+
+test "it does on several items too, with no deductibles, layers or overlapping sublimits" (
+  seed: u64,
+) {
+  for drawn in random_cases_with_least(seed) {
+    policies = drawn.policies.map(terms => Policy {
+      ..terms,
+      excess_of: 0,
+      deductible: 0,
+      sublimits: terms.sublimits.first_items(1),
+    })
+
+    case = Case { ..drawn, policies }
+    expect excusals(settle(case)) == excused_by_model(case)
   }
 }

@@ -166,3 +166,22 @@ losses = {item["name"]: item["loss"] for item in schedule["items"]}
 sublimits = schedule["policies"][0]["sublimits"]
 sublimits[:] = [each for each in sublimits if each["limit"] < losses[each["covers"][0]]]
 assert len(sublimits) < 2000 and settle(schedule) == rows
+
+# With ten times the cover and every payment trifling, many policies are tried and some are excused.
+case = make_case(10_000, 30, "by_limits")
+for policy in case["policies"]:
+    policy["deductible"] = 0
+    for terms in [policy, *policy["sublimits"]]:
+        terms["limit"] *= 10
+
+borne = sum(row[-1] for row in settle(case).values())
+case["least_contribution"] = 10**12
+plain, seconds = run(case, [], TIME_LIMIT)
+rows = item_rows(case, plain)
+check(case, rows)
+
+excused = [line.split()[1] for line in plain.splitlines() if line.startswith("Excused:")]
+print(f"10,000 items, with {len(excused)} policies excused: {seconds:.1f} s")
+assert excused and sum(row[-1] for row in rows.values()) <= borne
+for column, policy in enumerate(case["policies"], 1):
+    assert policy["name"] not in excused or not any(row[column] for row in rows.values())
