@@ -1,14 +1,15 @@
 // Works out what each policy pays for each item.
-part excusing, reasons, apportion_lemmas, reason_lemmas
+part excusing, reasons, apportion_lemmas, excusing_lemmas, reason_lemmas
 
 import ./cases { Case, Item, Policy, can_add_up }
 import ./clauses
 import ./layers { Division, Grid }
+import ./ledger { total_under }
 import ./money { Amount, Cents, Money, split }
 import ./sharing { Weight, weights_on }
 import ./terms {
-  add_up_to, amount_at, are_parts_of, gathered, have_same_cover, is_sound, losses_of, paid_on,
-  total_of_listed, unpaid_of,
+  add_up_to, amount_at, are_parts_of, gathered, have_same_cover, is_sound, is_sound_row, losses_of,
+  paid_on, total_of_listed, unpaid_of,
 }
 
 // `paid` has an amount for each policy and item. `excused` has what each policy paid just before it
@@ -55,6 +56,13 @@ pub spec fn agree_by_name(
 pub fn apportion(case: Case) -> Apportioned {
   proved require case.is_valid()
   claim is_sound(case.policies, case.items, result.paid)
+  claim are_excused_rightly(result.excused, result.paid, case.least_contribution)
+
+  // Each figure is the one that's found in order of name.
+  claim borne(case.items, result.paid) == borne(
+    in_name_order(case).items,
+    pay_and_excuse(in_name_order(case), case.least_contribution).outcome.paid,
+  )
   claim agree_by_name(
     case,
     result.paid,
@@ -68,9 +76,24 @@ pub fn apportion(case: Case) -> Apportioned {
   sorted = in_name_order(case)
   places = places_in(sorted, case)
   last = pay_and_excuse(sorted, case.least_contribution)
-  paid: Grid = reorder(last.outcome.paid, places.policies, places.items)
-  proof reordering_is_sound(case, sorted, places.policies, places.items, paid, last.outcome.paid)
-  Apportioned { paid, excused: places.policies.map(at => last.excused[at]) }
+  apportioned = in_case_order(places, last.outcome.paid, last.excused)
+  proof reordering_is_sound(
+    case, sorted, places.policies, places.items, apportioned.paid, last.outcome.paid,
+  )
+  apportioned
+}
+
+fn in_case_order(places: Places, paid: Grid, excused: [Cents]) -> Apportioned {
+  proved require excused.size == paid.size and every row in places.policies {
+    row < paid.size and every column in places.items { column < paid[row].size }
+  }
+
+  claim never panics
+
+  Apportioned {
+    paid: reorder(paid, places.policies, places.items),
+    excused: places.policies.map(at => excused[at]),
+  }
 }
 
 fn places_in(sorted: Case, case: Case) -> Places {
@@ -111,6 +134,7 @@ fn reorder(grid: Grid, rows: [Size], columns: [Size]) -> Grid {
   rows.map(row => columns.map(column => grid[row][column]))
 }
 
+// It has no least contribution, since each attempt at it is settled without one.
 fn in_name_order(case: Case) -> Case {
   claim is_permutation(result.items, case.items) and is_permutation(result.policies, case.policies)
 
@@ -118,6 +142,7 @@ fn in_name_order(case: Case) -> Case {
     ..case,
     items: case.items.sorted_by(item => item.name),
     policies: case.policies.sorted_by(policy => policy.name),
+    least_contribution: 0,
   }
 }
 

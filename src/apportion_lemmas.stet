@@ -110,6 +110,15 @@ proof fn reordering_adds_up(reordered: [Int], amounts: [Int], positions: [Size])
   }
 }
 
+proof fn reordering_keeps_total(reordered: [Int], amounts: [Int], positions: [Size]) {
+  require is_reordering(positions) and reordered.size == positions.size == amounts.size
+  require every at, position in positions { reordered[at] == amounts[position] }
+  claim reordered.sum() == amounts.sum()
+
+  total_of_listed(positions, amounts)
+  prove reordered.sum() == positions.sum(at => amount_at(amounts, at))
+}
+
 proof fn reordering_is_sound(
   case: Case,
   sorted: Case,
@@ -133,6 +142,8 @@ proof fn reordering_is_sound(
 
   claim is_sound(case.policies, case.items, reordered)
   claim every at, position in item_positions { paid_on(reordered, at) == paid_on(paid, position) }
+  claim every at, position in policy_positions { reordered[at].sum() == paid[position].sum() }
+  claim borne(case.items, reordered) == borne(sorted.items, paid)
 
   // First the rows are put in order, and then the amounts in each.
   spec rows = policy_positions.map(position => paid[position])
@@ -148,6 +159,16 @@ proof fn reordering_is_sound(
 
   terms.soundness_carries_over(
     case.policies, case.items, sorted.items, item_positions, reordered, rows,
+  )
+
+  prove every at, row in reordered { row.sum() == rows[at].sum() } by {
+    reordering_keeps_total(row, rows[at], item_positions)
+  }
+
+  reordering_keeps_total(
+    unpaid_of(losses_of(case.items), reordered),
+    unpaid_of(losses_of(sorted.items), paid),
+    item_positions,
   )
 }
 

@@ -2,8 +2,14 @@
 // so it mustn't cost the owner anything, or make a policy pay out of its turn.
 part of apportion
 
-// A case that's been settled without its excused policies. `excused` is as in `Apportioned`.
-data Attempt { outcome: Outcome, excused: List<Cents>, queues: List<Queue> }
+// The outcome of `remaining`, which is the case without its excused policies. `excused` is as in
+// `Apportioned`.
+data Attempt {
+  remaining: ProofOnly<Case>,
+  outcome: Outcome,
+  excused: List<Cents>,
+  queues: List<Queue>,
+}
 
 // For each item, which policies wait for one that's been excused. Its cover never runs out, so they
 // may pay only `most` in all, which is what they paid beneath that cover.
@@ -12,20 +18,49 @@ data Queue { waiting: List<List<Bool>>, most: Cents }
 // Settles the case, and again for each policy that's excused. Returns the last settlement.
 fn pay_and_excuse(case: Case, least: Amount) -> Attempt {
   proved require can_add_up(case.items)
+  claim result.is_for(case) and is_sound(case.policies, case.items, result.outcome.paid)
+  claim result.excused.size == case.policies.size
+  claim are_excused_rightly(result.excused, result.outcome.paid, least)
+  claim borne(case.items, result.outcome.paid) <= borne(case.items, pay_in_groups(case).paid)
+  claim if least == 0 { result.outcome.paid == pay_in_groups(case).paid }
   claim never panics
 
   var last = Attempt {
+    remaining: proof_only(case),
     outcome: pay_in_groups(case),
     excused: List.filled(case.policies.size, 0),
     queues: [],
   }
 
-  while excuse_one(case, least, last) is some(next) { last = next }
+  spec first = last.outcome.paid
+  while excuse_one(case, least, last) is some(next) {
+    invariant last.is_for(case) and is_sound(case.policies, case.items, last.outcome.paid)
+    invariant are_excused_rightly(last.excused, last.outcome.paid, least)
+    invariant borne(case.items, last.outcome.paid) <= borne(case.items, first)
+    invariant least > 0 or last.outcome.paid == first
+    decreases last.excused.count(amount => amount == 0)
+
+    last = next
+  }
+
   last
 }
 
 // Excuses the policy that pays least, of those that can be excused.
 fn excuse_one(case: Case, least: Amount, now: Attempt) -> Attempt? {
+  proved require can_add_up(case.items) and now.is_for(case)
+  proved require are_excused_rightly(now.excused, now.outcome.paid, least)
+  claim if result is some(next) {
+    least > 0
+      and next.is_for(case)
+      and is_sound(case.policies, case.items, next.outcome.paid)
+      and are_excused_rightly(next.excused, next.outcome.paid, least)
+      and borne(case.items, next.outcome.paid) <= borne(case.items, now.outcome.paid)
+      and next.excused.count(amount => amount == 0) < now.excused.count(amount => amount == 0)
+  }
+
+  claim never panics
+
   totals: List<Cents> = now.outcome.paid.map(row => row.sum())
 
   // The sort is stable, so a tie is broken by position.
@@ -48,17 +83,33 @@ fn excuse_one(case: Case, least: Amount, now: Attempt) -> Attempt? {
 
 // Settles the case again, with one more policy excused.
 fn settle_without(case: Case, now: Attempt, policy: Size, pays: Cents) -> Attempt {
+  proved require can_add_up(case.items) and now.is_for(case)
+  proved require policy < case.policies.size and now.excused[policy] == 0 and pays > 0
+  claim result.is_for(case)
+  claim every at, amount in result.excused {
+    amount == if at == policy { pays } else { now.excused[at] }
+  }
+
+  claim result.excused.count(amount => amount == 0) < now.excused.count(amount => amount == 0)
+  claim never panics
+
   var excused = copy now.excused
   excused[policy] = pays
+  remaining = without_excused(case, excused)
   Attempt {
-    outcome: pay_in_groups(without_excused(case, excused)),
+    remaining: proof_only(remaining),
+    outcome: pay_in_groups(remaining),
     excused,
-    queues: now.queues + [queue_behind(policy, case, now.outcome)],
+    queues: now.queues + [queue_behind(policy, now.outcome, case.items.size)],
   }
 }
 
 // An excused policy keeps its position, but with no items and no layer, it has no effect.
 fn without_excused(case: Case, excused: [Cents]) -> Case {
+  proved require excused.size == case.policies.size
+  claim lacks_excused(result, case, excused)
+  claim never panics
+
   policies = List.filled_by(case.policies.size, at => {
     policy = case.policies[at]
     if excused[at] == 0 { return policy }
@@ -70,24 +121,46 @@ fn without_excused(case: Case, excused: [Cents]) -> Case {
 
 // Whether the owner bears no more than before, and nothing that an excused policy has cover for.
 fn spares_owner(case: Case, before: Attempt, after: Attempt) -> Bool {
-  unpaid = layers.unpaid_losses(case.items, after.outcome.paid)
-  if unpaid.sum() > layers.unpaid_losses(case.items, before.outcome.paid).sum() { return false }
+  proved require can_add_up(case.items) and before.is_for(case) and after.is_for(case)
+  claim if result {
+    borne(case.items, after.outcome.paid) <= borne(case.items, before.outcome.paid)
+  }
+
+  claim if result { is_sound(case.policies, case.items, after.outcome.paid) }
+  claim never panics
+
+  paid = after.outcome.paid
+  unpaid = layers.unpaid_losses(case.items, paid)
+  unpaid_before = layers.unpaid_losses(case.items, before.outcome.paid)
+  proof unpaid_is_borne(case.items, paid, unpaid)
+  proof unpaid_is_borne(case.items, before.outcome.paid, unpaid_before)
+  if unpaid.sum() > unpaid_before.sum() { return false }
 
   for at, policy in case.policies {
-    if after.excused[at] > 0
-        and leaves_cover_unused(policy, case.items, after.outcome.paid[at], unpaid) {
+    invariant every done in 0..at {
+      after.excused[done] == 0
+        or not leaves_unused(case.policies[done], case.items, paid[done], unpaid)
+    }
+
+    if after.excused[at] > 0 and leaves_cover_unused(policy, case.items, paid[at], unpaid) {
       return false
     }
   }
 
+  proof excused_rows_are_sound(case, after.remaining, after.excused, paid, unpaid)
   true
 }
 
 // Whether the owner bears more than the policy's starting point and deductible, on the items that
 // it has cover left for.
 fn leaves_cover_unused(policy: Policy, items: [Item], paid: [Cents], unpaid: [Cents]) -> Bool {
-  borne = where_cover_is_left(policy, items, paid, unpaid).sum()
-  borne - policy.excess_of.units > policy.deductible.units
+  proved require paid.size == items.size == unpaid.size
+  proved require paid.sum() <= Int.max_value() and unpaid.sum() <= Int.max_value()
+  claim result == leaves_unused(policy, items, paid, unpaid)
+  claim never panics
+
+  left_to_owner = where_cover_is_left(policy, items, paid, unpaid).sum()
+  left_to_owner - policy.excess_of.units > policy.deductible.units
 }
 
 // Keeps the amounts for the items that the policy has cover left for, and has 0 for the others.
@@ -97,6 +170,14 @@ fn where_cover_is_left(
   paid: [Cents],
   amounts: [Cents],
 ) -> List<Cents> {
+  proved require paid.size == items.size == amounts.size and paid.sum() <= Int.max_value()
+  claim result.size == items.size and every at, is_open in terms.cover_left(policy, items, paid) {
+    result[at] == if is_open { amounts[at] } else { 0 }
+  }
+
+  claim result.sum() == total_under(terms.cover_left(policy, items, paid), amounts) <= amounts.sum()
+  claim never panics
+
   is_open = layers.has_cover_left(policy, items, paid)
   List.filled_by(items.size, at => if is_open[at] { amounts[at] } else { 0 })
 }
@@ -104,30 +185,50 @@ fn where_cover_is_left(
 // Whether this layer and those beneath it pay no less than before. If a higher one made up the
 // difference, then bringing it in would have let off a policy beneath it.
 fn spares_higher_layers(case: Case, layer: Amount, before: Attempt, after: Attempt) -> Bool {
+  proved require can_add_up(case.items) and before.is_for(case) and after.is_for(case)
+  claim never panics
+
   up_to_layer = List.filled(case.items.size, case.policies.map(policy => policy.excess_of <= layer))
   paid_by(up_to_layer, case.items, after.outcome.paid).sum()
     >= paid_by(up_to_layer, case.items, before.outcome.paid).sum()
 }
 
 fn keeps_waiting(queue: Queue, items: [Item], paid: Grid) -> Bool {
+  proved require can_choose(queue.waiting, items, paid)
+  claim never panics
+
   paid_by(queue.waiting, items, paid).sum() <= queue.most
 }
 
 // The queue behind a policy, from the last settlement that it had a part in.
-fn queue_behind(first: Size, case: Case, outcome: Outcome) -> Queue {
+fn queue_behind(first: Size, outcome: Outcome, item_count: Size) -> Queue {
+  proved require divide_up(members(outcome.groups), item_count) and can_add_up(outcome.merged.items)
+  proved require outcome.division.is_final(outcome.merged)
+  proved require outcome.merged.items.size == outcome.groups.size
+    and first < outcome.merged.policies.size
+  claim has_shape(result.waiting, item_count, outcome.merged.policies.size)
+  claim never panics
+
   Outcome { merged, division, .. } = outcome
+  prove every own in division.floors { own.size == merged.items.size }
   waiting = merged.items.map(item => waiting_for(first, merged, item))
   paid = paid_by(waiting, merged.items, division.paid)
   beneath = List.filled_by(paid.size, at => {
     min(paid[at], room_beneath(first, waiting[at], division.floors.map(own => own[at])))
   })
 
-  homes = group_of_each(outcome.groups, case.items.size)
+  prove every at, amount in beneath { amount <= paid[at] }
+  prove 0 <= beneath.sum() <= paid.sum()
+  homes = group_of_each(outcome.groups, item_count)
   Queue { waiting: homes.map(home => waiting[home]), most: beneath.sum() }
 }
 
 // Whether each policy waits for `first` on this item, at the outset.
 fn waiting_for(first: Size, case: Case, item: Item) -> List<Bool> {
+  proved require first < case.policies.size
+  claim result.size == case.policies.size
+  claim never panics
+
   able = List
     .filled_by(case.policies.size, at => Size(at))
     .filter(at => case.policies[at].covers.has(item.name) and case.policies[at].limit_on(item) > 0)
@@ -138,6 +239,9 @@ fn waiting_for(first: Size, case: Case, item: Item) -> List<Bool> {
 
 // How far beneath the floor of `first` the lowest of the waiting policies' floors is.
 fn room_beneath(first: Size, waiting: [Bool], floors: [Cents]) -> Cents {
+  proved require first < floors.size == waiting.size
+  claim never panics
+
   var room: Cents = 0
   for at, floor in floors {
     if waiting[at] { room = max(room, floors[first] - floor) }
@@ -148,5 +252,13 @@ fn room_beneath(first: Size, waiting: [Bool], floors: [Cents]) -> Cents {
 
 // What each item is paid by the policies that are chosen for it.
 fn paid_by(chosen: [List<Bool>], items: [Item], paid: Grid) -> List<Cents> {
-  List.filled_by(items.size, at => layers.paid_by(chosen[at], paid, at))
+  proved require can_choose(chosen, items, paid)
+  claim result.size == items.size and result.sum() <= Int.max_value()
+  claim never panics
+
+  prove every at in 0..items.size { paid_on(paid, at) <= Int.max_value() }
+  amounts: List<Cents> = List.filled_by(items.size, at => layers.paid_by(chosen[at], paid, at))
+  prove every at, item in items { amounts[at] <= item.loss.units }
+  prove amounts.sum() <= losses_of(items).sum()
+  amounts
 }

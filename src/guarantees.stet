@@ -32,6 +32,17 @@ pub proof fn order_changes_no_reason(case: Case, reordered: Case) {
   }
 }
 
+// The owner bears no more than if the case had no least contribution.
+pub proof fn excusing_costs_owner_nothing(case: Case, plain: Case) {
+  require identical(plain, Case { ..case, least_contribution: 0 })
+  claim case.is_valid() == plain.is_valid()
+  claim if settle(case) returns with_least and settle(plain) returns without {
+    with_least.owner_bears <= without.owner_bears
+  }
+
+  if settle(case) returns _ and settle(plain) returns _ { excusing_costs_nothing(case, plain) }
+}
+
 spec fn have_same_payments(one: Settlement, other: Settlement) -> Bool {
   every at, policy in one.policies {
     every other_at, other_policy in other.policies {
@@ -145,6 +156,18 @@ spec fn limits_carry_forward(case: Case, settlement: Settlement) -> Bool {
     settlement.policies.get(at) is some(settled)
       and settled.limit_left.units == policy.limit.units - paid_in_all(settlement, at)
   }
+}
+
+// It's one of the case's policies, which pays nothing and keeps all of its limit. It would have
+// paid something, and less than the least contribution.
+spec fn is_rightly_excused(case: Case, settlement: Settlement, excused: ExcusedPolicy) -> Bool {
+  0 < excused.would_have_paid.units < case.least_contribution.units
+    and any at, policy in case.policies {
+      policy.name == excused.name
+        and paid_in_all(settlement, at) == 0
+        and settlement.policies.get(at) is some(settled)
+        and settled.limit_left == policy.limit
+    }
 }
 
 spec fn has_no_other_insurer(case: Case, settlement: Settlement) -> Bool {

@@ -31,30 +31,34 @@ pub fn apportion_with_reasons(case: Case) -> Explained {
   sorted = in_name_order(case)
   places = places_in(sorted, case)
   last = pay_and_excuse(sorted, case.least_contribution)
-  outcome = last.outcome
   parts = unpaid_parts(sorted, last)
-  paid: Grid = reorder(outcome.paid, places.policies, places.items)
+  apportioned = in_case_order(places, last.outcome.paid, last.excused)
+  proof reordering_is_sound(
+    case, sorted, places.policies, places.items, apportioned.paid, last.outcome.paid,
+  )
+  prove every at in places.items { at < parts.size }
   unpaid = places.items.map(at => parts[at])
-  proof reordering_is_sound(case, sorted, places.policies, places.items, paid, outcome.paid)
-  proof reordered_reasons_are_true(case, sorted, places, paid, outcome.paid, unpaid, parts)
-  excused = places.policies.map(at => last.excused[at])
-  Explained { apportioned: Apportioned { paid, excused }, unpaid }
+  proof reordered_reasons_are_true(
+    case, sorted, places, apportioned.paid, last.outcome.paid, unpaid, parts,
+  )
+  Explained { apportioned, unpaid }
 }
 
 // The gaps are found for each group, and divided among its items as its payments were.
 fn unpaid_parts(case: Case, last: Attempt) -> List<List<UnpaidPart>> {
   proved require can_add_up(case.items) and case.policies.all_distinct(policy => policy.name)
-  proved require last.outcome.is_for(case)
-    and is_sound(case.policies, case.items, last.outcome.paid)
+  proved require last.is_for(case) and is_sound(case.policies, case.items, last.outcome.paid)
   claim are_true_reasons(case.policies, case.items, last.outcome.paid, result)
+  claim result.size == case.items.size
   claim never panics
 
+  spec remaining = last.remaining
   outcome = last.outcome
   unpaid = layers.unpaid_losses(case.items, outcome.paid)
   by_group = layers.gaps_below(outcome.merged, outcome.division)
-  proof gaps_fit_groups(case, outcome, unpaid, by_group)
+  proof gaps_fit_groups(remaining, outcome, unpaid, by_group)
   var gaps = spread_over_items(unpaid, outcome.groups, by_group)
-  proof spread_gaps_are_true(case, outcome, unpaid, gaps, by_group)
+  proof spread_gaps_are_true(remaining, outcome, unpaid, gaps, by_group)
   add_gaps_below_excused(edit gaps, case, last, unpaid)
 
   homes = group_of_each(outcome.groups, case.items.size)
@@ -71,15 +75,56 @@ fn unpaid_parts(case: Case, last: Attempt) -> List<List<UnpaidPart>> {
 // Cover isn't used up where an excused policy has some left, so what's unpaid there is put down to
 // it. That's no more than is below its cover, or it wouldn't have been excused.
 fn add_gaps_below_excused(edit gaps: Grid, case: Case, last: Attempt, unpaid: [Cents]) {
+  spec paid = last.outcome.paid
+  spec remaining = last.remaining
+
+  proved require lacks_excused(remaining, case, last.excused)
+    and is_sound(case.policies, case.items, paid)
+  proved require unpaid == unpaid_of(losses_of(case.items), paid)
+  proved require terms.are_true_gaps(remaining.policies, case.items, paid, gaps)
+  claim terms.are_true_gaps(case.policies, case.items, paid, gaps)
+  claim never panics
+
   lowest_first = List
     .filled_by(gaps.size, at => Size(at))
     .filter(at => last.excused[at] > 0)
     .sorted_by(at => (case.policies[at].excess_of, case.policies[at].deductible))
 
-  for at in lowest_first {
-    rest = List.filled_by(unpaid.size, item => Cents(unpaid[item] - gaps.sum(row => row[item])))
+  prove lowest_first.all_distinct(at => at)
+  prove every at, amount in last.excused { lowest_first.has(at) == (amount > 0) }
+  for done, at in lowest_first {
+    invariant are_true_but_for(lowest_first[done..], case, paid, unpaid, gaps)
+    invariant gaps.size == paid.size and every row in gaps { row.size == unpaid.size }
+
+    spec before = gaps
+    prove every item, amount in unpaid { paid_on(gaps, item) <= amount }
+    prove at < paid.size
+      and paid[at].size == unpaid.size
+      and paid[at].sum() <= case.policies[at].limit.units
+    rest = left_after(gaps, unpaid)
     gaps[at] = where_cover_is_left(case.policies[at], case.items, last.outcome.paid[at], rest)
+    proof one_more_row_is_true(lowest_first[done..], case, paid, unpaid, before, gaps)
   }
+}
+
+// What's unpaid of each item, and in no gap.
+fn left_after(gaps: Grid, unpaid: [Cents]) -> List<Cents> {
+  proved require every row in gaps { row.size == unpaid.size }
+  proved require every at, amount in unpaid { paid_on(gaps, at) <= amount }
+  claim result.size == unpaid.size
+    and every at, amount in unpaid { result[at] == amount - paid_on(gaps, at) }
+  claim never panics
+
+  var rest = List<Cents>()
+  for at, amount in unpaid {
+    invariant rest.size == at
+      and every done in 0..at { rest[done] == unpaid[done] - paid_on(gaps, done) }
+
+    prove 0 <= gaps.sum(row => row[at]) == paid_on(gaps, at)
+    rest.push(amount - gaps.sum(row => row[at]))
+  }
+
+  rest
 }
 
 // The position of each item's group.

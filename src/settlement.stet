@@ -4,7 +4,8 @@ part working, guarantees, ledger_lemmas
 
 import ./apportion {
   Apportioned, UnpaidPart, agree_by_name, apportion, apportion_with_reasons, are_true_of,
-  are_worded_for, has_used_up, named_for, reasons_ignore_order, order_is_ignored, paid_alone,
+  are_worded_for, are_excused_rightly, borne, excusing_costs_nothing, has_used_up, named_for,
+  reasons_ignore_order, order_is_ignored, paid_alone,
 }
 import ./cases { Case, Item, Policy, can_add_up, is_reached }
 import ./clauses
@@ -56,9 +57,17 @@ pub fn settle(case: Case) -> Settlement {
     result.check_by_hand == due_a_check(case.policies, case.items, result.owner_bears)
   }
 
-  // Each payment is the one that was worked out, which `order_changes_no_payment` relies on.
+  claim if succeeds {
+    every excused in result.excused { is_rightly_excused(case, result, excused) }
+  }
+
+  // Each figure is the one that was worked out, which the rules on two settlements rely on.
   claim if succeeds {
     every at, row in apportion(case).paid { shows_row(result, at, row) }
+  }
+
+  claim if succeeds {
+    result.owner_bears.units == borne(case.items, apportion(case).paid)
   }
 
   case.validate()
@@ -69,12 +78,15 @@ fn settlement_of(case: Case, apportioned: Apportioned) -> Settlement {
   spec paid = apportioned.paid
 
   proved require is_sound(case.policies, case.items, paid) and can_add_up(case.items)
+  proved require are_excused_rightly(apportioned.excused, paid, case.least_contribution)
   claim has_every_entry(case, result) and has_no_other_insurer(case, result)
   claim items_add_up(result) and totals_add_up(result) and limits_carry_forward(case, result)
   claim every at in 0..case.policies.size { keeps_to_terms(case, result, at) }
   claim every at in 0..case.policies.size { uses_its_cover(case, result, at) }
   claim result.check_by_hand == due_a_check(case.policies, case.items, result.owner_bears)
+  claim every excused in result.excused { is_rightly_excused(case, result, excused) }
   claim every at, row in paid { shows_row(result, at, row) }
+  claim result.owner_bears.units == borne(case.items, paid)
   claim never panics
 
   ledger = enter_payments(case, apportioned.paid)
@@ -162,6 +174,7 @@ fn summarize(case: Case, ledger: Ledger, take excused: List<ExcusedPolicy>) -> S
   claim result.check_by_hand == due_a_check(case.policies, case.items, result.owner_bears)
   claim every at, item in result.items { item.owner_bears.units == ledger.unpaid[at] }
   claim every at, account in ledger.accounts { shows_row(result, at, account.paid) }
+  claim result.excused == excused
   claim never panics
 
   prove every account in ledger.accounts {
@@ -208,6 +221,15 @@ fn summarize(case: Case, ledger: Ledger, take excused: List<ExcusedPolicy>) -> S
 }
 
 fn excused_policies(policies: [Policy], would_have_paid: [Cents]) -> List<ExcusedPolicy> {
+  proved require would_have_paid.size == policies.size
+  claim every excused in result {
+    any at, policy in policies {
+      policy.name == excused.name and 0 < would_have_paid[at] == excused.would_have_paid.units
+    }
+  }
+
+  claim never panics
+
   List
     .filled_by(policies.size, at => ExcusedPolicy {
       name: policies[at].name,
