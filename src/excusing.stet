@@ -34,6 +34,7 @@ fn pay_and_excuse(case: Case, least: Amount) -> Attempt {
 
   spec first = last.outcome.paid
   while excuse_one(case, least, last) is some(next) {
+    // Each settlement on the way keeps the rules, and leaves the owner no worse off than the first.
     invariant last.is_for(case) and is_sound(case.policies, case.items, last.outcome.paid)
     invariant are_excused_rightly(last.excused, last.outcome.paid, least)
     invariant borne(case.items, last.outcome.paid) <= borne(case.items, first)
@@ -258,7 +259,6 @@ fn paid_by(chosen: [List<Bool>], items: [Item], paid: Grid) -> List<Cents> {
 
   prove every at in 0..items.size { paid_on(paid, at) <= Int.max_value() }
   amounts: List<Cents> = List.filled_by(items.size, at => layers.paid_by(chosen[at], paid, at))
-  prove every at, item in items { amounts[at] <= item.loss.units }
   prove amounts.sum() <= losses_of(items).sum()
   amounts
 }

@@ -56,7 +56,6 @@ proof fn unpaid_is_borne(items: [Item], paid: [List<Cents>], unpaid: [Cents]) {
   claim unpaid == unpaid_of(losses_of(items), paid)
   claim unpaid.sum() == borne(items, paid) <= Int.max_value()
 
-  prove every at, item in items { unpaid[at] <= item.loss.units }
   prove unpaid.sum() <= losses_of(items).sum()
 }
 
@@ -74,21 +73,6 @@ proof fn excused_rows_are_sound(
   }
 
   claim is_sound(case.policies, case.items, paid)
-
-  prove every at, policy in case.policies {
-    is_sound_row(policy, case.items, paid[at], unpaid)
-  } by {
-    if excused[at] > 0 { empty_row_is_sound(policy, case.items, paid[at], unpaid) }
-  }
-}
-
-proof fn empty_row_is_sound(policy: Policy, items: [Item], row: [Cents], unpaid: [Int]) {
-  require row.size == items.size
-    and row.sum() <= 0
-    and not leaves_unused(policy, items, row, unpaid)
-  claim is_sound_row(policy, items, row, unpaid)
-
-  prove every amount in row { amount == 0 }
 }
 
 // Whether the gaps are true of each policy, but for these, which have none yet.
@@ -138,20 +122,12 @@ proof fn one_more_row_is_true(
 
   spec rest = unpaid_of(unpaid, gaps)
   prove every gap in before[next] { gap == 0 }
-  prove every item, gap in gaps[next] { paid_on(gaps, item) == paid_on(before, item) + gap } by {
-    sum_differs_at(
-      range_list(0, gaps.size),
-      next,
-      at => amount_at(gaps[at], item),
-      at => amount_at(before[at], item),
-    )
-  }
+  prove every item, gap in gaps[next] { paid_on(gaps, item) == paid_on(before, item) + gap }
 
   prove every item, amount in unpaid_of(unpaid, before) {
     0 <= amount <= unpaid[item] and rest[item] == if open[item] { 0 } else { amount }
   }
 
-  prove gaps[next].sum() <= total_under(open, unpaid)
   prove terms.is_true_row(case.policies[next], case.items, paid[next], gaps[next], rest)
 }
 
@@ -161,6 +137,4 @@ pub proof fn excusing_costs_nothing(case: Case, plain: Case) {
   claim if apportion(case) returns with_least and apportion(plain) returns without {
     borne(case.items, with_least.paid) <= borne(case.items, without.paid)
   }
-
-  prove identical(in_name_order(case), in_name_order(plain))
 }
