@@ -18,6 +18,14 @@ Total      1,434,200.50  800,000.00  200,000.00  50,000.00  375,000.00  9,200.50
 
 Each policy's remaining limit and each insurer's total follow. With no file, it reads standard input. It exits with 1 for a mistake in the case, 2 for a wrong option or a file that it can't read, 3 if output was lost, and 141 if the reader of a pipe went away.
 
+## Trifling contributions
+
+If a case has a `least_contribution`, a policy that would pay something, but less than that for all its items together, is excused. The one that pays least goes first, or the first by name in a tie, and the case is settled again without it, until there's none left to excuse. An excused policy pays 0.00, and gets a line after the totals, with what it paid just before it was excused:
+
+    Excused: Tenant would have paid 99.01.
+
+**A policy still pays a small sum if the owner, a higher layer or a policy that waits for it would have to make it up.** So the only policy on a small loss is never excused. The report doesn't say why a policy wasn't. [NOTES.md](NOTES.md) has the exact conditions.
+
 ## The working
 
 `--explain` adds three tables, before any "Check by hand" lines. A table with no rows is left out, and no payment changes.
@@ -50,6 +58,8 @@ forklifts  Umbrella   Property, Equipment  -        2,000,000.00   29,000.00
 2. **How each policy comes to its payment** takes its terms off the loss on its items in turn, never going below zero. That leaves `Alone`, which it would pay as the only policy. `Paid by others` is `Alone` less what it pays.
 3. **Who shares each item** has a row for each policy that covers it. `Ahead of it` lists those that it waits for at the outset, by layer or by the rulings. `Used up` says whether nothing is left of its limit, or else of a sublimit on the item. `Weight` is its weight in sharing by limits, or else `equal`.
 
+If policies were excused, the reasons are those of the last settlement, except that no loss is called `not covered` or `cover used up` while an excused policy has cover left for it. In the other two tables, an excused policy pays nothing, and keeps its `Alone`, its `Weight` and its place in `Ahead of it`.
+
 [NOTES.md](NOTES.md) has the finer rules, such as for ties and for sublimits that overlap in part.
 
 ## A case
@@ -62,6 +72,7 @@ A case is JSON, like [examples/warehouse.json](examples/warehouse.json). Amounts
 | `items` | Each has a `name` and a `loss` |
 | `policies` | See below |
 | `rulings` | Optional. The table for clashing clauses. `{"in_order": ["pro rata", "excess"]}` has policies with the first clause pay until they run out, and `{"together": ["excess", "escape"]}` has the two share |
+| `least_contribution` | Optional, and 0 if it's left out. A policy that would pay less than this may be excused |
 
 | A policy's field | Meaning |
 |-|-|
@@ -91,6 +102,8 @@ Outside these limits, the owner never bears a loss that another division among t
 
 **Items' names can decide who makes up a shortfall.** If two policies on different items could, it's the one whose item comes first by name, as far as it can. So renaming an item can move whole amounts between insurers.
 
+**With a least contribution, an excess policy can change who is excused beneath it,** in rare cases, and so what the others there pay. NOTES.md has an example.
+
 **Sublimits that overlap in part need a check by hand.** A sublimit is *reached* only if it's less than the loss on its items. If two reached sublimits of a policy overlap in part, they're used by a rule of thumb, and the owner may get much less than the policies could pay. So if the owner bears anything, the report ends with a line for each such policy, and the library lists them in `check_by_hand`:
 
     Check by hand: Blanket has sublimits that overlap in part, so the owner may be due more.
@@ -111,9 +124,9 @@ fn main() {
 }
 ```
 
-`settle` fails with a `cases.Mistake` if the case isn't valid, and `Case.from_json` reads one. `explain`, in the same module, takes a case too, and returns a `Working` (src/working.stet). That has the `settlement`, each item's `unpaid` parts and `shares`, and each policy's steps to its payment.
+`settle` fails with a `cases.Mistake` if the case isn't valid, and `Case.from_json` reads one. A settlement's `excused` has each excused policy's `name` and what it `would_have_paid`. `explain`, in the same module, takes a case too, and returns a `Working` (src/working.stet). That has the `settlement`, each item's `unpaid` parts and `shares`, and each policy's steps to its payment.
 
-To follow the code, start at src/settlement.stet, and go on to apportion, layers, starting_points, sharing, clauses and reapportion. The working is in working, reasons and gaps. `stet doc FILE --code` prints one without its proofs. src/terms.stet and the files named `*_lemmas.stet` hold only proofs.
+To follow the code, start at src/settlement.stet, and go on to apportion, excusing, layers, starting_points, sharing, clauses and reapportion. The working is in working, reasons and gaps. `stet doc FILE --code` prints one without its proofs. src/terms.stet and the files named `*_lemmas.stet` hold only proofs.
 
 ## What's proved, and what's tested
 
@@ -121,7 +134,7 @@ To follow the code, start at src/settlement.stet, and go on to apportion, layers
 
 `settle` refuses a case exactly when it has a mistake (`Case.is_valid` in src/cases.stet). It settles every other case, and can't panic or loop forever. That says nothing of how much time or memory it takes.
 
-These hold of every settlement (src/guarantees.stet):
+These hold of every settlement, and of excused policies as of the others (src/guarantees.stet):
 - For each item, the payments and the owner's portion add up to its loss, to the cent, and none is negative.
 - No policy pays more than its limit, or more than a sublimit, across all the items together.
 - No policy pays for an item outside its scope.
@@ -130,6 +143,8 @@ These hold of every settlement (src/guarantees.stet):
 - The totals for each policy, each insurer and the owner are the sums of the items' figures, and only the case's insurers are listed.
 - Each `limit_left` is the limit that was entered, less what the policy pays.
 - `check_by_hand` lists just the policies that have two reached sublimits which overlap in part, in the case's order, and is empty if the owner bears nothing.
+- Each policy that's listed as excused pays nothing, and keeps all of its limit. The amount that's listed for it is more than 0 and less than the least contribution, so a case that has none lists nobody.
+- The owner bears no more in all than with no least contribution. That's checked each time a policy might be excused, and it isn't excused if the check fails. So is the rule above on what the owner bears where it has cover left.
 - Entering the items or the policies in another order changes no payment.
 
 `explain` refuses the same cases, can't panic or loop forever either, and gives the same settlement. These hold of its working:
@@ -142,6 +157,8 @@ These hold of every settlement (src/guarantees.stet):
 The order of paying is proved of each round of sharing (`share` in src/sharing.stet). A round adds to a policy's payment for a stretch of loss only if each policy that's ahead of it for that stretch has run out by the round's end. A policy is ahead if it's in a lower layer, or if a ruling puts its clause first and that ruling isn't part of any circle in the table. A circle that goes through a clause which no policy on the item has cancels nothing, but that's only tested. The proof stops there. Between rounds, the earlier payments are laid out afresh, so it's only tested that the finished settlement shows this order.
 
 Moving starting points (`move_starts` and `make_up_for_moves` in src/starting_points.stet) lowers no policy's total, and changes none beneath the layer that's being brought in. That's checked on every call, and a move that fails the check isn't made. For the other steps of bringing in a layer, it's only tested.
+
+Those two paragraphs are about the policies that haven't been excused. That none pays in place of an excused one that it waits for is checked each time too, but the check is only tested.
 
 ### Only tested
 
@@ -157,12 +174,18 @@ The proportions in which policies share an item aren't proved. These are tested 
 
 The model takes one layer at a time, given what was paid beneath it. Where strict shares or a starting point give way to the owner, it checks the owner's total and that no policy pays less than its strict shares, and only examples check which payments move. If an excess policy then has a shortfall to make up too, the model gives only a least total. On several items, the models and the comparison with one policy alone leave out reached sublimits that overlap in part, which have examples.
 
+These parts of excusing are only tested, by examples and on random cases (src/excusing.tests and src/settlement.tests):
+- **Which policies are excused, in what order, and that the amount is what each paid just before.** The model covers one item on any terms, and several with no deductibles or layers and at most one sublimit to a policy.
+- That the others pay just what they would if the excused policies were deleted from the case.
+- That the order of layers and clauses still holds, and that the owner still gets the most, and no less than a policy would pay alone, as above. That an excess policy changes nothing beneath it is tested on one item.
+
 These parts of the working are only tested, by examples and on random cases (src/reasons.tests and src/working.tests):
 - Which policy each unpaid part is put down to, for how much, and that the lowest comes first. The model goes cent by cent, but takes the payments, and where deductibles and starting points fell, from the library.
 - That like items divide each reason in proportion.
+- That the reasons are otherwise the last settlement's, where policies were excused.
 - That `Alone` is what the policy is settled for as the only one, or what it pays if that's more.
 - The table of who shares each item.
-- That the order of entry changes nothing in the other two tables, and that the order of sublimits and rulings changes nothing in any.
+- That the order of entry changes nothing in the other two tables or in who is excused, and that the order of sublimits and rulings changes nothing in any.
 
 Reading a case from JSON, which mistake is reported, and printing the report are also only tested.
 
@@ -173,3 +196,5 @@ A case with 20 policies and 50,000 items of 30 kinds takes about 3 seconds. Time
 A sublimit on each item costs more, and time then grows with the square of their number. One policy with 5,000 of them takes a second or two, even if its payments have to move so that others can make up the loss.
 
 `--explain` adds about a second to each of these, and at most 3 in the runs that were timed.
+
+With a least contribution, the case is settled once more each time a policy is tried, and one that can't be excused is tried again after each one that is. With every payment trifling, the case of 50,000 items took 10 to 30 seconds. At worst, 20 policies take over 100 settlements.
