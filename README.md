@@ -139,12 +139,12 @@ These hold of every settlement, and of excused policies as of the others (src/gu
 - No policy pays more than its limit, or more than a sublimit, across all the items together.
 - No policy pays for an item outside its scope.
 - A policy pays no more than the amount by which the loss on its items exceeds its `excess_of` plus its deductible. So an excess policy pays nothing until the loss reaches the point where its cover begins.
-- Take the items that a policy covers and still has cover left for. On all of those together, the owner bears no more than that policy's `excess_of` plus its deductible. So if it has neither, each of its items is paid in full, or else its limit or a sublimit on that item is used up.
+- On all the items that a policy still has cover left for, the owner bears no more than that policy's `excess_of` plus its deductible. So if it has neither, each of its items is paid in full, or else its limit or a sublimit on that item is used up. That the owner gets the most that could be paid is only tested.
 - The totals for each policy, each insurer and the owner are the sums of the items' figures, and only the case's insurers are listed.
 - Each `limit_left` is the limit that was entered, less what the policy pays.
 - `check_by_hand` lists just the policies that have two reached sublimits which overlap in part, in the case's order, and is empty if the owner bears nothing.
-- Each policy that's listed as excused pays nothing, and keeps all of its limit. The amount that's listed for it is more than 0 and less than the least contribution, so a case that has none lists nobody.
-- The owner bears no more in all than with no least contribution. That's checked each time a policy might be excused, and it isn't excused if the check fails. So is the rule above on what the owner bears where it has cover left.
+- Each policy that's listed as excused pays nothing, and keeps all of its limit. The amount that's listed for it is more than 0 and less than the least contribution, so a case that has none lists nobody. That the right policies are excused, and listed with the right amounts, is only tested.
+- Excusing never adds to what the owner bears in all, or leaves the owner with loss that an excused policy has cover for. Both are checked each time, and a policy isn't excused if either would fail.
 - Entering the items or the policies in another order changes no payment.
 
 `explain` refuses the same cases, can't panic or loop forever either, and gives the same settlement. These hold of its working:
@@ -152,13 +152,11 @@ These hold of every settlement, and of excused policies as of the others (src/gu
 - A policy is named only on items that it covers, and for no more than its `excess_of` plus its deductible, across all the items together. It's named for a deductible only if it's a primary policy, and for loss below its cover only if it's an excess one.
 - Cover is called used up only where some policy covers the item and none has any left for it. An item is called not covered only if no policy covers it.
 - Entering the items or the policies in another order changes none of an item's reasons, their amounts or their order.
-- Each policy's steps lead from the loss on its items to what it pays, none is negative, and its starting point, deductible and limit come off as described above. How much is over its sublimits, and so that `Alone` is what it would pay alone, is only tested.
+- Each policy's steps lead from the loss on its items to what it pays, none is negative, and its starting point, deductible and limit come off as described above. The amount over its sublimits is only tested. So it isn't proved that `Alone` is what it would pay as the only policy.
 
-The order of paying is proved of each round of sharing (`share` in src/sharing.stet). A round adds to a policy's payment for a stretch of loss only if each policy that's ahead of it for that stretch has run out by the round's end. A policy is ahead if it's in a lower layer, or if a ruling puts its clause first and that ruling isn't part of any circle in the table. A circle that goes through a clause which no policy on the item has cancels nothing, but that's only tested. The proof stops there. Between rounds, the earlier payments are laid out afresh, so it's only tested that the finished settlement shows this order.
-
-Moving starting points (`move_starts` and `make_up_for_moves` in src/starting_points.stet) lowers no policy's total, and changes none beneath the layer that's being brought in. That's checked on every call, and a move that fails the check isn't made. For the other steps of bringing in a layer, it's only tested.
-
-Those two paragraphs are about the policies that haven't been excused. That none pays in place of an excused one that it waits for is checked each time too, but the check is only tested.
+Two more rules are proved only of single steps, and not of the finished settlement:
+- **A policy waits its turn.** In each round of sharing (`share` in src/sharing.stet), it pays for a part of a loss only if those ahead of it that cover that part have run out by the round's end. A policy is ahead if it's in a lower layer, or if a ruling that's in no circle puts its clause first. It's only tested that the order holds from one round to the next, that it holds where the rulings have a circle, and that nobody pays in place of an excused policy that it waits for.
+- **An excess policy doesn't lower what a policy beneath it pays in all.** The only part that's proved is that moving starting points lowers no policy's total, and changes none in a lower layer (src/starting_points.stet). That's checked on every move, and one that fails isn't made. **The rule as a whole doesn't always hold:** entering an excess policy, even one that pays nothing, can move large sums between the insurers beneath it. [REVIEWS.md](REVIEWS.md) has an example.
 
 ### Only tested
 
@@ -169,7 +167,8 @@ The proportions in which policies share an item aren't proved. These are tested 
 - **That the owner gets no less for a policy's items than it would pay alone.**
 - That, with no deductibles or excess layers, policies that have the same clause and still have cover for an item have shared it in proportion.
 - That, on one item with no deductibles or excess layers, each cent is shared by the policies whose turn it is, under any rulings.
-- That the finished settlement keeps to the order of layers and clauses, and that an excess policy doesn't change what the layers beneath it pay in all.
+- That the finished settlement keeps to the order of layers and clauses.
+- That each policy beneath an excess policy pays the same in all as if that policy's limit were 0. Leaving the excess policy out of the case can give other totals, as above.
 - That the order of sublimits and of rulings changes no payment, and nor does a sublimit that isn't reached, but for its weight.
 
 The model takes one layer at a time, given what was paid beneath it. Where strict shares or a starting point give way to the owner, it checks the owner's total and that no policy pays less than its strict shares, and only examples check which payments move. If an excess policy then has a shortfall to make up too, the model gives only a least total. On several items, the models and the comparison with one policy alone leave out reached sublimits that overlap in part, which have examples.
@@ -177,7 +176,7 @@ The model takes one layer at a time, given what was paid beneath it. Where stric
 These parts of excusing are only tested, by examples and on random cases (src/excusing.tests and src/settlement.tests):
 - **Which policies are excused, in what order, and that the amount is what each paid just before.** The model covers one item on any terms, and several with no deductibles or layers and at most one sublimit to a policy.
 - That the others pay just what they would if the excused policies were deleted from the case.
-- That the order of layers and clauses still holds, and that the owner still gets the most, and no less than a policy would pay alone, as above. That an excess policy changes nothing beneath it is tested on one item.
+- That the order of layers and clauses still holds, and that the owner still gets the most, and no less than a policy would pay alone, as above. That an excess policy's limit changes nothing beneath it is tested on one item only.
 
 These parts of the working are only tested, by examples and on random cases (src/reasons.tests and src/working.tests):
 - Which policy each unpaid part is put down to, for how much, and that the lowest comes first. The model goes cent by cent, but takes the payments, and where deductibles and starting points fell, from the library.
