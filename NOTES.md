@@ -1,9 +1,7 @@
 # Notes
 
 ## Open questions
-1. **Should a policy be excused even if the owner, or a policy that waits for it, would then pay in its place?** It isn't. The ticket excuses every policy that pays too little, but it doesn't name rules 5, 6 and 8, so they were put first. Say the least contribution is 100. The only policy on a loss of 80 still pays it. A policy with 50 of its limit left still pays that, if an umbrella or a policy with an excess clause would have to make it up. The alternative is to excuse them, and make exceptions to those rules.
-2. **May the working say "cover used up" where an excused policy has cover left?** It doesn't, by rule 10, though the ticket asks for the last settlement's reasons. Such loss is below that policy's cover, and is put down to it. The alternative is to leave excused policies out of rule 10.
-3. **With a least contribution, may an excess policy change who is excused beneath it?** In rare cases it does, and rule 8 then fails. Say x loses 100 and y 50. A covers both and B has 10 on x, each in excess of 50. B is excused, and A pays 100. Add Top on both in excess of 60, and the owner gets 1.67 more, but only while B pays. Rule 6 was put first, so B isn't excused, and A pays 90. An odd cent that the excess policy moves can also take a payment across the least contribution. The alternative is to decide on each layer without those above it, at the owner's cost.
+There are none.
 
 ## Rules that must always hold
 1. For each item, the insurers' payments and the owner's portion add up to its loss, to the cent, and none is negative.
@@ -15,13 +13,14 @@
    - Where two reached sublimits of a policy overlap in part, the owner may get less, and the report says to check by hand.
    - Where several excess policies differ in scope or meet deductibles, their starting points move by one simple rule, which may stop short of the most. README.md gives it.
 7. The order in which items and policies are entered changes nobody's payment.
-8. Bringing in an excess policy never lowers what a policy beneath it pays in all, but for odd cents. It may move that policy's payments between items. Question 3 has the cases where excusing clashes with this.
+8. Entering an excess policy never lowers what a policy beneath it pays in all, but for odd cents. It may move that policy's payments between items. There's one exception: with a least contribution, it may change who is excused beneath it, since the owner comes first. The rule holds wherever the same policies are excused.
 9. Each item's reasons add up to the owner's portion, to the cent, and asking for the working changes no payment.
-10. Every reason is true. No policy is named for more than its starting point and deductible, across all the items together. Cover is called used up only where no policy has any left for the item.
+10. Every reason is true. No policy is named for more than its starting point and deductible, across all the items together. Cover is called used up only where no policy has any left for the item, not even an excused one.
 11. The order of entry changes no reason or amount in the working.
 12. An excused policy pays nothing, and keeps all of its limit.
 13. A policy is excused only if it would have paid something, and less than the least contribution.
 14. A case with no least contribution excuses nobody, and is settled just once.
+15. Nobody is excused at the cost of the owner, a higher layer or a policy that waits.
 
 ## Other rules
 ### Sharing
@@ -55,6 +54,7 @@
 - A policy isn't excused if, in all, the owner would bear more, or its layer and those beneath would pay less. The owner's portion may move between items.
 - Nor is it if the owner would bear loss that it, or a policy excused before it, has cover for.
 - Nor is it if those that wait for one of those policies would pay more for its items than they paid beneath its deductible or starting point, just before it was excused. Who waits is as in `Ahead of it`, without the policies that had been excused by then.
+- An excess policy can change who is excused beneath it. Say x loses 100 and y 50, and the least contribution is 50. A covers both and B has 10 on x, each in excess of 50. B is excused, and A pays 100. Add Top on both in excess of 60, and the owner gets 1.67 more, but only while B pays. So B isn't excused, and A pays 90.
 - A policy that can't be excused is passed over for the next smallest, and is tried again after each one that's excused.
 - An excused policy still gets its "Check by hand" line, if its reached sublimits overlap in part.
 

@@ -176,7 +176,7 @@ The model takes one layer at a time, given what was paid beneath it. Where stric
 These parts of excusing are only tested, by examples and on random cases (src/excusing.tests and src/settlement.tests):
 - **Which policies are excused, in what order, and that the amount is what each paid just before.** The model covers one item on any terms, and several with no deductibles or layers and at most one sublimit to a policy.
 - That the others pay just what they would if the excused policies were deleted from the case.
-- That the order of layers and clauses still holds, and that the owner still gets the most, and no less than a policy would pay alone, as above. That an excess policy's limit changes nothing beneath it is tested on one item only.
+- That the order of layers and clauses still holds, and that the owner still gets the most, and no less than a policy would pay alone, as above. That an excess policy's limit changes nothing beneath it is tested wherever the same policies are excused.
 
 These parts of the working are only tested, by examples and on random cases (src/reasons.tests and src/working.tests):
 - Which policy each unpaid part is put down to, for how much, and that the lowest comes first. The model goes cent by cent, but takes the payments, and where deductibles and starting points fell, from the library.

@@ -101,7 +101,7 @@ test "but not if that's an excess policy, which mustn't lower what's paid beneat
   expect pays(settled(100, [("x", 300), ("y", 300)], policies)) == [40, 300, 260]
 }
 
-// This is question 3 in NOTES.md.
+// This is the exception to rule 8 in NOTES.md.
 test "a policy isn't excused if that would cost the owner, even only because of a higher layer" {
   losses: Losses = [("x", 100), ("y", 50)]
   beneath = [in_excess_of(50, policy("A", "x y", 999)), in_excess_of(50, policy("B", "x", 10))]

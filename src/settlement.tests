@@ -493,11 +493,19 @@ test "while a policy has cover left for an item, neither the owner nor a later p
   }
 }
 
+// Whether the same ones are excused, of the policies that are in `fewer`.
+fn excuse_alike(settlement: Settlement, fewer: Settlement) -> Bool {
+  fewer.policies.all(
+    terms => settlement.excused.any(each => each.name == terms.name)
+      == fewer.excused.any(each => each.name == terms.name)
+  )
+}
+
 test "excess policies change nothing that the layers beneath them pay in all" (seed: u64) {
-  // With a least contribution and several items, the owner comes first (NOTES.md, question 3).
-  for drawn in random_cases(seed) + random_cases_with_least(seed, most_items: 1) {
+  with_least = random_cases_with_least(seed) + random_cases_with_least(seed, most_items: 1)
+  for drawn in random_cases(seed) + with_least {
     case = with_nested_sublimits(drawn)
-    settled = settle(case).policies
+    settled = settle(case)
 
     // The top layer is emptied and not removed, since its scopes decide which items round together.
     var beneath = copy case
@@ -505,8 +513,12 @@ test "excess policies change nothing that the layers beneath them pay in all" (s
       if terms.excess_of == 0.50 { terms.limit = 0 }
     }
 
-    for at, alone in settle(beneath).policies {
-      if case.policies[at].excess_of < 0.50 { expect settled[at] == alone }
+    // On several items, it may change who is excused, since the owner comes first.
+    without = settle(beneath)
+    if case.items.size > 1 and not excuse_alike(settled, without) { continue }
+
+    for at, alone in without.policies {
+      if case.policies[at].excess_of < 0.50 { expect settled.policies[at] == alone }
     }
   }
 }

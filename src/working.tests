@@ -177,7 +177,7 @@ test "the reasons are those of the last settlement" {
   expect reasons([("x", 100)], policies, least: 50) == [[(:deductible_of("B"), 20)]]
 }
 
-// This is question 2 in NOTES.md. C is excused from paying 10 for y.
+// C is excused from paying 10 for y.
 test "but cover isn't called used up while an excused policy has some left" {
   losses: Losses = [("x", 100), ("y", 30)]
   policies = [
