@@ -792,3 +792,91 @@ test "an excused policy keeps its place in the working" with scenarios {
     expect run_command("--explain", input: input) == CommandResult { stdout }
   })
 }
+
+test "an umbrella doesn't pay a deductible because another policy has a higher one" with scenarios {
+  input = """
+    \{"sharing": "by_limits",
+     "items": [\{"name": "building", "loss": 1000000}, \{"name": "stock", "loss": 1000000}],
+     "policies": [
+       \{"name": "Blanket", "insurer": "Acme", "covers": ["building", "stock"], "limit": 5000000,
+         "deductible": 50000},
+       \{"name": "Quake", "insurer": "Borough", "covers": ["building"], "limit": 1000000,
+         "deductible": 200000},
+       \{"name": "Umbrella", "insurer": "Eagle", "covers": ["building", "stock"],
+         "limit": 1000000, "excess_of": 100000}]}
+    """
+
+  stdout = """
+    Item              Loss       Blanket       Quake  Umbrella      Owner
+    building  1,000,000.00    841,666.67  133,333.33      0.00  25,000.00
+    stock     1,000,000.00    975,000.00        0.00      0.00  25,000.00
+    Total     2,000,000.00  1,816,666.67  133,333.33      0.00  50,000.00
+
+    Policy    Insurer          Pays    Limit left
+    Blanket   Acme     1,816,666.67  3,183,333.33
+    Quake     Borough    133,333.33    866,666.67
+    Umbrella  Eagle            0.00  1,000,000.00
+
+    Acme pays        1,816,666.67
+    Borough pays       133,333.33
+    Eagle pays               0.00
+    The owner bears     50,000.00
+
+    Item      Why the owner bears it     Amount
+    building  deductible of Blanket   25,000.00
+    stock     deductible of Blanket   25,000.00
+
+    Policy            Loss  Starting point  Deductible  Over sublimits  Over limit         Alone  Paid by others          Pays
+    Blanket   2,000,000.00            0.00   50,000.00            0.00        0.00  1,950,000.00      133,333.33  1,816,666.67
+    Quake     1,000,000.00            0.00  200,000.00            0.00        0.00    800,000.00      666,666.67    133,333.33
+    Umbrella  2,000,000.00      100,000.00        0.00            0.00  900,000.00  1,000,000.00    1,000,000.00          0.00
+
+    Item      Policy    Ahead of it     Used up        Weight        Pays
+    building  Blanket   -               -        5,000,000.00  841,666.67
+    building  Quake     -               -        1,000,000.00  133,333.33
+    building  Umbrella  Blanket, Quake  -        1,000,000.00        0.00
+    stock     Blanket   -               -        5,000,000.00  975,000.00
+    stock     Umbrella  Blanket         -        1,000,000.00        0.00
+
+    """
+
+  with_tool(() => {
+    expect run_command("--explain", input: input) == CommandResult { stdout }
+  })
+}
+
+test "nor does it if that policy is nearly spent" with scenarios {
+  input = """
+    \{"sharing": "by_limits",
+     "items": [\{"name": "building", "loss": 1000000}, \{"name": "stock", "loss": 1000000}],
+     "policies": [
+       \{"name": "Blanket", "insurer": "Acme", "covers": ["building", "stock"], "limit": 5000000,
+         "deductible": 50000},
+       \{"name": "Quake", "insurer": "Borough", "covers": ["building"], "limit": 1,
+         "deductible": 200000},
+       \{"name": "Umbrella", "insurer": "Eagle", "covers": ["building", "stock"],
+         "limit": 1000000, "excess_of": 100000}]}
+    """
+
+  stdout = """
+    Item              Loss       Blanket  Quake  Umbrella      Owner
+    building  1,000,000.00    974,999.84   0.16      0.00  25,000.00
+    stock     1,000,000.00    975,000.00   0.00      0.00  25,000.00
+    Total     2,000,000.00  1,949,999.84   0.16      0.00  50,000.00
+
+    Policy    Insurer          Pays    Limit left
+    Blanket   Acme     1,949,999.84  3,050,000.16
+    Quake     Borough          0.16          0.84
+    Umbrella  Eagle            0.00  1,000,000.00
+
+    Acme pays        1,949,999.84
+    Borough pays             0.16
+    Eagle pays               0.00
+    The owner bears     50,000.00
+
+    """
+
+  with_tool(() => {
+    expect run_command("", input: input) == CommandResult { stdout }
+  })
+}
