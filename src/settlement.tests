@@ -358,6 +358,54 @@ test "under one excess policy, the owner gets the most that leaves the deductibl
   }
 }
 
+// The lowest of these policies' floors on the item, or 0 if there are none.
+fn lowest_floor(floors: Table, policies: [Size], item: Size) -> F64 {
+  policies.map(at => floors[at][item]).min_by(floor => floor) else 0.0
+}
+
+// Every other excess policy is lower, and is left with one item, so its starting point can't move.
+// Only the primary policies' deductibles are placed by the model.
+test "an excess policy pays no deductible beneath it that its starting point has room for" (
+  seed: u64,
+) {
+  for drawn in random_cases(seed) {
+    var case = scaled_up(drawn, seed)
+    for edit terms in case.policies[1..] {
+      if terms.excess_of == 0 { continue }
+
+      terms.excess_of = Money.units(terms.excess_of.units / 5)
+      terms.covers = Set.of(terms.covers.keys().first_items(1))
+      terms.sublimits = []
+    }
+
+    case.policies[0].excess_of = 15_000
+    case = with_nested_sublimits(case)
+    excess = case.policies[0]
+    beneath = paid_up_to(case, 10_000)
+    paid = paid_up_to(case, excess.excess_of)
+
+    // It may have had to make up a shortfall.
+    if model.paid_for(case, excess, paid) < model.pays_alone(case, excess) + rounding { continue }
+
+    none_paid: Table = List.filled(case.policies.size, List.filled(case.items.size, 0.0))
+    floors: Table = case.policies.map(terms => model.floors_of(case, terms, none_paid, none_paid))
+    others = List.filled_by(case.policies.size - 1, at => Size(at + 1))
+    var room = F64(start_of(excess)), paid_of_deductibles = 0.0
+    for item, loss in model.losses(case) {
+      if not excess.covers.has(case.items[item].name) { continue }
+
+      payers = others.filter(at => beneath[at][item] > 0.0)
+      room -= lowest_floor(floors, payers, item)
+
+      // A payment can move to the item from another, and then a lower deductible may apply.
+      deductible = min(lowest_floor(floors, payers, item), lowest_floor(floors, others, item))
+      paid_of_deductibles += max(deductible - (loss - paid.sum(row => row[item])), 0.0)
+    }
+
+    expect paid_of_deductibles < max(-room, 0.0) + rounding
+  }
+}
+
 // What's paid by strict shares, if no starting point moves.
 fn paid_unmoved(case: Case) -> F64 {
   var floors: Table = List.filled(case.policies.size, model.losses(case))
