@@ -1,7 +1,7 @@
 # Notes
 
 ## Open questions
-There are none.
+1. **Under rule 16, is it a deductible on an item that its policy pays nothing for?** It isn't. Say x loses 100,000 and y 50,000. A pays for x in full, B has a deductible of 50,000 on y, and an umbrella covers both in excess of 100,000. The umbrella pays for y, though it wouldn't if y lost a cent more. That's point 8 in REVIEWS.md, which was to stay as built. The alternative is to count a deductible wherever its policy has cover left, and the owner would then bear the 50,000.
 
 ## Rules that must always hold
 1. For each item, the insurers' payments and the owner's portion add up to its loss, to the cent, and none is negative.
@@ -21,6 +21,7 @@ There are none.
 13. A policy is excused only if it would have paid something, and less than the least contribution.
 14. A case with no least contribution excuses nobody, and is settled just once.
 15. Nobody is excused at the cost of the owner, a higher layer or a policy that waits.
+16. An excess policy pays no deductible beneath it that its starting point has room for. There are two exceptions, given under "Excess policies": items that get less than it would pay alone, and a lower starting point that has moved.
 
 ## Other rules
 ### Sharing
@@ -44,17 +45,17 @@ There are none.
 ### Excess policies
 - A starting point is counted from the first cent of the loss. Cover doesn't drop down: if the cover beneath runs out sooner, the owner bears the gap.
 - Each policy meets its own starting point. So two in excess of 100 can pay the whole of a loss of 200, if each has a sublimit that shuts out the half that the other pays.
-- A starting point, with the policy's own deductible on top, is met first by the deductibles and gaps beneath it, then by what was paid beneath it, then by loss over its sublimits, and last by the rest of the loss in proportion.
+- A starting point, with the policy's own deductible on top, is met first by the lowest deductible or gap on each item, then by the loss up to its highest gap, then by what was paid beneath it (beginning with what's under another payer's deductible), then by loss over its sublimits, and last by the rest of the loss in proportion.
 - It then moves to other items if the owner gains by that, and no further than it takes. Payments and starting points beneath it may move too. It doesn't move onto loss that its own layer or a higher one pays, and policies in a layer still share.
 - A starting point stays moved, even if a higher layer takes the gain away. Say x, y and z each lose 100, and a primary policy has 100 on x and z. Lower covers x and y in excess of 50, with a sublimit of 60 on y, and pays 150 once its starting point has moved. Add Upper on x and y in excess of 100, and Lower still pays 150, though with nothing moved they'd pay 110 and 40.
-- As a rule, an excess policy doesn't pay a deductible or a gap beneath it. But if its items get less than it would pay alone, counting its own layer and those beneath, it pays the difference out of those deductibles and gaps in proportion. Loss over its sublimits then meets that much more of its starting point.
+- If an excess policy's items get less than it would pay alone, counting its own layer and those beneath, it pays the difference out of the deductibles and gaps beneath it, in proportion. Loss over its sublimits then meets that much more of its starting point. That's worked out both with its starting point moved and without, and the owner gets whichever is more.
 - If moving a lower starting point leaves the owner with less than if none had moved, a higher layer pays the difference out of the gaps beneath it, as far as the starting points still fit.
 
 ### Excusing
 - A policy isn't excused if, in all, the owner would bear more, or its layer and those beneath would pay less. The owner's portion may move between items.
 - Nor is it if the owner would bear loss that it, or a policy excused before it, has cover for.
 - Nor is it if those that wait for one of those policies would pay more for its items than they paid beneath its deductible or starting point, just before it was excused. Who waits is as in `Ahead of it`, without the policies that had been excused by then.
-- An excess policy can change who is excused beneath it. Say x loses 100 and y 50, and the least contribution is 50. A covers both and B has 10 on x, each in excess of 50. B is excused, and A pays 100. Add Top on both in excess of 60, and the owner gets 1.67 more, but only while B pays. So B isn't excused, and A pays 90.
+- An excess policy can change who is excused beneath it. Say x loses 300 and y 200, in equal shares, and the least contribution is 50. A primary policy has 150 on both. In excess of 200, A covers both with a sublimit of 150 on x, and B has 10 on x. B is excused, and A pays 300. Add Top on both in excess of 250, and the owner gets 5 more, but only while B pays. So B isn't excused, and A pays 290.
 - A policy that can't be excused is passed over for the next smallest, and is tried again after each one that's excused.
 - An excused policy still gets its "Check by hand" line, if its reached sublimits overlap in part.
 

@@ -103,13 +103,17 @@ test "but not if that's an excess policy, which mustn't lower what's paid beneat
 
 // This is the exception to rule 8 in NOTES.md.
 test "a policy isn't excused if that would cost the owner, even only because of a higher layer" {
-  losses: Losses = [("x", 100), ("y", 50)]
-  beneath = [in_excess_of(50, policy("A", "x y", 999)), in_excess_of(50, policy("B", "x", 10))]
-  expect pays(settled(50, losses, beneath)) == [100, 0]
+  losses: Losses = [("x", 300), ("y", 200)]
+  beneath = [
+    policy("P", "x y", 150),
+    in_excess_of(200, policy("A", "x y", 999, [("x", 150)])),
+    in_excess_of(200, policy("B", "x", 10)),
+  ]
+  expect pays(settled(50, losses, beneath)) == [150, 300, 0]
 
-  top = in_excess_of(60, policy("Top", "x y", 10))
-  expect pays(settled(50, losses, beneath + [top])) == [90, 10, 1.67]
-  expect pays(settled(0, losses, [beneath[0], top])) == [100, 0]
+  top = in_excess_of(250, policy("Top", "x y", 999))
+  expect pays(settled(50, losses, beneath + [top])) == [150, 290, 10, 5]
+  expect pays(settled(0, losses, beneath[..2] + [top])) == [150, 300, 0]
 }
 
 test "excusing one policy doesn't let in those that wait for one excused earlier" {

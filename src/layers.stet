@@ -167,12 +167,15 @@ fn bring_in(case: Case, layer: Amount, edit floors: Grid, paid: Grid, moved_onto
   claim never panics
 
   losses: List<Cents> = case.items.map(item => item.loss.units)
+  deductibles = lowest_deductibles(case.items, floors, paid)
+  gaps = tops_of_gaps(case.items, floors, paid)
   retained = higher_of(highest_floors(case.items, floors, paid), moved_onto)
   reached = tops_of_payments(case.items, floors, paid)
   for at, policy in case.policies {
     if policy.excess_of != layer { continue }
 
-    levels = [copy retained, copy reached, loss_over_sublimits(policy, case.items, losses)]
+    over_sublimits = loss_over_sublimits(policy, case.items, losses)
+    levels = [copy deductibles, copy gaps, copy retained, copy reached, over_sublimits]
     floors[at] = floors_of(policy, case.items, levels)
   }
 }
@@ -324,7 +327,38 @@ fn loss_over_sublimits(policy: Policy, items: [Item], losses: [Cents]) -> List<C
   List.filled_by(items.size, at => losses[at] - payable[at])
 }
 
-// For each item, the highest floor of a policy that has paid for it.
+// For each item, the lowest floor of a policy that has paid for it. That's the deductible which
+// applies.
+fn lowest_deductibles(items: [Item], floors: Grid, paid: Grid) -> List<Cents> {
+  proved require can_stack(items, floors, paid)
+  claim lie_within(result, items)
+  claim never panics
+
+  List.filled_by(items.size, item => stack(items, floors, paid, item).first()?.floor else 0)
+}
+
+// For each item, the highest floor that the payments beneath it don't reach.
+fn tops_of_gaps(items: [Item], floors: Grid, paid: Grid) -> List<Cents> {
+  proved require can_stack(items, floors, paid)
+  claim lie_within(result, items)
+  claim never panics
+
+  List.filled_by(items.size, item => {
+    bands = bands_of(stack(items, floors, paid, item), items[item].loss.units)
+    var gap_top: Cents = 0, reached: Cents = 0
+    for band in bands {
+      invariant gap_top <= items[item].loss.units
+
+      if band.bottom > reached { gap_top = band.bottom }
+      reached = band.top
+    }
+
+    gap_top
+  })
+}
+
+// For each item, the highest floor of a policy that has paid for it. Others may have paid beneath
+// that.
 fn highest_floors(items: [Item], floors: Grid, paid: Grid) -> List<Cents> {
   proved require can_stack(items, floors, paid)
   claim lie_within(result, items)
@@ -339,25 +373,31 @@ fn tops_of_payments(items: [Item], floors: Grid, paid: Grid) -> List<Cents> {
   claim lie_within(result, items)
   claim never panics
 
-  List.filled_by(
-    items.size,
-    item => top_of(stack(items, floors, paid, item), items[item].loss.units),
-  )
+  List.filled_by(items.size, item => {
+    bands_of(stack(items, floors, paid, item), items[item].loss.units).last()?.top else 0
+  })
 }
 
-fn top_of(payments: [Payment], loss: Cents) -> Cents {
+// The part of a column that a payment takes up.
+data Band { bottom: Cents, top: Cents }
+
+// Lays each payment as low as its floor and the ones before it allow.
+fn bands_of(payments: [Payment], loss: Cents) -> List<Band> {
   proved require is_stack(payments, loss)
-  claim result <= loss
+  claim every band in result { band.bottom <= band.top <= loss }
   claim never panics
 
-  var top: Cents = 0
+  var bands = List<Band>(), top: Cents = 0
   for at, payment in payments {
     invariant top + payments[at..].sum(each => each.amount) <= loss
+    invariant every band in bands { band.bottom <= band.top <= loss }
 
-    top = max(top, payment.floor) + payment.amount
+    bottom = max(top, payment.floor)
+    top = bottom + payment.amount
+    bands.push(Band { bottom, top })
   }
 
-  top
+  bands
 }
 
 data Payment { floor: Cents, amount: Cents }

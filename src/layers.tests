@@ -115,6 +115,39 @@ test "an excess policy doesn't pay the deductible beneath it" {
   expect totals([("x", 100), ("y", 900)], policies[1..]) == [900_00, 100_00]
 }
 
+test "nor does it pay a gap, because another policy's cover begins higher up on another item" {
+  policies = [
+    in_excess_of(50, policy("A", "x y", 999)),
+    in_excess_of(50, policy("B", "x", 10)),
+    in_excess_of(60, policy("C", "x y", 10)),
+  ]
+  expect totals([("x", 100), ("y", 50)], policies)[2] == 0
+}
+
+test "a starting point has room for a gap above a payment, before it goes on other payments" {
+  policies = [
+    policy("A", "x", 10),
+    with_deductible(30, policy("B", "x", 999)),
+    policy("C", "y", 999),
+    with_deductible(90, policy("D", "y", 1)),
+    in_excess_of(30, policy("U", "x y", 999)),
+  ]
+  expect totals([("x", 100), ("y", 100)], policies)[4] == 0
+}
+
+test "a starting point stays on the deductibles while another in its layer moves" {
+  losses: Losses = [("a", 300), ("b", 200), ("x", 1000), ("y", 1000)]
+  policies = [
+    with_deductible(50, policy("Blanket", "x y", 5000)),
+    with_deductible(200, policy("Quake", "x", 1000)),
+    in_excess_of(100, policy("U", "x y", 1000)),
+    policy("P", "a b", 100),
+    in_excess_of(100, policy("V", "a b", 1000, [("b", 10)])),
+    with_deductible(100, policy("Link", "b x", 0.01)),
+  ]
+  expect totals(losses, policies)[2..5] == [0, 100_00, 310_00]
+}
+
 test "a policy with a cent left, or a lower excess policy, can cost the owner the gap beneath it" {
   losses: Losses = [("x", 100), ("y", 900)]
   others = [policy("B", "y", 900), in_excess_of(500, policy("C", "x y", 999))]

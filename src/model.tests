@@ -78,43 +78,52 @@ pub fn shortfall(case: Case, terms: Policy, paid: Table) -> F64 {
   max(pays_alone(case, terms) - paid_for(case, terms, paid), 0.0)
 }
 
-// On each item, where the deductibles and gaps end, and where the payments do.
-fn ends(case: Case, floors: Table, paid: Table) -> (Row, Row) {
-  var gaps_end = nothing(case), payments_end = nothing(case)
+// On each item, where the lowest deductible ends, then the last gap, then the highest deductible of
+// a policy that pays, and then the payments.
+fn ends(case: Case, floors: Table, paid: Table) -> Table {
+  var lowest = nothing(case), gaps = nothing(case), highest = nothing(case), tops = nothing(case)
   for item in 0..case.items.size {
-    for payer in 0..paid.size {
-      if paid[payer][item] == 0.0 { continue }
-
+    payers = List.filled_by(paid.size, at => Size(at)).filter(at => paid[at][item] > 0.0)
+    lowest[item] = payers.map(at => floors[at][item]).min_by(floor => floor) else 0.0
+    for payer in payers {
       floor = floors[payer][item]
-      above = List.filled_by(paid.size, at => if floors[at][item] >= floor {
-        paid[at][item]
-      } else {
-        0.0
-      })
-
-      gaps_end[item] = max(gaps_end[item], floor)
-      payments_end[item] = max(payments_end[item], floor + above.sum())
+      lower = payers.filter(at => floors[at][item] < floor)
+      if top_of(floors, paid, lower, item) < floor - dust { gaps[item] = max(gaps[item], floor) }
+      highest[item] = max(highest[item], floor)
     }
+
+    tops[item] = top_of(floors, paid, payers, item)
   }
 
-  (gaps_end, payments_end)
+  [lowest, gaps, highest, tops]
+}
+
+// How high these policies' payments for the item reach.
+fn top_of(floors: Table, paid: Table, payers: [Size], item: Size) -> F64 {
+  var top = 0.0
+  for payer in payers {
+    floor = floors[payer][item]
+    above = payers.filter(at => floors[at][item] >= floor)
+    top = max(top, floor + above.sum(at => paid[at][item]))
+  }
+
+  top
 }
 
 // The loss on each item that lies below the policy's cover, before any of it moves. `floors` and
 // `paid` are for the layers beneath it.
 pub fn floors_of(case: Case, terms: Policy, floors: Table, paid: Table) -> Row {
-  (gaps_end, payments_end) = ends(case, floors, paid)
   loss = losses(case)
   sublimits = limits(case, terms)[..reached_sublimits(case, terms).size]
   payable = scaled_down(case, sublimits, nothing(case), loss)
   over_sublimits = List.filled_by(loss.size, at => loss[at] - payable[at])
 
-  meet_start(case, terms, [gaps_end, payments_end, over_sublimits, loss])
+  meet_start(case, terms, ends(case, floors, paid) + [over_sublimits, loss])
 }
 
 // The part of that loss that can't move, since it lies on deductibles and gaps.
 pub fn lowest_floors(case: Case, terms: Policy, floors: Table, paid: Table) -> Row {
-  meet_start(case, terms, [ends(case, floors, paid).0])
+  meet_start(case, terms, ends(case, floors, paid)[..3])
 }
 
 // The floors of a policy that pays none of the deductibles of these primary ones.

@@ -383,12 +383,15 @@ test "an excess policy pays no deductible beneath it that its starting point has
     excess = case.policies[0]
     beneath = paid_up_to(case, 10_000)
     paid = paid_up_to(case, excess.excess_of)
-
-    // It may have had to make up a shortfall.
-    if model.paid_for(case, excess, paid) < model.pays_alone(case, excess) + rounding { continue }
-
     none_paid: Table = List.filled(case.policies.size, List.filled(case.items.size, 0.0))
-    floors: Table = case.policies.map(terms => model.floors_of(case, terms, none_paid, none_paid))
+    var floors: Table =
+      case.policies.map(terms => model.floors_of(case, terms, none_paid, none_paid))
+
+    // It pays them to make up a shortfall, which is found before its starting point moves.
+    floors[0] = model.floors_of(case, excess, floors, beneath)
+    strict = model.strict_shares(case, excess.excess_of, floors, beneath)
+    if model.shortfall(case, excess, strict) > 1.0 { continue }
+
     others = List.filled_by(case.policies.size - 1, at => Size(at + 1))
     var room = F64(start_of(excess)), paid_of_deductibles = 0.0
     for item, loss in model.losses(case) {

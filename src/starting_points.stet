@@ -292,6 +292,8 @@ fn put_starts_back(
   if not is_gain(case, layer, proposed, now.paid) { return now }
 
   lowest = lowest_floors(case, moving, deductibles, now)
+  applied = lowest_deductibles(case.items, now.floors, now.paid)
+  gaps = tops_of_gaps(case.items, now.floors, now.paid)
   var floors = copy now.floors, moved_onto = copy now.moved_onto
   for at in moving {
     // A starting point keeps to the deductibles and gaps beneath it, and then to where its layer's
@@ -301,8 +303,11 @@ fn put_starts_back(
     start = case.policies[at].excess_of
     partners = moving.filter(other => case.policies[other].excess_of == start)
     left = left_beneath(case, start, now.floors, proposed)
+    kept = lower_of(left, lowest[at])
     levels = [
-      lower_of(left, lowest[at]),
+      lower_of(kept, applied),
+      lower_of(kept, gaps),
+      kept,
       lower_of(left, highest_of(case, deductibles, floors, payers_beneath(case, start, proposed))),
       lower_of(left, highest_of(case, deductibles, now.floors, partners)),
       paid_beneath(case, start, proposed),
