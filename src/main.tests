@@ -880,3 +880,140 @@ test "nor does it if that policy is nearly spent" with scenarios {
     expect run_command("", input: input) == CommandResult { stdout }
   })
 }
+
+test "an umbrella that the loss doesn't reach moves nothing between the insurers beneath it"
+    with scenarios {
+  input = """
+    \{"sharing": "equal_shares",
+     "items": [\{"name": "annex", "loss": 40000}, \{"name": "machines", "loss": 200000},
+       \{"name": "stock", "loss": 200000}, \{"name": "works", "loss": 40000}],
+     "policies": [
+       \{"name": "Blanket", "insurer": "Acme",
+         "covers": ["annex", "machines", "stock", "works"], "limit": 180000},
+       \{"name": "Buildings", "insurer": "Borough", "covers": ["annex", "works"],
+         "limit": 500000},
+       \{"name": "Plant", "insurer": "Crown", "covers": ["machines"], "limit": 500000},
+       \{"name": "Goods", "insurer": "Delta", "covers": ["stock"], "limit": 40000},
+       \{"name": "Umbrella", "insurer": "Eagle", "covers": ["works"], "limit": 1000000,
+         "excess_of": 5000000}]}
+    """
+
+  stdout = """
+    Item            Loss     Blanket  Buildings       Plant      Goods  Umbrella  Owner
+    annex      40,000.00        0.00  40,000.00        0.00       0.00      0.00   0.00
+    machines  200,000.00   20,000.00       0.00  180,000.00       0.00      0.00   0.00
+    stock     200,000.00  160,000.00       0.00        0.00  40,000.00      0.00   0.00
+    works      40,000.00        0.00  40,000.00        0.00       0.00      0.00   0.00
+    Total     480,000.00  180,000.00  80,000.00  180,000.00  40,000.00      0.00   0.00
+
+    Policy     Insurer        Pays    Limit left
+    Blanket    Acme     180,000.00          0.00
+    Buildings  Borough   80,000.00    420,000.00
+    Plant      Crown    180,000.00    320,000.00
+    Goods      Delta     40,000.00          0.00
+    Umbrella   Eagle          0.00  1,000,000.00
+
+    Acme pays        180,000.00
+    Borough pays      80,000.00
+    Crown pays       180,000.00
+    Delta pays        40,000.00
+    Eagle pays             0.00
+    The owner bears        0.00
+
+    """
+
+  with_tool(() => {
+    expect run_command("", input: input) == CommandResult { stdout }
+  })
+}
+
+test "nor does a spent policy" with scenarios {
+  input = """
+    \{"sharing": "equal_shares",
+     "items": [\{"name": "annex", "loss": 40000}, \{"name": "machines", "loss": 200000},
+       \{"name": "stock", "loss": 200000}, \{"name": "works", "loss": 40000}],
+     "policies": [
+       \{"name": "Blanket", "insurer": "Acme",
+         "covers": ["annex", "machines", "stock", "works"], "limit": 180000},
+       \{"name": "Buildings", "insurer": "Borough", "covers": ["annex", "works"],
+         "limit": 500000},
+       \{"name": "Plant", "insurer": "Crown", "covers": ["machines"], "limit": 500000},
+       \{"name": "Goods", "insurer": "Delta", "covers": ["stock"], "limit": 40000},
+       \{"name": "Spent", "insurer": "Eagle", "covers": ["works"], "limit": 0}]}
+    """
+
+  stdout = """
+    Item            Loss     Blanket  Buildings       Plant      Goods  Spent  Owner
+    annex      40,000.00        0.00  40,000.00        0.00       0.00   0.00   0.00
+    machines  200,000.00   20,000.00       0.00  180,000.00       0.00   0.00   0.00
+    stock     200,000.00  160,000.00       0.00        0.00  40,000.00   0.00   0.00
+    works      40,000.00        0.00  40,000.00        0.00       0.00   0.00   0.00
+    Total     480,000.00  180,000.00  80,000.00  180,000.00  40,000.00   0.00   0.00
+
+    Policy     Insurer        Pays  Limit left
+    Blanket    Acme     180,000.00        0.00
+    Buildings  Borough   80,000.00  420,000.00
+    Plant      Crown    180,000.00  320,000.00
+    Goods      Delta     40,000.00        0.00
+    Spent      Eagle          0.00        0.00
+
+    Acme pays        180,000.00
+    Borough pays      80,000.00
+    Crown pays       180,000.00
+    Delta pays        40,000.00
+    Eagle pays             0.00
+    The owner bears        0.00
+
+    """
+
+  with_tool(() => {
+    expect run_command("", input: input) == CommandResult { stdout }
+  })
+}
+
+test "nor does an umbrella that pays for something else" with scenarios {
+  input = """
+    \{"sharing": "equal_shares",
+     "items": [\{"name": "annex", "loss": 40000}, \{"name": "machines", "loss": 200000},
+       \{"name": "stock", "loss": 200000}, \{"name": "works", "loss": 40000},
+       \{"name": "yard", "loss": 60000}],
+     "policies": [
+       \{"name": "Blanket", "insurer": "Acme",
+         "covers": ["annex", "machines", "stock", "works"], "limit": 180000},
+       \{"name": "Buildings", "insurer": "Borough", "covers": ["annex", "works"],
+         "limit": 500000},
+       \{"name": "Plant", "insurer": "Crown", "covers": ["machines"], "limit": 500000},
+       \{"name": "Goods", "insurer": "Delta", "covers": ["stock"], "limit": 40000},
+       \{"name": "Umbrella", "insurer": "Eagle", "covers": ["works", "yard"], "limit": 1000000,
+         "excess_of": 40000}]}
+    """
+
+  stdout = """
+    Item            Loss     Blanket  Buildings       Plant      Goods   Umbrella  Owner
+    annex      40,000.00        0.00  40,000.00        0.00       0.00       0.00   0.00
+    machines  200,000.00   20,000.00       0.00  180,000.00       0.00       0.00   0.00
+    stock     200,000.00  160,000.00       0.00        0.00  40,000.00       0.00   0.00
+    works      40,000.00        0.00  40,000.00        0.00       0.00       0.00   0.00
+    yard       60,000.00        0.00       0.00        0.00       0.00  60,000.00   0.00
+    Total     540,000.00  180,000.00  80,000.00  180,000.00  40,000.00  60,000.00   0.00
+
+    Policy     Insurer        Pays  Limit left
+    Blanket    Acme     180,000.00        0.00
+    Buildings  Borough   80,000.00  420,000.00
+    Plant      Crown    180,000.00  320,000.00
+    Goods      Delta     40,000.00        0.00
+    Umbrella   Eagle     60,000.00  940,000.00
+
+    Acme pays        180,000.00
+    Borough pays      80,000.00
+    Crown pays       180,000.00
+    Delta pays        40,000.00
+    Eagle pays        60,000.00
+    The owner bears        0.00
+
+    """
+
+  with_tool(() => {
+    expect run_command("", input: input) == CommandResult { stdout }
+  })
+}
