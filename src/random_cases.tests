@@ -36,6 +36,34 @@ pub fn random_cases_with_least(seed: u64, most_items: Int = 5) -> List<Case> {
   })
 }
 
+// The case with a second item that has the same cover as each, and comes after them all by name.
+// They share its loss.
+pub fn with_like_items(take case: Case, seed: u64) -> Case {
+  var rng = random.new(seed), likes = List<Item>()
+  for edit item in case.items {
+    like = Item { name: "like {item.name}", loss: cents(edit rng, item.loss.units + 1) }
+    item.loss -= like.loss
+    likes.push(like)
+  }
+
+  case.items.append(likes)
+  for edit terms in case.policies {
+    terms.covers = with_likes(terms.covers)
+    for edit sublimit in terms.sublimits { sublimit.covers = with_likes(sublimit.covers) }
+  }
+
+  case
+}
+
+fn with_likes(names: Set<Text>) -> Set<Text> {
+  names.union(Set.of(names.map(name => "like {name}")))
+}
+
+// A policy that may be added to a case.
+pub fn one_more_policy(edit rng: random.Rng, case: Case) -> Policy {
+  random_policy(edit rng, "one more", Set.of(case.items.map(item => Text(item.name))))
+}
+
 // The case with everything in it entered in another order.
 pub fn shuffled(edit rng: random.Rng, take case: Case) -> Case {
   rng.shuffle(edit case.items)

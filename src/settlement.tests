@@ -1,7 +1,9 @@
 import random
 import ./cases { Mistake }
 import ./model { Table }
-import ./random_cases { random_cases, random_cases_with_least, scaled_up, shuffled }
+import ./random_cases {
+  random_cases, random_cases_with_least, scaled_up, shuffled, one_more_policy, with_like_items,
+}
 import ./report
 import ./samples { case_of, in_excess_of, policy, with_deductible }
 
@@ -217,8 +219,8 @@ test "in a tower, the owner gets at least the most that the layers could pay abo
 // How far a figure may be from the model's, which doesn't round, in cents.
 const rounding = 10.0
 
-// What's paid with this layer as the top one. The higher ones are emptied and not removed, since
-// their scopes decide which items round together.
+// What's paid with this layer as the top one. The higher ones are emptied, so that each policy
+// keeps its row.
 fn paid_up_to(take case: Case, layer: Amount) -> Table {
   for edit terms in case.policies {
     if terms.excess_of > layer { terms.limit = 0 }
@@ -552,25 +554,59 @@ fn excuse_alike(settlement: Settlement, fewer: Settlement) -> Bool {
   )
 }
 
-test "excess policies change nothing that the layers beneath them pay in all" (seed: u64) {
+// Expects the same totals with and without one policy, of those that are in a layer below `layer`.
+fn expect_no_change_below(layer: Amount, case: Case, entered: Size) {
+  var fewer = copy case
+  _ = fewer.policies.remove(entered)
+  settled = settle(case)
+  without = settle(fewer)
+
+  // On several items, it may change who is excused, since the owner comes first.
+  if case.items.size > 1 and not excuse_alike(settled, without) { return }
+
+  for at, alone in without.policies {
+    if fewer.policies[at].excess_of < layer { expect settled.policies.has(alone) }
+  }
+}
+
+// Cases with a last policy that can set like items apart. Half of them are scaled up.
+fn with_one_more_policy(seed: u64) -> List<Case> {
+  var rng = random.new(seed), drawn = random_cases(seed) + random_cases_with_least(seed)
+  for at, edit case in drawn {
+    case = with_like_items(case, seed)
+    case.policies.push(one_more_policy(edit rng, case))
+    if at % 2 == 0 {
+      case = scaled_up(case, seed)
+      case.least_contribution = case.least_contribution * 100_000
+    }
+  }
+
+  drawn
+}
+
+test "entering an excess policy changes nothing that the layers beneath it pay in all" (seed: u64) {
   with_least = random_cases_with_least(seed) + random_cases_with_least(seed, most_items: 1)
-  for drawn in random_cases(seed) + with_least {
-    case = with_nested_sublimits(drawn)
-    settled = settle(case)
+  for case in with_one_more_policy(seed) + random_cases(seed) + with_least {
+    last = case.policies.size - 1
+    if case.policies[last].excess_of == 0 { continue }
 
-    // The top layer is emptied and not removed, since its scopes decide which items round together.
-    var beneath = copy case
-    for edit terms in beneath.policies {
-      if terms.excess_of == 0.50 { terms.limit = 0 }
+    expect_no_change_below(case.policies[last].excess_of, case, last)
+  }
+}
+
+test "entering a spent policy, or one that the loss doesn't reach, changes no other's total" (
+  seed: u64,
+) {
+  for at, case in with_one_more_policy(seed) {
+    var idle = copy case
+    last = case.policies.size - 1
+    idle.policies[last] = if at % 4 < 2 {
+      Policy { ..case.policies[last], limit: 0 }
+    } else {
+      Policy { ..case.policies[last], excess_of: 0.20, deductible: 1_000_000 }
     }
 
-    // On several items, it may change who is excused, since the owner comes first.
-    without = settle(beneath)
-    if case.items.size > 1 and not excuse_alike(settled, without) { continue }
-
-    for at, alone in without.policies {
-      if case.policies[at].excess_of < 0.50 { expect settled.policies[at] == alone }
-    }
+    expect_no_change_below(1_000_000, idle, last)
   }
 }
 
