@@ -13,7 +13,7 @@
    - Where two reached sublimits of a policy overlap in part, the owner may get less, and the report says to check by hand.
    - Where several excess policies differ in scope or meet deductibles, their starting points move by one simple rule, which may stop short of the most. README.md gives it.
 7. The order in which items and policies are entered changes nobody's payment.
-8. Entering an excess policy never lowers what a policy beneath it pays in all, but for odd cents. It may move that policy's payments between items. There's one exception: with a least contribution, it may change who is excused beneath it, since the owner comes first. The rule holds wherever the same policies are excused.
+8. Entering an excess policy never lowers what a policy beneath it pays in all, but for odd cents. It may move that policy's payments between items. There's one exception: with a least contribution, it may change who is excused beneath it, since the owner comes first. The rule holds wherever the same policies are excused. There too, entering an idle policy changes no other's total, but for odd cents. A policy is idle if its limit is 0, or if it's an excess policy and the loss doesn't reach its cover.
 9. Each item's reasons add up to the owner's portion, to the cent, and asking for the working changes no payment.
 10. Every reason is true. No policy is named for more than its starting point and deductible, across all the items together. Cover is called used up only where no policy has any left for the item, not even an excused one.
 11. The order of entry changes no reason or amount in the working.
@@ -33,7 +33,7 @@
 - A policy waits for one that's ahead of it by way of a third, as long as all three have cover left for the item.
 - Loss that fewer policies cover is paid first, so a wide policy may spend its whole limit on an item that only it covers.
 - A policy that can't pay all of its shares scales them down in proportion, and the other policies share the rest. If it's a sublimit that runs out, that goes only for the items under it.
-- Items that have the same policies, weights and reached sublimits are paid in proportion to their losses.
+- Items that have the same policies, weights and reached sublimits are paid in proportion to their losses. Each layer is settled as if no higher policy and no idle one had been entered, so those don't set items apart there.
 - A sublimit that isn't reached changes no payment, but for its weight in sharing by limits. That goes for a schedule too, which gives each item a sublimit of its own.
 - If a policy's reached sublimits overlap in part, items under fewer of them are paid first.
 - Odd cents go to the shares that rounding cut the most. Ties go by name, as does the choice between two equally short ways to make up the owner's shortfall.

@@ -94,7 +94,7 @@ Outside these limits, the owner never bears a loss that another division among t
 
 **Deductibles and gaps stay where they fall.** A primary policy's deductible isn't moved to other items to get the owner more.
 
-**Beneath an excess policy, one more policy with a deductible or a starting point can lower what the owner gets.** As a rule, an excess policy doesn't pay a deductible or a gap beneath it. So a policy with a cent of its limit left and a deductible of 99 can turn a payout of 1,000 into 901.
+**Beneath an excess policy, one more policy with a deductible or a starting point can lower what the owner gets.** With two exceptions that NOTES.md gives, an excess policy doesn't pay a deductible or a gap beneath it that its starting point has room for. So a policy with a cent of its limit left and a deductible of 99 can turn a payout of 1,000 into 901.
 
 **Where no policy has a deductible and the excess policies all cover the same items,** the owner gets at least the most that could be paid if each layer, with those above it, paid no more than the loss above its starting point. Loss over sublimits can meet a starting point and still be paid by another policy. The owner then gets more than that, but not always the most that could be had that way.
 
@@ -126,7 +126,7 @@ fn main() {
 
 `settle` fails with a `cases.Mistake` if the case isn't valid, and `Case.from_json` reads one. A settlement's `excused` has each excused policy's `name` and what it `would_have_paid`. `explain`, in the same module, takes a case too, and returns a `Working` (src/working.stet). That has the `settlement`, each item's `unpaid` parts and `shares`, and each policy's steps to its payment.
 
-To follow the code, start at src/settlement.stet, and go on to apportion, excusing, layers, starting_points, sharing, clauses and reapportion. The working is in working, reasons and gaps. `stet doc FILE --code` prints one without its proofs. src/terms.stet and the files named `*_lemmas.stet` hold only proofs.
+To follow the code, start at src/settlement.stet, and go on to apportion, excusing, views, layers, columns, starting_points, sharing, clauses and reapportion. The working is in working, reasons and gaps. `stet doc FILE --code` prints one without its proofs. src/terms.stet and the files named `*_lemmas.stet` hold only proofs.
 
 ## What's proved, and what's tested
 
@@ -156,7 +156,7 @@ These hold of every settlement, and of excused policies as of the others (src/gu
 
 Two more rules are proved only of single steps, and not of the finished settlement:
 - **A policy waits its turn.** In each round of sharing (`share` in src/sharing.stet), it pays for a part of a loss only if those ahead of it that cover that part have run out by the round's end. A policy is ahead if it's in a lower layer, or if a ruling that's in no circle puts its clause first. It's only tested that the order holds from one round to the next, that it holds where the rulings have a circle, and that nobody pays in place of an excused policy that it waits for.
-- **An excess policy doesn't lower what a policy beneath it pays in all.** The only part that's proved is that moving starting points lowers no policy's total, and changes none in a lower layer (src/starting_points.stet). That's checked on every move, and one that fails isn't made. **The rule as a whole doesn't always hold:** entering an excess policy, even one that pays nothing, can move large sums between the insurers beneath it. [REVIEWS.md](REVIEWS.md) has an example.
+- **An excess policy doesn't lower what a policy beneath it pays in all.** The only part that's proved is that moving starting points lowers no policy's total, and changes none in a lower layer (src/starting_points.stet). That's checked on every move, and one that fails isn't made. The rule as a whole is only tested.
 
 ### Only tested
 
@@ -168,7 +168,8 @@ The proportions in which policies share an item aren't proved. These are tested 
 - That, with no deductibles or excess layers, policies that have the same clause and still have cover for an item have shared it in proportion.
 - That, on one item with no deductibles or excess layers, each cent is shared by the policies whose turn it is, under any rulings.
 - That the finished settlement keeps to the order of layers and clauses.
-- That each policy beneath an excess policy pays the same in all as if that policy's limit were 0. Leaving the excess policy out of the case can give other totals, as above.
+- **That each policy beneath an excess policy pays the same in all as if that one hadn't been entered,** and that entering a spent policy, or an excess one that the loss doesn't reach, changes no other's total.
+- That an excess policy pays no deductible beneath it that its starting point has room for, where no lower starting point can move.
 - That the order of sublimits and of rulings changes no payment, and nor does a sublimit that isn't reached, but for its weight.
 
 The model takes one layer at a time, given what was paid beneath it. Where strict shares or a starting point give way to the owner, it checks the owner's total and that no policy pays less than its strict shares, and only examples check which payments move. If an excess policy then has a shortfall to make up too, the model gives only a least total. On several items, the models and the comparison with one policy alone leave out reached sublimits that overlap in part, which have examples.
@@ -176,7 +177,7 @@ The model takes one layer at a time, given what was paid beneath it. Where stric
 These parts of excusing are only tested, by examples and on random cases (src/excusing.tests and src/settlement.tests):
 - **Which policies are excused, in what order, and that the amount is what each paid just before.** The model covers one item on any terms, and several with no deductibles or layers and at most one sublimit to a policy.
 - That the others pay just what they would if the excused policies were deleted from the case.
-- That the order of layers and clauses still holds, and that the owner still gets the most, and no less than a policy would pay alone, as above. That an excess policy's limit changes nothing beneath it is tested wherever the same policies are excused.
+- That the order of layers and clauses still holds, and that the owner still gets the most, and no less than a policy would pay alone, as above. That entering an excess policy or a spent one changes no total, as above, is tested wherever the same policies are excused.
 
 These parts of the working are only tested, by examples and on random cases (src/reasons.tests and src/working.tests):
 - Which policy each unpaid part is put down to, for how much, and that the lowest comes first. The model goes cent by cent, but takes the payments, and where deductibles and starting points fell, from the library.

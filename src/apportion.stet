@@ -1,12 +1,13 @@
 // Works out what each policy pays for each item.
-part excusing, reasons, apportion_lemmas, excusing_lemmas, reason_lemmas
+part views, excusing, reasons, apportion_lemmas, excusing_lemmas, reason_lemmas
 
 import ./cases { Case, Item, Policy, can_add_up }
 import ./clauses
+import ./columns { Column }
 import ./layers { Division, Grid }
 import ./ledger { total_under }
 import ./money { Amount, Cents, Money, split }
-import ./sharing { Weight, weights_on }
+import ./sharing { Weight, Weights, are_weights_for, weights_of }
 import ./terms {
   add_up_to, amount_at, are_parts_of, gathered, have_same_cover, is_sound, is_sound_row, losses_of,
   paid_on, total_of_listed, unpaid_of,
@@ -22,6 +23,9 @@ data Group { items: List<Size>, merged: Item }
 
 // `scopes` says which policies and reached sublimits are on an item.
 data Kind { scopes: List<Bool>, weights: List<Weight> }
+
+// A case with an item for each group, and the weights on those.
+data View { groups: List<Group>, case: Case, weights: Weights }
 
 // A case that's been settled in groups. `merged` is that case with an item for each group, which
 // `division` is for, and `paid` has the payments for the case's own items.
@@ -181,14 +185,10 @@ fn pay_in_groups(case: Case) -> Outcome {
     terms.reached_sublimits_are_kept(policy, case.items)
   }
 
-  groups = group_like_items(reached, case)
   spec trimmed = reached
-  merged = Case { ..reached, items: groups.map(group => group.merged) }
-  prove losses_of(merged.items).sum() == losses_of(case.items).sum() by {
-    merging_keeps_total(trimmed, groups)
-  }
-
-  division = layers.divide(merged, merged.items.map(item => weights_on(item, case)))
+  View { groups, case: merged, weights } = in_groups(reached, weights_of(case))
+  division = divide(merged, weights)
+  proof layers.final_is_sound(merged, division)
   paid = spread_over_items(case.items.map(item => item.loss.units), groups, division.paid)
   proof spreading_is_sound(trimmed, groups, paid, division.paid)
   proof terms.unreached_sublimits_hold(case.policies, trimmed.policies, case.items, paid)
@@ -197,17 +197,30 @@ fn pay_in_groups(case: Case) -> Outcome {
   outcome
 }
 
-// `case` is `entered` without the sublimits that aren't reached.
-fn group_like_items(case: Case, entered: Case) -> List<Group> {
-  proved require can_add_up(case.items)
+fn in_groups(take case: Case, weights: Weights) -> View {
+  proved require can_add_up(case.items) and are_weights_for(weights, case)
+  claim divide_up(members(result.groups), (old case).items.size)
+  claim every group in result.groups { is_merged(group, old case) }
+  claim identical(result.case, Case { ..old case, items: result.groups.map(group => group.merged) })
+  claim can_add_up(result.case.items) and are_weights_for(result.weights, result.case)
+  claim never panics
+
+  groups = group_like_items(case, weights)
+  proof merging_keeps_total(case, groups)
+  case.items = groups.map(group => group.merged)
+  View { groups, case, weights: groups.map(group => weights[group.items[0]]) }
+}
+
+fn group_like_items(case: Case, weights: Weights) -> List<Group> {
+  proved require can_add_up(case.items) and weights.size == case.items.size
   claim divide_up(members(result), case.items.size)
-  claim every group in result { is_merged(group, case) }
+  claim every group in result { is_merged(group, case) and group.items.size > 0 }
   claim never panics
 
   scopes = scopes_of(case.policies)
-  kinds = case.items.map(item => Kind {
-    scopes: scopes.map(scope => scope.has(item.name)),
-    weights: weights_on(item, entered),
+  kinds = List.filled_by(case.items.size, at => Kind {
+    scopes: scopes.map(scope => scope.has(case.items[at].name)),
+    weights: weights[at],
   })
 
   alike = positions_by_key(kinds)

@@ -142,6 +142,21 @@ pub fn Policy.loss_below_cover(self, items: [Item]) -> Cents {
   below_layer + min(@deductible.units, loss - below_layer)
 }
 
+// The positions of the policies that aren't idle. A policy is idle if it's spent, or if it's an
+// excess policy that the loss doesn't reach.
+pub fn Case.active_policies(self) -> List<Size> {
+  proved require can_add_up(@items)
+  claim every at in result { at < @policies.size }
+  claim never panics
+
+  List.filled_by(@policies.size, at => Size(at)).filter(at => {
+    policy = @policies[at]
+    policy.limit > 0
+      and (policy.excess_of == 0
+        or loss_on(policy.covers, @items) - policy.excess_of.units > policy.deductible.units)
+  })
+}
+
 // The loss on the items that are named.
 pub fn loss_on(names: Set<Text>, items: [Item]) -> Cents {
   proved require can_add_up(items)

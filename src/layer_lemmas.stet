@@ -78,6 +78,29 @@ pub spec fn Division.is_final(self, case: Case) -> Bool {
     and every at, policy in case.policies { meet_start(@floors[at], policy, case.items) }
 }
 
+pub spec fn Layers.is_for(self, case: Case) -> Bool {
+  @now.is_for(case) and @unmoved.is_for(case) and lie_within(@deductibles, case.items)
+}
+
+// Whether there's a number for each policy, and a column that fits each item.
+pub spec fn are_columns_for(held: [Column], numbers: [Size], case: Case) -> Bool {
+  numbers.size == case.policies.size
+    and held.size == case.items.size
+    and every at, item in case.items { columns.fits(held[at], item.loss.units) }
+}
+
+pub proof fn final_is_sound(case: Case, division: Division) {
+  require division.is_final(case)
+  claim terms.is_sound(case.policies, case.items, division.paid)
+
+  spec unpaid = unpaid_of(losses_of(case.items), division.paid)
+  prove every at, policy in case.policies {
+    terms.is_sound_row(policy, case.items, division.paid[at], unpaid)
+  } by {
+    floors_keep_terms(policy, case.items, division.floors[at], division.paid[at], unpaid)
+  }
+}
+
 // Whether no policy pays less in all than `before`, and those beneath the layer pay the same.
 spec fn adds_only_to(
   layer: Amount,
@@ -213,14 +236,6 @@ spec fn are_floors(floors: [Int], policy: Policy, items: [Item]) -> Bool {
 spec fn meet_start(floors: [Int], policy: Policy, items: [Item]) -> Bool {
   are_floors(floors, policy, items)
     and losses_of(items).sum() - floors.sum() == terms.loss_above_start(policy, items)
-}
-
-// Whether each policy has floors, which meet its starting point if it's in one of these layers.
-spec fn has_floors(case: Case, floors: [List<Cents>], layers: [Amount]) -> Bool {
-  floors.size == case.policies.size and every at, policy in case.policies {
-    lie_within(floors[at], case.items)
-      and (not layers.has(policy.excess_of) or meet_start(floors[at], policy, case.items))
-  }
 }
 
 // Whether each policy's floors are as they were `before`, or else meet its starting point.

@@ -7,6 +7,7 @@
 part starting_points, gaps, layer_lemmas
 
 import ./cases { Case, Item, Policy, can_add_up }
+import ./columns { Band, Column, Mark, Version, raise, size_of }
 import ./ledger { Account, Ledger, total_under }
 import ./money { Amount, Cents, scale_to_fit }
 import ./reapportion { has_no_cover_to_spare, has_parts }
@@ -24,48 +25,119 @@ pub data Division { floors: Grid, paid: Grid, moved_onto: List<Cents> }
 
 const no_limit: Cents = Int.max_value()
 
-// Settles the primary policies, and then brings in each layer of excess policies in turn.
-pub fn divide(case: Case, weights: Weights) -> Division {
+// What's been settled so far. `unmoved` is the division that there would be if no starting point
+// ever moved, and `deductibles` has the height of the primary policies' deductibles and gaps.
+pub data Layers { now: Division, unmoved: Division, deductibles: List<Cents> }
+
+// Settles a layer on top of the others in the case. `beneath` has a column for each item, in which
+// the policies go by their `numbers`.
+pub fn add_layer(
+  case: Case,
+  weights: Weights,
+  layer: Amount,
+  numbers: [Size],
+  beneath: [Column],
+) -> Layers {
   proved require can_add_up(case.items) and are_weights_for(weights, case)
-  claim terms.is_sound(case.policies, case.items, result.paid) and result.is_final(case)
+  proved require are_columns_for(beneath, numbers, case)
+  claim result.is_for(case) and result.now.is_final(case)
   claim never panics
 
-  losses: List<Cents> = case.items.map(item => item.loss.units)
-  var now = Division {
-    floors: List.filled(case.policies.size, losses),
-    paid: List.filled(case.policies.size, List.filled(case.items.size, 0)),
-    moved_onto: List.filled(case.items.size, 0),
-  }
-
-  // `unmoved` is the division that there would be if no starting point ever moved.
-  var deductibles: List<Cents> = List.filled(case.items.size, 0), unmoved = copy now
-  layers = Set.of(case.policies.map(policy => policy.excess_of)).keys().sorted()
-  prove every policy in case.policies { layers.has(policy.excess_of) }
-  for done, layer in layers {
-    invariant now.is_for(case) and has_floors(case, now.floors, layers[..done])
-    invariant unmoved.is_for(case) and lie_within(deductibles, case.items)
-
-    has_moved = now != unmoved
-    now = with_layer(case, weights, layer, now)
-    if layer == 0 {
-      deductibles = highest_floors(case.items, now.floors, now.paid)
-      unmoved = now
-    } else {
-      unmoved = if has_moved { with_layer(case, weights, layer, unmoved) } else { now }
-      unmoved = with_shortfalls_paid(case, weights, layer, unmoved)
-      now = pay_owner_more(case, weights, layer, deductibles, now)
-      now = make_up_for_moves(case, weights, layer, deductibles, unmoved.paid, now)
+  before = restore(case, weights, numbers, beneath, :now, layer)
+  has_moved = before.moved_onto.any(height => height > 0)
+  var now = with_layer(case, weights, layer, before)
+  if layer == 0 {
+    return Layers {
+      now,
+      unmoved: now,
+      deductibles: highest_floors(case.items, now.floors, now.paid),
     }
   }
 
-  spec unpaid = unpaid_of(losses_of(case.items), now.paid)
-  prove every at, policy in case.policies {
-    terms.is_sound_row(policy, case.items, now.paid[at], unpaid)
-  } by {
-    floors_keep_terms(policy, case.items, now.floors[at], now.paid[at], unpaid)
+  var unmoved = if has_moved {
+    with_layer(case, weights, layer, restore(case, weights, numbers, beneath, :unmoved, layer))
+  } else {
+    copy now
   }
 
-  now
+  deductibles = sizes_of(:deductibles, beneath)
+  unmoved = with_shortfalls_paid(case, weights, layer, unmoved)
+  now = pay_owner_more(case, weights, layer, deductibles, now)
+  now = make_up_for_moves(case, weights, layer, deductibles, unmoved.paid, now)
+  Layers { now, unmoved, deductibles }
+}
+
+// The division that the columns hold. The policies of the `next` layer are left to be brought in.
+// Any other that's in no column has its starting point spread in proportion.
+pub fn restore(
+  case: Case,
+  weights: Weights,
+  numbers: [Size],
+  held: [Column],
+  version: Version,
+  next: Amount? = none,
+) -> Division {
+  proved require can_add_up(case.items) and are_weights_for(weights, case)
+  proved require are_columns_for(held, numbers, case)
+  claim result.is_for(case) and every at, policy in case.policies {
+    policy.excess_of == next or meet_start(result.floors[at], policy, case.items)
+  }
+
+  claim never panics
+
+  losses: List<Cents> = case.items.map(item => item.loss.units)
+  floors = List.filled_by(numbers.size, at => if case.policies[at].excess_of == next {
+    losses
+  } else {
+    floors_of(case.policies[at], case.items, [sizes_of(:below_cover(version, numbers[at]), held)])
+  })
+
+  paid = numbers.map(number => sizes_of(:paid(version, number), held))
+  Division {
+    floors,
+    paid: pay_above(case, weights, floors, paid),
+    moved_onto: sizes_of(:moved_onto(version), held),
+  }
+}
+
+fn sizes_of(mark: Mark, held: [Column]) -> List<Cents> { held.map(column => size_of(mark, column)) }
+
+// The column that holds what's been settled of one item.
+pub fn column_of(case: Case, numbers: [Size], settled: Layers, item: Size) -> Column {
+  proved require settled.is_for(case) and numbers.size == case.policies.size
+  proved require item < case.items.size
+  claim never panics
+
+  var column = Column()
+  column[:deductibles] = Band(0, settled.deductibles[item])
+  mark_bands(edit column, case, numbers, :now, settled.now, item)
+  mark_bands(edit column, case, numbers, :unmoved, settled.unmoved, item)
+  column
+}
+
+fn mark_bands(
+  edit column: Column,
+  case: Case,
+  numbers: [Size],
+  version: Version,
+  division: Division,
+  item: Size,
+) {
+  proved require division.is_for(case) and numbers.size == case.policies.size
+  proved require item < case.items.size
+  claim never panics
+
+  column[:moved_onto(version)] = Band(0, division.moved_onto[item])
+  for at, policy in case.policies {
+    if policy.covers.has(case.items[item].name) {
+      column[:below_cover(version, numbers[at])] = Band(0, division.floors[at][item])
+    }
+  }
+
+  payments = stack(case.items, division.floors, division.paid, item)
+  for at, band in bands_of(payments, case.items[item].loss.units) {
+    column[:paid(version, numbers[payments[at].policy])] = band
+  }
 }
 
 // Brings in a layer, and has it pay above its first floors.
@@ -205,26 +277,6 @@ fn floors_of(policy: Policy, items: [Item], levels: [List<Cents>]) -> List<Cents
 
   _ = raise(edit floors, losses, losses, to_place)
   floors
-}
-
-// Raises the floors toward these heights in proportion, by up to `most` in all, and returns how
-// much.
-fn raise(edit floors: List<Cents>, heights: [Cents], losses: [Cents], most: Cents) -> Cents {
-  proved require floors.size == losses.size and every at, floor in floors { floor <= losses[at] }
-  proved require losses.sum() <= Int.max_value()
-    and heights.size == losses.size
-    and every at, height in heights { height <= losses[at] }
-  claim floors.size == losses.size
-    and every at, floor in floors { (old floors)[at] <= floor <= losses[at] }
-  claim floors.sum() == (old floors).sum() + result and result <= most
-  claim if heights == losses { result == min(most, losses.sum() - (old floors).sum()) }
-  claim never panics
-
-  gaps = List.filled_by(floors.size, at => Cents(max(heights[at] - floors[at], 0)))
-  rises = scale_to_fit(gaps, most)
-  prove if heights == losses { gaps.sum() == losses.sum() - floors.sum() }
-  floors = List.filled_by(floors.size, at => Cents(floors[at] + rises[at]))
-  rises.sum()
 }
 
 // Cover beneath an excess policy mustn't leave the owner worse off than having none. That happens
@@ -378,37 +430,40 @@ fn tops_of_payments(items: [Item], floors: Grid, paid: Grid) -> List<Cents> {
   })
 }
 
-// The part of a column that a payment takes up.
-data Band { bottom: Cents, top: Cents }
-
 // Lays each payment as low as its floor and the ones before it allow.
 fn bands_of(payments: [Payment], loss: Cents) -> List<Band> {
   proved require is_stack(payments, loss)
-  claim every band in result { band.bottom <= band.top <= loss }
+  claim result.size == payments.size and every band in result { band.top <= loss }
   claim never panics
 
   var bands = List<Band>(), top: Cents = 0
   for at, payment in payments {
     invariant top + payments[at..].sum(each => each.amount) <= loss
-    invariant every band in bands { band.bottom <= band.top <= loss }
+    invariant bands.size == at and every band in bands { band.top <= loss }
 
     bottom = max(top, payment.floor)
     top = bottom + payment.amount
-    bands.push(Band { bottom, top })
+    bands.push(Band(bottom, top))
   }
 
   bands
 }
 
-data Payment { floor: Cents, amount: Cents }
+data Payment { policy: Size, floor: Cents, amount: Cents }
 
 // The payments for an item, from the lowest floor up.
 fn stack(items: [Item], floors: Grid, paid: Grid, item: Size) -> List<Payment> {
   proved require can_stack(items, floors, paid) and item < items.size
   claim is_stack(result, items[item].loss.units)
+  claim every payment in result { payment.policy < paid.size }
   claim never panics
 
-  all = List.filled_by(paid.size, at => Payment { floor: floors[at][item], amount: paid[at][item] })
+  all = List.filled_by(paid.size, at => Payment {
+    policy: at,
+    floor: floors[at][item],
+    amount: paid[at][item],
+  })
+
   sorted = all.filter(payment => payment.amount > 0).sorted_by(payment => payment.floor)
   prove every payment in all {
     paid_from(all, payment.floor) == paid_above(floors, paid, item, payment.floor)

@@ -282,7 +282,7 @@ test "a starting point moves so that a payment beneath it can leave for another 
 test "where only so much may be added, what needs no payment to move is paid first" {
   policies = [policy("A", "x y", 100), policy("B", "x z", 999), policy("C", "x z", 999)]
   case = case_of(:equal_shares, [("x", 100), ("y", 100), ("z", 30)], policies)
-  weights = case.items.map(item => sharing.weights_on(item, case))
+  weights = sharing.weights_of(case)
   floors: Grid = [[0, 0, 30_00], [0, 100_00, 0], [0, 100_00, 0]]
   earlier: Grid = [[100_00, 0, 0], [0, 0, 0], [0, 0, 0]]
   expect pay_above(case, weights, floors, earlier, 20_00)

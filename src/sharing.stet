@@ -543,23 +543,29 @@ fn able_to_pay(ledger: Ledger, slices: [Slice], part: Size) -> List<Size> {
   slices[part].policies.filter(policy => ledger.accounts[policy].has_room(part))
 }
 
-// Each policy's weight in the sharing of an item. It's 1 wherever it can't matter, so that it sets
-// no item apart from like ones: in equal shares, and for a policy that has no cover for the item or
-// no partner in its layer.
-pub fn weights_on(item: Item, case: Case) -> List<Weight> {
-  claim result.size == case.policies.size
+// Each policy's weight in the sharing of each item. It's 1 wherever it can't matter, so that it
+// sets no item apart from like ones: in equal shares, and for a policy that's idle, or has no cover
+// for the item or no partner in its layer.
+pub fn weights_of(case: Case) -> Weights {
+  proved require cases.can_add_up(case.items)
+  claim are_weights_for(result, case)
   claim never panics
 
-  layers = case.policies.filter_map(policy => if policy.covers.has(item.name) {
-    policy.excess_of
-  } else {
-    none
-  })
+  if case.sharing == :equal_shares {
+    return List.filled(case.items.size, List.filled(case.policies.size, 1))
+  }
 
-  case.policies.map(policy => {
-    goes_by_limit = case.sharing == :by_limits
-      and policy.covers.has(item.name)
-      and layers.count(layer => layer == policy.excess_of) > 1
-    if goes_by_limit { Weight.of(policy.limit_on(item).units) else 1 } else { 1 }
+  active = case.active_policies()
+  case.items.map(item => {
+    covering = active.filter(at => case.policies[at].covers.has(item.name))
+    var weights: List<Weight> = List.filled(case.policies.size, 1)
+    for at in covering {
+      policy = case.policies[at]
+      if covering.any(other => other != at and case.policies[other].excess_of == policy.excess_of) {
+        weights[at] = Weight.of(policy.limit_on(item).units) else 1
+      }
+    }
+
+    weights
   })
 }

@@ -1,0 +1,92 @@
+// Settles the layers in turn, each in a view of the case that has no higher policy and no idle one.
+//
+// Which payments move to make up a shortfall depends on which items are alike. So a policy mustn't
+// set items apart until its own layer is settled, or it would change what those beneath it pay.
+part of apportion
+
+// What's been settled so far. Items that were settled as one have the same `home`, which is the
+// position of their column.
+data Progress { homes: List<Size>, columns: List<Column> }
+
+fn divide(case: Case, weights: Weights) -> Division {
+  proved require can_add_up(case.items) and are_weights_for(weights, case)
+  claim result.is_final(case)
+  claim never panics
+
+  items = List.filled_by(case.items.size, at => Size(at))
+  policies = List.filled_by(case.policies.size, at => Size(at))
+  var progress = Progress { homes: items, columns: List.filled(items.size, Column()) }
+
+  active = case.active_policies()
+  for layer in Set.of(active.map(at => case.policies[at].excess_of)).keys().sorted() {
+    invariant progress.is_for(case.items.size)
+
+    in_view = active.filter(at => case.policies[at].excess_of <= layer)
+    if in_view.size == policies.size {
+      return layers.add_layer(case, weights, layer, policies, progress.split(items, case.items)).now
+    }
+
+    settle_in_view(edit progress, case, weights, layer, in_view)
+  }
+
+  layers.restore(case, weights, policies, progress.split(items, case.items), :now)
+}
+
+// Settles a layer as if the case had only these policies.
+fn settle_in_view(
+  edit progress: Progress,
+  case: Case,
+  weights: Weights,
+  layer: Amount,
+  policies: [Size],
+) {
+  proved require can_add_up(case.items) and are_weights_for(weights, case)
+  proved require progress.is_for(case.items.size)
+  proved require every at in policies { at < case.policies.size }
+  claim progress.is_for(case.items.size)
+  claim never panics
+
+  part = Case {
+    sharing: case.sharing,
+    items: case.items,
+    policies: policies.map(at => case.policies[at]),
+    rulings: case.rulings,
+  }
+
+  view = in_groups(part, weights.map(row => policies.map(at => row[at])))
+  beneath = progress.split(view.groups.map(group => group.items[0]), view.case.items)
+  settled = layers.add_layer(view.case, view.weights, layer, policies, beneath)
+  for at, group in view.groups {
+    home = group.items[0]
+    progress.columns[home] = layers.column_of(view.case, policies, settled, at)
+    for item in group.items { progress.homes[item] = home }
+  }
+}
+
+// A column for each of these groups, which is split from the one that it's been in. `firsts` has
+// the position of each group's first item.
+fn Progress.split(self, firsts: [Size], groups: [Item]) -> List<Column> {
+  proved require @is_for(@homes.size) and can_add_up(groups)
+  proved require firsts.size == groups.size and every at in firsts { at < @homes.size }
+  claim result.size == groups.size
+    and every at, group in groups { columns.fits(result[at], group.loss.units) }
+  claim never panics
+
+  var split = List.filled(groups.size, Column())
+  for home, parts in List
+      .filled_by(groups.size, at => Size(at))
+      .group_by(at => @homes[firsts[at]]) {
+    for index, column in take columns.split(
+      @columns[home],
+      parts.map(at => groups[at].loss.units),
+    ) {
+      split[parts[index]] = column
+    }
+  }
+
+  split
+}
+
+spec fn Progress.is_for(self, item_count: Int) -> Bool {
+  @homes.size == item_count == @columns.size and every home in @homes { home < item_count }
+}
