@@ -77,6 +77,21 @@ def make_spare_schedule(item_count):
     return case
 
 
+def make_sites(count):
+    """Each site has a primary and an excess policy, and no two have the same starting point."""
+    limits = {f"site{n:03}": 100_000 + 1000 * n for n in range(count)}
+    policies = []
+    for site, limit in limits.items():
+        terms = {"insurer": "Acme", "covers": [site], "sublimits": []}
+        policies += [
+            {**terms, "name": f"P-{site}", "limit": limit, "excess_of": 0, "deductible": 1000},
+            {**terms, "name": f"X-{site}", "limit": 1_000_000, "excess_of": limit, "deductible": 0},
+        ]
+
+    items = [{"name": site, "loss": 500_000} for site in limits]
+    return {"sharing": "by_limits", "items": items, "policies": policies}
+
+
 def run(case, options, time_limit):
     """Returns the report, and how many seconds it took."""
     started = time.monotonic()
@@ -139,6 +154,15 @@ def check_working(case, rows, plain, explained):
     assert len(shares) == sum(len(policy["covers"]) for policy in case["policies"])
 
 
+def in_ten_seconds(title, case):
+    """Returns the report, once it's been checked with its working."""
+    plain, seconds = run(case, [], 10)
+    explained, with_working = run(case, ["--explain"], 10)
+    print(f"{title}: {seconds:.1f} s, or {with_working:.1f} s with the working")
+    check_working(case, item_rows(case, plain), plain, explained)
+    return plain
+
+
 for title, case in [
     ("50,000 items of 30 kinds", make_case(50_000, 30, "by_limits")),
     ("2,000 items of 2,000 kinds", make_case(2000, 2000, "equal_shares")),
@@ -185,3 +209,9 @@ print(f"10,000 items, with {len(excused)} policies excused: {seconds:.1f} s")
 assert excused and sum(row[-1] for row in rows.values()) <= borne
 for column, policy in enumerate(case["policies"], 1):
     assert policy["name"] not in excused or not any(row[column] for row in rows.values())
+
+# The owner asked for 300 sites in ten seconds.
+sites = make_sites(300)
+for n, row in enumerate(item_rows(sites, in_ten_seconds("300 sites", sites)).values()):
+    pays = [(100_000 + 1000 * n) * 100, (399_000 - 1000 * n) * 100]
+    assert row == [500_000_00] + [0, 0] * n + pays + [0, 0] * (299 - n) + [1000_00], n
