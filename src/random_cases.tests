@@ -59,6 +59,26 @@ fn with_likes(names: Set<Text>) -> Set<Text> {
   names.union(Set.of(names.map(name => "like {name}")))
 }
 
+// The cases as sites of one loss, with the first one's rules. They have no name in common, and no
+// starting point either.
+pub fn as_sites(drawn: [Case]) -> List<Case> {
+  List.filled_by(drawn.size, at => {
+    var site = Case { ..drawn[0], items: drawn[at].items, policies: drawn[at].policies }
+    for edit item in site.items { item.name = "{item.name} at {at}" }
+    for edit terms in site.policies {
+      terms.name = "{terms.name} at {at}"
+      terms.covers = Set.of(terms.covers.map(name => "{name} at {at}"))
+      for edit sublimit in terms.sublimits {
+        sublimit.covers = Set.of(sublimit.covers.map(name => "{name} at {at}"))
+      }
+
+      if terms.excess_of > 0 { terms.excess_of += Money.units(at) }
+    }
+
+    site
+  })
+}
+
 // A policy that may be added to a case.
 pub fn one_more_policy(edit rng: random.Rng, case: Case) -> Policy {
   random_policy(edit rng, "one more", Set.of(case.items.map(item => Text(item.name))))

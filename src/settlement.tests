@@ -2,7 +2,8 @@ import random
 import ./cases { Mistake }
 import ./model { Table }
 import ./random_cases {
-  random_cases, random_cases_with_least, scaled_up, shuffled, one_more_policy, with_like_items,
+  as_sites, random_cases, random_cases_with_least, scaled_up, shuffled, one_more_policy,
+  with_like_items,
 }
 import ./report
 import ./samples { case_of, in_excess_of, policy, with_deductible }
@@ -631,6 +632,22 @@ fn payments_by_name(settlement: Settlement) -> Map<(Text, Text), Amount> {
   }
 
   payments
+}
+
+fn expect_each_as_alone(sites: [Case]) {
+  items = sites.flat_map(site => site.items)
+  whole = settle(Case { ..sites[0], items, policies: sites.flat_map(site => site.policies) })
+  payments = payments_by_name(whole)
+  for site in sites {
+    alone = settle(site)
+    for names, amount in payments_by_name(alone) { expect payments[names] == amount }
+    expect alone.excused.all(excused => whole.excused.has(excused))
+  }
+}
+
+// This has hundreds of policies and of layers, so it's also a test of speed.
+test "sites that no policy links are each settled as they would be alone" (seed: u64) {
+  expect_each_as_alone(as_sites(random_cases(seed).map(case => scaled_up(case, seed))))
 }
 
 // Whether the sublimit could change the policy's weight in the sharing of some item.
