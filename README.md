@@ -126,7 +126,7 @@ fn main() {
 
 `settle` fails with a `cases.Mistake` if the case isn't valid, and `Case.from_json` reads one. A settlement's `excused` has each excused policy's `name` and what it `would_have_paid`. `explain`, in the same module, takes a case too, and returns a `Working` (src/working.stet). That has the `settlement`, each item's `unpaid` parts and `shares`, and each policy's steps to its payment.
 
-To follow the code, start at src/settlement.stet, and go on to apportion, excusing, views, layers, columns, starting_points, sharing, clauses and reapportion. The working is in working, reasons and gaps. `stet doc FILE --code` prints one without its proofs. src/terms.stet and the files named `*_lemmas.stet` hold only proofs.
+To follow the code, start at src/settlement.stet, and go on to apportion, excusing, views, sites, layers, columns, starting_points, sharing, clauses and reapportion. The working is in working, reasons and gaps. `stet doc FILE --code` prints one without its proofs. src/terms.stet and the files named `*_lemmas.stet` hold only proofs.
 
 ## What's proved, and what's tested
 
@@ -170,6 +170,7 @@ The proportions in which policies share an item aren't proved. These are tested 
 - That the finished settlement keeps to the order of layers and clauses.
 - **That each policy beneath an excess policy pays the same in all as if that one hadn't been entered,** and that entering a spent policy, or an excess one that the loss doesn't reach, changes no other's total.
 - That an excess policy pays no deductible beneath it that its starting point has room for, where no lower starting point can move.
+- That sites which no policy links are each settled as they would be alone.
 - That the order of sublimits and of rulings changes no payment, and nor does a sublimit that isn't reached, but for its weight.
 
 The model takes one layer at a time, given what was paid beneath it. Where strict shares or a starting point give way to the owner, it checks the owner's total and that no policy pays less than its strict shares, and only examples check which payments move. If an excess policy then has a shortfall to make up too, the model gives only a least total. On several items, the models and the comparison with one policy alone leave out reached sublimits that overlap in part, which have examples.
@@ -194,6 +195,8 @@ Reading a case from JSON, which mistake is reported, and printing the report are
 A case with 20 policies and 50,000 items of 30 kinds takes about 3 seconds. Time grows with the number of items whose cover differs: 5,000 of those took from under a second to about 25 seconds, with three sublimits to a policy.
 
 A sublimit on each item costs more, and time then grows with the square of their number. One policy with 5,000 of them takes a second or two, even if its payments have to move so that others can make up the loss.
+
+Each layer is settled only on the items that its policies, and those beneath them, link together. So 300 separate sites, each with a primary policy and an excess one of its own, take a tenth of a second. If one primary policy links them all, each of the 300 layers works through the whole case, and that still takes minutes.
 
 `--explain` adds about a second to each of these, and at most 3 in the runs that were timed.
 

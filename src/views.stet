@@ -2,6 +2,7 @@
 //
 // Which payments move to make up a shortfall depends on which items are alike. So a policy mustn't
 // set items apart until its own layer is settled, or it would change what those beneath it pay.
+// A view has just one site, so that a layer costs no time on the items that it can't affect.
 part of apportion
 
 // What's been settled so far. Items that were settled as one have the same `home`, which is the
@@ -17,49 +18,50 @@ fn divide(case: Case, weights: Weights) -> Division {
   policies = List.filled_by(case.policies.size, at => Size(at))
   var progress = Progress { homes: items, columns: List.filled(items.size, Column()) }
 
-  active = case.active_policies()
-  for layer in Set.of(active.map(at => case.policies[at].excess_of)).keys().sorted() {
-    invariant progress.is_for(case.items.size)
+  var sites = List<Site>()
+  by_layer = case.active_policies().group_by(at => case.policies[at].excess_of)
+  for layer in by_layer.keys().sorted() {
+    invariant progress.is_for(case.items.size) and every site in sites { site.is_in(case) }
 
-    in_view = active.filter(at => case.policies[at].excess_of <= layer)
-    if in_view.size == policies.size {
-      return layers.add_layer(case, weights, layer, policies, progress.split(items, case.items)).now
+    for at in by_layer[layer] { link(edit sites, case, at) }
+
+    for site in sites {
+      // The last view is often the case itself.
+      if site.policies.size == policies.size {
+        beneath = progress.split(items, case.items)
+        return layers.add_layer(case, weights, layer, policies, beneath).now
+      }
+
+      if site.policies.any(at => case.policies[at].excess_of == layer) {
+        settle_in_view(edit progress, case, weights, layer, site)
+      }
     }
-
-    settle_in_view(edit progress, case, weights, layer, in_view)
   }
 
   layers.restore(case, weights, policies, progress.split(items, case.items), :now)
 }
 
-// Settles a layer as if the case had only these policies.
+// Settles a layer as if the case had only this site.
 fn settle_in_view(
   edit progress: Progress,
   case: Case,
   weights: Weights,
   layer: Amount,
-  policies: [Size],
+  site: Site,
 ) {
   proved require can_add_up(case.items) and are_weights_for(weights, case)
-  proved require progress.is_for(case.items.size)
-  proved require every at in policies { at < case.policies.size }
+  proved require progress.is_for(case.items.size) and site.is_in(case)
   claim progress.is_for(case.items.size)
   claim never panics
 
-  part = Case {
-    sharing: case.sharing,
-    items: case.items,
-    policies: policies.map(at => case.policies[at]),
-    rulings: case.rulings,
-  }
-
-  view = in_groups(part, weights.map(row => policies.map(at => row[at])))
-  beneath = progress.split(view.groups.map(group => group.items[0]), view.case.items)
-  settled = layers.add_layer(view.case, view.weights, layer, policies, beneath)
-  for at, group in view.groups {
-    home = group.items[0]
-    progress.columns[home] = layers.column_of(view.case, policies, settled, at)
-    for item in group.items { progress.homes[item] = home }
+  own_weights = site.items.map(item => site.policies.map(at => weights[item][at]))
+  view = in_groups(site.alone(case), own_weights)
+  firsts = view.groups.map(group => site.items[group.items[0]])
+  beneath = progress.split(firsts, view.case.items)
+  settled = layers.add_layer(view.case, view.weights, layer, site.policies, beneath)
+  for at, home in firsts {
+    progress.columns[home] = layers.column_of(view.case, site.policies, settled, at)
+    for item in view.groups[at].items { progress.homes[site.items[item]] = home }
   }
 }
 
