@@ -1063,3 +1063,45 @@ test "each of several sites has its own primary and excess policy" with scenario
     expect run_command("", input: input) == CommandResult { stdout }
   })
 }
+
+test "an odd cent that moves between a waiting policy's items doesn't stop an excusal"
+    with scenarios {
+  input = """
+    \{"sharing": "by_limits", "least_contribution": 100,
+     "rulings": [\{"in_order": ["none", "excess"]}],
+     "items": [\{"name": "house", "loss": 20000}, \{"name": "shed", "loss": 636},
+       \{"name": "stock", "loss": 3000}],
+     "policies": [
+       \{"name": "Home", "insurer": "Acme", "covers": ["house", "shed", "stock"],
+         "limit": 100000, "deductible": 500},
+       \{"name": "Shed", "insurer": "Borough", "covers": ["shed"], "limit": 5000,
+         "deductible": 250},
+       \{"name": "Gap", "insurer": "Crown", "covers": ["house", "shed", "stock"],
+         "limit": 10000, "clause": "excess"}]}
+    """
+
+  stdout = """
+    Item        Loss       Home  Shed     Gap  Owner
+    house  20,000.00  19,576.92  0.00  423.08   0.00
+    shed      636.00     622.54  0.00   13.46   0.00
+    stock   3,000.00   2,936.54  0.00   63.46   0.00
+    Total  23,636.00  23,136.00  0.00  500.00   0.00
+
+    Policy  Insurer       Pays  Limit left
+    Home    Acme     23,136.00   76,864.00
+    Shed    Borough       0.00    5,000.00
+    Gap     Crown       500.00    9,500.00
+
+    Acme pays        23,136.00
+    Borough pays          0.00
+    Crown pays          500.00
+    The owner bears       0.00
+
+    Excused: Shed would have paid 18.38.
+
+    """
+
+  with_tool(() => {
+    expect run_command("", input: input) == CommandResult { stdout }
+  })
+}
