@@ -1,5 +1,7 @@
+import random
 import ./cases { Mistake }
 import ./model
+import ./money { Money }
 import ./random_cases { random_cases_with_least }
 import ./samples { Losses, case_of, in_excess_of, policy, with_clause, with_deductible }
 import ./settlement { Settlement, settle }
@@ -151,6 +153,51 @@ test "the others pay just what they would if the excused policies were deleted" 
     }
 
     expect settlement.owner_bears <= settle(deleting([], case)).owner_bears
+  }
+}
+
+fn from_1000_to_9000(edit rng: random.Rng) -> Amount { Money.units(1000_00 + rng.below(8000_00)) }
+
+// Home covers everything, and one or two policies that wait for it pay its deductible. Each small
+// policy covers some of the items, above a higher deductible. Names decide who gets the odd cents.
+fn with_deductible_bought_back(edit rng: random.Rng) -> Case {
+  names = List.filled_by(2 + rng.below(12), at => "i{at}")
+  all = names.join(" ")
+  var policies: List<Policy> = [with_deductible(500, policy("Home", all, 999_999))]
+  for at in 0..1 + rng.below(2) {
+    name = "{["Gap", "Wait"][rng.below(2)]} {at}"
+    policies.push(waiting(policy(name, all, from_1000_to_9000(edit rng))))
+  }
+
+  for at in 0..1 + rng.below(3) {
+    some_items = names[rng.below(names.size)..].first_items(1 + rng.below(6))
+    policies.push(with_deductible(600, policy("Small {at}", some_items.join(" "), 99)))
+  }
+
+  Case {
+    sharing: cases.Sharing.all[rng.below(2)],
+    items: names.map(name => Item { name, loss: from_1000_to_9000(edit rng) }),
+    policies,
+    rulings: [:in_order("none", "excess")],
+    least_contribution: 100,
+  }
+}
+
+test "a small policy is excused wherever those that wait for it would pay the same in all" (
+  seed: u64,
+) {
+  var rng = random.new(seed)
+  for _ in 0..30 {
+    case = with_deductible_bought_back(edit rng)
+    settlement = settle(case)
+    excused = settlement.excused.map(each => Text(each.name))
+    for small in settlement.policies.filter(
+      each => each.name.starts_with("Small") and each.pays > 0
+    ) {
+      without = settle(deleting(excused + [Text(small.name)], case))
+      waiters = without.policies.filter(each => named(case, each.name).clause == "excess")
+      expect not waiters.all(each => settlement.policies.has(each))
+    }
   }
 }
 
