@@ -8,7 +8,7 @@
 2. No policy pays more than its remaining limit, or more than a sublimit, across all the items together.
 3. No policy pays for an item that it doesn't cover.
 4. No policy pays more than the loss on its items above its starting point and deductible. So an excess policy pays nothing until the loss reaches the point where its cover begins.
-5. A policy that may wait, as an excess policy or by its clause, pays for a loss only when the cover ahead of it for that loss has run out.
+5. A policy that may wait, as an excess policy or by its clause, pays for a loss only when the cover ahead of it for that loss has run out, but for the odd cents in rule 17.
 6. The owner never bears a loss that another division among the insurers would have paid, and gets no less for a policy's items than that policy would pay alone. Where no policy has a deductible and the excess policies all cover the same items, that means at least the most that could be paid if each layer, with those above it, paid no more than the loss above its starting point. Deductibles and gaps stay where they fall. There are two exceptions:
    - Where two reached sublimits of a policy overlap in part, the owner may get less, and the report says to check by hand.
    - Where several excess policies differ in scope or meet deductibles, their starting points move by one simple rule, which may stop short of the most. README.md gives it.
@@ -22,6 +22,7 @@
 14. A case with no least contribution excuses nobody, and is settled just once.
 15. Nobody is excused at the cost of the owner, a higher layer or a policy that waits.
 16. An excess policy pays no deductible beneath it that its starting point has room for. There are two exceptions, given under "Excess policies": items that get less than it would pay alone, and a lower starting point that has moved.
+17. An excusal never turns on odd cents moving between a waiting policy's items, if its total is the same.
 
 ## Other rules
 ### Sharing
@@ -55,6 +56,7 @@
 - A policy isn't excused if, in all, the owner would bear more, or its layer and those beneath would pay less. The owner's portion may move between items.
 - Nor is it if the owner would bear loss that it, or a policy excused before it, has cover for.
 - Nor is it if those that wait for one of those policies would pay more for its items than they paid beneath its deductible or starting point, just before it was excused. Who waits is as in `Ahead of it`, without the policies that had been excused by then.
+- Under rule 17, odd cents are up to a cent on each of the excused policy's items, for each policy that has cover for it. A larger sum that moves onto its items does stop the excusal, even if the waiting policy's total is the same.
 - An excess policy can change who is excused beneath it. Say x loses 300 and y 200, in equal shares, and the least contribution is 50. A primary policy has 150 on both. In excess of 200, A covers both with a sublimit of 150 on x, and B has 10 on x. B is excused, and A pays 300. Add Top on both in excess of 250, and the owner gets 5 more, but only while B pays. So B isn't excused, and A pays 290.
 - A policy that can't be excused is passed over for the next smallest, and is tried again after each one that's excused.
 - An excused policy still gets its "Check by hand" line, if its reached sublimits overlap in part.

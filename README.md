@@ -177,6 +177,7 @@ The model takes one layer at a time, given what was paid beneath it. Where stric
 
 These parts of excusing are only tested, by examples and on random cases (src/excusing.tests and src/settlement.tests):
 - **Which policies are excused, in what order, and that the amount is what each paid just before.** The model covers one item on any terms, and several with no deductibles or layers and at most one sublimit to a policy.
+- That odd cents which move between a waiting policy's items don't stop an excusal, where that policy pays another's deductible.
 - That the others pay just what they would if the excused policies were deleted from the case.
 - That the order of layers and clauses still holds, and that the owner still gets the most, and no less than a policy would pay alone, as above. That entering an excess policy or a spent one changes no total, as above, is tested wherever the same policies are excused.
 

@@ -11,9 +11,12 @@ data Attempt {
   queues: List<Queue>,
 }
 
-// For each item, which policies wait for one that's been excused. Its cover never runs out, so they
-// may pay only `most` in all, which is what they paid beneath that cover.
-data Queue { waiting: List<List<Bool>>, most: Cents }
+// Where policies wait for one that's been excused. Its cover never runs out, so they may pay only
+// `most` there in all, which is what they paid beneath that cover. Rounding can move `odd_cents`
+// onto its items: a cent on each, for each policy that has cover for it.
+data Queue { waiting: List<Wait>, most: Cents, odd_cents: i128 }
+
+data Wait { policy: Size, item: Size }
 
 // Settles the case, and again for each policy that's excused. Returns the last settlement.
 fn pay_and_excuse(case: Case, least: Amount) -> Attempt {
@@ -74,7 +77,7 @@ fn excuse_one(case: Case, least: Amount, now: Attempt) -> Attempt? {
     next = settle_without(case, now, at, totals[at])
     if spares_owner(case, now, next)
         and spares_higher_layers(case, case.policies[at].excess_of, now, next)
-        and next.queues.all(queue => keeps_waiting(queue, case.items, next.outcome.paid)) {
+        and keeps_all_waiting(case, now, next) {
       return next
     }
   }
@@ -194,11 +197,39 @@ fn spares_higher_layers(case: Case, layer: Amount, before: Attempt, after: Attem
     >= paid_by(up_to_layer, case.items, before.outcome.paid).sum()
 }
 
-fn keeps_waiting(queue: Queue, items: [Item], paid: Grid) -> Bool {
-  proved require can_choose(queue.waiting, items, paid)
+// Whether no policy pays out of its turn. Odd cents don't count if they only move between the items
+// of a policy whose total is the same, and nor do those that moved at an earlier excusal.
+fn keeps_all_waiting(case: Case, before: Attempt, after: Attempt) -> Bool {
+  proved require can_add_up(case.items) and before.is_for(case) and after.is_for(case)
   claim never panics
 
-  paid_by(queue.waiting, items, paid).sum() <= queue.most
+  has_same_total = List.filled_by(
+    case.policies.size,
+    at => after.outcome.paid[at].sum() == before.outcome.paid[at].sum(),
+  )
+
+  for at, queue in after.queues {
+    steady = queue.waiting.filter(wait => has_same_total[wait.policy])
+    moved = paid_for(steady, after.outcome.paid) - paid_for(steady, before.outcome.paid)
+    rounding = if 0 < moved <= queue.odd_cents { moved } else { 0 }
+    so_far = if at < before.queues.size { paid_for(queue.waiting, before.outcome.paid) } else { 0 }
+    if paid_for(queue.waiting, after.outcome.paid) - rounding > max(i128(queue.most), so_far) {
+      return false
+    }
+  }
+
+  true
+}
+
+fn paid_for(waiting: [Wait], paid: Grid) -> i128 {
+  proved require every wait in waiting {
+    wait.policy < paid.size and wait.item < paid[wait.policy].size
+  }
+
+  claim 0 <= result <= waiting.size * Int.max_value()
+  claim never panics
+
+  waiting.sum(wait => i128(paid[wait.policy][wait.item]))
 }
 
 // The queue behind a policy, from the last settlement that it had a part in.
@@ -207,12 +238,13 @@ fn queue_behind(first: Size, outcome: Outcome, item_count: Size) -> Queue {
   proved require outcome.division.is_final(outcome.merged)
   proved require outcome.merged.items.size == outcome.groups.size
     and first < outcome.merged.policies.size
-  claim has_shape(result.waiting, item_count, outcome.merged.policies.size)
+  claim result.is_among(item_count, outcome.merged.policies.size)
   claim never panics
 
   Outcome { merged, division, .. } = outcome
   prove every own in division.floors { own.size == merged.items.size }
-  waiting = merged.items.map(item => waiting_for(first, merged, item))
+  able = merged.items.map(item => able_beside(first, merged, item))
+  waiting = able.map(policies => waiting_for(first, merged, policies))
   paid = paid_by(waiting, merged.items, division.paid)
   beneath = List.filled_by(paid.size, at => {
     min(paid[at], room_beneath(first, waiting[at], division.floors.map(own => own[at])))
@@ -221,18 +253,35 @@ fn queue_behind(first: Size, outcome: Outcome, item_count: Size) -> Queue {
   prove every at, amount in beneath { amount <= paid[at] }
   prove 0 <= beneath.sum() <= paid.sum()
   homes = group_of_each(outcome.groups, item_count)
-  Queue { waiting: homes.map(home => waiting[home]), most: beneath.sum() }
+  var waits = List<Wait>()
+  for item, home in homes {
+    for policy in able[home] {
+      if waiting[home][policy] { waits.push(Wait { policy, item }) }
+    }
+  }
+
+  Queue { waiting: waits, most: beneath.sum(), odd_cents: homes.sum(home => i128(able[home].size)) }
 }
 
-// Whether each policy waits for `first` on this item, at the outset.
-fn waiting_for(first: Size, case: Case, item: Item) -> List<Bool> {
+// The policies that have cover for this item at the outset, or none unless `first` covers it.
+fn able_beside(first: Size, case: Case, item: Item) -> List<Size> {
   proved require first < case.policies.size
+  claim every at in result { at < case.policies.size }
+  claim never panics
+
+  if not case.policies[first].covers.has(item.name) { return [] }
+
+  List
+    .filled_by(case.policies.size, at => Size(at))
+    .filter(at => case.policies[at].covers.has(item.name) and case.policies[at].limit_on(item) > 0)
+}
+
+// Whether each policy waits for `first`, on an item that these have cover for.
+fn waiting_for(first: Size, case: Case, able: [Size]) -> List<Bool> {
+  proved require first < case.policies.size and every at in able { at < case.policies.size }
   claim result.size == case.policies.size
   claim never panics
 
-  able = List
-    .filled_by(case.policies.size, at => Size(at))
-    .filter(at => case.policies[at].covers.has(item.name) and case.policies[at].limit_on(item) > 0)
   lists = clauses.waiting_lists(case, able)
   name = case.policies[first].name
   List.filled_by(case.policies.size, at => lists.get(at) is some(ahead) and ahead.has(name))

@@ -83,6 +83,12 @@ test "nor if that one only began to pay when it ran out, and shares with a third
   expect pays(settle(case)) == [10, 240, 250]
 }
 
+test "nor if that one would move more than odd cents onto its items, and pay the same in all" {
+  policies = [policy("A", "y", 99), waiting(policy("B", "x y", 10)), waiting(policy("C", "x", 99))]
+  expect pays(settled(5, [("x", 27), ("y", 0.03)], policies)) == [0.03, 10, 17]
+  expect pays(settled(5, [("x", 27), ("y", 0.02)], policies)) == [0, 10, 17.02]
+}
+
 test "a policy that waits may go on paying what's beneath an excused one's deductible" {
   policies = [
     with_deductible(200, policy("A", "x", each(40, 999))),
@@ -209,9 +215,16 @@ fn named(case: Case, name: Str) -> Policy {
 }
 
 // What's paid for the policy's items by those that wait for it in `case`.
-fn paid_out_of_turn(case: Case, first: Str, settlement: Settlement) -> Amount {
+fn paid_out_of_turn(
+  case: Case,
+  first: Str,
+  settlement: Settlement,
+  only: List<Text>? = none,
+) -> Amount {
   var total: Amount = 0
   for at, later in settlement.policies {
+    if only is some(names) and not names.has(later.name) { continue }
+
     for item in settlement.items {
       if model.ahead_of(case, named(case, later.name), item.name).has(first) {
         total += item.payments[at]
@@ -233,6 +246,18 @@ fn beneath_cover(case: Case, first: Str) -> Amount {
 // Those that wait for `first` in `case` may pay no more than this for its items.
 data Turn { case: Case, first: Text, most: Amount }
 
+// What the policies whose totals are the same have moved onto its items, if that's only odd cents.
+fn odd_cents_moved(turn: Turn, before: Settlement, after: Settlement) -> Amount {
+  steady = after.policies.filter(each => before.policies.has(each)).map(each => Text(each.name))
+  moved = paid_out_of_turn(turn.case, turn.first, after, only: steady)
+    - paid_out_of_turn(turn.case, turn.first, before, only: steady)
+  if 0 < moved.units <= model.odd_cents(turn.case, named(turn.case, turn.first)) {
+    moved
+  } else {
+    0
+  }
+}
+
 fn excused_by_model(case: Case) -> List<(Text, Amount)> {
   var excused = Map<Text, Amount>(), turns = List<Turn>()
   loop {
@@ -243,7 +268,11 @@ fn excused_by_model(case: Case) -> List<(Text, Amount)> {
     for small in trifling.sorted_by(each => (each.pays, Text(each.name))) {
       after = settle(deleting([small.name], now))
       most = min(paid_out_of_turn(now, small.name, before), beneath_cover(now, small.name))
-      with_this = turns + [Turn { case: now, first: small.name, most }]
+      with_this = (turns + [Turn { case: now, first: small.name, most }]).map(turn => Turn {
+        ..turn,
+        most: turn.most + odd_cents_moved(turn, before, after),
+      })
+
       if after.owner_bears <= before.owner_bears
           and with_this.all(turn => paid_out_of_turn(turn.case, turn.first, after) <= turn.most) {
         excused[small.name] = small.pays

@@ -30,9 +30,12 @@ spec fn Attempt.is_for(self, case: Case) -> Bool {
   lacks_excused(remaining, case, @excused)
     and @outcome.is_for(remaining)
     and is_sound(remaining.policies, case.items, @outcome.paid)
-    and every queue in @queues {
-      has_shape(queue.waiting, case.items.size, case.policies.size)
-    }
+    and every queue in @queues { queue.is_among(case.items.size, case.policies.size) }
+}
+
+spec fn Queue.is_among(self, item_count: Int, policy_count: Int) -> Bool {
+  @odd_cents >= 0
+    and every wait in @waiting { wait.item < item_count and wait.policy < policy_count }
 }
 
 spec fn has_shape(chosen: [List<Bool>], item_count: Int, policy_count: Int) -> Bool {

@@ -385,13 +385,17 @@ pub fn poured(case: Case) -> Row {
   }
 }
 
-// The names of the policies that this one waits for on an item, before anything is paid.
-pub fn ahead_of(case: Case, terms: Policy, item: Str) -> List<Text> {
-  able = case.policies.filter(
+fn with_cover_for(case: Case, item: Str) -> List<Policy> {
+  case.policies.filter(
     each => each.covers.has(item)
       and each.limit > 0
       and each.sublimits.all(sublimit => sublimit.limit > 0 or not sublimit.covers.has(item))
   )
+}
+
+// The names of the policies that this one waits for on an item, before anything is paid.
+pub fn ahead_of(case: Case, terms: Policy, item: Str) -> List<Text> {
+  able = with_cover_for(case, item)
   if not able.any(each => each.name == terms.name) { return [] }
 
   clauses = able.filter(each => each.excess_of == terms.excess_of).map(each => Text(each.clause))
@@ -403,6 +407,12 @@ pub fn ahead_of(case: Case, terms: Policy, item: Str) -> List<Text> {
           and not behind(case, clauses, terms.clause).has(each.clause))
     )
     .map(each => Text(each.name))
+}
+
+// The most that rounding can move onto the policy's items: a cent on each, for each policy that has
+// cover for it.
+pub fn odd_cents(case: Case, terms: Policy) -> Int {
+  terms.covers.keys().sum(item => with_cover_for(case, item).size)
 }
 
 fn waits(case: Case, clauses: [Text], clause: Str) -> Bool {

@@ -14,6 +14,7 @@ pub fn random_cases(seed: u64, most_items: Int = 5) -> List<Case> {
 // The case with each cent made about 1,000.00, so that a wrong share stands out from rounding.
 pub fn scaled_up(take case: Case, seed: u64) -> Case {
   var rng = random.new(seed)
+  case.least_contribution = case.least_contribution * 100_000
   for edit item in case.items { item.loss = roughly(edit rng, item.loss) }
   for edit terms in case.policies {
     terms.excess_of = terms.excess_of * 100_000

@@ -528,7 +528,10 @@ fn expect_each_to_wait(case: Case) {
     }
 
     // On all those items together, they can only have paid what's below where its cover begins.
-    expect paid_instead <= start_of(first)
+    // Once it's excused, each excusal may move odd cents there too.
+    is_excused = settlement.excused.any(each => each.name == first.name)
+    odd_cents = if is_excused { model.odd_cents(case, first) * settlement.excused.size } else { 0 }
+    expect paid_instead <= start_of(first) + odd_cents
   }
 }
 
@@ -541,7 +544,8 @@ test "while a policy has cover left for an item, neither the owner nor a later p
     :in_order("pro rata", "excess"),
   ]
 
-  for case in random_cases(seed) + random_cases_with_least(seed) {
+  with_least = random_cases_with_least(seed)
+  for case in random_cases(seed) + with_least + with_least.map(each => scaled_up(each, seed)) {
     expect_each_to_wait(case)
     expect_each_to_wait(Case { ..case, rulings: in_a_line })
   }
@@ -576,10 +580,7 @@ fn with_one_more_policy(seed: u64) -> List<Case> {
   for at, edit case in drawn {
     case = with_like_items(case, seed)
     case.policies.push(one_more_policy(edit rng, case))
-    if at % 2 == 0 {
-      case = scaled_up(case, seed)
-      case.least_contribution = case.least_contribution * 100_000
-    }
+    if at % 2 == 0 { case = scaled_up(case, seed) }
   }
 
   drawn
