@@ -1105,3 +1105,47 @@ test "an odd cent that moves between a waiting policy's items doesn't stop an ex
     expect run_command("", input: input) == CommandResult { stdout }
   })
 }
+
+test "tenants' small shares are excused only where the master policy covers the flat"
+    with scenarios {
+  input = """
+    \{"sharing": "by_limits", "least_contribution": 100,
+     "items": [\{"name": "flat000", "loss": 10000}, \{"name": "flat001", "loss": 80},
+       \{"name": "flat002", "loss": 10000}, \{"name": "flat003", "loss": 80}],
+     "policies": [
+       \{"name": "Master", "insurer": "Acme", "covers": ["flat000", "flat002"],
+         "limit": 2000000},
+       \{"name": "T000", "insurer": "Borough", "covers": ["flat000"], "limit": 20000},
+       \{"name": "T001", "insurer": "Borough", "covers": ["flat001"], "limit": 20000},
+       \{"name": "T002", "insurer": "Borough", "covers": ["flat002"], "limit": 20000},
+       \{"name": "T003", "insurer": "Borough", "covers": ["flat003"], "limit": 20000}]}
+    """
+
+  stdout = """
+    Item          Loss     Master  T000   T001  T002   T003  Owner
+    flat000  10,000.00  10,000.00  0.00   0.00  0.00   0.00   0.00
+    flat001      80.00       0.00  0.00  80.00  0.00   0.00   0.00
+    flat002  10,000.00  10,000.00  0.00   0.00  0.00   0.00   0.00
+    flat003      80.00       0.00  0.00   0.00  0.00  80.00   0.00
+    Total    20,160.00  20,000.00  0.00  80.00  0.00  80.00   0.00
+
+    Policy  Insurer       Pays    Limit left
+    Master  Acme     20,000.00  1,980,000.00
+    T000    Borough       0.00     20,000.00
+    T001    Borough      80.00     19,920.00
+    T002    Borough       0.00     20,000.00
+    T003    Borough      80.00     19,920.00
+
+    Acme pays        20,000.00
+    Borough pays        160.00
+    The owner bears       0.00
+
+    Excused: T000 would have paid 99.01.
+    Excused: T002 would have paid 99.01.
+
+    """
+
+  with_tool(() => {
+    expect run_command("", input: input) == CommandResult { stdout }
+  })
+}

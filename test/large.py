@@ -92,6 +92,21 @@ def make_sites(count):
     return {"sharing": "by_limits", "items": items, "policies": policies}
 
 
+def make_flats(count):
+    """Each flat has a policy. Every other one is also under Master, and the rest lose a trifle."""
+    flats = [f"flat{n:03}" for n in range(count)]
+    terms = {"insurer": "Acme", "sublimits": [], "excess_of": 0, "deductible": 0}
+    return {
+        "sharing": "by_limits",
+        "least_contribution": 100,
+        "items": [{"name": flat, "loss": 80 if n % 2 else 10_000} for n, flat in enumerate(flats)],
+        "policies": [{**terms, "name": "Master", "covers": flats[::2], "limit": 2_000_000}] + [
+            {**terms, "name": f"T{n:03}", "covers": [flat], "limit": 20_000}
+            for n, flat in enumerate(flats)
+        ],
+    }
+
+
 def run(case, options, time_limit):
     """Returns the report, and how many seconds it took."""
     started = time.monotonic()
@@ -215,3 +230,14 @@ sites = make_sites(300)
 for n, row in enumerate(item_rows(sites, in_ten_seconds("300 sites", sites)).values()):
     pays = [(100_000 + 1000 * n) * 100, (399_000 - 1000 * n) * 100]
     assert row == [500_000_00] + [0, 0] * n + pays + [0, 0] * (299 - n) + [1000_00], n
+
+# And for 300 flats, with a least contribution.
+flats = make_flats(300)
+plain = in_ten_seconds("300 flats", flats)
+for n, row in enumerate(item_rows(flats, plain).values()):
+    tenant_pays = [80_00, 0] + [0] * n + [80_00] + [0] * (300 - n)
+    assert row == (tenant_pays if n % 2 else [10_000_00, 10_000_00] + [0] * 301), n
+
+assert [line for line in plain.splitlines() if line.startswith("Excused:")] == [
+    f"Excused: T{n:03} would have paid 99.01." for n in range(0, 300, 2)
+]
