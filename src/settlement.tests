@@ -639,16 +639,23 @@ fn expect_each_as_alone(sites: [Case]) {
   items = sites.flat_map(site => site.items)
   whole = settle(Case { ..sites[0], items, policies: sites.flat_map(site => site.policies) })
   payments = payments_by_name(whole)
+  expect whole.excused == sites.flat_map(site => settle(site).excused)
   for site in sites {
-    alone = settle(site)
-    for names, amount in payments_by_name(alone) { expect payments[names] == amount }
-    expect alone.excused.all(excused => whole.excused.has(excused))
+    for names, amount in payments_by_name(settle(site)) { expect payments[names] == amount }
   }
 }
 
 // This has hundreds of policies and of layers, so it's also a test of speed.
 test "sites that no policy links are each settled as they would be alone" (seed: u64) {
   expect_each_as_alone(as_sites(random_cases(seed).map(case => scaled_up(case, seed))))
+}
+
+// Many of their policies can be excused, and many that pay a trifle can't.
+test "they are with a least contribution too" (seed: u64) {
+  var sites = as_sites(random_cases_with_least(seed).map(case => scaled_up(case, seed)))
+  for edit site in sites { site.least_contribution = 40_000 }
+
+  expect_each_as_alone(sites)
 }
 
 // Whether the sublimit could change the policy's weight in the sharing of some item.
