@@ -170,7 +170,7 @@ The proportions in which policies share an item aren't proved. These are tested 
 - That the finished settlement keeps to the order of layers and clauses.
 - **That each policy beneath an excess policy pays the same in all as if that one hadn't been entered,** and that entering a spent policy, or an excess one that the loss doesn't reach, changes no other's total.
 - That an excess policy pays no deductible beneath it that its starting point has room for, where no lower starting point can move.
-- That sites which no policy links are each settled as they would be alone.
+- That sites which no policy links are each settled as they would be alone, and excuse the same policies.
 - That the order of sublimits and of rulings changes no payment, and nor does a sublimit that isn't reached, but for its weight.
 
 The model takes one layer at a time, given what was paid beneath it. Where strict shares or a starting point give way to the owner, it checks the owner's total and that no policy pays less than its strict shares, and only examples check which payments move. If an excess policy then has a shortfall to make up too, the model gives only a least total. On several items, the models and the comparison with one policy alone leave out reached sublimits that overlap in part, which have examples.
@@ -201,4 +201,4 @@ Each layer is settled only on the items that its policies, and those beneath the
 
 `--explain` adds about a second to each of these, and at most 3 in the runs that were timed.
 
-With a least contribution, the case is settled once more each time a policy is tried, and one that can't be excused is tried again after each one that is. With every payment trifling, the case of 50,000 items took 10 to 30 seconds. At worst, 20 policies take over 100 settlements.
+With a least contribution, a policy's site is settled once more each time the policy is tried, and one that can't be excused is tried again after each one in its site that is. A site is the items that policies link together. With every payment trifling, the case of 50,000 items took 10 to 30 seconds. At worst, 20 policies take over 100 settlements. A block of 300 flats with a policy each, and half of them under a master policy, takes under a second. If one policy links hundreds that can't be excused to hundreds that can, that still takes minutes.

@@ -8,7 +8,7 @@ import ./layers { Division, Grid }
 import ./ledger { total_under }
 import ./money { Amount, Cents, Money, split }
 import ./sharing { Weight, Weights, are_weights_for, weights_of }
-import ./sites { Site, link }
+import ./sites { Site, link, sites_of }
 import ./terms {
   add_up_to, amount_at, are_parts_of, gathered, have_same_cover, is_sound, is_sound_row, losses_of,
   paid_on, total_of_listed, unpaid_of,

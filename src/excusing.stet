@@ -18,30 +18,71 @@ data Queue { waiting: List<Wait>, most: Cents, odd_cents: i128 }
 
 data Wait { policy: Size, item: Size }
 
-// Settles the case, and again for each policy that's excused. Returns the last settlement.
+// Settles the case without the policies that can be excused.
 fn pay_and_excuse(case: Case, least: Amount) -> Attempt {
   proved require can_add_up(case.items)
-  claim result.is_for(case) and is_sound(case.policies, case.items, result.outcome.paid)
-  claim result.excused.size == case.policies.size
-  claim are_excused_rightly(result.excused, result.outcome.paid, least)
+  claim result.keeps_rules(case, least)
   claim borne(case.items, result.outcome.paid) <= borne(case.items, pay_in_groups(case).paid)
   claim if least == 0 { result.outcome.paid == pay_in_groups(case).paid }
   claim never panics
 
-  var last = Attempt {
+  first = with_nobody_excused(case)
+  if not first.outcome.paid.any(row => 0 < row.sum() < least.units) { return first }
+
+  // A policy that can't be excused is tried again after each one that is, so it saves a lot to take
+  // one site at a time. The owner is then checked on once more, in the whole case.
+  sites = sites_of(case)
+  if sites.size > 1 {
+    last = with_excused(case, excused_by_site(case, least, sites), [])
+    if spares_owner(case, first, last) { return last }
+  }
+
+  excuse_in_turn(case, least, first)
+}
+
+fn with_nobody_excused(case: Case) -> Attempt {
+  proved require can_add_up(case.items)
+  claim every least: Amount { result.keeps_rules(case, least) }
+  claim result.outcome.paid == pay_in_groups(case).paid
+  claim never panics
+
+  Attempt {
     remaining: proof_only(case),
     outcome: pay_in_groups(case),
     excused: List.filled(case.policies.size, 0),
     queues: [],
   }
+}
 
-  spec first = last.outcome.paid
+// What each policy paid just before it was excused in its own site, or 0 if it wasn't.
+fn excused_by_site(case: Case, least: Amount, sites: [Site]) -> List<Cents> {
+  proved require can_add_up(case.items) and every site in sites { site.is_in(case) }
+  claim result.size == case.policies.size
+  claim every amount in result { amount == 0 or amount < least.units }
+  claim never panics
+
+  var excused: List<Cents> = List.filled(case.policies.size, 0)
+  for site in sites {
+    alone = site.alone(case)
+    for at, amount in excuse_in_turn(alone, least, with_nobody_excused(alone)).excused {
+      excused[site.policies[at]] = amount
+    }
+  }
+
+  excused
+}
+
+// Settles the case again for each policy that's excused, and returns the last settlement.
+fn excuse_in_turn(case: Case, least: Amount, take last: Attempt) -> Attempt {
+  proved require can_add_up(case.items) and last.keeps_rules(case, least)
+  claim result.keeps_rules(case, least)
+  claim borne(case.items, result.outcome.paid) <= borne(case.items, (old last).outcome.paid)
+  claim never panics
+
   while excuse_one(case, least, last) is some(next) {
     // Each settlement on the way keeps the rules, and leaves the owner no worse off than the first.
-    invariant last.is_for(case) and is_sound(case.policies, case.items, last.outcome.paid)
-    invariant are_excused_rightly(last.excused, last.outcome.paid, least)
-    invariant borne(case.items, last.outcome.paid) <= borne(case.items, first)
-    invariant least > 0 or last.outcome.paid == first
+    invariant last.keeps_rules(case, least)
+    invariant borne(case.items, last.outcome.paid) <= borne(case.items, (old last).outcome.paid)
     decreases last.excused.count(amount => amount == 0)
 
     last = next
@@ -55,10 +96,7 @@ fn excuse_one(case: Case, least: Amount, now: Attempt) -> Attempt? {
   proved require can_add_up(case.items) and now.is_for(case)
   proved require are_excused_rightly(now.excused, now.outcome.paid, least)
   claim if result is some(next) {
-    least > 0
-      and next.is_for(case)
-      and is_sound(case.policies, case.items, next.outcome.paid)
-      and are_excused_rightly(next.excused, next.outcome.paid, least)
+    next.keeps_rules(case, least)
       and borne(case.items, next.outcome.paid) <= borne(case.items, now.outcome.paid)
       and next.excused.count(amount => amount == 0) < now.excused.count(amount => amount == 0)
   }
@@ -99,13 +137,17 @@ fn settle_without(case: Case, now: Attempt, policy: Size, pays: Cents) -> Attemp
 
   var excused = copy now.excused
   excused[policy] = pays
+  with_excused(case, excused, now.queues + [queue_behind(policy, now.outcome, case.items.size)])
+}
+
+fn with_excused(case: Case, take excused: List<Cents>, take queues: List<Queue>) -> Attempt {
+  proved require can_add_up(case.items) and excused.size == case.policies.size
+  proved require every queue in queues { queue.is_among(case.items.size, case.policies.size) }
+  claim result.is_for(case) and result.excused == old excused
+  claim never panics
+
   remaining = without_excused(case, excused)
-  Attempt {
-    remaining: proof_only(remaining),
-    outcome: pay_in_groups(remaining),
-    excused,
-    queues: now.queues + [queue_behind(policy, now.outcome, case.items.size)],
-  }
+  Attempt { remaining: proof_only(remaining), outcome: pay_in_groups(remaining), excused, queues }
 }
 
 // An excused policy keeps its position, but with no items and no layer, it has no effect.

@@ -33,6 +33,12 @@ spec fn Attempt.is_for(self, case: Case) -> Bool {
     and every queue in @queues { queue.is_among(case.items.size, case.policies.size) }
 }
 
+spec fn Attempt.keeps_rules(self, case: Case, least: Amount) -> Bool {
+  @is_for(case)
+    and is_sound(case.policies, case.items, @outcome.paid)
+    and are_excused_rightly(@excused, @outcome.paid, least)
+}
+
 spec fn Queue.is_among(self, item_count: Int, policy_count: Int) -> Bool {
   @odd_cents >= 0
     and every wait in @waiting { wait.item < item_count and wait.policy < policy_count }

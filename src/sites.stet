@@ -12,6 +12,24 @@ pub spec fn Site.is_in(self, case: Case) -> Bool {
     and every at in @policies { at < case.policies.size }
 }
 
+// The sites of the whole case. An idle policy links nothing, and is in each that it has an item of.
+pub fn sites_of(case: Case) -> List<Site> {
+  proved require can_add_up(case.items)
+  claim every site in result { site.is_in(case) }
+  claim never panics
+
+  var sites = List<Site>()
+  active = case.active_policies()
+  for at in active { link(edit sites, case, at) }
+
+  idle = List.filled_by(case.policies.size, at => Size(at)).filter(at => not active.has(at))
+  sites.map(site => {
+    beside =
+      idle.filter(at => site.items.any(item => case.policies[at].covers.has(case.items[item].name)))
+    Site { ..site, policies: (site.policies + beside).sorted() }
+  })
+}
+
 // Adds a policy to the sites, and joins those that it has an item of.
 pub fn link(edit sites: List<Site>, case: Case, policy: Size) {
   proved require policy < case.policies.size and every site in sites { site.is_in(case) }

@@ -15,3 +15,9 @@ test "a policy joins the sites that it has an item of" {
   expect sites
     == [Site { items: [1], policies: [2] }, Site { items: [0, 2, 3, 4], policies: [0, 1, 3] }]
 }
+
+test "a spent policy links nothing" {
+  policies = [policy("A", "x", 1), policy("B", "x y", 0), policy("C", "y", 1), policy("D", "z", 1)]
+  sites = sites_of(case_of(:by_limits, [("x", 1), ("y", 1), ("z", 1)], policies))
+  expect sites.map(site => site.policies) == [[0, 1], [1, 2], [3]]
+}

@@ -155,6 +155,9 @@ def check_working(case, rows, plain, explained):
     assert explained.startswith(report) and explained.endswith(plain[len(report):])
 
     tables = explained[len(report) + 1:].split("\n\n")
+    if not any(row[-1] for row in rows.values()):
+        tables.insert(0, "")  # The owner bears nothing, so there's no table of reasons.
+
     reasons, steps, shares = [table.splitlines()[1:] for table in tables[:3]]
     borne, named = collections.Counter(), collections.Counter()
     for item, *_, last_word, amount in map(str.split, reasons):
