@@ -49,7 +49,7 @@ pub fn Policy.limit_on(self, item: Item) -> Amount {
 
   var lowest = @limit
   for sublimit in @sublimits {
-    if sublimit.covers.has(item.name) { lowest = min(lowest, sublimit.limit) }
+    if sublimit.limit < lowest and sublimit.covers.has(item.name) { lowest = sublimit.limit }
   }
 
   lowest

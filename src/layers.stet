@@ -538,6 +538,8 @@ fn fill_from_bottom(edit ledger: Ledger, slices: [Slice], take earlier: Grid) {
     invariant ledger.has_terms_of(old ledger) and keeps_to_slices(ledger, slices)
 
     for policy in slice.policies {
+      if earlier[policy][slice.item] == 0 { continue }
+
       earlier[policy][slice.item] -= ledger.pay_up_to(policy, at, earlier[policy][slice.item])
     }
   }

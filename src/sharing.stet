@@ -67,12 +67,15 @@ pub fn sublimit_caps(policy: Policy, items: [Item]) -> List<Cap> {
     any sublimit in policy.sublimits { is_sublimit_cap(cap, sublimit, items) }
   }
 
-  sorted = policy.sublimits.sorted_by(
-    sublimit => (sublimit.covers.size, sublimit.covers.keys().sorted(), sublimit.limit)
-  )
-  sorted.map(sublimit => Cap {
-    covers: items.map(item => sublimit.covers.has(item.name)),
-    most: sublimit.limit.units,
+  sublimits = policy.sublimits[..]
+  order = List
+    .filled_by(sublimits.size, at => Size(at))
+    .sorted_by(
+      at => (sublimits[at].covers.size, sublimits[at].covers.keys().sorted(), sublimits[at].limit)
+    )
+  order.map(at => Cap {
+    covers: items.map(item => sublimits[at].covers.has(item.name)),
+    most: sublimits[at].limit.units,
   })
 }
 
@@ -150,11 +153,11 @@ pub fn share(edit ledger: Ledger, case: Case, weights: Weights, slices: [Slice],
   claim terminates
   claim never panics
 
-  for stage in stages(ledger, case, slices) {
+  sublimits_nest = case.policies.map(policy => policy.sublimits_nest())
+  for stage in stages(ledger, case, slices, sublimits_nest) {
     pay_together(edit ledger, case, weights, slices, stage, to_leave)
   }
 
-  sublimits_nest = case.policies.map(policy => policy.sublimits_nest())
   prove every at, policy in case.policies {
     not sublimits_nest[at] or caps_nest(ledger.accounts[at].caps)
   } by {
@@ -195,29 +198,24 @@ pub fn unpaid_beyond(ledger: Ledger, amount: Cents) -> Cents {
 
 // Slices with fewer policies are paid first, so that a wide policy's limit goes where it's needed.
 // So are those under fewer overlapping sublimits, since a payment uses up all that are over it.
-fn stages(ledger: Ledger, case: Case, slices: [Slice]) -> List<List<Size>> {
-  proved require is_ledger_for(ledger, case, slices)
+fn stages(ledger: Ledger, case: Case, slices: [Slice], sublimits_nest: [Bool]) -> List<List<Size>> {
+  proved require is_ledger_for(ledger, case, slices) and sublimits_nest.size == case.policies.size
   claim every stage in result { are_parts(stage, slices) }
   claim never panics
 
-  overlapping = case.policies.map(policy => if policy.sublimits_nest() {
-    List<Sublimit>()
-  } else {
-    policy.sublimits
-  })
-
-  ranks: List<(Int, i128)> = List.filled_by(slices.size, at => {
+  unpaid = List.filled_by(slices.size, at => Size(at)).filter(at => ledger.unpaid[at] > 0)
+  by_rank = unpaid.group_by(at => {
     policies = able_to_pay(ledger, slices, at)
     name = case.items[slices[at].item].name
+    overlapping = policies.filter(policy => not sublimits_nest[policy])
     (
       policies.size,
-      policies.sum(
-        policy => i128(overlapping[policy].count(sublimit => sublimit.covers.has(name)))
+      overlapping.sum(
+        policy => i128(case.policies[policy].sublimits.count(sublimit => sublimit.covers.has(name)))
       ),
     )
   })
 
-  by_rank = List.filled_by(ranks.size, at => Size(at)).group_by(at => ranks[at])
   prove every _, stage in by_rank { are_parts(stage, slices) }
   ranked = by_rank.entry_list().sorted_by(entry => entry.key)
   ranked.map(entry => entry.value)

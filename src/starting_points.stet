@@ -93,7 +93,9 @@ fn up_to_layer(case: Case, layer: Amount) -> List<Size> {
   in_layers(case, 0.01, layer).sorted_by(at => case.policies[at].excess_of)
 }
 
-// The leeway of each of these policies, and 0 for the others.
+// The leeway of each of these policies, and 0 for the others. That's how much more its layer and
+// those above it could pay for its items, and still leave enough of their loss for its starting
+// point.
 fn leeways_of(case: Case, moving: [Size], floors: Grid, paid: Grid) -> List<Int> {
   proved require can_add_up(case.items) and are_excess(moving, case)
   proved require are_all_within(floors, case) and is_payable(paid, case)
@@ -101,21 +103,17 @@ fn leeways_of(case: Case, moving: [Size], floors: Grid, paid: Grid) -> List<Int>
   claim never panics
 
   var leeways = List.filled(case.policies.size, 0)
-  for at in moving { leeways[at] = leeway(case, at, floors, paid) }
+  for layer in Set.of(moving.map(at => case.policies[at].excess_of)) {
+    left = left_beneath(case, layer, floors, paid)
+    for at in moving {
+      policy = case.policies[at]
+      if policy.excess_of != layer { continue }
+
+      leeways[at] = in_scope(policy, case.items, left).sum() - policy.loss_below_cover(case.items)
+    }
+  }
 
   leeways
-}
-
-// How much more the policy's layer and those above it could pay for its items, and still leave
-// enough of their loss for its starting point.
-fn leeway(case: Case, at: Size, floors: Grid, paid: Grid) -> Int {
-  proved require can_add_up(case.items) and is_excess(at, case)
-  proved require are_all_within(floors, case) and is_payable(paid, case)
-  claim never panics
-
-  policy = case.policies[at]
-  left = in_scope(policy, case.items, left_beneath(case, policy.excess_of, floors, paid))
-  left.sum() - policy.loss_below_cover(case.items)
 }
 
 // For each item, how high this layer's floors could be. That's the loss that it and the layers
@@ -348,10 +346,10 @@ fn keeps_off_starts(case: Case, moving: [Size], paid: Grid, before: Division) ->
   claim never panics
 
   top = moving.map(at => case.policies[at].excess_of).max() else return true
-  (moving + payers_beneath(case, top, paid)).all(
-    at => leeway(case, at, before.floors, paid)
-      >= min(leeway(case, at, before.floors, before.paid), 0)
-  )
+  checked = moving + payers_beneath(case, top, paid)
+  leeways = leeways_of(case, checked, before.floors, paid)
+  leeways_before = leeways_of(case, checked, before.floors, before.paid)
+  checked.all(at => leeways[at] >= min(leeways_before[at], 0))
 }
 
 fn lower_of(one: [Cents], other: [Cents]) -> List<Cents> {
