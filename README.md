@@ -102,7 +102,7 @@ Outside these limits, the owner never bears a loss that another division among t
 
 **Items' names can decide who makes up a shortfall.** If two policies on different items could, it's the one whose item comes first by name, as far as it can. So renaming an item can move whole amounts between insurers.
 
-**With a least contribution, an excess policy can change who is excused beneath it,** in rare cases, and so what the others there pay. NOTES.md has an example.
+**With a least contribution, an excess policy can change who is excused beneath it,** in rare cases, and so what the others there pay. NOTES.md has an example. Where the same policies are excused, entering it lowers nothing that they pay.
 
 **Sublimits that overlap in part need a check by hand.** A sublimit is *reached* only if it's less than the loss on its items. If two reached sublimits of a policy overlap in part, they're used by a rule of thumb, and the owner may get much less than the policies could pay. So if the owner bears anything, the report ends with a line for each such policy, and the library lists them in `check_by_hand`:
 
@@ -155,7 +155,7 @@ These hold of every settlement, and of excused policies as of the others (src/gu
 - Each policy's steps lead from the loss on its items to what it pays, none is negative, and its starting point, deductible and limit come off as described above. The amount over its sublimits is only tested. So it isn't proved that `Alone` is what it would pay as the only policy.
 
 Two more rules are proved only of single steps, and not of the finished settlement:
-- **A policy waits its turn.** In each round of sharing (`share` in src/sharing.stet), it pays for a part of a loss only if those ahead of it that cover that part have run out by the round's end. A policy is ahead if it's in a lower layer, or if a ruling that's in no circle puts its clause first. It's only tested that the order holds from one round to the next, that it holds where the rulings have a circle, and that nobody pays in place of an excused policy that it waits for.
+- **A policy waits its turn.** In each round of sharing (`share` in src/sharing.stet), it pays for a part of a loss only if those ahead of it that cover that part have run out by the round's end. A policy is ahead if it's in a lower layer, or if a ruling that's in no circle puts its clause first. It's only tested that the order holds from one round to the next, that it holds where the rulings have a circle, and that nobody pays in place of an excused policy that it waits for, but for odd cents.
 - **An excess policy doesn't lower what a policy beneath it pays in all.** The only part that's proved is that moving starting points lowers no policy's total, and changes none in a lower layer (src/starting_points.stet). That's checked on every move, and one that fails isn't made. The rule as a whole is only tested.
 
 ### Only tested

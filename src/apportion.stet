@@ -85,6 +85,7 @@ pub fn apportion(case: Case) -> Apportioned {
   proof reordering_is_sound(
     case, sorted, places.policies, places.items, apportioned.paid, last.outcome.paid,
   )
+  proof reordering_agrees_by_name(case, sorted, places, apportioned.paid, last.outcome.paid)
   apportioned
 }
 
@@ -172,6 +173,7 @@ fn positions(names: [Text], sorted: [Text]) -> List<Size> {
 fn pay_in_groups(case: Case) -> Outcome {
   proved require can_add_up(case.items)
   claim is_sound(case.policies, case.items, result.paid) and result.is_for(case)
+  claim terminates
   claim never panics
 
   // A sublimit that isn't reached counts only as a weight.
@@ -201,7 +203,7 @@ fn pay_in_groups(case: Case) -> Outcome {
 fn in_groups(take case: Case, weights: Weights) -> View {
   proved require can_add_up(case.items) and are_weights_for(weights, case)
   claim divide_up(members(result.groups), (old case).items.size)
-  claim every group in result.groups { is_merged(group, old case) }
+  claim every group in result.groups { is_merged(group, old case) and group.items.size > 0 }
   claim identical(result.case, Case { ..old case, items: result.groups.map(group => group.merged) })
   claim can_add_up(result.case.items) and are_weights_for(result.weights, result.case)
   claim never panics

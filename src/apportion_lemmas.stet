@@ -172,6 +172,25 @@ proof fn reordering_is_sound(
   )
 }
 
+proof fn reordering_agrees_by_name(
+  case: Case,
+  sorted: Case,
+  places: Places,
+  reordered: [List<Cents>],
+  paid: [List<Cents>],
+) {
+  require places.are_for(case, sorted) and reordered.size == case.policies.size == paid.size
+  require sorted.items.all_distinct(item => item.name)
+    and sorted.policies.all_distinct(policy => policy.name)
+  require every at, place in places.policies {
+    every index, item in places.items {
+      amount_at(reordered[at], index) == amount_at(paid[place], item)
+    }
+  }
+
+  claim agree_by_name(case, reordered, sorted, paid)
+}
+
 pub proof fn order_is_ignored(one: Case, other: Case) {
   require one.is_valid() and other.is_valid() and one.is_reordering_of(other)
   claim if apportion(one) returns a and apportion(other) returns b {

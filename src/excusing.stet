@@ -24,10 +24,13 @@ fn pay_and_excuse(case: Case, least: Amount) -> Attempt {
   claim result.keeps_rules(case, least)
   claim borne(case.items, result.outcome.paid) <= borne(case.items, pay_in_groups(case).paid)
   claim if least == 0 { result.outcome.paid == pay_in_groups(case).paid }
+  claim terminates
   claim never panics
 
   first = with_nobody_excused(case)
-  if not first.outcome.paid.any(row => 0 < row.sum() < least.units) { return first }
+  prove every at, row in first.outcome.paid { 0 <= row.sum() <= case.policies[at].limit.units }
+  totals: List<Cents> = first.outcome.paid.map(row => row.sum())
+  if not totals.any(total => 0 < total < least.units) { return first }
 
   // A policy that can't be excused is tried again after each one that is, so it saves a lot to take
   // one site at a time. The owner is then checked on once more, in the whole case.

@@ -18,6 +18,7 @@ pub fn apportion_with_reasons(case: Case) -> Explained {
   proved require case.is_valid()
   claim result.apportioned == apportion(case)
   claim are_true_reasons(case.policies, case.items, result.apportioned.paid, result.unpaid)
+  claim terminates
   claim never panics
 
   // Each item has the reasons that it has in order of name, which `reasons_ignore_order` relies on.
@@ -36,6 +37,7 @@ pub fn apportion_with_reasons(case: Case) -> Explained {
   proof reordering_is_sound(
     case, sorted, places.policies, places.items, apportioned.paid, last.outcome.paid,
   )
+  prove parts.size == sorted.items.size == places.items.size
   prove every at in places.items { at < parts.size }
   unpaid = places.items.map(at => parts[at])
   proof reordered_reasons_are_true(

@@ -203,22 +203,39 @@ fn stages(ledger: Ledger, case: Case, slices: [Slice], sublimits_nest: [Bool]) -
   claim every stage in result { are_parts(stage, slices) }
   claim never panics
 
-  unpaid = List.filled_by(slices.size, at => Size(at)).filter(at => ledger.unpaid[at] > 0)
-  by_rank = unpaid.group_by(at => {
-    policies = able_to_pay(ledger, slices, at)
-    name = case.items[slices[at].item].name
-    overlapping = policies.filter(policy => not sublimits_nest[policy])
-    (
-      policies.size,
-      overlapping.sum(
-        policy => i128(case.policies[policy].sublimits.count(sublimit => sublimit.covers.has(name)))
-      ),
-    )
+  ranks: List<(Int, i128)> = List.filled_by(slices.size, at => if ledger.unpaid[at] == 0 {
+    (0, 0)
+  } else {
+    rank_of(ledger, case, slices, sublimits_nest, at)
   })
 
+  unpaid = List.filled_by(ranks.size, at => Size(at)).filter(at => ledger.unpaid[at] > 0)
+  prove are_parts(unpaid, slices)
+  by_rank = unpaid.group_by(at => ranks[at])
+  prove every _, stage in by_rank { stage.all_distinct(at => at) }
   prove every _, stage in by_rank { are_parts(stage, slices) }
   ranked = by_rank.entry_list().sorted_by(entry => entry.key)
   ranked.map(entry => entry.value)
+}
+
+// How many policies have room for a slice, and how many overlapping sublimits of theirs it's under.
+fn rank_of(
+  ledger: Ledger,
+  case: Case,
+  slices: [Slice],
+  sublimits_nest: [Bool],
+  part: Size,
+) -> (Int, i128) {
+  proved require is_ledger_for(ledger, case, slices) and sublimits_nest.size == case.policies.size
+  proved require part < slices.size
+  claim never panics
+
+  policies = able_to_pay(ledger, slices, part)
+  name = case.items[slices[part].item].name
+  overlapping = policies
+    .filter(policy => not sublimits_nest[policy])
+    .map(policy => case.policies[policy].sublimits.count(sublimit => sublimit.covers.has(name)))
+  (policies.size, overlapping.sum(count => i128(count)))
 }
 
 // Pays these slices as far as their policies can. A policy that's asked for too much scales its

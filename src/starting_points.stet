@@ -31,6 +31,7 @@ fn move_starts(
     invariant now.is_for(case) and has_set_floors(case, now.floors, (old now).floors)
     invariant adds_only_to(layer, case, now.paid, (old now).paid) and are_excess(moving, case)
 
+    prove every at in moving { at < case.policies.size }
     leeways = leeways_of(case, moving, now.floors, now.paid)
     moving.retain(at => leeways[at] > 0)
     if not moving.any(at => case.policies[at].excess_of == layer) { return now }

@@ -26,6 +26,10 @@ fn divide(case: Case, weights: Weights) -> Division {
     for at in by_layer[layer] { link(edit sites, case, at) }
 
     for site in sites {
+      invariant progress.is_for(case.items.size)
+
+      prove site.is_in(case)
+
       // The last view is often the case itself.
       if site.policies.size == policies.size {
         beneath = progress.split(items, case.items)
@@ -54,8 +58,17 @@ fn settle_in_view(
   claim progress.is_for(case.items.size)
   claim never panics
 
+  prove every item in site.items {
+    item < weights.size and every at in site.policies { at < weights[item].size }
+  }
+
   own_weights = site.items.map(item => site.policies.map(at => weights[item][at]))
   view = in_groups(site.alone(case), own_weights)
+  prove every at, group in view.groups { members(view.groups)[at] == group.items }
+  prove every group in view.groups {
+    every item in group.items { item < site.items.size }
+  }
+
   firsts = view.groups.map(group => site.items[group.items[0]])
   beneath = progress.split(firsts, view.case.items)
   settled = layers.add_layer(view.case, view.weights, layer, site.policies, beneath)
@@ -74,16 +87,21 @@ fn Progress.split(self, firsts: [Size], groups: [Item]) -> List<Column> {
     and every at, group in groups { columns.fits(result[at], group.loss.units) }
   claim never panics
 
+  by_home = List.filled_by(groups.size, at => Size(at)).group_by(at => @homes[firsts[at]])
+  prove every _, parts in by_home { parts.all_distinct(at => at) }
+  prove every home, parts in by_home {
+    home < @columns.size and every at in parts { at < groups.size }
+  }
+
   var split = List.filled(groups.size, Column())
-  for home, parts in List
-      .filled_by(groups.size, at => Size(at))
-      .group_by(at => @homes[firsts[at]]) {
-    for index, column in take columns.split(
-      @columns[home],
-      parts.map(at => groups[at].loss.units),
-    ) {
-      split[parts[index]] = column
-    }
+  for home, parts in by_home {
+    invariant split.size == groups.size
+      and every at, group in groups { columns.fits(split[at], group.loss.units) }
+
+    losses: List<Cents> = parts.map(at => groups[at].loss.units)
+    proof total_of_listed(parts, losses_of(groups))
+    prove losses.sum() == parts.sum(at => amount_at(losses_of(groups), at))
+    for index, column in take columns.split(@columns[home], losses) { split[parts[index]] = column }
   }
 
   split
