@@ -49,8 +49,6 @@ pub fn split(column: Column, losses: [Cents]) -> List<Column> {
   bands = column.values()
   heights = (bands.map(band => band.bottom) + bands.map(band => band.top)).sorted()
   in_parts = heights_in_parts(heights, losses)
-  prove every band in bands { heights.has(band.bottom) and heights.has(band.top) }
-  prove every _, band in column { in_parts.has(band.bottom) and in_parts.has(band.top) }
   List.filled_by(losses.size, at => {
     var part = Column()
     for mark, band in column {
@@ -76,7 +74,6 @@ fn heights_in_parts(heights: [Cents], losses: [Cents]) -> Map<Cents, List<Cents>
   var parts: List<Cents> = List.filled(losses.size, 0), reached: Cents = 0
   for at, height in heights {
     invariant lie_under(parts, losses) and every later in heights[at..] { reached <= later }
-    invariant every done in heights[..at] { found.has(done) }
     invariant every lower, own in found {
       lower <= reached
         and lie_under(own, parts)

@@ -439,7 +439,6 @@ fn bands_of(payments: [Payment], loss: Cents) -> List<Band> {
   var bands = List<Band>(), top: Cents = 0
   for at, payment in payments {
     invariant top + payments[at..].sum(each => each.amount) <= loss
-    invariant bands.size == at and every band in bands { band.top <= loss }
 
     bottom = max(top, payment.floor)
     top = bottom + payment.amount

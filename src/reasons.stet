@@ -38,7 +38,6 @@ pub fn apportion_with_reasons(case: Case) -> Explained {
     case, sorted, places.policies, places.items, apportioned.paid, last.outcome.paid,
   )
   prove parts.size == sorted.items.size == places.items.size
-  prove every at in places.items { at < parts.size }
   unpaid = places.items.map(at => parts[at])
   proof reordered_reasons_are_true(
     case, sorted, places, apportioned.paid, last.outcome.paid, unpaid, parts,

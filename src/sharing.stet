@@ -213,7 +213,6 @@ fn stages(ledger: Ledger, case: Case, slices: [Slice], sublimits_nest: [Bool]) -
   prove are_parts(unpaid, slices)
   by_rank = unpaid.group_by(at => ranks[at])
   prove every _, stage in by_rank { stage.all_distinct(at => at) }
-  prove every _, stage in by_rank { are_parts(stage, slices) }
   ranked = by_rank.entry_list().sorted_by(entry => entry.key)
   ranked.map(entry => entry.value)
 }

@@ -39,10 +39,8 @@ pub fn link(edit sites: List<Site>, case: Case, policy: Size) {
   var is_linked = case.items.map(item => case.policies[policy].covers.has(item.name))
   var policies: List<Size> = [policy]
   for site in take replace(edit sites, []) {
-    invariant is_linked.size == case.items.size and every kept in sites { kept.is_in(case) }
     invariant every at in policies { at < case.policies.size }
 
-    prove site.is_in(case)
     if site.items.any(at => is_linked[at]) {
       for at in site.items { is_linked[at] = true }
       policies.extend(site.policies)
