@@ -85,6 +85,7 @@ fn excuse_in_turn(case: Case, least: Amount, take last: Attempt) -> Attempt {
   while excuse_one(case, least, last) is some(next) {
     // Each settlement on the way keeps the rules, and leaves the owner no worse off than the first.
     invariant last.keeps_rules(case, least)
+    invariant borne(case.items, last.outcome.paid) <= borne(case.items, (old last).outcome.paid)
     decreases last.excused.count(amount => amount == 0)
 
     last = next

@@ -639,9 +639,10 @@ fn expect_each_as_alone(sites: [Case]) {
   items = sites.flat_map(site => site.items)
   whole = settle(Case { ..sites[0], items, policies: sites.flat_map(site => site.policies) })
   payments = payments_by_name(whole)
-  expect whole.excused == sites.flat_map(site => settle(site).excused)
-  for site in sites {
-    for names, amount in payments_by_name(settle(site)) { expect payments[names] == amount }
+  alone = sites.map(site => settle(site))
+  expect whole.excused == alone.flat_map(settlement => settlement.excused)
+  for settlement in alone {
+    for names, amount in payments_by_name(settlement) { expect payments[names] == amount }
   }
 }
 
