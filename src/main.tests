@@ -107,6 +107,13 @@ test "each kind of failure has its message and exit code" with scenarios {
   })
 }
 
+test "a case is refused if two clauses meet with no ruling on them" with scenarios {
+  message = `the clauses "none" and "excess" meet on an item, but there's no ruling on them`
+  with_tool(() => {
+    expect run_command("", input: saved("missing-ruling.json")) == refusal(1, message)
+  })
+}
+
 test "a name can't put control characters on the terminal" with scenarios {
   with_tool(() => {
     result = run_command("", input: shop.replace("Acme", `\u001b[2J`))
@@ -301,4 +308,32 @@ test "an excused policy's line comes before any warning, even one about it" with
       "Check by hand: Blanket has sublimits that overlap in part, so the owner may be due more.",
     ]
   })
+}
+
+// The limits that README.md warns of
+
+test "an umbrella pays for an item whose loss doesn't pass its deductible" with scenarios {
+  expect_report("loss-at-deductible")
+}
+
+test "a cent of loss past a deductible leaves the owner to bear it" with scenarios {
+  expect_working("loss-past-deductible")
+}
+
+test "there's no warning if the owner bears nothing, though an umbrella overpays" with scenarios {
+  expect_report("no-check-by-hand")
+}
+
+test "a policy that waits can pay where another division would have spared it" with scenarios {
+  expect_report("waiting-policy-pays")
+}
+
+test "loss over sublimits can absorb two policies' deductibles" with scenarios {
+  expect_report("two-deductibles-absorbed")
+}
+
+test "by name, capitals come first" with scenarios { expect_report("capitals-first") }
+
+test "an excusal can break a circle of rulings that the working still shows" with scenarios {
+  expect_working("excusal-breaks-circle")
 }
