@@ -126,7 +126,7 @@ fn main() {
 
 `settle` fails with a `cases.Mistake` if the case isn't valid, and `Case.from_json` reads one. A settlement's `excused` has each excused policy's `name` and what it `would_have_paid`. `explain`, in the same module, takes a case too, and returns a `Working` (src/working.stet). That has the `settlement`, each item's `unpaid` parts and `shares`, and each policy's steps to its payment.
 
-To follow the code, start at src/settlement.stet, and go on to apportion, excusing, views, sites, layers, columns, starting_points, sharing, clauses and reapportion. The working is in working, reasons and gaps. `stet doc FILE --code` prints one without its proofs. src/terms.stet and the files named `*_lemmas.stet` hold only proofs.
+To follow the code, start at src/settlement.stet, and go on to apportion, excusing, views, sites, layers, columns, starting_points, sharing, clauses and reapportion. The working is in working, reasons and gaps. `stet doc FILE --code` prints one without its proofs. src/lemmas.stet and the files named `*_lemmas.stet` hold only proofs.
 
 ## What's proved, and what's tested
 

@@ -6,13 +6,13 @@ import ./clauses
 import ./columns { Column }
 import ./layers { Division, Grid }
 import ./ledger { total_under }
-import ./money { Amount, Cents, Money, split }
-import ./sharing { Weight, Weights, are_weights_for, weights_of }
-import ./sites { Site, link, sites_of }
-import ./terms {
+import ./lemmas {
   add_up_to, amount_at, are_parts_of, gathered, have_same_cover, is_sound, is_sound_row, losses_of,
   paid_on, total_of_listed, unpaid_of,
 }
+import ./money { Amount, Cents, Money, split }
+import ./sharing { Weight, Weights, are_weights_for, weights_of }
+import ./sites { Site, link, sites_of }
 
 // `paid` has an amount for each policy and item. `excused` has what each policy paid just before it
 // was excused, or 0 if it wasn't.
@@ -118,7 +118,7 @@ fn places_in(sorted: Case, case: Case) -> Places {
 // What the policy would pay in all, if there were no other.
 pub fn paid_alone(policy: Policy, items: [Item]) -> Cents {
   proved require can_add_up(items)
-  claim result <= terms.loss_above_start(policy, items)
+  claim result <= lemmas.loss_above_start(policy, items)
   claim never panics
 
   pay_in_groups(Case { sharing: :equal_shares, items, policies: [policy] }).paid[0].sum()
@@ -183,9 +183,9 @@ fn pay_in_groups(case: Case) -> Outcome {
   }
 
   prove every at, policy in case.policies {
-    terms.lacks_only_unreached(reached.policies[at], policy, case.items)
+    lemmas.lacks_only_unreached(reached.policies[at], policy, case.items)
   } by {
-    terms.reached_sublimits_are_kept(policy, case.items)
+    lemmas.reached_sublimits_are_kept(policy, case.items)
   }
 
   spec trimmed = reached
@@ -194,7 +194,7 @@ fn pay_in_groups(case: Case) -> Outcome {
   proof layers.final_is_sound(merged, division)
   paid = spread_over_items(case.items.map(item => item.loss.units), groups, division.paid)
   proof spreading_is_sound(trimmed, groups, paid, division.paid)
-  proof terms.unreached_sublimits_hold(case.policies, trimmed.policies, case.items, paid)
+  proof lemmas.unreached_sublimits_hold(case.policies, trimmed.policies, case.items, paid)
   outcome = Outcome { groups, merged, division, paid }
   proof groups_make_up_case(case, outcome)
   outcome

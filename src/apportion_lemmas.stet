@@ -79,7 +79,7 @@ proof fn spreading_is_sound(
   prove every item, home in homes { 0 <= home < groups.size and groups[home].items.has(item) }
   spread_adds_up(losses_of(case.items), losses_of(merged), groups)
 
-  terms.soundness_carries_over(case.policies, case.items, merged, homes, by_item, by_group)
+  lemmas.soundness_carries_over(case.policies, case.items, merged, homes, by_item, by_group)
 }
 
 // Whether each position in the list appears in it just once.
@@ -157,7 +157,7 @@ proof fn reordering_is_sound(
   reordering_adds_up(losses_of(case.items), losses_of(sorted.items), item_positions)
   prove every at, row in reordered { add_up_to(row, rows[at], item_positions) }
 
-  terms.soundness_carries_over(
+  lemmas.soundness_carries_over(
     case.policies, case.items, sorted.items, item_positions, reordered, rows,
   )
 
@@ -224,7 +224,7 @@ proof fn merging_keeps_total(case: Case, groups: [Group]) {
   claim losses_of(merged).sum() == losses_of(case.items).sum()
 
   spread_adds_up(losses_of(case.items), losses_of(merged), groups)
-  terms.total_carries_over(
+  lemmas.total_carries_over(
     losses_of(case.items),
     losses_of(merged),
     homes_in(groups, case.items.size),

@@ -1,8 +1,8 @@
 // What the adjuster enters: the damaged items, the policies, and the table of rulings on clauses.
 import json { Json }
 import ./clauses
+import ./lemmas
 import ./money { Amount, Cents, Money }
-import ./terms
 
 pub data Case {
   sharing: Sharing,
@@ -77,7 +77,7 @@ pub fn Policy.under_spent_sublimits(self, items: [Item], paid: [Cents]) -> Set<T
     })
 
     prove 0 <= under.sum() <= paid.sum()
-    prove under.sum() == terms.total_for(sublimit.covers, items, paid)
+    prove under.sum() == lemmas.total_for(sublimit.covers, items, paid)
     if under.sum() >= sublimit.limit.units { names.add_all(sublimit.covers) }
   }
 
@@ -87,7 +87,7 @@ pub fn Policy.under_spent_sublimits(self, items: [Item], paid: [Cents]) -> Set<T
 pub spec fn is_under_spent(name: Str, sublimits: [Sublimit], items: [Item], paid: [Int]) -> Bool {
   any sublimit in sublimits {
     sublimit.covers.has(name)
-      and terms.total_for(sublimit.covers, items, paid) >= sublimit.limit.units
+      and lemmas.total_for(sublimit.covers, items, paid) >= sublimit.limit.units
   }
 }
 

@@ -1,5 +1,5 @@
-import ./samples { case_of, paid_in, policy, with_clause }
 import ./money
+import ./samples { case_of, paid_in, policy, with_clause }
 
 // A loss on one item, with a policy for each clause, each with a limit of 100.
 fn clash(loss: money.Amount, clauses: [Str], rulings: [Ruling]) -> Case {

@@ -220,11 +220,13 @@ fn where_cover_is_left(
   amounts: [Cents],
 ) -> List<Cents> {
   proved require paid.size == items.size == amounts.size and paid.sum() <= Int.max_value()
-  claim result.size == items.size and every at, is_open in terms.cover_left(policy, items, paid) {
+  claim result.size == items.size and every at, is_open in lemmas.cover_left(policy, items, paid) {
     result[at] == if is_open { amounts[at] } else { 0 }
   }
 
-  claim result.sum() == total_under(terms.cover_left(policy, items, paid), amounts) <= amounts.sum()
+  claim result.sum()
+    == total_under(lemmas.cover_left(policy, items, paid), amounts)
+    <= amounts.sum()
   claim never panics
 
   is_open = layers.has_cover_left(policy, items, paid)

@@ -20,7 +20,7 @@ spec fn lacks_excused(remaining: Case, case: Case, excused: [Cents]) -> Bool {
       if excused[at] == 0 {
         identical(policy, case.policies[at])
       } else {
-        policy.limit == 0 and terms.start_of(policy) == 0
+        policy.limit == 0 and lemmas.start_of(policy) == 0
       }
     }
 }
@@ -56,7 +56,7 @@ spec fn can_choose(chosen: [List<Bool>], items: [Item], paid: [List<Cents>]) -> 
 }
 
 spec fn leaves_unused(policy: Policy, items: [Item], row: [Int], unpaid: [Int]) -> Bool {
-  total_under(terms.cover_left(policy, items, row), unpaid) > terms.start_of(policy)
+  total_under(lemmas.cover_left(policy, items, row), unpaid) > lemmas.start_of(policy)
 }
 
 proof fn unpaid_is_borne(items: [Item], paid: [List<Cents>], unpaid: [Cents]) {
@@ -101,7 +101,7 @@ spec fn are_true_but_for(
       if pending.has(at) {
         gaps[at].sum() == 0
       } else {
-        terms.is_true_row(policy, case.items, paid[at], gaps[at], rest)
+        lemmas.is_true_row(policy, case.items, paid[at], gaps[at], rest)
       }
     }
 }
@@ -119,7 +119,7 @@ proof fn one_more_row_is_true(
   require unpaid.size == case.items.size
 
   spec next = pending[0]
-  spec open = terms.cover_left(case.policies[next], case.items, paid[next])
+  spec open = lemmas.cover_left(case.policies[next], case.items, paid[next])
 
   require not leaves_unused(case.policies[next], case.items, paid[next], unpaid)
   require every at, row in gaps { at == next or row == before[at] }
@@ -137,7 +137,7 @@ proof fn one_more_row_is_true(
     0 <= amount <= unpaid[item] and rest[item] == if open[item] { 0 } else { amount }
   }
 
-  prove terms.is_true_row(case.policies[next], case.items, paid[next], gaps[next], rest)
+  prove lemmas.is_true_row(case.policies[next], case.items, paid[next], gaps[next], rest)
 }
 
 pub proof fn excusing_costs_nothing(case: Case, plain: Case) {

@@ -5,7 +5,7 @@ part of layers
 // Only a policy that pays for the item or has cover left for it counts.
 pub fn gaps_below(case: Case, division: Division) -> Grid {
   proved require can_add_up(case.items) and division.is_final(case)
-  claim terms.are_true_gaps(case.policies, case.items, division.paid, result)
+  claim lemmas.are_true_gaps(case.policies, case.items, division.paid, result)
   claim never panics
 
   unpaid = unpaid_losses(case.items, division.paid)
@@ -40,7 +40,7 @@ pub fn gaps_below(case: Case, division: Division) -> Grid {
     every index, item in case.items { policy.covers.has(item.name) or gaps[at][index] == 0 }
   }
 
-  prove every at, policy in case.policies { gaps[at].sum() <= terms.start_of(policy) } by {
+  prove every at, policy in case.policies { gaps[at].sum() <= lemmas.start_of(policy) } by {
     gaps_keep_to_start(policy, case.items, division.floors[at], gaps[at])
   }
 

@@ -91,11 +91,11 @@ pub spec fn are_columns_for(held: [Column], numbers: [Size], case: Case) -> Bool
 
 pub proof fn final_is_sound(case: Case, division: Division) {
   require division.is_final(case)
-  claim terms.is_sound(case.policies, case.items, division.paid)
+  claim lemmas.is_sound(case.policies, case.items, division.paid)
 
   spec unpaid = unpaid_of(losses_of(case.items), division.paid)
   prove every at, policy in case.policies {
-    terms.is_sound_row(policy, case.items, division.paid[at], unpaid)
+    lemmas.is_sound_row(policy, case.items, division.paid[at], unpaid)
   } by {
     floors_keep_terms(policy, case.items, division.floors[at], division.paid[at], unpaid)
   }
@@ -164,7 +164,7 @@ proof fn slices_make_up_items(
     unpaid[at]
       == item.loss.units - gathered(homes, at, ledger.losses) + gathered(homes, at, ledger.unpaid)
   } by {
-    terms.unpaid_carries_over(ledger.losses, by_slice, paid, homes, at)
+    lemmas.unpaid_carries_over(ledger.losses, by_slice, paid, homes, at)
   }
 
   prove every amount in unpaid { amount >= 0 }
@@ -203,8 +203,8 @@ proof fn account_makes_up_row(
   spec account = ledger.accounts[policy]
   spec parts = items_of(slices, case.items)
   spec sizes = slices.map(slice => size_for(policy, slice))
-  terms.account_keeps_limits(account, case.policies[policy], parts)
-  terms.limits_carry_over(case.policies[policy], parts, case.items, homes, account.paid, row)
+  lemmas.account_keeps_limits(account, case.policies[policy], parts)
+  lemmas.limits_carry_over(case.policies[policy], parts, case.items, homes, account.paid, row)
   prove every part, loss in ledger.losses { account.paid[part] + ledger.unpaid[part] <= loss }
   prove every at, item in case.items {
     gathered(homes, at, sizes) == item.loss.units - amount_at(floors[policy], at)
@@ -235,7 +235,7 @@ spec fn are_floors(floors: [Int], policy: Policy, items: [Item]) -> Bool {
 // Whether the loss above these floors is just the loss above the policy's starting point.
 spec fn meet_start(floors: [Int], policy: Policy, items: [Item]) -> Bool {
   are_floors(floors, policy, items)
-    and losses_of(items).sum() - floors.sum() == terms.loss_above_start(policy, items)
+    and losses_of(items).sum() - floors.sum() == lemmas.loss_above_start(policy, items)
 }
 
 // Whether each policy's floors are as they were `before`, or else meet its starting point.
@@ -256,14 +256,15 @@ proof fn floors_keep_terms(
 ) {
   require meet_start(floors, policy, items) and is_row_above(policy, items, floors, row, unpaid)
   require unpaid.size == items.size and every amount in row { amount >= 0 }
-  claim terms.is_sound_row(policy, items, row, unpaid)
+  claim lemmas.is_sound_row(policy, items, row, unpaid)
 
   spec losses = losses_of(items)
   prove row.sum() + floors.sum() <= losses.sum()
   prove losses.sum() - floors.sum()
-    == terms.total_for(policy.covers, items, losses) - terms.total_for(policy.covers, items, floors)
-  prove total_under(terms.cover_left(policy, items, row), unpaid)
-    <= terms.total_for(policy.covers, items, floors)
+    == lemmas.total_for(policy.covers, items, losses)
+      - lemmas.total_for(policy.covers, items, floors)
+  prove total_under(lemmas.cover_left(policy, items, row), unpaid)
+    <= lemmas.total_for(policy.covers, items, floors)
 }
 
 // Whether the slice's policies are those whose floors on its item are lowest.
@@ -336,7 +337,7 @@ proof fn payments_stack_up(
   spec by_slice = higher.map(at => ledger.accounts[at].paid)
   spec by_item = higher.map(at => paid[at])
   spec sizes = slices.map(slice => size_for(policy, slice))
-  terms.unpaid_carries_over(sizes, by_slice, by_item, homes, item)
+  lemmas.unpaid_carries_over(sizes, by_slice, by_item, homes, item)
   prove paid_on(by_item, item) == paid_above(floors, paid, item, height)
   prove gathered(homes, item, sizes)
     == slices.sum(slice => if slice.item == item { size_for(policy, slice) } else { 0 })
@@ -359,5 +360,5 @@ proof fn gaps_keep_to_start(policy: Policy, items: [Item], floors: [Int], gaps: 
     gaps[at] <= if policy.covers.has(item.name) { floors[at] } else { 0 }
   }
 
-  claim gaps.sum() <= terms.start_of(policy)
+  claim gaps.sum() <= lemmas.start_of(policy)
 }

@@ -9,12 +9,12 @@ part starting_points, gaps, layer_lemmas
 import ./cases { Case, Item, Policy, can_add_up }
 import ./columns { Band, Column, Mark, Version, raise, size_of }
 import ./ledger { Account, Ledger, total_under }
+import ./lemmas {
+  add_up_to, amount_at, gathered, has_room_for, is_within_limits, losses_of, paid_on, unpaid_of,
+}
 import ./money { Amount, Cents, scale_to_fit }
 import ./reapportion { has_no_cover_to_spare, has_parts }
 import ./sharing { Slice, Weights, are_weights_for, is_ledger_for, items_of }
-import ./terms {
-  add_up_to, amount_at, gathered, has_room_for, is_within_limits, losses_of, paid_on, unpaid_of,
-}
 
 // An amount for each policy and item.
 pub type Grid = List<List<Cents>>
@@ -265,12 +265,12 @@ fn floors_of(policy: Policy, items: [Item], levels: [List<Cents>]) -> List<Cents
   var floors: List<Cents> =
     items.map(item => if policy.covers.has(item.name) { 0 } else { item.loss.units })
   var to_place = policy.loss_below_cover(items)
-  prove losses.sum() - floors.sum() == terms.total_for(policy.covers, items, losses_of(items))
+  prove losses.sum() - floors.sum() == lemmas.total_for(policy.covers, items, losses_of(items))
   prove cases.loss_on(policy.covers, items)
-    == terms.total_for(policy.covers, items, losses_of(items))
+    == lemmas.total_for(policy.covers, items, losses_of(items))
   for heights in levels {
     invariant are_floors(floors, policy, items)
-    invariant losses.sum() - floors.sum() - to_place == terms.loss_above_start(policy, items)
+    invariant losses.sum() - floors.sum() - to_place == lemmas.loss_above_start(policy, items)
 
     to_place -= raise(edit floors, heights, losses, to_place)
   }
@@ -351,7 +351,7 @@ fn floors_to_pay_more(
   claim never panics
 
   var ledger = Ledger.new(paid, [sharing.limit_caps(policy, items)])
-  proof terms.caps_add_up_limits(ledger.accounts[0], policy, items, paid)
+  proof lemmas.caps_add_up_limits(ledger.accounts[0], policy, items, paid)
   ledger.pay_each(0, paid)
 
   extra = scale_to_fit(ledger.accounts[0].affordable(in_scope(policy, items, unpaid)), more)

@@ -1,7 +1,7 @@
 // Records who pays what of a loss that's divided into parts. Whatever its caller asks for, a ledger
 // never pays a part twice, and never lets a policy exceed one of its caps.
+import ./lemmas { amount_at, total_of_listed }
 import ./money { Cents, scale_to_fit }
-import ./terms { amount_at, total_of_listed }
 
 // The most that a policy pays for some of the parts together: its limit, or a sublimit.
 pub data Cap { covers: List<Bool>, most: Cents }

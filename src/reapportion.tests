@@ -1,5 +1,5 @@
-import ./samples { Losses, case_of, paid_in, policy, with_clause, with_deductible }
 import ./cases
+import ./samples { Losses, case_of, paid_in, policy, with_clause, with_deductible }
 
 test "a payment moves to an unpaid item, if another policy can make it up" {
   policies = [policy("A", "x y", 100), policy("B", "x", 100), policy("C", "y", 10)]

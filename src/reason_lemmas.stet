@@ -42,10 +42,10 @@ pub spec fn are_true_of(
   parts: [List<UnpaidPart>],
 ) -> Bool {
   parts.size == items.size
-    and parts.sum(own => named_for(policy, own)) <= terms.start_of(policy)
+    and parts.sum(own => named_for(policy, own)) <= lemmas.start_of(policy)
     and every at, item in items {
       if policy.covers.has(item.name) {
-        not (has_used_up(parts[at]) and terms.has_room_for(item.name, policy, items, row))
+        not (has_used_up(parts[at]) and lemmas.has_room_for(item.name, policy, items, row))
       } else {
         named_for(policy, parts[at]) == 0
       }
@@ -90,7 +90,7 @@ spec fn Outcome.is_for(self, case: Case) -> Bool {
     and @merged.policies.size == case.policies.size == @paid.size
     and add_up_to(losses_of(case.items), losses_of(@merged.items), homes)
     and every at, policy in @merged.policies {
-      terms.lacks_only_unreached(policy, case.policies[at], case.items)
+      lemmas.lacks_only_unreached(policy, case.policies[at], case.items)
         and are_parts_of(case.items, @merged.items, homes, policy)
         and add_up_to(@paid[at], @division.paid[at], homes)
     }
@@ -107,7 +107,7 @@ proof fn groups_make_up_case(case: Case, outcome: Outcome) {
   require can_add_up(merged.items) and outcome.division.is_final(merged)
   require merged.policies.size == case.policies.size == outcome.paid.size
   require every at, policy in merged.policies {
-    terms.lacks_only_unreached(policy, case.policies[at], case.items)
+    lemmas.lacks_only_unreached(policy, case.policies[at], case.items)
   }
 
   require every at, row in outcome.paid {
@@ -138,7 +138,7 @@ proof fn unpaid_adds_up(
   prove every home, amount in unpaid_of(whole_losses, by_whole) {
     amount == gathered(homes, home, unpaid_of(losses, by_part))
   } by {
-    terms.unpaid_carries_over(losses, by_part, by_whole, homes, home)
+    lemmas.unpaid_carries_over(losses, by_part, by_whole, homes, home)
   }
 }
 
@@ -146,7 +146,7 @@ proof fn gaps_fit_groups(case: Case, outcome: Outcome, unpaid: [Int], by_group: 
   spec merged = outcome.merged
 
   require outcome.is_for(case) and unpaid == unpaid_of(losses_of(case.items), outcome.paid)
-  require terms.are_true_gaps(merged.policies, merged.items, outcome.division.paid, by_group)
+  require lemmas.are_true_gaps(merged.policies, merged.items, outcome.division.paid, by_group)
 
   claim every at, group in outcome.groups { paid_on(by_group, at) <= group.total(unpaid) }
 
@@ -171,14 +171,14 @@ proof fn spread_gaps_are_true(
   spec merged = outcome.merged
 
   require outcome.is_for(case) and unpaid == unpaid_of(losses_of(case.items), outcome.paid)
-  require terms.are_true_gaps(merged.policies, merged.items, outcome.division.paid, by_group)
+  require lemmas.are_true_gaps(merged.policies, merged.items, outcome.division.paid, by_group)
   require gaps.size == by_group.size and every at, row in gaps {
     row.size == unpaid.size and is_spread(row, by_group[at], outcome.groups, outcome.groups.size)
   }
 
   require every at, amount in unpaid { paid_on(gaps, at) <= amount }
 
-  claim terms.are_true_gaps(case.policies, case.items, outcome.paid, gaps)
+  claim lemmas.are_true_gaps(case.policies, case.items, outcome.paid, gaps)
 
   spec homes = homes_in(outcome.groups, case.items.size)
   spec whole = unpaid_of(losses_of(merged.items), outcome.division.paid)
@@ -196,7 +196,7 @@ proof fn spread_gaps_are_true(
   unpaid_adds_up(unpaid, whole, gaps, by_group, homes)
   spec rest = unpaid_of(unpaid, gaps)
   prove every at, policy in case.policies {
-    terms.is_true_row(policy, case.items, outcome.paid[at], gaps[at], rest)
+    lemmas.is_true_row(policy, case.items, outcome.paid[at], gaps[at], rest)
   } by {
     true_row_carries_over(
       merged.policies[at],
@@ -225,14 +225,14 @@ proof fn true_row_carries_over(
   rest: [Int],
   whole_rest: [Int],
 ) {
-  require terms.is_true_row(policy, wholes, whole_row, whole_gaps, whole_rest)
+  require lemmas.is_true_row(policy, wholes, whole_row, whole_gaps, whole_rest)
   require are_parts_of(parts, wholes, homes, policy) and whole_row.size == wholes.size
   require add_up_to(row, whole_row, homes) and add_up_to(gaps, whole_gaps, homes)
   require add_up_to(rest, whole_rest, homes) and every amount in rest { amount >= 0 }
-  claim terms.is_true_row(policy, parts, row, gaps, rest)
+  claim lemmas.is_true_row(policy, parts, row, gaps, rest)
 
-  terms.limits_carry_over(policy, parts, wholes, homes, row, whole_row)
-  terms.limits_carry_over(policy, parts, wholes, homes, gaps, whole_gaps)
+  lemmas.limits_carry_over(policy, parts, wholes, homes, row, whole_row)
+  lemmas.limits_carry_over(policy, parts, wholes, homes, gaps, whole_gaps)
   prove every at, amount in gaps { amount <= gathered(homes, homes[at], gaps) }
   prove every at, amount in rest { amount <= gathered(homes, homes[at], rest) }
 }
@@ -264,7 +264,7 @@ proof fn listed_gaps_are_true(
   gaps: [List<Cents>],
   parts: [List<UnpaidPart>],
 ) {
-  require terms.are_true_gaps(case.policies, case.items, paid, gaps)
+  require lemmas.are_true_gaps(case.policies, case.items, paid, gaps)
     and parts.size == case.items.size
   require every at, item in case.items {
     total_of(parts[at]) == item.loss.units - paid_on(paid, at)
@@ -311,12 +311,12 @@ proof fn reordered_reasons_are_true(
     are_true_of(policy, case.items, reordered[at], unpaid)
   } by {
     spec row = paid[places.policies[at]]
-    terms.limits_carry_over(policy, case.items, sorted.items, places.items, reordered[at], row)
+    lemmas.limits_carry_over(policy, case.items, sorted.items, places.items, reordered[at], row)
 
     spec named = unpaid.map(own => named_for(policy, own))
     spec by_name = parts.map(own => named_for(policy, own))
     reordering_adds_up(named, by_name, places.items)
-    terms.limits_carry_over(policy, case.items, sorted.items, places.items, named, by_name)
+    lemmas.limits_carry_over(policy, case.items, sorted.items, places.items, named, by_name)
   }
 }
 

@@ -82,8 +82,8 @@ fn add_gaps_below_excused(edit gaps: Grid, case: Case, last: Attempt, unpaid: [C
   proved require lacks_excused(remaining, case, last.excused)
     and is_sound(case.policies, case.items, paid)
   proved require unpaid == unpaid_of(losses_of(case.items), paid)
-  proved require terms.are_true_gaps(remaining.policies, case.items, paid, gaps)
-  claim terms.are_true_gaps(case.policies, case.items, paid, gaps)
+  proved require lemmas.are_true_gaps(remaining.policies, case.items, paid, gaps)
+  claim lemmas.are_true_gaps(case.policies, case.items, paid, gaps)
   claim never panics
 
   lowest_first = List

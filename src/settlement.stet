@@ -1,6 +1,6 @@
 // The library's entry point: `settle` takes a case, and says who pays what. `explain`, in
 // working.stet, shows the working too.
-part working, guarantees, ledger_lemmas
+part working, guarantees, settlement_lemmas
 
 import ./apportion {
   Apportioned, UnpaidPart, agree_by_name, apportion, apportion_with_reasons, are_true_of,
@@ -10,9 +10,9 @@ import ./apportion {
 import ./cases { Case, Item, Policy, can_add_up, is_reached }
 import ./clauses
 import ./ledger { Account, Cap, Ledger, total_under }
+import ./lemmas { is_sound, is_sound_row, losses_of, paid_on, unpaid_of }
 import ./money { Amount, Cents, Money }
 import ./sharing { is_limit_cap, is_sublimit_cap, limit_caps }
-import ./terms { is_sound, is_sound_row, losses_of, paid_on, unpaid_of }
 
 // The items and the policies are in the case's order.
 pub data Settlement {

@@ -4,11 +4,11 @@ part sharing_lemmas
 import ./cases { Case, Item, Policy, Sublimit }
 import ./clauses
 import ./ledger { Account, Cap, Ledger, caps_nest }
+import ./lemmas
 import ./money { Cents, scale_to_fit, split }
 import ./reapportion {
   has_no_cover_to_spare, has_parts, has_run_out, open_overlapping_caps, says_which_nest,
 }
-import ./terms
 
 // A stretch of one item's loss that the same policies may pay.
 pub data Slice { item: Size, size: Cents, policies: List<Size> }
@@ -459,8 +459,8 @@ fn amounts_due(ledger: Ledger, slices: [Slice], parts: [Size], most: Cents) -> L
     ledger.unpaid[part]
   })
 
-  proof terms.total_of_listed(parts, ledger.unpaid)
-  prove payable.sum() <= parts.sum(part => terms.amount_at(ledger.unpaid, part))
+  proof lemmas.total_of_listed(parts, ledger.unpaid)
+  prove payable.sum() <= parts.sum(part => lemmas.amount_at(ledger.unpaid, part))
   prove ledger.unpaid.sum() <= ledger.losses.sum()
   scale_to_fit(payable, most)
 }

@@ -1,6 +1,6 @@
 // Finds the parts of a case that can be settled without looking at the rest.
 import ./cases { Case, can_add_up }
-import ./terms
+import ./lemmas
 
 // Policies that are linked by the items they have in common, and all of their items. Both are
 // positions in the case, in order.
@@ -60,7 +60,7 @@ pub fn Site.alone(self, case: Case) -> Case {
   claim result.items.size == @items.size and result.policies.size == @policies.size
   claim never panics
 
-  proof terms.total_of_listed(@items, terms.losses_of(case.items))
+  proof lemmas.total_of_listed(@items, lemmas.losses_of(case.items))
   Case {
     sharing: case.sharing,
     items: @items.map(at => case.items[at]),

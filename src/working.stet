@@ -98,7 +98,7 @@ fn work_out_policy(policy: Policy, items: [Item], pays: Amount) -> WorkedPolicy 
   claim are_steps_of(result, policy, items) and result.pays == pays
   claim never panics
 
-  prove loss_above_start(policy, items) == terms.loss_above_start(policy, items)
+  prove loss_above_start(policy, items) == lemmas.loss_above_start(policy, items)
   loss = Money.units(cases.loss_on(policy.covers, items))
   starting_point = min(policy.excess_of, loss)
   deductible = min(policy.deductible, loss - starting_point)

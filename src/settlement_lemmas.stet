@@ -71,8 +71,8 @@ proof fn row_fits_caps(
   require account.paid.size == items.size and every paid in account.paid { paid == 0 }
   claim account.can_pay(row)
 
-  terms.caps_add_up_limits(account, policy, items, row)
-  prove loss_above_start(policy, items) == terms.loss_above_start(policy, items)
+  lemmas.caps_add_up_limits(account, policy, items, row)
+  prove loss_above_start(policy, items) == lemmas.loss_above_start(policy, items)
   prove every cap in account.caps {
     total_under(cap.covers, row) <= row.sum() and total_under(cap.covers, account.paid) == 0
   }
@@ -92,10 +92,10 @@ proof fn row_uses_cover(case: Case, settlement: Settlement, at: Int, row: [Cents
   claim uses_its_cover(case, settlement, at)
 
   spec policy = case.policies[at]
-  spec left = terms.cover_left(policy, case.items, row)
+  spec left = lemmas.cover_left(policy, case.items, row)
   prove paid_in_all(settlement, at) == row.sum()
   prove every sublimit in policy.sublimits {
-    paid_for(settlement, at, sublimit.covers) == terms.total_for(sublimit.covers, case.items, row)
+    paid_for(settlement, at, sublimit.covers) == lemmas.total_for(sublimit.covers, case.items, row)
   }
 
   prove total_under(left, unpaid)
@@ -125,7 +125,7 @@ proof fn reasons_carry_over(
 
   spec policy = case.policies[at]
   prove every sublimit in policy.sublimits {
-    paid_for(settlement, at, sublimit.covers) == terms.total_for(sublimit.covers, case.items, row)
+    paid_for(settlement, at, sublimit.covers) == lemmas.total_for(sublimit.covers, case.items, row)
   }
 }
 
@@ -150,9 +150,9 @@ proof fn pays_no_more_than_losses(ledger: Ledger) {
   sum_by_rows_or_columns(
     ledger.accounts,
     range_list(0, ledger.losses.size),
-    (account, part) => terms.amount_at(account.paid, part),
+    (account, part) => lemmas.amount_at(account.paid, part),
     account => account.paid.sum(),
-    part => terms.amount_at(ledger.losses, part) - terms.amount_at(ledger.unpaid, part),
+    part => lemmas.amount_at(ledger.losses, part) - lemmas.amount_at(ledger.unpaid, part),
   )
 }
 
