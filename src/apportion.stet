@@ -10,6 +10,7 @@ import ./lemmas {
   add_up_to, amount_at, are_parts_of, gathered, have_same_cover, is_sound, is_sound_row, losses_of,
   paid_on, total_of_listed, unpaid_of,
 }
+import ./lists { positions_of }
 import ./money { Amount, Cents, Money, split }
 import ./sharing { Weight, Weights, are_weights_for, weights_of }
 import ./sites { Site, link, sites_of }
@@ -109,9 +110,9 @@ fn places_in(sorted: Case, case: Case) -> Places {
   claim result.are_for(case, sorted)
   claim never panics
 
-  items = positions(case.items.map(item => item.name), sorted.items.map(item => item.name))
+  items = places_of(case.items.map(item => item.name), sorted.items.map(item => item.name))
   policies =
-    positions(case.policies.map(policy => policy.name), sorted.policies.map(policy => policy.name))
+    places_of(case.policies.map(policy => policy.name), sorted.policies.map(policy => policy.name))
   Places { items, policies }
 }
 
@@ -153,7 +154,7 @@ fn in_name_order(case: Case) -> Case {
 }
 
 // Where each of the names is in `sorted`.
-fn positions(names: [Text], sorted: [Text]) -> List<Size> {
+fn places_of(names: [Text], sorted: [Text]) -> List<Size> {
   proved require is_permutation(names, sorted) and names.all_distinct(name => name)
   claim result.size == names.size
     and every at, position in result { sorted.get(position) == names[at] }
@@ -273,7 +274,7 @@ fn positions_by_key(keys: [Kind]) -> List<List<Size>> {
     positions.size > 0 and every at in positions { keys[at] == keys[positions[0]] }
   }
 
-  by_key = List.filled_by(keys.size, at => Size(at)).group_by(at => keys[at])
+  by_key = positions_of(keys).group_by(at => keys[at])
   prove every _, positions in by_key { positions.all_distinct(at => at) }
   prove every key, positions in by_key {
     every at in positions { at < keys.size and keys[at] == key }

@@ -2,6 +2,7 @@
 import json { Json }
 import ./clauses
 import ./lemmas
+import ./lists { positions_of }
 import ./money { Amount, Cents, Money }
 
 pub data Case {
@@ -149,7 +150,7 @@ pub fn Case.active_policies(self) -> List<Size> {
   claim every at in result { at < @policies.size }
   claim never panics
 
-  List.filled_by(@policies.size, at => Size(at)).filter(at => {
+  positions_of(@policies).filter(at => {
     policy = @policies[at]
     policy.limit > 0
       and (policy.excess_of == 0

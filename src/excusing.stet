@@ -109,10 +109,8 @@ fn excuse_one(case: Case, least: Amount, now: Attempt) -> Attempt? {
   totals: List<Cents> = now.outcome.paid.map(row => row.sum())
 
   // The sort is stable, so a tie is broken by position.
-  trifling = List
-    .filled_by(totals.size, at => Size(at))
-    .filter(at => 0 < totals[at] < least.units)
-    .sorted_by(at => totals[at])
+  trifling =
+    positions_of(totals).filter(at => 0 < totals[at] < least.units).sorted_by(at => totals[at])
 
   for at in trifling {
     next = settle_without(case, now, at, totals[at])
@@ -318,8 +316,7 @@ fn able_beside(first: Size, case: Case, item: Item) -> List<Size> {
 
   if not case.policies[first].covers.has(item.name) { return [] }
 
-  List
-    .filled_by(case.policies.size, at => Size(at))
+  positions_of(case.policies)
     .filter(at => case.policies[at].covers.has(item.name) and case.policies[at].limit_on(item) > 0)
 }
 

@@ -84,8 +84,7 @@ fn gaps_in_column(
   floors = division.floors.map(own => own[item])
 
   // The sort is stable, so the last tie is broken by position.
-  lowest_first = List
-    .filled_by(floors.size, at => Size(at))
+  lowest_first = positions_of(floors)
     .filter(at => cover_left[at] or division.paid[at][item] > 0)
     .sorted_by(at => (floors[at], case.policies[at].excess_of, case.policies[at].deductible))
 

@@ -12,6 +12,7 @@ import ./ledger { Account, Ledger, total_under }
 import ./lemmas {
   add_up_to, amount_at, gathered, has_room_for, is_within_limits, losses_of, paid_on, unpaid_of,
 }
+import ./lists { positions_of }
 import ./money { Amount, Cents, scale_to_fit }
 import ./reapportion { has_no_cover_to_spare, has_parts }
 import ./sharing { Slice, Weights, are_weights_for, is_ledger_for, items_of }
@@ -193,12 +194,7 @@ fn in_layers(case: Case, lowest: Amount, highest: Amount) -> List<Size> {
 
   claim never panics
 
-  var found = List<Size>()
-  for at, policy in case.policies {
-    if lowest <= policy.excess_of <= highest { found.push(at) }
-  }
-
-  found
+  positions_of(case.policies).filter(at => lowest <= case.policies[at].excess_of <= highest)
 }
 
 fn owner_bears(case: Case, paid: Grid) -> Cents {
@@ -611,8 +607,7 @@ fn cut_column(item: Size, loss: Cents, floors: [Cents]) -> List<Slice> {
     }
 
     bottom = cuts[cut - 1]
-    policies =
-      List.filled_by(floors.size, policy => Size(policy)).filter(policy => floors[policy] <= bottom)
+    policies = positions_of(floors).filter(policy => floors[policy] <= bottom)
     prove every policy, floor in floors {
       policies.has(policy) == (floor <= bottom) and (floor <= bottom or floor >= cuts[cut])
     }

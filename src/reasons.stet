@@ -86,8 +86,7 @@ fn add_gaps_below_excused(edit gaps: Grid, case: Case, last: Attempt, unpaid: [C
   claim lemmas.are_true_gaps(case.policies, case.items, paid, gaps)
   claim never panics
 
-  lowest_first = List
-    .filled_by(gaps.size, at => Size(at))
+  lowest_first = positions_of(gaps)
     .filter(at => last.excused[at] > 0)
     .sorted_by(at => (case.policies[at].excess_of, case.policies[at].deductible))
 
@@ -157,8 +156,7 @@ fn list_parts(
   claim gaps.sum() < unpaid or not has_used_up(result)
   claim never panics
 
-  named =
-    List.filled_by(gaps.size, at => Size(at)).filter(at => gaps[at] > 0).sorted_by(at => floors[at])
+  named = positions_of(gaps).filter(at => gaps[at] > 0).sorted_by(at => floors[at])
   var parts =
     named.map(at => UnpaidPart { reason: below(policies[at]), amount: Money.units(gaps[at]) })
 

@@ -11,6 +11,7 @@ import ./cases { Case, Item, Policy, can_add_up, is_reached }
 import ./clauses
 import ./ledger { Account, Cap, Ledger, total_under }
 import ./lemmas { is_sound, is_sound_row, losses_of, paid_on, unpaid_of }
+import ./lists { positions_of }
 import ./money { Amount, Cents, Money }
 import ./sharing { is_limit_cap, is_sublimit_cap, limit_caps }
 

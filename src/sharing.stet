@@ -5,6 +5,7 @@ import ./cases { Case, Item, Policy, Sublimit }
 import ./clauses
 import ./ledger { Account, Cap, Ledger, caps_nest }
 import ./lemmas
+import ./lists { positions_of }
 import ./money { Cents, scale_to_fit, split }
 import ./reapportion {
   has_no_cover_to_spare, has_parts, has_run_out, open_overlapping_caps, says_which_nest,
@@ -68,11 +69,9 @@ pub fn sublimit_caps(policy: Policy, items: [Item]) -> List<Cap> {
   }
 
   sublimits = policy.sublimits[..]
-  order = List
-    .filled_by(sublimits.size, at => Size(at))
-    .sorted_by(
-      at => (sublimits[at].covers.size, sublimits[at].covers.keys().sorted(), sublimits[at].limit)
-    )
+  order = positions_of(sublimits).sorted_by(
+    at => (sublimits[at].covers.size, sublimits[at].covers.keys().sorted(), sublimits[at].limit)
+  )
   order.map(at => Cap {
     covers: items.map(item => sublimits[at].covers.has(item.name)),
     most: sublimits[at].limit.units,
@@ -209,7 +208,7 @@ fn stages(ledger: Ledger, case: Case, slices: [Slice], sublimits_nest: [Bool]) -
     rank_of(ledger, case, slices, sublimits_nest, at)
   })
 
-  unpaid = List.filled_by(ranks.size, at => Size(at)).filter(at => ledger.unpaid[at] > 0)
+  unpaid = positions_of(ranks).filter(at => ledger.unpaid[at] > 0)
   prove are_parts(unpaid, slices)
   by_rank = unpaid.group_by(at => ranks[at])
   prove every _, stage in by_rank { stage.all_distinct(at => at) }

@@ -1,6 +1,7 @@
 // Finds the parts of a case that can be settled without looking at the rest.
 import ./cases { Case, can_add_up }
 import ./lemmas
+import ./lists { positions_of }
 
 // Policies that are linked by the items they have in common, and all of their items. Both are
 // positions in the case, in order.
@@ -22,7 +23,7 @@ pub fn sites_of(case: Case) -> List<Site> {
   active = case.active_policies()
   for at in active { link(edit sites, case, at) }
 
-  idle = List.filled_by(case.policies.size, at => Size(at)).filter(at => not active.has(at))
+  idle = positions_of(case.policies).filter(at => not active.has(at))
   sites.map(site => {
     beside =
       idle.filter(at => site.items.any(item => case.policies[at].covers.has(case.items[item].name)))
@@ -49,7 +50,7 @@ pub fn link(edit sites: List<Site>, case: Case, policy: Size) {
     }
   }
 
-  items = List.filled_by(is_linked.size, at => Size(at)).filter(at => is_linked[at])
+  items = positions_of(is_linked).filter(at => is_linked[at])
   sites.push(Site { items, policies: policies.sorted() })
 }
 

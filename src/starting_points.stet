@@ -227,8 +227,7 @@ fn payers_beneath(case: Case, layer: Amount, paid: Grid) -> List<Size> {
   claim are_excess(result, case)
   claim never panics
 
-  List
-    .filled_by(paid.size, at => Size(at))
+  positions_of(paid)
     .filter(at => 0 < case.policies[at].excess_of < layer and paid[at].any(amount => amount > 0))
 }
 

@@ -14,8 +14,8 @@ fn divide(case: Case, weights: Weights) -> Division {
   claim result.is_final(case)
   claim never panics
 
-  items = List.filled_by(case.items.size, at => Size(at))
-  policies = List.filled_by(case.policies.size, at => Size(at))
+  items = positions_of(case.items)
+  policies = positions_of(case.policies)
   var progress = Progress { homes: items, columns: List.filled(items.size, Column()) }
 
   var sites = List<Site>()
@@ -87,7 +87,7 @@ fn Progress.split(self, firsts: [Size], groups: [Item]) -> List<Column> {
     and every at, group in groups { columns.fits(result[at], group.loss.units) }
   claim never panics
 
-  by_home = List.filled_by(groups.size, at => Size(at)).group_by(at => @homes[firsts[at]])
+  by_home = positions_of(groups).group_by(at => @homes[firsts[at]])
   prove every _, parts in by_home { parts.all_distinct(at => at) }
   prove every home, parts in by_home {
     home < @columns.size and every at in parts { at < groups.size }

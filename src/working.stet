@@ -125,7 +125,7 @@ fn shares_of(case: Case, paid: [List<Cents>], settlement: Settlement) -> List<Li
   claim result.size == case.items.size
   claim never panics
 
-  policies = List.filled_by(case.policies.size, at => Size(at))
+  policies = positions_of(case.policies)
   closed = policies.map(at => case.policies[at].under_spent_sublimits(case.items, paid[at]))
 
   // Many items have the same policies, and following the rulings for each would be slow.
