@@ -11,7 +11,7 @@ import ./lemmas {
   paid_on, total_of_listed, unpaid_of,
 }
 import ./lists { positions_of }
-import ./money { Amount, Cents, Money, split }
+import ./money { Amount, Cents, Money, keep_marked, split }
 import ./sharing { Weight, Weights, are_weights_for, weights_of }
 import ./sites { Site, link, sites_of }
 

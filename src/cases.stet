@@ -3,7 +3,7 @@ import json { Json }
 import ./clauses
 import ./lemmas
 import ./lists { positions_of }
-import ./money { Amount, Cents, Money }
+import ./money { Amount, Cents, Money, keep_marked }
 
 pub data Case {
   sharing: Sharing,
@@ -71,12 +71,7 @@ pub fn Policy.under_spent_sublimits(self, items: [Item], paid: [Cents]) -> Set<T
       names.has(name) == is_under_spent(name, @sublimits[..done], items, paid)
     }
 
-    under: List<Cents> = List.filled_by(items.size, at => if sublimit.covers.has(items[at].name) {
-      paid[at]
-    } else {
-      0
-    })
-
+    under = keep_marked(items.map(item => sublimit.covers.has(item.name)), paid)
     prove 0 <= under.sum() <= paid.sum()
     prove under.sum() == lemmas.total_for(sublimit.covers, items, paid)
     if under.sum() >= sublimit.limit.units { names.add_all(sublimit.covers) }

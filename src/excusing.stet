@@ -227,8 +227,7 @@ fn where_cover_is_left(
     <= amounts.sum()
   claim never panics
 
-  is_open = layers.has_cover_left(policy, items, paid)
-  List.filled_by(items.size, at => if is_open[at] { amounts[at] } else { 0 })
+  keep_marked(layers.has_cover_left(policy, items, paid), amounts)
 }
 
 // Whether this layer and those beneath it pay no less than before. If a higher one made up the

@@ -13,7 +13,7 @@ import ./lemmas {
   add_up_to, amount_at, gathered, has_room_for, is_within_limits, losses_of, paid_on, unpaid_of,
 }
 import ./lists { positions_of }
-import ./money { Amount, Cents, scale_to_fit }
+import ./money { Amount, Cents, keep_marked, scale_to_fit }
 import ./reapportion { has_no_cover_to_spare, has_parts }
 import ./sharing { Slice, Weights, are_weights_for, is_ledger_for, items_of }
 
@@ -363,7 +363,7 @@ fn in_scope(policy: Policy, items: [Item], amounts: [Cents]) -> List<Cents> {
   claim every at, amount in result { amount <= amounts[at] }
   claim never panics
 
-  List.filled_by(items.size, at => if policy.covers.has(items[at].name) { amounts[at] } else { 0 })
+  keep_marked(items.map(item => policy.covers.has(item.name)), amounts)
 }
 
 fn loss_over_sublimits(policy: Policy, items: [Item], losses: [Cents]) -> List<Cents> {

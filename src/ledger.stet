@@ -1,7 +1,7 @@
 // Records who pays what of a loss that's divided into parts. Whatever its caller asks for, a ledger
 // never pays a part twice, and never lets a policy exceed one of its caps.
 import ./lemmas { amount_at, total_of_listed }
-import ./money { Cents, scale_to_fit }
+import ./money { Cents, keep_marked, scale_to_fit }
 
 // The most that a policy pays for some of the parts together: its limit, or a sublimit.
 pub data Cap { covers: List<Bool>, most: Cents }
@@ -278,7 +278,7 @@ pub fn Account.final_payments(self, asked: [Cents]) -> List<Cents> {
         }
     }
 
-    if amounts_under(cap.covers, affordable).sum() == @left[at] {
+    if keep_marked(cap.covers, affordable).sum() == @left[at] {
       final = List.filled_by(final.size, part => if cap.covers[part] {
         affordable[part]
       } else {
@@ -299,13 +299,6 @@ pub fn Account.final_payments(self, asked: [Cents]) -> List<Cents> {
   final
 }
 
-// Keeps the amounts for the covered parts, and has 0 for the others.
-fn amounts_under(covers: [Bool], amounts: [Cents]) -> List<Cents> {
-  require covers.size == amounts.size
-
-  List.filled_by(amounts.size, part => Cents(if covers[part] { amounts[part] } else { 0 }))
-}
-
 // Scales down the amounts for the covered parts, if they come to more than `most`.
 fn scale_under(covers: [Bool], amounts: [Cents], most: Cents) -> List<Cents> {
   require covers.size == amounts.size
@@ -319,7 +312,7 @@ fn scale_under(covers: [Bool], amounts: [Cents], most: Cents) -> List<Cents> {
 
   claim never panics
 
-  scaled = scale_to_fit(amounts_under(covers, amounts), most)
+  scaled = scale_to_fit(keep_marked(covers, amounts), most)
   List.filled_by(amounts.size, part => if covers[part] { scaled[part] } else { amounts[part] })
 }
 

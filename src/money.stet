@@ -38,9 +38,17 @@ pub fn scale_to_fit(amounts: [Cents], most: Cents) -> List<Cents> {
   if amounts.sum() <= most { amounts } else { split(most, amounts) }
 }
 
+// Keeps the amounts that are marked, and has 0 for the others.
+pub fn keep_marked(marks: [Bool], amounts: [Cents]) -> List<Cents> {
+  require marks.size == amounts.size
+
+  List.filled_by(amounts.size, at => Cents(if marks[at] { amounts[at] } else { 0 }))
+}
+
 expect split(100, [1, 1, 1]) == [34, 33, 33]
 expect split(10, [1, 0, 2]) == [3, 0, 7]
 expect split(3, [Int.max_value(), Int.max_value()]) == [2, 1]
 expect scale_to_fit([30, 10], 50) == [30, 10]
 expect scale_to_fit([30, 10], 20) == [15, 5]
 expect scale_to_fit([], 0) == []
+expect keep_marked([true, false, true], [1, 2, 3]) == [1, 0, 3]
