@@ -162,33 +162,6 @@ fn under_paid_deductibles(case: Case, floors: Grid, paid: Grid, item: Size, left
   highest
 }
 
-// What the layers beneath this one pay for each item.
-fn paid_beneath(case: Case, layer: Amount, paid: Grid) -> List<Cents> {
-  proved require is_payable(paid, case)
-  claim lie_within(result, case.items)
-  claim every item, amount in result {
-    amount == total_under(case.policies.map(policy => policy.excess_of < layer), column(paid, item))
-      and amount <= paid_on(paid, item)
-  }
-
-  claim never panics
-
-  are_beneath = case.policies.map(policy => policy.excess_of < layer)
-  List.filled_by(case.items.size, item => paid_by(are_beneath, paid, item))
-}
-
-// What the chosen policies pay for an item.
-pub fn paid_by(chosen: [Bool], paid: Grid, item: Size) -> Cents {
-  proved require chosen.size == paid.size and every row in paid { item < row.size }
-  proved require paid_on(paid, item) <= Int.max_value()
-  claim result == total_under(chosen, column(paid, item)) and result <= paid_on(paid, item)
-  claim never panics
-
-  amounts = List.filled_by(paid.size, at => Cents(if chosen[at] { paid[at][item] } else { 0 }))
-  prove 0 <= amounts.sum() <= column(paid, item).sum() == paid_on(paid, item)
-  amounts.sum()
-}
-
 // Sets these policies' floors on the deductibles and gaps beneath them, unless they've already paid
 // some of those. `moving` is in order of layer, so a lower policy that moves leaves no gap.
 fn lowest_floors(case: Case, moving: [Size], deductibles: [Cents], now: Division) -> Grid {
@@ -206,19 +179,6 @@ fn lowest_floors(case: Case, moving: [Size], deductibles: [Cents], now: Division
   }
 
   floors
-}
-
-// Keeps the heights for the policy's items, and has the top of the column for the others.
-fn where_covered(policy: Policy, items: [Item], heights: [Cents]) -> List<Cents> {
-  proved require lie_within(heights, items)
-  claim lie_within(result, items)
-  claim never panics
-
-  List.filled_by(items.size, at => if policy.covers.has(items[at].name) {
-    heights[at]
-  } else {
-    items[at].loss.units
-  })
 }
 
 // The excess policies beneath this layer that pay anything.
@@ -352,22 +312,6 @@ fn keeps_off_starts(case: Case, moving: [Size], paid: Grid, before: Division) ->
   checked.all(at => leeways[at] >= min(leeways_before[at], 0))
 }
 
-fn lower_of(one: [Cents], other: [Cents]) -> List<Cents> {
-  proved require one.size == other.size
-  claim result.size == one.size and every at, height in result { height == min(one[at], other[at]) }
-  claim never panics
-
-  List.filled_by(one.size, at => min(one[at], other[at]))
-}
-
-fn higher_of(one: [Cents], other: [Cents]) -> List<Cents> {
-  proved require one.size == other.size
-  claim result.size == one.size and every at, height in result { height == max(one[at], other[at]) }
-  claim never panics
-
-  List.filled_by(one.size, at => max(one[at], other[at]))
-}
-
 // Whether this layer pays more in all than it did before, and none of its policies pays less. Those
 // beneath it have to pay the same, or their totals would depend on which policies are above them.
 fn is_gain(case: Case, layer: Amount, paid: Grid, before: Grid) -> Bool {
@@ -383,14 +327,4 @@ fn is_gain(case: Case, layer: Amount, paid: Grid, before: Grid) -> Bool {
   }
 
   any_gain
-}
-
-fn total_of(paid: Grid, at: Size, items: [Item]) -> Cents {
-  proved require can_add_up(items) and fits_losses(items, paid) and at < paid.size
-  claim result == paid[at].sum()
-  claim never panics
-
-  prove every item, amount in paid[at] { amount <= paid_on(paid, item) <= items[item].loss.units }
-  prove 0 <= paid[at].sum() <= losses_of(items).sum()
-  paid[at].sum()
 }
