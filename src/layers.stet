@@ -42,7 +42,7 @@ pub fn add_layer(
   claim result.is_for(case) and result.now.is_final(case)
   claim never panics
 
-  before = restore(case, weights, numbers, beneath, :now, layer)
+  before = restore_beneath(layer, case, weights, numbers, beneath, :now)
   has_moved = before.moved_onto.any(height => height > 0)
   var now = with_layer(case, weights, layer, before)
   if layer == 0 {
@@ -54,7 +54,8 @@ pub fn add_layer(
   }
 
   var unmoved = if has_moved {
-    with_layer(case, weights, layer, restore(case, weights, numbers, beneath, :unmoved, layer))
+    as_if_unmoved = restore_beneath(layer, case, weights, numbers, beneath, :unmoved)
+    with_layer(case, weights, layer, as_if_unmoved)
   } else {
     copy now
   }

@@ -42,7 +42,7 @@ fn divide(case: Case, weights: Weights) -> Division {
     }
   }
 
-  layers.restore(case, weights, policies, progress.split(items, case.items), :now)
+  layers.restore(case, weights, policies, progress.split(items, case.items))
 }
 
 // Settles a layer as if the case had only this site.
