@@ -22,7 +22,7 @@ pub type Mark =
   | below_cover(Version, policy: Size)
   | paid(Version, policy: Size)
   | moved_onto(Version)
-  | deductibles
+  | deductible_top
 
 pub type Column = Map<Mark, Band>
 

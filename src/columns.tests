@@ -1,7 +1,7 @@
 test "a column is split in proportion" {
-  column: Column = Map.of_pairs([(:deductibles, Band(0, 10)), (:paid(:now, 0), Band(10, 70))])
+  column: Column = Map.of_pairs([(:deductible_top, Band(0, 10)), (:paid(:now, 0), Band(10, 70))])
   parts = split(column, [20, 80])
-  expect parts.map(part => size_of(:deductibles, part)) == [2, 8]
+  expect parts.map(part => size_of(:deductible_top, part)) == [2, 8]
   expect parts.map(part => part[:paid(:now, 0)]) == [Band(2, 14), Band(8, 56)]
 }
 

@@ -13,15 +13,15 @@ fn bring_in(case: Case, layer: Amount, edit floors: Grid, paid: Grid, moved_onto
   claim never panics
 
   losses: List<Cents> = case.items.map(item => item.loss.units)
-  deductibles = lowest_deductibles(case.items, floors, paid)
+  applied = deductibles_that_apply(case.items, floors, paid)
   gaps = tops_of_gaps(case.items, floors, paid)
-  retained = higher_of(highest_floors(case.items, floors, paid), moved_onto)
+  retained = higher_of(tops_of_deductibles(case.items, floors, paid), moved_onto)
   reached = tops_of_payments(case.items, floors, paid)
   for at, policy in case.policies {
     if policy.excess_of != layer { continue }
 
     over_sublimits = loss_over_sublimits(policy, case.items, losses)
-    levels = [copy deductibles, copy gaps, copy retained, copy reached, over_sublimits]
+    levels = [copy applied, copy gaps, copy retained, copy reached, over_sublimits]
     floors[at] = floors_of(policy, case.items, levels)
   }
 }

@@ -79,7 +79,7 @@ pub spec fn Division.is_final(self, case: Case) -> Bool {
 }
 
 pub spec fn Layers.is_for(self, case: Case) -> Bool {
-  @now.is_for(case) and @unmoved.is_for(case) and lie_within(@deductibles, case.items)
+  @now.is_for(case) and @unmoved.is_for(case) and lie_within(@deductible_tops, case.items)
 }
 
 // Whether there's a number for each policy, and a column that fits each item.

@@ -25,8 +25,9 @@ pub type Grid = List<List<Cents>>
 pub data Division { floors: Grid, paid: Grid, moved_onto: List<Cents> }
 
 // What's been settled so far. `unmoved` is the division that there would be if no starting point
-// ever moved, and `deductibles` has the height of the primary policies' deductibles and gaps.
-pub data Layers { now: Division, unmoved: Division, deductibles: List<Cents> }
+// ever moved. `deductible_tops` has, for each item, the highest floor of a primary policy that paid
+// for it. Their deductibles and gaps all lie beneath that.
+pub data Layers { now: Division, unmoved: Division, deductible_tops: List<Cents> }
 
 // Settles a layer on top of the others in the case. `beneath` has a column for each item, in which
 // the policies go by their `numbers`.
@@ -49,7 +50,7 @@ pub fn add_layer(
     return Layers {
       now,
       unmoved: now,
-      deductibles: highest_floors(case.items, now.floors, now.paid),
+      deductible_tops: tops_of_deductibles(case.items, now.floors, now.paid),
     }
   }
 
@@ -60,11 +61,11 @@ pub fn add_layer(
     copy now
   }
 
-  deductibles = sizes_of(:deductibles, beneath)
+  deductible_tops = sizes_of(:deductible_top, beneath)
   unmoved = with_shortfalls_paid(case, weights, layer, unmoved)
-  now = pay_owner_more(case, weights, layer, deductibles, now)
-  now = make_up_for_moves(case, weights, layer, deductibles, unmoved.paid, now)
-  Layers { now, unmoved, deductibles }
+  now = pay_owner_more(case, weights, layer, deductible_tops, now)
+  now = make_up_for_moves(case, weights, layer, deductible_tops, unmoved.paid, now)
+  Layers { now, unmoved, deductible_tops }
 }
 
 // Brings in a layer, and has it pay above its first floors.
@@ -90,21 +91,21 @@ fn pay_owner_more(
   case: Case,
   weights: Weights,
   layer: Amount,
-  deductibles: [Cents],
+  deductible_tops: [Cents],
   take now: Division,
 ) -> Division {
   proved require can_add_up(case.items) and are_weights_for(weights, case)
-  proved require now.is_for(case) and lie_within(deductibles, case.items)
+  proved require now.is_for(case) and lie_within(deductible_tops, case.items)
   claim result.is_for(case) and has_set_floors(case, result.floors, (old now).floors)
   claim never panics
 
   stayed = with_shortfalls_paid(case, weights, layer, copy now)
-  var moved = move_starts(case, weights, layer, deductibles, now)
+  var moved = move_starts(case, weights, layer, deductible_tops, now)
 
   // A primary payment can move to an item whose deductible didn't count until then, and be in the
   // way there. That can't happen if every deductible counts.
-  every_deductible = highest_of(case, deductibles, moved.floors, in_layers(case, 0, 0))
-  if every_deductible != deductibles {
+  every_deductible = raised_to_floors(case, deductible_tops, moved.floors, in_layers(case, 0, 0))
+  if every_deductible != deductible_tops {
     moved = move_starts(case, weights, layer, every_deductible, moved)
   }
 

@@ -8,7 +8,7 @@ pub fn column_of(case: Case, numbers: [Size], settled: Layers, item: Size) -> Co
   claim never panics
 
   var column = Column()
-  column[:deductibles] = Band(0, settled.deductibles[item])
+  column[:deductible_top] = Band(0, settled.deductible_tops[item])
   mark_bands(edit column, case, numbers, :now, settled.now, item)
   mark_bands(edit column, case, numbers, :unmoved, settled.unmoved, item)
   column

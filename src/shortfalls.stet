@@ -12,7 +12,7 @@ fn with_shortfalls_paid(
   claim result.is_for(case) and has_set_floors(case, result.floors, (old now).floors)
   claim never panics
 
-  if lower_floors(case, layer, edit now.floors, now.paid) {
+  if make_room_for_shortfalls(case, layer, edit now.floors, now.paid) {
     now.paid = pay_above(case, weights, now.floors, now.paid)
   }
 
@@ -22,7 +22,7 @@ fn with_shortfalls_paid(
 // Cover beneath an excess policy mustn't leave the owner worse off than having none. That happens
 // if its deductibles and gaps met a starting point that loss over sublimits would have met. Moves
 // the floors of each such policy in this layer, and returns whether there was one.
-fn lower_floors(case: Case, layer: Amount, edit floors: Grid, paid: Grid) -> Bool {
+fn make_room_for_shortfalls(case: Case, layer: Amount, edit floors: Grid, paid: Grid) -> Bool {
   proved require is_paid_above(case, floors, paid)
   proved require can_add_up(case.items) and every own in floors { lie_within(own, case.items) }
   claim has_set_floors(case, floors, old floors) and (result or identical(floors, old floors))

@@ -5,7 +5,7 @@ data Payment { policy: Size, floor: Cents, amount: Cents }
 
 // For each item, the lowest floor of a policy that has paid for it. That's the deductible which
 // applies.
-fn lowest_deductibles(items: [Item], floors: Grid, paid: Grid) -> List<Cents> {
+fn deductibles_that_apply(items: [Item], floors: Grid, paid: Grid) -> List<Cents> {
   proved require can_stack(items, floors, paid)
   claim lie_within(result, items)
   claim never panics
@@ -35,7 +35,7 @@ fn tops_of_gaps(items: [Item], floors: Grid, paid: Grid) -> List<Cents> {
 
 // For each item, the highest floor of a policy that has paid for it. Others may have paid beneath
 // that.
-fn highest_floors(items: [Item], floors: Grid, paid: Grid) -> List<Cents> {
+fn tops_of_deductibles(items: [Item], floors: Grid, paid: Grid) -> List<Cents> {
   proved require can_stack(items, floors, paid)
   claim lie_within(result, items)
   claim never panics

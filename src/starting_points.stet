@@ -7,7 +7,7 @@
 part of layers
 
 // Moves the starting points of this layer and those beneath it, where the owner gains by it.
-// `deductibles` has the height of the primary policies' deductibles and gaps on each item.
+// `deductible_tops` is as in `Layers`.
 //
 // They move together, until one of them has nowhere left to go. That one then stays where it is,
 // and the rest go on. If they all have the same scope, this finds the most that the layers can
@@ -16,11 +16,11 @@ fn move_starts(
   case: Case,
   weights: Weights,
   layer: Amount,
-  deductibles: [Cents],
+  deductible_tops: [Cents],
   take now: Division,
 ) -> Division {
   proved require can_add_up(case.items) and are_weights_for(weights, case)
-  proved require now.is_for(case) and lie_within(deductibles, case.items)
+  proved require now.is_for(case) and lie_within(deductible_tops, case.items)
   claim result.is_for(case) and has_set_floors(case, result.floors, (old now).floors)
   claim adds_only_to(layer, case, result.paid, (old now).paid)
   claim terminates
@@ -36,17 +36,27 @@ fn move_starts(
     moving.retain(at => leeways[at] > 0)
     if not moving.any(at => case.policies[at].excess_of == layer) { return now }
 
-    in_full = pay_above(case, weights, lowest_floors(case, moving, deductibles, now), copy now.paid)
+    in_full = pay_above(
+      case,
+      weights,
+      floors_while_moving(case, moving, deductible_tops, now),
+      copy now.paid,
+    )
     left_over = leeways_of(case, moving, now.floors, in_full)
     tightest = moving.filter(at => left_over[at] < 0).min_by(at => leeways[at])
-      else return with_payments(case, weights, layer, moving, deductibles, now, in_full)
+      else return with_payments(case, weights, layer, moving, deductible_tops, now, in_full)
 
     // Policies on other items wait for the next round, so that they don't use up its leeway.
     near = moving.filter(at => case.policies[at].covers.has_any(case.policies[tightest].covers))
     most = leeways[tightest]
-    in_part =
-      pay_above(case, weights, lowest_floors(case, near, deductibles, now), copy now.paid, most)
-    now = with_payments(case, weights, layer, near, deductibles, now, in_part)
+    in_part = pay_above(
+      case,
+      weights,
+      floors_while_moving(case, near, deductible_tops, now),
+      copy now.paid,
+      most,
+    )
+    now = with_payments(case, weights, layer, near, deductible_tops, now, in_part)
     moving.retain(at => at != tightest)
   }
 
@@ -60,12 +70,12 @@ fn make_up_for_moves(
   case: Case,
   weights: Weights,
   layer: Amount,
-  deductibles: [Cents],
+  deductible_tops: [Cents],
   unmoved: Grid,
   take now: Division,
 ) -> Division {
   proved require can_add_up(case.items) and are_weights_for(weights, case) and layer > 0
-  proved require now.is_for(case) and lie_within(deductibles, case.items)
+  proved require now.is_for(case) and lie_within(deductible_tops, case.items)
   proved require is_payable(unmoved, case)
   claim result.is_for(case) and has_set_floors(case, result.floors, (old now).floors)
   claim adds_only_to(layer, case, result.paid, (old now).paid)
@@ -79,11 +89,11 @@ fn make_up_for_moves(
   for at in partners {
     invariant are_all_within(floors, case)
 
-    floors[at] = where_covered(case.policies[at], case.items, lower_of(floors[at], deductibles))
+    floors[at] = where_covered(case.policies[at], case.items, lower_of(floors[at], deductible_tops))
   }
 
   proposed = pay_above(case, weights, floors, copy now.paid, lost)
-  put_starts_back(case, weights, layer, up_to_layer(case, layer), deductibles, now, proposed)
+  put_starts_back(case, weights, layer, up_to_layer(case, layer), deductible_tops, now, proposed)
 }
 
 // The excess policies in this layer and those beneath it, from the lowest up.
@@ -164,16 +174,26 @@ fn under_paid_deductibles(case: Case, floors: Grid, paid: Grid, item: Size, left
 
 // Sets these policies' floors on the deductibles and gaps beneath them, unless they've already paid
 // some of those. `moving` is in order of layer, so a lower policy that moves leaves no gap.
-fn lowest_floors(case: Case, moving: [Size], deductibles: [Cents], now: Division) -> Grid {
+fn floors_while_moving(
+  case: Case,
+  moving: [Size],
+  deductible_tops: [Cents],
+  now: Division,
+) -> Grid {
   proved require now.is_for(case) and are_excess(moving, case)
-  proved require lie_within(deductibles, case.items)
+  proved require lie_within(deductible_tops, case.items)
   claim are_all_within(result, case)
   claim never panics
 
   var floors = copy now.floors
   for at in moving {
     policy = case.policies[at]
-    gaps = highest_of(case, deductibles, floors, payers_beneath(case, policy.excess_of, now.paid))
+    gaps = raised_to_floors(
+      case,
+      deductible_tops,
+      floors,
+      payers_beneath(case, policy.excess_of, now.paid),
+    )
     left = left_beneath(case, policy.excess_of, now.floors, now.paid)
     floors[at] = where_covered(policy, case.items, lower_of(gaps, higher_of(floors[at], left)))
   }
@@ -191,19 +211,19 @@ fn payers_beneath(case: Case, layer: Amount, paid: Grid) -> List<Size> {
     .filter(at => 0 < case.policies[at].excess_of < layer and paid[at].any(amount => amount > 0))
 }
 
-// For each item, the highest of its deductible and these policies' floors on it.
-fn highest_of(case: Case, deductibles: [Cents], floors: Grid, policies: [Size]) -> List<Cents> {
+// Raises each item's height to the highest floor that any of these policies has on it.
+fn raised_to_floors(case: Case, heights: [Cents], floors: Grid, policies: [Size]) -> List<Cents> {
   proved require are_all_within(floors, case) and every at in policies { at < floors.size }
-  proved require lie_within(deductibles, case.items)
+  proved require lie_within(heights, case.items)
   claim lie_within(result, case.items)
   claim never panics
 
-  var heights: List<Cents> = deductibles
+  var raised: List<Cents> = heights
   for at in policies {
-    heights = higher_of(heights, in_scope(case.policies[at], case.items, floors[at]))
+    raised = higher_of(raised, in_scope(case.policies[at], case.items, floors[at]))
   }
 
-  heights
+  raised
 }
 
 // Takes up the proposed payments, if there's still room for the starting points.
@@ -212,19 +232,19 @@ fn with_payments(
   weights: Weights,
   layer: Amount,
   moving: [Size],
-  deductibles: [Cents],
+  deductible_tops: [Cents],
   now: Division,
   proposed: Grid,
 ) -> Division {
   proved require can_add_up(case.items) and are_weights_for(weights, case)
   proved require now.is_for(case) and are_excess(moving, case)
-  proved require lie_within(deductibles, case.items)
+  proved require lie_within(deductible_tops, case.items)
   proved require is_payable(proposed, case)
   claim result.is_for(case) and has_set_floors(case, result.floors, now.floors)
   claim adds_only_to(layer, case, result.paid, now.paid)
   claim never panics
 
-  moved = put_starts_back(case, weights, layer, moving, deductibles, now, proposed)
+  moved = put_starts_back(case, weights, layer, moving, deductible_tops, now, proposed)
   if keeps_off_starts(case, moving, moved.paid, now) { moved } else { now }
 }
 
@@ -235,13 +255,13 @@ fn put_starts_back(
   weights: Weights,
   layer: Amount,
   moving: [Size],
-  deductibles: [Cents],
+  deductible_tops: [Cents],
   now: Division,
   proposed: Grid,
 ) -> Division {
   proved require can_add_up(case.items) and are_weights_for(weights, case)
   proved require now.is_for(case) and are_excess(moving, case)
-  proved require lie_within(deductibles, case.items)
+  proved require lie_within(deductible_tops, case.items)
   proved require is_payable(proposed, case)
   claim result.is_for(case) and has_set_floors(case, result.floors, now.floors)
   claim adds_only_to(layer, case, result.paid, now.paid)
@@ -249,8 +269,8 @@ fn put_starts_back(
 
   if not is_gain(case, layer, proposed, now.paid) { return now }
 
-  lowest = lowest_floors(case, moving, deductibles, now)
-  applied = lowest_deductibles(case.items, now.floors, now.paid)
+  lowest = floors_while_moving(case, moving, deductible_tops, now)
+  applied = deductibles_that_apply(case.items, now.floors, now.paid)
   gaps = tops_of_gaps(case.items, now.floors, now.paid)
   var floors = copy now.floors, moved_onto = copy now.moved_onto
   for at in moving {
@@ -266,8 +286,11 @@ fn put_starts_back(
       lower_of(kept, applied),
       lower_of(kept, gaps),
       kept,
-      lower_of(left, highest_of(case, deductibles, floors, payers_beneath(case, start, proposed))),
-      lower_of(left, highest_of(case, deductibles, now.floors, partners)),
+      lower_of(
+        left,
+        raised_to_floors(case, deductible_tops, floors, payers_beneath(case, start, proposed)),
+      ),
+      lower_of(left, raised_to_floors(case, deductible_tops, now.floors, partners)),
       paid_beneath(case, start, proposed),
       copy left,
       where_nothing_is_paid(case.items, proposed[at]),
