@@ -269,48 +269,14 @@ fn put_starts_back(
 
   if not is_gain(case, layer, proposed, now.paid) { return now }
 
-  lowest = floors_while_moving(case, moving, deductible_tops, now)
-  applied = deductibles_that_apply(case.items, now.floors, now.paid)
-  gaps = tops_of_gaps(case.items, now.floors, now.paid)
-  var floors = copy now.floors, moved_onto = copy now.moved_onto
+  floors = floors_after_move(case, moving, deductible_tops, now, proposed)
+  var moved_onto = copy now.moved_onto
   for at in moving {
-    // A starting point keeps to the deductibles and gaps beneath it, and then to where its layer's
-    // were, as far as it can. The rest goes on what's paid beneath it, then on unpaid loss, and
-    // last on items that its policy pays nothing for.
-    prove are_excess(moving, case) and every other in moving { other < case.policies.size }
-    start = case.policies[at].excess_of
-    partners = moving.filter(other => case.policies[other].excess_of == start)
-    left = left_beneath(case, start, now.floors, proposed)
-    kept = lower_of(left, lowest[at])
-    levels = [
-      lower_of(kept, applied),
-      lower_of(kept, gaps),
-      kept,
-      lower_of(
-        left,
-        raised_to_floors(case, deductible_tops, floors, payers_beneath(case, start, proposed)),
-      ),
-      lower_of(left, raised_to_floors(case, deductible_tops, now.floors, partners)),
-      paid_beneath(case, start, proposed),
-      copy left,
-      where_nothing_is_paid(case.items, proposed[at]),
-    ]
-
-    floors[at] = floors_of(case.policies[at], case.items, levels)
     moved_onto = higher_of(moved_onto, risen(floors[at], now.floors[at]))
   }
 
   paid = pay_above(case, weights, floors, proposed)
   if is_gain(case, layer, paid, now.paid) { Division { floors, paid, moved_onto } } else { now }
-}
-
-// The top of the column for each item that the row pays nothing for, and 0 for the others.
-fn where_nothing_is_paid(items: [Item], row: [Cents]) -> List<Cents> {
-  proved require row.size == items.size
-  claim lie_within(result, items)
-  claim never panics
-
-  List.filled_by(items.size, at => if row[at] == 0 { items[at].loss.units } else { 0 })
 }
 
 // The floors that are higher than they were, and 0 for the others.
