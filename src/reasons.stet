@@ -127,20 +127,6 @@ fn left_after(gaps: Grid, unpaid: [Cents]) -> List<Cents> {
   rest
 }
 
-// The position of each item's group.
-fn group_of_each(groups: [Group], item_count: Size) -> List<Size> {
-  proved require divide_up(members(groups), item_count)
-  claim result.size == item_count and every home in result { home < groups.size }
-  claim never panics
-
-  var homes: List<Size> = List.filled(item_count, 0)
-  for at, group in groups {
-    for item in group.items { homes[item] = at }
-  }
-
-  homes
-}
-
 // Lists the gap below each policy's floor on the item, and then the rest of what's unpaid.
 fn list_parts(
   policies: [Policy],
