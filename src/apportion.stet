@@ -19,9 +19,9 @@ import ./sites { Site, link, sites_of }
 // was excused, or 0 if it wasn't.
 pub data Apportioned { paid: Grid, excused: List<Cents> }
 
-// A case that's been settled in groups. `merged` is that case with an item for each group, which
-// `division` is for, and `paid` has the payments for the case's own items.
-data Outcome { groups: List<Group>, merged: Case, division: Division, paid: Grid }
+// A case that's been settled in groups. `division` is for the merged case, and `paid` has the
+// payments for the case's own items.
+data Outcome { grouping: Grouping, division: Division, paid: Grid }
 
 // Where each of a case's items and policies comes in order of name.
 data Places { items: List<Size>, policies: List<Size> }
@@ -180,13 +180,13 @@ fn pay_in_groups(case: Case) -> Outcome {
   }
 
   spec trimmed = reached
-  View { groups, case: merged, weights } = in_groups(reached, weights_of(case))
-  division = divide(merged, weights)
-  proof layers.final_is_sound(merged, division)
-  paid = spread_over_items(case.items.map(item => item.loss.units), groups, division.paid)
-  proof spreading_is_sound(trimmed, groups, paid, division.paid)
+  grouping = in_groups(reached, weights_of(case))
+  division = divide(grouping.merged, grouping.weights)
+  proof layers.final_is_sound(grouping.merged, division)
+  paid = spread_over_items(case.items.map(item => item.loss.units), grouping.groups, division.paid)
+  proof spreading_is_sound(trimmed, grouping.groups, paid, division.paid)
   proof lemmas.unreached_sublimits_hold(case.policies, trimmed.policies, case.items, paid)
-  outcome = Outcome { groups, merged, division, paid }
+  outcome = Outcome { grouping, division, paid }
   proof groups_make_up_case(case, outcome)
   outcome
 }

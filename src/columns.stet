@@ -41,7 +41,7 @@ pub fn size_of(mark: Mark, column: Column) -> Cents {
 
 // Splits a column into parts with these losses, in proportion. Each band keeps its size in all, and
 // its place among the others, to the cent.
-pub fn split(column: Column, losses: [Cents]) -> List<Column> {
+pub fn parts_of(column: Column, losses: [Cents]) -> List<Column> {
   proved require losses.sum() <= Int.max_value()
   claim result.size == losses.size and every at, part in result { fits(part, losses[at]) }
   claim never panics

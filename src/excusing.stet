@@ -278,14 +278,16 @@ fn paid_for(waiting: [Wait], paid: Grid) -> i128 {
 
 // The queue behind a policy, from the last settlement that it had a part in.
 fn queue_behind(first: Size, outcome: Outcome, item_count: Size) -> Queue {
-  proved require divide_up(members(outcome.groups), item_count) and can_add_up(outcome.merged.items)
-  proved require outcome.division.is_final(outcome.merged)
-  proved require outcome.merged.items.size == outcome.groups.size
-    and first < outcome.merged.policies.size
-  claim result.is_among(item_count, outcome.merged.policies.size)
+  proved require divide_up(members(outcome.grouping.groups), item_count)
+    and can_add_up(outcome.grouping.merged.items)
+  proved require outcome.division.is_final(outcome.grouping.merged)
+  proved require outcome.grouping.merged.items.size == outcome.grouping.groups.size
+    and first < outcome.grouping.merged.policies.size
+  claim result.is_among(item_count, outcome.grouping.merged.policies.size)
   claim never panics
 
-  Outcome { merged, division, .. } = outcome
+  merged = outcome.grouping.merged
+  division = outcome.division
   prove every own in division.floors { own.size == merged.items.size }
   able = merged.items.map(item => able_beside(first, merged, item))
   waiting = able.map(policies => waiting_for(first, merged, policies))
@@ -296,15 +298,19 @@ fn queue_behind(first: Size, outcome: Outcome, item_count: Size) -> Queue {
 
   prove every at, amount in beneath { amount <= paid[at] }
   prove 0 <= beneath.sum() <= paid.sum()
-  homes = group_of_each(outcome.groups, item_count)
+  group_of = group_of_each(outcome.grouping.groups, item_count)
   var waits = List<Wait>()
-  for item, home in homes {
-    for policy in able[home] {
-      if waiting[home][policy] { waits.push(Wait { policy, item }) }
+  for item, group in group_of {
+    for policy in able[group] {
+      if waiting[group][policy] { waits.push(Wait { policy, item }) }
     }
   }
 
-  Queue { waiting: waits, most: beneath.sum(), odd_cents: homes.sum(home => i128(able[home].size)) }
+  Queue {
+    waiting: waits,
+    most: beneath.sum(),
+    odd_cents: group_of.sum(group => i128(able[group].size)),
+  }
 }
 
 // The policies that have cover for this item at the outset, or none unless `first` covers it.

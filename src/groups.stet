@@ -2,8 +2,8 @@
 // gets over its items.
 part of apportion
 
-// A case with an item for each group, and the weights on those.
-data View { groups: List<Group>, case: Case, weights: Weights }
+// `merged` is the case with an item for each group, and `weights` are the weights on those.
+data Grouping { groups: List<Group>, merged: Case, weights: Weights }
 
 // Items of one kind are settled as one. That's `merged`, which has the first one's name and the
 // loss of them all.
@@ -12,18 +12,22 @@ data Group { items: List<Size>, merged: Item }
 // `scopes` says which policies and reached sublimits are on an item.
 data Kind { scopes: List<Bool>, weights: List<Weight> }
 
-fn in_groups(take case: Case, weights: Weights) -> View {
+fn in_groups(take case: Case, weights: Weights) -> Grouping {
   proved require can_add_up(case.items) and are_weights_for(weights, case)
   claim divide_up(members(result.groups), (old case).items.size)
   claim every group in result.groups { is_merged(group, old case) and group.items.size > 0 }
-  claim identical(result.case, Case { ..old case, items: result.groups.map(group => group.merged) })
-  claim can_add_up(result.case.items) and are_weights_for(result.weights, result.case)
+  claim identical(result.merged, Case {
+    ..old case,
+    items: result.groups.map(group => group.merged),
+  })
+
+  claim can_add_up(result.merged.items) and are_weights_for(result.weights, result.merged)
   claim never panics
 
   groups = group_like_items(case, weights)
   proof merging_keeps_total(case, groups)
   case.items = groups.map(group => group.merged)
-  View { groups, case, weights: groups.map(group => weights[group.items[0]]) }
+  Grouping { groups, merged: case, weights: groups.map(group => weights[group.items[0]]) }
 }
 
 fn group_like_items(case: Case, weights: Weights) -> List<Group> {
@@ -97,15 +101,15 @@ fn positions_by_key(keys: [Kind]) -> List<List<Size>> {
 // The position of each item's group.
 fn group_of_each(groups: [Group], item_count: Size) -> List<Size> {
   proved require divide_up(members(groups), item_count)
-  claim result.size == item_count and every home in result { home < groups.size }
+  claim result.size == item_count and every at in result { at < groups.size }
   claim never panics
 
-  var homes: List<Size> = List.filled(item_count, 0)
+  var group_of: List<Size> = List.filled(item_count, 0)
   for at, group in groups {
-    for item in group.items { homes[item] = at }
+    for item in group.items { group_of[item] = at }
   }
 
-  homes
+  group_of
 }
 
 // Divides each payment for a group among its items. Each is divided by what's still unpaid, and not

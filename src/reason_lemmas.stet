@@ -82,23 +82,23 @@ pub spec fn reasons_agree(
 }
 
 spec fn Outcome.is_for(self, case: Case) -> Bool {
-  spec homes = homes_in(@groups, case.items.size)
-  divide_up(members(@groups), case.items.size)
-    and can_add_up(@merged.items)
-    and @division.is_final(@merged)
-    and @merged.items.size == @groups.size
-    and @merged.policies.size == case.policies.size == @paid.size
-    and add_up_to(losses_of(case.items), losses_of(@merged.items), homes)
-    and every at, policy in @merged.policies {
+  spec homes = homes_in(@grouping.groups, case.items.size)
+  divide_up(members(@grouping.groups), case.items.size)
+    and can_add_up(@grouping.merged.items)
+    and @division.is_final(@grouping.merged)
+    and @grouping.merged.items.size == @grouping.groups.size
+    and @grouping.merged.policies.size == case.policies.size == @paid.size
+    and add_up_to(losses_of(case.items), losses_of(@grouping.merged.items), homes)
+    and every at, policy in @grouping.merged.policies {
       lemmas.lacks_only_unreached(policy, case.policies[at], case.items)
-        and are_parts_of(case.items, @merged.items, homes, policy)
+        and are_parts_of(case.items, @grouping.merged.items, homes, policy)
         and add_up_to(@paid[at], @division.paid[at], homes)
     }
 }
 
 proof fn groups_make_up_case(case: Case, outcome: Outcome) {
-  spec groups = outcome.groups
-  spec merged = outcome.merged
+  spec groups = outcome.grouping.groups
+  spec merged = outcome.grouping.merged
   spec trimmed = Case { ..case, policies: merged.policies }
 
   require divide_up(members(groups), case.items.size)
@@ -143,14 +143,14 @@ proof fn unpaid_adds_up(
 }
 
 proof fn gaps_fit_groups(case: Case, outcome: Outcome, unpaid: [Int], by_group: [List<Cents>]) {
-  spec merged = outcome.merged
+  spec merged = outcome.grouping.merged
 
   require outcome.is_for(case) and unpaid == unpaid_of(losses_of(case.items), outcome.paid)
   require lemmas.are_true_gaps(merged.policies, merged.items, outcome.division.paid, by_group)
 
-  claim every at, group in outcome.groups { paid_on(by_group, at) <= group.total(unpaid) }
+  claim every at, group in outcome.grouping.groups { paid_on(by_group, at) <= group.total(unpaid) }
 
-  spec homes = homes_in(outcome.groups, case.items.size)
+  spec homes = homes_in(outcome.grouping.groups, case.items.size)
   unpaid_adds_up(
     losses_of(case.items),
     losses_of(merged.items),
@@ -158,7 +158,11 @@ proof fn gaps_fit_groups(case: Case, outcome: Outcome, unpaid: [Int], by_group: 
     outcome.division.paid,
     homes,
   )
-  spread_adds_up(unpaid, outcome.groups.map(group => group.total(unpaid)), outcome.groups)
+  spread_adds_up(
+    unpaid,
+    outcome.grouping.groups.map(group => group.total(unpaid)),
+    outcome.grouping.groups,
+  )
 }
 
 proof fn spread_gaps_are_true(
@@ -168,19 +172,20 @@ proof fn spread_gaps_are_true(
   gaps: [List<Cents>],
   by_group: [List<Cents>],
 ) {
-  spec merged = outcome.merged
+  spec merged = outcome.grouping.merged
 
   require outcome.is_for(case) and unpaid == unpaid_of(losses_of(case.items), outcome.paid)
   require lemmas.are_true_gaps(merged.policies, merged.items, outcome.division.paid, by_group)
   require gaps.size == by_group.size and every at, row in gaps {
-    row.size == unpaid.size and is_spread(row, by_group[at], outcome.groups, outcome.groups.size)
+    row.size == unpaid.size
+      and is_spread(row, by_group[at], outcome.grouping.groups, outcome.grouping.groups.size)
   }
 
   require every at, amount in unpaid { paid_on(gaps, at) <= amount }
 
   claim lemmas.are_true_gaps(case.policies, case.items, outcome.paid, gaps)
 
-  spec homes = homes_in(outcome.groups, case.items.size)
+  spec homes = homes_in(outcome.grouping.groups, case.items.size)
   spec whole = unpaid_of(losses_of(merged.items), outcome.division.paid)
   unpaid_adds_up(
     losses_of(case.items),
@@ -190,7 +195,7 @@ proof fn spread_gaps_are_true(
     homes,
   )
   prove every at, row in gaps { add_up_to(row, by_group[at], homes) } by {
-    spread_adds_up(row, by_group[at], outcome.groups)
+    spread_adds_up(row, by_group[at], outcome.grouping.groups)
   }
 
   unpaid_adds_up(unpaid, whole, gaps, by_group, homes)

@@ -56,16 +56,16 @@ fn unpaid_parts(case: Case, last: Attempt) -> List<List<UnpaidPart>> {
   spec remaining = last.remaining
   outcome = last.outcome
   unpaid = layers.unpaid_losses(case.items, outcome.paid)
-  by_group = layers.gaps_below(outcome.merged, outcome.division)
+  by_group = layers.gaps_below(outcome.grouping.merged, outcome.division)
   proof gaps_fit_groups(remaining, outcome, unpaid, by_group)
-  var gaps = spread_over_items(unpaid, outcome.groups, by_group)
+  var gaps = spread_over_items(unpaid, outcome.grouping.groups, by_group)
   proof spread_gaps_are_true(remaining, outcome, unpaid, gaps, by_group)
   add_gaps_below_excused(edit gaps, case, last, unpaid)
 
-  homes = group_of_each(outcome.groups, case.items.size)
+  group_of = group_of_each(outcome.grouping.groups, case.items.size)
   prove every at in 0..case.items.size { gaps.map(row => row[at]).sum() == paid_on(gaps, at) }
   parts = List.filled_by(case.items.size, at => {
-    floors = outcome.division.floors.map(own => own[homes[at]])
+    floors = outcome.division.floors.map(own => own[group_of[at]])
     list_parts(case.policies, case.items[at], unpaid[at], gaps.map(row => row[at]), floors)
   })
 

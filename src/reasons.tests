@@ -51,9 +51,9 @@ test "each group's items divide the reasons that its loss is given cent by cent"
     last = pay_and_excuse(case, 0)
     outcome = last.outcome
     parts = unpaid_parts(case, last)
-    for index, group in outcome.groups {
+    for index, group in outcome.grouping.groups {
       var expected = Map<Reason, Int>()
-      for reason in reasons_by_cent(outcome.merged, outcome.division, index) {
+      for reason in reasons_by_cent(outcome.grouping.merged, outcome.division, index) {
         if reason is some(unpaid) { expected.increment(unpaid) }
       }
 

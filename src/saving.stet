@@ -2,7 +2,7 @@
 part of layers
 
 // The column that holds what's been settled of one item.
-pub fn column_of(case: Case, numbers: [Size], settled: Layers, item: Size) -> Column {
+pub fn save(case: Case, numbers: [Size], settled: Layers, item: Size) -> Column {
   proved require settled.is_for(case) and numbers.size == case.policies.size
   proved require item < case.items.size
   claim never panics

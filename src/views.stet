@@ -5,9 +5,9 @@
 // A view has just one site, so that a layer costs no time on the items that it can't affect.
 part of apportion
 
-// What's been settled so far. Items that were settled as one have the same `home`, which is the
-// position of their column.
-data Progress { homes: List<Size>, columns: List<Column> }
+// What's been settled so far. Items that were settled as one share a column, and `column_of` has
+// its position for each item.
+data Progress { column_of: List<Size>, columns: List<Column> }
 
 fn divide(case: Case, weights: Weights) -> Division {
   proved require can_add_up(case.items) and are_weights_for(weights, case)
@@ -16,7 +16,7 @@ fn divide(case: Case, weights: Weights) -> Division {
 
   items = positions_of(case.items)
   policies = positions_of(case.policies)
-  var progress = Progress { homes: items, columns: List.filled(items.size, Column()) }
+  var progress = Progress { column_of: items, columns: List.filled(items.size, Column()) }
 
   var sites = List<Site>()
   by_layer = case.active_policies().group_by(at => case.policies[at].excess_of)
@@ -32,7 +32,7 @@ fn divide(case: Case, weights: Weights) -> Division {
 
       // The last view is often the case itself.
       if site.policies.size == policies.size {
-        beneath = progress.split(items, case.items)
+        beneath = progress.columns_for(items, case.items)
         return layers.add_layer(case, weights, layer, policies, beneath).now
       }
 
@@ -42,7 +42,7 @@ fn divide(case: Case, weights: Weights) -> Division {
     }
   }
 
-  layers.restore(case, weights, policies, progress.split(items, case.items))
+  layers.restore(case, weights, policies, progress.columns_for(items, case.items))
 }
 
 // Settles a layer as if the case had only this site.
@@ -63,50 +63,54 @@ fn settle_in_view(
   }
 
   own_weights = site.items.map(item => site.policies.map(at => weights[item][at]))
-  view = in_groups(site.alone(case), own_weights)
-  prove every at, group in view.groups { members(view.groups)[at] == group.items }
-  prove every group in view.groups {
+  grouping = in_groups(site.alone(case), own_weights)
+  prove every at, group in grouping.groups { members(grouping.groups)[at] == group.items }
+  prove every group in grouping.groups {
     every item in group.items { item < site.items.size }
   }
 
-  firsts = view.groups.map(group => site.items[group.items[0]])
-  beneath = progress.split(firsts, view.case.items)
-  settled = layers.add_layer(view.case, view.weights, layer, site.policies, beneath)
-  for at, home in firsts {
-    progress.columns[home] = layers.column_of(view.case, site.policies, settled, at)
-    for item in view.groups[at].items { progress.homes[site.items[item]] = home }
+  firsts = grouping.groups.map(group => site.items[group.items[0]])
+  beneath = progress.columns_for(firsts, grouping.merged.items)
+  settled = layers.add_layer(grouping.merged, grouping.weights, layer, site.policies, beneath)
+
+  // Each group's column is kept at the position of its first item.
+  for at, first in firsts {
+    progress.columns[first] = layers.save(grouping.merged, site.policies, settled, at)
+    for item in grouping.groups[at].items { progress.column_of[site.items[item]] = first }
   }
 }
 
 // A column for each of these groups, which is split from the one that it's been in. `firsts` has
 // the position of each group's first item.
-fn Progress.split(self, firsts: [Size], groups: [Item]) -> List<Column> {
-  proved require @is_for(@homes.size) and can_add_up(groups)
-  proved require firsts.size == groups.size and every at in firsts { at < @homes.size }
+fn Progress.columns_for(self, firsts: [Size], groups: [Item]) -> List<Column> {
+  proved require @is_for(@column_of.size) and can_add_up(groups)
+  proved require firsts.size == groups.size and every at in firsts { at < @column_of.size }
   claim result.size == groups.size
     and every at, group in groups { columns.fits(result[at], group.loss.units) }
   claim never panics
 
-  by_home = positions_of(groups).group_by(at => @homes[firsts[at]])
-  prove every _, parts in by_home { parts.all_distinct(at => at) }
-  prove every home, parts in by_home {
-    home < @columns.size and every at in parts { at < groups.size }
+  by_column = positions_of(groups).group_by(at => @column_of[firsts[at]])
+  prove every _, parts in by_column { parts.all_distinct(at => at) }
+  prove every whole, parts in by_column {
+    whole < @columns.size and every at in parts { at < groups.size }
   }
 
-  var split = List.filled(groups.size, Column())
-  for home, parts in by_home {
-    invariant split.size == groups.size
-      and every at, group in groups { columns.fits(split[at], group.loss.units) }
+  var found = List.filled(groups.size, Column())
+  for whole, parts in by_column {
+    invariant found.size == groups.size
+      and every at, group in groups { columns.fits(found[at], group.loss.units) }
 
     losses: List<Cents> = parts.map(at => groups[at].loss.units)
     proof total_of_listed(parts, losses_of(groups))
     prove losses.sum() == parts.sum(at => amount_at(losses_of(groups), at))
-    for index, column in take columns.split(@columns[home], losses) { split[parts[index]] = column }
+    for index, column in take columns.parts_of(@columns[whole], losses) {
+      found[parts[index]] = column
+    }
   }
 
-  split
+  found
 }
 
 spec fn Progress.is_for(self, item_count: Int) -> Bool {
-  @homes.size == item_count == @columns.size and every home in @homes { home < item_count }
+  @column_of.size == item_count == @columns.size and every at in @column_of { at < item_count }
 }
