@@ -5,6 +5,9 @@
 // A view has just one site, so that a layer costs no time on the items that it can't affect.
 part of apportion
 
+// A layer, and a site that it has a part in. The site has the policies up to that layer.
+data View { layer: Amount, site: Site }
+
 // What's been settled so far. Items that were settled as one share a column, and `column_of` has
 // its position for each item.
 data Progress { column_of: List<Size>, columns: List<Column> }
@@ -16,48 +19,58 @@ fn divide(case: Case, weights: Weights) -> Division {
 
   items = positions_of(case.items)
   policies = positions_of(case.policies)
-  var progress = Progress { column_of: items, columns: List.filled(items.size, Column()) }
+  var views = views_of(case)
 
-  var sites = List<Site>()
+  // Only the last view can have every policy, and it often does. It's then the case itself, whose
+  // items are grouped already, so what its layer pays is the answer, with nothing left to restore.
+  whole = if views.last()?.site.policies.size == policies.size { views.pop() } else { none }
+
+  var progress = Progress { column_of: items, columns: List.filled(items.size, Column()) }
+  for view in views {
+    invariant progress.is_for(case.items.size)
+
+    settle_in_view(edit progress, case, weights, view)
+  }
+
+  saved = progress.columns_for(items, case.items)
+  match whole {
+    some(view) => layers.add_layer(case, weights, view.layer, policies, saved).now
+    none => layers.restore(case, weights, policies, saved)
+  }
+}
+
+// The views in the order that they're settled, from the lowest layer up.
+fn views_of(case: Case) -> List<View> {
+  proved require can_add_up(case.items)
+  claim every view in result { view.site.is_in(case) }
+  claim never panics
+
+  var views = List<View>(), sites = List<Site>()
   by_layer = case.active_policies().group_by(at => case.policies[at].excess_of)
   for layer in by_layer.keys().sorted() {
-    invariant progress.is_for(case.items.size) and every site in sites { site.is_in(case) }
+    invariant every site in sites { site.is_in(case) }
+    invariant every view in views { view.site.is_in(case) }
 
     for at in by_layer[layer] { link(edit sites, case, at) }
 
     for site in sites {
-      invariant progress.is_for(case.items.size)
-
-      prove site.is_in(case)
-
-      // The last view is often the case itself.
-      if site.policies.size == policies.size {
-        beneath = progress.columns_for(items, case.items)
-        return layers.add_layer(case, weights, layer, policies, beneath).now
-      }
-
       if site.policies.any(at => case.policies[at].excess_of == layer) {
-        settle_in_view(edit progress, case, weights, layer, site)
+        views.push(View { layer, site })
       }
     }
   }
 
-  layers.restore(case, weights, policies, progress.columns_for(items, case.items))
+  views
 }
 
-// Settles a layer as if the case had only this site.
-fn settle_in_view(
-  edit progress: Progress,
-  case: Case,
-  weights: Weights,
-  layer: Amount,
-  site: Site,
-) {
+// Settles the view's layer as if the case had only its site.
+fn settle_in_view(edit progress: Progress, case: Case, weights: Weights, view: View) {
   proved require can_add_up(case.items) and are_weights_for(weights, case)
-  proved require progress.is_for(case.items.size) and site.is_in(case)
+  proved require progress.is_for(case.items.size) and view.site.is_in(case)
   claim progress.is_for(case.items.size)
   claim never panics
 
+  View { layer, site } = view
   prove every item in site.items {
     item < weights.size and every at in site.policies { at < weights[item].size }
   }
