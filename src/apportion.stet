@@ -26,6 +26,10 @@ data Outcome { grouping: Grouping, division: Division, paid: Grid }
 // Where each of a case's items and policies comes in order of name.
 data Places { items: List<Size>, policies: List<Size> }
 
+// `last` is the settlement of `sorted`, which is the case in order of name. `apportioned` has its
+// figures in the case's own order.
+data ByName { sorted: Case, places: Places, last: Attempt, apportioned: Apportioned }
+
 // Whether each policy that's in both cases pays the same for each item that's in both.
 pub spec fn agree_by_name(
   one: Case,
@@ -68,7 +72,17 @@ pub fn apportion(case: Case) -> Apportioned {
 
   claim never panics
 
-  // Ties are broken by position, so the work is done in order of name.
+  by_name = settle_by_name(case)
+  proof reordering_agrees_by_name(
+    case, by_name.sorted, by_name.places, by_name.apportioned.paid, by_name.last.outcome.paid,
+  )
+  take by_name.apportioned
+}
+
+// Ties are broken by position, so the work is done in order of name.
+inline fn settle_by_name(case: Case) -> ByName {
+  proved require case.is_valid()
+
   sorted = in_name_order(case)
   places = places_in(sorted, case)
   last = pay_and_excuse(sorted, case.least_contribution)
@@ -76,8 +90,7 @@ pub fn apportion(case: Case) -> Apportioned {
   proof reordering_is_sound(
     case, sorted, places.policies, places.items, apportioned.paid, last.outcome.paid,
   )
-  proof reordering_agrees_by_name(case, sorted, places, apportioned.paid, last.outcome.paid)
-  apportioned
+  ByName { sorted, places, last, apportioned }
 }
 
 fn in_case_order(places: Places, paid: Grid, excused: [Cents]) -> Apportioned {

@@ -29,14 +29,8 @@ pub fn apportion_with_reasons(case: Case) -> Explained {
     unpaid_parts(in_name_order(case), pay_and_excuse(in_name_order(case), case.least_contribution)),
   )
 
-  sorted = in_name_order(case)
-  places = places_in(sorted, case)
-  last = pay_and_excuse(sorted, case.least_contribution)
+  ByName { sorted, places, last, apportioned } = take settle_by_name(case)
   parts = unpaid_parts(sorted, last)
-  apportioned = in_case_order(places, last.outcome.paid, last.excused)
-  proof reordering_is_sound(
-    case, sorted, places.policies, places.items, apportioned.paid, last.outcome.paid,
-  )
   prove parts.size == sorted.items.size == places.items.size
   unpaid = places.items.map(at => parts[at])
   proof reordered_reasons_are_true(
