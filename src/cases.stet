@@ -56,6 +56,21 @@ pub fn Policy.limit_on(self, item: Item) -> Amount {
   lowest
 }
 
+// The positions of the policies that have cover for this item, before anything is paid.
+pub fn Case.with_cover_for(self, item: Item) -> List<Size> {
+  claim every at in result { at < @policies.size }
+  claim never panics
+
+  positions_of(@policies).filter(at => {
+    policy = @policies[at]
+    policy.limit > 0
+      and policy.covers.has(item.name)
+      and not policy.sublimits.any(
+        sublimit => sublimit.limit == 0 and sublimit.covers.has(item.name)
+      )
+  })
+}
+
 // The items under those of the policy's sublimits that these payments for the items use up.
 pub fn Policy.under_spent_sublimits(self, items: [Item], paid: [Cents]) -> Set<Text> {
   proved require paid.size == items.size and paid.sum() <= Int.max_value()

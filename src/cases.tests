@@ -51,3 +51,9 @@ test "losses that can't be added up are refused" {
   case_of(:by_limits, [("x", most), ("y", 0)], []).validate()
   expect case_of(:by_limits, [("x", most), ("y", 0.01)], []).validate() fails Mistake.loss_too_large
 }
+
+test "a policy has no cover for an item if its limit, or a sublimit on the item, is 0" {
+  policies = [policy("A", "x y", 1, [("y", 0)]), policy("B", "x y", 0), policy("C", "y", 1)]
+  case = case_of(:by_limits, [("x", 1), ("y", 1)], policies)
+  expect case.items.map(item => case.with_cover_for(item)) == [[0], [2]]
+}

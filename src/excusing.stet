@@ -289,7 +289,14 @@ fn queue_behind(first: Size, outcome: Outcome, item_count: Size) -> Queue {
   merged = outcome.grouping.merged
   division = outcome.division
   prove every own in division.floors { own.size == merged.items.size }
-  able = merged.items.map(item => able_beside(first, merged, item))
+  able: List<List<Size>> = merged.items.map(
+    item => if merged.policies[first].covers.has(item.name) {
+      merged.with_cover_for(item)
+    } else {
+      []
+    }
+  )
+
   waiting = able.map(policies => waiting_for(first, merged, policies))
   paid = paid_by(waiting, merged.items, division.paid)
   beneath = List.filled_by(paid.size, at => {
@@ -311,18 +318,6 @@ fn queue_behind(first: Size, outcome: Outcome, item_count: Size) -> Queue {
     most: beneath.sum(),
     odd_cents: group_of.sum(group => i128(able[group].size)),
   }
-}
-
-// The policies that have cover for this item at the outset, or none unless `first` covers it.
-fn able_beside(first: Size, case: Case, item: Item) -> List<Size> {
-  proved require first < case.policies.size
-  claim every at in result { at < case.policies.size }
-  claim never panics
-
-  if not case.policies[first].covers.has(item.name) { return [] }
-
-  positions_of(case.policies)
-    .filter(at => case.policies[at].covers.has(item.name) and case.policies[at].limit_on(item) > 0)
 }
 
 // Whether each policy waits for `first`, on an item that these have cover for.

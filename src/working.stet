@@ -133,14 +133,13 @@ fn shares_of(case: Case, paid: [List<Cents>], settlement: Settlement) -> List<Li
   var shares = List<List<Share>>()
   for index, item in case.items {
     covering = policies.filter(at => case.policies[at].covers.has(item.name))
-    limits = case.policies.map(policy => policy.limit_on(item))
-    able = covering.filter(at => limits[at] > 0)
+    able = case.with_cover_for(item)
     waits_for = waiting_lists.get_or_insert_by(able, () => clauses.waiting_lists(case, able))
     shares.push(covering.map(at => Share {
       policy: case.policies[at].name,
       ahead: waits_for.get(at) else [],
       used_up: used_up(settlement.policies[at], closed[at].has(item.name)),
-      weight: if case.sharing == :by_limits { limits[at] } else { none },
+      weight: if case.sharing == :by_limits { case.policies[at].limit_on(item) } else { none },
       pays: settlement.items[index].payments[at],
     }))
   }
