@@ -14,7 +14,7 @@ data Attempt {
 // Where policies wait for one that's been excused. Its cover never runs out, so they may pay only
 // `most` there in all, which is what they paid beneath that cover. Rounding can move `odd_cents`
 // onto its items: a cent on each, for each policy that has cover for it.
-data Queue { waiting: List<Wait>, most: Cents, odd_cents: i128 }
+data Queue { waiting: List<Wait>, most: i128, odd_cents: i128 }
 
 data Wait { policy: Size, item: Size }
 
@@ -28,9 +28,7 @@ fn pay_and_excuse(case: Case, least: Amount) -> Attempt {
   claim never panics
 
   first = with_nobody_excused(case)
-  prove every at, row in first.outcome.paid { 0 <= row.sum() <= case.policies[at].limit.units }
-  totals: List<Cents> = first.outcome.paid.map(row => row.sum())
-  if not totals.any(total => 0 < total < least.units) { return first }
+  if not first.totals(case).any(total => 0 < total < least.units) { return first }
 
   // A policy that can't be excused is tried again after each one that is, so it saves a lot to take
   // one site at a time. The owner is then checked on once more, in the whole case.
@@ -55,6 +53,18 @@ fn with_nobody_excused(case: Case) -> Attempt {
     excused: List.filled(case.policies.size, 0),
     queues: [],
   }
+}
+
+// What each policy pays in all.
+fn Attempt.totals(self, case: Case) -> List<Cents> {
+  proved require @is_for(case)
+  claim result.size == case.policies.size
+    and every at, total in result { total == @outcome.paid[at].sum() }
+  claim never panics
+
+  spec remaining = @remaining
+  prove every at, row in @outcome.paid { 0 <= row.sum() <= remaining.policies[at].limit.units }
+  @outcome.paid.map(row => Cents(row.sum()))
 }
 
 // What each policy paid just before it was excused in its own site, or 0 if it wasn't.
@@ -106,7 +116,7 @@ fn excuse_one(case: Case, least: Amount, now: Attempt) -> Attempt? {
 
   claim never panics
 
-  totals: List<Cents> = now.outcome.paid.map(row => row.sum())
+  totals = now.totals(case)
 
   // The sort is stable, so a tie is broken by position.
   trifling =
@@ -236,9 +246,10 @@ fn spares_higher_layers(case: Case, layer: Amount, before: Attempt, after: Attem
   proved require can_add_up(case.items) and before.is_for(case) and after.is_for(case)
   claim never panics
 
-  up_to_layer = List.filled(case.items.size, case.policies.map(policy => policy.excess_of <= layer))
-  paid_by(up_to_layer, case.items, after.outcome.paid).sum()
-    >= paid_by(up_to_layer, case.items, before.outcome.paid).sum()
+  up_to_layer = positions_of(case.policies).filter(at => case.policies[at].excess_of <= layer)
+  totals_before = before.totals(case)
+  totals_after = after.totals(case)
+  up_to_layer.sum(at => i128(totals_after[at])) >= up_to_layer.sum(at => i128(totals_before[at]))
 }
 
 // Whether no policy pays out of its turn. Odd cents don't count if they only move between the items
@@ -257,7 +268,7 @@ fn keeps_all_waiting(case: Case, before: Attempt, after: Attempt) -> Bool {
     moved = paid_for(steady, after.outcome.paid) - paid_for(steady, before.outcome.paid)
     rounding = if 0 < moved <= queue.odd_cents { moved } else { 0 }
     so_far = if at < before.queues.size { paid_for(queue.waiting, before.outcome.paid) } else { 0 }
-    if paid_for(queue.waiting, after.outcome.paid) - rounding > max(i128(queue.most), so_far) {
+    if paid_for(queue.waiting, after.outcome.paid) - rounding > max(queue.most, so_far) {
       return false
     }
   }
@@ -298,60 +309,40 @@ fn queue_behind(first: Size, outcome: Outcome, item_count: Size) -> Queue {
   )
 
   waiting = able.map(policies => waiting_for(first, merged, policies))
-  paid = paid_by(waiting, merged.items, division.paid)
-  beneath = List.filled_by(paid.size, at => {
-    min(paid[at], room_beneath(first, waiting[at], division.floors.map(own => own[at])))
+  beneath: List<Cents> = List.filled_by(waiting.size, group => {
+    room = room_beneath(first, waiting[group], division.floors.map(own => own[group]))
+    Cents(min(paid_for(waits_on(group, waiting[group]), division.paid), i128(room)))
   })
 
-  prove every at, amount in beneath { amount <= paid[at] }
-  prove 0 <= beneath.sum() <= paid.sum()
   group_of = group_of_each(outcome.grouping.groups, item_count)
-  var waits = List<Wait>()
-  for item, group in group_of {
-    for policy in able[group] {
-      if waiting[group][policy] { waits.push(Wait { policy, item }) }
-    }
-  }
-
   Queue {
-    waiting: waits,
-    most: beneath.sum(),
+    waiting: positions_of(group_of).flat_map(item => waits_on(item, waiting[group_of[item]])),
+    most: beneath.sum(amount => i128(amount)),
     odd_cents: group_of.sum(group => i128(able[group].size)),
   }
 }
 
-// Whether each policy waits for `first`, on an item that these have cover for.
-fn waiting_for(first: Size, case: Case, able: [Size]) -> List<Bool> {
+fn waits_on(item: Size, policies: [Size]) -> List<Wait> {
+  policies.map(policy => Wait { policy, item })
+}
+
+// Those that wait for `first`, of the policies that have cover for an item.
+fn waiting_for(first: Size, case: Case, able: [Size]) -> List<Size> {
   proved require first < case.policies.size and every at in able { at < case.policies.size }
-  claim result.size == case.policies.size
+  claim every at in result { at < case.policies.size }
   claim never panics
 
   lists = clauses.waiting_lists(case, able)
-  name = case.policies[first].name
-  List.filled_by(case.policies.size, at => lists.get(at) is some(ahead) and ahead.has(name))
+  able.filter(at => lists.get(at) is some(ahead) and ahead.has(case.policies[first].name))
 }
 
 // How far beneath the floor of `first` the lowest of the waiting policies' floors is.
-fn room_beneath(first: Size, waiting: [Bool], floors: [Cents]) -> Cents {
-  proved require first < floors.size == waiting.size
+fn room_beneath(first: Size, waiting: [Size], floors: [Cents]) -> Cents {
+  proved require first < floors.size and every at in waiting { at < floors.size }
   claim never panics
 
   var room: Cents = 0
-  for at, floor in floors {
-    if waiting[at] { room = max(room, floors[first] - floor) }
-  }
+  for at in waiting { room = max(room, floors[first] - floors[at]) }
 
   room
-}
-
-// What each item is paid by the policies that are chosen for it.
-fn paid_by(chosen: [List<Bool>], items: [Item], paid: Grid) -> List<Cents> {
-  proved require can_choose(chosen, items, paid)
-  claim result.size == items.size and result.sum() <= Int.max_value()
-  claim never panics
-
-  prove every at in 0..items.size { paid_on(paid, at) <= Int.max_value() }
-  amounts: List<Cents> = List.filled_by(items.size, at => layers.paid_by(chosen[at], paid, at))
-  prove amounts.sum() <= losses_of(items).sum()
-  amounts
 }

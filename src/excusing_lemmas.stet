@@ -44,17 +44,6 @@ spec fn Queue.is_among(self, item_count: Int, policy_count: Int) -> Bool {
     and every wait in @waiting { wait.item < item_count and wait.policy < policy_count }
 }
 
-spec fn has_shape(chosen: [List<Bool>], item_count: Int, policy_count: Int) -> Bool {
-  chosen.size == item_count and every own in chosen { own.size == policy_count }
-}
-
-spec fn can_choose(chosen: [List<Bool>], items: [Item], paid: [List<Cents>]) -> Bool {
-  can_add_up(items)
-    and has_shape(chosen, items.size, paid.size)
-    and (every row in paid { row.size == items.size })
-    and every at, item in items { paid_on(paid, at) <= item.loss.units }
-}
-
 spec fn leaves_unused(policy: Policy, items: [Item], row: [Int], unpaid: [Int]) -> Bool {
   total_under(lemmas.cover_left(policy, items, row), unpaid) > lemmas.start_of(policy)
 }

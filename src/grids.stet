@@ -56,7 +56,7 @@ fn paid_beneath(case: Case, layer: Amount, paid: Grid) -> List<Cents> {
 }
 
 // What the chosen policies pay for an item.
-pub fn paid_by(chosen: [Bool], paid: Grid, item: Size) -> Cents {
+fn paid_by(chosen: [Bool], paid: Grid, item: Size) -> Cents {
   proved require chosen.size == paid.size and every row in paid { item < row.size }
   proved require paid_on(paid, item) <= Int.max_value()
   claim result == total_under(chosen, column(paid, item)) and result <= paid_on(paid, item)
