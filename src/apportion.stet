@@ -1,5 +1,5 @@
 // Works out what each policy pays for each item.
-part groups, views, excusing, reasons, apportion_lemmas, excusing_lemmas, reason_lemmas
+part groups, views, excusing, queues, reasons, apportion_lemmas, excusing_lemmas, reason_lemmas
 
 import ./cases { Case, Item, Policy, can_add_up }
 import ./clauses

@@ -11,13 +11,6 @@ data Attempt {
   queues: List<Queue>,
 }
 
-// Where policies wait for one that's been excused. Its cover never runs out, so they may pay only
-// `most` there in all, which is what they paid beneath that cover. Rounding can move `odd_cents`
-// onto its items: a cent on each, for each policy that has cover for it.
-data Queue { waiting: List<Wait>, most: i128, odd_cents: i128 }
-
-data Wait { policy: Size, item: Size }
-
 // Settles the case without the policies that can be excused.
 fn pay_and_excuse(case: Case, least: Amount) -> Attempt {
   proved require can_add_up(case.items)
@@ -250,99 +243,4 @@ fn spares_higher_layers(case: Case, layer: Amount, before: Attempt, after: Attem
   totals_before = before.totals(case)
   totals_after = after.totals(case)
   up_to_layer.sum(at => i128(totals_after[at])) >= up_to_layer.sum(at => i128(totals_before[at]))
-}
-
-// Whether no policy pays out of its turn. Odd cents don't count if they only move between the items
-// of a policy whose total is the same, and nor do those that moved at an earlier excusal.
-fn keeps_all_waiting(case: Case, before: Attempt, after: Attempt) -> Bool {
-  proved require can_add_up(case.items) and before.is_for(case) and after.is_for(case)
-  claim never panics
-
-  has_same_total = List.filled_by(
-    case.policies.size,
-    at => after.outcome.paid[at].sum() == before.outcome.paid[at].sum(),
-  )
-
-  for at, queue in after.queues {
-    steady = queue.waiting.filter(wait => has_same_total[wait.policy])
-    moved = paid_for(steady, after.outcome.paid) - paid_for(steady, before.outcome.paid)
-    rounding = if 0 < moved <= queue.odd_cents { moved } else { 0 }
-    so_far = if at < before.queues.size { paid_for(queue.waiting, before.outcome.paid) } else { 0 }
-    if paid_for(queue.waiting, after.outcome.paid) - rounding > max(queue.most, so_far) {
-      return false
-    }
-  }
-
-  true
-}
-
-fn paid_for(waiting: [Wait], paid: Grid) -> i128 {
-  proved require every wait in waiting {
-    wait.policy < paid.size and wait.item < paid[wait.policy].size
-  }
-
-  claim 0 <= result <= waiting.size * Int.max_value()
-  claim never panics
-
-  waiting.sum(wait => i128(paid[wait.policy][wait.item]))
-}
-
-// The queue behind a policy, from the last settlement that it had a part in.
-fn queue_behind(first: Size, outcome: Outcome, item_count: Size) -> Queue {
-  proved require divide_up(members(outcome.grouping.groups), item_count)
-    and can_add_up(outcome.grouping.merged.items)
-  proved require outcome.division.is_final(outcome.grouping.merged)
-  proved require outcome.grouping.merged.items.size == outcome.grouping.groups.size
-    and first < outcome.grouping.merged.policies.size
-  claim result.is_among(item_count, outcome.grouping.merged.policies.size)
-  claim never panics
-
-  merged = outcome.grouping.merged
-  division = outcome.division
-  prove every own in division.floors { own.size == merged.items.size }
-  able: List<List<Size>> = merged.items.map(
-    item => if merged.policies[first].covers.has(item.name) {
-      merged.with_cover_for(item)
-    } else {
-      []
-    }
-  )
-
-  waiting = able.map(policies => waiting_for(first, merged, policies))
-  beneath: List<Cents> = List.filled_by(waiting.size, group => {
-    room = room_beneath(first, waiting[group], division.floors.map(own => own[group]))
-    Cents(min(paid_for(waits_on(group, waiting[group]), division.paid), i128(room)))
-  })
-
-  group_of = group_of_each(outcome.grouping.groups, item_count)
-  Queue {
-    waiting: positions_of(group_of).flat_map(item => waits_on(item, waiting[group_of[item]])),
-    most: beneath.sum(amount => i128(amount)),
-    odd_cents: group_of.sum(group => i128(able[group].size)),
-  }
-}
-
-fn waits_on(item: Size, policies: [Size]) -> List<Wait> {
-  policies.map(policy => Wait { policy, item })
-}
-
-// Those that wait for `first`, of the policies that have cover for an item.
-fn waiting_for(first: Size, case: Case, able: [Size]) -> List<Size> {
-  proved require first < case.policies.size and every at in able { at < case.policies.size }
-  claim every at in result { at < case.policies.size }
-  claim never panics
-
-  lists = clauses.waiting_lists(case, able)
-  able.filter(at => lists.get(at) is some(ahead) and ahead.has(case.policies[first].name))
-}
-
-// How far beneath the floor of `first` the lowest of the waiting policies' floors is.
-fn room_beneath(first: Size, waiting: [Size], floors: [Cents]) -> Cents {
-  proved require first < floors.size and every at in waiting { at < floors.size }
-  claim never panics
-
-  var room: Cents = 0
-  for at in waiting { room = max(room, floors[first] - floors[at]) }
-
-  room
 }

@@ -44,6 +44,12 @@ spec fn Queue.is_among(self, item_count: Int, policy_count: Int) -> Bool {
     and every wait in @waiting { wait.item < item_count and wait.policy < policy_count }
 }
 
+spec fn are_in_grid(waiting: [Wait], paid: [List<Cents>]) -> Bool {
+  every wait in waiting {
+    wait.policy < paid.size and wait.item < paid[wait.policy].size
+  }
+}
+
 spec fn leaves_unused(policy: Policy, items: [Item], row: [Int], unpaid: [Int]) -> Bool {
   total_under(lemmas.cover_left(policy, items, row), unpaid) > lemmas.start_of(policy)
 }
