@@ -23,15 +23,7 @@ fn pay_and_excuse(case: Case, least: Amount) -> Attempt {
   first = with_nobody_excused(case)
   if not first.totals(case).any(total => 0 < total < least.units) { return first }
 
-  // A policy that can't be excused is tried again after each one that is, so it saves a lot to take
-  // one site at a time. The owner is then checked on once more, in the whole case.
-  sites = sites_of(case)
-  if sites.size > 1 {
-    last = with_excused(case, excused_by_site(case, least, sites), [])
-    if spares_owner(case, first, last) { return last }
-  }
-
-  excuse_in_turn(case, least, first)
+  excuse_by_site(case, least, first) else excuse_in_turn(case, least, first)
 }
 
 fn with_nobody_excused(case: Case) -> Attempt {
@@ -60,8 +52,30 @@ fn Attempt.totals(self, case: Case) -> List<Cents> {
   @outcome.paid.map(row => Cents(row.sum()))
 }
 
+// Finds who is excused in each site alone, and then settles the whole case without them. That saves
+// a lot, since a policy that can't be excused is tried again after each one that is.
+//
+// Returns none if the case has to be taken as a whole. That's if it has only one site, or if the
+// owner is spared in each site but not in the whole case. Rounding can do that: an idle policy may
+// set items apart in the whole case that are alike in their site, and so move their odd cents.
+fn excuse_by_site(case: Case, least: Amount, first: Attempt) -> Attempt? {
+  proved require can_add_up(case.items) and first.is_for(case)
+  claim if result is some(last) {
+    last.keeps_rules(case, least)
+      and borne(case.items, last.outcome.paid) <= borne(case.items, first.outcome.paid)
+  }
+
+  claim never panics
+
+  sites = sites_of(case)
+  if sites.size <= 1 { return none }
+
+  last = with_excused(case, excused_in_each(sites, case, least), [])
+  if spares_owner(case, first, last) { last } else { none }
+}
+
 // What each policy paid just before it was excused in its own site, or 0 if it wasn't.
-fn excused_by_site(case: Case, least: Amount, sites: [Site]) -> List<Cents> {
+fn excused_in_each(sites: [Site], case: Case, least: Amount) -> List<Cents> {
   proved require can_add_up(case.items) and every site in sites { site.is_in(case) }
   claim result.size == case.policies.size
   claim every amount in result { amount == 0 or amount < least.units }

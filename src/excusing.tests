@@ -136,6 +136,21 @@ test "excusing one policy doesn't let in those that wait for one excused earlier
   expect excusals(settlement) == [("A", 10)] and pays(settlement) == [0, 390, 50, 0]
 }
 
+// In B's site alone, w gets no odd cent of A's deductible. In the whole case, the spent policy's
+// sublimits are reached, which sets x and y apart, and then w does.
+test "a policy isn't excused if the owner is spared in its site, but not in the whole case" {
+  losses: Losses = [("w", 100), ("x", 100), ("y", 100), ("z", 100)]
+  policies = [
+    with_deductible(15.01, policy("A", "w x y", 999)),
+    with_deductible(5, policy("B", "w", 10)),
+    policy("Spent", "w x y z", 0, [("x z", 150), ("y z", 150)]),
+    policy("C", "z", 999),
+  ]
+
+  expect excusals(settled(50, losses, policies[..2])) == [("B", 10)]
+  expect excusals(settled(50, losses, policies)) == []
+}
+
 test "a mistake is found in a policy that would be excused" {
   clashing = [policy("A", "x", 999), with_clause("escape", policy("B", "x", 1))]
   expect settled(100, [("x", 500)], clashing) fails Mistake.missing_ruling("none", "escape")
