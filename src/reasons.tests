@@ -1,14 +1,14 @@
+import ./cover_left
 import ./random_cases { random_cases }
 
 // Gives each cent of an item's loss a reason, or none if it's paid. It's written from NOTES.md, and
 // takes only the floors and the payments from the library.
 fn reasons_by_cent(case: Case, division: Division, index: Size) -> List<Reason?> {
   item = case.items[index]
-  covering = List
-    .filled_by(case.policies.size, at => Size(at))
-    .filter(at => case.policies[at].covers.has(item.name))
+  covering = positions_of(case.policies).filter(at => case.policies[at].covers.has(item.name))
   counted = covering.filter(
-    at => division.paid[at][index] > 0 or has_room(case, case.policies[at], division.paid[at], item)
+    at => division.paid[at][index] > 0
+      or cover_left.remains_after(division.paid[at], case.policies[at], case.items, item.name)
   )
 
   var owed = division.paid.map(row => row[index])
@@ -33,17 +33,6 @@ fn reasons_by_cent(case: Case, division: Division, index: Size) -> List<Reason?>
   }
 
   reasons
-}
-
-fn has_room(case: Case, terms: Policy, paid: [Cents], item: Item) -> Bool {
-  paid.sum() < terms.limit.units and terms.sublimits.all(sublimit => {
-    var left = sublimit.limit.units
-    for at, other in case.items {
-      if sublimit.covers.has(other.name) { left -= paid[at] }
-    }
-
-    left > 0 or not sublimit.covers.has(item.name)
-  })
 }
 
 test "each group's items divide the reasons that its loss is given cent by cent" (seed: u64) {

@@ -1,5 +1,6 @@
 import random
 import ./cases { Mistake }
+import ./cover_left
 import ./model { Table }
 import ./random_cases {
   as_sites, random_cases, random_cases_with_least, scaled_up, shuffled, one_more_policy,
@@ -233,8 +234,7 @@ fn paid_up_to(take case: Case, layer: Amount) -> Table {
 
 // Whether the layer pays no more than the loss above the starting point of one of its policies.
 fn keeps_off_start(case: Case, layer: Amount, paid: Table) -> Bool {
-  in_layer =
-    List.filled_by(paid.size, at => Size(at)).filter(at => case.policies[at].excess_of == layer)
+  in_layer = positions_of(paid).filter(at => case.policies[at].excess_of == layer)
   rows: Table = in_layer.map(at => paid[at])
   in_layer.any(
     at => model.paid_for(case, case.policies[at], rows)
@@ -257,12 +257,10 @@ fn check_against_model(case: Case) -> Bool {
     var strict = model.strict_shares(case, layer, floors, beneath)
     unmoved = copy strict
     var most = model.most_payable(case, floors)
-    short = List
-      .filled_by(floors.size, at => Size(at))
-      .filter(
-        at => case.policies[at].excess_of == layer
-          and model.shortfall(case, case.policies[at], strict) > 1.0
-      )
+    short = positions_of(floors).filter(
+      at => case.policies[at].excess_of == layer
+        and model.shortfall(case, case.policies[at], strict) > 1.0
+    )
     if not short.is_empty() {
       // The new floors depend on which payments have moved, and the model doesn't choose those.
       if model.total(strict) < most - 1.0 {
@@ -459,18 +457,6 @@ test "an excess policy that makes up a shortfall pays what the model says" {
   )
 }
 
-// Whether the policy covers the item, and has something left of every limit on it.
-fn covers_with_room(case: Case, settlement: Settlement, at: Size, name: Str) -> Bool {
-  terms = case.policies[at]
-  terms.covers.has(name)
-    and settlement.policies[at].pays < terms.limit
-    and terms.sublimits.all(sublimit => {
-      under = settlement.items.filter(item => sublimit.covers.has(item.name))
-      not sublimit.covers.has(name)
-        or under.sum(item => item.payments[at].units) < sublimit.limit.units
-    })
-}
-
 // What the policy's share of the item is in proportion to.
 fn weight_on(case: Case, terms: Policy, name: Str) -> F64 {
   if case.sharing == :equal_shares { return 1.0 }
@@ -487,10 +473,10 @@ test "policies on equal terms that still have cover for an item have shared it i
   for drawn in random_cases(seed) {
     case = from_first_cent(scaled_up(drawn, seed))
     settlement = settle(case)
+    paid = positions_of(case.policies).map(at => cover_left.paid_by(settlement, at))
     for item in settlement.items {
-      with_room = List
-        .filled_by(case.policies.size, at => Size(at))
-        .filter(at => covers_with_room(case, settlement, at, item.name))
+      with_room = positions_of(case.policies)
+        .filter(at => cover_left.remains_after(paid[at], case.policies[at], case.items, item.name))
       for _, partners in with_room.group_by(at => Text(case.policies[at].clause)) {
         shared = partners.sum(at => model.cents(item.payments[at]))
         weights = partners.map(at => weight_on(case, case.policies[at], item.name))
@@ -517,9 +503,10 @@ fn is_ahead(case: Case, first: Policy, second: Policy) -> Bool {
 fn expect_each_to_wait(case: Case) {
   settlement = settle(case)
   for at, first in case.policies {
+    paid = cover_left.paid_by(settlement, at)
     var paid_instead = 0
     for item in settlement.items {
-      if not covers_with_room(case, settlement, at, item.name) { continue }
+      if not cover_left.remains_after(paid, first, case.items, item.name) { continue }
 
       paid_instead += item.owner_bears.units
       for later, second in case.policies {

@@ -1,6 +1,7 @@
 import random
 import ./apportion { Reason }
 import ./cases { Mistake }
+import ./cover_left
 import ./model
 import ./random_cases { random_cases, random_cases_with_least, shuffled }
 import ./samples { Losses, case_of, in_excess_of, policy, with_clause, with_deductible }
@@ -281,23 +282,13 @@ test "each share is as the model and the settlement have it" (seed: u64) {
       for at, terms in case.policies {
         if not terms.covers.has(item.name) { continue }
 
+        paid = cover_left.paid_by(settlement, at)
         sublimits = terms.sublimits.filter(sublimit => sublimit.covers.has(item.name))
-        is_spent = sublimits.any(sublimit => {
-          under = settlement.items.filter(each => sublimit.covers.has(each.name))
-          under.sum(each => each.payments[at]) == sublimit.limit
-        })
-
         limits = [terms.limit] + sublimits.map(sublimit => sublimit.limit)
         expected.push(Share {
           policy: terms.name,
           ahead: model.ahead_of(case, terms, item.name),
-          used_up: if settlement.policies[at].pays == terms.limit {
-            :limit
-          } else if is_spent {
-            :sublimit
-          } else {
-            none
-          },
+          used_up: cover_left.used_up_by(paid, terms, case.items, item.name),
           weight: if case.sharing == :by_limits { limits.min() } else { none },
           pays: item.payments[at],
         })
