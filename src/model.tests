@@ -1,5 +1,6 @@
-// A slow model of who pays what, written from NOTES.md. It calls none of the library's code. It
-// works in fractions of a cent, and is for policies whose reached sublimits nest.
+// A slow model of who pays what, written from README.md and NOTES.md. It calls none of the
+// library's code. It works in fractions of a cent, and is for policies whose reached sublimits
+// nest.
 import ./cases { Case, Policy, Sublimit }
 import ./money { Amount }
 
@@ -11,6 +12,9 @@ pub type Table = List<Row>
 
 // An amount below this is what's left of 0 after floating-point arithmetic.
 const dust = 0.001
+
+// How far a figure may be from the model's, which doesn't round, in cents.
+pub const rounding = 10.0
 
 pub fn cents(amount: Amount) -> F64 { F64(amount.units) }
 
@@ -243,6 +247,18 @@ pub fn strict_shares(case: Case, layer: Amount, floors: Table, beneath: Table) -
   }
 
   paid
+}
+
+// What's paid by strict shares, if no starting point moves.
+pub fn paid_unmoved(case: Case) -> F64 {
+  var floors: Table = List.filled(case.policies.size, losses(case))
+  var paid: Table = List.filled(case.policies.size, List.filled(case.items.size, 0.0))
+  for at, terms in case.policies {
+    floors[at] = floors_of(case, terms, floors, paid)
+    paid = strict_shares(case, terms.excess_of, floors, paid)
+  }
+
+  total(paid)
 }
 
 fn has_room(case: Case, paid: Table, policy: Size, item: Size) -> Bool {

@@ -1,6 +1,7 @@
 // Small, crowded cases. Their amounts are a few cents, so ties and odd cents are common.
 import random
 import ./cases { Case, Item, Policy, Ruling, Sharing, Sublimit }
+import ./model
 import ./money { Amount, Money }
 
 const clause_names: List<Text> = ["none", "pro rata", "excess"]
@@ -39,7 +40,7 @@ pub fn random_cases_with_least(seed: u64, most_items: Int = 5) -> List<Case> {
 
 // The case with a second item that has the same cover as each, and comes after them all by name.
 // They share its loss.
-pub fn with_like_items(take case: Case, seed: u64) -> Case {
+fn with_like_items(take case: Case, seed: u64) -> Case {
   var rng = random.new(seed), likes = List<Item>()
   for edit item in case.items {
     like = Item { name: "like {item.name}", loss: cents(edit rng, item.loss.units + 1) }
@@ -58,6 +59,39 @@ pub fn with_like_items(take case: Case, seed: u64) -> Case {
 
 fn with_likes(names: Set<Text>) -> Set<Text> {
   names.union(Set.of(names.map(name => "like {name}")))
+}
+
+// Drops the last sublimits of each policy, until no two that are reached overlap in part.
+pub fn with_nested_sublimits(take case: Case) -> Case {
+  for at in 0..case.policies.size {
+    while not model.has_nested_sublimits(case, case.policies[at]) {
+      _ = case.policies[at].sublimits.pop()
+    }
+  }
+
+  case
+}
+
+// The case with no deductibles or excess layers.
+pub fn from_first_cent(case: Case) -> Case {
+  Case {
+    ..case,
+    policies: case.policies.map(terms => Policy { ..terms, excess_of: 0, deductible: 0 }),
+  }
+}
+
+// The case with no deductibles, and with each excess policy on the first one's items.
+pub fn as_tower(take case: Case) -> Case {
+  scope = case.policies.first_where(terms => terms.excess_of > 0)?.covers else Set()
+  for edit terms in case.policies {
+    terms.deductible = 0
+    if terms.excess_of == 0 { continue }
+
+    terms.covers = scope
+    for edit sublimit in terms.sublimits { sublimit.covers = sublimit.covers.intersection(scope) }
+  }
+
+  with_nested_sublimits(case)
 }
 
 // The cases as sites of one loss, with the first one's rules. They have no name in common, and no
@@ -81,8 +115,20 @@ pub fn as_sites(drawn: [Case]) -> List<Case> {
 }
 
 // A policy that may be added to a case.
-pub fn one_more_policy(edit rng: random.Rng, case: Case) -> Policy {
+fn one_more_policy(edit rng: random.Rng, case: Case) -> Policy {
   random_policy(edit rng, "one more", Set.of(case.items.map(item => Text(item.name))))
+}
+
+// Cases with a last policy that can set like items apart. Half of them are scaled up.
+pub fn with_one_more_policy(seed: u64) -> List<Case> {
+  var rng = random.new(seed), drawn = random_cases(seed) + random_cases_with_least(seed)
+  for at, edit case in drawn {
+    case = with_like_items(case, seed)
+    case.policies.push(one_more_policy(edit rng, case))
+    if at % 2 == 0 { case = scaled_up(case, seed) }
+  }
+
+  drawn
 }
 
 // The case with everything in it entered in another order.

@@ -5,7 +5,9 @@ import ./random_cases { random_cases }
 // takes only the floors and the payments from the library.
 fn reasons_by_cent(case: Case, division: Division, index: Size) -> List<Reason?> {
   item = case.items[index]
-  covering = positions_of(case.policies).filter(at => case.policies[at].covers.has(item.name))
+  covering = List
+    .filled_by(case.policies.size, at => Size(at))
+    .filter(at => case.policies[at].covers.has(item.name))
   counted = covering.filter(
     at => division.paid[at][index] > 0
       or cover_left.remains_after(division.paid[at], case.policies[at], case.items, item.name)

@@ -3,6 +3,7 @@ import ./apportion { apportion }
 import ./cases { Case, Item, Policy, Sharing, Sublimit }
 import ./layers { Grid }
 import ./money { Amount }
+import ./settlement { settle }
 
 pub type Losses = List<(Str, Amount)>
 
@@ -12,6 +13,9 @@ pub fn case_of(sharing: Sharing, losses: [(Str, Amount)], policies: [Policy]) ->
 
 // What each policy pays for each item, in cents.
 pub fn paid_in(case: Case) -> Grid { apportion(case).paid }
+
+// What the insurers pay in all, in cents.
+pub fn paid_to_owner(case: Case) -> Int { settle(case).policies.sum(settled => settled.pays.units) }
 
 // `covers` is the names of items, with spaces between them.
 pub fn policy(name: Str, covers: Str, limit: Amount, sublimits: [(Str, Amount)] = []) -> Policy {
