@@ -26,7 +26,7 @@ test "a policy is excused for a cent under the least contribution, and not for j
   expect settlement.policies[1].limit_left == 40
 }
 
-test "a tie goes by name, and the last policy left pays, however little" {
+test "a tie for an excusal goes by name, and the last policy left pays, however little" {
   policies = [policy("C", "x", 999), policy("B", "x", 999), policy("A", "x", 999)]
   settlement = settled(each(100, 92_233_720_368_547_758.07), [("x", 60)], policies)
   expect excusals(settlement) == [("B", 30), ("A", 20)] and pays(settlement) == [60, 0, 0]
@@ -53,7 +53,7 @@ test "a policy isn't excused if one that waits for it would pay in its place" {
 }
 
 // A spends its limit on y, which fewer policies cover. Any starting points fall on z.
-test "nor if that one would pay for an item while its cover is unused, though no more than now" {
+test "a policy isn't excused if one that waits would go on paying while its cover is unused" {
   layer: Amount = each(0, 600)
   policies = [
     in_excess_of(layer, policy("A", "x y z", 40)),
@@ -68,7 +68,7 @@ test "nor if that one would pay for an item while its cover is unused, though no
     == [[0, 0, 250, 250, 0], [40, 460, 0, 0, 0]]
 }
 
-test "nor if that one only began to pay when it ran out, and shares with a third" {
+test "a policy isn't excused if one that waited for it to run out would share with a third" {
   policies = [
     policy("A", "x", 10),
     waiting(policy("B", "x", 999)),
@@ -83,7 +83,7 @@ test "nor if that one only began to pay when it ran out, and shares with a third
   expect pays(settle(case)) == [10, 240, 250]
 }
 
-test "nor if that one would move more than odd cents onto its items, and pay the same in all" {
+test "a policy isn't excused if one that waits would move more than odd cents onto its items" {
   policies = [policy("A", "y", 99), waiting(policy("B", "x y", 10)), waiting(policy("C", "x", 99))]
   expect pays(settled(5, [("x", 27), ("y", 0.03)], policies)) == [0.03, 10, 17]
   expect pays(settled(5, [("x", 27), ("y", 0.02)], policies)) == [0, 10, 17.02]
@@ -104,7 +104,7 @@ test "a policy is excused if the others' running out lets in one that doesn't wa
   expect pays(settled(100, [("x", 300), ("y", 300)], policies)) == [0, 300, 300]
 }
 
-test "but not if that's an excess policy, which mustn't lower what's paid beneath it" {
+test "a policy isn't excused if the others' running out would let in an excess policy" {
   policies = [policy("A", "x", 40), policy("B", "x y", 300), in_excess_of(1, policy("C", "y", 999))]
   expect pays(settled(100, [("x", 300), ("y", 300)], policies)) == [40, 300, 260]
 }
@@ -222,7 +222,7 @@ test "on one item and any terms, the model excuses the same policies" (seed: u64
   }
 }
 
-test "it does on several items too, with no deductibles, layers or overlapping sublimits" (
+test "on several items with no deductibles or layers, the model excuses the same policies" (
   seed: u64,
 ) {
   for drawn in random_cases_with_least(seed) {

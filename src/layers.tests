@@ -115,7 +115,7 @@ test "an excess policy doesn't pay the deductible beneath it" {
   expect totals([("x", 100), ("y", 900)], policies[1..]) == [900_00, 100_00]
 }
 
-test "nor does it pay a gap, because another policy's cover begins higher up on another item" {
+test "an excess policy doesn't pay a gap because another's cover begins higher on another item" {
   policies = [
     in_excess_of(50, policy("A", "x y", 999)),
     in_excess_of(50, policy("B", "x", 10)),
@@ -206,7 +206,7 @@ test "an excess policy pays a deductible beneath it, if the owner would else be 
     == [[39_000_00, 0], [10_000_00, 5000_00]]
 }
 
-test "it pays no more of that deductible than it takes to match what it would pay alone" {
+test "an excess policy pays no more of a deductible than it takes to match what it pays alone" {
   primary = with_deductible(10_000, policy("P", "building", 40_000))
   expect fire([primary, policy("S", "stock", 3000), umbrella("U")])
     == [[39_000_00, 0], [0, 3000_00], [7000_00, 5000_00]]
@@ -296,7 +296,7 @@ test "a starting point moves only as far as there's loss for it, and so do the p
   expect large_fire(policies) == [[100_000_00, 900_000_00], [2_900_000_00, 100_000_00]]
 }
 
-test "nothing moves where the owner wouldn't gain" {
+test "a starting point doesn't move where the owner wouldn't gain" {
   policies = [on_both("P", 1_000_000), excess_on_both("U", 2_500_000, 1_000_000, 100_000)]
   expect large_fire(policies) == [[600_000_00, 400_000_00], [2_400_000_00, 100_000_00]]
 }
@@ -312,7 +312,7 @@ test "a higher layer doesn't pay the loss that a starting point has moved onto" 
     == [[0, 0, 100_00], [100_00, 0, 0], [0, 50_00, 0]]
 }
 
-test "nor does it pay there if a payment beneath has moved along with the starting point" {
+test "a higher layer keeps off a moved starting point, even if a payment has moved with it" {
   losses: Losses = [("a", 120), ("b", 130), ("c", 10)]
   policies = [
     with_deductible(20, policy("P", "a b c", 90, [("a b", 40)])),

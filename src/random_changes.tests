@@ -85,7 +85,9 @@ test "sites that no policy links are each settled as they would be alone" (seed:
 }
 
 // Many of their policies can be excused, and many that pay a trifle can't.
-test "they are with a least contribution too" (seed: u64) {
+test "with a least contribution, unlinked sites are each settled as they would be alone" (
+  seed: u64,
+) {
   var sites = as_sites(random_cases_with_least(seed).map(case => scaled_up(case, seed)))
   for edit site in sites { site.least_contribution = 40_000 }
 

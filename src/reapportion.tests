@@ -45,7 +45,7 @@ test "an item under two overlapping sublimits doesn't use up both" {
   expect paid_in(case_of(:by_limits, losses, policies)) == [[100_00, 0, 100_00]]
 }
 
-// These two show why the report says to check such a case by hand.
+// The next two show why the report says to check such a case by hand.
 test "with sublimits that overlap in part, a second policy can cost the owner more than it pays" {
   losses: Losses = [("x", 100), ("y", 100), ("z", 100)]
   policies = [policy("A", "x y z", 999, [("x y", 100), ("y z", 100)]), policy("B", "x z", 1)]

@@ -54,7 +54,7 @@ test "sublimits that overlap in part allow what the rule of thumb pays" {
   expect steps(alone.policies[0]) == [300, 0, 100, 33.33, 0, 166.67, 0, 166.67]
 }
 
-test "less is taken off for them, if the policy pays more among others than alone" {
+test "sublimits that overlap in part allow more, if the policy pays more among others" {
   blanket = policy("A", "x y z", 120, [("x y", 90), ("y z", 30), ("x z", 30)])
   expect settle(case_of(:equal_shares, three_items, [blanket])).policies[0].pays == 50.55
 
@@ -104,7 +104,7 @@ test "a policy waits for lower layers and by the rulings, whatever the deductibl
   expect ahead_on_x("A B C", policies) == ["C B A", "B A", "A", ""]
 }
 
-test "a circle cancels, but those behind it wait for all of it" {
+test "a circle of rulings cancels, but the policies behind it wait for all of it" {
   expect ahead_on_x("A B C A D", ["A", "B", "C", "D"].map(name => on_x(name)))
     == ["", "", "", "A B C"]
 }
@@ -134,7 +134,7 @@ test "an item's unpaid parts are listed from the lowest up" {
   ]
 }
 
-test "a tie goes to the lower layer, then the lower deductible, then by name" {
+test "a tie for a reason goes to the lower layer, then the lower deductible, then by name" {
   policies = [
     with_deductible(30, policy("D", "x", 9)),
     with_deductible(30, policy("C", "x", 9)),
@@ -165,21 +165,21 @@ test "like items divide each reason in proportion, and odd cents don't pile up o
   ]
 }
 
-test "they do so even if a policy's last cent goes to just one of them" {
+test "like items divide each reason in proportion, even if a policy's last cent goes to one" {
   expect reasons(three_items[..2], [with_deductible(50, policy("A", "x y", 0.01))]) == [
     [(:deductible_of("A"), 25), (:cover_used_up, 74.99)],
     [(:deductible_of("A"), 25), (:cover_used_up, 75)],
   ]
 }
 
-test "the reasons are those of the last settlement" {
+test "after an excusal, the reasons are those of the last settlement" {
   policies = [with_deductible(20, policy("A", "x", 10)), with_deductible(20, policy("B", "x", 999))]
   expect reasons([("x", 100)], policies) == [[(:deductible_of("A"), 20)]]
   expect reasons([("x", 100)], policies, least: 50) == [[(:deductible_of("B"), 20)]]
 }
 
 // C is excused from paying 10 for y.
-test "but cover isn't called used up while an excused policy has some left" {
+test "cover isn't called used up while an excused policy has some left" {
   losses: Losses = [("x", 100), ("y", 30)]
   policies = [
     with_deductible(20, policy("A", "y", 20)),
