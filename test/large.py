@@ -1,5 +1,5 @@
 #!/usr/bin/env python3
-# Settles large cases with the built program, and checks the rules on the table that it prints.
+# Settles large cases with the built program, and checks its speed and the report that it prints.
 import collections
 import json
 import os
@@ -7,8 +7,15 @@ import random
 import subprocess
 import time
 
-# In seconds, for each case. That's several times what the slowest needs.
-TIME_LIMIT = 30
+# Time limits for one run, in seconds. The usual one is several times what the slowest case needs,
+# and the short one is for the cases that have to be quick. The working may add only so much.
+USUAL_LIMIT = 30
+SHORT_LIMIT = 10
+MORE_FOR_WORKING = 10
+
+# `rows` has each item's row, in cents: its loss, the payments and the owner's portion. `excused`
+# has the report's lines on excused policies.
+Report = collections.namedtuple("Report", "rows excused")
 
 
 def make_case(item_count, kind_count, sharing):
@@ -77,6 +84,17 @@ def make_spare_schedule(item_count):
     return case
 
 
+def make_ample_case(item_count):
+    """With ten times the cover and no deductibles, some policies can do without others."""
+    case = make_case(item_count, 30, "by_limits")
+    for policy in case["policies"]:
+        policy["deductible"] = 0
+        for terms in [policy, *policy["sublimits"]]:
+            terms["limit"] *= 10
+
+    return case
+
+
 def make_sites(count):
     """Each site has a primary and an excess policy, and no two have the same starting point."""
     limits = {f"site{n:03}": 100_000 + 1000 * n for n in range(count)}
@@ -108,7 +126,7 @@ def make_flats(count):
 
 
 def run(case, options, time_limit):
-    """Returns the report, and how many seconds it took."""
+    """Returns what's printed, and how many seconds that took."""
     started = time.monotonic()
     output = subprocess.run(
         [os.environ["PROGRAM"], *options], input=json.dumps(case), text=True, stdout=subprocess.PIPE,
@@ -121,17 +139,16 @@ def cents(cell):
     return int(cell.replace(",", "").replace(".", ""))
 
 
-def item_rows(case, output):
-    """Returns each item's printed row, in cents: its loss, the payments and the owner's portion."""
-    rows = [line.split() for line in output.splitlines()[1:1 + len(case["items"])]]
-    return {row[0]: [cents(cell) for cell in row[1:]] for row in rows}
+def read_report(case, output):
+    lines = output.splitlines()
+    rows = [line.split() for line in lines[1:1 + len(case["items"])]]
+    return Report(
+        rows={row[0]: [cents(cell) for cell in row[1:]] for row in rows},
+        excused=[line for line in lines if line.startswith("Excused:")],
+    )
 
 
-def settle(case, time_limit=TIME_LIMIT):
-    return item_rows(case, run(case, [], time_limit)[0])
-
-
-def check(case, rows):
+def check_payments(case, rows):
     for item in case["items"]:
         loss, *portions = rows[item["name"]]
         assert loss == item["loss"] * 100 == sum(portions) and min(portions) >= 0, item
@@ -172,75 +189,73 @@ def check_working(case, rows, plain, explained):
     assert len(shares) == sum(len(policy["covers"]) for policy in case["policies"])
 
 
-def in_ten_seconds(title, case):
-    """Returns the report, once it's been checked with its working."""
-    plain, seconds = run(case, [], 10)
-    explained, with_working = run(case, ["--explain"], 10)
+def settle(title, case, time_limit=USUAL_LIMIT):
+    """Times the case with and without its working, checks both, and returns the report."""
+    plain, seconds = run(case, [], time_limit)
+    report = read_report(case, plain)
+    check_payments(case, report.rows)
+
+    explained, with_working = run(case, ["--explain"], min(seconds + MORE_FOR_WORKING, time_limit))
+    check_working(case, report.rows, plain, explained)
     print(f"{title}: {seconds:.1f} s, or {with_working:.1f} s with the working")
-    check_working(case, item_rows(case, plain), plain, explained)
-    return plain
+    return report
 
 
-for title, case in [
-    ("50,000 items of 30 kinds", make_case(50_000, 30, "by_limits")),
-    ("2,000 items of 2,000 kinds", make_case(2000, 2000, "equal_shares")),
-    ("5,000 sublimits, with payments to move", make_schedule(5000, with_partners=True)),
-    ("2,500 sublimits, with payments to make up", make_spare_schedule(5000)),
-    ("5,000 sublimits", make_schedule(5000, with_partners=False)),
-]:
-    plain, seconds = run(case, [], TIME_LIMIT)
-    rows = item_rows(case, plain)
-    check(case, rows)
+def test_many_items():
+    settle("50,000 items of 30 kinds", make_case(50_000, 30, "by_limits"))
+    settle("2,000 items of 2,000 kinds", make_case(2000, 2000, "equal_shares"))
 
-    # The owner allows ten seconds more for the working.
-    explained, with_working = run(case, ["--explain"], seconds + 10)
-    print(f"{title}: {seconds:.1f} s, or {with_working:.1f} s with the working")
-    check_working(case, rows, plain, explained)
 
-# The owner asked for this one in ten seconds, with the totals that the slower search found.
-schedule = make_schedule(2000, with_partners=True)
-rows = settle(schedule, time_limit=10)
-totals = [sum(column) for column in zip(*rows.values())]
-assert totals == [100_729_220_00, 33_576_406_00, 50_374_437_00, 5_036_461_00, 11_741_916_00], totals
+def test_many_sublimits():
+    settle("5,000 sublimits", make_schedule(5000, with_partners=False))
+    settle("5,000 sublimits, with payments to move", make_schedule(5000, with_partners=True))
+    settle("2,500 sublimits, with payments to make up", make_spare_schedule(5000))
 
-# Its sublimits that aren't reached change no payment.
-losses = {item["name"]: item["loss"] for item in schedule["items"]}
-sublimits = schedule["policies"][0]["sublimits"]
-sublimits[:] = [each for each in sublimits if each["limit"] < losses[each["covers"][0]]]
-assert len(sublimits) < 2000 and settle(schedule) == rows
 
-# With ten times the cover and every payment trifling, many policies are tried and some are excused.
-case = make_case(10_000, 30, "by_limits")
-for policy in case["policies"]:
-    policy["deductible"] = 0
-    for terms in [policy, *policy["sublimits"]]:
-        terms["limit"] *= 10
+def test_schedule_has_known_totals_with_or_without_unreached_sublimits():
+    case = make_schedule(2000, with_partners=True)
+    rows = settle("2,000 sublimits", case, SHORT_LIMIT).rows
+    totals = [sum(column) for column in zip(*rows.values())]
+    assert totals == [100_729_220_00, 33_576_406_00, 50_374_437_00, 5_036_461_00, 11_741_916_00], totals
 
-borne = sum(row[-1] for row in settle(case).values())
-case["least_contribution"] = 10**12
-plain, seconds = run(case, [], TIME_LIMIT)
-rows = item_rows(case, plain)
-check(case, rows)
+    losses = {item["name"]: item["loss"] for item in case["items"]}
+    sublimits = case["policies"][0]["sublimits"]
+    sublimits[:] = [each for each in sublimits if each["limit"] < losses[each["covers"][0]]]
+    assert len(sublimits) < 2000 and settle("only those that are reached", case).rows == rows
 
-excused = [line.split()[1] for line in plain.splitlines() if line.startswith("Excused:")]
-print(f"10,000 items, with {len(excused)} policies excused: {seconds:.1f} s")
-assert excused and sum(row[-1] for row in rows.values()) <= borne
-for column, policy in enumerate(case["policies"], 1):
-    assert policy["name"] not in excused or not any(row[column] for row in rows.values())
 
-# The owner asked for 300 sites in ten seconds.
-sites = make_sites(300)
-for n, row in enumerate(item_rows(sites, in_ten_seconds("300 sites", sites)).values()):
-    pays = [(100_000 + 1000 * n) * 100, (399_000 - 1000 * n) * 100]
-    assert row == [500_000_00] + [0, 0] * n + pays + [0, 0] * (299 - n) + [1000_00], n
+def test_excusing_costs_the_owner_nothing_when_every_payment_is_trifling():
+    case = make_ample_case(10_000)
+    before = settle("10,000 items", case)
+    after = settle("10,000 items, all trifling", {**case, "least_contribution": 10**12})
+    assert sum(row[-1] for row in after.rows.values()) <= sum(row[-1] for row in before.rows.values())
 
-# And for 300 flats, with a least contribution.
-flats = make_flats(300)
-plain = in_ten_seconds("300 flats", flats)
-for n, row in enumerate(item_rows(flats, plain).values()):
-    tenant_pays = [80_00, 0] + [0] * n + [80_00] + [0] * (300 - n)
-    assert row == (tenant_pays if n % 2 else [10_000_00, 10_000_00] + [0] * 301), n
+    excused = [line.split()[1] for line in after.excused]
+    assert excused
+    for column, policy in enumerate(case["policies"], 1):
+        assert policy["name"] not in excused or not any(row[column] for row in after.rows.values())
 
-assert [line for line in plain.splitlines() if line.startswith("Excused:")] == [
-    f"Excused: T{n:03} would have paid 99.01." for n in range(0, 300, 2)
-]
+
+def test_each_site_is_paid_by_its_own_policies():
+    report = settle("300 sites", make_sites(300), SHORT_LIMIT)
+    for n, row in enumerate(report.rows.values()):
+        pays = [(100_000 + 1000 * n) * 100, (399_000 - 1000 * n) * 100]
+        assert row == [500_000_00] + [0, 0] * n + pays + [0, 0] * (299 - n) + [1000_00], n
+
+
+def test_tenants_are_excused_only_under_the_master_policy():
+    report = settle("300 flats", make_flats(300), SHORT_LIMIT)
+    for n, row in enumerate(report.rows.values()):
+        tenant_pays = [80_00, 0] + [0] * n + [80_00] + [0] * (300 - n)
+        assert row == (tenant_pays if n % 2 else [10_000_00, 10_000_00] + [0] * 301), n
+
+    assert report.excused == [f"Excused: T{n:03} would have paid 99.01." for n in range(0, 300, 2)]
+
+
+if __name__ == "__main__":
+    test_many_items()
+    test_many_sublimits()
+    test_schedule_has_known_totals_with_or_without_unreached_sublimits()
+    test_excusing_costs_the_owner_nothing_when_every_payment_is_trifling()
+    test_each_site_is_paid_by_its_own_policies()
+    test_tenants_are_excused_only_under_the_master_policy()
