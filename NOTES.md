@@ -17,7 +17,7 @@ README.md explains the terms that are used here. There's no open question about 
 10. Every reason is true. No policy is named for more than its starting point and deductible, across all the items together. Cover is called used up only where no policy has any left for the item, not even an excused one.
 11. A policy is excused only if it would have paid something, and less than the least contribution, so a case that has none excuses nobody and is settled just once. An excused policy pays nothing, and keeps all of its limit.
 12. Nobody is excused at the cost of the owner, a higher layer or a policy that waits. But an excusal never turns on odd cents moving between a waiting policy's items, if its total is the same.
-13. An excess policy pays no deductible beneath it that its starting point has room for. A deductible doesn't count on an item that its policy pays nothing for. There are two exceptions, given under "Excess policies": items that get less than it would pay alone, and a lower starting point that has moved.
+13. An excess policy pays no deductible beneath it that its starting point has room for. There are two exceptions, given under "Excess policies": items that get less than it would pay alone, and a lower starting point that has moved. A deductible doesn't count on an item that its policy pays nothing for.
 
 ## Other rules
 ### Sharing
@@ -40,7 +40,6 @@ README.md explains the terms that are used here. There's no open question about 
 - Each policy meets its own starting point. So two in excess of 100 can pay the whole of a loss of 200, if each has a sublimit that shuts out the half that the other pays.
 - A starting point, with the policy's own deductible on top, is met first by the lowest deductible or gap on each item, then by the loss up to its highest gap, then by what was paid beneath it (beginning with what's under another payer's deductible), then by loss over its sublimits, and last by the rest of the loss in proportion.
 - It then moves to other items if the owner gains by that, and no further than it takes. Payments and starting points beneath it may move too. It doesn't move onto loss that its own layer or a higher one pays, and policies in a layer still share.
-- A starting point stays moved, even if a higher layer takes the gain away. Say x, y and z each lose 100, and a primary policy has 100 on x and z. Lower covers x and y in excess of 50, with a sublimit of 60 on y, and pays 150 once its starting point has moved. Add Upper on x and y in excess of 100, and Lower still pays 150, though with nothing moved they'd pay 110 and 40.
 - If an excess policy's items get less than it would pay alone, counting its own layer and those beneath, it pays the difference out of the deductibles and gaps beneath it, in proportion. Loss over its sublimits then meets that much more of its starting point. That's worked out both with its starting point moved and without, and the owner gets whichever is more.
 - If moving a lower starting point leaves the owner with less than if none had moved, a higher layer pays the difference out of the gaps beneath it, as far as the starting points still fit.
 
@@ -49,7 +48,6 @@ README.md explains the terms that are used here. There's no open question about 
 - A policy isn't excused if its layer and those beneath would pay less in all.
 - A policy isn't excused if those that wait for it, or for one excused before it, would pay more for that one's items than they paid beneath its deductible or starting point, just before it was excused. Who waits is as in `Ahead of it`, without the policies that had been excused by then.
 - Under rule 12, odd cents are up to a cent on each of the excused policy's items, for each policy that has cover for it. A larger sum that moves onto its items does stop the excusal, even if the waiting policy's total is the same.
-- An excess policy can change who is excused beneath it. Say x loses 300 and y 200, in equal shares, and the least contribution is 50. A primary policy has 150 on both. In excess of 200, A covers both with a sublimit of 150 on x, and B has 10 on x. B is excused, and A pays 300. Add Top on both in excess of 250, and the owner gets 5 more, but only while B pays. So B isn't excused, and A pays 290.
 - A policy that can't be excused is passed over for the next smallest, and is tried again after each one that's excused.
 
 ### The working

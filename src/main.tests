@@ -2,6 +2,7 @@
 import tasks
 import server/scenarios { CommandResult, run_command, start_command }
 
+const readme: Str = embed "../README.md"
 const shop: Str = embed "../examples/shop.json"
 const warehouse: Str = embed "../examples/warehouse.json"
 const warehouse_report: Str = embed "../examples/warehouse.txt"
@@ -92,6 +93,10 @@ test "a case is read from a file or from standard input" with scenarios {
     expect run_command("shop.json") == CommandResult { stdout: shop_report }
     expect run_command("", input: shop) == CommandResult { stdout: shop_report }
   })
+}
+
+test "README.md shows the whole of its example, and all that's printed for it" {
+  expect readme.contains("```json\n{shop}```") and readme.contains("```\n{shop_report}```")
 }
 
 test "each kind of failure has its message and exit code" with scenarios {

@@ -103,6 +103,17 @@ test "the items' names decide which of two policies makes up a shortfall" {
   expect [paid[0].sum(), paid[1].sum()] == by_others
 }
 
+// README.md warns of this too.
+test "the policies' names can decide which of them makes up a shortfall" {
+  (name, totals) = each(("A", [300_00, 300_00]), ("C", [350_00, 250_00]))
+  losses: Losses = [("x", 200), ("y", 200), ("z", 200)]
+  policies = [
+    policy(name, "x y z", 1000, [("x y", 150)]),
+    policy("B", "x y z", 1000, [("x z", 100)]),
+  ]
+  expect paid_in(case_of(:equal_shares, losses, policies)).map(row => row.sum()) == totals
+}
+
 test "the order of two overlapping sublimits doesn't matter" {
   losses: Losses = [("x", 100), ("y", 100), ("z", 100)]
   var case = case_of(:by_limits, losses, [
