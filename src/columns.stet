@@ -52,6 +52,10 @@ pub fn parts_of(column: Column, losses: [Cents]) -> List<Column> {
   List.filled_by(losses.size, at => {
     var part = Column()
     for mark, band in column {
+      // Without these steps, the proof needs the longer search, and doesn't always succeed.
+      invariant fits(part, losses[at])
+
+      prove in_parts[band.top][at] <= losses[at]
       part[mark] = Band(in_parts[band.bottom][at], in_parts[band.top][at])
     }
 
