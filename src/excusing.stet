@@ -100,8 +100,10 @@ fn excuse_in_turn(case: Case, least: Amount, take last: Attempt) -> Attempt {
   claim never panics
 
   while excuse_one(case, least, last) is some(next) {
-    // Each settlement on the way keeps the rules, and leaves the owner no worse off than the first.
+    // Each settlement on the way keeps the rules.
     invariant last.keeps_rules(case, least)
+
+    // It also leaves the owner no worse off than the first.
     invariant borne(case.items, last.outcome.paid) <= borne(case.items, (old last).outcome.paid)
     decreases last.excused.count(amount => amount == 0)
 

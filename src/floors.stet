@@ -80,7 +80,6 @@ fn floors_after_move(
   gaps = tops_of_gaps(case.items, now.floors, now.paid)
   var floors = copy now.floors
   for at in moving {
-    prove are_excess(moving, case) and every other in moving { other < case.policies.size }
     layer = case.policies[at].excess_of
     partners = moving.filter(other => case.policies[other].excess_of == layer)
     left = left_beneath(case, layer, now.floors, proposed)

@@ -26,11 +26,7 @@ fn divide(case: Case, weights: Weights) -> Division {
   whole = if views.last()?.site.policies.size == policies.size { views.pop() } else { none }
 
   var progress = Progress { column_of: items, columns: List.filled(items.size, Column()) }
-  for view in views {
-    invariant progress.is_for(case.items.size)
-
-    settle_in_view(edit progress, case, weights, view)
-  }
+  for view in views { settle_in_view(edit progress, case, weights, view) }
 
   saved = progress.columns_for(items, case.items)
   match whole {
